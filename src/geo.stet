@@ -1,0 +1,105 @@
+// Places on the Earth, the distances between them, and the grid that counts are kept on.
+
+const earth_radius = 6_371_000.0  // in metres
+const half_turn = 180_000_000
+
+// Both are in millionths of a degree, with north and east positive.
+pub type Latitude = Int where -90_000_000 <= it <= 90_000_000
+pub type Longitude = Int where -180_000_000 <= it < 180_000_000
+
+pub data Point { latitude: Latitude, longitude: Longitude }
+
+// A distance over the ground in metres, or a velocity in metres per second.
+pub data Vector { east: F64 = 0.0, north: F64 = 0.0 }
+
+pub fn Vector.plus(self, other: Vector) -> Vector {
+  Vector { east: @east + other.east, north: @north + other.north }
+}
+
+pub fn Vector.minus(self, other: Vector) -> Vector { @plus(other.times(-1.0)) }
+
+pub fn Vector.times(self, factor: F64) -> Vector {
+  Vector { east: @east * factor, north: @north * factor }
+}
+
+pub fn Vector.length(self) -> F64 { (@east * @east + @north * @north).sqrt() }
+
+// Returns the angle from this direction to the other, in degrees. A right turn is positive.
+pub fn Vector.turn_to(self, other: Vector) -> F64 {
+  across = @north * other.east - @east * other.north
+  along = @east * other.east + @north * other.north
+  across.atan2(along).to_degrees()
+}
+
+pub fn rounded(number: F64) -> Int {
+  number.round().to_int() else panic("every measurement is finite")
+}
+
+// Brings a longitude, or a difference between two, into the range from 180° west to 180° east.
+pub fn wrapped(longitude: Int) -> Longitude {
+  (longitude + half_turn).floor_mod(2 * half_turn) - half_turn
+}
+
+fn radians(angle: Int) -> F64 { (F64(angle) / 1e6).to_radians() }
+
+fn millionths(angle: F64) -> Int { rounded(angle.to_degrees() * 1e6) }
+
+// This treats the ground as flat, which is close enough over the distances that air drifts.
+pub fn Point.offset_to(self, other: Point) -> Vector {
+  narrowing = radians((@latitude + other.latitude) / 2).cos()
+  Vector {
+    east: radians(wrapped(other.longitude - @longitude)) * earth_radius * narrowing,
+    north: radians(other.latitude - @latitude) * earth_radius,
+  }
+}
+
+pub fn Point.distance_to(self, other: Point) -> F64 { @offset_to(other).length() }
+
+// This follows a great circle, so that any offset from any point ends somewhere on the Earth.
+pub fn Point.moved(self, offset: Vector) -> Point {
+  distance = offset.length()
+  if distance == 0.0 { return self }
+
+  arc = distance / earth_radius
+  east = arc.sin() * offset.east / distance
+  north = arc.sin() * offset.north / distance
+  latitude = radians(@latitude)
+  along_axis = latitude.sin() * arc.cos() + latitude.cos() * north
+  from_axis = latitude.cos() * arc.cos() - latitude.sin() * north
+  Point {
+    latitude: millionths(along_axis.atan2(from_axis.hypot(east))),
+    longitude: wrapped(@longitude + millionths(east.atan2(from_axis))),
+  }
+}
+
+pub Point is Shown, FromText {
+  misfit = "must be a latitude and a longitude in degrees, such as 52.18,-0.11"
+
+  fn text(self) -> Text {
+    "{(F64(@latitude) / 1e6).to_fixed(4)},{(F64(@longitude) / 1e6).to_fixed(4)}"
+  }
+
+  fn read(text: Str) -> Point? {
+    (latitude, longitude) = text.cut(',')
+    Point {
+      latitude: try read_degrees(latitude, 90_000_000),
+      longitude: wrapped(try read_degrees(try longitude, half_turn)),
+    }
+  }
+}
+
+fn read_degrees(text: Str, limit: Size) -> Int? {
+  degrees = try text.trim().to_float()
+  (degrees * 1e6).round().to_int(-limit, limit)
+}
+
+// A cell is 0.01° from south to north and 0.015° from west to east, which at 50° of latitude is
+// about 1.1 km each way. Tracing a thermal to the ground isn't much more exact than that.
+pub const cell_height = 10_000
+pub const cell_width = 15_000
+
+pub data Cell { row: Int, column: Int }
+
+pub fn Point.cell(self) -> Cell {
+  Cell { row: @latitude.floor_div(cell_height), column: @longitude.floor_div(cell_width) }
+}

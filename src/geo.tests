@@ -1,0 +1,33 @@
+const airfield = Point { latitude: 52_180_000, longitude: -110_000 }
+
+test "a degree is 111 km northward, and half of that eastward at 60°" {
+  start = Point { latitude: 60_000_000, longitude: 0 }
+  expect start.offset_to(Point { ..start, latitude: 61_000_000 }).north.is_near(111_195.0, 1.0)
+  expect start.offset_to(Point { ..start, longitude: 1_000_000 }).east.is_near(55_597.0, 1.0)
+}
+
+test "measuring undoes moving, even across the 180th meridian" {
+  start = each(airfield, Point { latitude: -39_000_000, longitude: 179_999_000 })
+  offset = Vector { east: each(-3000.0, 0.0, 2000.0), north: each(-2500.0, 0.0, 40.0) }
+  expect start.offset_to(start.moved(offset)).minus(offset).length() < 2.0
+}
+
+test "any move from any point ends on the Earth" (start: Point, east: i32, north: i32) {
+  _ = start.moved(Vector { east: F64(east), north: F64(north) })
+}
+
+test "a right turn is positive" {
+  expect Vector { north: 1.0 }.turn_to(Vector { east: 5.0 }).is_near(90.0, 1e-9)
+  expect Vector { north: 1.0 }.turn_to(Vector { east: -1.0, north: 1.0 }).is_near(-45.0, 1e-9)
+}
+
+test "cells are the same size on both sides of zero" {
+  expect Point { latitude: 9_999, longitude: 14_999 }.cell() == Cell { row: 0, column: 0 }
+  expect Point { latitude: -1, longitude: -15_000 }.cell() == Cell { row: -1, column: -1 }
+}
+
+test "a point is read and printed in degrees" {
+  expect Point.read("52.18, -0.11") == airfield
+  expect "{airfield}" == "52.1800,-0.1100"
+  expect Point.read(each("52.18", "91,0", "0,181", "nan,0", "a,b", "")) is none
+}
