@@ -1,0 +1,93 @@
+const midnight = 1_781_395_200  // at the start of 2026-06-14
+
+fn read_lines(lines: [Str]) -> Track { read("AXXX001\r\nHFDTE140626\r\n{lines.join("\r\n")}") }
+
+test "a fix has a time, a place and a height" {
+  track = read_lines(["B1101355206343N00006198WA0058700558", "B1101363330000S15115000EA-001200558"])
+  expect track.fixes == [
+    Fix {
+      time: midnight + 39_695,
+      at: Point { latitude: 52_105_717, longitude: -103_300 },
+      height: 587,
+    },
+    Fix {
+      time: midnight + 39_696,
+      at: Point { latitude: -33_500_000, longitude: 151_250_000 },
+      height: -12,
+    },
+  ]
+  expect not track.has_engine_sensor
+}
+
+test "the date may be in either form" {
+  header = each("HFDTE140626", "HFDTEDATE:140626,01", "HFDTEDATE: 140626")
+  expect read("{header}\nB0000005206343N00006198WA0058700558").fixes[0].time == midnight
+}
+
+test "a recorder with no barometer gives the satellites' height" {
+  track = read_lines(["B1101355206343N00006198WA0000000558", "B1101365206343N00006198WA0000000560"])
+  expect track.fixes.map(fix => fix.height) == [558, 560]
+}
+
+test "time goes on past midnight, and fixes are put in order" {
+  track = read_lines(
+    ["235958", "000002", "235959", "000003"]
+      .map(clock => { "B{clock}5206343N00006198WA0058700558" })
+      .map(line => line[..])
+  )
+  expect track.fixes.map(fix => fix.time - midnight) == [86_398, 86_399, 86_402, 86_403]
+}
+
+test "any engine sensor can show that the engine is on" {
+  track = read_lines([
+    "I023638FXA3941{each("ENL", "MOP", "RPM")}",
+    "B1101355206343N00006198WA0058700558999050",
+    "B1101365206343N00006198WA0058700558000400",
+  ])
+  expect track.has_engine_sensor
+  expect track.fixes.map(fix => fix.is_engine_on) == [false, true]
+}
+
+test "so can events" {
+  track = read_lines([
+    "E110135EON",
+    "E110135PEV",
+    "B1101355206343N00006198WA0058700558",
+    "E110136EOF",
+    "B1101365206343N00006198WA0058700558",
+  ])
+  expect track.fixes.map(fix => fix.is_engine_on) == [true, false]
+}
+
+test "a damaged fix is skipped and counted" {
+  damaged = each(
+    "B11013552063",
+    "B2501355206343N00006198WA0058700558000",
+    "B1101359106343N00006198WA0058700558000",
+    "B1101355276343N00006198WA0058700558000",
+    "B1101355206343X00006198WA0058700558000",
+    "B1101355206343N00006198WA00x8700558000",
+    "B1101355206343N00006198WA0058700558",  // The engine's reading is missing.
+  )
+  track = read_lines(["I013638ENL", damaged, "B1101365206343N00006198WA0058700558000"])
+  expect (track.fixes.size, track.damaged_lines) == (1, 1)
+}
+
+test "a file that can't be trusted is refused" {
+  expect read(each("", "It's a letter.\nBye", "HFDTE310226")) fails :no_date
+  expect read_lines(["I023638FXA39"]) fails :bad_extensions
+  expect read("I023638FXA39\nHFDTE140626") fails :bad_extensions
+  expect read_lines(["B1101350000000N00000000EV0000000000"]) fails :no_fixes
+}
+
+test "no damage makes the reader panic" (position: u16, new_byte: u8?) {
+  var contents = copy """
+    HFDTEDATE:140626,01
+    I023638FXA3941ENL
+    E110135EON
+    B1101359000000N18000000EA0058700558999050
+    """.bytes
+  index = Int(position) % contents.size
+  if new_byte is some(byte) { contents[index] = byte } else { contents.truncate(index) }
+  _ = read(contents) catch _ { return }
+}
