@@ -1,0 +1,95 @@
+// A simulated pilot, who flies a track for a test, one second at a time.
+import time
+import ./geo { Point, Vector, rounded }
+import ./igc { Fix }
+
+// The middle of a cell.
+pub const airfield = Point { latitude: 52_185_000, longitude: -112_500 }
+pub const airfield_height = 80
+pub const noon = 1_781_438_400  // on 2026-06-14
+
+pub type Pilot {
+  pub wind: Vector,
+  pub time: Int,
+  pub position: Vector,  // from the airfield
+  pub heading: F64 = 0.0,
+  pub height: F64 = 0.0,  // above the airfield
+  pub is_engine_on: Bool = false,
+  pub fixes: List<Fix> = [],
+}
+
+// Starts with half a minute on the ground, facing north.
+pub fn Pilot.new(wind: Vector = Vector {}, start: Int = noon, from: Vector = Vector {}) -> Pilot {
+  var pilot = Pilot { wind, time: start, position: from }
+  pilot.wait(30)
+  pilot
+}
+
+// Starts with an aerotow to 750 m, and a glide that ends at 690 m, 3.5 minutes after the start.
+// In still air, that's 5,700 m to the north.
+pub fn launched(wind: Vector = Vector {}, start: Int = noon, from: Vector = Vector {}) -> Pilot {
+  var pilot = Pilot(wind, start, from)
+  pilot.fly(120, climb: 6.25, airspeed: 35.0)
+  pilot.glide(60)
+  pilot
+}
+
+pub fn Pilot.at(self) -> Point { airfield.moved(@position) }
+
+fn Pilot.record(edit self) {
+  height = airfield_height + rounded(@height)
+  @fixes.push(Fix { time: @time, at: @at(), height, is_engine_on: @is_engine_on })
+  @time += 1
+}
+
+pub fn Pilot.wait(edit self, seconds: Int) {
+  for _ in 0..seconds { @record() }
+}
+
+// `turn` is in degrees per second, to the right.
+pub fn Pilot.fly(edit self, seconds: Int, climb: F64, airspeed: F64 = 25.0, turn: F64 = 0.0) {
+  for _ in 0..seconds {
+    @record()
+    @heading += turn
+    nose = Vector { east: @heading.to_radians().sin(), north: @heading.to_radians().cos() }
+    @position = @position.plus(nose.times(airspeed)).plus(@wind)
+    @height += climb
+  }
+}
+
+pub fn Pilot.glide(edit self, seconds: Int) { @fly(seconds, climb: -1.0) }
+
+// Each circle takes 24 seconds.
+pub fn Pilot.circle(edit self, turns: Int, climb: F64 = 2.0) { @fly(24 * turns, climb, turn: 15.0) }
+
+pub fn Pilot.land(edit self) {
+  @fly(rounded(@height / 5.0), climb: -5.0)
+  @height = 0.0
+  @wait(30)
+}
+
+// Returns what a recorder would have if it took a fix at this interval.
+pub fn Pilot.sampled(self, interval: Int) -> List<Fix> {
+  @fixes.filter(fix => fix.time % interval == 0)
+}
+
+pub fn Pilot.igc(self, interval: Int = 2) -> Text {
+  date = time.date(Moment.from_seconds(@fixes[0].time))
+  var text = "AXXX001\nHFDTE{date.day.zero_pad(2)}{date.month.zero_pad(2)}{date.year % 100}\n"
+  text.add("I013638ENL\n")
+  for fix in @sampled(interval) {
+    clock = time.time_of_day(Moment.from_seconds(fix.time))
+    text.add("B{clock.hour.zero_pad(2)}{clock.minute.zero_pad(2)}{clock.second.zero_pad(2)}")
+    text.add(angle(fix.at.latitude, 2) + if fix.at.latitude < 0 { "S" } else { "N" })
+    text.add(angle(fix.at.longitude, 3) + if fix.at.longitude < 0 { "W" } else { "E" })
+    text.add("A{fix.height.zero_pad(5)}{fix.height.zero_pad(5)}")
+    text.add(if fix.is_engine_on { "850\n" } else { "040\n" })
+  }
+
+  text
+}
+
+fn angle(millionths: Int, width: Size) -> Text {
+  thousandths = (millionths.abs() * 6 + 50) / 100
+  "{(thousandths / 60_000).zero_pad(width)}{(thousandths % 60_000).zero_pad(5)}"
+}

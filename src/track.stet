@@ -1,0 +1,83 @@
+// Cuts a recorder's log into flights, and measures their heights from the ground.
+import ./geo { Vector }
+import ./igc { Fix }
+
+// Over a shorter time than this, a recorder's rounding hides the glider's heading.
+const min_leg_seconds = 3
+
+// In a longer gap than this, the glider could have done anything.
+const max_leg_seconds = 15
+
+const min_flight_height = 100
+const min_flight_seconds = 120
+
+pub type UnknownGround {}
+
+// Returns the flights, with their heights above the airfield. `fallback_ground` is the airfield's
+// height, for a log in which the glider is never at rest.
+pub fn flights(log: [Fix], fallback_ground: Int? = none) -> List<List<Fix>> {
+  var fixes = thinned(log)
+  ground = ground_height(fixes) else fallback_ground else fail UnknownGround {}
+  for edit fix in fixes { fix.height -= ground }
+
+  var found = List<List<Fix>>(), start = 0
+  for end in 1..=fixes.size {
+    if end < fixes.size and not is_at_rest(fixes[end - 1], fixes[end]) { continue }
+    if is_flight(fixes[start..end]) { found.push(copy fixes[start..end]) }
+    start = end
+  }
+
+  found
+}
+
+// If a fix that's left out had the engine on, the kept fix before it does.
+fn thinned(log: [Fix]) -> List<Fix> {
+  var kept = List<Fix>()
+  for fix in log {
+    if edit kept.last() is some(last) and fix.time - last.time < min_leg_seconds {
+      if fix.is_engine_on { last.is_engine_on = true }
+    } else {
+      kept.push(fix)
+    }
+  }
+
+  kept
+}
+
+// Prefers the takeoff to the landing, which may have been in a field somewhere else.
+fn ground_height(fixes: [Fix]) -> Int? {
+  top = try fixes.find_max_by(fix => fix.height)
+  resting_height(fixes[..top]) else resting_height(fixes)
+}
+
+// This is the median, since a recorder's first heights can be far off.
+fn resting_height(fixes: [Fix]) -> Int? {
+  var heights = List<Int>()
+  for index in 1..fixes.size {
+    if is_at_rest(fixes[index - 1], fixes[index]) { heights.push(fixes[index].height) }
+  }
+
+  heights.sort()
+  heights.get(heights.size / 2)
+}
+
+fn is_at_rest(from: Fix, to: Fix) -> Bool {
+  velocity(from, to).length() < 3.0 and 2 * (to.height - from.height).abs() < to.time - from.time
+}
+
+fn is_flight(fixes: [Fix]) -> Bool {
+  fixes.any(fix => fix.height >= min_flight_height)
+    and fixes[fixes.size - 1].time - fixes[0].time >= min_flight_seconds
+}
+
+pub fn velocity(from: Fix, to: Fix) -> Vector {
+  from.at.offset_to(to.at).times(1.0 / F64(to.time - from.time))
+}
+
+// Returns false across a gap in the log, or a jump that no glider could make.
+pub fn is_continuous(from: Fix, to: Fix) -> Bool {
+  seconds = to.time - from.time
+  0 < seconds <= max_leg_seconds
+    and (to.height - from.height).abs() <= 30 * seconds
+    and velocity(from, to).length() <= 120.0
+}

@@ -1,0 +1,57 @@
+import ./pilot { Pilot, launched, noon }
+
+fn top(flight: [Fix]) -> Int {
+  flight.map(fix => fix.height).max() else panic("it has fixes")
+}
+
+test "each flight in a log is found, with heights above the airfield" {
+  var glider = launched()
+  glider.land()
+  glider.fly(30, climb: 12.0)
+  glider.glide(200)
+  glider.land()
+  expect flights(igc.read(glider.igc(each(1, 3))).fixes).map(flight => top(flight)) == [750, 360]
+}
+
+test "a tow along the ground or a hop isn't a flight" {
+  var glider = Pilot()
+  glider.fly(300, climb: 0.0, airspeed: 5.0)
+  glider.fly(10, climb: 5.0)
+  glider.land()
+  expect flights(glider.fixes).is_empty()
+}
+
+test "a long wait after landing on a hill doesn't move the ground" {
+  var glider = launched()
+  glider.glide(390)
+  glider.wait(3000)
+  expect flights(glider.fixes).map(flight => top(flight)) == [750]
+}
+
+test "a log that starts in the air takes the ground from its landing" {
+  var glider = launched()
+  glider.land()
+  expect flights(glider.fixes[60..]).map(flight => top(flight)) == [750]
+}
+
+test "a log that's all in the air needs to be told where the ground is" {
+  glider = launched()
+  log = glider.fixes[60..]
+  expect flights(log) fails UnknownGround {}
+  expect flights(log, fallback_ground: 30).map(flight => top(flight)) == [800]
+}
+
+test "thinning loses no sign of an engine" {
+  var glider = launched()
+  glider.fixes[each(99..102)].is_engine_on = true
+  expect flights(glider.fixes)[0].filter(fix => fix.is_engine_on).map(fix => fix.time)
+    == [noon + 99]
+}
+
+test "gaps and jumps break a track" {
+  fixes = launched().fixes
+  expect is_continuous(fixes[100], fixes[115])
+  expect not is_continuous(fixes[100], fixes[116])
+  expect not is_continuous(fixes[100], Fix { ..fixes[103], at: fixes[0].at })
+  expect not is_continuous(fixes[100], Fix { ..fixes[103], height: 0 })
+}
