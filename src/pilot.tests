@@ -1,7 +1,9 @@
 // A simulated pilot, who flies a track for a test, one second at a time.
 import time
 import ./geo { Point, Vector, rounded }
+import ./flight { Flight }
 import ./igc { Fix }
+import ./track
 
 // The middle of a cell.
 pub const airfield = Point { latitude: 52_185_000, longitude: -112_500 }
@@ -92,4 +94,9 @@ pub fn Pilot.igc(self, interval: Int = 2) -> Text {
 fn angle(millionths: Int, width: Size) -> Text {
   thousandths = (millionths.abs() * 6 + 50) / 100
   "{(thousandths / 60_000).zero_pad(width)}{(thousandths % 60_000).zero_pad(5)}"
+}
+
+// Returns the glider's first flight, as it's read from an IGC file.
+pub fn Pilot.flight(self, name: Str = "a.igc", interval: Int = 2) -> Flight {
+  Flight.of(name, track.flights(igc.read(@igc(interval)).fixes)[0])
 }

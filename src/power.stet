@@ -39,7 +39,7 @@ fn Phase.after(self, from: Fix, to: Fix, is_circling: Bool) -> Phase {
 }
 
 // Returns whether the glider was in free flight at each fix.
-pub fn free_flight(fixes: [Fix]) -> List<Bool> {
+fn free_flight(fixes: [Fix]) -> List<Bool> {
   claim result.size == fixes.size
   claim every now in 0..fixes.size {
     if result[now] { has_glided(fixes, now) }
@@ -82,7 +82,7 @@ pub fn free_flight(fixes: [Fix]) -> List<Bool> {
 }
 
 // The glider has come down 40 m at some time, and no engine has run since it began to.
-pub spec fn has_glided(fixes: [Fix], now: Int) -> Bool {
+spec fn has_glided(fixes: [Fix], now: Int) -> Bool {
   any top in 0..=now {
     any low in top..=now { came_down(fixes, top, low, now, 40) }
   }
@@ -102,4 +102,32 @@ fn circling_legs(fixes: [Fix]) -> List<Bool> {
   }
 
   is_circling
+}
+
+// The fixes from `start` up to `end`, which isn't one of them.
+pub data Span { start: Int, end: Int }
+
+// Returns the stretches of free flight, which are all of a track that's ever searched for climbs.
+pub fn free_spans(fixes: [Fix]) -> List<Span> {
+  claim every span in result { is_unpowered(fixes, span) }
+
+  is_free = free_flight(fixes)
+  var spans = List<Span>(), start = 0
+  for index in 0..fixes.size {
+    invariant 0 <= start <= index and every now in start..index { is_free[now] }
+    invariant every span in spans { is_unpowered(fixes, span) }
+
+    if not is_free[index] {
+      start = index + 1
+    } else if index + 1 == fixes.size or not is_free[index + 1] {
+      spans.push(Span { start, end: index + 1 })
+    }
+  }
+
+  spans
+}
+
+spec fn is_unpowered(fixes: [Fix], span: Span) -> Bool {
+  0 <= span.start < span.end <= fixes.size
+    and every now in span.start..span.end { has_glided(fixes, now) }
 }

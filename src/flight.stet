@@ -1,0 +1,103 @@
+// What's remembered of one flight, and how to know it again.
+import time
+import ./circling { Circling, Sample }
+import ./geo { Point }
+import ./igc { Fix, seconds_per_day }
+import ./power
+import ./track
+
+const sample_seconds = 5
+
+// Two recorders in one glider differ by less than this, even if their clocks and intervals do.
+const max_recorder_difference = 150.0
+
+// Where the glider was on a whole minute since 1970.
+pub data Mark { minute: Int, at: Point }
+
+pub data Flight {
+  name: Text,
+  date: time.Date,  // by the sun at takeoff, so that no club's day is split at midnight in UTC
+  takeoff: Int,
+  marks: List<Mark>,
+  circlings: List<Circling>,   // in free flight
+  glides: List<List<Sample>>,  // the rest of its free flight, between the climbs
+}
+
+// Takes one of the flights that `track.flights` returns.
+pub fn Flight.of(name: Str, fixes: [Fix]) -> Flight {
+  var circlings = List<Circling>(), glides = List<List<Sample>>()
+  for span in power.free_spans(fixes) {
+    free = fixes[span.start..span.end]
+    found = circling.circlings(free)
+    glides.append(glides_between(found.filter(turns => turns.is_climb()), free))
+    circlings.append(found)
+  }
+
+  takeoff = fixes[0]
+  Flight {
+    name,
+    date: solar_date(takeoff) else fail igc.Problem.no_date,
+    takeoff: takeoff.time,
+    marks: marks_along(fixes),
+    circlings,
+    glides,
+  }
+}
+
+pub fn Flight.climbs(self) -> List<Circling> { @circlings.filter(turns => turns.is_climb()) }
+
+fn solar_date(fix: Fix) -> time.Date? {
+  solar_time = fix.time + fix.at.longitude * seconds_per_day / 360_000_000
+  time.Date.from_day_number(try time.DayNumber.of(solar_time.floor_div(seconds_per_day)))
+}
+
+fn glides_between(climbs: [Circling], fixes: [Fix]) -> List<List<Sample>> {
+  var glides = List<List<Sample>>(), glide = List<Sample>()
+  for fix in fixes {
+    if climbs.any(climb => climb.entry.time <= fix.time <= climb.exit.time) {
+      if not glide.is_empty() { glides.push(replace(edit glide, [])) }
+    } else if glide.is_empty() or fix.time - glide[glide.size - 1].time >= sample_seconds {
+      glide.push(Sample { time: fix.time, at: fix.at, height: fix.height })
+    }
+  }
+
+  if not glide.is_empty() { glides.push(glide) }
+  glides
+}
+
+fn marks_along(fixes: [Fix]) -> List<Mark> {
+  var marks = List<Mark>()
+  for index in 1..fixes.size {
+    (from, to) = (fixes[index - 1], fixes[index])
+    minute = from.time.ceil_div(60)
+    if minute * 60 < to.time and track.is_continuous(from, to) {
+      travel = track.velocity(from, to).times(F64(minute * 60 - from.time))
+      marks.push(Mark { minute, at: from.at.moved(travel) })
+    }
+  }
+
+  marks
+}
+
+// Flights are told apart by where they went, since one flight can come under several names, from
+// several recorders, or with part of it missing.
+pub fn Flight.is_same_as(self, other: Flight) -> Bool {
+  (@takeoff == other.takeoff and @marks == other.marks) or flew_together(@marks, other.marks)
+}
+
+// They have to share half of the shorter flight, and be together for nine tenths of what they
+// share. A tug and its glider part too soon for that, as do gliders that meet in a thermal.
+fn flew_together(ours: [Mark], theirs: [Mark]) -> Bool {
+  var shared_marks = 0, together = 0
+  for mark in ours {
+    if theirs.get(theirs.partition_point(their => their.minute < mark.minute)) is some(their)
+        and their.minute == mark.minute {
+      shared_marks += 1
+      if mark.at.distance_to(their.at) <= max_recorder_difference { together += 1 }
+    }
+  }
+
+  shared_marks >= 2
+    and 2 * shared_marks >= min(ours.size, theirs.size)
+    and 10 * together >= 9 * shared_marks
+}
