@@ -1,0 +1,113 @@
+// Gathers a day's climbs into thermals, so that each counts once however many gliders used it.
+import graph
+import ./air { Air, source_of }
+import ./circling { Circling }
+import ./flight { Flight }
+import ./geo { Point, Vector }
+
+// About how long one thermal lasts, in seconds.
+pub const lifetime = 600
+
+// Circles whose centres are this close, in metres, are in one thermal.
+const reach = 600.0
+
+pub data Thermal {
+  start: Int,
+  end: Int,
+  source: Point,
+  wind: Vector,
+  climb_rate: F64,
+  gliders: Int,
+}
+
+data Climb { flight: Int, turns: Circling, wind: Vector }
+
+// Returns the thermals in order of time.
+pub fn thermals(flights: [Flight], day_air: Air) -> List<Thermal> {
+  var climbs = List<Climb>()
+  for index, flight in flights {
+    for turns in flight.climbs() {
+      climbs.push(Climb { flight: index, turns, wind: day_air.wind_at(turns.entry) })
+    }
+  }
+
+  climbs.sort_by_int(climb => climb.turns.entry.time)
+  var groups = Map<Size, List<Climb>>()
+  for index, label in thermal_labels(climbs) { groups.get_or_insert(label, []).push(climbs[index]) }
+  groups.map((_, group) => merged(group))
+}
+
+// Gives each climb a number that stands for its thermal. The climbs are in order of time.
+fn thermal_labels(climbs: [Climb]) -> List<Size> {
+  claim result.size == climbs.size
+  claim every later in 0..climbs.size {
+    every earlier in 0..later {
+      if is_shared(climbs[earlier], climbs[later]) { result[earlier] == result[later] }
+    }
+  }
+
+  var sets = graph.UnionFind.new()
+  for later in 0..climbs.size {
+    invariant every done in 0..later {
+      every other in 0..done { is_joined_if_shared(sets, climbs, other, done) }
+    }
+
+    for earlier in 0..later {
+      invariant every done in 0..later {
+        every other in 0..done { is_joined_if_shared(sets, climbs, other, done) }
+      }
+
+      invariant every other in 0..earlier { is_joined_if_shared(sets, climbs, other, later) }
+
+      if is_shared(climbs[earlier], climbs[later]) { _ = sets.union(earlier, later) }
+    }
+  }
+
+  sets.labels(climbs.size)
+}
+
+spec fn is_joined_if_shared(sets: graph.UnionFind, climbs: [Climb], a: Int, b: Int) -> Bool {
+  if is_shared(climbs[a], climbs[b]) {
+    sets.smallest_in_set(a) == sets.smallest_in_set(b)
+  } else {
+    true
+  }
+}
+
+fn is_shared(earlier: Climb, later: Climb) -> Bool {
+  later.turns.entry.time - earlier.turns.exit.time <= lifetime
+    and (is_in_same_air(earlier, later) or is_in_same_plume(earlier, later))
+}
+
+// A thermal may have broken away from the ground, and be drifting as a whole.
+fn is_in_same_air(earlier: Climb, later: Climb) -> Bool {
+  since_exit = later.turns.entry.time - earlier.turns.exit.time
+  drift = if since_exit < 0 { earlier.turns.drift() } else { earlier.wind }
+  earlier.turns.exit.at.moved(drift.times(F64(since_exit))).distance_to(later.turns.entry.at)
+    <= reach
+}
+
+// Or it may stand over its source, leaning downwind. Both climbs are traced at one rate, since two
+// pilots get different rates from the same thermal.
+fn is_in_same_plume(earlier: Climb, later: Climb) -> Bool {
+  wind = earlier.wind.plus(later.wind).times(0.5)
+  rate = (earlier.turns.climb_rate() + later.turns.climb_rate()) / 2.0
+  source = source_of(earlier.turns.entry, wind, rate)
+  source.distance_to(source_of(later.turns.entry, wind, rate)) <= reach
+}
+
+// The lowest climb gives the source, since it has the shortest way to be traced.
+fn merged(climbs: [Climb]) -> Thermal {
+  lowest = climbs.min_by(climb => climb.turns.entry.height) else panic("a group has a climb")
+  end = climbs.map(climb => climb.turns.exit.time).max() else panic("a group has a climb")
+  gain = climbs.sum(climb => climb.turns.exit.height - climb.turns.entry.height)
+  climb_rate = F64(gain) / climbs.sum(climb => climb.turns.seconds())
+  Thermal {
+    start: climbs[0].turns.entry.time,
+    end,
+    source: source_of(lowest.turns.entry, lowest.wind, climb_rate),
+    wind: lowest.wind,
+    climb_rate,
+    gliders: Set.of(climbs.map(climb => climb.flight)).size,
+  }
+}

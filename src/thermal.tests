@@ -1,0 +1,64 @@
+import ./pilot { Pilot, airfield, launched, noon }
+
+const westerly = Vector { east: 6.0 }
+
+fn climber(delay: Int = 0, from: Vector = Vector {}, rate: F64 = 2.0, turns: Int = 8) -> Pilot {
+  var glider = launched(westerly, noon + delay, from)
+  glider.circle(turns, rate)
+  glider.glide(30)
+  glider
+}
+
+fn thermals_of(gliders: [Pilot]) -> List<Thermal> {
+  flights = gliders.map(glider => glider.flight())
+  day_air = Air.of(flights.flat_map(flight => flight.circlings), none) else panic("they circled")
+  thermals(flights, day_air)
+}
+
+fn glider_counts(gliders: [Pilot]) -> List<Int> { thermals_of(gliders).map(found => found.gliders) }
+
+test "a thermal is traced to the ground upwind of the climb" {
+  [found] = thermals_of([climber()]) else panic("there's one thermal")
+
+  // The circles start around a point 1,175 m east and 5,700 m north, at 690 m. Air that rises at
+  // 3 m/s took 230 s to get there.
+  expected = airfield.moved(Vector { east: 1175.0 - 230.0 * 6.0, north: 5700.0 })
+  expect found.source.distance_to(expected) < 60.0
+  expect found.climb_rate.is_near(2.0, 0.1)
+}
+
+test "a gaggle is one thermal" {
+  expect glider_counts([climber(), climber(delay: 20), climber(delay: 45, rate: 1.5)]) == [3]
+}
+
+test "so is a glider that joins the drifting air later, or at another height" {
+  var high = Pilot(westerly)
+  high.fly(120, climb: 14.0, airspeed: 35.0)
+  high.glide(60)
+  high.circle(8)
+  expect glider_counts([climber(), high]) == [2]
+  expect glider_counts([climber(delay: 400, from: westerly.times(400.0)), climber()]) == [2]
+}
+
+test "and one that finds the same place later, and climbs at another rate" {
+  expect glider_counts([climber(rate: 3.0), climber(delay: 400, rate: 0.8)]) == [2]
+}
+
+test "gliders that never met are one thermal if another shared it with both" {
+  (first, last) = (climber(), climber(delay: 1200))
+  expect glider_counts([first, last]) == [1, 1]
+  expect glider_counts([first, last, climber(delay: 600)]) == [3]
+}
+
+test "a glider that loses a thermal and finds it again has found one" {
+  var glider = climber()
+  glider.fly(12, climb: -1.0, turn: 15.0)
+  glider.glide(30)
+  glider.circle(5)
+  expect glider.flight().climbs().size == 2
+  expect glider_counts([glider]) == [1]
+}
+
+test "thermals a kilometre apart are two" {
+  expect glider_counts([climber(), climber(from: Vector { north: 1000.0 })]) == [1, 1]
+}
