@@ -1,0 +1,59 @@
+// All that's saved about one flying day.
+//
+// The flights are kept beside the counts, and the day is counted afresh when they change, because a
+// late flight may share a thermal with an earlier one, or show the wind that another flew in.
+import bytes { Bytes }
+import ./air { Air, Wind }
+import ./counts { Counts, air_of }
+import ./flight { Flight }
+
+pub type Day {
+  pub readonly flights: List<Flight> = [],
+  pub readonly reported_wind: Wind? = none,
+  pub readonly counts: Counts = Counts {},
+}
+
+pub Day is Bytes { is_saved = true }
+
+pub fn Day.new() -> Day { Day {} }
+
+pub type Outcome = added | known_as(Text)
+
+// Adds the flights that are new, and says what became of each.
+pub fn Day.load(edit self, flights: [Flight]) -> List<Outcome> {
+  claim result.size == flights.size
+
+  // Together, these two say that loading the same flights again changes nothing.
+  claim every flight in flights { knows(@flights, flight) }
+  claim if every flight in flights { knows(old @flights, flight) } { identical(self, old self) }
+
+  // No flight is lost.
+  claim every flight in old @flights { @flights.has(flight) }
+
+  var outcomes = List<Outcome>(), is_changed = false
+  for flight in flights {
+    if @flights.find_where(known => known.is_same_as(flight)) is some(index) {
+      outcomes.push(:known_as(@flights[index].name))
+    } else {
+      outcomes.push(:added)
+      @flights.push(flight)
+      is_changed = true
+    }
+  }
+
+  if is_changed { @recount() }
+  outcomes
+}
+
+spec fn knows(flights: [Flight], flight: Flight) -> Bool {
+  any known in flights { known.is_same_as(flight) }
+}
+
+// Returns none if nobody circled and no wind was reported. Then nothing can be counted.
+pub fn Day.air(self) -> Air? { air_of(@flights, @reported_wind) }
+
+fn Day.recount(edit self) {
+  // This way, the order of loading can't decide a tie or how a sum is rounded.
+  @flights.sort_by(flight => (flight.takeoff, flight.name[..]))
+  @counts = if @air() is some(day_air) { Counts.of(@flights, day_air) } else { Counts {} }
+}

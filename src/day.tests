@@ -1,0 +1,47 @@
+import ./geo { Vector }
+import ./pilot { launched, noon }
+
+fn flown(name: Str, delay: Int, turns: Int, interval: Int = 2) -> Flight {
+  var glider = launched(Vector { east: 5.0 }, noon + delay)
+  glider.glide(60)
+  glider.circle(turns)
+  glider.glide(200)
+  glider.flight(name, interval)
+}
+
+fn loaded(batches: [List<Flight>]) -> Day {
+  var day = Day()
+  for batch in batches { _ = day.load(batch) }
+  day
+}
+
+fn thermal_count(day: Day) -> Int { day.counts.by_slot.values().sum(count => count.thermals) }
+
+test "a flight that's loaded again changes nothing, under any name or from another recorder" {
+  first = flown("a", delay: 0, turns: 6)
+  again = flown("copy", delay: 0, turns: 6, interval: each(2, 5))
+  var day = Day()
+  expect day.load([first, again]) == [:added, :known_as("a")]
+  expect day.load([again]) == [:known_as("a")]
+  expect bytes.encode(day) == bytes.encode(loaded([[first]]))
+}
+
+test "a late flight joins the thermal that it shared" {
+  day = loaded([[flown("a", delay: 0, turns: 6)], [flown("b", delay: 60, turns: 4)]])
+  expect (day.flights.size, thermal_count(day)) == (2, 1)
+}
+
+test "a flight that never circled is counted once another shows the wind" {
+  (straight, circled) = (flown("a", delay: 3600, turns: 0), flown("b", delay: 0, turns: 6))
+  expect loaded([[straight]]).counts == Counts {}
+  expect loaded([[straight], [circled]]).counts.by_slot.any((slot, _) => slot.conditions.hour == 13)
+}
+
+type Pick = Int where 0 <= it < 4
+
+test "neither order, batches nor repeats change what's saved" (batches: List<List<Pick>>) {
+  flights = [flown("a", 0, 6), flown("b", 40, 4), flown("c", 1500, 0), flown("d", 1800, 3)]
+  picked = Set.of(batches.flat_map(batch => batch)).keys().sorted()
+  piecemeal = loaded(batches.map(batch => batch.map(pick => flights[pick])))
+  expect bytes.encode(piecemeal) == bytes.encode(loaded([picked.map(pick => flights[pick])]))
+}
