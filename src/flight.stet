@@ -19,15 +19,17 @@ pub data Flight {
   date: time.Date,  // by the sun at takeoff, so that no club's day is split at midnight in UTC
   takeoff: Int,
   marks: List<Mark>,
+  free_seconds: Int,
   circlings: List<Circling>,   // in free flight
   glides: List<List<Sample>>,  // the rest of its free flight, between the climbs
 }
 
 // Takes one of the flights that `track.flights` returns.
 pub fn Flight.of(name: Str, fixes: [Fix]) -> Flight {
-  var circlings = List<Circling>(), glides = List<List<Sample>>()
+  var circlings = List<Circling>(), glides = List<List<Sample>>(), free_seconds = 0
   for span in power.free_spans(fixes) {
     free = fixes[span.start..span.end]
+    free_seconds += free[free.size - 1].time - free[0].time
     found = circling.circlings(free)
     glides.append(glides_between(found.filter(turns => turns.is_climb()), free))
     circlings.append(found)
@@ -39,6 +41,7 @@ pub fn Flight.of(name: Str, fixes: [Fix]) -> Flight {
     date: solar_date(takeoff) else fail igc.Problem.no_date,
     takeoff: takeoff.time,
     marks: marks_along(fixes),
+    free_seconds,
     circlings,
     glides,
   }

@@ -1,0 +1,29 @@
+// The saved memory, which is a folder with a file for each flying day, such as 2026-06-14.day.
+import bytes
+import error
+import io
+import time
+import ./day { Day }
+
+// Changes a day all at once or not at all, while other runs wait their turn. Returns what `change`
+// says that it did.
+pub fn change_day<E>(
+  folder: Path,
+  date: time.Date,
+  change: pure fn(edit Day) -> Text fails E,
+) -> Text {
+  var summary = ""
+  file: Path = "{folder}/{date}.day"
+  io.update(file, contents => {
+    var day = if contents is some(saved) { decode(saved, file) } else { Day() }
+    summary = change(edit day)
+    bytes.encode(day)
+  })
+
+  summary
+}
+
+fn decode(saved: [u8], file: Path) -> Day {
+  bytes.try_decode<Day>(saved)
+    else fail error.other("{file} is damaged: remove it, and load its flights again")
+}
