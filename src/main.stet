@@ -3,9 +3,11 @@ import cli
 import io
 import system
 import time
+import ./air { Wind }
 import ./flight { Flight }
 import ./igc
 import ./memory
+import ./outlook { Forecast, Outlook }
 import ./report
 import ./track
 
@@ -17,6 +19,7 @@ data Options {
 
 type Command =
   | load(files: Files, Load)  // add flights from IGC files
+  | spots(Spots)              // list the most dependable spots for a forecast
 
 type Files = List<cli.File> where it.size > 0
 
@@ -27,8 +30,20 @@ data Load {
 // This is what an IGC file has room for.
 type Ground = Int where -9999 <= it <= 99_999
 
+data Spots {
+  wind: Wind,            // the forecast wind at flying height, such as 270/12
+  time: time.TimeOfDay,  // the time of day, in UTC
+  top: Top = 10,         // how many spots to list
+}
+
+type Top = Int where it >= 1, "must be at least 1"
+
 Options is cli.Cli { memory as "--memory FOLDER", command as "COMMAND" }
 Load is cli.Cli { ground as "--ground METRES" }
+
+Spots is cli.Cli {
+  wind as "--wind DEGREES/KNOTS", time as "--time HH:MM", top as "--top N"
+}
 
 fn main() -> u8 {
   options = cli.read<Options>("thermals") catch e { return cli.report(e) }
@@ -39,7 +54,18 @@ fn main() -> u8 {
 fn run(folder: Path, command: Command) -> u8 {
   match command {
     :load(files, options) => return load(folder, files, options.ground)
+    :spots(options) => {
+      Console.print(report.spots(outlook_for(folder, options.wind, options.time), options.top))
+    }
   }
+
+  0
+}
+
+fn outlook_for(folder: Path, wind: Wind, time_of_day: time.TimeOfDay) -> Outlook {
+  var found = Outlook(Forecast { wind, hour: time_of_day.hour })
+  for date in memory.dates(folder) { found.add_day(memory.read_day(folder, date).counts) }
+  found
 }
 
 // A file that can't be used doesn't hold up the others, but makes the exit code 1.

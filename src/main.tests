@@ -6,7 +6,7 @@ import ./pilot { Pilot, launched, noon }
 
 const saved_day = "thermal-memory/2026-06-14.day"
 
-// Glides north from the airfield in still air, and may climb 10 km out, at 52.2749,-0.1111.
+// Glides north from the airfield in still air, and may climb 10 km out, at 52.2748,-0.1112.
 fn flown(start: Int, turns: Int) -> Pilot {
   var glider = launched(start: start)
   glider.glide(172)
@@ -105,18 +105,69 @@ test "a damaged day is reported, and never overwritten" with scenarios {
       stderr: "thermals: \"{saved_day}\" is damaged: remove it, and load its flights again\n",
     }
 
+    expect run_command("spots --wind 0/0 --time 12:00").stderr.contains("is damaged")
     expect read_file_bytes(saved_day) == "junk".bytes
+  })
+}
+
+// Loads five days. On each, a glider crosses at 12:00 and another at 12:30, and on all but the last
+// the first of them climbs.
+fn load_week() {
+  for day in 0..5 {
+    write_file("first.igc", flown(noon + day * 86_400, turns: if day < 4 { 6 } else { 0 }).igc(4))
+    write_file("second.igc", flown(noon + day * 86_400 + 1800, turns: 0).igc(4))
+    _ = output_of("load first.igc second.igc")
+  }
+}
+
+test "spots lists where thermals started, with the evidence" with scenarios {
+  with_tool(() => {
+    load_week()
+    expect output_of("spots --wind 000/0 --time 12:30") == """
+      Wind 000/0 (within 3 kt), 11:00 to 14:00 UTC: flown on 4 of 5 days.
+
+      Source           Rating      Chance  Crossings    Days    Climb  Evidence
+      52.2748,-0.1112  dependable     33%     4 of 8  4 of 4  2.0 m/s  moderate
+
+      Crossings and Days give how many found a thermal. Unlisted ground may just be unknown.
+
+      """
+  })
+}
+
+test "other winds and other hours are unknown" with scenarios {
+  with_tool(() => {
+    _ = output_of("load a.igc")
+    conditions = each("--wind 270/15 --time 12:00", "--wind 000/0 --time 16:00")
+    expect output_of("spots {conditions}").ends_with("so all the ground is unknown.\n")
+  })
+}
+
+test "a wrong forecast or a missing memory is an error" with scenarios {
+  with_tool(() => {
+    expect run_command("spots --wind west --time 12:00").stderr.contains("such as 270/12")
+    expect run_command("spots --wind 270/12 --time 25:00").exit_code == 2
+    _ = output_of("--memory elsewhere load a.igc")
+    expect output_of("spots --wind 0/0 --time 12:00 --memory elsewhere").contains("1 of 1 day.")
+    expect run_command("spots --wind 270/12 --time 12:00") == CommandResult {
+      exit_code: 2,
+      stderr: "thermals: there's no memory in thermal-memory yet, so load some flights first\n",
+    }
   })
 }
 
 table Concurrent | arguments: Str {
   load_a         | "load a.igc"
   load_b         | "load b.igc"
+  spots          | "spots --wind 000/0 --time 12:00"
 }
 
 test "two commands at once act as if one ran after the other" with scenarios {
   (first, second) = (each(Concurrent.all), each(Concurrent.all))
-  with_tool(() => check_concurrent(first.arguments, second.arguments))
+  with_tool(() => {
+    _ = output_of("load sled.igc")
+    check_concurrent(first.arguments, second.arguments)
+  })
 }
 
 // This loads one file, since a load of several goes on without one that it can't read.

@@ -23,6 +23,20 @@ pub fn change_day<E>(
   summary
 }
 
+// Returns the dates that have been saved, in order.
+pub fn dates(folder: Path) -> List<time.Date> {
+  names = io.list_names(folder) catch io.Error { reason: :missing, .. } {
+    fail error.other("there's no memory in {folder} yet, so load some flights first")
+  }
+
+  names.filter_map(name => time.Date.parse(try name.strip_suffix(".day")))
+}
+
+pub fn read_day(folder: Path, date: time.Date) -> Day {
+  file: Path = "{folder}/{date}.day"
+  decode(io.read(file), file)
+}
+
 fn decode(saved: [u8], file: Path) -> Day {
   bytes.try_decode<Day>(saved)
     else fail error.other("{file} is damaged: remove it, and load its flights again")

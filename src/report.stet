@@ -3,6 +3,8 @@ import time
 import unicode
 import ./day { Day, Outcome }
 import ./flight { Flight }
+import ./outlook { Outlook }
+import ./rating { Record }
 
 pub fn loaded(date: time.Date, day: Day, flights: [Flight], outcomes: [Outcome]) -> Text {
   var rows = List<List<Text>>()
@@ -38,4 +40,44 @@ fn day_totals(day: Day) -> Text {
 fn clock(seconds: Int) -> Text {
   moment = time.time_of_day(Moment.from_seconds(seconds))
   "{moment.hour.zero_pad(2)}:{moment.minute.zero_pad(2)}"
+}
+
+pub fn spots(outlook: Outlook, top: Size) -> Text {
+  ranked = outlook.spots()
+  body = if outlook.like_days == 0 {
+    "Nobody has flown in such conditions, so all the ground is unknown."
+  } else if ranked.is_empty() {
+    "No spot has shown itself in such conditions yet."
+  } else {
+    "{record_table(ranked.first_items(top))}\n\nCrossings and Days give how many found a thermal. Unlisted ground may just be unknown."
+  }
+
+  "{forecast_heading(outlook)}\n\n{body}"
+}
+
+fn forecast_heading(outlook: Outlook) -> Text {
+  forecast = outlook.forecast
+  (from, to) = ((forecast.hour + 23) % 24, (forecast.hour + 2) % 24)
+  wind = "Wind {forecast.wind} (within {forecast.tolerance().to_fixed(0)} kt)"
+  hours = "{from.zero_pad(2)}:00 to {to.zero_pad(2)}:00 UTC"
+  "{wind}, {hours}: flown on {outlook.like_days} of {outlook.days.with_noun("day", "days")}."
+}
+
+fn record_table(records: [Record]) -> Text {
+  var rows: List<List<Text>> = [
+    ["Source", "Rating", "Chance", "Crossings", "Days", "Climb", "Evidence"],
+  ]
+  for record in records {
+    rows.push([
+      if record.source() is some(source) { "{source}" } else { "-" },
+      record.rating().name,
+      if record.rating() == :unknown { "-" } else { "{record.chance() / 10}%" },
+      "{record.count.thermals} of {record.crossings()}",
+      "{record.thermal_days} of {record.days}",
+      if record.climb_rate() is some(rate) { "{rate.to_fixed(1)} m/s" } else { "-" },
+      record.evidence().name,
+    ])
+  }
+
+  unicode.format_table(rows, [:left, :left, :right, :right, :right, :right]).trim_end()
 }
