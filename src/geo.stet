@@ -95,11 +95,20 @@ fn read_degrees(text: Str, limit: Size) -> Int? {
 
 // A cell is 0.01° from south to north and 0.015° from west to east, which at 50° of latitude is
 // about 1.1 km each way. Tracing a thermal to the ground isn't much more exact than that.
-pub const cell_height = 10_000
-pub const cell_width = 15_000
+const cell_height = 10_000
+const cell_width = 15_000
 
 pub data Cell { row: Int, column: Int }
 
 pub fn Point.cell(self) -> Cell {
   Cell { row: @latitude.floor_div(cell_height), column: @longitude.floor_div(cell_width) }
 }
+
+// Returns the cell that's this many cells away. Beyond a pole, that's one that no point is in.
+pub fn Cell.shifted(self, north: Int, east: Int) -> Cell {
+  Cell { row: @row + north, column: wrapped((@column + east) * cell_width).floor_div(cell_width) }
+}
+
+// These give the middle of the cell, in degrees.
+pub fn Cell.latitude(self) -> F64 { (F64(@row) + 0.5) * F64(cell_height) / 1e6 }
+pub fn Cell.longitude(self) -> F64 { (F64(@column) + 0.5) * F64(cell_width) / 1e6 }

@@ -31,3 +31,8 @@ test "a point is read and printed in degrees" {
   expect "{airfield}" == "52.1800,-0.1100"
   expect Point.read(each("52.18", "91,0", "0,181", "nan,0", "a,b", "")) is none
 }
+
+test "cells go on across the 180th meridian" {
+  last = Point { latitude: 0, longitude: 179_999_999 }.cell()
+  expect last.shifted(north: 0, east: 1) == Point { latitude: 0, longitude: -half_turn }.cell()
+}

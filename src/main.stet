@@ -5,6 +5,7 @@ import system
 import time
 import ./air { Wind }
 import ./flight { Flight }
+import ./geo { Point }
 import ./igc
 import ./memory
 import ./outlook { Forecast, Outlook }
@@ -20,6 +21,8 @@ data Options {
 type Command =
   | load(files: Files, Load)  // add flights from IGC files
   | spots(Spots)              // list the most dependable spots for a forecast
+  | at(place: Point, At)      // say what's known of one place, given as LATITUDE,LONGITUDE
+  | map(Chart)                // draw a map of the ground's ratings for a forecast
 
 type Files = List<cli.File> where it.size > 0
 
@@ -36,6 +39,19 @@ data Spots {
   top: Top = 10,         // how many spots to list
 }
 
+data At {
+  wind: Wind,            // the forecast wind at flying height, such as 270/12
+  time: time.TimeOfDay,  // the time of day, in UTC
+}
+
+data Chart {
+  wind: Wind,            // the forecast wind at flying height, such as 270/12
+  time: time.TimeOfDay,  // the time of day, in UTC
+  around: Point?,        // the middle of the map (the ground that's crossed most, if left out)
+  radius: Radius = 15,   // how many cells to show on each side, each about 1 km
+}
+
+type Radius = Int where 0 <= it <= 1000, "must be from 0 to 1000"
 type Top = Int where it >= 1, "must be at least 1"
 
 Options is cli.Cli { memory as "--memory FOLDER", command as "COMMAND" }
@@ -56,6 +72,13 @@ fn run(folder: Path, command: Command) -> u8 {
     :load(files, options) => return load(folder, files, options.ground)
     :spots(options) => {
       Console.print(report.spots(outlook_for(folder, options.wind, options.time), options.top))
+    }
+    :at(place, options) => {
+      Console.print(report.place(outlook_for(folder, options.wind, options.time), place))
+    }
+    :map(options) => {
+      found = outlook_for(folder, options.wind, options.time)
+      Console.print(report.map(found, options.around, options.radius))
     }
   }
 

@@ -139,7 +139,42 @@ test "other winds and other hours are unknown" with scenarios {
   with_tool(() => {
     _ = output_of("load a.igc")
     conditions = each("--wind 270/15 --time 12:00", "--wind 000/0 --time 16:00")
-    expect output_of("spots {conditions}").ends_with("so all the ground is unknown.\n")
+    expect output_of("{each("spots", "map")} {conditions}")
+      .ends_with("so all the ground is unknown.\n")
+  })
+}
+
+test "ground that was tried is poor, and ground that nobody crossed is unknown" with scenarios {
+  with_tool(() => {
+    load_week()
+    write_file("late.igc", flown(noon + 3600, turns: 0).igc(4))
+    write_file("later.igc", flown(noon + 5400, turns: 0).igc(4))
+    _ = output_of("load late.igc later.igc")
+    expect output_of("at 52.255,-0.11 --wind 000/0 --time 12:00").ends_with("""
+      The ground at 52.2550,-0.1100 is rated poor.
+
+      Source  Rating  Chance  Crossings    Days  Climb  Evidence
+      -       poor        0%    0 of 10  0 of 4      -  moderate
+
+      """)
+    expect output_of("at -33.5,151 --wind 000/0 --time 12:00").ends_with(
+      "The ground at -33.5000,151.0000 is unknown: it has no crossings in such conditions.\n"
+    )
+    expect output_of("map --wind 000/0 --time 12:00 --around 52.275,-0.11 --radius 3") == """
+      Wind 000/0 (within 3 kt), 11:00 to 14:00 UTC: flown on 4 of 5 days.
+
+              |-0.158   |-0.083
+       52.305 . . . . . . .
+       52.295 . . . x . . .
+       52.285 . . . x . . .
+       52.275 . . . + . . .
+       52.265 . . . x . . .
+       52.255 . . . x . . .
+       52.245 . . . x . . .
+
+      # dependable   + mixed   x poor   o unsure   . unknown
+
+      """
   })
 }
 

@@ -59,3 +59,8 @@ pub fn Outlook.spots(self) -> List<Record> {
   ranked.sort_by(((cell, record)) => (-record.chance(), -record.days, cell.row, cell.column))
   ranked.map(((_, record)) => record)
 }
+
+// Returns the cell that has been crossed most, which will be near the airfield.
+pub fn Outlook.busiest_cell(self) -> Cell? {
+  @records.keys().max_by(cell => (@records[cell].crossings(), cell.row, cell.column))
+}

@@ -15,7 +15,14 @@ pub data Record {
 }
 
 pub type Evidence = nothing | weak | moderate | strong
-pub type Rating = unknown | unsure | poor | mixed | dependable
+
+pub table Rating | symbol: Str {
+  dependable     | "#"
+  mixed          | "+"
+  poor           | "x"
+  unsure         | "o"
+  unknown        | "."
+}
 
 pub fn Record.crossings(self) -> Int { @count.thermals + @count.blanks }
 

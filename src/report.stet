@@ -3,8 +3,11 @@ import time
 import unicode
 import ./day { Day, Outcome }
 import ./flight { Flight }
+import ./geo { Cell, Point }
 import ./outlook { Outlook }
-import ./rating { Record }
+import ./rating { Rating, Record }
+
+const all_unknown = "Nobody has flown in such conditions, so all the ground is unknown."
 
 pub fn loaded(date: time.Date, day: Day, flights: [Flight], outcomes: [Outcome]) -> Text {
   var rows = List<List<Text>>()
@@ -45,7 +48,7 @@ fn clock(seconds: Int) -> Text {
 pub fn spots(outlook: Outlook, top: Size) -> Text {
   ranked = outlook.spots()
   body = if outlook.like_days == 0 {
-    "Nobody has flown in such conditions, so all the ground is unknown."
+    all_unknown
   } else if ranked.is_empty() {
     "No spot has shown itself in such conditions yet."
   } else {
@@ -53,6 +56,49 @@ pub fn spots(outlook: Outlook, top: Size) -> Text {
   }
 
   "{forecast_heading(outlook)}\n\n{body}"
+}
+
+pub fn place(outlook: Outlook, point: Point) -> Text {
+  record = outlook.record(point.cell())
+  body = if record.crossings() == 0 {
+    "The ground at {point} is unknown: it has no crossings in such conditions."
+  } else if record.rating() == :unknown {
+    "The ground at {point} is unknown: gliders have only flown downwind of it."
+  } else {
+    "The ground at {point} is rated {record.rating().name}.\n\n{record_table([record])}"
+  }
+
+  "{forecast_heading(outlook)}\n\n{body}"
+}
+
+// The map shows `radius` cells on each side of its centre, with north at the top.
+pub fn map(outlook: Outlook, around: Point?, radius: Size) -> Text {
+  heading = forecast_heading(outlook)
+  centre = around?.cell() else outlook.busiest_cell() else return "{heading}\n\n{all_unknown}"
+  var text = "{heading}\n\n{longitude_scale(centre, radius)}\n"
+  for north in reverse -radius..=radius {
+    text.add(centre.shifted(north, east: 0).latitude().to_fixed(3).pad_start(margin - 1))
+    for east in -radius..=radius {
+      text.add(" {outlook.record(centre.shifted(north, east)).rating().symbol}")
+    }
+
+    text.add("\n")
+  }
+
+  "{text}\n{Rating.all.map(rating => "{rating.symbol} {rating.name}").join("   ")}"
+}
+
+// How many characters come before a row's first cell.
+const margin = 8
+
+// Labels every fifth column, with a bar above the cell that's meant.
+fn longitude_scale(centre: Cell, radius: Size) -> Text {
+  var scale = " ".repeat(margin)
+  for east in -radius..=radius by 5 {
+    scale.add("|{centre.shifted(north: 0, east).longitude().to_fixed(3)}".pad_end(10))
+  }
+
+  scale.trim_end()
 }
 
 fn forecast_heading(outlook: Outlook) -> Text {
