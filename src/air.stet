@@ -36,8 +36,9 @@ pub fn Wind.velocity(self) -> Vector {
 }
 
 pub fn Wind.of(velocity: Vector) -> Wind {
+  knots = rounded(in_knots(velocity).length())
   toward = rounded(Vector { north: 1.0 }.turn_to(velocity))
-  Wind { from_degrees: toward + 180, knots: rounded(in_knots(velocity).length()) }
+  Wind { from_degrees: if knots == 0 { 0 } else { toward + 180 }, knots }
 }
 
 pub fn in_knots(velocity: Vector) -> Vector { velocity.times(knots_per_metre_per_second) }

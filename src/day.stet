@@ -49,6 +49,19 @@ spec fn knows(flights: [Flight], flight: Flight) -> Bool {
   any known in flights { known.is_same_as(flight) }
 }
 
+// Removes the flights that were loaded from a file, and returns how many there were.
+pub fn Day.forget(edit self, name: Str) -> Size {
+  before = @flights.size
+  @flights.retain(flight => flight.name != name)
+  @recount()
+  before - @flights.size
+}
+
+pub fn Day.report_wind(edit self, wind: Wind) {
+  @reported_wind = wind
+  @recount()
+}
+
 // Returns none if nobody circled and no wind was reported. Then nothing can be counted.
 pub fn Day.air(self) -> Air? { air_of(@flights, @reported_wind) }
 

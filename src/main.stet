@@ -1,5 +1,6 @@
 // The command line. Each command reads its files here, and leaves the decisions to other modules.
 import cli
+import error
 import io
 import system
 import time
@@ -20,9 +21,12 @@ data Options {
 
 type Command =
   | load(files: Files, Load)  // add flights from IGC files
-  | spots(Spots)              // list the most dependable spots for a forecast
-  | at(place: Point, At)      // say what's known of one place, given as LATITUDE,LONGITUDE
-  | map(Chart)                // draw a map of the ground's ratings for a forecast
+  | spots(Spots)  // list the most dependable spots for a forecast
+  | at(place: Point, At)  // say what's known of one place, given as LATITUDE,LONGITUDE
+  | map(Chart)  // draw a map of the ground's ratings for a forecast
+  | day(date: time.Date)  // list one day's flights and thermals
+  | wind(date: time.Date, wind: Wind)  // give the wind for a day on which nobody circled
+  | forget(date: time.Date, name: Text)  // take back a day's flights from one file
 
 type Files = List<cli.File> where it.size > 0
 
@@ -80,6 +84,12 @@ fn run(folder: Path, command: Command) -> u8 {
       found = outlook_for(folder, options.wind, options.time)
       Console.print(report.map(found, options.around, options.radius))
     }
+    :day(date) => {
+      require_loaded(folder, date)
+      Console.print(report.flying_day(date, memory.read_day(folder, date)))
+    }
+    :wind(date, wind) => report_wind(folder, date, wind)
+    :forget(date, name) => forget(folder, date, name)
   }
 
   0
@@ -87,8 +97,43 @@ fn run(folder: Path, command: Command) -> u8 {
 
 fn outlook_for(folder: Path, wind: Wind, time_of_day: time.TimeOfDay) -> Outlook {
   var found = Outlook(Forecast { wind, hour: time_of_day.hour })
-  for date in memory.dates(folder) { found.add_day(memory.read_day(folder, date).counts) }
+  for date in memory.dates(folder) {
+    day = memory.read_day(folder, date)
+    if not day.flights.is_empty() { found.add_day(day.counts) }
+  }
+
   found
+}
+
+fn require_loaded(folder: Path, date: time.Date) {
+  if not memory.dates(folder).has(date) {
+    fail error.other("no flight has been loaded for {system.unquoted_line("{date}")}")
+  }
+}
+
+fn report_wind(folder: Path, date: time.Date, wind: Wind) {
+  require_loaded(folder, date)
+  summary = memory.change_day(folder, date, (edit day) => {
+    if day.flights.any(flight => not flight.circlings.is_empty()) {
+      fail error.other("gliders circled on that day, so its wind has been measured")
+    }
+
+    day.report_wind(wind)
+    "{date}: the wind was {wind}. {report.day_totals(day)}"
+  })
+
+  Console.print(summary)
+}
+
+fn forget(folder: Path, date: time.Date, name: Str) {
+  require_loaded(folder, date)
+  summary = memory.change_day(folder, date, (edit day) => {
+    removed = day.forget(name)
+    if removed == 0 { fail error.other("that day has no flight from {name}") }
+    "{date}: forgot {removed.with_noun("flight", "flights")}. {report.day_totals(day)}"
+  })
+
+  Console.print(summary)
 }
 
 // A file that can't be used doesn't hold up the others, but makes the exit code 1.

@@ -191,10 +191,63 @@ test "a wrong forecast or a missing memory is an error" with scenarios {
   })
 }
 
+test "day lists the flights, and each thermal once" with scenarios {
+  with_tool(() => {
+    _ = output_of("load b.igc a.igc")
+    lines = output_of("day 2026-06-14").lines().map(line => copy line)
+    expect lines[..6] == [
+      "2026-06-14: The day has 1 thermal, and 6 crossings that found nothing.",
+      "",
+      "  a.igc  12:00  1 climb in 7 min of free flight",
+      "  b.igc  12:01  1 climb in 6 min of free flight",
+      "",
+      "From   To     Source           Wind     Climb  Gliders",
+    ]
+    expect lines[6..] == ["12:06  12:08  52.2748,-0.1111  000/0  2.0 m/s        2"]
+    expect run_command("day 2026-06-15") == CommandResult {
+      exit_code: 2,
+      stderr: "thermals: no flight has been loaded for 2026-06-15\n",
+    }
+  })
+}
+
+test "a day on which nobody circled is counted once it's given a wind" with scenarios {
+  with_tool(() => {
+    query = "at 52.255,-0.11 --wind 000/0 --time 12:00"
+    expect output_of("load sled.igc").contains("nothing is counted until")
+    expect output_of(query).contains("is unknown")
+    expect output_of("wind 2026-06-14 000/0")
+      == "2026-06-14: the wind was 000/0. The day has 0 thermals, and 7 crossings that found nothing.\n"
+    expect output_of(query).contains("is rated unsure")
+
+    _ = output_of("load a.igc")
+    expect run_command("wind 2026-06-14 270/20").stderr.contains("has been measured")
+    expect run_command("wind 2026-06-15 270/20").stderr.contains("no flight has been loaded")
+  })
+}
+
+test "forgetting a flight undoes loading it" with scenarios {
+  with_tool(() => {
+    _ = output_of("load sled.igc")
+    before = read_file_bytes(saved_day) else panic("it was saved")
+    _ = output_of("load a.igc")
+    expect output_of("forget 2026-06-14 a.igc").starts_with("2026-06-14: forgot 1 flight.")
+    expect read_file_bytes(saved_day) == before
+    expect run_command("forget 2026-06-14 a.igc")
+      == CommandResult { exit_code: 2, stderr: "thermals: that day has no flight from a.igc\n" }
+
+    _ = output_of("forget 2026-06-14 sled.igc")
+    expect output_of("day 2026-06-14") == "2026-06-14: The day has no flights.\n"
+    expect output_of("spots --wind 0/0 --time 12:00").contains("flown on 0 of 0 days")
+  })
+}
+
 table Concurrent | arguments: Str {
   load_a         | "load a.igc"
   load_b         | "load b.igc"
   spots          | "spots --wind 000/0 --time 12:00"
+  wind           | "wind 2026-06-14 270/10"
+  forget         | "forget 2026-06-14 sled.igc"
 }
 
 test "two commands at once act as if one ran after the other" with scenarios {
@@ -207,8 +260,9 @@ test "two commands at once act as if one ran after the other" with scenarios {
 
 // This loads one file, since a load of several goes on without one that it can't read.
 test "whatever fails, a day is the old one or the new one" with scenarios {
+  command = each("load b.igc", "wind 2026-06-14 270/10", "forget 2026-06-14 sled.igc")
   with_tool(() => {
-    _ = output_of("load a.igc")
-    check_all_or_nothing("load b.igc")
+    _ = output_of("load sled.igc")
+    check_all_or_nothing(command)
   })
 }

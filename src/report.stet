@@ -1,11 +1,13 @@
 // The text that the commands print.
 import time
 import unicode
+import ./air { Wind }
 import ./day { Day, Outcome }
 import ./flight { Flight }
 import ./geo { Cell, Point }
 import ./outlook { Outlook }
 import ./rating { Rating, Record }
+import ./thermal { Thermal }
 
 const all_unknown = "Nobody has flown in such conditions, so all the ground is unknown."
 
@@ -23,15 +25,43 @@ pub fn loaded(date: time.Date, day: Day, flights: [Flight], outcomes: [Outcome])
   "{heading}\n{unicode.format_table(rows, []).trim_end()}"
 }
 
+pub fn flying_day(date: time.Date, day: Day) -> Text {
+  var parts: List<Text> = ["{date}: {day_totals(day)}"]
+  if not day.flights.is_empty() {
+    parts.push(unicode.format_table(day.flights.map(flight => flight_row(flight)), []).trim_end())
+  }
+
+  thermals = if day.air() is some(day_air) { thermal.thermals(day.flights, day_air) } else { [] }
+  if not thermals.is_empty() { parts.push(thermal_table(thermals)) }
+  parts.join("\n\n")
+}
+
+fn thermal_table(thermals: [Thermal]) -> Text {
+  var rows: List<List<Text>> = [["From", "To", "Source", "Wind", "Climb", "Gliders"]]
+  for found in thermals {
+    rows.push([
+      clock(found.start),
+      clock(found.end),
+      "{found.source}",
+      "{Wind.of(found.wind)}",
+      "{found.climb_rate.to_fixed(1)} m/s",
+      "{found.gliders}",
+    ])
+  }
+
+  unicode.format_table(rows, [:left, :left, :left, :left, :right, :right]).trim_end()
+}
+
 fn flight_row(flight: Flight) -> List<Text> {
   climbs = flight.climbs().size.with_noun("climb", "climbs")
   free = "{flight.free_seconds / 60} min of free flight"
   ["  {flight.name}", clock(flight.takeoff), "{climbs} in {free}"]
 }
 
-fn day_totals(day: Day) -> Text {
+pub fn day_totals(day: Day) -> Text {
+  if day.flights.is_empty() { return "The day has no flights." }
   if day.air() is none {
-    return "Nobody circled, so the wind is unknown and nothing is counted yet."
+    return "Nobody circled, so nothing is counted until the wind command gives the day's wind."
   }
 
   counts = day.counts.by_slot.values()
