@@ -8,6 +8,7 @@ const min_leg_seconds = 3
 // In a longer gap than this, the glider could have done anything.
 const max_leg_seconds = 15
 
+const min_takeoff_speed = 10.0  // over the ground, in metres per second
 const min_flight_height = 100
 const min_flight_seconds = 120
 
@@ -44,10 +45,16 @@ fn thinned(log: [Fix]) -> List<Fix> {
   kept
 }
 
-// Prefers the takeoff to the landing, which may have been in a field somewhere else.
+// Prefers the takeoff to the landing, which may have been in a field somewhere else. Rests in
+// between are left out, since a glider can stand still over the ground in a strong wind.
 fn ground_height(fixes: [Fix]) -> Int? {
-  top = try fixes.find_max_by(fix => fix.height)
-  resting_height(fixes[..top]) else resting_height(fixes)
+  is_fast = List.filled_by(fixes.size, index => {
+    index > 0 and velocity(fixes[index - 1], fixes[index]).length() >= min_takeoff_speed
+  })
+
+  takeoff = is_fast.find(true) else fixes.size
+  landing = is_fast.find_last_where(fast => fast) else 0
+  resting_height(fixes[..takeoff]) else resting_height(fixes[landing..])
 }
 
 // This is the median, since a recorder's first heights can be far off.

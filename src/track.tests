@@ -28,6 +28,14 @@ test "a long wait after landing on a hill doesn't move the ground" {
   expect flights(glider.fixes).map(flight => top(flight)) == [750]
 }
 
+test "nor does hovering into a strong wind" {
+  var glider = launched()
+  glider.wind = Vector { north: -24.0 }
+  glider.fly(600, climb: 0.2)
+  glider.fly(100, climb: 1.0, airspeed: 40.0)
+  expect flights(glider.fixes).map(flight => top(flight)).first() == 750
+}
+
 test "a log that starts in the air takes the ground from its landing" {
   var glider = launched()
   glider.land()
