@@ -50,13 +50,22 @@ pub fn Outlook.record(self, cell: Cell) -> Record {
   Record { ..@records.get(cell) else Record {}, is_overflown: @overflown.has(cell) }
 }
 
-// Returns the cells that have had a thermal and may be worth a try, with the best chance first.
+// Returns the cells that have had a thermal and may be worth a try. The dependable ones come
+// first, so that one good day can't outrank them, and then the best chance.
 pub fn Outlook.spots(self) -> List<Record> {
   var ranked = @records.map((cell, _) => (cell, @record(cell)))
   ranked.retain(
     ((_, record)) => record.count.thermals > 0 and record.rating() is not (:poor | :unknown)
   )
-  ranked.sort_by(((cell, record)) => (-record.chance(), -record.days, cell.row, cell.column))
+  ranked.sort_by(
+    ((cell, record)) => (
+      record.rating() != :dependable,
+      -record.chance(),
+      -record.days,
+      cell.row,
+      cell.column,
+    )
+  )
   ranked.map(((_, record)) => record)
 }
 

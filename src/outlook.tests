@@ -67,3 +67,10 @@ test "spots are ranked by chance, without the poor ones" {
   expect outlook.spots().map(spot => (spot.count.thermals, spot.crossings()))
     == [(6, 9), (30, 120), (1, 1)]
 }
+
+test "one good day doesn't outrank a spot that has proved itself" {
+  var outlook = Outlook(forecast("270/12"))
+  for _ in 0..5 { outlook.add_day(day_of([(1, 2, 2)])) }
+  outlook.add_day(day_of([(2, 8, 0)]))
+  expect outlook.spots().map(spot => spot.rating()) == [:dependable, :unsure]
+}
