@@ -15,6 +15,8 @@ pub type Day {
 
 pub Day is Bytes { is_saved = true }
 
+claim every day: Day { bytes.try_decode<Day>(bytes.encode(day)) == day }
+
 pub fn Day.new() -> Day { Day {} }
 
 pub type Outcome = added | known_as(Text)

@@ -26,6 +26,12 @@ test "a flight that's loaded again changes nothing, under any name or from anoth
   expect bytes.encode(day) == bytes.encode(loaded([[first]]))
 }
 
+test "a day reads back exactly as it was saved" {
+  var day = loaded([[flown("a", delay: 0, turns: 6)]])
+  day.report_wind(Wind { from_degrees: 5, knots: 7 })
+  expect bytes.try_decode<Day>(bytes.encode(day)) == day
+}
+
 test "a late flight joins the thermal that it shared" {
   day = loaded([[flown("a", delay: 0, turns: 6)], [flown("b", delay: 60, turns: 4)]])
   expect (day.flights.size, thermal_count(day)) == (2, 1)

@@ -1,4 +1,5 @@
 // Places on the Earth, the distances between them, and the grid that counts are kept on.
+import bytes { Bytes }
 
 const earth_radius = 6_371_000.0  // in metres
 const half_turn = 180_000_000
@@ -8,6 +9,8 @@ pub type Latitude = Int where -90_000_000 <= it <= 90_000_000
 pub type Longitude = Int where -180_000_000 <= it < 180_000_000
 
 pub data Point { latitude: Latitude, longitude: Longitude }
+
+pub Point is Bytes
 
 // A distance over the ground in metres, or a velocity in metres per second.
 pub data Vector { east: F64 = 0.0, north: F64 = 0.0 }
@@ -72,19 +75,29 @@ pub fn Point.moved(self, offset: Vector) -> Point {
   }
 }
 
-pub Point is Shown, FromText {
-  misfit = "must be a latitude and a longitude in degrees, such as 52.18,-0.11"
-
+pub Point is Shown {
   fn text(self) -> Text {
     "{(F64(@latitude) / 1e6).to_fixed(4)},{(F64(@longitude) / 1e6).to_fixed(4)}"
   }
+}
 
-  fn read(text: Str) -> Point? {
+// A point as a person types it. Point itself mustn't be FromText, or it would be saved as its text,
+// which is rounded.
+pub data Place { point: Point }
+
+pub Place is Shown, FromText {
+  misfit = "must be a latitude and a longitude in degrees, such as 52.18,-0.11"
+
+  fn text(self) -> Text { "{@point}" }
+
+  fn read(text: Str) -> Place? {
     (latitude, longitude) = text.cut(',')
-    Point {
+    point = Point {
       latitude: try read_degrees(latitude, 90_000_000),
       longitude: wrapped(try read_degrees(try longitude, half_turn)),
     }
+
+    Place { point }
   }
 }
 

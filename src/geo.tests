@@ -27,9 +27,9 @@ test "cells are the same size on both sides of zero" {
 }
 
 test "a point is read and printed in degrees" {
-  expect Point.read("52.18, -0.11") == airfield
+  expect Place.read("52.18, -0.11")?.point == airfield
   expect "{airfield}" == "52.1800,-0.1100"
-  expect Point.read(each("52.18", "91,0", "0,181", "nan,0", "a,b", "")) is none
+  expect Place.read(each("52.18", "91,0", "0,181", "nan,0", "a,b", "")) is none
 }
 
 test "cells go on across the 180th meridian" {

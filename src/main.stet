@@ -6,7 +6,7 @@ import system
 import time
 import ./air { Wind }
 import ./flight { Flight }
-import ./geo { Point }
+import ./geo { Place }
 import ./igc
 import ./memory
 import ./outlook { Forecast, Outlook }
@@ -22,7 +22,7 @@ data Options {
 type Command =
   | load(files: Files, Load)  // add flights from IGC files
   | spots(Spots)  // list the most dependable spots for a forecast
-  | at(place: Point, At)  // say what's known of one place, given as LATITUDE,LONGITUDE
+  | at(place: Place, At)  // say what's known of one place, given as LATITUDE,LONGITUDE
   | map(Chart)  // draw a map of the ground's ratings for a forecast
   | day(date: time.Date)  // list one day's flights and thermals
   | wind(date: time.Date, wind: Wind)  // give the wind for a day on which nobody circled
@@ -51,7 +51,7 @@ data At {
 data Chart {
   wind: Wind,            // the forecast wind at flying height, such as 270/12
   time: time.TimeOfDay,  // the time of day, in UTC
-  around: Point?,        // the middle of the map (the ground that's crossed most, if left out)
+  around: Place?,        // the middle of the map (the ground that's crossed most, if left out)
   radius: Radius = 15,   // how many cells to show on each side, each about 1 km
 }
 
@@ -78,11 +78,11 @@ fn run(folder: Path, command: Command) -> u8 {
       Console.print(report.spots(outlook_for(folder, options.wind, options.time), options.top))
     }
     :at(place, options) => {
-      Console.print(report.place(outlook_for(folder, options.wind, options.time), place))
+      Console.print(report.place(outlook_for(folder, options.wind, options.time), place.point))
     }
     :map(options) => {
       found = outlook_for(folder, options.wind, options.time)
-      Console.print(report.map(found, options.around, options.radius))
+      Console.print(report.map(found, options.around?.point, options.radius))
     }
     :day(date) => {
       require_loaded(folder, date)

@@ -203,7 +203,7 @@ test "day lists the flights, and each thermal once" with scenarios {
       "",
       "From   To     Source           Wind     Climb  Gliders",
     ]
-    expect lines[6..] == ["12:06  12:08  52.2748,-0.1111  000/0  2.0 m/s        2"]
+    expect lines[6..] == ["12:06  12:08  52.2748,-0.1112  000/0  2.0 m/s        2"]
     expect run_command("day 2026-06-15") == CommandResult {
       exit_code: 2,
       stderr: "thermals: no flight has been loaded for 2026-06-15\n",
