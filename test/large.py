@@ -1,0 +1,55 @@
+#!/usr/bin/env python3
+"""Runs each command on a competition day, and the forecasts on ten years of club days."""
+import datetime
+import glob
+import os
+import pathlib
+import random
+import shutil
+import subprocess
+import sys
+
+sys.dont_write_bytecode = True
+sys.path.insert(0, str(pathlib.Path(__file__).resolve().parent.parent / "demo"))
+import season
+
+
+def run(*arguments):
+    return subprocess.run(
+        [os.environ["PROGRAM"], *arguments], check=True, stdout=subprocess.PIPE, text=True
+    ).stdout
+
+
+def ask(memory):
+    forecast = ["--memory", memory, "--wind", "270/10", "--time", "13:00"]
+    assert "is rated" in run("at", "%f,%f" % season.AIRFIELD, *forecast)
+    assert len(run("map", "--radius", "1000", *forecast).splitlines()) == 2001 + 5
+    return run("spots", *forecast)
+
+
+# 100 gliders fly for five hours each, with a fix every second.
+rng = random.Random(2)
+weather = season.Weather(rng, is_westerly=True)
+for number in range(100):
+    glider = season.Glider(rng, weather, 11 * 3600 + 20 * number)
+    glider.interval = 1
+    glider.fly(40, 0, 0)
+    glider.fly(300, 32, 3)
+    while glider.time < 16 * 3600:
+        goal = complex(rng.gauss(0, 20000), rng.gauss(0, 20000))
+        while glider.height > 600:
+            glider.steer(goal, 30, -1.5)
+        glider.climb()
+    pathlib.Path(f"{number}.igc").write_text("\n".join(["HFDTE010526", "I013638ENL"] + glider.lines))
+
+assert "100 new flights" in run("--memory", "contest", "load", *glob.glob("*.igc"))
+assert "Gliders" in run("--memory", "contest", "day", "2026-05-01")
+assert "forgot 1 flight" in run("--memory", "contest", "forget", "2026-05-01", "7.igc")
+assert "on 1 of 1 day" in ask("contest")
+
+season.make("logs", days=1, flights=12)
+run("--memory", "decade", "load", *glob.glob("logs/*.igc"))
+for day in range(1, 1500):
+    date = datetime.date(2026, 5, 1) - datetime.timedelta(days=day)
+    shutil.copy("decade/2026-05-01.day", f"decade/{date}.day")
+assert "of 1,500 days" in ask("decade")
