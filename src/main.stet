@@ -65,6 +65,13 @@ Spots is cli.Cli {
   wind as "--wind DEGREES/KNOTS", time as "--time HH:MM", top as "--top N"
 }
 
+At is cli.Cli { wind as "--wind DEGREES/KNOTS", time as "--time HH:MM" }
+
+Chart is cli.Cli {
+  wind as "--wind DEGREES/KNOTS", time as "--time HH:MM"
+  around as "--around LATITUDE,LONGITUDE", radius as "--radius N"
+}
+
 fn main() -> u8 {
   options = cli.read<Options>("thermals") catch e { return cli.report(e) }
   folder: Path = options.memory?.path() else "thermal-memory"

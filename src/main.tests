@@ -178,6 +178,13 @@ test "ground that was tried is poor, and ground that nobody crossed is unknown" 
   })
 }
 
+test "each command that takes a forecast says how to write it" with scenarios {
+  command = each("spots", "at", "map")
+  with_tool(() => {
+    expect output_of("{command} --help").contains("--wind DEGREES/KNOTS")
+  })
+}
+
 test "a wrong forecast or a missing memory is an error" with scenarios {
   with_tool(() => {
     expect run_command("spots --wind west --time 12:00").stderr.contains("such as 270/12")

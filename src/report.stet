@@ -134,7 +134,7 @@ fn longitude_scale(centre: Cell, radius: Size) -> Text {
 fn forecast_heading(outlook: Outlook) -> Text {
   forecast = outlook.forecast
   (from, to) = ((forecast.hour + 23) % 24, (forecast.hour + 2) % 24)
-  wind = "Wind {forecast.wind} (within {forecast.tolerance().to_fixed(0)} kt)"
+  wind = "Wind {forecast.wind} (within {forecast.tolerance()} kt)"
   hours = "{from.zero_pad(2)}:00 to {to.zero_pad(2)}:00 UTC"
   "{wind}, {hours}: flown on {outlook.like_days} of {outlook.days.with_noun("day", "days")}."
 }
