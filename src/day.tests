@@ -1,5 +1,6 @@
-import ./geo { Vector }
+import ./geo { Point, Vector }
 import ./pilot { launched, noon }
+import ./track
 
 fn flown(name: Str, delay: Int, turns: Int, interval: Int = 2) -> Flight {
   var glider = launched(Vector { east: 5.0 }, noon + delay)
@@ -50,4 +51,36 @@ test "neither order, batches nor repeats change what's saved" (batches: List<Lis
   picked = Set.of(batches.flat_map(batch => batch)).keys().sorted()
   piecemeal = loaded(batches.map(batch => batch.map(pick => flights[pick])))
   expect bytes.encode(piecemeal) == bytes.encode(loaded([picked.map(pick => flights[pick])]))
+}
+
+type Move =
+  | fly(seconds: u8, climb: i8, airspeed: u8, turn: i8)
+  | circle
+  | wait
+  | skip(seconds: i16)
+  | jump(to: Point)
+
+test "no track, however wild, stops a load or counts twice" (
+  wind_east: i8,
+  start: Point,
+  moves: List<Move>,
+) {
+  var glider = launched(Vector { east: F64(wind_east) / 4.0 })
+  for move in moves.first_items(8) {
+    match move {
+      :fly(seconds, climb, airspeed, turn) => {
+        glider.fly(seconds, F64(climb) / 4.0, F64(airspeed) / 2.0, F64(turn))
+      }
+      :circle => glider.circle(4)
+      :wait => glider.wait(20)
+      :skip(seconds) => glider.time += seconds
+      :jump(to) => glider.position = pilot.airfield.offset_to(to)
+    }
+  }
+
+  // Moves the whole track, which may put it over a pole or the 180th meridian.
+  var log = glider.fixes.sorted_by(fix => fix.time)
+  for edit fix in log { fix.at = start.moved(pilot.airfield.offset_to(fix.at)) }
+  flights = track.flights(log, fallback_ground: 0).map(fixes => Flight.of("wild", fixes))
+  expect loaded([flights, flights]) == loaded([flights])
 }
