@@ -2,7 +2,7 @@
 
 ## Open questions
 - **What has a glider "crossed" when there's wind?** Its air left the ground upwind, so a crossing is traced back just as a climb is. Otherwise the ground below a leaning thermal would get the blame while the source got the credit. To keep the spec's promise either way, ground that no glider has been directly over is never called poor.
-- **How is an engine known in a log with no engine sensor?** Only by how it flies: the launch, a long straight climb, or circles too wide or fast for a soaring glider. An engine that's started in the air and flown in slow, tight circles can't be told from a thermal, so such logs shouldn't be loaded.
+- **How is an engine known in a log with no engine sensor?** Only by how it flies: the launch, a long straight climb, or circles too wide for a soaring glider. An engine that's started in the air and flown in slow, tight circles can't be told from a thermal, so such logs shouldn't be loaded.
 - **Should the first thermal after release count?** Not if the glider climbs on without first losing height, since a track can't show where the tow ended. That loses some real climbs, which is the safer mistake.
 - **How high is the ground?** There's no terrain map, so it's taken to be level with the airfield. Under hills, a source is placed too far upwind.
 
@@ -14,3 +14,21 @@
 5. A thermal is credited to the ground that it came from, under the wind and time of day that it had.
 6. A spot ranks by how often it works when it's crossed, and not by how often it's visited or by one lucky climb.
 7. What I've loaded is never lost or half saved, whether a load crashes or two run at once.
+
+## Other rules
+- Logs are IGC files. A damaged fix is skipped with a warning, and one that's marked invalid is skipped silently.
+- Height is the pressure altitude, or the GPS altitude if the pressure never changes. The ground is where the glider rested before takeoff, or else after landing, or else `load --ground METRES`.
+- A log is cut into flights wherever the glider stands still, even if it's hovering in a strong wind. A flight has to last 2 minutes and reach 100 m.
+- A flight belongs to the date at its takeoff by the sun, and not by UTC.
+- An engine is on if ENL or MOP is 400 or more, if RPM is 100 or more, or between the events EON and EOF.
+- Free flight starts once the glider has lost 40 m. It has to lose that again after an engine has run, after it gains 150 m without circling, and after a jump or a gap of over 15 s in the log.
+- A climb is two circles or more, each within 45 s and 1,000 m, that gain 30 m at 0.3 m/s or better.
+- The wind at a place is the mean drift of the day's circles, in which the long and the nearby count most. A thermal is taken to rise 1 m/s faster than gliders climb in it, and is traced from its lowest climb.
+- Climbs share a thermal if they're within 10 minutes of each other, and within 600 m in the drifting air or at the ground. A thermal that's in use all afternoon is one event, in the hour when it was first found.
+- A crossing found nothing if it spent 10 s in a cell's air above 150 m, and sank at 0.3 m/s or more. Flying straight through lift counts neither way.
+- A cell's empty crossings within 10 minutes of a first one count as one, and those within 5 minutes of its thermal don't count.
+- Two logs are the same flight if they overlap for half of the shorter, and are within 150 m for nine tenths of that. The first to be loaded is kept, even if it's the shorter, so forget it to load a better one.
+- A forecast uses the counts from its hour and the hour on each side, in winds that differ from its own, as velocities, by at most 3 knots plus a quarter of its speed.
+- `spots` lists dependable cells first, and then goes by chance. It leaves out those that are poor or unknown, or have had no thermal.
+- A source on the edge between two cells is shared between them, and looks weaker than it is.
+- A load of several days saves them one at a time. If it's interrupted, running it again finishes it.
