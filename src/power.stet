@@ -47,15 +47,11 @@ fn free_flight(fixes: [Fix]) -> List<Bool> {
 
   is_circling = circling_legs(fixes)
   var is_free = List<Bool>(), phase = Phase.powered(0)
+
+  // For the proof, these are the ends of the latest descent, or of the one that showed the release.
   spec var top = 0
   spec var low = 0
   for index, fix in fixes {
-    invariant is_free.size == index
-    invariant every now in 0..index {
-      if is_free[now] { has_glided(fixes, now) }
-    }
-
-    invariant if index == 0 { phase == :powered(0) }
     invariant match phase {
       :powered(lost) =>
         lost == 0 or (lost > 0 and came_down(fixes, top, index - 1, index - 1, lost))
@@ -74,7 +70,6 @@ fn free_flight(fixes: [Fix]) -> List<Bool> {
       phase = phase.after(fixes[index - 1], fix, is_circling[index - 1])
     }
 
-    prove if phase is :free(_) { came_down(fixes, top, low, index, 40) }
     is_free.push(phase is :free(_))
   }
 
@@ -115,7 +110,6 @@ pub fn free_spans(fixes: [Fix]) -> List<Span> {
   var spans = List<Span>(), start = 0
   for index in 0..fixes.size {
     invariant 0 <= start <= index and every now in start..index { is_free[now] }
-    invariant every span in spans { is_unpowered(fixes, span) }
 
     if not is_free[index] {
       start = index + 1

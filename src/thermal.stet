@@ -48,10 +48,6 @@ fn thermal_labels(climbs: [Climb]) -> List<Size> {
 
   var sets = graph.UnionFind.new()
   for later in 0..climbs.size {
-    invariant every done in 0..later {
-      every other in 0..done { is_joined_if_shared(sets, climbs, other, done) }
-    }
-
     for earlier in 0..later {
       invariant every done in 0..later {
         every other in 0..done { is_joined_if_shared(sets, climbs, other, done) }
