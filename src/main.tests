@@ -249,6 +249,170 @@ test "forgetting a flight undoes loading it" with scenarios {
   })
 }
 
+// A launch and a glide to the north, by thousandths of a minute of latitude and by height.
+const way_to_field = [
+  (30300, 120),
+  (30300, 120),
+  (30300, 120),
+  (30332, 144),
+  (30397, 192),
+  (30462, 240),
+  (30527, 288),
+  (30591, 336),
+  (30656, 384),
+  (30721, 432),
+  (30786, 480),
+  (30845, 500),
+  (30899, 492),
+  (30953, 484),
+  (31007, 476),
+  (31061, 468),
+  (31115, 460),
+  (31169, 456),
+  (31223, 456),
+  (31277, 456),
+]
+
+// One circle, by latitude and longitude.
+const circle_over_field = [
+  (31328, 30434),
+  (31348, 30357),
+  (31317, 30291),
+  (31265, 30302),
+  (31246, 30379),
+  (31277, 30444),
+]
+
+// Returns a log that climbs over the field at 51.5216,-1.5062 in still air, on 2026-05-01.
+fn field_log(hour: Int, minute: Int, second: Int, turns: Int, rate: Int) -> Text {
+  var fixes = way_to_field.map(((north, height)) => (north, 30450, height))
+  for index in 0..6 * turns {
+    (north, west) = circle_over_field[index % 6]
+    fixes.push((north, west, 456 + rate * (4 * index + 2)))
+  }
+
+  for north in [31331, 31385] { fixes.push((north, 30450, 456 + rate * 24 * turns)) }
+  var text = "AXXX001\nHFDTE010526\nI013638ENL\n"
+  for index, (north, west, height) in fixes {
+    time = 3600 * hour + 60 * minute + second + 4 * index
+    clock = "{time / 3600}{(time / 60 % 60).zero_pad(2)}{(time % 60).zero_pad(2)}"
+    text.add("B{clock}51{north}N001{west}WA{height.zero_pad(5)}{height.zero_pad(5)}030\n")
+  }
+
+  text
+}
+
+// Sixteen gliders climb over the field, nine minutes apart. Returns the command that loads them.
+fn write_busy_day() -> Text {
+  var command = "load"
+  for index in 0..16 {
+    name = "g{(index + 1).zero_pad(2)}.igc"
+    write_file(name, field_log(11, 5 + 9 * index, 52, turns: 4, rate: 2))
+    command.add(" {name}")
+  }
+
+  command
+}
+
+fn expect_busy_day() {
+  expect output_of("day 2026-05-01") == """
+    2026-05-01: The day has 8 thermals, and 0 crossings that found nothing.
+
+      g01.igc  11:06  1 climb in 1 min of free flight
+      g02.igc  11:15  1 climb in 1 min of free flight
+      g03.igc  11:24  1 climb in 1 min of free flight
+      g04.igc  11:33  1 climb in 1 min of free flight
+      g05.igc  11:42  1 climb in 1 min of free flight
+      g06.igc  11:51  1 climb in 1 min of free flight
+      g07.igc  12:00  1 climb in 1 min of free flight
+      g08.igc  12:09  1 climb in 1 min of free flight
+      g09.igc  12:18  1 climb in 1 min of free flight
+      g10.igc  12:27  1 climb in 1 min of free flight
+      g11.igc  12:36  1 climb in 1 min of free flight
+      g12.igc  12:45  1 climb in 1 min of free flight
+      g13.igc  12:54  1 climb in 1 min of free flight
+      g14.igc  13:03  1 climb in 1 min of free flight
+      g15.igc  13:12  1 climb in 1 min of free flight
+      g16.igc  13:21  1 climb in 1 min of free flight
+
+    From   To     Source           Wind     Climb  Gliders
+    11:07  11:17  51.5216,-1.5062  000/0  2.0 m/s        2
+    11:25  11:35  51.5216,-1.5062  000/0  2.0 m/s        2
+    11:43  11:53  51.5216,-1.5062  000/0  2.0 m/s        2
+    12:01  12:11  51.5216,-1.5062  000/0  2.0 m/s        2
+    12:19  12:29  51.5216,-1.5062  000/0  2.0 m/s        2
+    12:37  12:47  51.5216,-1.5062  000/0  2.0 m/s        2
+    12:55  13:05  51.5216,-1.5062  000/0  2.0 m/s        2
+    13:13  13:23  51.5216,-1.5062  000/0  2.0 m/s        2
+
+    """
+  expect output_of("at 51.5216,-1.5062 --wind 000/0 --time 14:00") == """
+    Wind 000/0 (within 3 kt), 13:00 to 16:00 UTC: flown on 1 of 1 day.
+
+    The ground at 51.5216,-1.5062 is rated unsure.
+
+    Source           Rating  Chance  Crossings    Days    Climb  Evidence
+    51.5216,-1.5062  unsure     33%     2 of 2  1 of 1  2.0 m/s  weak
+
+    """
+  expect output_of("spots --wind 000/0 --time 12:00") == """
+    Wind 000/0 (within 3 kt), 11:00 to 14:00 UTC: flown on 1 of 1 day.
+
+    Source           Rating  Chance  Crossings    Days    Climb  Evidence
+    51.5216,-1.5062  unsure     66%     8 of 8  1 of 1  2.0 m/s  weak
+
+    Crossings and Days give how many found a thermal. Unlisted ground may just be unknown.
+
+    """
+}
+
+test "a field that's in use for hours gives one thermal after another" with scenarios {
+  with_tool(() => {
+    expect output_of(write_busy_day()).starts_with(
+      "2026-05-01: 16 new flights. The day has 8 thermals, and 0 crossings that found nothing.\n"
+    )
+    expect_busy_day()
+  })
+}
+
+test "a gaggle that spans two hours counts once in the forecasts for either" with scenarios {
+  with_tool(() => {
+    for (name, minute) in [("a.igc", 49), ("b.igc", 55), ("c.igc", 61)] {
+      write_file(name, field_log(12, minute, 20, turns: 18, rate: 1))
+    }
+
+    expect output_of("load a.igc c.igc") == """
+      2026-05-01: 2 new flights. The day has 2 thermals, and 0 crossings that found nothing.
+        a.igc  12:49  1 climb in 7 min of free flight
+        c.igc  13:01  1 climb in 7 min of free flight
+
+      """
+    expect output_of("load b.igc") == """
+      2026-05-01: 1 new flight. The day has 1 thermal, and 0 crossings that found nothing.
+        b.igc  12:55  1 climb in 7 min of free flight
+
+      """
+    expect output_of("spots --wind 000/0 --time 14:00") == """
+      Wind 000/0 (within 3 kt), 13:00 to 16:00 UTC: flown on 1 of 1 day.
+
+      Source           Rating  Chance  Crossings    Days    Climb  Evidence
+      51.5216,-1.5062  unsure     20%     1 of 1  1 of 1  1.0 m/s  weak
+
+      Crossings and Days give how many found a thermal. Unlisted ground may just be unknown.
+
+      """
+    expect output_of("spots --wind 000/0 --time 13:00") == """
+      Wind 000/0 (within 3 kt), 12:00 to 15:00 UTC: flown on 1 of 1 day.
+
+      Source           Rating  Chance  Crossings    Days    Climb  Evidence
+      51.5216,-1.5062  unsure     20%     1 of 1  1 of 1  1.0 m/s  weak
+
+      Crossings and Days give how many found a thermal. Unlisted ground may just be unknown.
+
+      """
+  })
+}
+
 table Concurrent | arguments: Str {
   load_a         | "load a.igc"
   load_b         | "load b.igc"
