@@ -37,13 +37,20 @@ pub fn thermals(flights: [Flight], day_air: Air) -> List<Thermal> {
   groups.map((_, group) => merged(group))
 }
 
-// Gives each climb a number that stands for its thermal. The climbs are in order of time.
+// Gives each climb the position of its thermal's first climb. The climbs are in order of time.
 fn thermal_labels(climbs: [Climb]) -> List<Size> {
   claim result.size == climbs.size
   claim every later in 0..climbs.size {
     every earlier in 0..later {
       if is_shared(climbs[earlier], climbs[later]) { result[earlier] == result[later] }
     }
+  }
+
+  // However steady the traffic, a thermal doesn't go on gathering gliders that climb alone.
+  claim every index in 0..climbs.size {
+    result[index] <= index
+      and (climbs[index].turns.entry.time - climbs[result[index]].turns.entry.time <= lifetime
+        or has_company(climbs, index))
   }
 
   var sets = graph.UnionFind.new()
@@ -60,6 +67,15 @@ fn thermal_labels(climbs: [Climb]) -> List<Size> {
   }
 
   sets.labels(climbs.size)
+}
+
+spec fn has_company(climbs: [Climb], index: Int) -> Bool {
+  (any earlier in 0..index { is_together(climbs[earlier], climbs[index]) })
+    or (any later in index + 1..climbs.size { is_together(climbs[index], climbs[later]) })
+}
+
+fn is_together(earlier: Climb, later: Climb) -> Bool {
+  later.turns.entry.time <= earlier.turns.exit.time and is_shared(earlier, later)
 }
 
 spec fn is_joined_if_shared(sets: graph.UnionFind, climbs: [Climb], a: Int, b: Int) -> Bool {
