@@ -40,29 +40,72 @@ pub fn thermals(flights: [Flight], day_air: Air) -> List<Thermal> {
 // Gives each climb the position of its thermal's first climb. The climbs are in order of time.
 fn thermal_labels(climbs: [Climb]) -> List<Size> {
   claim result.size == climbs.size
-  claim every later in 0..climbs.size {
-    every earlier in 0..later {
-      if is_shared(climbs[earlier], climbs[later]) { result[earlier] == result[later] }
-    }
-  }
 
   // However steady the traffic, a thermal doesn't go on gathering gliders that climb alone.
   claim every index in 0..climbs.size {
     result[index] <= index
-      and (climbs[index].turns.entry.time - climbs[result[index]].turns.entry.time <= lifetime
-        or has_company(climbs, index))
+      and (is_in_time(climbs[result[index]], climbs[index]) or has_company(climbs, index))
   }
 
+  // A gaggle is never split.
+  claim every later in 0..climbs.size {
+    every earlier in 0..later {
+      if is_together(climbs[earlier], climbs[later]) { result[earlier] == result[later] }
+    }
+  }
+
+  // A climb doesn't start a thermal if it's in time for that of an earlier one that it's close to.
+  claim every later in 0..climbs.size {
+    every earlier in 0..later {
+      if is_close(climbs[earlier], climbs[later])
+          and is_in_time(climbs[result[earlier]], climbs[later]) {
+        result[later] < later
+      }
+    }
+  }
+
+  gaggles = gaggle_labels(climbs)
+  var labels = List<Size>()
+  for index, first in gaggles {
+    labels.push(if first < index { labels[first] } else { next_label(climbs, gaggles, labels) })
+  }
+
+  labels
+}
+
+// Finds the thermal for the gaggle that starts with the first climb that has no label yet. That's
+// the earliest one that it can join, or else a new one.
+fn next_label(climbs: [Climb], gaggles: [Size], labels: [Size]) -> Size {
+  first = labels.size
+  var members = List<Size>(), earliest = first
+  for index in first..gaggles.size {
+    if gaggles[index] == first { members.push(index) }
+  }
+
+  for other, gaggle in gaggles {
+    if labels.get(gaggle) is some(label)
+        and label < earliest
+        and is_in_time(climbs[label], climbs[first])
+        and members.any(own => is_close(climbs[min(own, other)], climbs[max(own, other)])) {
+      earliest = label
+    }
+  }
+
+  earliest
+}
+
+// Gives each climb the position of its gaggle's first climb.
+fn gaggle_labels(climbs: [Climb]) -> List<Size> {
   var sets = graph.UnionFind.new()
   for later in 0..climbs.size {
     for earlier in 0..later {
       invariant every done in 0..later {
-        every other in 0..done { is_joined_if_shared(sets, climbs, other, done) }
+        every other in 0..done { is_joined_if_together(sets, climbs, other, done) }
       }
 
-      invariant every other in 0..earlier { is_joined_if_shared(sets, climbs, other, later) }
+      invariant every other in 0..earlier { is_joined_if_together(sets, climbs, other, later) }
 
-      if is_shared(climbs[earlier], climbs[later]) { _ = sets.union(earlier, later) }
+      if is_together(climbs[earlier], climbs[later]) { _ = sets.union(earlier, later) }
     }
   }
 
@@ -74,19 +117,24 @@ spec fn has_company(climbs: [Climb], index: Int) -> Bool {
     or (any later in index + 1..climbs.size { is_together(climbs[index], climbs[later]) })
 }
 
-fn is_together(earlier: Climb, later: Climb) -> Bool {
-  later.turns.entry.time <= earlier.turns.exit.time and is_shared(earlier, later)
-}
-
-spec fn is_joined_if_shared(sets: graph.UnionFind, climbs: [Climb], a: Int, b: Int) -> Bool {
-  if is_shared(climbs[a], climbs[b]) {
+spec fn is_joined_if_together(sets: graph.UnionFind, climbs: [Climb], a: Int, b: Int) -> Bool {
+  if is_together(climbs[a], climbs[b]) {
     sets.smallest_in_set(a) == sets.smallest_in_set(b)
   } else {
     true
   }
 }
 
-fn is_shared(earlier: Climb, later: Climb) -> Bool {
+// Says whether a gaggle starts soon enough to join a thermal, given the first climb of each.
+fn is_in_time(thermal: Climb, gaggle: Climb) -> Bool {
+  gaggle.turns.entry.time - thermal.turns.entry.time <= lifetime
+}
+
+fn is_together(earlier: Climb, later: Climb) -> Bool {
+  later.turns.entry.time <= earlier.turns.exit.time and is_close(earlier, later)
+}
+
+fn is_close(earlier: Climb, later: Climb) -> Bool {
   later.turns.entry.time - earlier.turns.exit.time <= lifetime
     and (is_in_same_air(earlier, later) or is_in_same_plume(earlier, later))
 }

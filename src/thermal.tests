@@ -44,10 +44,29 @@ test "and one that finds the same place later, and climbs at another rate" {
   expect glider_counts([climber(rate: 3.0), climber(delay: 400, rate: 0.8)]) == [2]
 }
 
-test "gliders that never met are one thermal if another shared it with both" {
-  (first, last) = (climber(), climber(delay: 1200))
-  expect glider_counts([first, last]) == [1, 1]
-  expect glider_counts([first, last, climber(delay: 600)]) == [3]
+test "gliders that never met are one thermal if others circled with them in turn" {
+  gliders = List.filled_by(11, index => climber(delay: 120 * index))
+  expect glider_counts([gliders[0], gliders[10]]) == [1, 1]
+  expect glider_counts(gliders) == [11]
+}
+
+test "a thermal can be joined for just 10 minutes" {
+  expect glider_counts([climber(), climber(delay: 1200), climber(delay: 600)]) == [2, 1]
+  expect glider_counts([climber(), climber(delay: 604)]) == [1, 1]
+}
+
+test "a gaggle that starts in time joins whole, even if only its last climb is close" {
+  aside = climber(delay: 560, from: Vector { north: 800.0 })
+  between = climber(delay: 680, from: Vector { north: 400.0 })
+  expect glider_counts([climber(), aside]) == [1, 1]
+  expect glider_counts([climber(), aside, between]) == [3]
+}
+
+test "a climb between two thermals joins the earlier, and leaves them apart" {
+  aside = climber(delay: 60, from: Vector { north: 900.0 })
+  between = climber(delay: 400, from: Vector { north: 500.0 })
+  expect glider_counts([aside, between]) == [2]
+  expect glider_counts([climber(), aside, between]) == [2, 1]
 }
 
 test "a glider that loses a thermal and finds it again has found one" {
