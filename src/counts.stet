@@ -1,4 +1,5 @@
 // Turns a day's flights into counts for each cell, by wind and time of day.
+import bytes { Bytes }
 import ./air { Air, Wind }
 import ./circling { Sample }
 import ./flight { Flight }
@@ -19,16 +20,27 @@ const samples_per_wind = 20
 
 pub type Hour = Int where 0 <= it < 24
 
-// The wind is a velocity in whole knots, and the hour is in UTC.
-pub data Conditions { wind_east: Int, wind_north: Int, hour: Hour }
+// The wind is a velocity in whole knots, and the hours are in UTC. A thermal is counted under all
+// of its hours together, and not under each, so that no forecast can add it up twice.
+pub data Conditions { wind_east: Int, wind_north: Int, hours: List<Hour> }
 
-pub fn Conditions.of(wind: Vector, time: Int) -> Conditions {
-  knots = air.in_knots(wind)
-  Conditions {
-    wind_east: rounded(knots.east),
-    wind_north: rounded(knots.north),
-    hour: time.floor_div(3600).floor_mod(24),
+pub Conditions is Bytes {
+  version = 2
+
+  fn upgrade(take old: ConditionsV1) -> Conditions {
+    Conditions { wind_east: old.wind_east, wind_north: old.wind_north, hours: [old.hour] }
   }
+}
+
+data ConditionsV1 { wind_east: Int, wind_north: Int, hour: Hour }
+
+pub ConditionsV1 is Bytes
+
+pub fn Conditions.of(wind: Vector, times: [Int]) -> Conditions {
+  knots = air.in_knots(wind)
+  var hours = List<Hour>()
+  for time in times { hours.push_unique(time.floor_div(3600).floor_mod(24)) }
+  Conditions { wind_east: rounded(knots.east), wind_north: rounded(knots.north), hours }
 }
 
 pub data Slot { cell: Cell, conditions: Conditions }
@@ -72,7 +84,7 @@ pub fn Counts.of(flights: [Flight], day_air: Air) -> Counts {
 
   thermals = thermal.thermals(flights, day_air)
   for found in thermals {
-    counts.add(found.source.cell(), Conditions.of(found.wind, found.start), Count {
+    counts.add(found.source.cell(), Conditions.of(found.wind, found.climb_starts), Count {
       thermals: 1,
       total_climb_rate: rounded(found.climb_rate * 100.0),
       total_latitude: found.source.latitude,
@@ -81,7 +93,7 @@ pub fn Counts.of(flights: [Flight], day_air: Air) -> Counts {
   }
 
   for blank in blanks_among(passes, thermals) {
-    counts.add(blank.cell, Conditions.of(blank.wind, blank.first.time), Count { blanks: 1 })
+    counts.add(blank.cell, Conditions.of(blank.wind, [blank.first.time]), Count { blanks: 1 })
   }
 
   counts

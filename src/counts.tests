@@ -74,7 +74,7 @@ test "a blank is traced upwind, and kept under its wind and hour" {
   counts = counts_of([glider], westerly)
 
   // At 10 km north it's 2,170 m east and 518 m up, in air that took 207 s to rise.
-  conditions = Conditions { wind_east: 12, wind_north: 0, hour: 13 }
+  conditions = Conditions { wind_east: 12, wind_north: 0, hours: [13] }
   expect counts.by_slot.get(Slot { cell: cell_at(890, 10_000), conditions }) == Count { blanks: 1 }
   expect counts.in_cell(cell_at(2170, 10_000)) == (0, 0)
   expect counts.overflown.has(cell_at(2170, 10_000))

@@ -41,7 +41,8 @@ test "a late flight joins the thermal that it shared" {
 test "a flight that never circled is counted once another shows the wind" {
   (straight, circled) = (flown("a", delay: 3600, turns: 0), flown("b", delay: 0, turns: 6))
   expect loaded([[straight]]).counts == Counts {}
-  expect loaded([[straight], [circled]]).counts.by_slot.any((slot, _) => slot.conditions.hour == 13)
+  expect loaded([[straight], [circled]]).counts.by_slot
+    .any((slot, _) => slot.conditions.hours == [13])
 }
 
 type Pick = Int where 0 <= it < 4

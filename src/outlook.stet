@@ -11,7 +11,7 @@ pub data Forecast { wind: Wind, hour: Hour }
 pub fn Forecast.tolerance(self) -> F64 { 3.0 + F64(@wind.knots) / 4.0 }
 
 fn Forecast.is_like(self, conditions: Conditions) -> Bool {
-  if (conditions.hour - @hour).floor_mod(24) is not (23 | 0 | 1) { return false }
+  if not conditions.hours.any(hour => (hour - @hour).floor_mod(24) is 23 | 0 | 1) { return false }
   wind = Vector { east: F64(conditions.wind_east), north: F64(conditions.wind_north) }
 
   // The slack keeps the sine's rounding from deciding a wind that's just at the edge.

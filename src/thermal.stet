@@ -14,6 +14,7 @@ const reach = 600.0
 pub data Thermal {
   start: Int,
   end: Int,
+  climb_starts: List<Int>,  // in order
   source: Point,
   wind: Vector,
   climb_rate: F64,
@@ -165,6 +166,7 @@ fn merged(climbs: [Climb]) -> Thermal {
   Thermal {
     start: climbs[0].turns.entry.time,
     end,
+    climb_starts: climbs.map(climb => climb.turns.entry.time),
     source: source_of(lowest.turns.entry, lowest.wind, climb_rate),
     wind: lowest.wind,
     climb_rate,
