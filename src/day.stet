@@ -7,17 +7,28 @@ import ./air { Air, Wind }
 import ./counts { Counts, air_of }
 import ./flight { Flight }
 
+// Raise this whenever the same flights would be counted differently. Saved days then follow.
+const current_rules = 2
+
 pub type Day {
   pub readonly flights: List<Flight> = [],
   pub readonly reported_wind: Wind? = none,
   pub readonly counts: Counts = Counts {},
+  rules: Int = 1,  // that the counts were made by
 }
 
 pub Day is Bytes { is_saved = true }
 
 claim every day: Day { bytes.try_decode<Day>(bytes.encode(day)) == day }
 
-pub fn Day.new() -> Day { Day {} }
+pub fn Day.new() -> Day { Day { rules: current_rules } }
+
+// Returns none if the bytes are damaged. A day that other rules counted is counted afresh.
+pub fn Day.read(saved: [u8]) -> Day? {
+  var day = try bytes.try_decode<Day>(saved)
+  if day.rules != current_rules { day.recount() }
+  day
+}
 
 pub type Outcome = added | known_as(Text)
 
@@ -71,4 +82,5 @@ fn Day.recount(edit self) {
   // This way, the order of loading can't decide a tie or how a sum is rounded.
   @flights.sort_by(flight => (flight.takeoff, flight.name[..]))
   @counts = if @air() is some(day_air) { Counts.of(@flights, day_air) } else { Counts {} }
+  @rules = current_rules
 }

@@ -375,6 +375,24 @@ test "a field that's in use for hours gives one thermal after another" with scen
   })
 }
 
+// The first release saved this for the busy day, which it counted as one thermal.
+const old_busy_day: [u8] = embed "../test/first-rules.day"
+
+test "a day that was saved under the first rules is judged by today's" with scenarios {
+  file = "thermal-memory/2026-05-01.day"
+  with_tool(() => {
+    load = write_busy_day()
+    _ = output_of(load)
+    fresh = read_file_bytes(file) else panic("it was saved")
+    write_file(file, old_busy_day)
+    expect_busy_day()
+    expect read_file_bytes(file) == old_busy_day
+
+    expect output_of(load).starts_with("2026-05-01: 0 new flights. The day has 8 thermals,")
+    expect read_file_bytes(file) == fresh
+  })
+}
+
 test "a gaggle that spans two hours counts once in the forecasts for either" with scenarios {
   with_tool(() => {
     for (name, minute) in [("a.igc", 49), ("b.igc", 55), ("c.igc", 61)] {

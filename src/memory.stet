@@ -38,6 +38,5 @@ pub fn read_day(folder: Path, date: time.Date) -> Day {
 }
 
 fn decode(saved: [u8], file: Path) -> Day {
-  bytes.try_decode<Day>(saved)
-    else fail error.other("{file} is damaged: remove it, and load its flights again")
+  Day.read(saved) else fail error.other("{file} is damaged: remove it, and load its flights again")
 }
