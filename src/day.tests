@@ -54,6 +54,15 @@ test "neither order, batches nor repeats change what's saved" (batches: List<Lis
   expect bytes.encode(piecemeal) == bytes.encode(loaded([picked.map(pick => flights[pick])]))
 }
 
+test "nor does the order of two flights with one name that took off together" {
+  var beside = launched(Vector { east: 5.0 }, from: Vector { east: 400.0 })
+  beside.glide(60)
+  beside.circle(6)
+  beside.glide(200)
+  (first, second) = (flown("a", delay: 0, turns: 6), beside.flight("a"))
+  expect loaded([[first], [second]]).counts == loaded([[second], [first]]).counts
+}
+
 type Move =
   | fly(seconds: u8, climb: i8, airspeed: u8, turn: i8)
   | circle
