@@ -1,4 +1,6 @@
 // Draws a day's traffic over one cell, and checks what each forecast makes of it.
+import bytes
+import random
 import ./air { Wind }
 import ./circling { Circling, Sample }
 import ./day { Day }
@@ -126,4 +128,15 @@ test "every climb's hour is credited, and no gaggle counts twice" (
     around = gaggles.count(gaggle => gaggle.any(visit => visit.starts_around(hour)))
     expect min(around, 1) <= credited(day, hour) <= around
   }
+}
+
+test "neither the order of loading nor its batches decide a tie" (arrivals: Arrivals, seed: u64) {
+  // The flights all take off together, and share two names.
+  var flights = flights_of(visits_of(0, arrivals)), rng = random.new(seed)
+  for edit flight in flights { flight.name = "{rng.below(2)}.igc" }
+  var at_once = Day(), piecemeal = Day()
+  _ = at_once.load(flights)
+  rng.shuffle(edit flights)
+  for batch in flights.chunks(1 + rng.below(4)) { _ = piecemeal.load(batch) }
+  expect bytes.encode(piecemeal) == bytes.encode(at_once)
 }
