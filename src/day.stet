@@ -79,8 +79,9 @@ pub fn Day.report_wind(edit self, wind: Wind) {
 pub fn Day.air(self) -> Air? { air_of(@flights, @reported_wind) }
 
 fn Day.recount(edit self) {
-  // This way, the order of loading can't decide a tie or how a sum is rounded.
-  @flights.sort_by(flight => (flight.takeoff, flight.name[..]))
+  // This way, the order of loading can't decide a tie or how a sum is rounded. Flights can't tie
+  // here, since two with the same takeoff and marks are the same flight.
+  @flights.sort_by(flight => (flight.takeoff, flight.name[..], flight.marks[..]))
   @counts = if @air() is some(day_air) { Counts.of(@flights, day_air) } else { Counts {} }
   @rules = current_rules
 }

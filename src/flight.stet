@@ -14,6 +14,8 @@ const max_recorder_difference = 150.0
 // Where the glider was on a whole minute since 1970.
 pub data Mark { minute: Int, at: Point }
 
+Mark is Ordered
+
 pub data Flight {
   name: Text,
   date: time.Date,  // by the sun at takeoff, so that no club's day is split at midnight in UTC

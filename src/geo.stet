@@ -11,6 +11,7 @@ pub type Longitude = Int where -180_000_000 <= it < 180_000_000
 pub data Point { latitude: Latitude, longitude: Longitude }
 
 pub Point is Bytes
+Point is Ordered
 
 // A distance over the ground in metres, or a velocity in metres per second.
 pub data Vector { east: F64 = 0.0, north: F64 = 0.0 }
