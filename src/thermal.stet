@@ -41,11 +41,13 @@ pub fn thermals(flights: [Flight], day_air: Air) -> List<Thermal> {
 // Gives each climb the position of its thermal's first climb. The climbs are in order of time.
 fn thermal_labels(climbs: [Climb]) -> List<Size> {
   claim result.size == climbs.size
+  claim every index in 0..climbs.size {
+    result[index] <= index and result[result[index]] == result[index]
+  }
 
   // However steady the traffic, a thermal doesn't go on gathering gliders that climb alone.
   claim every index in 0..climbs.size {
-    result[index] <= index
-      and (is_in_time(climbs[result[index]], climbs[index]) or has_company(climbs, index))
+    if is_alone(climbs, index) { is_in_time(climbs[result[index]], climbs[index]) }
   }
 
   // A gaggle is never split.
@@ -58,7 +60,7 @@ fn thermal_labels(climbs: [Climb]) -> List<Size> {
   // A climb doesn't start a thermal if it's in time for that of an earlier one that it's close to.
   claim every later in 0..climbs.size {
     every earlier in 0..later {
-      if is_close(climbs[earlier], climbs[later])
+      if is_close(climbs[earlier], climbs[later]) returns true
           and is_in_time(climbs[result[earlier]], climbs[later]) {
         result[later] < later
       }
@@ -68,6 +70,26 @@ fn thermal_labels(climbs: [Climb]) -> List<Size> {
   gaggles = gaggle_labels(climbs)
   var labels = List<Size>()
   for index, first in gaggles {
+    invariant labels.size == index
+    invariant every done in 0..index {
+      labels[done] <= done and labels[labels[done]] == labels[done]
+    }
+
+    invariant every done in 0..index { labels[done] <= gaggles[done] }
+    invariant every done in 0..index { labels[done] == labels[gaggles[done]] }
+    invariant every done in 0..index {
+      gaggles[done] < done or is_in_time(climbs[labels[done]], climbs[done])
+    }
+
+    invariant every later in 0..index {
+      every earlier in 0..later {
+        if is_close(climbs[earlier], climbs[later]) returns true
+            and is_in_time(climbs[labels[earlier]], climbs[later]) {
+          labels[later] < later
+        }
+      }
+    }
+
     labels.push(if first < index { labels[first] } else { next_label(climbs, gaggles, labels) })
   }
 
@@ -77,13 +99,38 @@ fn thermal_labels(climbs: [Climb]) -> List<Size> {
 // Finds the thermal for the gaggle that starts with the first climb that has no label yet. That's
 // the earliest one that it can join, or else a new one.
 fn next_label(climbs: [Climb], gaggles: [Size], labels: [Size]) -> Size {
+  proved require labels.size < gaggles.size == climbs.size, gaggles[labels.size] == labels.size
+  proved require every done in 0..labels.size {
+    gaggles[done] <= done and labels[done] <= done and labels[done] == labels[gaggles[done]]
+  }
+
+  claim result <= labels.size and is_in_time(climbs[result], climbs[labels.size])
+  claim result == labels.size or labels.has(result)
+  claim every earlier in 0..labels.size {
+    if is_close(climbs[earlier], climbs[labels.size]) returns true
+        and is_in_time(climbs[labels[earlier]], climbs[labels.size]) {
+      result <= labels[earlier]
+    }
+  }
+
   first = labels.size
-  var members = List<Size>(), earliest = first
-  for index in first..gaggles.size {
+  var members: List<Size> = [first], earliest = first
+  for index in first + 1..gaggles.size {
+    invariant members.size > 0 and members[0] == first
+
     if gaggles[index] == first { members.push(index) }
   }
 
   for other, gaggle in gaggles {
+    invariant earliest <= first and is_in_time(climbs[earliest], climbs[first])
+    invariant earliest == first or labels.has(earliest)
+    invariant every earlier in 0..min(other, first) {
+      if is_close(climbs[earlier], climbs[first]) returns true
+          and is_in_time(climbs[labels[earlier]], climbs[first]) {
+        earliest <= labels[earlier]
+      }
+    }
+
     if labels.get(gaggle) is some(label)
         and label < earliest
         and is_in_time(climbs[label], climbs[first])
@@ -97,25 +144,53 @@ fn next_label(climbs: [Climb], gaggles: [Size], labels: [Size]) -> Size {
 
 // Gives each climb the position of its gaggle's first climb.
 fn gaggle_labels(climbs: [Climb]) -> List<Size> {
+  claim result.size == climbs.size
+  claim every index in 0..climbs.size {
+    result[index] == index or (result[index] < index and not is_alone(climbs, index))
+  }
+
+  claim every later in 0..climbs.size {
+    every earlier in 0..later {
+      if is_together(climbs[earlier], climbs[later]) { result[earlier] == result[later] }
+    }
+  }
+
   var sets = graph.UnionFind.new()
   for later in 0..climbs.size {
     for earlier in 0..later {
+      invariant every index in 0..climbs.size {
+        first = sets.smallest_in_set(index)
+        first == index
+          or (0 <= first < index and not is_alone(climbs, index) and not is_alone(climbs, first))
+      }
+
       invariant every done in 0..later {
         every other in 0..done { is_joined_if_together(sets, climbs, other, done) }
       }
 
       invariant every other in 0..earlier { is_joined_if_together(sets, climbs, other, later) }
 
-      if is_together(climbs[earlier], climbs[later]) { _ = sets.union(earlier, later) }
+      if is_together(climbs[earlier], climbs[later]) {
+        prove not is_alone(climbs, earlier) and not is_alone(climbs, later)
+        prove not is_alone(climbs, sets.smallest_in_set(earlier))
+        prove not is_alone(climbs, sets.smallest_in_set(later))
+        _ = sets.union(earlier, later)
+      }
     }
   }
 
   sets.labels(climbs.size)
 }
 
-spec fn has_company(climbs: [Climb], index: Int) -> Bool {
-  (any earlier in 0..index { is_together(climbs[earlier], climbs[index]) })
-    or (any later in index + 1..climbs.size { is_together(climbs[index], climbs[later]) })
+spec fn is_alone(climbs: [Climb], index: Int) -> Bool {
+  opaque
+
+  (every earlier in 0..index { is_apart(climbs[earlier], climbs[index]) })
+    and (every later in index + 1..climbs.size { is_apart(climbs[index], climbs[later]) })
+}
+
+spec fn is_apart(earlier: Climb, later: Climb) -> Bool {
+  if is_together(earlier, later) returns together { not together }
 }
 
 spec fn is_joined_if_together(sets: graph.UnionFind, climbs: [Climb], a: Int, b: Int) -> Bool {
