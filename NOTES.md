@@ -8,12 +8,14 @@
 
 ## Rules that must always hold
 1. A climb under tow or engine power never counts.
-2. Several gliders sharing one thermal count as one event.
+2. Gliders that circle together in one thermal are one event, and no forecast counts it twice.
 3. Loading a flight twice changes nothing.
 4. Ground that nobody has crossed is shown as unknown, and never as poor.
 5. A thermal is credited to the ground that it came from, under the wind and time of day that it had.
 6. A spot ranks by how often it works when it's crossed, and not by how often it's visited or by one lucky climb.
 7. What I've loaded is never lost or half saved, whether a load crashes or two run at once.
+8. A source that gives climbs all day is credited in every forecast whose hours it gave them in, however many gliders use it.
+9. The answers don't depend on the order in which different flights were loaded, or on how they were split between loads.
 
 ## Other rules
 - Logs are IGC files. A damaged fix is skipped with a warning, and one that's marked invalid is skipped silently.
@@ -24,11 +26,15 @@
 - Free flight starts once the glider has lost 40 m. It has to lose that again after an engine has run, after it gains 150 m without circling, and after a jump or a gap of over 15 s in the log.
 - A climb is two circles or more, each within 45 s and 1,000 m, that gain 30 m at 0.3 m/s or better.
 - The wind at a place is the mean drift of the day's circles, in which the long and the nearby count most. A thermal is taken to rise 1 m/s faster than gliders climb in it, and is traced from its lowest climb.
-- Climbs share a thermal if they're within 10 minutes of each other, and within 600 m in the drifting air or at the ground. A thermal that's in use all afternoon is one event, in the hour when it was first found.
+- Climbs are close if they're within 10 minutes of each other, and within 600 m in the drifting air or at the ground.
+- Close climbs that are going on at the same moment are one gaggle, however long they overlap one after another, and even if one starts in the second that another ends. A lone climb is a gaggle too. A gaggle is never split.
+- Gaggles are taken in order of their start, and ties go by takeoff, then file name, then track. One joins the earliest thermal that has a climb close to any of its own, and that started at most 10 minutes before it. Otherwise it starts a new thermal.
+- A thermal counts once in each forecast whose wind it matches and whose hours hold the start of any of its climbs.
 - A crossing found nothing if it spent 10 s in a cell's air above 150 m, and sank at 0.3 m/s or more. Flying straight through lift counts neither way.
 - A cell's empty crossings within 10 minutes of a first one count as one, and those within 5 minutes of its thermal don't count.
 - Two logs are the same flight if they overlap for half of the shorter, and are within 150 m for nine tenths of that. The first to be loaded is kept, even if it's the shorter, so forget it to load a better one.
 - A forecast uses the counts from its hour and the hour on each side, in winds that differ from its own, as velocities, by at most 3 knots plus a quarter of its speed.
 - `spots` lists dependable cells first, and then goes by chance. It leaves out those that are poor or unknown, or have had no thermal.
 - A source on the edge between two cells is shared between them, and looks weaker than it is.
+- A day that was saved under earlier rules is judged by today's. It's counted afresh for each question, which is slower, until `load`, `wind` or `forget` saves it again.
 - A load of several days saves them one at a time. If it's interrupted, running it again finishes it.
