@@ -33,6 +33,19 @@ test "a day reads back exactly as it was saved" {
   expect bytes.try_decode<Day>(bytes.encode(day)) == day
 }
 
+test "a day is damaged if its thermals started nowhere on Earth" {
+  day = loaded([[flown("a", delay: 0, turns: 6)]])
+  count = day.counts.by_slot.values().first_where(one => one.thermals == 1) else panic("a climbed")
+  var saved = bytes.encode(day)
+  expect Day.read(saved) == day
+
+  // The latitude's bytes end with its highest.
+  latitude = bytes.encode(count.total_latitude)
+  at = saved.find_bytes(latitude) else panic("it was saved")
+  saved[at + latitude.size - 1] = 0x7f
+  expect Day.read(saved) is none
+}
+
 test "a late flight joins the thermal that it shared" {
   day = loaded([[flown("a", delay: 0, turns: 6)], [flown("b", delay: 60, turns: 4)]])
   expect (day.flights.size, thermal_count(day)) == (2, 1)
