@@ -110,6 +110,19 @@ test "a damaged day is reported, and never overwritten" with scenarios {
   })
 }
 
+type Flip = u8 where it > 0
+
+test "a change to any byte of a saved day is noticed" (place: u16, flip: Flip) with scenarios {
+  with_tool(() => {
+    _ = output_of("load a.igc")
+    var saved = read_file_bytes(saved_day) else panic("it was saved")
+    at = Int(place) % saved.size
+    saved[at] ^= flip
+    write_file(saved_day, saved)
+    expect run_command("day 2026-06-14").stderr.contains("is damaged")
+  })
+}
+
 // Loads five days. On each, a glider crosses at 12:00 and another at 12:30, and on all but the last
 // the first of them climbs.
 fn load_week() {
