@@ -37,4 +37,5 @@
 - `spots` lists dependable cells first, and then goes by chance. It leaves out those that are poor or unknown, or have had no thermal.
 - A source on the edge between two cells is shared between them, and looks weaker than it is.
 - A day that was saved under earlier rules is judged by today's. It's counted afresh for each question, which is slower, until `load`, `wind` or `forget` saves it again.
+- A saved day that fails its checksum is reported as damaged. One from the first release has no checksum until it's saved again.
 - A load of several days saves them one at a time. If it's interrupted, running it again finishes it.

@@ -3,6 +3,7 @@
 // The flights are kept beside the counts, and the day is counted afresh when they change, because a
 // late flight may share a thermal with an earlier one, or show the wind that another flew in.
 import bytes { Bytes }
+import crc
 import ./air { Air, Wind }
 import ./counts { Counts, air_of }
 import ./flight { Flight }
@@ -23,12 +24,32 @@ claim every day: Day { bytes.try_decode<Day>(bytes.encode(day)) == day }
 
 pub fn Day.new() -> Day { Day { rules: current_rules } }
 
+// The bytes end with a checksum, since a damaged number would still decode.
+pub fn Day.saved(self) -> List<u8> {
+  var saved = bytes.encode(self)
+  saved.put_le32(crc.crc32(0, saved))
+  saved
+}
+
 // Returns none if the bytes are damaged. A day that other rules counted is counted afresh.
 pub fn Day.read(saved: [u8]) -> Day? {
-  var day = try bytes.try_decode<Day>(saved)
+  var day = try decode(saved)
   if day.rules != current_rules { day.recount() }
   day
 }
+
+fn decode(saved: [u8]) -> Day? {
+  end = saved.size - 4
+  if saved.le32(end) is some(sum) and sum == crc.crc32(0, saved[..end]) {
+    return bytes.try_decode<Day>(saved[..end])
+  }
+
+  // The first rules' days were saved with no checksum.
+  day = try bytes.try_decode<Day>(saved)
+  if day.rules == 1 { day } else { none }
+}
+
+pub proof fn reads_back(day: Day) { claim decode(day.saved()) == day }
 
 pub type Outcome = added | known_as(Text)
 

@@ -36,7 +36,7 @@ test "a day reads back exactly as it was saved" {
 test "a day is damaged if its thermals started nowhere on Earth" {
   day = loaded([[flown("a", delay: 0, turns: 6)]])
   count = day.counts.by_slot.values().first_where(one => one.thermals == 1) else panic("a climbed")
-  var saved = bytes.encode(day)
+  var saved = day.saved()
   expect Day.read(saved) == day
 
   // The latitude's bytes end with its highest.

@@ -1,5 +1,4 @@
 // The saved memory, which is a folder with a file for each flying day, such as 2026-06-14.day.
-import bytes
 import error
 import io
 import time
@@ -17,7 +16,7 @@ pub fn change_day<E>(
   io.update(file, contents => {
     var day = if contents is some(saved) { decode(saved, file) } else { Day() }
     summary = change(edit day)
-    bytes.encode(day)
+    day.saved()
   })
 
   summary
