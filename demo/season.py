@@ -44,13 +44,13 @@ def direction(radians):
 
 
 class Weather:
-    def __init__(self, rng, is_westerly):
+    def __init__(self, rng, is_westerly, sources=SOURCES):
         self.wind = rng.uniform(4.5, 6) * direction(rng.gauss(0 if is_westerly else math.pi, 0.15))
         self.thermals = []  # For each cycle, the places that have one.
         for _ in range(86400 // CYCLE):
             places = [complex(rng.uniform(-8e3, 8e3), rng.uniform(-8e3, 8e3)) for _ in range(30)]
             places = [p for p in places if min(abs(p - TOW_FIELD), abs(p - MOTOR_FIELD)) > 3000]
-            for place, in_west, in_east in SOURCES.values():
+            for place, in_west, in_east in sources.values():
                 if rng.random() < (in_west if is_westerly else in_east):
                     places.append(place)
             self.thermals.append(places)
@@ -106,11 +106,14 @@ class Glider:
             self.fly(rng.randint(20, 70), 25, rate, turn)
             self.fly(rng.randint(0, 3), 25, rate)  # The pilot moves the circle.
 
+    def next_goal(self):
+        return complex(self.rng.gauss(0, 3500), self.rng.gauss(0, 3500))
+
     def soar(self, until):
-        rng, goal, next_search = self.rng, self.place, 0
+        goal, next_search = self.place, 0
         while self.time < until and self.height > 250:
             if abs(goal - self.place) < 300:
-                goal = complex(rng.gauss(0, 3500), rng.gauss(0, 3500))
+                goal = self.next_goal()
             self.steer(goal, 28, -SINK)
             is_searching = self.height < CLOUD_BASE - 250 and self.time > next_search
             if is_searching and self.weather.has_lift(self.place, self.height, self.time):
@@ -134,6 +137,11 @@ class Glider:
         self.height = 0
         self.fly(40, 0, 0)
 
+    def save(self, path, date):
+        header = ["AXXX001", f"HFDTE{date:%d%m%y}", "I013638ENL"]
+        with open(path, "w", newline="\r\n") as file:
+            file.write("\n".join(header + self.lines) + "\n")
+
 
 def make(folder, days=30, flights=12, minutes=90):
     """Returns how many climbs were made in free flight."""
@@ -146,9 +154,7 @@ def make(folder, days=30, flights=12, minutes=90):
             glider = Glider(rng, weather, rng.randint(11 * 3600, 14 * 3600))
             glider.flight(minutes, has_engine=number % 6 == 5)
             climbs += glider.climbs
-            header = ["AXXX001", f"HFDTE{date:%d%m%y}", "I013638ENL"]
-            with open(os.path.join(folder, f"{date}-{number:02}.igc"), "w", newline="\r\n") as file:
-                file.write("\n".join(header + glider.lines) + "\n")
+            glider.save(os.path.join(folder, f"{date}-{number:02}.igc"), date)
     return climbs
 
 
