@@ -39,24 +39,76 @@ fn Phase.after(self, from: Fix, to: Fix, is_circling: Bool) -> Phase {
 }
 
 // Returns whether the glider was in free flight at each fix.
-fn free_flight(fixes: [Fix]) -> List<Bool> {
+fn free_flight(fixes: [Fix], is_circling: [Bool]) -> List<Bool> {
+  proved require is_circling.size == fixes.size
+
   claim result.size == fixes.size
   claim every now in 0..fixes.size {
-    if result[now] { has_glided(fixes, now) }
+    if result[now] { has_glided(fixes, is_circling, now) }
   }
 
-  is_circling = circling_legs(fixes)
+  // Nor is free flight missed: an ordinary glide shows it, and circling or sinking doesn't end it.
+  claim every now in 0..fixes.size {
+    every top in 0..now {
+      if is_steady_glide(fixes, top, now) and fixes[top].height - fixes[now].height >= 40 {
+        result[now]
+      }
+    }
+  }
+
+  claim every now in 1..fixes.size {
+    if result[now - 1] and is_soaring(fixes, is_circling, now - 1) { result[now] }
+  }
+
   var is_free = List<Bool>(), phase = Phase.powered(0)
 
   // For the proof, these are the ends of the latest descent, or of the one that showed the release.
   spec var top = 0
   spec var low = 0
   for index, fix in fixes {
-    invariant match phase {
-      :powered(lost) =>
-        lost == 0 or (lost > 0 and came_down(fixes, top, index - 1, index - 1, lost))
-      :free(_) => came_down(fixes, top, low, index - 1, 40)
+    invariant is_free.size == index
+    invariant every now in 0..index {
+      if is_free[now] { has_glided(fixes, is_circling, now) }
     }
+
+    invariant index == 0 or is_free[index - 1] == (phase is :free(_))
+    invariant index > 0 or phase == :powered(0)
+    invariant if phase is :free(gained) { gained < 150 }
+    invariant if phase is :powered(lost) {
+      0 <= lost < 40 and every from in 0..index {
+        if is_steady_glide(fixes, from, index - 1) {
+          fixes[from].height - fixes[index - 1].height <= lost
+        }
+      }
+    }
+
+    invariant every now in 0..index {
+      every from in 0..now {
+        if is_steady_glide(fixes, from, now) and fixes[from].height - fixes[now].height >= 40 {
+          is_free[now]
+        }
+      }
+    }
+
+    invariant every now in 1..index {
+      if is_free[now - 1] and is_soaring(fixes, is_circling, now - 1) { is_free[now] }
+    }
+
+    invariant match phase {
+      :powered(lost) => lost == 0
+        or (0 < lost < 40
+          and came_down(fixes, top, index - 1, index - 1, lost)
+          and every from in top..index { fixes[from].height - fixes[index - 1].height > lost - 40 })
+      :free(gained) => came_down(fixes, top, low, index - 1, 40)
+        and gained >= 0
+        and every from in top..index {
+          if is_straight(is_circling, from, index - 1) {
+            fixes[index - 1].height - fixes[from].height <= gained
+          }
+        }
+    }
+
+    invariant phase == :powered(0) or shows_no_power(fixes, is_circling, top, index - 1)
 
     if phase == :powered(0) {
       spec top = index - 1
@@ -76,21 +128,63 @@ fn free_flight(fixes: [Fix]) -> List<Bool> {
   is_free
 }
 
-// The glider has come down 40 m at some time, and no engine has run since it began to.
-spec fn has_glided(fixes: [Fix], now: Int) -> Bool {
+// The glider has come down 40 m at some time, and nothing since it began to has hinted at power.
+pub spec fn has_glided(fixes: [Fix], is_circling: [Bool], now: Int) -> Bool {
   any top in 0..=now {
-    any low in top..=now { came_down(fixes, top, low, now, 40) }
+    any low in top..=now {
+      came_down(fixes, top, low, now, 40) and shows_no_power(fixes, is_circling, top, now)
+    }
   }
 }
 
 spec fn came_down(fixes: [Fix], top: Int, low: Int, now: Int, metres: Int) -> Bool {
-  0 <= top <= low <= now < fixes.size
-    and fixes[low].height <= fixes[top].height - metres
-    and every index in top..=now { not fixes[index].is_engine_on }
+  0 <= top <= low <= now < fixes.size and fixes[low].height <= fixes[top].height - metres
+}
+
+// No engine ran, the log has no gap or jump, and the glider never gained 150 m without circling.
+spec fn shows_no_power(fixes: [Fix], is_circling: [Bool], first: Int, last: Int) -> Bool {
+  0 <= first <= last < fixes.size == is_circling.size
+    and (every index in first..=last { not fixes[index].is_engine_on })
+    and (every index in first..last { track.could_be_flown(fixes[index], fixes[index + 1]) })
+    and every to in first..=last {
+      every from in first..to {
+        not is_straight(is_circling, from, to) or fixes[to].height - fixes[from].height < 150
+      }
+    }
+}
+
+spec fn is_straight(is_circling: [Bool], from: Int, to: Int) -> Bool {
+  0 <= from <= to <= is_circling.size and every leg in from..to { not is_circling[leg] }
+}
+
+// The glider sank all the way, at no more than 3 m/s.
+spec fn is_steady_glide(fixes: [Fix], first: Int, last: Int) -> Bool {
+  0 <= first <= last < fixes.size and every leg in first..last {
+    is_quiet(fixes[leg], fixes[leg + 1])
+      and 0
+        <= fixes[leg].height - fixes[leg + 1].height
+        <= 3 * (fixes[leg + 1].time - fixes[leg].time)
+  }
+}
+
+spec fn is_soaring(fixes: [Fix], is_circling: [Bool], leg: Int) -> Bool {
+  0 <= leg < fixes.size - 1
+    and leg < is_circling.size
+    and is_quiet(fixes[leg], fixes[leg + 1])
+    and (is_circling[leg] or fixes[leg + 1].height <= fixes[leg].height)
+}
+
+spec fn is_quiet(from: Fix, to: Fix) -> Bool {
+  not from.is_engine_on and not to.is_engine_on and track.could_be_flown(from, to)
 }
 
 // Returns whether the leg that starts at each fix is part of a circle.
-fn circling_legs(fixes: [Fix]) -> List<Bool> {
+pub fn circling_legs(fixes: [Fix]) -> List<Bool> {
+  claim result.size == fixes.size
+  claim every leg in 0..fixes.size {
+    result[leg] == any circle in circling.circles(fixes) { circle.first <= leg < circle.last }
+  }
+
   var is_circling = List.filled(fixes.size, false)
   for circle in circling.circles(fixes) {
     for index in circle.first..circle.last { is_circling[index] = true }
@@ -104,12 +198,31 @@ pub data Span { start: Int, end: Int }
 
 // Returns the stretches of free flight, which are all of a track that's ever searched for climbs.
 pub fn free_spans(fixes: [Fix]) -> List<Span> {
-  claim every span in result { is_unpowered(fixes, span) }
+  claim every span in result { is_unpowered(fixes, circling_legs(fixes), span) }
 
-  is_free = free_flight(fixes)
+  // All of the free flight is in them, and none of it twice.
+  claim every now, is_free in free_flight(fixes, circling_legs(fixes)) {
+    if is_free {
+      any span in result { span.start <= now < span.end }
+    }
+  }
+
+  claim every index in 1..result.size { result[index - 1].end < result[index].start }
+
+  is_free = free_flight(fixes, circling_legs(fixes))
   var spans = List<Span>(), start = 0
   for index in 0..fixes.size {
     invariant 0 <= start <= index and every now in start..index { is_free[now] }
+    invariant every now in 0..index {
+      if is_free[now] {
+        (start <= now and index < fixes.size and is_free[index])
+          or any span in spans { span.start <= now < span.end }
+      }
+    }
+
+    invariant if spans.last() is some(last) {
+      last.end < start or (last.end == index and (index == fixes.size or not is_free[index]))
+    }
 
     if not is_free[index] {
       start = index + 1
@@ -121,7 +234,7 @@ pub fn free_spans(fixes: [Fix]) -> List<Span> {
   spans
 }
 
-spec fn is_unpowered(fixes: [Fix], span: Span) -> Bool {
+pub spec fn is_unpowered(fixes: [Fix], is_circling: [Bool], span: Span) -> Bool {
   0 <= span.start < span.end <= fixes.size
-    and every now in span.start..span.end { has_glided(fixes, now) }
+    and every now in span.start..span.end { has_glided(fixes, is_circling, now) }
 }

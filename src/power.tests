@@ -1,12 +1,14 @@
 import ./pilot { Pilot, launched }
 
+fn freedom(flight: [Fix]) -> List<Bool> { free_flight(flight, circling_legs(flight)) }
+
 // Says whether the glider is in free flight at the end of its track so far.
 fn ends_free(glider: Pilot) -> Bool {
   flight = track.flights(glider.fixes).last() else panic("it has flown")
-  free_flight(flight).last() == true
+  freedom(flight).last() == true
 }
 
-fn was_ever_free(glider: Pilot) -> Bool { free_flight(track.flights(glider.fixes)[0]).has(true) }
+fn was_ever_free(glider: Pilot) -> Bool { freedom(track.flights(glider.fixes)[0]).has(true) }
 
 test "a glider is free once it has glided down from an aerotow or a winch launch" {
   var glider = Pilot()

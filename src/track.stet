@@ -83,8 +83,19 @@ pub fn velocity(from: Fix, to: Fix) -> Vector {
 
 // Returns false across a gap in the log, or a jump that no glider could make.
 pub fn is_continuous(from: Fix, to: Fix) -> Bool {
+  claim result == could_be_flown(from, to)
+
   seconds = to.time - from.time
   0 < seconds <= max_leg_seconds
     and (to.height - from.height).abs() <= 30 * seconds
+    and velocity(from, to).length() <= 120.0
+}
+
+// The fixes are at most 15 s apart, and the glider moved at most 30 m/s up or down and 120 m/s over
+// the ground.
+pub spec fn could_be_flown(from: Fix, to: Fix) -> Bool {
+  seconds = to.time - from.time
+  1 <= seconds <= 15
+    and -30 * seconds <= to.height - from.height <= 30 * seconds
     and velocity(from, to).length() <= 120.0
 }
