@@ -28,6 +28,26 @@ pub data Flight {
 
 // Takes one of the flights that `track.flights` returns.
 pub fn Flight.of(name: Str, fixes: [Fix]) -> Flight {
+  // Its circlings are just those that are found in the stretches of free flight.
+  claim if succeeds {
+    every turns in result.circlings {
+      any span in power.free_spans(fixes) { circles_in(fixes, span, turns) }
+    }
+  }
+
+  claim if succeeds {
+    every span in power.free_spans(fixes) {
+      every turns in circling.circlings(fixes[span.start..span.end]) { result.circlings.has(turns) }
+    }
+  }
+
+  // Each point of a glide is a fix that was in free flight.
+  claim if succeeds {
+    every glide in result.glides {
+      every sample in glide { is_free_fix(fixes, power.circling_legs(fixes), sample) }
+    }
+  }
+
   var circlings = List<Circling>(), glides = List<List<Sample>>(), free_seconds = 0
   for span in power.free_spans(fixes) {
     free = fixes[span.start..span.end]
@@ -49,7 +69,28 @@ pub fn Flight.of(name: Str, fixes: [Fix]) -> Flight {
   }
 }
 
-pub fn Flight.climbs(self) -> List<Circling> { @circlings.filter(turns => turns.is_climb()) }
+spec fn circles_in(fixes: [Fix], span: power.Span, turns: Circling) -> Bool {
+  0 <= span.start <= span.end <= fixes.size
+    and circling.circlings(fixes[span.start..span.end]).has(turns)
+}
+
+spec fn is_free_fix(fixes: [Fix], is_circling: [Bool], sample: Sample) -> Bool {
+  any now in 0..fixes.size {
+    is_sample_of(sample, fixes[now]) and power.has_glided(fixes, is_circling, now)
+  }
+}
+
+spec fn is_sample_of(sample: Sample, fix: Fix) -> Bool {
+  sample.time == fix.time and sample.at == fix.at and sample.height == fix.height
+}
+
+pub fn Flight.climbs(self) -> List<Circling> {
+  claim every climb in result {
+    @circlings.has(climb) and climb.exit.height - climb.entry.height >= 30
+  }
+
+  @circlings.filter(turns => turns.is_climb())
+}
 
 fn solar_date(fix: Fix) -> time.Date? {
   solar_time = fix.time + fix.at.longitude * seconds_per_day / 360_000_000
@@ -57,6 +98,12 @@ fn solar_date(fix: Fix) -> time.Date? {
 }
 
 fn glides_between(climbs: [Circling], fixes: [Fix]) -> List<List<Sample>> {
+  claim every glide in result {
+    every sample in glide {
+      any fix in fixes { is_sample_of(sample, fix) }
+    }
+  }
+
   var glides = List<List<Sample>>(), glide = List<Sample>()
   for fix in fixes {
     if climbs.any(climb => climb.entry.time <= fix.time <= climb.exit.time) {

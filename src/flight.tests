@@ -57,6 +57,82 @@ test "whatever a pilot does, no climb includes the launch or a moment of engine 
   }
 }
 
+type Sensor = noise | engine_probe | revolutions | events
+type Interval = Int where 1 <= it <= 5
+type Leg = glide | short_glide | long_straight_climb | circle | blip_engine | lose_log | jump
+
+// The log is written for one kind of engine sensor.
+fn logged_with(sensor: Sensor, glider: Pilot, interval: Int) -> Text {
+  text = glider.igc(interval)
+  match sensor {
+    :noise => text
+    :engine_probe => text.replace("ENL", "MOP")
+    :revolutions => text.replace("ENL", "RPM")
+    :events => text.lines()
+      .map(line => {
+        if not line.starts_with("B") {
+          return if line.starts_with("I") { "" } else { "{line}" }
+        }
+
+        "E{line[1..7]}{if line.ends_with("850") { "EON" } else { "EOF" }}\n{line[..35]}"
+      })
+      .join("\n")
+  }
+}
+
+// This goes by what the pilot did, and so covers reading the log and timing the circles too.
+test "a climb counts just if the pilot has glided since the last sign of power" (
+  legs: List<Leg>,
+  sensor: Sensor,
+  interval: Interval,
+) {
+  var glider = Pilot(), has_glided = false, soared = List<(Int, Int)>()
+  glider.fly(120, climb: 12.0)
+  for leg in legs.first_items(10) {
+    match leg {
+      :glide => {
+        glider.glide(60)
+        has_glided = true
+      }
+      :short_glide => {
+        glider.glide(35)
+        glider.fly(35, climb: 1.0)
+      }
+      :circle => {
+        start = glider.time
+        glider.circle(4)
+        if has_glided { soared.push((start, glider.time)) }
+        glider.fly(45, climb: 0.0)
+      }
+      :long_straight_climb => glider.fly(100, climb: 2.0)
+      :blip_engine => {
+        glider.is_engine_on = true
+        glider.fly(interval, climb: 0.0)
+        glider.is_engine_on = false
+      }
+      :lose_log => {
+        glider.fly(15, climb: 0.0)
+        glider.fixes.truncate(glider.fixes.size - 15)
+      }
+      :jump => glider.position.east += 2000.0
+    }
+
+    if leg is :long_straight_climb | :blip_engine | :lose_log | :jump { has_glided = false }
+    glider.fly(10, climb: 0.0)
+  }
+
+  glider.fly(30, climb: 0.0)
+  [fixes] = track.flights(igc.read(logged_with(sensor, glider, interval)).fixes) else {
+    panic("it never landed")
+  }
+
+  climbs = Flight.of("a.igc", fixes).climbs()
+  expect climbs.size == soared.size
+  for index, (start, end) in soared {
+    expect start <= climbs[index].entry.time and climbs[index].exit.time <= end
+  }
+}
+
 test "a flight's date is the local one" {
   var glider = Pilot(start: noon + 11 * 3600, from: Vector { east: 6_000_000.0 })
   glider.fly(150, climb: 2.0)

@@ -47,6 +47,8 @@ data Reading {
 
 // Skips any fix that's damaged, and counts it.
 pub fn read(contents: [u8]) -> Track {
+  claim if succeeds { is_in_order(result.fixes) }
+
   var date: time.Date? = none, sensors = List<Sensor>(), is_switched_on = false
   var timed = List<(Int, Reading)>(), damaged_lines = 0
   for raw_line in contents.split('\n') {
@@ -78,6 +80,12 @@ pub fn read(contents: [u8]) -> Track {
   if date is none { fail Problem.no_date }
   if timed.is_empty() { fail Problem.no_fixes }
   Track { fixes: to_fixes(timed), has_engine_sensor: not sensors.is_empty(), damaged_lines }
+}
+
+pub spec fn is_in_order(fixes: [Fix]) -> Bool {
+  every later in 0..fixes.size {
+    every earlier in 0..later { fixes[earlier].time <= fixes[later].time }
+  }
 }
 
 // Pressure gives the smoother height, but a recorder with no barometer writes a constant there.

@@ -17,6 +17,10 @@ pub type UnknownGround {}
 // Returns the flights, with their heights above the airfield. `fallback_ground` is the airfield's
 // height, for a log in which the glider is never at rest.
 pub fn flights(log: [Fix], fallback_ground: Int? = none) -> List<List<Fix>> {
+  claim if succeeds and igc.is_in_order(log) {
+    every flight in result { shows_engine(flight, log) }
+  }
+
   var fixes = thinned(log)
   ground = ground_height(fixes) else fallback_ground else fail UnknownGround {}
   for edit fix in fixes { fix.height -= ground }
@@ -31,10 +35,45 @@ pub fn flights(log: [Fix], fallback_ground: Int? = none) -> List<List<Fix>> {
   found
 }
 
+// Whenever the log has the engine on, so does the latest of these fixes.
+spec fn shows_engine(fixes: [Fix], log: [Fix]) -> Bool {
+  every index in 0..fixes.size {
+    every logged in log {
+      fixes[index].is_engine_on
+        or not logged.is_engine_on
+        or not stands_for(fixes, index, logged.time)
+    }
+  }
+}
+
+spec fn stands_for(fixes: [Fix], index: Int, time: Int) -> Bool {
+  0 <= index < fixes.size
+    and (time == fixes[index].time
+      or (index + 1 < fixes.size and fixes[index].time < time < fixes[index + 1].time))
+}
+
 // If a fix that's left out had the engine on, the kept fix before it does.
 fn thinned(log: [Fix]) -> List<Fix> {
+  claim if igc.is_in_order(log) { shows_engine(result, log) }
+
   var kept = List<Fix>()
-  for fix in log {
+  for done, fix in log {
+    invariant kept.is_empty() == (done == 0)
+    invariant if igc.is_in_order(log) and kept.last() is some(latest) {
+      latest.time <= log[done - 1].time < latest.time + min_leg_seconds
+        and (every index in 0..kept.size - 1 { kept[index].time < latest.time })
+        and (every at in 0..done {
+          latest.is_engine_on or not log[at].is_engine_on or log[at].time < latest.time
+        })
+        and every index in 0..kept.size - 1 {
+          every logged in log {
+            kept[index].is_engine_on
+              or not logged.is_engine_on
+              or not stands_for(kept, index, logged.time)
+          }
+        }
+    }
+
     if edit kept.last() is some(last) and fix.time - last.time < min_leg_seconds {
       if fix.is_engine_on { last.is_engine_on = true }
     } else {
