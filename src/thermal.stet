@@ -67,6 +67,9 @@ fn thermal_labels(climbs: [Climb]) -> List<Size> {
     }
   }
 
+  // A gaggle only joins a thermal that it's in time for and close to, and takes the earliest.
+  claim every index in 0..climbs.size { follows_rule(climbs, gaggle_labels(climbs), result, index) }
+
   gaggles = gaggle_labels(climbs)
   var labels = List<Size>()
   for index, first in gaggles {
@@ -90,10 +93,68 @@ fn thermal_labels(climbs: [Climb]) -> List<Size> {
       }
     }
 
-    labels.push(if first < index { labels[first] } else { next_label(climbs, gaggles, labels) })
+    invariant every done in 0..index { follows_rule(climbs, gaggles, labels, done) }
+
+    label = if first < index { labels[first] } else { next_label(climbs, gaggles, labels) }
+    proof rule_is_kept(climbs, gaggles, labels, label)  // This makes the proof much quicker.
+    labels.push(label)
   }
 
   labels
+}
+
+spec fn follows_rule(climbs: [Climb], gaggles: [Size], labels: [Size], index: Int) -> Bool {
+  opaque
+
+  0 <= index < labels.size <= gaggles.size
+    and if gaggles[index] < index {
+      labels[index] == labels[gaggles[index]]
+    } else {
+      is_right_thermal(climbs, gaggles, labels[..index], labels[index])
+    }
+}
+
+proof fn rule_is_kept(climbs: [Climb], gaggles: [Size], labels: [Size], label: Size) {
+  require labels.size < gaggles.size
+  require every done in 0..labels.size { follows_rule(climbs, gaggles, labels, done) }
+  require if gaggles[labels.size] < labels.size {
+    label == labels[gaggles[labels.size]]
+  } else {
+    is_right_thermal(climbs, gaggles, labels, label)
+  }
+
+  claim every done in 0..=labels.size { follows_rule(climbs, gaggles, labels + [label], done) }
+
+  prove every done in 0..=labels.size { follows_rule(climbs, gaggles, labels + [label], done) } by {
+    prove identical((labels + [label])[..done], labels[..done])
+  }
+}
+
+// This is about the gaggle that starts with the first climb that has no label yet.
+spec fn is_right_thermal(climbs: [Climb], gaggles: [Size], labels: [Size], label: Int) -> Bool {
+  opaque
+
+  (label == labels.size or any other in 0..climbs.size {
+    may_join(climbs, gaggles, labels, other) and label == labels[gaggles[other]]
+  })
+    and every other in 0..climbs.size {
+      not may_join(climbs, gaggles, labels, other) or label <= labels[gaggles[other]]
+    }
+}
+
+// The other climb is in an earlier gaggle, whose thermal started at most 10 minutes before this
+// gaggle, and it's close to one of this gaggle's climbs.
+spec fn may_join(climbs: [Climb], gaggles: [Size], labels: [Size], other: Int) -> Bool {
+  first = labels.size
+  0 <= other < gaggles.size == climbs.size
+    and gaggles[other] < first < climbs.size
+    and labels[gaggles[other]] < first
+    and climbs[first].turns.entry.time - climbs[labels[gaggles[other]]].turns.entry.time <= 600
+    and any own in first..climbs.size { gaggles[own] == first and are_close(climbs, own, other) }
+}
+
+spec fn are_close(climbs: [Climb], a: Int, b: Int) -> Bool {
+  0 <= a < climbs.size and 0 <= b < climbs.size and is_close(climbs[min(a, b)], climbs[max(a, b)])
 }
 
 // Finds the thermal for the gaggle that starts with the first climb that has no label yet. That's
@@ -106,6 +167,7 @@ fn next_label(climbs: [Climb], gaggles: [Size], labels: [Size]) -> Size {
 
   claim result <= labels.size and is_in_time(climbs[result], climbs[labels.size])
   claim result == labels.size or labels.has(result)
+  claim is_right_thermal(climbs, gaggles, labels, result)
   claim every earlier in 0..labels.size {
     if is_close(climbs[earlier], climbs[labels.size]) returns true
         and is_in_time(climbs[labels[earlier]], climbs[labels.size]) {
@@ -117,6 +179,8 @@ fn next_label(climbs: [Climb], gaggles: [Size], labels: [Size]) -> Size {
   var members: List<Size> = [first], earliest = first
   for index in first + 1..gaggles.size {
     invariant members.size > 0 and members[0] == first
+    invariant every own in members { first <= own < gaggles.size and gaggles[own] == first }
+    invariant every own in first..index { gaggles[own] != first or members.has(own) }
 
     if gaggles[index] == first { members.push(index) }
   }
@@ -124,6 +188,14 @@ fn next_label(climbs: [Climb], gaggles: [Size], labels: [Size]) -> Size {
   for other, gaggle in gaggles {
     invariant earliest <= first and is_in_time(climbs[earliest], climbs[first])
     invariant earliest == first or labels.has(earliest)
+    invariant earliest == first or any seen in 0..other {
+      may_join(climbs, gaggles, labels, seen) and earliest == labels[gaggles[seen]]
+    }
+
+    invariant every seen in 0..other {
+      not may_join(climbs, gaggles, labels, seen) or earliest <= labels[gaggles[seen]]
+    }
+
     invariant every earlier in 0..min(other, first) {
       if is_close(climbs[earlier], climbs[first]) returns true
           and is_in_time(climbs[labels[earlier]], climbs[first]) {
@@ -134,12 +206,20 @@ fn next_label(climbs: [Climb], gaggles: [Size], labels: [Size]) -> Size {
     if labels.get(gaggle) is some(label)
         and label < earliest
         and is_in_time(climbs[label], climbs[first])
-        and members.any(own => is_close(climbs[min(own, other)], climbs[max(own, other)])) {
+        and touches(climbs, members, other) {
       earliest = label
     }
   }
 
   earliest
+}
+
+fn touches(climbs: [Climb], members: [Size], other: Size) -> Bool {
+  proved require other < climbs.size, every own in members { own < climbs.size }
+
+  claim result == any own in members { are_close(climbs, own, other) }
+
+  members.any(own => is_close(climbs[min(own, other)], climbs[max(own, other)]))
 }
 
 // Gives each climb the position of its gaggle's first climb.
@@ -152,6 +232,14 @@ fn gaggle_labels(climbs: [Climb]) -> List<Size> {
   claim every later in 0..climbs.size {
     every earlier in 0..later {
       if is_together(climbs[earlier], climbs[later]) { result[earlier] == result[later] }
+    }
+  }
+
+  // However the climbs are put on two sides, a gaggle is only on both if two climbs that are
+  // together are. So nothing but a chain of those makes a gaggle.
+  claim every sides: List<Bool> {
+    if parts_nobody(sides, climbs) {
+      every index in 0..climbs.size { sides[result[index]] == sides[index] }
     }
   }
 
@@ -168,18 +256,41 @@ fn gaggle_labels(climbs: [Climb]) -> List<Size> {
         every other in 0..done { is_joined_if_together(sets, climbs, other, done) }
       }
 
+      invariant every sides: List<Bool> {
+        if parts_nobody(sides, climbs) {
+          every index in 0..climbs.size { sides[sets.smallest_in_set(index)] == sides[index] }
+        }
+      }
+
       invariant every other in 0..earlier { is_joined_if_together(sets, climbs, other, later) }
 
       if is_together(climbs[earlier], climbs[later]) {
         prove not is_alone(climbs, earlier) and not is_alone(climbs, later)
         prove not is_alone(climbs, sets.smallest_in_set(earlier))
         prove not is_alone(climbs, sets.smallest_in_set(later))
+        spec before = sets
         _ = sets.union(earlier, later)
+
+        // What was joined stays joined. Saying so makes the proof much quicker.
+        prove every a in 0..climbs.size {
+          every b in 0..climbs.size {
+            before.smallest_in_set(a) != before.smallest_in_set(b)
+              or sets.smallest_in_set(a) == sets.smallest_in_set(b)
+          }
+        }
       }
     }
   }
 
   sets.labels(climbs.size)
+}
+
+spec fn parts_nobody(sides: [Bool], climbs: [Climb]) -> Bool {
+  sides.size == climbs.size and every later in 0..climbs.size {
+    every earlier in 0..later {
+      sides[earlier] == sides[later] or is_apart(climbs[earlier], climbs[later])
+    }
+  }
 }
 
 spec fn is_alone(climbs: [Climb], index: Int) -> Bool {
