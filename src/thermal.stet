@@ -25,6 +25,58 @@ data Climb { flight: Int, turns: Circling, wind: Vector }
 
 // Returns the thermals in order of time.
 pub fn thermals(flights: [Flight], day_air: Air) -> List<Thermal> {
+  // Every climb is in a thermal, and the thermals hold no more climbs than were flown.
+  claim every flight in flights {
+    every turns in flight.climbs() {
+      any found in result { found.climb_starts.has(turns.entry.time) }
+    }
+  }
+
+  claim result.sum(found => Int(found.climb_starts.size))
+    == flights.sum(flight => climb_count(flight))
+
+  // There's one thermal for each group.
+  spec in_order = climbs_of(flights, day_air)
+  claim result.size == groups(in_order).size
+  claim every number, group in groups(in_order) {
+    result[number].climb_starts == group.map(index => in_order[index].turns.entry.time)
+  }
+
+  climbs = climbs_of(flights, day_air)
+  grouped = groups(climbs)
+  day_thermals = grouped.map(group => merged(group.map(index => climbs[index])))
+  prove every number, group in grouped {
+    every index in group {
+      day_thermals[number].climb_starts.has(climbs[index].turns.entry.time)
+    }
+  }
+
+  prove every climb in climbs {
+    any found in day_thermals { found.climb_starts.has(climb.turns.entry.time) }
+  }
+
+  day_thermals
+}
+
+spec fn climb_count(flight: Flight) -> Int { flight.circlings.count(turns => turns.is_climb()) }
+
+// Returns all the flights' climbs, in order of time.
+fn climbs_of(flights: [Flight], day_air: Air) -> List<Climb> {
+  claim result.size == flights.sum(flight => climb_count(flight))
+  claim every flight in flights {
+    every turns in flight.climbs() {
+      any climb in result { climb.turns == turns }
+    }
+  }
+
+  claim every climb in result {
+    0 <= climb.flight < flights.size and flights[climb.flight].climbs().has(climb.turns)
+  }
+
+  claim every index in 1..result.size {
+    result[index - 1].turns.entry.time <= result[index].turns.entry.time
+  }
+
   var climbs = List<Climb>()
   for index, flight in flights {
     for turns in flight.climbs() {
@@ -33,9 +85,47 @@ pub fn thermals(flights: [Flight], day_air: Air) -> List<Thermal> {
   }
 
   climbs.sort_by_int(climb => climb.turns.entry.time)
-  var groups = Map<Size, List<Climb>>()
-  for index, label in thermal_labels(climbs) { groups.get_or_insert(label, []).push(climbs[index]) }
-  groups.map((_, group) => merged(group))
+  climbs
+}
+
+// Returns the positions of each thermal's climbs.
+fn groups(climbs: [Climb]) -> List<List<Int>> {
+  claim result.sum(group => Int(group.size)) == climbs.size
+  claim every index in 0..climbs.size {
+    any group in result { group.has(index) }
+  }
+
+  claim every group in result {
+    group.size > 0 and every index in group { 0 <= index < climbs.size }
+  }
+
+  // Two climbs are in the same group just if they have the same label.
+  claim every a, ours in result {
+    every b, theirs in result {
+      every x in ours {
+        every y in theirs {
+          (a == b) == (thermal_labels(climbs)[x] == thermal_labels(climbs)[y])
+        }
+      }
+    }
+  }
+
+  labels = thermal_labels(climbs)
+  var by_label = Map<Size, List<Int>>()
+  for index, label in labels {
+    invariant by_label.values().sum(group => Int(group.size)) == index
+    invariant every done in 0..index {
+      by_label.get(labels[done]) is some(group) and group.has(done)
+    }
+
+    invariant every key, group in by_label {
+      group.size > 0 and every done in group { 0 <= done < index and labels[done] == key }
+    }
+
+    by_label.get_or_insert(label, []).push(index)
+  }
+
+  by_label.values()
 }
 
 // Gives each climb the position of its thermal's first climb. The climbs are in order of time.
@@ -345,6 +435,8 @@ fn is_in_same_plume(earlier: Climb, later: Climb) -> Bool {
 
 // The lowest climb gives the source, since it has the shortest way to be traced.
 fn merged(climbs: [Climb]) -> Thermal {
+  claim result.climb_starts == climbs.map(climb => climb.turns.entry.time)
+
   lowest = climbs.min_by(climb => climb.turns.entry.height) else panic("a group has a climb")
   end = climbs.map(climb => climb.turns.exit.time).max() else panic("a group has a climb")
   gain = climbs.sum(climb => climb.turns.exit.height - climb.turns.entry.height)
