@@ -37,13 +37,32 @@ data ConditionsV1 { wind_east: Int, wind_north: Int, hour: Hour }
 pub ConditionsV1 is Bytes
 
 pub fn Conditions.of(wind: Vector, times: [Int]) -> Conditions {
+  claim every time in times {
+    any hour in result.hours { is_during(time, hour) }
+  }
+
+  claim every hour in result.hours {
+    any time in times { is_during(time, hour) }
+  }
+
   knots = air.in_knots(wind)
   var hours = List<Hour>()
   for time in times { hours.push_unique(time.floor_div(3600).floor_mod(24)) }
   Conditions { wind_east: rounded(knots.east), wind_north: rounded(knots.north), hours }
 }
 
+pub spec fn is_during(time: Int, hour: Int) -> Bool {
+  3600 * hour <= time.floor_mod(86_400) < 3600 * (hour + 1)
+}
+
 pub data Slot { cell: Cell, conditions: Conditions }
+
+pub fn Slot.of(found: Thermal) -> Slot {
+  claim result.cell == found.source.cell()
+  claim result.conditions == Conditions.of(found.wind, found.climb_starts)
+
+  Slot { cell: found.source.cell(), conditions: Conditions.of(found.wind, found.climb_starts) }
+}
 
 // Each crossing is either a thermal or a blank. The totals are over the thermals.
 pub data Count {
@@ -73,18 +92,28 @@ pub fn air_of(flights: [Flight], reported: Wind?) -> Air? {
 }
 
 pub fn Counts.of(flights: [Flight], day_air: Air) -> Counts {
-  var counts = Counts {}, passes = List<Pass>()
-  for flight in flights {
-    for climb in flight.climbs() { counts.overflown.add(climb.entry.at.cell()) }
-    for glide in flight.glides {
-      for sample in glide { counts.overflown.add(sample.at.cell()) }
-      passes.append(passes_along(glide, day_air).filter(pass => pass.found_nothing()))
-    }
+  // Each thermal is counted once, in the slot for its source, its wind and its hours.
+  claim holds_thermals(result, thermal.thermals(flights, day_air).map(found => Slot.of(found)))
+
+  // The ground that's overflown is just what a glider was over in free flight.
+  claim every cell: Cell {
+    result.overflown.has(cell) == any flight in flights { was_over(flight, cell) }
+  }
+
+  // An empty crossing is only counted where a glide's air came from.
+  claim every slot, count in result.by_slot {
+    count.thermals + count.blanks > 0
+      and (count.blanks == 0 or any flight in flights { searched(flight, day_air, slot.cell) })
   }
 
   thermals = thermal.thermals(flights, day_air)
-  for found in thermals {
-    counts.add(found.source.cell(), Conditions.of(found.wind, found.climb_starts), Count {
+  slots = thermals.map(found => Slot.of(found))
+  var counts = Counts { overflown: overflown_by(flights) }
+  for index, found in thermals {
+    invariant holds_thermals(counts, slots[..index])
+    invariant every _, count in counts.by_slot { count.thermals > 0 and count.blanks == 0 }
+
+    counts.add(slots[index], Count {
       thermals: 1,
       total_climb_rate: rounded(found.climb_rate * 100.0),
       total_latitude: found.source.latitude,
@@ -92,15 +121,68 @@ pub fn Counts.of(flights: [Flight], day_air: Air) -> Counts {
     })
   }
 
-  for blank in blanks_among(passes, thermals) {
-    counts.add(blank.cell, Conditions.of(blank.wind, [blank.first.time]), Count { blanks: 1 })
+  for blank in blanks_among(empty_passes(flights, day_air), thermals) {
+    invariant holds_thermals(counts, slots)
+
+    conditions = Conditions.of(blank.wind, [blank.first.time])
+    counts.add(Slot { cell: blank.cell, conditions }, Count { blanks: 1 })
   }
 
   counts
 }
 
-fn Counts.add(edit self, cell: Cell, conditions: Conditions, count: Count) {
-  @by_slot.get_or_insert(Slot { cell, conditions }, Count {}).add(count)
+// Takes the slot of each thermal.
+pub spec fn holds_thermals(counts: Counts, slots: [Slot]) -> Bool {
+  (every slot in slots { counts.by_slot.has(slot) })
+    and every slot, count in counts.by_slot { count.thermals == slots.count(each => each == slot) }
+}
+
+pub spec fn was_over(flight: Flight, cell: Cell) -> Bool {
+  (any climb in flight.climbs() { climb.entry.at.cell() == cell }) or any glide in flight.glides {
+    any sample in glide { sample.at.cell() == cell }
+  }
+}
+
+pub spec fn searched(flight: Flight, day_air: Air, cell: Cell) -> Bool {
+  any glide in flight.glides { meets_air_from(glide, day_air, cell) }
+}
+
+// At 150 m or more, the glide was in air that one of its winds traces to the cell.
+spec fn meets_air_from(glide: [Sample], day_air: Air, cell: Cell) -> Bool {
+  any sample in glide {
+    any other in glide {
+      sample.height >= 150
+        and air.source_of(sample, day_air.wind_at(other), day_air.typical_climb_rate).cell() == cell
+    }
+  }
+}
+
+fn Counts.add(edit self, slot: Slot, count: Count) {
+  @by_slot.get_or_insert(slot, Count {}).add(count)
+}
+
+fn overflown_by(flights: [Flight]) -> Set<Cell> {
+  claim every cell: Cell {
+    result.has(cell) == any flight in flights { was_over(flight, cell) }
+  }
+
+  var cells = Set<Cell>()
+  for index, flight in flights {
+    invariant every cell: Cell {
+      cells.has(cell) == any done in flights[..index] { was_over(done, cell) }
+    }
+
+    cells.extend(cells_below(flight))
+  }
+
+  cells
+}
+
+fn cells_below(flight: Flight) -> List<Cell> {
+  claim every cell: Cell { result.has(cell) == was_over(flight, cell) }
+
+  flight.climbs().map(climb => climb.entry.at.cell())
+    + flight.glides.flat_map(glide => glide.map(sample => sample.at.cell()))
 }
 
 // A part of a glide, through air that came from one cell.
@@ -113,16 +195,43 @@ fn Pass.found_nothing(self) -> Bool {
   seconds >= min_pass_seconds and F64(@first.height - @last.height) >= min_sink_rate * F64(seconds)
 }
 
+fn empty_passes(flights: [Flight], day_air: Air) -> List<Pass> {
+  claim every pass in result {
+    any flight in flights { searched(flight, day_air, pass.cell) }
+  }
+
+  var passes = List<Pass>()
+  for flight in flights {
+    for glide in flight.glides {
+      passes.append(passes_along(glide, day_air).filter(pass => pass.found_nothing()))
+    }
+  }
+
+  passes
+}
+
 // A glide is traced to the ground as a climb is, so that both speak of the same ground.
 fn passes_along(glide: [Sample], day_air: Air) -> List<Pass> {
+  claim every pass in result { meets_air_from(glide, day_air, pass.cell) }
+
   var passes = List<Pass>(), is_searching = false
   for chunk in glide.chunks(samples_per_wind) {
+    invariant every pass in passes { meets_air_from(glide, day_air, pass.cell) }
+    invariant every part in _rest.remaining() {
+      every sample in part { glide.has(sample) }
+    }
+
     wind = day_air.wind_at(chunk[chunk.size / 2])
+    prove glide.has(chunk[chunk.size / 2])
     for sample in chunk {
+      invariant every pass in passes { meets_air_from(glide, day_air, pass.cell) }
+
       was_searching = replace(edit is_searching, sample.height >= min_search_height)
       if not is_searching { continue }
 
       cell = air.source_of(sample, wind, day_air.typical_climb_rate).cell()
+      prove glide.has(sample)
+      prove meets_air_from(glide, day_air, cell)
       if was_searching and edit passes.last() is some(pass) and pass.cell == cell {
         pass.last = sample
       } else {
@@ -137,6 +246,10 @@ fn passes_along(glide: [Sample], day_air: Air) -> List<Pass> {
 // A gaggle that finds a thermal counts once, so a gaggle that finds nothing does too. And a pass
 // while the cell had a thermal, such as the finder's own way in and out, is part of that event.
 fn blanks_among(take passes: List<Pass>, thermals: [Thermal]) -> List<Pass> {
+  claim every blank in result {
+    any pass in old passes { identical(pass, blank) }
+  }
+
   margin = thermal.lifetime / 2
   by_cell = thermals.group_by(found => found.source.cell())
   var blanks = List<Pass>(), latest_blank = Map<Cell, Int>()

@@ -115,6 +115,9 @@ const cell_width = 15_000
 pub data Cell { row: Int, column: Int }
 
 pub fn Point.cell(self) -> Cell {
+  claim 0 <= @latitude - result.row * 10_000 < 10_000
+  claim 0 <= @longitude - result.column * 15_000 < 15_000
+
   Cell { row: @latitude.floor_div(cell_height), column: @longitude.floor_div(cell_width) }
 }
 
