@@ -37,18 +37,21 @@ data ConditionsV1 { wind_east: Int, wind_north: Int, hour: Hour }
 pub ConditionsV1 is Bytes
 
 pub fn Conditions.of(wind: Vector, times: [Int]) -> Conditions {
-  claim every time in times {
-    any hour in result.hours { is_during(time, hour) }
-  }
-
-  claim every hour in result.hours {
-    any time in times { is_during(time, hour) }
-  }
+  claim has_hours_of(result, times)
 
   knots = air.in_knots(wind)
   var hours = List<Hour>()
   for time in times { hours.push_unique(time.floor_div(3600).floor_mod(24)) }
   Conditions { wind_east: rounded(knots.east), wind_north: rounded(knots.north), hours }
+}
+
+pub spec fn has_hours_of(conditions: Conditions, times: [Int]) -> Bool {
+  (every time in times {
+    any hour in conditions.hours { is_during(time, hour) }
+  })
+    and every hour in conditions.hours {
+      any time in times { is_during(time, hour) }
+    }
 }
 
 pub spec fn is_during(time: Int, hour: Int) -> Bool {
@@ -57,11 +60,17 @@ pub spec fn is_during(time: Int, hour: Int) -> Bool {
 
 pub data Slot { cell: Cell, conditions: Conditions }
 
-pub fn Slot.of(found: Thermal) -> Slot {
-  claim result.cell == found.source.cell()
-  claim result.conditions == Conditions.of(found.wind, found.climb_starts)
+pub fn slots_of(thermals: [Thermal]) -> List<Slot> {
+  claim result.size == thermals.size
+  claim every index, found in thermals {
+    result[index].cell == found.source.cell()
+      and has_hours_of(result[index].conditions, found.climb_starts)
+  }
 
-  Slot { cell: found.source.cell(), conditions: Conditions.of(found.wind, found.climb_starts) }
+  thermals.map(found => Slot {
+    cell: found.source.cell(),
+    conditions: Conditions.of(found.wind, found.climb_starts),
+  })
 }
 
 // Each crossing is either a thermal or a blank. The totals are over the thermals.
@@ -93,7 +102,7 @@ pub fn air_of(flights: [Flight], reported: Wind?) -> Air? {
 
 pub fn Counts.of(flights: [Flight], day_air: Air) -> Counts {
   // Each thermal is counted once, in the slot for its source, its wind and its hours.
-  claim holds_thermals(result, thermal.thermals(flights, day_air).map(found => Slot.of(found)))
+  claim holds_thermals(result, slots_of(thermal.thermals(flights, day_air)))
 
   // The ground that's overflown is just what a glider was over in free flight.
   claim every cell: Cell {
@@ -107,7 +116,7 @@ pub fn Counts.of(flights: [Flight], day_air: Air) -> Counts {
   }
 
   thermals = thermal.thermals(flights, day_air)
-  slots = thermals.map(found => Slot.of(found))
+  slots = slots_of(thermals)
   var counts = Counts { overflown: overflown_by(flights) }
   for index, found in thermals {
     invariant holds_thermals(counts, slots[..index])

@@ -1,6 +1,6 @@
 // Adds up the days' counts that were made in conditions like a forecast's.
 import ./air { Wind }
-import ./counts { Conditions, Count, Counts, Hour, Slot, holds_thermals }
+import ./counts { Conditions, Count, Counts, Hour, Slot }
 import ./geo { Cell, Vector }
 import ./rating { Record }
 
@@ -20,7 +20,7 @@ fn Forecast.is_like(self, conditions: Conditions) -> Bool {
     and @is_near_wind(conditions)
 }
 
-fn Forecast.is_near_wind(self, conditions: Conditions) -> Bool {
+pub fn Forecast.is_near_wind(self, conditions: Conditions) -> Bool {
   claim never panics
 
   wind = Vector { east: F64(conditions.wind_east), north: F64(conditions.wind_north) }
@@ -61,7 +61,11 @@ pub spec fn blanks_in(day: Counts, forecast: Forecast, cell: Cell) -> Int {
   blanks_among(day.by_slot.entry_list(), forecast, cell)
 }
 
-spec fn thermals_among(entries: [MapEntry<Slot, Count>], forecast: Forecast, cell: Cell) -> Int {
+pub spec fn thermals_among(
+  entries: [MapEntry<Slot, Count>],
+  forecast: Forecast,
+  cell: Cell,
+) -> Int {
   entries.sum(entry => if applies(entry.key, forecast, cell) { entry.value.thermals } else { 0 })
 }
 
