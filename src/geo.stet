@@ -123,6 +123,9 @@ pub fn Point.cell(self) -> Cell {
 
 // Returns the cell that's this many cells away. Beyond a pole, that's one that no point is in.
 pub fn Cell.shifted(self, north: Int, east: Int) -> Cell {
+  claim result.row == @row + north
+  claim -12_000 <= result.column < 12_000 and (result.column - @column - east) % 24_000 == 0
+
   Cell { row: @row + north, column: wrapped((@column + east) * cell_width).floor_div(cell_width) }
 }
 

@@ -89,6 +89,13 @@ pub fn spots(outlook: Outlook, top: Size) -> Text {
 }
 
 pub fn place(outlook: Outlook, point: Point) -> Text {
+  spec opening = "{forecast_heading(outlook)}\n\nThe ground at {point} is "
+  claim match outlook.record(point.cell()).rating() {
+    :unknown => result == "{opening}unknown: it has no crossings in such conditions."
+      or result == "{opening}unknown: gliders have only flown downwind of it."
+    else => result.starts_with("{opening}rated {outlook.record(point.cell()).rating().name}.")
+  }
+
   record = outlook.record(point.cell())
   body = if record.crossings() == 0 {
     "The ground at {point} is unknown: it has no crossings in such conditions."
@@ -103,19 +110,66 @@ pub fn place(outlook: Outlook, point: Point) -> Text {
 
 // The map shows `radius` cells on each side of its centre, with north at the top.
 pub fn map(outlook: Outlook, around: Point?, radius: Size) -> Text {
-  heading = forecast_heading(outlook)
-  centre = around?.cell() else outlook.busiest_cell() else return "{heading}\n\n{all_unknown}"
-  var text = "{heading}\n\n{longitude_scale(centre, radius)}\n"
-  for north in reverse -radius..=radius {
-    text.add(centre.shifted(north, east: 0).latitude().to_fixed(3).pad_start(margin - 1))
-    for east in -radius..=radius {
-      text.add(" {outlook.record(centre.shifted(north, east)).rating().symbol}")
-    }
-
-    text.add("\n")
+  claim if (around?.cell() else outlook.busiest_cell()) is some(middle) {
+    result
+      == "{forecast_heading(outlook)}\n\n{longitude_scale(middle, radius)}\n{grid(outlook, middle, radius)}\n{legend()}"
+  } else {
+    result == "{forecast_heading(outlook)}\n\n{all_unknown}"
   }
 
-  "{text}\n{Rating.all.map(rating => "{rating.symbol} {rating.name}").join("   ")}"
+  heading = forecast_heading(outlook)
+  centre = around?.cell() else outlook.busiest_cell() else return "{heading}\n\n{all_unknown}"
+  "{heading}\n\n{longitude_scale(centre, radius)}\n{grid(outlook, centre, radius)}\n{legend()}"
+}
+
+fn grid(outlook: Outlook, centre: Cell, radius: Size) -> Text {
+  map_rows(outlook, centre, radius).join("")
+}
+
+fn map_rows(outlook: Outlook, centre: Cell, radius: Size) -> List<Text> {
+  claim result.size == 2 * radius + 1
+  claim every row, text in result { shows_row(text, outlook, centre, radius - row, radius) }
+
+  List.filled_by(2 * radius + 1, row => map_row(outlook, centre, radius - row, radius))
+}
+
+fn map_row(outlook: Outlook, centre: Cell, north: Int, radius: Size) -> Text {
+  claim shows_row(result, outlook, centre, north, radius)
+
+  var text = centre.shifted(north, east: 0).latitude().to_fixed(3).pad_start(margin - 1)
+  for east in -radius..radius + 1 {
+    invariant text.size >= 2 * (east + radius)
+    invariant every done in -radius..east {
+      text.bytes[text.size - 2 * (east - done) + 1]
+        == symbol_for(outlook.record(centre.shifted(north, done)).rating())
+    }
+
+    text.add(" {outlook.record(centre.shifted(north, east)).rating().symbol}")
+  }
+
+  text + "\n"
+}
+
+// The line ends with each cell's symbol from west to east, in every second place.
+spec fn shows_row(line: [u8], outlook: Outlook, centre: Cell, north: Int, radius: Size) -> Bool {
+  line.size > 2 * (2 * radius + 1) and every east in -radius..=radius {
+    line[line.size - 2 - 2 * (radius - east)]
+      == symbol_for(outlook.record(centre.shifted(north, east)).rating())
+  }
+}
+
+spec fn symbol_for(rating: Rating) -> u8 {
+  match rating {
+    :dependable => '#'
+    :mixed => '+'
+    :poor => 'x'
+    :unsure => 'o'
+    :unknown => '.'
+  }
+}
+
+fn legend() -> Text {
+  Rating.all.map(rating => "{rating.symbol} {rating.name}").join("   ")
 }
 
 // How many characters come before a row's first cell.
