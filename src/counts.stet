@@ -97,6 +97,9 @@ pub data Counts {
 
 // Returns none if the day's wind isn't known.
 pub fn air_of(flights: [Flight], reported: Wind?) -> Air? {
+  claim (result is none)
+    == (reported is none and every flight in flights { flight.circlings.is_empty() })
+
   Air.of(flights.flat_map(flight => flight.circlings), reported)
 }
 

@@ -17,12 +17,26 @@ pub type Day {
   pub readonly counts: Counts = Counts {},
   rules: Int = 1,  // that the counts were made by
 }
+  // Whatever changes a day, now or in a later release, leaves its counts those of its flights.
+  claim every pub method { is_counted(self) or identical(self, old self) }
 
 pub Day is Bytes { is_saved = true }
 
 claim every day: Day { bytes.try_decode<Day>(bytes.encode(day)) == day }
 
-pub fn Day.new() -> Day { Day { rules: current_rules } }
+pub spec fn is_counted(day: Day) -> Bool {
+  day.rules == current_rules
+    and day.flights.sorted((a, b) => comes_before(a, b))
+    and day.counts == counts_for(day.flights, day.reported_wind)
+}
+
+pub fn Day.new() -> Day {
+  claim is_counted(result) and result.flights.is_empty()
+
+  var day = Day {}
+  day.recount()
+  day
+}
 
 // The bytes end with a checksum, since a damaged number would still decode.
 pub fn Day.saved(self) -> List<u8> {
@@ -33,6 +47,17 @@ pub fn Day.saved(self) -> List<u8> {
 
 // Returns none if the bytes are damaged. A day that other rules counted is counted afresh.
 pub fn Day.read(saved: [u8]) -> Day? {
+  claim (result is none) == (decode(saved) is none)
+  claim if result is some(day) and decode(saved) is some(stored) {
+    if stored.rules == current_rules {
+      identical(day, stored)
+    } else {
+      is_counted(day)
+        and is_permutation(day.flights, stored.flights)
+        and day.reported_wind == stored.reported_wind
+    }
+  }
+
   var day = try decode(saved)
   if day.rules != current_rules { day.recount() }
   day
@@ -51,6 +76,53 @@ fn decode(saved: [u8]) -> Day? {
 
 pub proof fn reads_back(day: Day) { claim decode(day.saved()) == day }
 
+pub proof fn stays_counted_when_saved(day: Day, saved: [u8]) {
+  require counts_for(day.flights, day.reported_wind) returns _, is_counted(day)
+  require day.saved() returns _, saved == day.saved()
+
+  claim if Day.read(saved) returns read {
+    read is some(again) and again == day and is_counted(again)
+  }
+
+  reads_back(day)
+  prove decode(saved) == day
+  if decode(saved) is some(stored) {
+    prove identical(stored.flights, day.flights)
+      and identical(stored.reported_wind, day.reported_wind)
+    prove stored.counts == day.counts
+    equal_counts(stored.counts, day.counts, counts_for(day.flights, day.reported_wind))
+    prove is_counted(stored)
+  }
+}
+
+proof fn equal_counts(a: Counts, b: Counts, c: Counts) {
+  require a == b, b == c
+
+  claim a == c
+}
+
+// So neither the order of loading nor its batches can change a day's counts.
+pub proof fn same_flights_count_alike(a: Day, b: Day) {
+  require counts_for(a.flights, a.reported_wind) returns _
+  require is_counted(a), is_counted(b), a.reported_wind == b.reported_wind
+  require is_permutation(a.flights, b.flights)
+  require every later in 0..b.flights.size {
+    every earlier in 0..later { not is_repeat(b.flights[earlier], b.flights[later]) }
+  }
+
+  claim a.flights == b.flights and a.counts == b.counts
+
+  permutation_sorted(a.flights, b.flights, (x, y) => comes_before(x, y))
+  prove identical(a.flights, b.flights) and identical(a.reported_wind, b.reported_wind)
+  equal_counts(a.counts, counts_for(a.flights, a.reported_wind), b.counts)
+}
+
+spec fn is_repeat(a: Flight, b: Flight) -> Bool { a.takeoff == b.takeoff and a.marks == b.marks }
+
+spec fn comes_before(a: Flight, b: Flight) -> Bool {
+  (a.takeoff, a.name[..], a.marks[..]) < (b.takeoff, b.name[..], b.marks[..])
+}
+
 pub type Outcome = added | known_as(Text)
 
 // Adds the flights that are new, and says what became of each.
@@ -64,8 +136,22 @@ pub fn Day.load(edit self, flights: [Flight]) -> List<Outcome> {
   // No flight is lost.
   claim every flight in old @flights { @flights.has(flight) }
 
+  // Flights that are all different are all added.
+  claim if are_different(old @flights + flights) {
+    is_permutation(@flights, old @flights + flights)
+  }
+
+  // None is made up.
+  claim every flight in @flights { (old @flights).has(flight) or flights.has(flight) }
+  claim @flights.size == old @flights.size + result.count(outcome => outcome is :added)
+  claim @reported_wind == old @reported_wind
+
   var outcomes = List<Outcome>(), is_changed = false
-  for flight in flights {
+  for done, flight in flights {
+    invariant if are_different(old @flights + flights) {
+      identical(@flights, old @flights + flights[..done])
+    }
+
     if @flights.find_where(known => known.is_same_as(flight)) is some(index) {
       outcomes.push(:known_as(@flights[index].name))
     } else {
@@ -79,12 +165,22 @@ pub fn Day.load(edit self, flights: [Flight]) -> List<Outcome> {
   outcomes
 }
 
+spec fn are_different(flights: [Flight]) -> Bool {
+  every later in 0..flights.size {
+    every earlier in 0..later { not flights[earlier].is_same_as(flights[later]) }
+  }
+}
+
 spec fn knows(flights: [Flight], flight: Flight) -> Bool {
   any known in flights { known.is_same_as(flight) }
 }
 
 // Removes the flights that were loaded from a file, and returns how many there were.
 pub fn Day.forget(edit self, name: Str) -> Size {
+  claim is_counted(self) and @reported_wind == old @reported_wind
+  claim is_permutation(@flights, (old @flights).filter(flight => flight.name != name))
+  claim result == (old @flights).count(flight => flight.name == name)
+
   before = @flights.size
   @flights.retain(flight => flight.name != name)
   @recount()
@@ -92,6 +188,8 @@ pub fn Day.forget(edit self, name: Str) -> Size {
 }
 
 pub fn Day.report_wind(edit self, wind: Wind) {
+  claim is_counted(self) and @reported_wind == wind and is_permutation(@flights, old @flights)
+
   @reported_wind = wind
   @recount()
 }
@@ -100,9 +198,21 @@ pub fn Day.report_wind(edit self, wind: Wind) {
 pub fn Day.air(self) -> Air? { air_of(@flights, @reported_wind) }
 
 fn Day.recount(edit self) {
+  claim is_counted(self) and @reported_wind == old @reported_wind
+  claim is_permutation(@flights, old @flights)
+
   // This way, the order of loading can't decide a tie or how a sum is rounded. Flights can't tie
   // here, since two with the same takeoff and marks are the same flight.
   @flights.sort_by(flight => (flight.takeoff, flight.name[..], flight.marks[..]))
-  @counts = if @air() is some(day_air) { Counts.of(@flights, day_air) } else { Counts {} }
+  @counts = counts_for(@flights, @reported_wind)
   @rules = current_rules
+}
+
+fn counts_for(flights: [Flight], reported: Wind?) -> Counts {
+  claim match air_of(flights, reported) {
+    some(day_air) => identical(result, Counts.of(flights, day_air))
+    none => result.by_slot.is_empty() and result.overflown.is_empty()
+  }
+
+  if air_of(flights, reported) is some(day_air) { Counts.of(flights, day_air) } else { Counts {} }
 }
