@@ -5,6 +5,8 @@ import io
 import system
 import time
 import ./air { Wind }
+import ./counts { Counts }
+import ./day { Day }
 import ./flight { Flight }
 import ./geo { Place }
 import ./igc
@@ -72,6 +74,9 @@ Chart is cli.Cli {
   around as "--around LATITUDE,LONGITUDE", radius as "--radius N"
 }
 
+// The memory is only ever written a whole day at a time, with other runs locked out.
+claim never uses files except [files.read, io.make_folders, memory.change_day]
+
 fn main() -> u8 {
   options = cli.read<Options>("thermals") catch e { return cli.report(e) }
   folder: Path = options.memory?.path() else "thermal-memory"
@@ -79,6 +84,9 @@ fn main() -> u8 {
 }
 
 fn run(folder: Path, command: Command) -> u8 {
+  // A question changes nothing.
+  claim if command is :spots(_) | :at(_, _) | :map(_) | :day(_) { memory.change_day never called }
+
   match command {
     :load(files, options) => return load(folder, files, options.ground)
     :spots(options) => {
@@ -103,13 +111,40 @@ fn run(folder: Path, command: Command) -> u8 {
 }
 
 fn outlook_for(folder: Path, wind: Wind, time_of_day: time.TimeOfDay) -> Outlook {
+  claim if succeeds { result.forecast == Forecast { wind, hour: time_of_day.hour } }
+
+  // Each saved day is read once.
+  claim before memory.read_day(_, date) {
+    last memory.dates returned dates and dates.get(memory.read_day.calls.size) == date
+  }
+
+  claim if succeeds {
+    last memory.dates returned dates and memory.read_day.calls.size == dates.size
+  }
+
+  // The counts of those that have flights are added up, each once, and nothing else is.
+  claim if succeeds {
+    identical(result.added, counts_of(memory.read_day.calls.filter_map(call => call.result)))
+  }
+
   var found = Outlook(Forecast { wind, hour: time_of_day.hour })
-  for date in memory.dates(folder) {
+  for index, date in memory.dates(folder) {
+    invariant memory.read_day.calls.size == index
+    invariant found.forecast == Forecast { wind, hour: time_of_day.hour }
+    invariant identical(
+      found.added,
+      counts_of(memory.read_day.calls.filter_map(call => call.result)),
+    )
+
     day = memory.read_day(folder, date)
     if not day.flights.is_empty() { found.add_day(day.counts) }
   }
 
   found
+}
+
+spec fn counts_of(days: [Day]) -> [Counts] {
+  days.filter(day => not day.flights.is_empty()).map(day => day.counts)
 }
 
 fn require_loaded(folder: Path, date: time.Date) {
