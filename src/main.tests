@@ -44,6 +44,21 @@ test "loading says what each flight and the whole day had" with scenarios {
   })
 }
 
+test "every flight in a log is loaded, and each log goes to its own day" with scenarios {
+  with_tool(() => {
+    var glider = flown(noon, turns: 6)
+    glider.land()
+    glider.fly(120, climb: 6.25)
+    glider.glide(120)
+    write_file("twice.igc", glider.igc())
+    write_file("eve.igc", flown(noon - 86_400, turns: 6).igc())
+    _ = output_of("load twice.igc eve.igc a.igc")
+    expect output_of("day 2026-06-13").count("eve.igc") == 1
+    expect output_of("day 2026-06-14").count("twice.igc") == 2
+    expect output_of("spots --wind 0/0 --time 12:00").contains("2 of 2  2 of 2")
+  })
+}
+
 test "loading a flight again leaves the memory as it was" with scenarios {
   with_tool(() => {
     _ = output_of("load a.igc")

@@ -1,3 +1,4 @@
+import ./circling { Sample }
 import ./pilot { Pilot, airfield, launched, noon }
 
 const westerly = Vector { east: 6.0 }
@@ -80,4 +81,27 @@ test "a glider that loses a thermal and finds it again has found one" {
 
 test "thermals a kilometre apart are two" {
   expect glider_counts([climber(), climber(from: Vector { north: 1000.0 })]) == [1, 1]
+}
+
+// A climb of two minutes at 2 m/s, which starts this far north of the airfield.
+fn climb_at(north: Int, start: Int, height: Int = 500, wind: Vector = Vector {}) -> Climb {
+  at = airfield.moved(Vector { north: F64(north) })
+  entry = Sample { time: noon + start, at, height }
+  exit = Sample { time: entry.time + 120, at: at.moved(wind.times(120.0)), height: height + 240 }
+  Climb { flight: 0, turns: Circling { entry, exit }, wind }
+}
+
+test "climbs are close up to 600 m and 10 minutes apart" {
+  first = climb_at(north: 0, start: 0)
+  expect is_close(first, climb_at(north: 599, start: each(0, 120, 720)))
+  expect not is_close(first, climb_at(north: 601, start: each(0, 120, 720)))
+  expect not is_close(first, climb_at(north: 0, start: 721))
+}
+
+test "a thermal has the ground and the wind of its lowest climb" {
+  lowest = climb_at(north: 300, start: 60, height: 300, wind: westerly)
+  found =
+    merged([climb_at(north: 0, start: 0), lowest, climb_at(north: -200, start: 90, height: 900)])
+  expect found.wind == westerly
+  expect found.source.distance_to(airfield.moved(Vector { east: -600.0, north: 300.0 })) < 1.0
 }

@@ -1,0 +1,60 @@
+// Plants a thermal anywhere on Earth, in any wind and at any hour, and asks the forecasts for it.
+import ./air { Degrees, Wind }
+import ./counts { Hour }
+import ./day { Day }
+import ./flight { Flight }
+import ./geo { Point, Vector }
+import ./outlook { Forecast, Outlook }
+import ./pilot { airfield, launched, noon }
+import ./track
+
+type Knots = Int where 0 <= it <= 30
+type Rate = Int where 1 <= it <= 4
+
+// The test moves a track as though the ground were flat, which would bend it near a pole.
+type Latitude = Int where -70 <= it <= 70
+
+fn outlook_of(day: Day, from_degrees: Degrees, knots: Knots, hour: Hour) -> Outlook {
+  var outlook = Outlook(Forecast { wind: Wind { from_degrees, knots }, hour })
+  outlook.add_day(day.counts)
+  outlook
+}
+
+test "a thermal is credited to its own ground, wind and hour, and to no others" (
+  latitude: Latitude,
+  longitude: geo.Longitude,
+  from_degrees: Degrees,
+  knots: Knots,
+  hour: Hour,
+  rate: Rate,
+) {
+  toward = F64(from_degrees + 180).to_radians()
+  wind = Vector { east: toward.sin(), north: toward.cos() }.times(F64(knots) * 0.5144)
+  var glider = launched(wind, start: noon + 3600 * (hour - 12))
+
+  // The circles are 95 m to the glider's right, in air that has risen 1 m/s faster than it climbs.
+  age = glider.height / F64(rate + 1)
+  planted = glider.position.plus(Vector { east: 95.0 }).minus(wind.times(age))
+  glider.circle(8, climb: F64(rate))
+  glider.glide(30)
+
+  club = Point { latitude: latitude * 1_000_000, longitude }
+  for edit fix in glider.fixes { fix.at = club.moved(airfield.offset_to(fix.at)) }
+  var day = Day()
+  _ = day.load([Flight.of("a.igc", track.flights(glider.fixes)[0])])
+
+  for asked in 0..24 {
+    spots = outlook_of(day, from_degrees, knots, asked).spots()
+    expect spots.size == Int((asked - hour + 1).floor_mod(24) <= 2)
+    for spot in spots {
+      expect spot.source() is some(source) and source.distance_to(club.moved(planted)) < 100.0
+      expect spot.climb_rate() is some(found) and found.is_near(F64(rate), 0.1)
+    }
+  }
+
+  if knots >= 6 {
+    for veer in [90, 180, 270] {
+      expect outlook_of(day, (from_degrees + veer) % 360, knots, hour).like_days == 0
+    }
+  }
+}
