@@ -66,3 +66,18 @@ test "one turn, weaving, a straight climb and a tug's wide turns aren't circling
   glider.fly(200, climb: 2.0, airspeed: 32.0, turn: 9.0)
   expect found_in(glider).is_empty()
 }
+
+test "a climb gains 30 m at 0.3 m/s" {
+  (seconds, gain, is_climb) = each((100, 30, true), (101, 30, false), (50, 29, false))
+  entry = Sample { time: 0, at: airfield, height: 500 }
+  exit = Sample { time: seconds, at: airfield, height: 500 + gain }
+  expect Circling { entry, exit }.is_climb() == is_climb
+}
+
+test "a circle is at most 1,000 m long and takes at most 45 s" {
+  (seconds, metres, is_circle) =
+    each((30.0, 970.0, true), (30.0, 1050.0, false), (43.0, 800.0, true), (50.0, 800.0, false))
+  var glider = launched()
+  glider.fly(200, climb: 2.0, airspeed: metres / seconds, turn: 360.0 / seconds)
+  expect found_in(glider).size == Int(is_circle)
+}

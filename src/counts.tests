@@ -80,3 +80,37 @@ test "a blank is traced upwind, and kept under its wind and hour" {
   expect counts.overflown.has(cell_at(2170, 10_000))
   expect not counts.overflown.has(cell_at(890, 10_000))
 }
+
+fn over_airfield(time: Int, height: Int) -> Sample {
+  Sample { time: noon + time, at: airfield, height }
+}
+
+fn crossing(start: Int, seconds: Int = 20, loss: Int = 20, to_height: Int = 500) -> List<Sample> {
+  [over_airfield(start, to_height + loss), over_airfield(start + seconds, to_height)]
+}
+
+// Returns how many of these crossings of the airfield's cell found nothing, in still air.
+fn blanks_of(glides: [List<Sample>], climbs: [circling.Circling] = []) -> Int {
+  flights = [Flight { ..launched().flight(), circlings: climbs, glides }]
+  Counts.of(flights, air_of(flights, calm) else panic("a wind was reported"))
+    .in_cell(airfield.cell()).1
+}
+
+test "a crossing found nothing if it lasted 10 s, above 150 m, and sank at 0.3 m/s" {
+  expect blanks_of([crossing(0, seconds: 10, loss: 3, to_height: 150)]) == 1
+  expect blanks_of([crossing(0, seconds: 9)]) == 0
+  expect blanks_of([crossing(0, seconds: 100, loss: 29)]) == 0
+  expect blanks_of([crossing(0, to_height: 149)]) == 0
+}
+
+test "empty crossings within 10 minutes of a first are one, in whatever order they're met" {
+  expect blanks_of([crossing(0), crossing(599)]) == 1
+  expect blanks_of([crossing(0), crossing(599), crossing(600)]) == 2
+  expect blanks_of([crossing(1200), crossing(600), crossing(0)]) == 3
+}
+
+test "a crossing within 5 minutes of the cell's thermal isn't held against it" {
+  climb = circling.Circling { entry: over_airfield(1000, 500), exit: over_airfield(1100, 700) }
+  expect blanks_of([crossing(each(680, 1400))], [climb]) == 0
+  expect blanks_of([crossing(each(679, 1401))], [climb]) == 1
+}

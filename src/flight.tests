@@ -158,3 +158,22 @@ test "the next glider along the same path is another flight, and so is the tug" 
   tug.land()
   expect not glider.is_same_as(tug.flight())
 }
+
+// Returns a mark for each minute from `first` up to `end`, this far north of the airfield.
+fn marks_at(north: F64, first: Int, end: Int) -> List<Mark> {
+  at = pilot.airfield.moved(Vector { north })
+  List.filled_by(end - first, index => Mark { minute: first + index, at })
+}
+
+test "two logs are one flight if they share half of the shorter, within 150 m for nine tenths" {
+  (theirs, is_same) = each(
+    (marks_at(149.0, 0, 20), true),
+    (marks_at(151.0, 0, 20), false),
+    (marks_at(0.0, 10, 100), true),
+    (marks_at(0.0, 11, 100), false),
+    (marks_at(0.0, 0, 18) + marks_at(500.0, 18, 20), true),
+    (marks_at(0.0, 0, 17) + marks_at(500.0, 17, 20), false),
+  )
+  ours = marks_at(0.0, 0, 20)
+  expect flew_together(ours, theirs) == is_same and flew_together(theirs, ours) == is_same
+}

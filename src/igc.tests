@@ -48,7 +48,14 @@ test "any engine sensor can show that the engine is on" {
   expect track.fixes.map(fix => fix.is_engine_on) == [false, true]
 }
 
-test "so can events" {
+test "each sensor has its own level" {
+  (code, level) = each(("ENL", 400), ("MOP", 400), ("RPM", 100))
+  fix = "B1101355206343N00006198WA0058700558"
+  track = read_lines(["I013638{code}", "{fix}{(level - 1).zero_pad(3)}", "{fix}{level}"])
+  expect track.fixes.map(one => one.is_engine_on) == [false, true]
+}
+
+test "events can show the engine too" {
   track = read_lines([
     "E110135EON",
     "E110135PEV",
