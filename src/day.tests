@@ -33,6 +33,17 @@ test "a day reads back exactly as it was saved" {
   expect bytes.try_decode<Day>(bytes.encode(day)) == day
 }
 
+// The second rules saved this for `demo/season.py logs 1 16 20`. When `current_rules` is raised,
+// put a day that the new rules saved beside it, and test both.
+const saved_club_day: [u8] = embed "../test/second-rules.day"
+
+test "the way that flights are counted can't change unless current_rules is raised" {
+  day = Day.read(saved_club_day) else panic("a saved day has to stay readable")
+  expect day.flights.size == 16
+  expect day.counts == counts_for(day.flights, day.reported_wind)
+  expect decode(saved_club_day)?.rules == current_rules
+}
+
 test "a day is damaged if its thermals started nowhere on Earth" {
   day = loaded([[flown("a", delay: 0, turns: 6)]])
   count = day.counts.by_slot.values().first_where(one => one.thermals == 1) else panic("a climbed")
