@@ -236,14 +236,11 @@ fn passes_along(glide: [Sample], day_air: Air) -> List<Pass> {
     wind = day_air.wind_at(chunk[chunk.size / 2])
     prove glide.has(chunk[chunk.size / 2])
     for sample in chunk {
-      invariant every pass in passes { meets_air_from(glide, day_air, pass.cell) }
-
       was_searching = replace(edit is_searching, sample.height >= min_search_height)
       if not is_searching { continue }
 
       cell = air.source_of(sample, wind, day_air.typical_climb_rate).cell()
       prove glide.has(sample)
-      prove meets_air_from(glide, day_air, cell)
       if was_searching and edit passes.last() is some(pass) and pass.cell == cell {
         pass.last = sample
       } else {

@@ -85,13 +85,8 @@ pub proof fn stays_counted_when_saved(day: Day, saved: [u8]) {
   }
 
   reads_back(day)
-  prove decode(saved) == day
   if decode(saved) is some(stored) {
-    prove identical(stored.flights, day.flights)
-      and identical(stored.reported_wind, day.reported_wind)
-    prove stored.counts == day.counts
     equal_counts(stored.counts, day.counts, counts_for(day.flights, day.reported_wind))
-    prove is_counted(stored)
   }
 }
 
@@ -113,7 +108,6 @@ pub proof fn same_flights_count_alike(a: Day, b: Day) {
   claim a.flights == b.flights and a.counts == b.counts
 
   permutation_sorted(a.flights, b.flights, (x, y) => comes_before(x, y))
-  prove identical(a.flights, b.flights) and identical(a.reported_wind, b.reported_wind)
   equal_counts(a.counts, counts_for(a.flights, a.reported_wind), b.counts)
 }
 

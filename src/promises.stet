@@ -59,14 +59,8 @@ proof fn add_by_slot(
 
   if entries.last() is some(last) {
     others = slots.filter(slot => slot != last.key)
-    prove every entry in entries[..entries.size - 1] {
-      others.count(slot => slot == entry.key) == slots.count(slot => slot == entry.key)
-    }
 
     add_by_slot(entries[..entries.size - 1], others, forecast, cell)
-    prove slots.count(slot => applies(slot, forecast, cell))
-      == others.count(slot => applies(slot, forecast, cell))
-        + if applies(last.key, forecast, cell) { slots.count(slot => slot == last.key) } else { 0 }
   }
 }
 
@@ -86,8 +80,6 @@ pub proof fn credits_every_climb(day: Counted, climb: Circling, hour: Hour, fore
     cell = day.thermals[index].source.cell()
     counts_each_thermal_once(day, forecast, cell)
     prove day.slots[index].conditions.hours.has(hour)
-    prove applies(day.slots[index], forecast, cell)
-      == forecast.is_near_wind(day.slots[index].conditions)
   }
 }
 
@@ -99,7 +91,6 @@ pub proof fn says_nothing_of_uncrossed_ground(day: Counted, forecast: Forecast, 
 
   claim not is_crossed(day.counts, forecast, cell)
 
-  prove every slot in day.slots { slot.cell != cell }
   prove every slot, count in day.counts.by_slot { slot.cell != cell or count.blanks == 0 }
   prove every slot, count in day.counts.by_slot { slot.cell != cell or count.thermals == 0 }
 }

@@ -169,10 +169,6 @@ fn thermal_labels(climbs: [Climb]) -> List<Size> {
     }
 
     invariant every done in 0..index { labels[done] <= gaggles[done] }
-    invariant every done in 0..index { labels[done] == labels[gaggles[done]] }
-    invariant every done in 0..index {
-      gaggles[done] < done or is_in_time(climbs[labels[done]], climbs[done])
-    }
 
     invariant every later in 0..index {
       every earlier in 0..later {
@@ -214,10 +210,6 @@ proof fn rule_is_kept(climbs: [Climb], gaggles: [Size], labels: [Size], label: S
   }
 
   claim every done in 0..=labels.size { follows_rule(climbs, gaggles, labels + [label], done) }
-
-  prove every done in 0..=labels.size { follows_rule(climbs, gaggles, labels + [label], done) } by {
-    prove identical((labels + [label])[..done], labels[..done])
-  }
 }
 
 // This is about the gaggle that starts with the first climb that has no label yet.
