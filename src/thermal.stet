@@ -170,6 +170,14 @@ fn thermal_labels(climbs: [Climb]) -> List<Size> {
 
     invariant every done in 0..index { labels[done] <= gaggles[done] }
 
+    // A gaggle's climbs all have the label of its first.
+    invariant every done in 0..index { labels[done] == labels[gaggles[done]] }
+
+    // And that first climb was in time for its thermal.
+    invariant every done in 0..index {
+      gaggles[done] < done or is_in_time(climbs[labels[done]], climbs[done])
+    }
+
     invariant every later in 0..index {
       every earlier in 0..later {
         if is_close(climbs[earlier], climbs[later]) returns true
@@ -350,16 +358,7 @@ fn gaggle_labels(climbs: [Climb]) -> List<Size> {
         prove not is_alone(climbs, earlier) and not is_alone(climbs, later)
         prove not is_alone(climbs, sets.smallest_in_set(earlier))
         prove not is_alone(climbs, sets.smallest_in_set(later))
-        spec before = sets
         _ = sets.union(earlier, later)
-
-        // What was joined stays joined. Saying so makes the proof much quicker.
-        prove every a in 0..climbs.size {
-          every b in 0..climbs.size {
-            before.smallest_in_set(a) != before.smallest_in_set(b)
-              or sets.smallest_in_set(a) == sets.smallest_in_set(b)
-          }
-        }
       }
     }
   }
