@@ -123,6 +123,8 @@ pub fn map(outlook: Outlook, around: Point?, radius: Size) -> Text {
 }
 
 fn grid(outlook: Outlook, centre: Cell, radius: Size) -> Text {
+  claim result == map_rows(outlook, centre, radius).join("")  // No row is moved or left out.
+
   map_rows(outlook, centre, radius).join("")
 }
 
