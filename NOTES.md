@@ -5,6 +5,8 @@
 - **How is an engine known in a log with no engine sensor?** Only by how it flies: the launch, a long straight climb, or circles too wide for a soaring glider. An engine that's started in the air and flown in slow, tight circles can't be told from a thermal, so such logs shouldn't be loaded.
 - **Should the first thermal after release count?** Not if the glider climbs on without first losing height, since a track can't show where the tow ended. That loses some real climbs, which is the safer mistake.
 - **How high is the ground?** There's no terrain map, so it's taken to be level with the airfield. Under hills, a source is placed too far upwind.
+- **Which wind does a gaggle have if it lasts for hours?** It's one thermal, with the source and the wind of its lowest climb. So if the wind changes while a source is never out of use, forecasts for the other wind don't credit it, and rules 5 and 8 give way to rule 2.
+- **Should a source near a cell's edge be gathered into one spot?** Today it isn't. In the busy simulated season, one that's 200 m from an edge and works 95% of the time is listed as three spots, and the best of them has a chance of about 40%.
 
 ## Rules that must always hold
 1. A climb under tow or engine power never counts.
@@ -35,7 +37,7 @@
 - Two logs are the same flight if they overlap for half of the shorter, and are within 150 m for nine tenths of that. The first to be loaded is kept, even if it's the shorter, so forget it to load a better one.
 - A forecast uses the counts from its hour and the hour on each side, in winds that differ from its own, as velocities, by at most 3 knots plus a quarter of its speed.
 - `spots` lists dependable cells first, and then goes by chance. It leaves out those that are poor or unknown, or have had no thermal.
-- A source on the edge between two cells is shared between them, and looks weaker than it is.
-- A day that was saved under earlier rules is judged by today's. It's counted afresh for each question, which is slower, until `load`, `wind` or `forget` saves it again.
+- A source within a few hundred metres of a cell's edge is shared with the cells beside it, and looks weaker than it is.
+- A day that was saved under earlier rules is judged by today's, from the climbs and glides that were found when it was loaded. It's counted afresh for each question, which is slower, until `load`, `wind` or `forget` saves it again.
 - A saved day that fails its checksum is reported as damaged. One from the first release has no checksum until it's saved again.
 - A load of several days saves them one at a time. If it's interrupted, running it again finishes it.
