@@ -84,6 +84,9 @@ fn main() -> u8 {
 }
 
 fn run(folder: Path, command: Command) -> u8 {
+  // Printing to a closed pipe ends the program, so nothing is printed while there's more to save.
+  claim before memory.change_day(_, _, _) { Console.print never called }
+
   // A question changes nothing.
   claim if command is :spots(_) | :at(_, _) | :map(_) | :day(_) { memory.change_day never called }
 
