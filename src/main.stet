@@ -204,16 +204,25 @@ fn load(folder: Path, files: [cli.File], ground: Int?) -> u8 {
   }
 
   if not by_date.is_empty() { io.make_folders(folder) }
+  var summaries = List<Text>()
   for date in by_date.keys().sorted() {
     summary = memory.change_day(folder, date, (edit day) => {
       outcomes = day.load(by_date[date])
       report.loaded(date, day, by_date[date], outcomes)
-    })
+    }) catch e {
+      print_all(summaries)
+      fail e
+    }
 
-    Console.print(summary)
+    summaries.push(summary)
   }
 
+  print_all(summaries)
   exit_code
+}
+
+fn print_all(summaries: [Text]) {
+  for summary in summaries { Console.print(summary) }
 }
 
 fn read_flights(file: cli.File, ground: Int?) -> List<Flight> {

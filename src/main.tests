@@ -125,6 +125,16 @@ test "a damaged day is reported, and never overwritten" with scenarios {
   })
 }
 
+test "a load that a damaged day stops still says what it saved before that" with scenarios {
+  with_tool(() => {
+    _ = output_of("load a.igc")
+    write_file(saved_day, "junk")
+    write_file("eve.igc", flown(noon - 86_400, turns: 6).igc())
+    result = run_command("load b.igc eve.igc")
+    expect result.exit_code == 2 and result.stdout.starts_with("2026-06-13: 1 new flight.")
+  })
+}
+
 type Flip = u8 where it > 0
 
 test "a change to any byte of a saved day is noticed" (place: u16, flip: Flip) with scenarios {
