@@ -173,6 +173,14 @@ test "spots lists where thermals started, with the evidence" with scenarios {
   })
 }
 
+test "asking for more spots than there are lists them all" with scenarios {
+  with_tool(() => {
+    _ = output_of("load a.igc")
+    question = "spots --wind 000/0 --time 12:00"
+    expect output_of("{question} --top 9223372036854775807") == output_of(question)
+  })
+}
+
 test "other winds and other hours are unknown" with scenarios {
   with_tool(() => {
     _ = output_of("load a.igc")
