@@ -181,6 +181,25 @@ test "asking for more spots than there are lists them all" with scenarios {
   })
 }
 
+test "any number in an option is used, or else refused as a mistake" (drawn: Int) with scenarios {
+  number = each(drawn, Int.min_value(), Int.max_value())
+  forecast = "--wind 000/0 --time 12:00"
+  with_tool(() => {
+    _ = output_of("load a.igc")
+    for (command, is_allowed) in [
+      ("spots {forecast} --top={number}", number >= 1),
+      ("map {forecast} --radius={number}", 0 <= number <= 1000),
+      ("load b.igc --ground={number}", -9999 <= number <= 99_999),
+      ("spots --time 12:00 --wind={number}/5", 0 <= number <= 360),
+      ("spots --time 12:00 --wind=90/{number}", 0 <= number <= 999),
+      ("map {forecast} --around={number},0", -90 <= number <= 90),
+      ("map {forecast} --around=0,{number}", -180 <= number <= 180),
+    ] {
+      expect run_command(command).exit_code == if is_allowed { 0 } else { 2 }
+    }
+  })
+}
+
 test "other winds and other hours are unknown" with scenarios {
   with_tool(() => {
     _ = output_of("load a.igc")
