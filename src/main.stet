@@ -12,7 +12,7 @@ import ./geo { Place }
 import ./igc
 import ./memory
 import ./outlook { Forecast, Outlook }
-import ./report
+import ./report { Top }
 import ./track
 
 // Remembers which ground gives thermals in which winds, from a gliding club's flight logs.
@@ -58,7 +58,6 @@ data Chart {
 }
 
 type Radius = Int where 0 <= it <= 1000, "must be from 0 to 1000"
-type Top = Int where it >= 1, "must be at least 1"
 
 Options is cli.Cli { memory as "--memory FOLDER", command as "COMMAND" }
 Load is cli.Cli { ground as "--ground METRES" }

@@ -75,7 +75,9 @@ fn clock(seconds: Int) -> Text {
   "{moment.hour.zero_pad(2)}:{moment.minute.zero_pad(2)}"
 }
 
-pub fn spots(outlook: Outlook, top: Size) -> Text {
+pub type Top = Int where it >= 1, "must be at least 1"
+
+pub fn spots(outlook: Outlook, top: Top) -> Text {
   ranked = outlook.spots()
   body = if outlook.like_days == 0 {
     all_unknown
