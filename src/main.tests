@@ -73,6 +73,35 @@ test "loading a flight again leaves the memory as it was" with scenarios {
   })
 }
 
+test "a wrong clock in one fix doesn't move a flight to another day" with scenarios {
+  with_tool(() => {
+    log = flown(noon + 3600, turns: 6).igc()
+    write_file("good.igc", log)
+    write_file("bad.igc", log.replace(each("B130000", "B130100"), each("B000000", "B010100")))
+    expect run_command("load bad.igc").stdout.starts_with("2026-06-14: 1 new flight.")
+    expect output_of("load good.igc").contains("already loaded as bad.igc")
+  })
+}
+
+test "a recorder that was last on in the early morning dates an evening flight" with scenarios {
+  with_tool(() => {
+    var glider = flown(noon + 7 * 3600, turns: 6)
+    glider.fixes = Pilot(start: noon - 6 * 3600).fixes + glider.fixes
+    write_file("evening.igc", glider.igc())
+    expect output_of("load evening.igc").starts_with("2026-06-14: 1 new flight.")
+  })
+}
+
+test "two logs that were joined into one file are refused" with scenarios {
+  with_tool(() => {
+    write_file("both.igc", flown(noon, turns: 6).igc() + flown(noon + 90_000, turns: 6).igc())
+    expect run_command("load both.igc") == CommandResult {
+      exit_code: 1,
+      stderr: "thermals: both.igc: not loaded: it holds more than one log, so load each from its own file\n",
+    }
+  })
+}
+
 test "a file that can't be used is named, and the others are loaded" with scenarios {
   with_tool(() => {
     write_file("letter", "Dear club")
