@@ -38,6 +38,45 @@ test "time goes on past midnight, and fixes are put in order" {
   expect track.fixes.map(fix => fix.time - midnight) == [86_398, 86_399, 86_402, 86_403]
 }
 
+type SecondOfDay = Int where 0 <= it < seconds_per_day
+type FixNumber = Int where 0 <= it < 8
+
+// Each fix has its number as its height.
+fn read_times(times: [Int]) -> Track {
+  lines = List.filled_by(times.size, number => {
+    clock = time.time_of_day(Moment.from_seconds(times[number]))
+    "B{clock.hour.zero_pad(2)}{clock.minute.zero_pad(2)}{clock.second.zero_pad(2)}"
+      + "5206343N00006198WA{number.zero_pad(5)}00000"
+  })
+
+  read_lines(lines.map(line => line[..]))
+}
+
+// If a log's first fix says 23:55 and the rest 00:05, nothing shows that it's wrong. So this one
+// starts from 00:10, and has two fixes before midnight.
+type Start = Int where 600 < it < seconds_per_day - 4
+
+test "one wrong clock changes no other fix's time" (
+  start: Start,
+  damaged: FixNumber,
+  wrong_clock: SecondOfDay,
+) {
+  true_times = List.filled_by(8, number => midnight + start + 4 * number)
+  var times = copy true_times
+  times[damaged] = each(midnight + wrong_clock, true_times[damaged] + 12 * 3600, midnight)
+  expect read_times(times).fixes.filter(fix => fix.height != damaged).map(fix => fix.time)
+    == true_times.filter(moment => moment != true_times[damaged])
+}
+
+test "a recorder may be off for 11 hours, or for the rest of its first day" (
+  start: SecondOfDay,
+  pause: SecondOfDay,
+) {
+  resumed = start + 4 + pause % max(11 * 3600, seconds_per_day - start - 4)
+  times = [start, start + 4, resumed, resumed + 4].map(second => midnight + second)
+  expect read_times(times).fixes.map(fix => fix.time) == times
+}
+
 test "any engine sensor can show that the engine is on" {
   track = read_lines([
     "I023638FXA3941{each("ENL", "MOP", "RPM")}",
