@@ -4,6 +4,9 @@ import ./geo { Point }
 
 pub const seconds_per_day = 86_400
 
+// A fix's clock is wrong if it's more than this many seconds from those of the fixes around it.
+const max_clock_step = 600
+
 pub data Fix {
   time: Int,  // in seconds since 1970, in UTC
   at: Point,
@@ -21,6 +24,7 @@ pub table Problem | message: Str {
   no_date         | "it isn't an IGC file, or has no valid date before its first fix"
   bad_extensions  | "its I record is damaged, so an engine couldn't be noticed"
   no_fixes        | "it has no valid fixes"
+  several_logs    | "it holds more than one log, so load each from its own file"
 }
 
 // These are well below what a running engine gives, since it's better to lose a noisy glide than
@@ -50,17 +54,18 @@ pub fn read(contents: [u8]) -> Track {
   claim if succeeds { is_in_order(result.fixes) }
 
   var date: time.Date? = none, sensors = List<Sensor>(), is_switched_on = false
-  var timed = List<(Int, Reading)>(), damaged_lines = 0
+  var readings = List<Reading>(), damaged_lines = 0
   for raw_line in contents.split('\n') {
     line = raw_line.trim()
     if line.starts_with("HFDTE") {
+      if not readings.is_empty() { fail Problem.several_logs }
       date = read_date(line)
     } else if line.starts_with("I") and (date is not none or digits(line, 1, 3) is not none) {
       sensors = read_sensors(line) else fail Problem.bad_extensions
     } else if line.starts_with("E") {
       is_switched_on = read_engine_event(line) else is_switched_on
     } else if line.starts_with("B") {
-      first_day = date else fail Problem.no_date
+      if date is none { fail Problem.no_date }
       var reading = read_fix(line, sensors) else {
         damaged_lines += 1
         continue
@@ -68,18 +73,18 @@ pub fn read(contents: [u8]) -> Track {
 
       if not reading.is_valid { continue }
       if is_switched_on { reading.is_engine_on = true }
-      moment = match timed.last() {
-        some((previous, _)) => nearest_time(previous, reading.second_of_day)
-        none => first_day.day_number() * seconds_per_day + reading.second_of_day
-      }
-
-      timed.push((moment, reading))
+      readings.push(reading)
     }
   }
 
-  if date is none { fail Problem.no_date }
+  first_day = date else fail Problem.no_date
+  timed = with_times(readings, first_day)
   if timed.is_empty() { fail Problem.no_fixes }
-  Track { fixes: to_fixes(timed), has_engine_sensor: not sensors.is_empty(), damaged_lines }
+  Track {
+    fixes: to_fixes(timed),
+    has_engine_sensor: not sensors.is_empty(),
+    damaged_lines: damaged_lines + readings.size - timed.size,
+  }
 }
 
 pub spec fn is_in_order(fixes: [Fix]) -> Bool {
@@ -102,7 +107,32 @@ fn to_fixes(timed: [(Int, Reading)]) -> List<Fix> {
   fixes
 }
 
-// A fix only gives the time of day, and a flight may go on past midnight in UTC.
+// A fix only gives the time of day, and a flight may go on past midnight in UTC. So each takes its
+// day from the one before, and any with a wrong clock is left out, or it would mislead the rest.
+fn with_times(readings: [Reading], first_day: time.Date) -> List<(Int, Reading)> {
+  midnight = first_day.day_number() * seconds_per_day
+  var timed = List<(Int, Reading)>()
+  for index, reading in readings {
+    if has_wrong_clock(readings, index) { continue }
+    moment = match timed.last() {
+      some((previous, _)) => nearest_time(previous, reading.second_of_day)
+      none => midnight + reading.second_of_day
+    }
+
+    timed.push((if moment < midnight { moment + seconds_per_day } else { moment }, reading))
+  }
+
+  timed
+}
+
+// This looks at two fixes on each side, since the next one may be the one that's wrong.
+fn has_wrong_clock(readings: [Reading], index: Int) -> Bool {
+  clock = readings[index].second_of_day
+  others = [-2, -1, 1, 2].filter_map(step => readings.get(index + step)?.second_of_day)
+  others.size >= 2
+    and others.all(other => (nearest_time(clock, other) - clock).abs() > max_clock_step)
+}
+
 fn nearest_time(previous: Int, second_of_day: Int) -> Int {
   half_day = seconds_per_day / 2
   previous + (second_of_day - previous + half_day).floor_mod(seconds_per_day) - half_day

@@ -78,7 +78,9 @@ test "a wrong clock in one fix doesn't move a flight to another day" with scenar
     log = flown(noon + 3600, turns: 6).igc()
     write_file("good.igc", log)
     write_file("bad.igc", log.replace(each("B130000", "B130100"), each("B000000", "B010100")))
-    expect run_command("load bad.igc").stdout.starts_with("2026-06-14: 1 new flight.")
+    result = run_command("load bad.igc")
+    expect result.stdout.starts_with("2026-06-14: 1 new flight.")
+    expect result.stderr == "thermals: bad.igc: skipped 1 damaged fix\n"
     expect output_of("load good.igc").contains("already loaded as bad.igc")
   })
 }
