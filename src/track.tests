@@ -28,6 +28,14 @@ test "a long wait after landing on a hill doesn't move the ground" {
   expect flights(glider.fixes).map(flight => top(flight)) == [750]
 }
 
+test "nor does a first fix that's from where the recorder was last used" {
+  var glider = launched()
+  glider.glide(390)
+  if each(true, false) { glider.wait(30) }
+  glider.fixes[0].at = pilot.airfield.moved(Vector { east: 20_000.0 })
+  expect flights(glider.fixes).map(flight => top(flight)) == [750]
+}
+
 test "nor does hovering into a strong wind" {
   var glider = launched()
   glider.wind = Vector { north: -24.0 }
