@@ -50,6 +50,23 @@ test "a log that starts in the air takes the ground from its landing" {
   expect flights(glider.fixes[60..]).map(flight => top(flight)) == [750]
 }
 
+type Resting = Int where 0 <= it < 30
+
+test "no wrong fix on the ground changes a flight's heights" (
+  index: Resting,
+  east: i16,
+  north: i16,
+  height: i16,
+) {
+  var glider = launched()
+  glider.glide(390)
+  if each(true, false) { glider.wait(30) }
+  glider.fixes[index].at = pilot.airfield.moved(Vector { east: F64(east), north: F64(north) })
+  glider.fixes[index].height += height
+  [flight] = flights(glider.fixes) else panic("it flew once")
+  expect flight.first_where(fix => fix.time == noon + 150)?.height == 750
+}
+
 test "a log that's all in the air needs to be told where the ground is" {
   glider = launched()
   log = glider.fixes[60..]
