@@ -91,8 +91,13 @@ fn ground_height(fixes: [Fix]) -> Int? {
     index > 0 and velocity(fixes[index - 1], fixes[index]).length() >= min_takeoff_speed
   })
 
-  takeoff = is_fast.find(true) else fixes.size
-  landing = is_fast.find_last_where(fast => fast) else 0
+  // One wrong position makes two fast legs, so it takes three to show that the glider is flying.
+  is_flying = List.filled_by(fixes.size, index => {
+    index >= 2 and not is_fast[index - 2..index + 1].has(false)
+  })
+
+  takeoff = is_flying.find(true) else fixes.size
+  landing = is_flying.find_last_where(flying => flying) else 0
   resting_height(fixes[..takeoff]) else resting_height(fixes[landing..])
 }
 
