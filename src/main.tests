@@ -104,6 +104,23 @@ test "two logs that were joined into one file are refused" with scenarios {
   })
 }
 
+test "a log with dropouts isn't taken for a glider that shared its thermal" with scenarios {
+  var patchy = launched(), other = launched(start: noon + 24)
+  patchy.circle(20, climb: 0.4)
+  other.circle(20, climb: 0.4)
+  other.glide(600)
+  patchy.heading = 90.0
+  patchy.glide(600)
+  patchy.fixes.remove_range(500, 572)
+  patchy.fixes.remove_range(260, 332)
+  with_tool(() => {
+    write_file("patchy.igc", patchy.igc())
+    write_file("other.igc", other.igc())
+    expect output_of("load patchy.igc other.igc").starts_with("2026-06-14: 2 new flights.")
+    expect output_of("day 2026-06-14").contains("other.igc")
+  })
+}
+
 test "a file that can't be used is named, and the others are loaded" with scenarios {
   with_tool(() => {
     write_file("letter", "Dear club")
