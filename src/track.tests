@@ -74,6 +74,30 @@ test "a log that's all in the air needs to be told where the ground is" {
   expect flights(log, fallback_ground: 30).map(flight => top(flight)) == [800]
 }
 
+data Dropout { start: u8, seconds: u8 }
+
+test "no dropouts in the air cut a flight in two" (dropouts: List<Dropout>, wind: i8, climb: i8) {
+  var glider = launched(Vector { east: F64(wind) / 16.0 })
+  glider.circle(40, climb: F64(climb) / 256.0)
+  glider.land()
+  for dropout in dropouts {
+    start = noon + 210 + 2 * Int(dropout.start)
+    glider.fixes.retain(fix => not (start < fix.time < start + 16 + Int(dropout.seconds)))
+  }
+
+  expect flights(glider.fixes).map(flight => flight[0].time < noon + 60) == [true]
+}
+
+test "a recorder that rests on the ground still has its flights told apart" {
+  var glider = launched()
+  glider.land()
+  glider.fixes.truncate(glider.fixes.size - 29)
+  glider.time += 600
+  glider.fly(30, climb: 12.0)
+  glider.glide(200)
+  expect flights(glider.fixes).size == 2
+}
+
 test "thinning loses no sign of an engine" {
   var glider = launched()
   glider.fixes[each(99..102)].is_engine_on = true
