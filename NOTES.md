@@ -23,7 +23,7 @@
 - Logs are IGC files. A damaged fix is skipped with a warning, and one that's marked invalid is skipped silently. A file that holds more than one log is refused.
 - A fix is damaged if its clock is over 10 minutes from those of the two fixes on each side. Any other is put within 12 hours of the fix before it, but never before the log's date.
 - Height is the pressure altitude, or the GPS altitude if the pressure never changes. The ground is where the glider rested before takeoff, or else after landing, or else `load --ground METRES`.
-- A log is cut into flights wherever the glider stands still, even if it's hovering in a strong wind. A flight has to last 2 minutes and reach 100 m.
+- A log is cut into flights wherever the glider stands still, even if it's hovering in a strong wind, but not at a gap in the log above 100 m. A flight has to last 2 minutes and reach 100 m.
 - A flight belongs to the date at its takeoff by the sun, and not by UTC.
 - An engine is on if ENL or MOP is 400 or more, if RPM is 100 or more, or between the events EON and EOF.
 - Free flight starts once the glider has lost 40 m. It has to lose that again after an engine has run, after it gains 150 m without circling, and after a jump or a gap of over 15 s in the log.

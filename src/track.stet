@@ -27,7 +27,7 @@ pub fn flights(log: [Fix], fallback_ground: Int? = none) -> List<List<Fix>> {
 
   var found = List<List<Fix>>(), start = 0
   for end in 1..=fixes.size {
-    if end < fixes.size and not is_at_rest(fixes[end - 1], fixes[end]) { continue }
+    if end < fixes.size and not ends_flight(fixes[end - 1], fixes[end]) { continue }
     if is_flight(fixes[start..end]) { found.push(copy fixes[start..end]) }
     start = end
   }
@@ -114,6 +114,11 @@ fn resting_height(fixes: [Fix]) -> Int? {
 
 fn is_at_rest(from: Fix, to: Fix) -> Bool {
   velocity(from, to).length() < 3.0 and 2 * (to.height - from.height).abs() < to.time - from.time
+}
+
+// A glider that circles through a gap in its log comes back to where it was, without having rested.
+fn ends_flight(from: Fix, to: Fix) -> Bool {
+  is_at_rest(from, to) and (is_continuous(from, to) or from.height < min_flight_height)
 }
 
 fn is_flight(fixes: [Fix]) -> Bool {
