@@ -506,6 +506,16 @@ test "a day that was saved under the first rules is judged by today's" with scen
   })
 }
 
+test "a first release's day whose circles drift impossibly is damaged" with scenarios {
+  with_tool(() => {
+    var saved = copy old_busy_day
+    saved[134] ^= 0x80
+    _ = output_of("load a.igc")
+    write_file("thermal-memory/2026-05-01.day", saved)
+    expect run_command("day 2026-05-01").stderr.contains("is damaged")
+  })
+}
+
 test "a gaggle that spans two hours counts once in the forecasts for either" with scenarios {
   with_tool(() => {
     for (name, minute) in [("a.igc", 49), ("b.igc", 55), ("c.igc", 61)] {
