@@ -1,5 +1,7 @@
+import ./circling
 import ./geo { Point, Vector }
 import ./pilot { launched, noon }
+import ./report
 import ./track
 
 fn flown(name: Str, delay: Int, turns: Int, interval: Int = 2) -> Flight {
@@ -55,6 +57,22 @@ test "a day is damaged if its thermals started nowhere on Earth" {
   at = saved.find_bytes(latitude) else panic("it was saved")
   saved[at + latitude.size - 1] = 0x7f
   expect Day.read(saved) is none
+}
+
+test "whatever a day with no checksum holds, it's refused or can be shown" (
+  takeoff: Int?,
+  circlings: List<circling.Circling>,
+  glide: List<circling.Sample>,
+) {
+  var flight = flown("a", delay: 0, turns: 6)
+  flight.takeoff = takeoff else flight.takeoff
+  flight.circlings.extend(circlings)
+  flight.glides.push(glide)
+  read = Day.read(bytes.encode(Day { flights: [flight] }))
+  expect read is not none or takeoff is not none or circlings.size + glide.size > 0
+  if read is some(day) {
+    expect report.flying_day(flight.date, day).contains("Gliders")
+  }
 }
 
 test "a late flight joins the thermal that it shared" {
