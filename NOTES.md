@@ -40,5 +40,5 @@
 - `spots` lists dependable cells first, and then goes by chance. It leaves out those that are poor or unknown, or have had no thermal.
 - A source within a few hundred metres of a cell's edge is shared with the cells beside it, and looks weaker than it is.
 - A day that was saved under earlier rules is judged by today's, from the climbs and glides that were found when it was loaded. It's counted afresh for each question, which is slower, until `load`, `wind` or `forget` saves it again.
-- A saved day that fails its checksum is reported as damaged. One from the first release has no checksum until it's saved again.
+- A saved day that fails its checksum is reported as damaged. One from the first release has no checksum until it's saved again, so damage to it is only noticed if it leaves a flight that no log could give.
 - A load of several days saves them one at a time. If it's interrupted, running it again finishes it.

@@ -69,9 +69,9 @@ fn decode(saved: [u8]) -> Day? {
     return bytes.try_decode<Day>(saved[..end])
   }
 
-  // The first rules' days were saved with no checksum.
+  // The first rules' days were saved with no checksum. Their counts are made afresh.
   day = try bytes.try_decode<Day>(saved)
-  if day.rules == 1 { day } else { none }
+  if day.rules == 1 and day.flights.all(flight => flight.is_possible()) { day } else { none }
 }
 
 pub proof fn reads_back(day: Day) { claim decode(day.saved()) == day }
