@@ -2,6 +2,7 @@
 import server/scenarios {
   CommandResult, check_all_or_nothing, check_concurrent, read_file_bytes, run_command, write_file,
 }
+import ./geo { Vector }
 import ./pilot { Pilot, launched, noon }
 
 const saved_day = "thermal-memory/2026-06-14.day"
@@ -145,6 +146,25 @@ test "a log with damage or with no engine sensor is loaded with a warning" with 
       thermals: old.igc: has no engine sensor, so only the way it flew can show an engine
 
       """
+  })
+}
+
+// Climbs once in a west wind, which is in metres per second.
+fn climbing_log(interval: Int, wind: Int, circle_seconds: Int) -> Text {
+  var glider = launched(Vector { east: F64(wind) })
+  glider.glide(60)
+  glider.fly(240, climb: 2.0, turn: 360.0 / F64(circle_seconds))
+  glider.glide(200)
+  glider.igc(interval)
+}
+
+const too_sparse =
+  "thermals: c.igc: skipped 1 flight with over 10 s between fixes, which can't show circling\n"
+
+test "a log that's too sparse to show its climbs isn't counted as finding nothing" with scenarios {
+  with_tool(() => {
+    write_file("c.igc", climbing_log(interval: each(12, 15), wind: 10, circle_seconds: 24))
+    expect run_command("load c.igc") == CommandResult { exit_code: 0, stderr: too_sparse }
   })
 }
 
