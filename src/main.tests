@@ -168,6 +168,23 @@ test "a log that's too sparse to show its climbs isn't counted as finding nothin
   })
 }
 
+type Interval = Int where 1 <= it <= 30
+type Breeze = Int where 0 <= it <= 5
+type CircleSeconds = Int where 24 <= it <= 35
+
+test "at any interval, an ordinary climb is found or its flight is skipped" (
+  interval: Interval,
+  wind: Breeze,
+  circle_seconds: CircleSeconds,
+) with scenarios {
+  with_tool(() => {
+    write_file("c.igc", climbing_log(interval, wind, circle_seconds))
+    result = run_command("load c.igc")
+    expect result.stdout.contains("The day has 1 thermal")
+      or (interval > 10 and result == CommandResult { exit_code: 0, stderr: too_sparse })
+  })
+}
+
 test "a log that's all in the air needs --ground" with scenarios {
   with_tool(() => {
     var glider = flown(noon, turns: 6)
