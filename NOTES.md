@@ -3,6 +3,7 @@
 ## Open questions
 - **What has a glider "crossed" when there's wind?** Its air left the ground upwind, so a crossing is traced back just as a climb is. Otherwise the ground below a leaning thermal would get the blame while the source got the credit. To keep the spec's promise either way, ground that no glider has been directly over is never called poor.
 - **How is an engine known in a log with no engine sensor?** Only by how it flies: the launch, a long straight climb, or circles too wide for a soaring glider. An engine that's started in the air and flown in slow, tight circles can't be told from a thermal, so such logs shouldn't be loaded.
+- **Should logs with a fix every 9 or 10 s be skipped too?** Today they aren't, and they show 98% of the simulated season's climbs. But they miss most 21 s circles in 10 knots or more, and a missed climb marks its ground down. So does one in circles of over 1,000 m.
 - **Should the first thermal after release count?** Not if the glider climbs on without first losing height, since a track can't show where the tow ended. That loses some real climbs, which is the safer mistake.
 - **How high is the ground?** There's no terrain map, so it's taken to be level with the airfield. Under hills, a source is placed too far upwind.
 - **Which wind does a gaggle have if it lasts for hours?** It's one thermal, with the source and the wind of its lowest climb. So if the wind changes while a source is never out of use, forecasts for the other wind don't credit it, and rules 5 and 8 give way to rule 2.
@@ -24,6 +25,7 @@
 - A fix is damaged if its clock is over 10 minutes from those of the two fixes on each side. Any other is put within 12 hours of the fix before it, but never before the log's date.
 - Height is the pressure altitude, or the GPS altitude if the pressure never changes. The ground is where the glider rested before takeoff, or else after landing, or else `load --ground METRES`.
 - A log is cut into flights wherever the glider stands still, even if it's hovering in a strong wind, but not at a gap in the log above 100 m. A flight has to last 2 minutes and reach 100 m.
+- A flight is skipped with a warning if most of its fixes are over 10 s apart.
 - A flight belongs to the date at its takeoff by the sun, and not by UTC.
 - An engine is on if ENL or MOP is 400 or more, if RPM is 100 or more, or between the events EON and EOF.
 - Free flight starts once the glider has lost 40 m. It has to lose that again after an engine has run, after it gains 150 m without circling, and after a jump or a gap of over 15 s in the log.

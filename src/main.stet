@@ -226,14 +226,21 @@ fn print_all(summaries: [Text]) {
 
 fn read_flights(file: cli.File, ground: Int?) -> List<Flight> {
   log = igc.read(io.read(file.path()))
-  flights = track.flights(log.fixes, ground).map(fixes => Flight.of(file.text(), fixes))
+  tracks = track.flights(log.fixes, ground)
+  flights = tracks.filter(track.can_show_circling).map(fixes => Flight.of(file.text(), fixes))
   if log.damaged_lines > 0 {
     warn(file, "skipped {log.damaged_lines.with_noun("damaged fix", "damaged fixes")}")
   }
 
-  if flights.is_empty() {
+  if flights.size < tracks.size {
+    skipped = (tracks.size - flights.size).with_noun("flight", "flights")
+    interval = "over {track.max_usual_leg_seconds} s between fixes"
+    warn(file, "skipped {skipped} with {interval}, which can't show circling")
+  }
+
+  if tracks.is_empty() {
     warn(file, "has no flight that lasts 2 minutes and reaches 100 m")
-  } else if not log.has_engine_sensor {
+  } else if not flights.is_empty() and not log.has_engine_sensor {
     warn(file, "has no engine sensor, so only the way it flew can show an engine")
   }
 

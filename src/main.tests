@@ -155,6 +155,8 @@ fn climbing_log(interval: Int, wind: Int, circle_seconds: Int) -> Text {
   glider.glide(60)
   glider.fly(240, climb: 2.0, turn: 360.0 / F64(circle_seconds))
   glider.glide(200)
+  glider.land()
+  glider.wait(60)
   glider.igc(interval)
 }
 

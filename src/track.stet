@@ -8,6 +8,9 @@ const min_leg_seconds = 3
 // In a longer gap than this, the glider could have done anything.
 const max_leg_seconds = 15
 
+// With longer between fixes, a glider often turns half a circle or more, and its climbs are missed.
+pub const max_usual_leg_seconds = 10
+
 const min_takeoff_speed = 10.0  // over the ground, in metres per second
 const min_flight_height = 100
 const min_flight_seconds = 120
@@ -124,6 +127,16 @@ fn ends_flight(from: Fix, to: Fix) -> Bool {
 fn is_flight(fixes: [Fix]) -> Bool {
   fixes.any(fix => fix.height >= min_flight_height)
     and fixes[fixes.size - 1].time - fixes[0].time >= min_flight_seconds
+}
+
+// A flight that can't would only ever count against the ground that it crossed.
+pub fn can_show_circling(flight: [Fix]) -> Bool {
+  var long_legs = 0
+  for index in 1..flight.size {
+    if flight[index].time - flight[index - 1].time > max_usual_leg_seconds { long_legs += 1 }
+  }
+
+  2 * long_legs < flight.size
 }
 
 pub fn velocity(from: Fix, to: Fix) -> Vector {
