@@ -122,6 +122,39 @@ test "a log with dropouts isn't taken for a glider that shared its thermal" with
   })
 }
 
+// Writes two recorders' logs of one climb under power. Only engine.igc shows the engine.
+fn write_motor_glider() {
+  var glider = launched()
+  glider.is_engine_on = true
+  glider.circle(6)
+  glider.is_engine_on = false
+  glider.glide(120)
+  write_file("engine.igc", glider.igc())
+  write_file("deaf.igc", glider.igc().replace("850\n", "040\n"))
+}
+
+test "a climb doesn't count if another log in the load shows its engine" with scenarios {
+  with_tool(() => {
+    write_motor_glider()
+    output = output_of("load {each("engine.igc deaf.igc", "deaf.igc engine.igc")}")
+    expect output.contains("0 climbs") and output.contains("already loaded as engine.igc")
+  })
+}
+
+test "a later log that shows the engine changes nothing, but says what to do" with scenarios {
+  with_tool(() => {
+    write_motor_glider()
+    _ = output_of("load deaf.igc")
+    before = read_file_bytes(saved_day) else panic("it was saved")
+    expect output_of("load engine.igc").ends_with(
+      "engine.igc shows an engine running in a climb of deaf.igc. Forget that, and load this again.\n"
+    )
+    expect read_file_bytes(saved_day) == before
+    _ = output_of("forget 2026-06-14 deaf.igc")
+    expect output_of("load engine.igc").contains("0 climbs")
+  })
+}
+
 test "a file that can't be used is named, and the others are loaded" with scenarios {
   with_tool(() => {
     write_file("letter", "Dear club")
