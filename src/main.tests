@@ -141,6 +141,41 @@ test "a climb doesn't count if another log in the load shows its engine" with sc
   })
 }
 
+type Seconds = Int where 1 <= it <= 5
+data Recorder { hears_engine: Bool, interval: Seconds }
+
+test "whatever recorders a glider has, just its unpowered climbs count if one hears the engine" (
+  powered: List<Bool>,
+  before: List<Recorder>,
+  after: List<Recorder>,
+) with scenarios {
+  var glider = launched()
+  for is_powered in powered.first_items(3) {
+    glider.is_engine_on = is_powered
+    glider.circle(5)
+    glider.is_engine_on = false
+    glider.glide(90)
+  }
+
+  recorders =
+    before.first_items(2) + [Recorder { hears_engine: true, interval: 4 }] + after.first_items(1)
+  with_tool(() => {
+    var command = "load"
+    for index, recorder in recorders {
+      log = glider.igc(recorder.interval)
+      write_file(
+        "{index}.igc",
+        if recorder.hears_engine { log } else { log.replace("850\n", "040\n") },
+      )
+      command.add(" {index}.igc")
+    }
+
+    climbs = powered.first_items(3).count(is_powered => not is_powered)
+    output = output_of(command)
+    expect output.contains(" 1 new flight.") and output.contains("  {climbs} climb")
+  })
+}
+
 test "a later log that shows the engine changes nothing, but says what to do" with scenarios {
   with_tool(() => {
     write_motor_glider()
