@@ -3,6 +3,7 @@
 ## Open questions
 - **What has a glider "crossed" when there's wind?** Its air left the ground upwind, so a crossing is traced back just as a climb is. Otherwise the ground below a leaning thermal would get the blame while the source got the credit. To keep the spec's promise either way, ground that no glider has been directly over is never called poor.
 - **How is an engine known in a log with no engine sensor?** Only by how it flies: the launch, a long straight climb, or circles too wide for a soaring glider. An engine that's started in the air and flown in slow, tight circles can't be told from a thermal, so such logs shouldn't be loaded.
+- **What if a flight is already loaded, and a second log of it shows an engine?** Rules 1 and 3 disagree. Today nothing changes, and `load` says which log to forget. The alternative is to replace the first log.
 - **Should logs with a fix every 9 or 10 s be skipped too?** Today they aren't, and they show 98% of the simulated season's climbs. But they miss most 21 s circles in 10 knots or more, and a missed climb marks its ground down. So does one in circles of over 1,000 m.
 - **Should the first thermal after release count?** Not if the glider climbs on without first losing height, since a track can't show where the tow ended. That loses some real climbs, which is the safer mistake.
 - **How high is the ground?** There's no terrain map, so it's taken to be level with the airfield. Under hills, a source is placed too far upwind.
@@ -37,7 +38,7 @@
 - A thermal counts once in each forecast whose wind it matches and whose hours hold the start of any of its climbs.
 - A crossing found nothing if it spent 10 s in a cell's air above 150 m, and sank at 0.3 m/s or more. Flying straight through lift counts neither way.
 - A cell's empty crossings within 10 minutes of a first one count as one, and those within 5 minutes of its thermal don't count.
-- Two logs are the same flight if they overlap for half of the shorter, and are within 150 m for nine tenths of that. The first to be loaded is kept, even if it's the shorter, so forget it to load a better one.
+- Two logs are the same flight if they overlap for half of the shorter, and are within 150 m for nine tenths of that. The first to be loaded is kept, even if it's the shorter, so forget it to load a better one. Within one load, a log goes last if another shows an engine running in one of its climbs.
 - A forecast uses the counts from its hour and the hour on each side, in winds that differ from its own, as velocities, by at most 3 knots plus a quarter of its speed.
 - `spots` lists dependable cells first, and then goes by chance. It leaves out those that are poor or unknown, or have had no thermal.
 - A source within a few hundred metres of a cell's edge is shared with the cells beside it, and looks weaker than it is.

@@ -7,11 +7,11 @@ import time
 import ./air { Wind }
 import ./counts { Counts }
 import ./day { Day }
-import ./flight { Flight }
 import ./geo { Place }
 import ./igc
 import ./memory
 import ./outlook { Forecast, Outlook }
+import ./recording { Recording }
 import ./report { Top }
 import ./track
 
@@ -182,9 +182,9 @@ fn forget(folder: Path, date: time.Date, name: Str) {
 
 // A file that can't be used doesn't hold up the others, but makes the exit code 1.
 fn load(folder: Path, files: [cli.File], ground: Int?) -> u8 {
-  var by_date = Map<time.Date, List<Flight>>(), exit_code: u8 = 0
+  var by_date = Map<time.Date, List<Recording>>(), exit_code: u8 = 0
   for file in files {
-    flights = read_flights(file, ground) catch e {
+    recordings = read_flights(file, ground) catch e {
       warn(
         file,
         "not loaded: " + match e {
@@ -199,15 +199,16 @@ fn load(folder: Path, files: [cli.File], ground: Int?) -> u8 {
       continue
     }
 
-    for flight in take flights { by_date.get_or_insert(flight.date, []).push(flight) }
+    for one in take recordings { by_date.get_or_insert(one.flight.date, []).push(one) }
   }
 
   if not by_date.is_empty() { io.make_folders(folder) }
   var summaries = List<Text>()
   for date in by_date.keys().sorted() {
+    flights = recording.in_loading_order(by_date[date])
     summary = memory.change_day(folder, date, (edit day) => {
-      outcomes = day.load(by_date[date])
-      report.loaded(date, day, by_date[date], outcomes)
+      outcomes = day.load(flights)
+      report.loaded(date, day, flights, outcomes) + report.missed_engines(day, by_date[date])
     }) catch e {
       print_all(summaries)
       fail e
@@ -224,10 +225,10 @@ fn print_all(summaries: [Text]) {
   for summary in summaries { Console.print(summary) }
 }
 
-fn read_flights(file: cli.File, ground: Int?) -> List<Flight> {
+fn read_flights(file: cli.File, ground: Int?) -> List<Recording> {
   log = igc.read(io.read(file.path()))
   tracks = track.flights(log.fixes, ground)
-  flights = tracks.filter(track.can_show_circling).map(fixes => Flight.of(file.text(), fixes))
+  flights = tracks.filter(track.can_show_circling).map(fixes => Recording.of(file.text(), fixes))
   if log.damaged_lines > 0 {
     warn(file, "skipped {log.damaged_lines.with_noun("damaged fix", "damaged fixes")}")
   }

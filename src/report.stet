@@ -7,6 +7,7 @@ import ./flight { Flight }
 import ./geo { Cell, Point }
 import ./outlook { Outlook }
 import ./rating { Rating, Record }
+import ./recording { Recording }
 import ./thermal { Thermal }
 
 const all_unknown = "Nobody has flown in such conditions, so all the ground is unknown."
@@ -23,6 +24,20 @@ pub fn loaded(date: time.Date, day: Day, flights: [Flight], outcomes: [Outcome])
   added = outcomes.count(outcome => outcome is :added)
   heading = "{date}: {added.with_noun("new flight", "new flights")}. {day_totals(day)}"
   "{heading}\n{unicode.format_table(rows, []).trim_end()}"
+}
+
+// Loading a flight again changes nothing, even from a log that knows better. So this says what
+// will.
+pub fn missed_engines(day: Day, recordings: [Recording]) -> Text {
+  var text = ""
+  for recording in recordings {
+    if day.flights.first_where(kept => recording.shows_engine_in(kept)) is some(misled) {
+      text.add("\n{recording.flight.name} shows an engine running in a climb of {misled.name}.")
+      text.add(" Forget that, and load this again.")
+    }
+  }
+
+  text
 }
 
 pub fn flying_day(date: time.Date, day: Day) -> Text {
