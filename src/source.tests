@@ -58,3 +58,15 @@ test "a thermal is credited to its own ground, wind and hour, and to no others" 
     }
   }
 }
+
+test "a pilot who moves the circle in still air doesn't make a wind" {
+  (turns, climb) = each((3, 2.0), (1, -1.0))
+  var glider = launched()
+  glider.fly(24 * turns + 6, climb, turn: 15.0)
+  glider.fly(20, climb)
+  glider.fly(24 * turns + 6, climb, turn: 15.0)
+  glider.glide(200)
+  var day = Day()
+  _ = day.load([glider.flight()])
+  expect outlook_of(day, from_degrees: 0, knots: 0, hour: 12).like_days == 1
+}
