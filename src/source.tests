@@ -6,6 +6,7 @@ import ./flight { Flight }
 import ./geo { Point, Vector }
 import ./outlook { Forecast, Outlook }
 import ./pilot { airfield, launched, noon }
+import ./thermal
 import ./track
 
 type Knots = Int where 0 <= it <= 30
@@ -69,4 +70,35 @@ test "a pilot who moves the circle in still air doesn't make a wind" {
   var day = Day()
   _ = day.load([glider.flight()])
   expect outlook_of(day, from_degrees: 0, knots: 0, hour: 12).like_days == 1
+}
+
+type Circling = Int where 15 <= it <= 60
+type Pause = Int where 0 <= it <= 20
+type Interval = Int where 1 <= it <= 5
+
+// The pilot circles for some seconds, and then flies straight, or may turn more widely.
+data Move { after: Circling, seconds: Pause, is_widening: Bool }
+
+test "however a pilot moves the circle, a thermal has its own ground and wind" (
+  from_degrees: Degrees,
+  knots: Knots,
+  interval: Interval,
+  moves: List<Move>,
+) {
+  wind = Wind { from_degrees, knots }.velocity()
+  var glider = launched(wind)
+  planted = glider.position.plus(Vector { east: 95.0 }).minus(wind.times(glider.height / 3.0))
+  glider.circle(3)
+  for move in moves.first_items(6) {
+    glider.fly(move.after, climb: 2.0, turn: 15.0)
+    glider.fly(move.seconds, climb: 2.0, turn: if move.is_widening { 7.0 } else { 0.0 })
+  }
+
+  glider.circle(2)
+  glider.glide(30)
+  var day = Day()
+  _ = day.load([glider.flight(interval: interval)])
+  first = thermal.thermals(day.flights, day.air() else panic("it circled"))[0]
+  expect air.in_knots(first.wind.minus(wind)).length() < 1.5
+  expect first.source.distance_to(airfield.moved(planted)) < 200.0
 }
