@@ -31,7 +31,8 @@
 - An engine is on if ENL or MOP is 400 or more, if RPM is 100 or more, or between the events EON and EOF.
 - Free flight starts once the glider has lost 40 m. It has to lose that again after an engine has run, after it gains 150 m without circling, and after a jump or a gap of over 15 s in the log.
 - A climb is two circles or more, each within 45 s and 1,000 m, that gain 30 m at 0.3 m/s or better.
-- The wind at a place is the mean drift of the day's circles, in which the long and the nearby count most. A thermal is taken to rise 1 m/s faster than gliders climb in it, and is traced from its lowest climb.
+- The wind in a glider's circles is their drift, less what its speeds over the ground show that the pilot steered. Flights that were saved before this was measured keep their plain drift.
+- The wind at a place is the mean of that over the day's circles, in which the long and the nearby count most. A thermal is taken to rise 1 m/s faster than gliders climb in it, and is traced from its lowest climb.
 - Climbs are close if they're within 10 minutes of each other, and within 600 m in the drifting air or at the ground.
 - Close climbs that are going on at the same moment are one gaggle, however long they overlap one after another, and even if one starts in the second that another ends. A lone climb is a gaggle too. A gaggle is never split.
 - Gaggles are taken in order of their start, and ties go by takeoff, then file name, then track. One joins the earliest thermal that has a climb close to any of its own, and that started at most 10 minutes before it. Otherwise it starts a new thermal.

@@ -44,7 +44,7 @@ pub fn Wind.of(velocity: Vector) -> Wind {
 pub fn in_knots(velocity: Vector) -> Vector { velocity.times(knots_per_metre_per_second) }
 
 // A circling, with what it says about the wind.
-data Sounding { at: Point, time: Int, drift: Vector, seconds: F64 }
+data Sounding { at: Point, time: Int, wind: Vector, seconds: F64 }
 
 pub type Air {
   soundings: List<Sounding>,
@@ -61,7 +61,7 @@ pub fn Air.of(circlings: [Circling], reported: Wind?) -> Air? {
     soundings: circlings.map(turns => Sounding {
       at: turns.entry.at,
       time: turns.entry.time,
-      drift: turns.drift(),
+      wind: turns.wind(),
       seconds: turns.seconds(),
     }),
     reported: reported?.velocity() else Vector {},
@@ -69,9 +69,8 @@ pub fn Air.of(circlings: [Circling], reported: Wind?) -> Air? {
   }
 }
 
-// Returns the mean drift of the day's circles, in which the long and the nearby count most. A long
-// climb mostly gets its own drift. A short one's is spoiled by how its pilot moved the circle, so
-// it borrows from its neighbours.
+// Returns the mean wind in the day's circles, in which the long and the nearby count most. A long
+// climb mostly gets its own wind. A short one's is less exact, so it borrows from its neighbours.
 pub fn Air.wind_at(self, place: Sample) -> Vector {
   if @soundings.is_empty() { return @reported }
   var total = Vector {}, total_weight = 0.0
@@ -79,7 +78,7 @@ pub fn Air.wind_at(self, place: Sample) -> Vector {
     half_hours = F64(sounding.time - place.time) / 1800.0
     tens_of_km = sounding.at.distance_to(place.at) / 10_000.0
     weight = sounding.seconds / (1.0 + half_hours * half_hours + tens_of_km * tens_of_km).powi(2)
-    total = total.plus(sounding.drift.times(weight))
+    total = total.plus(sounding.wind.times(weight))
     total_weight += weight
   }
 

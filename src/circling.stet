@@ -20,15 +20,29 @@ pub data Sample { time: Int, at: Point, height: Int }
 // One full turn, from the fix at `first` to the fix at `last`.
 pub data Circle { first: Int, last: Int, centre: Sample }
 
+// How fast a pilot moved the circles through the air, in steps of `steering_step`.
+pub data Steering { east: Int = 0, north: Int = 0 }
+
+// In metres per second. Any less is lost in a recorder's rounding, and then the drift is more
+// exact.
+const steering_step = 0.5
+
 // Two circles or more, by the centres of the first and the last.
-pub data Circling { entry: Sample, exit: Sample } where entry.time < exit.time
+pub data Circling { entry: Sample, exit: Sample, steering: Steering = Steering {} }
+  where entry.time < exit.time
 
 pub fn Circling.seconds(self) -> F64 { F64(@exit.time - @entry.time) }
 
 pub fn Circling.climb_rate(self) -> F64 { F64(@exit.height - @entry.height) / @seconds() }
 
-// The circles are carried along by the air, so this is the wind.
+// How the circles moved over the ground.
 pub fn Circling.drift(self) -> Vector { @entry.at.offset_to(@exit.at).times(1.0 / @seconds()) }
+
+// The circles are carried along by the air, so what their pilot didn't do is the wind.
+pub fn Circling.wind(self) -> Vector {
+  steered = Vector { east: F64(@steering.east), north: F64(@steering.north) }
+  @drift().minus(steered.times(steering_step))
+}
 
 pub fn Circling.is_climb(self) -> Bool {
   @exit.height - @entry.height >= min_gain and @climb_rate() >= min_climb_rate
@@ -44,7 +58,9 @@ pub fn circlings(fixes: [Fix]) -> List<Circling> {
     }
 
     if end - start >= 2 {
-      found.push(summarize(every_circle[start..end].map(c => c.centre)))
+      turns = summarize(every_circle[start..end].map(c => c.centre))
+      flown = fixes[every_circle[start].first..every_circle[end - 1].last + 1]
+      found.push(Circling { ..turns, steering: steering_in(flown, turns.drift()) })
     }
 
     start = end
@@ -74,6 +90,49 @@ fn summarize(centres: [Sample]) -> Circling {
 // Returns the height gained beyond what the weakest climb would give in that time.
 fn surplus(from: Sample, to: Sample) -> F64 {
   F64(to.height - from.height) - min_climb_rate * F64(to.time - from.time)
+}
+
+fn steering_in(fixes: [Fix], drift: Vector) -> Steering {
+  wind = wind_from_speeds(fixes) else return Steering {}
+  steps = drift.minus(wind).times(1.0 / steering_step)
+  Steering { east: rounded(steps.east), north: rounded(steps.north) }
+}
+
+// At a steady airspeed, a glider's velocities over the ground lie on a ring around the wind,
+// however long it stays on each heading. This fits that ring by least squares, and returns its
+// centre, or none if they make no ring.
+fn wind_from_speeds(fixes: [Fix]) -> Vector? {
+  velocities = List.filled_by(fixes.size - 1, leg => track.velocity(fixes[leg], fixes[leg + 1]))
+
+  // A turning leg cuts its corner, so straight ones would lie outside the ring, and get no weight.
+  var weighted = List<(Vector, F64)>(), total = Vector {}
+  for leg in 1..velocities.size - 1 {
+    velocity = velocities[leg]
+    weight =
+      min(velocities[leg - 1].turn_to(velocity).abs(), velocity.turn_to(velocities[leg + 1]).abs())
+    weighted.push((velocity, weight))
+    total = total.plus(velocity.times(weight))
+  }
+
+  mean = total.times(1.0 / weighted.sum(((_, weight)) => weight))
+  var east_east = 0.0, east_north = 0.0, north_north = 0.0, pull = Vector {}
+  for (velocity, weight) in weighted {
+    offset = velocity.minus(mean)
+    east_east += weight * offset.east * offset.east
+    east_north += weight * offset.east * offset.north
+    north_north += weight * offset.north * offset.north
+    pull = pull.plus(offset.times(weight * offset.length().powi(2) / 2.0))
+  }
+
+  centre = mean.plus(
+    Vector {
+      east: pull.east * north_north - pull.north * east_north,
+      north: pull.north * east_east - pull.east * east_north,
+    }.times(1.0 / (east_east * north_north - east_north * east_north))
+  )
+
+  // A circling glider is faster than the wind on its way downwind. This is false for a NaN too.
+  if velocities.any(velocity => velocity.length() >= centre.length()) { centre } else { none }
 }
 
 // The way from one fix to the next.

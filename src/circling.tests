@@ -67,6 +67,14 @@ test "one turn, weaving, a straight climb and a tug's wide turns aren't circling
   expect found_in(glider).is_empty()
 }
 
+// Saved days hold these steps, so their size can't change.
+test "steering is in half metres per second, and is taken off the drift" {
+  entry = Sample { time: 0, at: airfield, height: 500 }
+  exit = Sample { time: 100, at: airfield, height: 700 }
+  steering = Steering { east: 4, north: -1 }
+  expect Circling { entry, exit, steering }.wind() == Vector { east: -2.0, north: 0.5 }
+}
+
 test "a climb gains 30 m at 0.3 m/s" {
   (seconds, gain, is_climb) = each((100, 30, true), (101, 30, false), (50, 29, false))
   entry = Sample { time: 0, at: airfield, height: 500 }

@@ -101,7 +101,7 @@ pub fn Flight.is_possible(self) -> Bool {
       @takeoff <= sample.time <= @takeoff + 366 * seconds_per_day
         and -200_000 <= sample.height <= 200_000
     })
-    and @circlings.all(turns => turns.drift().length() <= 400.0)
+    and @circlings.all(turns => turns.drift().length() <= 400.0 and turns.wind().length() <= 400.0)
 }
 
 fn solar_date(fix: Fix) -> time.Date? {
