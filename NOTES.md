@@ -3,10 +3,12 @@
 ## Open questions
 - **What has a glider "crossed" when there's wind?** Its air left the ground upwind, so a crossing is traced back just as a climb is. Otherwise the ground below a leaning thermal would get the blame while the source got the credit. To keep the spec's promise either way, ground that no glider has been directly over is never called poor.
 - **How is an engine known in a log with no engine sensor?** Only by how it flies: the launch, a long straight climb, or circles too wide for a soaring glider. An engine that's started in the air and flown in slow, tight circles can't be told from a thermal, so such logs shouldn't be loaded.
+- **How far must a glider come down to show that it's off tow?** Today it's 40 m. A tow that sinks 45 m and then circles as tightly as a glider is counted as a thermal, against rule 1. A larger figure would lose more real climbs.
+- **Should a longer log replace a shorter one of the same flight?** Today the first is kept, for rule 3. But a tug's log that stops at the release, or a few minutes' log from a shared thermal, can't be told from part of another glider's flight. If it's loaded first, that whole flight is left out as "already loaded", against rules 7 and 9.
 - **What if a flight is already loaded, and a second log of it shows an engine?** Rules 1 and 3 disagree. Today nothing changes, and `load` says which log to forget. The alternative is to replace the first log.
 - **Should logs with a fix every 9 or 10 s be skipped too?** Today they aren't, and they show 98% of the simulated season's climbs. But they miss most 21 s circles in 10 knots or more, and a missed climb marks its ground down. So does one in circles of over 1,000 m.
 - **Should the first thermal after release count?** Not if the glider climbs on without first losing height, since a track can't show where the tow ended. That loses some real climbs, which is the safer mistake.
-- **How high is the ground?** There's no terrain map, so it's taken to be level with the airfield. Under hills, a source is placed too far upwind.
+- **How high is the ground?** There's no terrain map, so it's taken to be level with the airfield. Under hills, a source is placed too far upwind, by about 600 m for 300 m of hill in 10 knots. So it is for a log's later flights, if they start from a higher field than its first.
 - **Which wind does a gaggle have if it lasts for hours?** It's one thermal, with the source and the wind of its lowest climb. So if the wind changes while a source is never out of use, forecasts for the other wind don't credit it, and rules 5 and 8 give way to rule 2.
 - **Should a source near a cell's edge be gathered into one spot?** Today it isn't. In the busy simulated season, one that's 200 m from an edge and works 95% of the time is listed as three spots, and the best of them has a chance of about 40%.
 
