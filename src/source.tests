@@ -79,12 +79,7 @@ type Interval = Int where 1 <= it <= 5
 // The pilot circles for some seconds, and then flies straight, or may turn more widely.
 data Move { after: Circling, seconds: Pause, is_widening: Bool }
 
-test "however a pilot moves the circle, a thermal has its own ground and wind" (
-  from_degrees: Degrees,
-  knots: Knots,
-  interval: Interval,
-  moves: List<Move>,
-) {
+fn expect_own_ground_and_wind(from_degrees: Degrees, knots: Knots, interval: Int, moves: [Move]) {
   wind = Wind { from_degrees, knots }.velocity()
   var glider = launched(wind)
   planted = glider.position.plus(Vector { east: 95.0 }).minus(wind.times(glider.height / 3.0))
@@ -101,4 +96,18 @@ test "however a pilot moves the circle, a thermal has its own ground and wind" (
   first = thermal.thermals(day.flights, day.air() else panic("it circled"))[0]
   expect air.in_knots(first.wind.minus(wind)).length() < 1.5
   expect first.source.distance_to(airfield.moved(planted)) < 200.0
+}
+
+test "however a pilot moves the circle, a thermal has its own ground and wind" (
+  from_degrees: Degrees,
+  knots: Knots,
+  interval: Interval,
+  moves: List<Move>,
+) {
+  expect_own_ground_and_wind(from_degrees, knots, interval, moves)
+}
+
+test "so it has if the turn is widened again and again, with 5 s between fixes" {
+  moves = List.filled(each(4, 5, 6), Move { after: 16, seconds: 19, is_widening: true })
+  expect_own_ground_and_wind(from_degrees: 0, knots: 21, interval: 5, moves)
 }
