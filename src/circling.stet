@@ -95,25 +95,40 @@ fn surplus(from: Sample, to: Sample) -> F64 {
 fn steering_in(fixes: [Fix], drift: Vector) -> Steering {
   wind = wind_from_speeds(fixes) else return Steering {}
   steps = drift.minus(wind).times(1.0 / steering_step)
+  if steps.length() < 1.0 { return Steering {} }
   Steering { east: rounded(steps.east), north: rounded(steps.north) }
 }
 
 // At a steady airspeed, a glider's velocities over the ground lie on a ring around the wind,
-// however long it stays on each heading. This fits that ring by least squares, and returns its
-// centre, or none if they make no ring.
+// however long it stays on each heading. Returns none if they make no ring.
 fn wind_from_speeds(fixes: [Fix]) -> Vector? {
   velocities = List.filled_by(fixes.size - 1, leg => track.velocity(fixes[leg], fixes[leg + 1]))
+  rough_wind = try ring_centre(turning_velocities(velocities, Vector {}))
+  ring_centre(turning_velocities(velocities, rough_wind))
+}
 
-  // A turning leg cuts its corner, so straight ones would lie outside the ring, and get no weight.
-  var weighted = List<(Vector, F64)>(), total = Vector {}
+// Gives each leg a weight, by how surely it was turning. A leg cuts the corner of its turn through
+// the air, so it's stretched to the speed that was flown, which takes a rough idea of the wind.
+fn turning_velocities(velocities: [Vector], wind: Vector) -> List<(Vector, F64)> {
+  var weighted = List<(Vector, F64)>()
   for leg in 1..velocities.size - 1 {
-    velocity = velocities[leg]
-    weight =
-      min(velocities[leg - 1].turn_to(velocity).abs(), velocity.turn_to(velocities[leg + 1]).abs())
-    weighted.push((velocity, weight))
-    total = total.plus(velocity.times(weight))
+    through_air = velocities[leg].minus(wind)
+    turn_in = velocities[leg - 1].minus(wind).turn_to(through_air).abs()
+    turn_out = through_air.turn_to(velocities[leg + 1].minus(wind)).abs()
+    half_turn = ((turn_in + turn_out) / 4.0).to_radians()
+    if half_turn > 0.0 {
+      stretched = wind.plus(through_air.times(half_turn / half_turn.sin()))
+      weighted.push((stretched, min(turn_in, turn_out)))
+    }
   }
 
+  weighted
+}
+
+// Fits a ring to the velocities, by weighted least squares.
+fn ring_centre(weighted: [(Vector, F64)]) -> Vector? {
+  var total = Vector {}
+  for (velocity, weight) in weighted { total = total.plus(velocity.times(weight)) }
   mean = total.times(1.0 / weighted.sum(((_, weight)) => weight))
   var east_east = 0.0, east_north = 0.0, north_north = 0.0, pull = Vector {}
   for (velocity, weight) in weighted {
@@ -132,7 +147,7 @@ fn wind_from_speeds(fixes: [Fix]) -> Vector? {
   )
 
   // A circling glider is faster than the wind on its way downwind. This is false for a NaN too.
-  if velocities.any(velocity => velocity.length() >= centre.length()) { centre } else { none }
+  if weighted.any(((velocity, _)) => velocity.length() >= centre.length()) { centre } else { none }
 }
 
 // The way from one fix to the next.
