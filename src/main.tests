@@ -238,6 +238,19 @@ test "a log that's too sparse to show its climbs isn't counted as finding nothin
   })
 }
 
+test "a log with a fix every 9 or 10 s is skipped, and one every 8 s is counted" with scenarios {
+  with_tool(() => {
+    write_file("c.igc", climbing_log(interval: each(10, 9), wind: 5, circle_seconds: 21))
+    expect run_command("load c.igc") == CommandResult {
+      exit_code: 0,
+      stderr: "thermals: c.igc: skipped 1 flight with over 8 s between fixes, which can't show circling\n",
+    }
+
+    write_file("c.igc", climbing_log(interval: 8, wind: 5, circle_seconds: 21))
+    expect output_of("load c.igc").starts_with("2026-06-14: 1 new flight. The day has 1 thermal")
+  })
+}
+
 type Interval = Int where 1 <= it <= 30
 type Breeze = Int where 0 <= it <= 5
 type CircleSeconds = Int where 24 <= it <= 35
