@@ -229,7 +229,7 @@ fn climbing_log(interval: Int, wind: Int, circle_seconds: Int) -> Text {
 }
 
 const too_sparse =
-  "thermals: c.igc: skipped 1 flight with over 10 s between fixes, which can't show circling\n"
+  "thermals: c.igc: skipped 1 flight with over 8 s between fixes, which can't show circling\n"
 
 test "a log that's too sparse to show its climbs isn't counted as finding nothing" with scenarios {
   with_tool(() => {
@@ -241,10 +241,7 @@ test "a log that's too sparse to show its climbs isn't counted as finding nothin
 test "a log with a fix every 9 or 10 s is skipped, and one every 8 s is counted" with scenarios {
   with_tool(() => {
     write_file("c.igc", climbing_log(interval: each(10, 9), wind: 5, circle_seconds: 21))
-    expect run_command("load c.igc") == CommandResult {
-      exit_code: 0,
-      stderr: "thermals: c.igc: skipped 1 flight with over 8 s between fixes, which can't show circling\n",
-    }
+    expect run_command("load c.igc") == CommandResult { exit_code: 0, stderr: too_sparse }
 
     write_file("c.igc", climbing_log(interval: 8, wind: 5, circle_seconds: 21))
     expect output_of("load c.igc").starts_with("2026-06-14: 1 new flight. The day has 1 thermal")
@@ -252,8 +249,8 @@ test "a log with a fix every 9 or 10 s is skipped, and one every 8 s is counted"
 }
 
 type Interval = Int where 1 <= it <= 30
-type Breeze = Int where 0 <= it <= 5
-type CircleSeconds = Int where 24 <= it <= 35
+type Breeze = Int where 0 <= it <= 8
+type CircleSeconds = Int where 20 <= it <= 35
 
 test "at any interval, an ordinary climb is found or its flight is skipped" (
   interval: Interval,
@@ -263,8 +260,11 @@ test "at any interval, an ordinary climb is found or its flight is skipped" (
   with_tool(() => {
     write_file("c.igc", climbing_log(interval, wind, circle_seconds))
     result = run_command("load c.igc")
-    expect result.stdout.contains("The day has 1 thermal")
-      or (interval > 10 and result == CommandResult { exit_code: 0, stderr: too_sparse })
+    if interval <= 8 {
+      expect result.stdout.contains("The day has 1 thermal")
+    } else {
+      expect result == CommandResult { exit_code: 0, stderr: too_sparse }
+    }
   })
 }
 
