@@ -6,7 +6,6 @@
 - **How far must a glider come down to show that it's off tow?** Today it's 40 m. A tow that sinks 45 m and then circles as tightly as a glider is counted as a thermal, against rule 1. A larger figure would lose more real climbs.
 - **Should a longer log replace a shorter one of the same flight?** Today the first is kept, for rule 3. But a tug's log that stops at the release, or a few minutes' log from a shared thermal, can't be told from part of another glider's flight. If it's loaded first, that whole flight is left out as "already loaded", against rules 7 and 9.
 - **What if a flight is already loaded, and a second log of it shows an engine?** Rules 1 and 3 disagree. Today nothing changes, and `load` says which log to forget. The alternative is to replace the first log.
-- **Should logs with a fix every 9 or 10 s be skipped too?** Today they aren't, and they show 98% of the simulated season's climbs. But they miss most 21 s circles in 10 knots or more, and a missed climb marks its ground down. So does one in circles of over 1,000 m.
 - **Should the first thermal after release count?** Not if the glider climbs on without first losing height, since a track can't show where the tow ended. That loses some real climbs, which is the safer mistake.
 - **How high is the ground?** There's no terrain map, so it's taken to be level with the airfield. Under hills, a source is placed too far upwind, by about 600 m for 300 m of hill in 10 knots. So it is for a log's later flights, if they start from a higher field than its first.
 - **Which wind does a gaggle have if it lasts for hours?** It's one thermal, with the source and the wind of its lowest climb. So if the wind changes while a source is never out of use, forecasts for the other wind don't credit it, and rules 5 and 8 give way to rule 2.
@@ -28,7 +27,7 @@
 - A fix is damaged if its clock is over 10 minutes from those of the two fixes on each side. Any other is put within 12 hours of the fix before it, but never before the log's date.
 - Height is the pressure altitude, or the GPS altitude if the pressure never changes. The ground is where the glider rested before takeoff, or else after landing, or else `load --ground METRES`.
 - A log is cut into flights wherever the glider stands still, even if it's hovering in a strong wind, but not at a gap in the log above 100 m. A flight has to last 2 minutes and reach 100 m.
-- A flight is skipped with a warning if most of its fixes are over 10 s apart.
+- A flight is skipped with a warning if most of its fixes are over 8 s apart.
 - A flight belongs to the date at its takeoff by the sun, and not by UTC.
 - An engine is on if ENL or MOP is 400 or more, if RPM is 100 or more, or between the events EON and EOF.
 - Free flight starts once the glider has lost 40 m. It has to lose that again after an engine has run, after it gains 150 m without circling, and after a jump or a gap of over 15 s in the log.

@@ -9,7 +9,7 @@ const min_leg_seconds = 3
 const max_leg_seconds = 15
 
 // With longer between fixes, a glider often turns half a circle or more, and its climbs are missed.
-pub const max_usual_leg_seconds = 10
+pub const max_usual_leg_seconds = 8
 
 const min_takeoff_speed = 10.0  // over the ground, in metres per second
 const min_flight_height = 100
