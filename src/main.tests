@@ -2,8 +2,8 @@
 import server/scenarios {
   CommandResult, check_all_or_nothing, check_concurrent, read_file_bytes, run_command, write_file,
 }
-import ./geo { Vector }
-import ./pilot { Pilot, launched, noon }
+import ./geo { Point, Vector }
+import ./pilot { Pilot, airfield, launched, noon }
 
 const saved_day = "thermal-memory/2026-06-14.day"
 
@@ -187,6 +187,45 @@ test "a later log that shows the engine changes nothing, but says what to do" wi
     expect read_file_bytes(saved_day) == before
     _ = output_of("forget 2026-06-14 deaf.igc")
     expect output_of("load engine.igc").contains("0 climbs")
+  })
+}
+
+const may_noon = noon - 44 * 86_400  // on 2026-05-01
+
+// Returns the log as it would be from an airfield at 51.505,-1.5075.
+fn club_log(take pilot: Pilot, interval: Int = 4) -> Text {
+  club = Point { latitude: 51_505_000, longitude: -1_507_500 }
+  for edit fix in pilot.fixes { fix.at = club.moved(airfield.offset_to(fix.at)) }
+  pilot.igc(interval)
+}
+
+// Tows a glider north to 900 m, and writes glider.igc. Returns the tug as it is at the release.
+fn write_aerotow(seconds: Int) -> Pilot {
+  var tug = Pilot(start: may_noon), glider = Pilot(start: may_noon, from: Vector { north: -50.0 })
+  tug.is_engine_on = true
+  tug.fly(seconds, climb: 900.0 / F64(seconds), airspeed: 33.0)
+  glider.fly(seconds, climb: 900.0 / F64(seconds), airspeed: 33.0)
+  glider.glide(60)
+  glider.circle(10)
+  glider.fly(330, climb: -3.5)
+  glider.land()
+  write_file("glider.igc", club_log(glider))
+  tug
+}
+
+test "a tug that has turned for home says nothing of its glider's climb" with scenarios {
+  with_tool(() => {
+    var tug = write_aerotow(1200)
+    tug.heading = 180.0
+    tug.fly(110, climb: -8.0)
+    tug.land()
+    write_file("tug.igc", club_log(tug))
+    expect output_of("load glider.igc tug.igc") == """
+      2026-05-01: 1 new flight. The day has 1 thermal, and 7 crossings that found nothing.
+        glider.igc  12:00  1 climb in 10 min of free flight
+        tug.igc     12:00  already loaded as glider.igc
+
+      """
   })
 }
 
