@@ -41,6 +41,7 @@
 - A crossing found nothing if it spent 10 s in a cell's air above 150 m, and sank at 0.3 m/s or more. Flying straight through lift counts neither way.
 - A cell's empty crossings within 10 minutes of a first one count as one, and those within 5 minutes of its thermal don't count.
 - Two logs are the same flight if they overlap for half of the shorter, and are within 150 m for nine tenths of that. The first to be loaded is kept, even if it's the shorter, so forget it to load a better one. Within one load, a log goes last if another shows an engine running in one of its climbs.
+- A log shows an engine in another's climb only if the two are together then. They are if they're within 150 m on the whole minutes before and after. If just one of those minutes says so, or they share neither, the engine has to be within 150 m of where the climb's circles could reach, and of their height.
 - A forecast uses the counts from its hour and the hour on each side, in winds that differ from its own, as velocities, by at most 3 knots plus a quarter of its speed.
 - `spots` lists dependable cells first, and then goes by chance. It leaves out those that are poor or unknown, or have had no thermal.
 - A source within a few hundred metres of a cell's edge is shared with the cells beside it, and looks weaker than it is.

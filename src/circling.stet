@@ -1,4 +1,5 @@
 // Finds where a glider circled, how fast it climbed there, and how the circles drifted.
+import math { tau }
 import ./geo { Point, Vector, rounded }
 import ./igc { Fix }
 import ./track
@@ -46,6 +47,15 @@ pub fn Circling.wind(self) -> Vector {
 
 pub fn Circling.is_climb(self) -> Bool {
   @exit.height - @entry.height >= min_gain and @climb_rate() >= min_climb_rate
+}
+
+// Says whether a sample is on these circles, give or take a margin in metres. It takes them to
+// have moved steadily.
+pub fn Circling.is_near(self, sample: Sample, margin: F64) -> Bool {
+  seconds = F64(sample.time - @entry.time)
+  off_centre = @entry.at.offset_to(sample.at).minus(@drift().times(seconds))
+  above = F64(sample.height - @entry.height) - @climb_rate() * seconds
+  off_centre.length() <= max_circle_length / tau + margin and above.abs() <= margin
 }
 
 pub fn circlings(fixes: [Fix]) -> List<Circling> {

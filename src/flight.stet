@@ -9,7 +9,7 @@ import ./track
 const sample_seconds = 5
 
 // Two recorders in one glider differ by less than this, even if their clocks and intervals do.
-const max_recorder_difference = 150.0
+pub const max_recorder_difference = 150.0
 
 // Where the glider was on a whole minute since 1970.
 pub data Mark { minute: Int, at: Point }
@@ -154,10 +154,9 @@ pub fn Flight.is_same_as(self, other: Flight) -> Bool {
 fn flew_together(ours: [Mark], theirs: [Mark]) -> Bool {
   var shared_marks = 0, together = 0
   for mark in ours {
-    if theirs.get(theirs.partition_point(their => their.minute < mark.minute)) is some(their)
-        and their.minute == mark.minute {
+    if position_at(theirs, mark.minute) is some(their_position) {
       shared_marks += 1
-      if mark.at.distance_to(their.at) <= max_recorder_difference { together += 1 }
+      if are_together(mark.at, their_position) { together += 1 }
     }
   }
 
@@ -165,3 +164,19 @@ fn flew_together(ours: [Mark], theirs: [Mark]) -> Bool {
     and 2 * shared_marks >= min(ours.size, theirs.size)
     and 10 * together >= 9 * shared_marks
 }
+
+// Says whether the two were together on the whole minute before a time, and on the one after. It
+// leaves out a minute that either log lacks.
+pub fn Flight.together_around(self, other: Flight, time: Int) -> List<Bool> {
+  before = time.floor_div(60)
+  [before, before + 1].filter_map(minute => {
+    are_together(try position_at(@marks, minute), try position_at(other.marks, minute))
+  })
+}
+
+fn position_at(marks: [Mark], minute: Int) -> Point? {
+  mark = try marks.get(marks.partition_point(one => one.minute < minute))
+  if mark.minute == minute { mark.at } else { none }
+}
+
+fn are_together(a: Point, b: Point) -> Bool { a.distance_to(b) <= max_recorder_difference }

@@ -7,11 +7,6 @@ fn log_of(pilot: Pilot, name: Str, end: Int, interval: Int = 4) -> Recording {
   Recording.of(name, track.flights(pilot.sampled(interval).filter(fix => fix.time <= end))[0])
 }
 
-fn without_sensor(take pilot: Pilot) -> Pilot {
-  for edit fix in pilot.fixes { fix.is_engine_on = false }
-  pilot
-}
-
 type Second = Int where 0 <= it < 60
 type Interval = Int where 1 <= it <= 8
 type Sink = Int where 1 <= it <= 3
@@ -51,11 +46,13 @@ test "however briefly an engine runs in a climb, the log that heard it shows tha
   wind: i8,
 ) {
   var glider = launched(Vector { east: F64(wind) / 16.0 }, noon + delay)
-  first = glider.time + 24 + Int(start)
   glider.circle(13)
   glider.glide(300)
+  phone = log_of(glider, "phone", glider.time).flight
+  [climb] = phone.climbs() else panic("it climbed once")
+  first =
+    climb.entry.time + 3 + Int(start) * (climb.exit.time - climb.entry.time - 3 - interval) / 255
   last = first + interval + seconds
   for edit fix in glider.fixes { fix.is_engine_on = first <= fix.time < last }
-  phone = log_of(without_sensor(glider), "phone", glider.time).flight
   expect log_of(glider, "recorder", last + Int(logged_afterward), interval).shows_engine_in(phone)
 }
