@@ -176,20 +176,6 @@ test "whatever recorders a glider has, just its unpowered climbs count if one he
   })
 }
 
-test "a later log that shows the engine changes nothing, but says what to do" with scenarios {
-  with_tool(() => {
-    write_motor_glider()
-    _ = output_of("load deaf.igc")
-    before = read_file_bytes(saved_day) else panic("it was saved")
-    expect output_of("load engine.igc").ends_with(
-      "engine.igc shows an engine running in a climb of deaf.igc. Forget that, and load this again.\n"
-    )
-    expect read_file_bytes(saved_day) == before
-    _ = output_of("forget 2026-06-14 deaf.igc")
-    expect output_of("load engine.igc").contains("0 climbs")
-  })
-}
-
 const may_noon = noon - 44 * 86_400  // on 2026-05-01
 
 // Returns the log as it would be from an airfield at 51.505,-1.5075.
@@ -226,6 +212,73 @@ test "a tug that has turned for home says nothing of its glider's climb" with sc
         tug.igc     12:00  already loaded as glider.igc
 
       """
+  })
+}
+
+// Writes three logs of a motor glider that climbs twice, the second time under power. phone.igc
+// has all 21 minutes and no engine sensor, spare.igc has 15, and recorder.igc has 12.
+fn write_two_climbs() {
+  var glider = Pilot(start: may_noon)
+  glider.fly(120, climb: 5.0, airspeed: 33.0)
+  glider.glide(100)
+  glider.circle(6)
+  glider.glide(120)
+  glider.is_engine_on = true
+  glider.circle(6)
+  glider.is_engine_on = false
+  glider.glide(80)
+  write_file("recorder.igc", club_log(glider))
+  glider.fly(180, climb: -1.5)
+  write_file("spare.igc", club_log(glider))
+  glider.fly(300, climb: -1.5)
+  glider.land()
+  write_file("phone.igc", club_log(glider).replace("ENL", "FXA"))
+}
+
+test "a later log that shows an engine in a climb replaces a longer one" with scenarios {
+  with_tool(() => {
+    write_two_climbs()
+    expect run_command("load phone.igc").stdout == """
+      2026-05-01: 1 new flight. The day has 2 thermals, and 15 crossings that found nothing.
+        phone.igc  12:00  2 climbs in 17 min of free flight
+
+      """
+    expect output_of("load recorder.igc") == """
+      2026-05-01: 1 new flight. The day has 1 thermal, and 4 crossings that found nothing.
+        recorder.igc  12:00  1 climb in 5 min of free flight, in place of phone.igc
+
+      """
+    expect run_command("load spare.igc phone.igc").stdout == """
+      2026-05-01: 0 new flights. The day has 1 thermal, and 4 crossings that found nothing.
+        spare.igc  12:00  already loaded as recorder.igc
+        phone.igc  12:00  already loaded as recorder.igc
+
+      """
+  })
+}
+
+test "a replaced log adds nothing, until the log that replaced it is forgotten" with scenarios {
+  question = each("day 2026-06-14", "map --wind 000/0 --time 12:00")
+  with_tool(() => {
+    write_motor_glider()
+    _ = output_of("load deaf.igc sled.igc b.igc")
+    before = read_file_bytes(saved_day) else panic("it was saved")
+    _ = output_of("load engine.igc")
+    _ = output_of("load engine.igc sled.igc b.igc --memory other")
+    expect output_of(question) == output_of("{question} --memory other")
+
+    expect output_of("forget 2026-06-14 engine.igc").starts_with("2026-06-14: forgot 1 flight.")
+    expect read_file_bytes(saved_day) == before
+  })
+}
+
+test "a replaced log can be forgotten, and then doesn't come back" with scenarios {
+  with_tool(() => {
+    write_motor_glider()
+    _ = output_of("load deaf.igc")
+    _ = output_of("load engine.igc")
+    expect output_of("forget 2026-06-14 deaf.igc").starts_with("2026-06-14: forgot 1 flight.")
+    expect output_of("forget 2026-06-14 engine.igc").ends_with("The day has no flights.\n")
   })
 }
 
