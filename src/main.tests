@@ -142,12 +142,13 @@ test "a climb doesn't count if another log in the load shows its engine" with sc
 }
 
 type Seconds = Int where 1 <= it <= 5
-data Recorder { hears_engine: Bool, interval: Seconds }
+data Recorder { hears_engine: Bool, interval: Seconds, is_loaded_later: Bool }
 
 test "whatever recorders a glider has, just its unpowered climbs count if one hears the engine" (
   powered: List<Bool>,
   before: List<Recorder>,
   after: List<Recorder>,
+  is_loaded_later: Bool,
 ) with scenarios {
   var glider = launched()
   for is_powered in powered.first_items(3) {
@@ -157,22 +158,26 @@ test "whatever recorders a glider has, just its unpowered climbs count if one he
     glider.glide(90)
   }
 
-  recorders =
-    before.first_items(2) + [Recorder { hears_engine: true, interval: 4 }] + after.first_items(1)
+  recorders = before.first_items(2)
+    + [Recorder { hears_engine: true, interval: 4, is_loaded_later }]
+    + after.first_items(1)
   with_tool(() => {
-    var command = "load"
+    var commands = List<Text>()
     for index, recorder in recorders {
       log = glider.igc(recorder.interval)
       write_file(
         "{index}.igc",
         if recorder.hears_engine { log } else { log.replace("850\n", "040\n") },
       )
-      command.add(" {index}.igc")
+      if index == 0 or recorder.is_loaded_later { commands.push("load") }
+      commands[commands.size - 1].add(" {index}.igc")
     }
 
     climbs = powered.first_items(3).count(is_powered => not is_powered)
-    output = output_of(command)
-    expect output.contains(" 1 new flight.") and output.contains("  {climbs} climb")
+    expect output_of(commands[0]).contains(" 1 new flight.")
+    for command in commands[1..] { _ = output_of(command) }
+    output = output_of("day 2026-06-14")
+    expect output.count(".igc") == 1 and output.contains("  {climbs} climb")
   })
 }
 
