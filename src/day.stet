@@ -7,15 +7,17 @@ import crc
 import ./air { Air, Wind }
 import ./counts { Counts, air_of }
 import ./flight { Flight }
+import ./recording
 
 // Raise this whenever the same flights would be counted differently. Saved days then follow.
 const current_rules = 2
 
 pub type Day {
-  pub readonly flights: List<Flight> = [],
+  pub readonly flights: List<Flight> = [],  // the logs that count
   pub readonly reported_wind: Wind? = none,
   pub readonly counts: Counts = Counts {},
-  rules: Int = 1,  // that the counts were made by
+  rules: Int = 1,               // that the counts were made by
+  replaced: List<Flight> = [],  // the logs that once counted, in the order that they gave way
 }
   // Whatever changes a day, now or in a later release, leaves its counts those of its flights.
   claim every pub method { is_counted(self) or identical(self, old self) }
@@ -117,9 +119,10 @@ spec fn comes_before(a: Flight, b: Flight) -> Bool {
   (a.takeoff, a.name[..], a.marks[..]) < (b.takeoff, b.name[..], b.marks[..])
 }
 
-pub type Outcome = added | known_as(Text)
+pub type Outcome = added | in_place_of(List<Text>) | known_as(Text)
 
-// Adds the flights that are new, and says what became of each.
+// Adds the logs that are of new flights or are better than those that count, and says what became
+// of each.
 pub fn Day.load(edit self, flights: [Flight]) -> List<Outcome> {
   claim result.size == flights.size
 
@@ -140,23 +143,32 @@ pub fn Day.load(edit self, flights: [Flight]) -> List<Outcome> {
   claim @flights.size == old @flights.size + result.count(outcome => outcome is :added)
   claim @reported_wind == old @reported_wind
 
-  var outcomes = List<Outcome>(), is_changed = false
-  for done, flight in flights {
-    invariant if are_different(old @flights + flights) {
-      identical(@flights, old @flights + flights[..done])
-    }
+  var outcomes = List<Outcome>()
+  for flight in flights { outcomes.push(@offer(flight)) }
+  if outcomes.any(outcome => outcome is not :known_as(_)) { @recount() }
+  outcomes
+}
 
-    if @flights.find_where(known => known.is_same_as(flight)) is some(index) {
-      outcomes.push(:known_as(@flights[index].name))
-    } else {
-      outcomes.push(:added)
-      @flights.push(flight)
-      is_changed = true
-    }
+fn Day.offer(edit self, log: Flight) -> Outcome {
+  var rivals = @flights.filter(known => known.is_same_as(log))
+  if @has_loaded(log) or not rivals.all(rival => recording.is_better(log, rival)) {
+    known = rivals.first()
+      else @replaced.first_where(one => one.is_same_as(log))
+      else panic("a log is only refused for another")
+    return :known_as(known.name)
   }
 
-  if is_changed { @recount() }
-  outcomes
+  @flights.retain(known => not known.is_same_as(log))
+  @flights.push(log)
+  if rivals.is_empty() { return :added }
+
+  rivals.sort_by(rival => (rival.takeoff, rival.name[..]))
+  @replaced.extend(rivals)
+  :in_place_of(rivals.map(rival => rival.name))
+}
+
+fn Day.has_loaded(self, log: Flight) -> Bool {
+  @flights.any(known => known.is_copy_of(log)) or @replaced.any(known => known.is_copy_of(log))
 }
 
 spec fn are_different(flights: [Flight]) -> Bool {
@@ -169,17 +181,31 @@ spec fn knows(flights: [Flight], flight: Flight) -> Bool {
   any known in flights { known.is_same_as(flight) }
 }
 
-// Removes the flights that were loaded from a file, and returns how many there were.
+// Removes the logs that were loaded from a file, and returns how many there were. Those that they
+// replaced count again, starting with the latest, unless a flight would then count twice.
 pub fn Day.forget(edit self, name: Str) -> Size {
   claim is_counted(self) and @reported_wind == old @reported_wind
   claim is_permutation(@flights, (old @flights).filter(flight => flight.name != name))
   claim result == (old @flights).count(flight => flight.name == name)
 
-  before = @flights.size
+  var forgotten = @flights.filter(flight => flight.name == name), still_replaced = List<Flight>()
   @flights.retain(flight => flight.name != name)
+  for log in reverse @replaced {
+    if log.name == name {
+      forgotten.push(log)
+    } else if has_flight(forgotten, log) and not has_flight(@flights, log) {
+      @flights.push(log)
+    } else {
+      still_replaced.insert(0, log)
+    }
+  }
+
+  @replaced = still_replaced
   @recount()
-  before - @flights.size
+  forgotten.size
 }
+
+fn has_flight(logs: [Flight], log: Flight) -> Bool { logs.any(known => known.is_same_as(log)) }
 
 pub fn Day.report_wind(edit self, wind: Wind) {
   claim is_counted(self) and @reported_wind == wind and is_permutation(@flights, old @flights)

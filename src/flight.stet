@@ -22,8 +22,9 @@ pub data Flight {
   takeoff: Int,
   marks: List<Mark>,
   free_seconds: Int,
-  circlings: List<Circling>,   // in free flight
-  glides: List<List<Sample>>,  // the rest of its free flight, between the climbs
+  circlings: List<Circling>,      // in free flight
+  glides: List<List<Sample>>,     // the rest of its free flight, between the climbs
+  powered: List<Sample>? = none,  // its fixes with the engine on, which older days didn't save
 }
 
 // Takes one of the flights that `track.flights` returns.
@@ -66,8 +67,11 @@ pub fn Flight.of(name: Str, fixes: [Fix]) -> Flight {
     free_seconds,
     circlings,
     glides,
+    powered: fixes.filter(fix => fix.is_engine_on).map(fix => sample_of(fix)),
   }
 }
+
+fn sample_of(fix: Fix) -> Sample { Sample { time: fix.time, at: fix.at, height: fix.height } }
 
 spec fn circles_in(fixes: [Fix], span: power.Span, turns: Circling) -> Bool {
   0 <= span.start <= span.end <= fixes.size
@@ -121,7 +125,7 @@ fn glides_between(climbs: [Circling], fixes: [Fix]) -> List<List<Sample>> {
     if climbs.any(climb => climb.entry.time <= fix.time <= climb.exit.time) {
       if not glide.is_empty() { glides.push(replace(edit glide, [])) }
     } else if glide.is_empty() or fix.time - glide[glide.size - 1].time >= sample_seconds {
-      glide.push(Sample { time: fix.time, at: fix.at, height: fix.height })
+      glide.push(sample_of(fix))
     }
   }
 
@@ -147,6 +151,18 @@ fn marks_along(fixes: [Fix]) -> List<Mark> {
 // several recorders, or with part of it missing.
 pub fn Flight.is_same_as(self, other: Flight) -> Bool {
   (@takeoff == other.takeoff and @marks == other.marks) or flew_together(@marks, other.marks)
+}
+
+// Says whether the two came from one log, under whatever name. That's judged by parts that neither
+// `--ground` nor the way of measuring circles can change.
+pub fn Flight.is_copy_of(self, other: Flight) -> Bool {
+  @takeoff == other.takeoff
+    and @marks == other.marks
+    and @free_seconds == other.free_seconds
+    and match (@powered, other.powered) {
+      (some(ours), some(theirs)) => ours.map(one => one.time) == theirs.map(one => one.time)
+      else => true
+    }
 }
 
 // They have to share half of the shorter flight, and be together for nine tenths of what they

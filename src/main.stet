@@ -7,11 +7,12 @@ import time
 import ./air { Wind }
 import ./counts { Counts }
 import ./day { Day }
+import ./flight { Flight }
 import ./geo { Place }
 import ./igc
 import ./memory
 import ./outlook { Forecast, Outlook }
-import ./recording { Recording }
+import ./recording
 import ./report { Top }
 import ./track
 
@@ -182,9 +183,9 @@ fn forget(folder: Path, date: time.Date, name: Str) {
 
 // A file that can't be used doesn't hold up the others, but makes the exit code 1.
 fn load(folder: Path, files: [cli.File], ground: Int?) -> u8 {
-  var by_date = Map<time.Date, List<Recording>>(), exit_code: u8 = 0
+  var by_date = Map<time.Date, List<Flight>>(), exit_code: u8 = 0
   for file in files {
-    recordings = read_flights(file, ground) catch e {
+    flights = read_flights(file, ground) catch e {
       warn(
         file,
         "not loaded: " + match e {
@@ -199,7 +200,7 @@ fn load(folder: Path, files: [cli.File], ground: Int?) -> u8 {
       continue
     }
 
-    for one in take recordings { by_date.get_or_insert(one.flight.date, []).push(one) }
+    for flight in take flights { by_date.get_or_insert(flight.date, []).push(flight) }
   }
 
   if not by_date.is_empty() { io.make_folders(folder) }
@@ -208,7 +209,7 @@ fn load(folder: Path, files: [cli.File], ground: Int?) -> u8 {
     flights = recording.in_loading_order(by_date[date])
     summary = memory.change_day(folder, date, (edit day) => {
       outcomes = day.load(flights)
-      report.loaded(date, day, flights, outcomes) + report.missed_engines(day, by_date[date])
+      report.loaded(date, day, flights, outcomes)
     }) catch e {
       print_all(summaries)
       fail e
@@ -225,10 +226,10 @@ fn print_all(summaries: [Text]) {
   for summary in summaries { Console.print(summary) }
 }
 
-fn read_flights(file: cli.File, ground: Int?) -> List<Recording> {
+fn read_flights(file: cli.File, ground: Int?) -> List<Flight> {
   log = igc.read(io.read(file.path()))
   tracks = track.flights(log.fixes, ground)
-  flights = tracks.filter(track.can_show_circling).map(fixes => Recording.of(file.text(), fixes))
+  flights = tracks.filter(track.can_show_circling).map(fixes => Flight.of(file.text(), fixes))
   if log.damaged_lines > 0 {
     warn(file, "skipped {log.damaged_lines.with_noun("damaged fix", "damaged fixes")}")
   }

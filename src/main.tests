@@ -713,13 +713,16 @@ test "a day that was saved under the first rules is judged by today's" with scen
   with_tool(() => {
     load = write_busy_day()
     _ = output_of(load)
-    fresh = read_file_bytes(file) else panic("it was saved")
+    fresh = Day.read(read_file_bytes(file) else []) else panic("it was saved")
     write_file(file, old_busy_day)
     expect_busy_day()
     expect read_file_bytes(file) == old_busy_day
 
     expect output_of(load).starts_with("2026-05-01: 0 new flights. The day has 8 thermals,")
-    expect read_file_bytes(file) == fresh
+    again = Day.read(old_busy_day) else panic("it was read above")
+    expect read_file_bytes(file) == again.saved()
+    expect again.counts == fresh.counts
+    expect again.flights == fresh.flights.map(flight => Flight { ..flight, powered: none })
   })
 }
 

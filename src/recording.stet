@@ -1,26 +1,16 @@
-// Chooses between the logs of a flight that had several recorders, which may not all hear an
-// engine.
+// Chooses between the logs of one flight, which may be cut short or deaf to an engine.
 import ./circling { Circling, Sample }
 import ./flight { Flight, max_recorder_difference }
-import ./igc { Fix }
 
-// A flight as one recorder logged it. Only the flight is saved.
-pub data Recording { flight: Flight, powered: List<Sample> }
-
-pub fn Recording.of(name: Str, fixes: [Fix]) -> Recording {
-  Recording {
-    flight: Flight.of(name, fixes),
-    powered: fixes
-      .filter(fix => fix.is_engine_on)
-      .map(fix => Sample { time: fix.time, at: fix.at, height: fix.height }),
-  }
+// Says whether these are two logs of one flight, of which ours should count. It's no ranking, since
+// each of three logs can be better than the next.
+pub fn is_better(ours: Flight, theirs: Flight) -> Bool {
+  theirs.is_same_as(ours) and shows_engine_in(ours, theirs) and not shows_engine_in(theirs, ours)
 }
 
-// Says whether the other is this same flight, with a climb during which this had the engine on.
-pub fn Recording.shows_engine_in(self, other: Flight) -> Bool {
-  not @powered.is_empty() and @flight.is_same_as(other) and other.climbs().any(climb => {
-    @powered.any(sample => is_in_climb(sample, @flight, climb, other))
-  })
+fn shows_engine_in(ours: Flight, theirs: Flight) -> Bool {
+  powered = ours.powered else return false
+  theirs.climbs().any(climb => powered.any(sample => is_in_climb(sample, ours, climb, theirs)))
 }
 
 // Takes a sample from our log, and a climb from theirs. If the marks don't settle whether the two
@@ -34,16 +24,14 @@ fn is_in_climb(sample: Sample, ours: Flight, climb: Circling, theirs: Flight) ->
   }
 }
 
-// A day keeps the first log of each flight, so this puts last any that has missed an engine.
-pub fn in_loading_order(recordings: [Recording]) -> List<Flight> {
-  var sound = List<Flight>(), misled = List<Flight>()
-  for recording in recordings {
-    if recordings.any(other => other.shows_engine_in(recording.flight)) {
-      misled.push(recording.flight)
-    } else {
-      sound.push(recording.flight)
-    }
+// Puts a log last if another is better, so that it's not counted just to be replaced.
+pub fn in_loading_order(logs: [Flight]) -> List<Flight> {
+  claim is_permutation(result, logs)
+
+  var best = List<Flight>(), beaten = List<Flight>()
+  for log in logs {
+    if logs.any(other => is_better(other, log)) { beaten.push(log) } else { best.push(log) }
   }
 
-  sound + misled
+  best + beaten
 }

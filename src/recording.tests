@@ -3,8 +3,8 @@ import ./pilot { Pilot, launched, noon }
 import ./track
 
 // Returns what a recorder has of the flight, if it takes no fix after `end`.
-fn log_of(pilot: Pilot, name: Str, end: Int, interval: Int = 4) -> Recording {
-  Recording.of(name, track.flights(pilot.sampled(interval).filter(fix => fix.time <= end))[0])
+fn log_of(pilot: Pilot, name: Str, end: Int, interval: Int = 4) -> Flight {
+  Flight.of(name, track.flights(pilot.sampled(interval).filter(fix => fix.time <= end))[0])
 }
 
 type Second = Int where 0 <= it < 60
@@ -32,9 +32,9 @@ test "however soon a glider climbs after release, its tug's engine isn't in that
   glider.fly(48 / sink, climb: -F64(sink))
   glider.circle(6)
   glider.glide(60)
-  soared = log_of(glider, "glider", glider.time).flight
+  soared = log_of(glider, "glider", glider.time)
   expect soared.climbs().size == 1
-  expect not log_of(tug, "tug", end).shows_engine_in(soared)
+  expect not shows_engine_in(log_of(tug, "tug", end), soared)
 }
 
 test "however briefly an engine runs in a climb, the log that heard it shows that" (
@@ -48,11 +48,11 @@ test "however briefly an engine runs in a climb, the log that heard it shows tha
   var glider = launched(Vector { east: F64(wind) / 16.0 }, noon + delay)
   glider.circle(13)
   glider.glide(300)
-  phone = log_of(glider, "phone", glider.time).flight
+  phone = log_of(glider, "phone", glider.time)
   [climb] = phone.climbs() else panic("it climbed once")
   first =
     climb.entry.time + 3 + Int(start) * (climb.exit.time - climb.entry.time - 3 - interval) / 255
   last = first + interval + seconds
   for edit fix in glider.fixes { fix.is_engine_on = first <= fix.time < last }
-  expect log_of(glider, "recorder", last + Int(logged_afterward), interval).shows_engine_in(phone)
+  expect is_better(log_of(glider, "recorder", last + Int(logged_afterward), interval), phone)
 }

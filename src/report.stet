@@ -7,7 +7,6 @@ import ./flight { Flight }
 import ./geo { Cell, Point }
 import ./outlook { Outlook }
 import ./rating { Rating, Record }
-import ./recording { Recording }
 import ./thermal { Thermal }
 
 const all_unknown = "Nobody has flown in such conditions, so all the ground is unknown."
@@ -17,27 +16,14 @@ pub fn loaded(date: time.Date, day: Day, flights: [Flight], outcomes: [Outcome])
   for index, flight in flights {
     rows.push(match outcomes[index] {
       :added => flight_row(flight)
+      :in_place_of(names) => flight_row(flight, ", in place of {names.join(" and ")}")
       :known_as(name) => ["  {flight.name}", clock(flight.takeoff), "already loaded as {name}"]
     })
   }
 
-  added = outcomes.count(outcome => outcome is :added)
+  added = outcomes.count(outcome => outcome is not :known_as(_))
   heading = "{date}: {added.with_noun("new flight", "new flights")}. {day_totals(day)}"
   "{heading}\n{unicode.format_table(rows, []).trim_end()}"
-}
-
-// Loading a flight again changes nothing, even from a log that knows better. So this says what
-// will.
-pub fn missed_engines(day: Day, recordings: [Recording]) -> Text {
-  var text = ""
-  for recording in recordings {
-    if day.flights.first_where(kept => recording.shows_engine_in(kept)) is some(misled) {
-      text.add("\n{recording.flight.name} shows an engine running in a climb of {misled.name}.")
-      text.add(" Forget that, and load this again.")
-    }
-  }
-
-  text
 }
 
 pub fn flying_day(date: time.Date, day: Day) -> Text {
@@ -67,10 +53,10 @@ fn thermal_table(thermals: [Thermal]) -> Text {
   unicode.format_table(rows, [:left, :left, :left, :left, :right, :right]).trim_end()
 }
 
-fn flight_row(flight: Flight) -> List<Text> {
+fn flight_row(flight: Flight, ending: Str = "") -> List<Text> {
   climbs = flight.climbs().size.with_noun("climb", "climbs")
   free = "{flight.free_seconds / 60} min of free flight"
-  ["  {flight.name}", clock(flight.takeoff), "{climbs} in {free}"]
+  ["  {flight.name}", clock(flight.takeoff), "{climbs} in {free}{ending}"]
 }
 
 pub fn day_totals(day: Day) -> Text {
