@@ -204,6 +204,44 @@ fn write_aerotow(seconds: Int) -> Pilot {
   tug
 }
 
+test "a glider's log replaces its tug's, which stops at the release" with scenarios {
+  with_tool(() => {
+    write_file("tug.igc", club_log(write_aerotow(300)))
+    expect output_of("load tug.igc") == """
+      2026-05-01: 1 new flight. Nobody circled, so nothing is counted until the wind command gives the day's wind.
+        tug.igc  12:00  0 climbs in 0 min of free flight
+
+      """
+    expect output_of("load glider.igc") == """
+      2026-05-01: 1 new flight. The day has 1 thermal, and 7 crossings that found nothing.
+        glider.igc  12:00  1 climb in 10 min of free flight, in place of tug.igc
+
+      """
+    expect output_of("forget 2026-05-01 glider.igc")
+      == "2026-05-01: forgot 1 flight. Nobody circled, so nothing is counted until the wind command gives the day's wind.\n"
+  })
+}
+
+test "a whole log replaces its fragments, and names them in order of takeoff" with scenarios {
+  var glider = flown(noon, turns: 6)
+  glider.glide(300)
+  whole = glider.igc()
+  var ending = copy glider
+  ending.fixes.remove_range(0, 560)
+  glider.fixes.truncate(300)
+  with_tool(() => {
+    write_file("whole.igc", whole)
+    write_file("start.igc", glider.igc())
+    write_file("end.igc", ending.igc())
+    expect output_of("load end.igc start.igc --ground 80").contains("2 new flights")
+    before = read_file_bytes(saved_day) else panic("it was saved")
+    expect output_of("load whole.igc").ends_with(", in place of start.igc and end.igc\n")
+    expect output_of("day 2026-06-14").count(".igc") == 1
+    _ = output_of("forget 2026-06-14 whole.igc")
+    expect read_file_bytes(saved_day) == before
+  })
+}
+
 test "a tug that has turned for home says nothing of its glider's climb" with scenarios {
   with_tool(() => {
     var tug = write_aerotow(1200)
@@ -211,7 +249,7 @@ test "a tug that has turned for home says nothing of its glider's climb" with sc
     tug.fly(110, climb: -8.0)
     tug.land()
     write_file("tug.igc", club_log(tug))
-    expect output_of("load glider.igc tug.igc") == """
+    expect output_of("load {each("glider.igc tug.igc", "tug.igc glider.igc")}") == """
       2026-05-01: 1 new flight. The day has 1 thermal, and 7 crossings that found nothing.
         glider.igc  12:00  1 climb in 10 min of free flight
         tug.igc     12:00  already loaded as glider.igc
