@@ -1,3 +1,4 @@
+import ./day { Day }
 import ./geo { Vector }
 import ./pilot { Pilot, launched, noon }
 import ./track
@@ -55,4 +56,62 @@ test "however briefly an engine runs in a climb, the log that heard it shows tha
   last = first + interval + seconds
   for edit fix in glider.fixes { fix.is_engine_on = first <= fix.time < last }
   expect is_better(log_of(glider, "recorder", last + Int(logged_afterward), interval), phone)
+}
+
+// Flies for half an hour, with a climb from minute 4 to 6, and others from 10 to 12 and 16 to 18.
+fn three_climbs(powered: [Bool]) -> Pilot {
+  var glider = launched(Vector { east: 3.0 })
+  glider.glide(30)
+  for is_powered in powered {
+    glider.is_engine_on = is_powered
+    glider.circle(5)
+    glider.is_engine_on = false
+    glider.glide(240)
+  }
+
+  glider.glide(480)
+  glider
+}
+
+type Quarters = Int where 12 <= it < 120  // of a minute
+
+// A recorder that's switched off in the air.
+data Recorder { runs_for: Quarters, has_sensor: Bool }
+
+fn Recorder.log(self, name: Str, take glider: Pilot) -> Flight {
+  for edit fix in glider.fixes { fix.is_engine_on = fix.is_engine_on and @has_sensor }
+  log_of(glider, name, noon + 15 * @runs_for, interval: 3)
+}
+
+// Goes by what the pilot did, and by when each recorder was on.
+fn should_replace(ours: Recorder, theirs: Recorder, powered: [Bool]) -> Bool {
+  hears = heard_in(ours, theirs, powered)
+  if hears != heard_in(theirs, ours, powered) {
+    hears
+  } else {
+    ours.runs_for >= theirs.runs_for + 20
+  }
+}
+
+fn heard_in(ours: Recorder, theirs: Recorder, powered: [Bool]) -> Bool {
+  ours.has_sensor and not theirs.has_sensor and any climb in 0..3 {
+    start = 16 + 24 * climb
+    powered[climb] and ours.runs_for > start and theirs.runs_for > start + 3
+  }
+}
+
+fn load_all(edit day: Day, logs: [Flight]) { _ = day.load(in_loading_order(logs)) }
+
+fn names(day: Day) -> List<Text> { day.flights.map(flight => flight.name) }
+
+test "of two logs the better counts, or else the first, in one load or two" (
+  first: Recorder,
+  second: Recorder,
+  powered: [Bool; 3],
+) {
+  glider = three_climbs(powered)
+  logs = [first.log("first", glider), second.log("second", glider)]
+  var day = Day()
+  for batch in logs.chunks(each(1, 2)) { load_all(edit day, batch) }
+  expect names(day) == [if should_replace(second, first, powered) { "second" } else { "first" }]
 }
