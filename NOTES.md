@@ -4,7 +4,6 @@
 - **What has a glider "crossed" when there's wind?** Its air left the ground upwind, so a crossing is traced back just as a climb is. Otherwise the ground below a leaning thermal would get the blame while the source got the credit. To keep the spec's promise either way, ground that no glider has been directly over is never called poor.
 - **How is an engine known in a log with no engine sensor?** Only by how it flies: the launch, a long straight climb, or circles too wide for a soaring glider. An engine that's started in the air and flown in slow, tight circles can't be told from a thermal, so such logs shouldn't be loaded.
 - **How far must a glider come down to show that it's off tow?** Today it's 40 m. A tow that sinks 45 m and then circles as tightly as a glider is counted as a thermal, against rule 1. A larger figure would lose more real climbs.
-- **Should a longer log replace a shorter one of the same flight?** Today the first is kept, for rule 3. But a tug's log that stops at the release, or a few minutes' log from a shared thermal, can't be told from part of another glider's flight. If it's loaded first, that whole flight is left out as "already loaded", against rules 7 and 9.
 - **Should the first thermal after release count?** Not if the glider climbs on without first losing height, since a track can't show where the tow ended. That loses some real climbs, which is the safer mistake.
 - **How high is the ground?** There's no terrain map, so it's taken to be level with the airfield. Under hills, a source is placed too far upwind, by about 600 m for 300 m of hill in 10 knots. So it is for a log's later flights, if they start from a higher field than its first.
 - **Which wind does a gaggle have if it lasts for hours?** It's one thermal, with the source and the wind of its lowest climb. So if the wind changes while a source is never out of use, forecasts for the other wind don't credit it, and rules 5 and 8 give way to rule 2.
@@ -40,7 +39,8 @@
 - A crossing found nothing if it spent 10 s in a cell's air above 150 m, and sank at 0.3 m/s or more. Flying straight through lift counts neither way.
 - A cell's empty crossings within 10 minutes of a first one count as one, and those within 5 minutes of its thermal don't count.
 - Two logs are the same flight if they overlap for half of the shorter, and are within 150 m for nine tenths of that.
-- One of them is the better if it alone shows an engine running in a climb of the other.
+- One of them is the better if it alone shows an engine running in a climb of the other, or else if it holds at least 5 more minutes. A gap in a log holds none.
+- A day from an earlier release doesn't show when a log's engine ran. A longer log doesn't replace such a log if that was with it in one of its climbs, and wasn't in free flight, unless the longer one shows an engine in a climb of the saved one. The saved log's length is only known to the minute, so it may have gone on until the next, unless it was soaring in that same climb.
 - A log that's better than every counted log of its flight replaces them all, and any other is "already loaded". Within one load, a log goes last if another is better.
 - Forgetting a log brings back the replaced logs of its flight, the latest to be replaced first, unless a flight would then count twice. `forget` takes both the counted and the replaced logs of that name.
 - A log shows an engine in another's climb only if the two are together then. They are if they're within 150 m on the whole minutes before and after. If just one of those minutes says so, or they share neither, the engine has to be within 150 m of where the climb's circles could reach, and of their height.

@@ -6,7 +6,7 @@ import ./igc { Fix, seconds_per_day }
 import ./power
 import ./track
 
-const sample_seconds = 5
+pub const sample_seconds = 5
 
 // Two recorders in one glider differ by less than this, even if their clocks and intervals do.
 pub const max_recorder_difference = 150.0
@@ -22,9 +22,12 @@ pub data Flight {
   takeoff: Int,
   marks: List<Mark>,
   free_seconds: Int,
-  circlings: List<Circling>,      // in free flight
-  glides: List<List<Sample>>,     // the rest of its free flight, between the climbs
-  powered: List<Sample>? = none,  // its fixes with the engine on, which older days didn't save
+  circlings: List<Circling>,   // in free flight
+  glides: List<List<Sample>>,  // the rest of its free flight, between the climbs
+
+  // Days from earlier releases lack these.
+  powered: List<Sample>? = none,  // its fixes with the engine on
+  logged_seconds: Int? = none,    // less any gaps
 }
 
 // Takes one of the flights that `track.flights` returns.
@@ -68,6 +71,7 @@ pub fn Flight.of(name: Str, fixes: [Fix]) -> Flight {
     circlings,
     glides,
     powered: fixes.filter(fix => fix.is_engine_on).map(fix => sample_of(fix)),
+    logged_seconds: seconds_along(fixes),
   }
 }
 
@@ -94,6 +98,25 @@ pub fn Flight.climbs(self) -> List<Circling> {
   }
 
   @circlings.filter(turns => turns.is_climb())
+}
+
+pub data Period { first: Int, last: Int }
+
+// Returns when it was in free flight. Each period is a glide, or glides with climbs between them.
+pub fn Flight.free_periods(self) -> List<Period> {
+  climbs = @climbs()
+  var periods = List<Period>()
+  for glide in @glides {
+    (some(first), some(last)) = (glide.first(), glide.last()) else continue
+    if edit periods.last() is some(period)
+        and climbs.any(climb => period.last < climb.entry.time < first.time) {
+      period.last = last.time
+    } else {
+      periods.push(Period { first: first.time, last: last.time })
+    }
+  }
+
+  periods
 }
 
 // Says whether a log could have given this flight. The limits are loose, so that none is refused.
@@ -131,6 +154,16 @@ fn glides_between(climbs: [Circling], fixes: [Fix]) -> List<List<Sample>> {
 
   if not glide.is_empty() { glides.push(glide) }
   glides
+}
+
+fn seconds_along(fixes: [Fix]) -> Int {
+  var seconds = 0
+  for index in 1..fixes.size {
+    (from, to) = (fixes[index - 1], fixes[index])
+    if track.is_continuous(from, to) { seconds += to.time - from.time }
+  }
+
+  seconds
 }
 
 fn marks_along(fixes: [Fix]) -> List<Mark> {

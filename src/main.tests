@@ -760,7 +760,19 @@ test "a day that was saved under the first rules is judged by today's" with scen
     again = Day.read(old_busy_day) else panic("it was read above")
     expect read_file_bytes(file) == again.saved()
     expect again.counts == fresh.counts
-    expect again.flights == fresh.flights.map(flight => Flight { ..flight, powered: none })
+    expect again.flights
+      == fresh.flights.map(flight => Flight { ..flight, powered: none, logged_seconds: none })
+  })
+}
+
+test "a log in a first release's day can be replaced, and brought back" with scenarios {
+  with_tool(() => {
+    _ = output_of(write_busy_day())
+    write_file("thermal-memory/2026-05-01.day", old_busy_day)
+    write_file("whole.igc", field_log(11, 5, 52, turns: 20, rate: 2))
+    expect output_of("load whole.igc").ends_with(", in place of g01.igc\n")
+    _ = output_of("forget 2026-05-01 whole.igc")
+    expect_busy_day()
   })
 }
 

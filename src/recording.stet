@@ -1,11 +1,25 @@
 // Chooses between the logs of one flight, which may be cut short or deaf to an engine.
 import ./circling { Circling, Sample }
-import ./flight { Flight, max_recorder_difference }
+import ./flight { Flight, max_recorder_difference, sample_seconds }
+
+const min_extra_minutes = 5
 
 // Says whether these are two logs of one flight, of which ours should count. It's no ranking, since
 // each of three logs can be better than the next.
 pub fn is_better(ours: Flight, theirs: Flight) -> Bool {
-  theirs.is_same_as(ours) and shows_engine_in(ours, theirs) and not shows_engine_in(theirs, ours)
+  if not theirs.is_same_as(ours) { return false }
+  we_show_engine = shows_engine_in(ours, theirs)
+  if we_show_engine != shows_engine_in(theirs, ours) { return we_show_engine }
+  holds_more(ours, theirs) and not may_have_heard_engine_in(theirs, ours)
+}
+
+// An older day only shows how long a log is by its marks, which are a minute apart.
+fn holds_more(ours: Flight, theirs: Flight) -> Bool {
+  match (ours.logged_seconds, theirs.logged_seconds) {
+    (some(our_seconds), some(their_seconds)) =>
+      our_seconds - their_seconds >= 60 * min_extra_minutes
+    else => ours.marks.size - theirs.marks.size >= min_extra_minutes
+  }
 }
 
 fn shows_engine_in(ours: Flight, theirs: Flight) -> Bool {
@@ -22,6 +36,31 @@ fn is_in_climb(sample: Sample, ours: Flight, climb: Circling, theirs: Flight) ->
     [false, false] | [false] => false
     else => climb.is_near(sample, max_recorder_difference)
   }
+}
+
+// An older day doesn't say when a log's engine ran. So it may have, at any time that the log was
+// with the other and wasn't in free flight.
+fn may_have_heard_engine_in(saved: Flight, other: Flight) -> Bool {
+  if saved.powered is not none { return false }
+  free = saved.free_periods()
+  for climb in other.climbs() {
+    for time in max(climb.entry.time, saved.takeoff)..=latest_time_in(climb, saved) {
+      is_free = free.any(period => period.first <= time <= period.last)
+      if not is_free and saved.together_around(other, time).has(true) { return true }
+    }
+  }
+
+  false
+}
+
+// A log may have gone on for up to a minute after its last mark. But if it was soaring in this very
+// climb as its marks ran out, the thermal is real, and it's taken to end with its free flight.
+fn latest_time_in(climb: Circling, saved: Flight) -> Int {
+  (some(free), some(mark)) =
+    (saved.free_periods().last(), saved.marks.last()) else return climb.exit.time
+  ends_free = free.last + sample_seconds > 60 * mark.minute
+  shares_climb = saved.climbs().any(own => own.exit.time > climb.entry.time)
+  if ends_free and shares_climb { min(free.last, climb.exit.time) } else { climb.exit.time }
 }
 
 // Puts a log last if another is better, so that it's not counted just to be replaced.

@@ -115,3 +115,63 @@ test "of two logs the better counts, or else the first, in one load or two" (
   for batch in logs.chunks(each(1, 2)) { load_all(edit day, batch) }
   expect names(day) == [if should_replace(second, first, powered) { "second" } else { "first" }]
 }
+
+test "a log has to hold five more minutes, and a gap in it holds none" {
+  glider = three_climbs([false])
+  short = log_of(glider, "short", noon + 420, interval: 3)
+  expect is_better(log_of(glider, "long", noon + 720, interval: 3), short)
+  expect not is_better(log_of(glider, "long", noon + 717, interval: 3), short)
+
+  var patchy = copy glider
+  patchy.fixes.remove_range(500, 860)
+  patchy_log = log_of(patchy, "patchy", noon + 1000)
+  expect not is_better(patchy_log, short)
+  expect is_better(log_of(glider, "whole", noon + 1000), patchy_log)
+}
+
+test "if each log hears an engine in a climb of the other, the longer is better" {
+  short = log_of(three_climbs([true, false]), "short", noon + 800)
+  long = log_of(three_climbs([false, true]), "long", noon + 1400)
+  expect shows_engine_in(short, long) and shows_engine_in(long, short)
+  expect is_better(long, short) and not is_better(short, long)
+  expect is_better(long, as_saved_earlier(short))
+}
+
+fn as_saved_earlier(log: Flight) -> Flight { Flight { ..log, powered: none, logged_seconds: none } }
+
+test "an older day's log is kept if it heard an engine, and replaced if it plainly didn't" (
+  saved: Recorder,
+  later: Recorder,
+  powered: [Bool; 3],
+) {
+  glider = three_climbs(powered)
+  is_replaced = is_better(later.log("later", glider), as_saved_earlier(saved.log("saved", glider)))
+
+  // Its marks give its length to within a minute, and can't show if it ended as a climb began.
+  extra = later.runs_for - saved.runs_for
+  is_plain = (extra <= 16 or extra >= 20)
+    and not [16, 40, 64].any(start => start < saved.runs_for < start + 4)
+  if heard_in(saved, later, powered) {
+    expect not is_replaced
+  } else if is_plain or heard_in(later, saved, powered) {
+    expect is_replaced == should_replace(later, saved, powered)
+  }
+}
+
+test "an older day's tug is replaced by its glider, and a log that starts in the climb isn't" {
+  var glider = Pilot()
+  glider.fly(1200, climb: 0.75, airspeed: 33.0)
+  var tug = copy glider
+  tug.heading = 180.0
+  tug.is_engine_on = true
+  tug.fly(each(0, 110), climb: -8.0)
+  glider.glide(90)
+  glider.circle(10)
+  glider.glide(600)
+  whole = glider.flight()
+  expect is_better(whole, as_saved_earlier(tug.flight()))
+
+  [fragment] = track.flights(glider.fixes[1400..1800], pilot.airfield_height) else panic("it flew")
+  expect is_better(whole, Flight.of("part", fragment))
+  expect not is_better(whole, as_saved_earlier(Flight.of("part", fragment)))
+}
