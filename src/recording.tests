@@ -175,3 +175,33 @@ test "an older day's tug is replaced by its glider, and a log that starts in the
   expect is_better(whole, Flight.of("part", fragment))
   expect not is_better(whole, as_saved_earlier(Flight.of("part", fragment)))
 }
+
+// Each is better than the one before it, and the first is better than the last.
+fn ring_of_logs() -> List<Flight> {
+  glider = three_climbs([false, false, true])
+  var patchy = copy glider
+  patchy.fixes.remove_range(700, 940)
+  var gapped = copy glider
+  gapped.fixes.remove_range(940, 1100)
+  [
+    Recorder { runs_for: 110, has_sensor: false }.log("phone", glider),
+    Recorder { runs_for: 70, has_sensor: true }.log("recorder", patchy),
+    Recorder { runs_for: 90, has_sensor: false }.log("spare", gapped),
+  ]
+}
+
+test "a log that was replaced or turned away stays out, though it beats what counts now" {
+  [phone, recorder, spare] = ring_of_logs() else panic("there are three")
+  expect is_better(recorder, phone) and is_better(spare, recorder) and is_better(phone, spare)
+  var day = Day()
+  for log in each([phone, recorder, spare], [recorder, phone, spare]) { load_all(edit day, [log]) }
+  before = day.saved()
+  expect day.load([Flight { ..phone, name: "renamed" }]) == [:known_as("spare")]
+  expect day.saved() == before
+
+  _ = day.forget("spare")
+  expect names(day) == ["recorder"]
+  _ = day.forget("recorder")
+  load_all(edit day, [phone])
+  expect names(day) == ["phone"]
+}
