@@ -205,3 +205,41 @@ test "a log that was replaced or turned away stays out, though it beats what cou
   load_all(edit day, [phone])
   expect names(day) == ["phone"]
 }
+
+type Pick = Int where 0 <= it < 6
+type Step = load(List<Pick>) | forget(Pick)
+
+test "whatever is loaded and forgotten, no flight counts twice, and no log gets a second try" (
+  steps: List<Step>,
+) {
+  glider = three_climbs([false, false, true])
+  [ending] = track.flights(glider.fixes[1200..], pilot.airfield_height) else panic("it flew")
+  logs = ring_of_logs() + [
+    log_of(glider, "start", noon + 400),
+    Flight.of("ending", ending),
+    launched(start: noon + 600).flight("other"),
+  ]
+
+  var day = Day(), offered = List<Flight>()
+  for step in steps {
+    match step {
+      :load(picks) => {
+        load_all(edit day, picks.map(pick => logs[pick]))
+        offered.append(picks.map(pick => logs[pick]))
+      }
+      :forget(pick) => {
+        _ = day.forget(logs[pick].name)
+        offered.retain(log => not log.is_same_as(logs[pick]))
+      }
+    }
+
+    for flight in day.flights { expect day.flights.count(one => one.is_same_as(flight)) == 1 }
+    var again = copy day
+    load_all(edit again, offered)
+    expect again == day
+  }
+
+  // Nothing is left that could keep a log out.
+  for log in logs { _ = day.forget(log.name) }
+  expect day == Day()
+}
