@@ -42,6 +42,7 @@
 - One of them is the better if it alone shows an engine running in a climb of the other, or else if it holds at least 5 more minutes. A gap in a log holds none.
 - A day from an earlier release doesn't show when a log's engine ran. A longer log doesn't replace such a log if that was with it in one of its climbs, and wasn't in free flight, unless the longer one shows an engine in a climb of the saved one. The saved log's length is only known to the minute, so it may have gone on until the next, unless it was soaring in that same climb.
 - A log that's better than every counted log of its flight replaces them all, and any other is "already loaded". Within one load, a log goes last if another is better.
+- A day remembers each log that it has turned away or replaced, under any name, and gives it no second try until a log of that flight is forgotten (or, if it was replaced, until it's forgotten itself). If no counted log overlaps it any more, it's "already loaded" as a replaced one.
 - Forgetting a log brings back the replaced logs of its flight, the latest to be replaced first, unless a flight would then count twice. `forget` takes both the counted and the replaced logs of that name.
 - A log shows an engine in another's climb only if the two are together then. They are if they're within 150 m on the whole minutes before and after. If just one of those minutes says so, or they share neither, the engine has to be within 150 m of where the climb's circles could reach, and of their height.
 - A forecast uses the counts from its hour and the hour on each side, in winds that differ from its own, as velocities, by at most 3 knots plus a quarter of its speed.

@@ -18,6 +18,10 @@ pub type Day {
   pub readonly counts: Counts = Counts {},
   rules: Int = 1,               // that the counts were made by
   replaced: List<Flight> = [],  // the logs that once counted, in the order that they gave way
+
+  // The logs that were turned away, with just enough of each to know it again. Or else one that's
+  // loaded again could win, against whichever log had since replaced its rival.
+  refused: List<Flight> = [],
 }
   // Whatever changes a day, now or in a later release, leaves its counts those of its flights.
   claim every pub method { is_counted(self) or identical(self, old self) }
@@ -150,12 +154,12 @@ pub fn Day.load(edit self, flights: [Flight]) -> List<Outcome> {
 }
 
 fn Day.offer(edit self, log: Flight) -> Outcome {
+  if @has_loaded(log) { return :known_as(@name_of(log)) }
+
   var rivals = @flights.filter(known => known.is_same_as(log))
-  if @has_loaded(log) or not rivals.all(rival => recording.is_better(log, rival)) {
-    known = rivals.first()
-      else @replaced.first_where(one => one.is_same_as(log))
-      else panic("a log is only refused for another")
-    return :known_as(known.name)
+  if not rivals.all(rival => recording.is_better(log, rival)) {
+    @refused.push(Flight { ..log, circlings: [], glides: [] })
+    return :known_as(rivals[0].name)
   }
 
   @flights.retain(known => not known.is_same_as(log))
@@ -168,7 +172,17 @@ fn Day.offer(edit self, log: Flight) -> Outcome {
 }
 
 fn Day.has_loaded(self, log: Flight) -> Bool {
-  @flights.any(known => known.is_copy_of(log)) or @replaced.any(known => known.is_copy_of(log))
+  has_copy(@flights, log) or has_copy(@replaced, log) or has_copy(@refused, log)
+}
+
+fn has_copy(logs: [Flight], log: Flight) -> Bool { logs.any(known => known.is_copy_of(log)) }
+
+// Returns the name that a loaded log's flight is kept under. The log that counts now may be too
+// short to share anything with it.
+fn Day.name_of(self, log: Flight) -> Text {
+  @flights.first_where(known => known.is_same_as(log))?.name
+    else @replaced.first_where(known => known.is_same_as(log))?.name
+    else panic("a refused log is dropped along with its rival")
 }
 
 spec fn are_different(flights: [Flight]) -> Bool {
@@ -182,7 +196,8 @@ spec fn knows(flights: [Flight], flight: Flight) -> Bool {
 }
 
 // Removes the logs that were loaded from a file, and returns how many there were. Those that they
-// replaced count again, starting with the latest, unless a flight would then count twice.
+// replaced count again, starting with the latest, unless a flight would then count twice. Those
+// that were refused for them can be loaded afresh.
 pub fn Day.forget(edit self, name: Str) -> Size {
   claim is_counted(self) and @reported_wind == old @reported_wind
   claim is_permutation(@flights, (old @flights).filter(flight => flight.name != name))
@@ -201,6 +216,7 @@ pub fn Day.forget(edit self, name: Str) -> Size {
   }
 
   @replaced = still_replaced
+  @refused.retain(log => not has_flight(forgotten, log))
   @recount()
   forgotten.size
 }

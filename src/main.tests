@@ -64,13 +64,26 @@ test "loading a flight again leaves the memory as it was" with scenarios {
   with_tool(() => {
     _ = output_of("load a.igc")
     before = read_file_bytes(saved_day) else panic("it was saved")
-    write_file("spare.igc", flown(noon, turns: 6).igc(1))
-    expect output_of("load a.igc spare.igc").ends_with("""
-        a.igc      12:00  already loaded as a.igc
-        spare.igc  12:00  already loaded as a.igc
+    write_file("copy.igc", flown(noon, turns: 6).igc(4))
+    expect output_of("load a.igc copy.igc").ends_with("""
+        a.igc     12:00  already loaded as a.igc
+        copy.igc  12:00  already loaded as a.igc
 
       """)
     expect read_file_bytes(saved_day) == before
+  })
+}
+
+test "another recorder's log that's no better changes no answer, and isn't kept" with scenarios {
+  with_tool(() => {
+    _ = output_of("load a.igc")
+    before = output_of("day 2026-06-14")
+    write_file("spare.igc", flown(noon, turns: 6).igc(1))
+    expect output_of("load spare.igc").ends_with("  spare.igc  12:00  already loaded as a.igc\n")
+    expect output_of("day 2026-06-14") == before
+    expect run_command("forget 2026-06-14 spare.igc").exit_code == 2
+    expect output_of("forget 2026-06-14 a.igc").ends_with("The day has no flights.\n")
+    expect output_of("load spare.igc").contains("1 new flight.")
   })
 }
 
