@@ -24,7 +24,14 @@ pub type Day {
   refused: List<Flight> = [],
 }
   // Whatever changes a day, now or in a later release, leaves its counts those of its flights.
-  claim every pub method { is_counted(self) or identical(self, old self) }
+  claim every pub method {
+    is_counted(self) or identical(self, Day { ..old self, refused: @refused })
+  }
+
+  // Nor does it ever make a flight count twice.
+  claim every pub method {
+    if counts_each_once(old @flights) { counts_each_once(@flights) }
+  }
 
 pub Day is Bytes { is_saved = true }
 
@@ -130,30 +137,111 @@ pub type Outcome = added | in_place_of(List<Text>) | known_as(Text)
 pub fn Day.load(edit self, flights: [Flight]) -> List<Outcome> {
   claim result.size == flights.size
 
-  // Together, these two say that loading the same flights again changes nothing.
-  claim every flight in flights { knows(@flights, flight) }
-  claim if every flight in flights { knows(old @flights, flight) } { identical(self, old self) }
+  // Together, these two say that loading the same logs again changes nothing. The third keeps that
+  // so after any other loads.
+  claim every flight in flights { @has_loaded(flight) }
+  claim if every flight in flights { (old self).has_loaded(flight) } { identical(self, old self) }
+  claim every log: Flight {
+    if (old self).has_loaded(log) { @has_loaded(log) }
+  }
 
-  // No flight is lost.
-  claim every flight in old @flights { @flights.has(flight) }
+  // No log is lost, and one only stops counting for a better one.
+  claim every flight in old @replaced { @replaced.has(flight) }
+  claim every flight in old @flights {
+    @flights.has(flight)
+      or (@replaced.has(flight) and any log in flights { recording.is_better(log, flight) })
+  }
 
-  // Flights that are all different are all added.
-  claim if are_different(old @flights + flights) {
+  // Flights that are all different, and weren't loaded before, are all added.
+  claim if are_different(old @flights + flights)
+      and every flight in flights { not (old self).has_loaded(flight) } {
     is_permutation(@flights, old @flights + flights)
   }
 
   // None is made up.
   claim every flight in @flights { (old @flights).has(flight) or flights.has(flight) }
-  claim @flights.size == old @flights.size + result.count(outcome => outcome is :added)
+  claim @flights.size + @replaced.size
+    == old @flights.size + old @replaced.size + result.count(outcome => outcome is not :known_as(_))
   claim @reported_wind == old @reported_wind
 
   var outcomes = List<Outcome>()
-  for flight in flights { outcomes.push(@offer(flight)) }
+  for done, flight in flights {
+    invariant every offered in flights[..done] { @has_loaded(offered) }
+    invariant every log: Flight {
+      if (old self).has_loaded(log) { @has_loaded(log) }
+    }
+
+    invariant if every offered in flights { (old self).has_loaded(offered) } {
+      identical(self, old self) and outcomes.all(outcome => outcome is :known_as(_))
+    }
+
+    invariant outcomes.any(outcome => outcome is not :known_as(_))
+      or identical(self, Day { ..old self, refused: @refused })
+    invariant if counts_each_once(old @flights) { counts_each_once(@flights) }
+    invariant if are_different(old @flights + flights)
+        and every offered in flights { not (old self).has_loaded(offered) } {
+      identical(self, Day { ..old self, flights: @flights })
+        and identical(@flights, old @flights + flights[..done])
+    }
+
+    invariant every known in @flights { (old @flights).has(known) or flights.has(known) }
+    invariant every known in old @flights {
+      @flights.has(known)
+        or (@replaced.has(known) and any log in flights { recording.is_better(log, known) })
+    }
+
+    prove if are_different(old @flights + flights)
+        and identical(@flights, old @flights + flights[..done]) {
+      every known in @flights {
+        not known.is_same_as(flight) and not known.is_copy_of(flight)
+      }
+    }
+
+    outcomes.push(@offer(flight))
+  }
+
   if outcomes.any(outcome => outcome is not :known_as(_)) { @recount() }
   outcomes
 }
 
 fn Day.offer(edit self, log: Flight) -> Outcome {
+  // A log counts just if it's new, and is better than every counted log of its flight.
+  claim (result is not :known_as(_))
+    == (not (old self).has_loaded(log) and every known in old @flights {
+      not known.is_same_as(log) or recording.is_better(log, known)
+    })
+
+  claim if result is :known_as(_) {
+    identical(@flights, old @flights) and identical(@replaced, old @replaced)
+  } else {
+    identical(@flights, (old @flights).filter(known => not known.is_same_as(log)) + [log])
+      and is_permutation(
+        @replaced,
+        old @replaced + (old @flights).filter(known => known.is_same_as(log)),
+      )
+  }
+
+  claim identical(self, Day {
+    ..old self,
+    flights: @flights,
+    replaced: @replaced,
+    refused: @refused,
+  })
+
+  claim if not (old self).has_loaded(log) and not has_flight(old @flights, log) {
+    identical(self, Day { ..old self, flights: @flights })
+      and identical(@flights, old @flights + [log])
+  }
+
+  claim @has_loaded(log)
+  claim every other: Flight {
+    if (old self).has_loaded(other) { @has_loaded(other) }
+  }
+
+  claim if (old self).has_loaded(log) { identical(self, old self) }
+  claim if result is not :known_as(_) { identical(@refused, old @refused) }
+  claim if counts_each_once(old @flights) { counts_each_once(@flights) }
+
   if @has_loaded(log) { return :known_as(@name_of(log)) }
 
   var rivals = @flights.filter(known => known.is_same_as(log))
@@ -163,6 +251,7 @@ fn Day.offer(edit self, log: Flight) -> Outcome {
   }
 
   @flights.retain(known => not known.is_same_as(log))
+  proof adds_once(old @flights, @flights, log)
   @flights.push(log)
   if rivals.is_empty() { return :added }
 
@@ -191,8 +280,19 @@ spec fn are_different(flights: [Flight]) -> Bool {
   }
 }
 
-spec fn knows(flights: [Flight], flight: Flight) -> Bool {
-  any known in flights { known.is_same_as(flight) }
+spec fn counts_each_once(flights: [Flight]) -> Bool {
+  every flight in flights {
+    flights.count(other => other.is_same_as(flight) and flight.is_same_as(other)) <= 1
+  }
+}
+
+proof fn adds_once(before: [Flight], others: [Flight], log: Flight) {
+  require identical(others, before.filter(known => not known.is_same_as(log)))
+
+  claim if counts_each_once(before) { counts_each_once(others + [log]) }
+
+  prove if counts_each_once(before) { counts_each_once(others) }
+  prove others.count(other => other.is_same_as(log) and log.is_same_as(other)) == 0
 }
 
 // Removes the logs that were loaded from a file, and returns how many there were. Those that they
@@ -200,12 +300,39 @@ spec fn knows(flights: [Flight], flight: Flight) -> Bool {
 // that were refused for them can be loaded afresh.
 pub fn Day.forget(edit self, name: Str) -> Size {
   claim is_counted(self) and @reported_wind == old @reported_wind
-  claim is_permutation(@flights, (old @flights).filter(flight => flight.name != name))
-  claim result == (old @flights).count(flight => flight.name == name)
+  claim is_permutation(
+    @flights + @replaced,
+    (old @flights + old @replaced).filter(flight => flight.name != name),
+  )
+  claim result == (old @flights + old @replaced).count(flight => flight.name == name)
+  claim every flight in old @flights { flight.name == name or @flights.has(flight) }
+
+  // If a replaced log is of a forgotten log's flight, that flight still counts.
+  claim every log in @replaced {
+    every gone in old @flights {
+      if gone.name == name and gone.is_same_as(log) { has_flight(@flights, log) }
+    }
+  }
 
   var forgotten = @flights.filter(flight => flight.name == name), still_replaced = List<Flight>()
   @flights.retain(flight => flight.name != name)
-  for log in reverse @replaced {
+  for done, log in reverse @replaced {
+    invariant identical(@replaced, old @replaced)
+    invariant is_permutation(
+      @flights + still_replaced,
+      (old @flights + @replaced[done..]).filter(flight => flight.name != name),
+    )
+    invariant forgotten.size
+      == (old @flights + @replaced[done..]).count(flight => flight.name == name)
+    invariant every gone in old @flights { gone.name != name or forgotten.has(gone) }
+    invariant every kept in still_replaced {
+      every gone in old @flights {
+        if gone.name == name and gone.is_same_as(kept) { has_flight(@flights, kept) }
+      }
+    }
+
+    invariant if counts_each_once(old @flights) { counts_each_once(@flights) }
+
     if log.name == name {
       forgotten.push(log)
     } else if has_flight(forgotten, log) and not has_flight(@flights, log) {

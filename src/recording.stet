@@ -7,10 +7,19 @@ const min_extra_minutes = 5
 // Says whether these are two logs of one flight, of which ours should count. It's no ranking, since
 // each of three logs can be better than the next.
 pub fn is_better(ours: Flight, theirs: Flight) -> Bool {
+  // No length makes up for counting a climb in which the other log heard an engine, unless that
+  // has such a climb too.
+  claim if result and shows_engine_in(theirs, ours) { shows_engine_in(ours, theirs) }
+
   if not theirs.is_same_as(ours) { return false }
   we_show_engine = shows_engine_in(ours, theirs)
   if we_show_engine != shows_engine_in(theirs, ours) { return we_show_engine }
   holds_more(ours, theirs) and not may_have_heard_engine_in(theirs, ours)
+}
+
+// So of two logs, the order of loading can only matter if neither is better.
+pub proof fn never_both_better(a: Flight, b: Flight) {
+  claim not (is_better(a, b) and is_better(b, a))
 }
 
 // An older day only shows how long a log is by its marks, which are a minute apart.
