@@ -292,7 +292,6 @@ proof fn adds_once(before: [Flight], others: [Flight], log: Flight) {
   claim if counts_each_once(before) { counts_each_once(others + [log]) }
 
   prove if counts_each_once(before) { counts_each_once(others) }
-  prove others.count(other => other.is_same_as(log) and log.is_same_as(other)) == 0
 }
 
 // Removes the logs that were loaded from a file, and returns how many there were. Those that they
@@ -317,14 +316,12 @@ pub fn Day.forget(edit self, name: Str) -> Size {
   var forgotten = @flights.filter(flight => flight.name == name), still_replaced = List<Flight>()
   @flights.retain(flight => flight.name != name)
   for done, log in reverse @replaced {
-    invariant identical(@replaced, old @replaced)
     invariant is_permutation(
       @flights + still_replaced,
       (old @flights + @replaced[done..]).filter(flight => flight.name != name),
     )
     invariant forgotten.size
       == (old @flights + @replaced[done..]).count(flight => flight.name == name)
-    invariant every gone in old @flights { gone.name != name or forgotten.has(gone) }
     invariant every kept in still_replaced {
       every gone in old @flights {
         if gone.name == name and gone.is_same_as(kept) { has_flight(@flights, kept) }
