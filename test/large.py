@@ -40,12 +40,21 @@ for number in range(100):
         while glider.height > 600:
             glider.steer(goal, 30, -1.5)
         glider.climb()
-    pathlib.Path(f"{number}.igc").write_text("\n".join(["HFDTE010526", "I013638ENL"] + glider.lines))
+    lines = ["HFDTE010526", "I013638ENL"] + glider.lines
+    pathlib.Path(f"{number}.igc").write_text("\n".join(lines))
+    pathlib.Path(f"{number}.half").write_text("\n".join(lines[: len(lines) // 2]))
 
 assert "100 new flights" in run("--memory", "contest", "load", *glob.glob("*.igc"))
 assert "Gliders" in run("--memory", "contest", "day", "2026-05-01")
 assert "forgot 1 flight" in run("--memory", "contest", "forget", "2026-05-01", "7.igc")
 assert "on 1 of 1 day" in ask("contest")
+
+# Each glider's second recorder stopped halfway, and is loaded first.
+assert "100 new flights" in run("--memory", "twice", "load", *glob.glob("*.half"))
+assert run("--memory", "twice", "load", *glob.glob("*.igc")).count("in place of") == 100
+assert ": 0 new flights" in run("--memory", "twice", "load", *glob.glob("*.half"), *glob.glob("*.igc"))
+run("--memory", "twice", "forget", "2026-05-01", "7.igc")
+assert " 7.half " in run("--memory", "twice", "day", "2026-05-01")
 
 season.make("logs", days=1, flights=12)
 run("--memory", "decade", "load", *glob.glob("logs/*.igc"))
