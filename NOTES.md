@@ -1,31 +1,29 @@
 # Notes
 
 ## Open questions
-- **What has a glider "crossed" when there's wind?** Its air left the ground upwind, so a crossing is traced back just as a climb is. Otherwise the ground below a leaning thermal would get the blame while the source got the credit. To keep the spec's promise either way, ground that no glider has been directly over is never called poor.
-- **How is an engine known in a log with no engine sensor?** Only by how it flies: the launch, a long straight climb, or circles too wide for a soaring glider. An engine that's started in the air and flown in slow, tight circles can't be told from a thermal, so such logs shouldn't be loaded.
-- **How far must a glider come down to show that it's off tow?** Today it's 40 m. A tow that sinks 45 m and then circles as tightly as a glider is counted as a thermal, against rule 1. A larger figure would lose more real climbs.
-- **Should the first thermal after release count?** Not if the glider climbs on without first losing height, since a track can't show where the tow ended. That loses some real climbs, which is the safer mistake.
-- **How high is the ground?** There's no terrain map, so it's taken to be level with the airfield. Under hills, a source is placed too far upwind, by about 600 m for 300 m of hill in 10 knots. So it is for a log's later flights, if they start from a higher field than its first.
-- **Which wind does a gaggle have if it lasts for hours?** It's one thermal, with the source and the wind of its lowest climb. So if the wind changes while a source is never out of use, forecasts for the other wind don't credit it, and rules 5 and 8 give way to rule 2.
 - **Should a source near a cell's edge be gathered into one spot?** Today it isn't. In the busy simulated season, one that's 200 m from an edge and works 95% of the time is listed as three spots, and the best of them has a chance of about 40%.
+- **Should a replaced log's engine still speak against a third log?** Today a new log is only compared with those that count. So if a recorder's log is replaced by a longer one that lacks its powered climb, a still longer log with no sensor can replace that, and the climb counts. It's taken as an engine with no sensor.
+- **Should a log that was "already loaded" get a second try once its rival is replaced?** It may be better than the log that counts by then. Today it doesn't, for rule 3, until a log of that flight is forgotten.
+- **When did a log in an earlier release's day end?** The day only shows that to the minute. If a longer log climbs within that minute, the saved log is kept, as it may have heard an engine. But if it was itself soaring in that climb, it's replaced, since the thermal counts either way.
 
 ## Rules that must always hold
-1. A climb under tow or engine power never counts.
-2. Gliders that circle together in one thermal are one event, and no forecast counts it twice.
-3. Loading a flight twice changes nothing.
+1. A climb under tow or engine power never counts, within the limits that README.md gives.
+2. Gliders that circle together in one thermal are one event, and no forecast counts it twice. Rules 5 and 8 give way to this.
+3. Loading a log again changes nothing, even one that has since been replaced.
 4. Ground that nobody has crossed is shown as unknown, and never as poor.
 5. A thermal is credited to the ground that it came from, under the wind and time of day that it had.
 6. A spot ranks by how often it works when it's crossed, and not by how often it's visited or by one lucky climb.
 7. What I've loaded is never lost or half saved, whether a load crashes or two run at once.
 8. A source that gives climbs all day is credited in every forecast whose hours it gave them in, however many gliders use it.
 9. The answers don't depend on the order in which different flights were loaded, or on how they were split between loads.
+10. Of two logs of a flight, the better one counts, in either order, in one load or two. No flight counts twice.
 
 ## Other rules
 - Logs are IGC files. A damaged fix is skipped with a warning, and one that's marked invalid is skipped silently. A file that holds more than one log is refused.
 - A fix is damaged if its clock is over 10 minutes from those of the two fixes on each side. Any other is put within 12 hours of the fix before it, but never before the log's date.
 - Height is the pressure altitude, or the GPS altitude if the pressure never changes. The ground is where the glider rested before takeoff, or else after landing, or else `load --ground METRES`.
 - A log is cut into flights wherever the glider stands still, even if it's hovering in a strong wind, but not at a gap in the log above 100 m. A flight has to last 2 minutes and reach 100 m.
-- A flight is skipped with a warning if most of its fixes are over 8 s apart.
+- A flight that was saved with 9 or 10 s between its fixes still counts.
 - A flight belongs to the date at its takeoff by the sun, and not by UTC.
 - An engine is on if ENL or MOP is 400 or more, if RPM is 100 or more, or between the events EON and EOF.
 - Free flight starts once the glider has lost 40 m. It has to lose that again after an engine has run, after it gains 150 m without circling, and after a jump or a gap of over 15 s in the log.
@@ -36,18 +34,18 @@
 - Close climbs that are going on at the same moment are one gaggle, however long they overlap one after another, and even if one starts in the second that another ends. A lone climb is a gaggle too. A gaggle is never split.
 - Gaggles are taken in order of their start, and ties go by takeoff, then file name, then track. One joins the earliest thermal that has a climb close to any of its own, and that started at most 10 minutes before it. Otherwise it starts a new thermal.
 - A thermal counts once in each forecast whose wind it matches and whose hours hold the start of any of its climbs.
+- A crossing is traced back to the ground just as a climb is, but ground that no glider has been directly over is never called poor.
 - A crossing found nothing if it spent 10 s in a cell's air above 150 m, and sank at 0.3 m/s or more. Flying straight through lift counts neither way.
 - A cell's empty crossings within 10 minutes of a first one count as one, and those within 5 minutes of its thermal don't count.
 - Two logs are the same flight if they overlap for half of the shorter, and are within 150 m for nine tenths of that.
-- One of them is the better if it alone shows an engine running in a climb of the other, or else if it holds at least 5 more minutes. A gap in a log holds none.
-- A day from an earlier release doesn't show when a log's engine ran. A longer log doesn't replace such a log if that was with it in one of its climbs, and wasn't in free flight, unless the longer one shows an engine in a climb of the saved one. The saved log's length is only known to the minute, so it may have gone on until the next, unless it was soaring in that same climb.
-- A log that's better than every counted log of its flight replaces them all, and any other is "already loaded". Within one load, a log goes last if another is better.
-- A day remembers each log that it has turned away or replaced, under any name, and gives it no second try until a log of that flight is forgotten (or, if it was replaced, until it's forgotten itself). If no counted log overlaps it any more, it's "already loaded" as a replaced one.
-- Forgetting a log brings back the replaced logs of its flight, the latest to be replaced first, unless a flight would then count twice. `forget` takes both the counted and the replaced logs of that name.
+- A gap in a log holds none of the flight's minutes.
+- A day from an earlier release doesn't show when a log's engine ran, and gives its length only to the minute. A longer log doesn't replace one that was with it in a climb and wasn't in free flight, unless the longer one shows an engine in a climb of the saved one.
+- Within one load, a log goes last if another in that load is better.
+- A log that was replaced or turned away is known again under any name. If no counted log overlaps it any more, it's "already loaded" as a replaced one.
+- `forget` takes both the counted and the replaced logs of that name. It brings back the replaced logs of their flights, starting with the latest to be replaced. A log that never counted doesn't come back, but can then be loaded afresh.
 - A log shows an engine in another's climb only if the two are together then. They are if they're within 150 m on the whole minutes before and after. If just one of those minutes says so, or they share neither, the engine has to be within 150 m of where the climb's circles could reach, and of their height.
 - A forecast uses the counts from its hour and the hour on each side, in winds that differ from its own, as velocities, by at most 3 knots plus a quarter of its speed.
 - `spots` lists dependable cells first, and then goes by chance. It leaves out those that are poor or unknown, or have had no thermal.
-- A source within a few hundred metres of a cell's edge is shared with the cells beside it, and looks weaker than it is.
 - A day that was saved under earlier rules is judged by today's, from the climbs and glides that were found when it was loaded. It's counted afresh for each question, which is slower, until `load`, `wind` or `forget` saves it again.
 - A saved day that fails its checksum is reported as damaged. One from the first release has no checksum until it's saved again, so damage to it is only noticed if it leaves a flight that no log could give.
 - A load of several days saves them one at a time. If it's interrupted, running it again finishes it.
