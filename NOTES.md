@@ -2,7 +2,7 @@
 
 ## Open questions
 - **Should a source near a cell's edge be gathered into one spot?** Today it isn't. In the busy simulated season, one that's 200 m from an edge and works 95% of the time is listed as three spots, and the best of them has a chance of about 40%.
-- **Should a replaced log's engine still speak against a third log?** Today a new log is only compared with those that count. So if a recorder's log is replaced by a longer one that lacks its powered climb, a still longer log with no sensor can replace that, and the climb counts. It's taken as an engine with no sensor.
+- **Should the engine in a log that doesn't count still speak against a third log?** Today a new log is only compared with those that count. So if a recorder's log loses to a longer one that lacks its powered climb, a still longer log with no sensor can replace that, and the climb counts. It's taken as an engine with no sensor.
 - **Should a log that was "already loaded" get a second try once its rival is replaced?** It may be better than the log that counts by then. Today it doesn't, for rule 3, until a log of that flight is forgotten.
 - **When did a log in an earlier release's day end?** The day only shows that to the minute. If a longer log climbs within that minute, the saved log is kept, as it may have heard an engine. But if it was itself soaring in that climb, it's replaced, since the thermal counts either way.
 

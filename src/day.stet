@@ -204,6 +204,7 @@ pub fn Day.load(edit self, flights: [Flight]) -> List<Outcome> {
   outcomes
 }
 
+// Counts the log in place of its rivals, or turns it away. It leaves recounting to the caller.
 fn Day.offer(edit self, log: Flight) -> Outcome {
   // A log counts just if it's new, and is better than every counted log of its flight.
   claim (result is not :known_as(_))
@@ -221,6 +222,7 @@ fn Day.offer(edit self, log: Flight) -> Outcome {
       )
   }
 
+  // The rest are what `load` needs of each step.
   claim identical(self, Day {
     ..old self,
     flights: @flights,
@@ -280,6 +282,7 @@ spec fn are_different(flights: [Flight]) -> Bool {
   }
 }
 
+// It's only tested that `is_same_as` gives one answer either way round, so this asks both ways.
 spec fn counts_each_once(flights: [Flight]) -> Bool {
   every flight in flights {
     flights.count(other => other.is_same_as(flight) and flight.is_same_as(other)) <= 1
