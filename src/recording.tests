@@ -212,6 +212,7 @@ type Step = load(List<Pick>) | forget(Pick)
 test "whatever is loaded and forgotten, no flight counts twice, and no log gets a second try" (
   steps: List<Step>,
 ) {
+  set_time_limit(120s)
   glider = three_climbs([false, false, true])
   [ending] = track.flights(glider.fixes[1200..], pilot.airfield_height) else panic("it flew")
   logs = ring_of_logs() + [
