@@ -1,22 +1,23 @@
 # Notes
 
 ## Open questions
-- **Should a source near a cell's edge be gathered into one spot?** Today it isn't. In the busy simulated season, one that's 200 m from an edge and works 95% of the time is listed as three spots, and the best of them has a chance of about 40%.
-- **Should the engine in a log that doesn't count still speak against a third log?** Today a new log is only compared with those that count. So if a recorder's log loses to a longer one that lacks its powered climb, a still longer log with no sensor can replace that, and the climb counts. It's taken as an engine with no sensor.
-- **Should a log that was "already loaded" get a second try once its rival is replaced?** It may be better than the log that counts by then. Today it doesn't, for rule 3, until a log of that flight is forgotten.
-- **When did a log in an earlier release's day end?** The day only shows that to the minute. If a longer log climbs within that minute, the saved log is kept, as it may have heard an engine. But if it was itself soaring in that climb, it's replaced, since the thermal counts either way.
+- **Do the "others within 300 m" that pick a spot's centre have to be free?** They're taken to be. Otherwise a stray thermal beside a busy spot would be picked for neighbours that it can't have.
+- **Should a cell be rated dependable when no spot is listed there?** Away from listed Sources, `at` and `map` judge cells as before. So a cell that holds part of a spot's thermals can be rated differently from that spot, and `at` can show a Source that `spots` doesn't.
 
 ## Rules that must always hold
 1. A climb under tow or engine power never counts, within the limits that README.md gives.
 2. Gliders that circle together in one thermal are one event, and no forecast counts it twice. Rules 5 and 8 give way to this.
 3. Loading a log again changes nothing, even one that has since been replaced.
-4. Ground that nobody has crossed is shown as unknown, and never as poor.
+4. Ground that nobody has crossed is shown as unknown, and never as poor. Ground within 600 m of a listed spot's Source counts as crossed.
 5. A thermal is credited to the ground that it came from, under the wind and time of day that it had.
 6. A spot ranks by how often it works when it's crossed, and not by how often it's visited or by one lucky climb.
 7. What I've loaded is never lost or half saved, whether a load crashes or two run at once.
 8. A source that gives climbs all day is credited in every forecast whose hours it gave them in, however many gliders use it.
 9. The answers don't depend on the order in which different flights were loaded, or on how they were split between loads.
 10. Of two logs of a flight, the better one counts, in either order, in one load or two. No flight counts twice.
+11. Each thermal that matches a forecast is in exactly one spot, whatever the order of loading.
+12. A spot's figures don't depend on where the cells' edges fall.
+13. `--height`, `--from`, `--within` and `--cup` never change a spot's figures, or the order of those shown.
 
 ## Other rules
 - Logs are IGC files. A damaged fix is skipped with a warning, and one that's marked invalid is skipped silently. A file that holds more than one log is refused.
@@ -34,18 +35,27 @@
 - Close climbs that are going on at the same moment are one gaggle, however long they overlap one after another, and even if one starts in the second that another ends. A lone climb is a gaggle too. A gaggle is never split.
 - Gaggles are taken in order of their start, and ties go by takeoff, then file name, then track. One joins the earliest thermal that has a climb close to any of its own, and that started at most 10 minutes before it. Otherwise it starts a new thermal.
 - A thermal counts once in each forecast whose wind it matches and whose hours hold the start of any of its climbs.
+- A thermal is free if it matches the forecast and isn't yet in a spot. The next spot's centre is the source of the free thermal that has the most other free ones within 300 m. Ties go to the earliest, by date and time, then the southernmost, then the westernmost. The spot's ground is everything within 600 m of that centre, and it takes the free thermals there.
 - A crossing is traced back to the ground just as a climb is, but ground that no glider has been directly over is never called poor.
-- A crossing found nothing if it spent 10 s in a cell's air above 150 m, and sank at 0.3 m/s or more. Flying straight through lift counts neither way.
-- A cell's empty crossings within 10 minutes of a first one count as one, and those within 5 minutes of its thermal don't count.
+- A crossing found nothing if it spent 10 s in the air from a cell or a spot's ground, above 150 m, and sank at 0.3 m/s or more. Flying straight through lift counts neither way.
+- The empty crossings of a cell or a spot's ground within 10 minutes of a first one count as one. Those within 5 minutes of any thermal from that ground don't count, even if it's another spot's or doesn't match the forecast.
+- Spots' grounds may overlap, and one crossing may count against each.
 - Two logs are the same flight if they overlap for half of the shorter, and are within 150 m for nine tenths of that.
 - A gap in a log holds none of the flight's minutes.
 - A day from an earlier release doesn't show when a log's engine ran, and gives its length only to the minute. A longer log doesn't replace one that was with it in a climb and wasn't in free flight, unless the longer one shows an engine in a climb of the saved one.
+- Such a day's log may have ended anywhere in its last minute. If a longer log climbs in that minute, the saved one is kept, unless it was itself soaring in that climb.
+- A new log is only compared with those that count. So an engine in a log that doesn't count says nothing against a third log.
+- A log that was "already loaded" gets no second try when its rival is replaced, until a log of that flight is forgotten.
 - Within one load, a log goes last if another in that load is better.
 - A log that was replaced or turned away is known again under any name. If no counted log overlaps it any more, it's "already loaded" as a replaced one.
 - `forget` takes both the counted and the replaced logs of that name. It brings back the replaced logs of their flights, starting with the latest to be replaced. A log that never counted doesn't come back, but can then be loaded afresh.
 - A log shows an engine in another's climb only if the two are together then. They are if they're within 150 m on the whole minutes before and after. If just one of those minutes says so, or they share neither, the engine has to be within 150 m of where the climb's circles could reach, and of their height.
 - A forecast uses the counts from its hour and the hour on each side, in winds that differ from its own, as velocities, by at most 3 knots plus a quarter of its speed.
-- `spots` lists dependable cells first, and then goes by chance. It leaves out those that are poor or unknown, or have had no thermal.
+- `spots` lists dependable spots first, and then goes by chance, by days crossed, and by Source, south and then west first. It leaves out those that are poor or unknown.
+- If listed spots have their Source within 600 m of its place, `at` gives the nearest, or the first in the list if they're equally near. On `map`, a cell that holds listed Sources has the rating of the first. Otherwise both judge cells.
+- The heading's "flown on" counts the days that had a thermal or an empty crossing in some cell, so in rare cases a spot has been crossed on more days than that.
+- `--within` goes by the unrounded distance, keeps a spot that's just at the limit, and comes before `--top`. A spot that's just at `--from` has the bearing 000.
+- `--cup` rounds minutes to three decimals, with a half going up, and carries 60 into the degrees. With no spots, or none in range, it prints the header alone.
 - A day that was saved under earlier rules is judged by today's, from the climbs and glides that were found when it was loaded. It's counted afresh for each question, which is slower, until `load`, `wind` or `forget` saves it again.
 - A saved day that fails its checksum is reported as damaged. One from the first release has no checksum until it's saved again, so damage to it is only noticed if it leaves a flight that no log could give.
 - A load of several days saves them one at a time. If it's interrupted, running it again finishes it.
