@@ -2,21 +2,10 @@
 import bytes { Bytes }
 import ./air { Air, Wind }
 import ./circling { Sample }
+import ./crossing
 import ./flight { Flight }
 import ./geo { Cell, Vector, rounded }
 import ./thermal { Thermal }
-
-// Below this height a pilot is landing, and has stopped looking for lift.
-const min_search_height = 150
-
-// A shorter pass only clips a corner of the cell.
-const min_pass_seconds = 10
-
-// A glider that sinks more slowly than this, in metres per second, is in rising air.
-const min_sink_rate = 0.3
-
-// A glide's wind is worked out again after this many samples, which is about two minutes.
-const samples_per_wind = 20
 
 pub type Hour = Int where 0 <= it < 24
 
@@ -133,11 +122,11 @@ pub fn Counts.of(flights: [Flight], day_air: Air) -> Counts {
     })
   }
 
-  for blank in blanks_among(empty_passes(flights, day_air), thermals) {
+  for blank in crossing.blanks(flights, day_air, thermals, source => [source.cell()]) {
     invariant holds_thermals(counts, slots)
 
     conditions = Conditions.of(blank.wind, [blank.first.time])
-    counts.add(Slot { cell: blank.cell, conditions }, Count { blanks: 1 })
+    counts.add(Slot { cell: blank.ground, conditions }, Count { blanks: 1 })
   }
 
   counts
@@ -195,87 +184,4 @@ fn cells_below(flight: Flight) -> List<Cell> {
 
   flight.climbs().map(climb => climb.entry.at.cell())
     + flight.glides.flat_map(glide => glide.map(sample => sample.at.cell()))
-}
-
-// A part of a glide, through air that came from one cell.
-data Pass { cell: Cell, wind: Vector, first: Sample, last: Sample }
-
-// A pilot who flies through lift without circling hasn't shown a thermal, but nor was there
-// nothing.
-fn Pass.found_nothing(self) -> Bool {
-  seconds = @last.time - @first.time
-  seconds >= min_pass_seconds and F64(@first.height - @last.height) >= min_sink_rate * F64(seconds)
-}
-
-fn empty_passes(flights: [Flight], day_air: Air) -> List<Pass> {
-  claim every pass in result {
-    any flight in flights { searched(flight, day_air, pass.cell) }
-  }
-
-  var passes = List<Pass>()
-  for flight in flights {
-    for glide in flight.glides {
-      passes.append(passes_along(glide, day_air).filter(pass => pass.found_nothing()))
-    }
-  }
-
-  passes
-}
-
-// A glide is traced to the ground as a climb is, so that both speak of the same ground.
-fn passes_along(glide: [Sample], day_air: Air) -> List<Pass> {
-  claim every pass in result { meets_air_from(glide, day_air, pass.cell) }
-
-  var passes = List<Pass>(), is_searching = false
-  for chunk in glide.chunks(samples_per_wind) {
-    invariant every pass in passes { meets_air_from(glide, day_air, pass.cell) }
-    invariant every part in _rest.remaining() {
-      every sample in part { glide.has(sample) }
-    }
-
-    wind = day_air.wind_at(chunk[chunk.size / 2])
-    prove glide.has(chunk[chunk.size / 2])
-    for sample in chunk {
-      was_searching = replace(edit is_searching, sample.height >= min_search_height)
-      if not is_searching { continue }
-
-      cell = air.source_of(sample, wind, day_air.typical_climb_rate).cell()
-      prove glide.has(sample)
-      if was_searching and edit passes.last() is some(pass) and pass.cell == cell {
-        pass.last = sample
-      } else {
-        passes.push(Pass { cell, wind, first: sample, last: sample })
-      }
-    }
-  }
-
-  passes
-}
-
-// A gaggle that finds a thermal counts once, so a gaggle that finds nothing does too. And a pass
-// while the cell had a thermal, such as the finder's own way in and out, is part of that event.
-fn blanks_among(take passes: List<Pass>, thermals: [Thermal]) -> List<Pass> {
-  claim every blank in result {
-    any pass in old passes { identical(pass, blank) }
-  }
-
-  margin = thermal.lifetime / 2
-  by_cell = thermals.group_by(found => found.source.cell())
-  var blanks = List<Pass>(), latest_blank = Map<Cell, Int>()
-  passes.sort_by_int(pass => pass.first.time)
-  for pass in passes {
-    time = pass.first.time
-    if by_cell.get(pass.cell) is some(here)
-        and here.any(
-          found => found.start - margin <= pass.last.time and time <= found.end + margin
-        ) {
-      continue
-    }
-
-    if latest_blank.get(pass.cell) is some(latest) and time - latest < thermal.lifetime { continue }
-    latest_blank[pass.cell] = time
-    blanks.push(pass)
-  }
-
-  blanks
 }
