@@ -129,6 +129,24 @@ pub fn Cell.shifted(self, north: Int, east: Int) -> Cell {
   Cell { row: @row + north, column: wrapped((@column + east) * cell_width).floor_div(cell_width) }
 }
 
+// Returns each cell that has any ground within this many metres, once, and perhaps a few more.
+pub fn Point.cells_within(self, metres: F64) -> List<Cell> {
+  north = millionths(metres / earth_radius) + 1
+
+  // Degrees of longitude are shortest on the side of the pole. Close to it, they're all in reach.
+  narrowing = radians(min(@latitude.abs() + north, half_turn / 2)).cos()
+  east = rounded(min(F64(north) / narrowing, F64(half_turn)))
+  first = Cell {
+    row: (@latitude - north).floor_div(cell_height),
+    column: (@longitude - east).floor_div(cell_width),
+  }
+
+  rows = (@latitude + north).floor_div(cell_height) - first.row + 1
+  columns =
+    min((@longitude + east).floor_div(cell_width) - first.column + 1, 2 * half_turn / cell_width)
+  List.filled_by(rows * columns, index => first.shifted(index / columns, index % columns))
+}
+
 // These give the middle of the cell, in degrees.
 pub fn Cell.latitude(self) -> F64 { (F64(@row) + 0.5) * F64(cell_height) / 1e6 }
 pub fn Cell.longitude(self) -> F64 { (F64(@column) + 0.5) * F64(cell_width) / 1e6 }
