@@ -4,7 +4,7 @@ import ./air { Air, Wind }
 import ./circling { Sample }
 import ./crossing
 import ./flight { Flight }
-import ./geo { Cell, Vector, rounded }
+import ./geo { Cell, Point, Vector, rounded }
 import ./thermal { Thermal }
 
 pub type Hour = Int where 0 <= it < 24
@@ -71,6 +71,17 @@ pub data Count {
   total_longitude: Int = 0,
 }
 
+// The longitude is taken on the same side of the 180th meridian as the place that the thermal is
+// near, so that the totals around one place give a mean.
+pub fn Count.of(found: Thermal, near: Point) -> Count {
+  Count {
+    thermals: 1,
+    total_climb_rate: rounded(found.climb_rate * 100.0),
+    total_latitude: found.source.latitude,
+    total_longitude: near.longitude + geo.wrapped(found.source.longitude - near.longitude),
+  }
+}
+
 pub fn Count.add(edit self, other: Count) {
   @thermals += other.thermals
   @blanks += other.blanks
@@ -114,12 +125,7 @@ pub fn Counts.of(flights: [Flight], day_air: Air) -> Counts {
     invariant holds_thermals(counts, slots[..index])
     invariant every _, count in counts.by_slot { count.thermals > 0 and count.blanks == 0 }
 
-    counts.add(slots[index], Count {
-      thermals: 1,
-      total_climb_rate: rounded(found.climb_rate * 100.0),
-      total_latitude: found.source.latitude,
-      total_longitude: found.source.longitude,
-    })
+    counts.add(slots[index], Count.of(found, found.source))
   }
 
   for blank in crossing.blanks(flights, day_air, thermals, source => [source.cell()]) {

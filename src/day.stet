@@ -8,6 +8,7 @@ import ./air { Air, Wind }
 import ./counts { Counts, air_of }
 import ./flight { Flight }
 import ./recording
+import ./thermal { Thermal }
 
 // Raise this whenever the same flights would be counted differently. Saved days then follow.
 const current_rules = 2
@@ -359,6 +360,10 @@ pub fn Day.report_wind(edit self, wind: Wind) {
 
 // Returns none if nobody circled and no wind was reported. Then nothing can be counted.
 pub fn Day.air(self) -> Air? { air_of(@flights, @reported_wind) }
+
+pub fn Day.thermals(self) -> List<Thermal> {
+  if @air() is some(day_air) { thermal.thermals(@flights, day_air) } else { [] }
+}
 
 fn Day.recount(edit self) {
   claim is_counted(self) and @reported_wind == old @reported_wind

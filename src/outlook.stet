@@ -10,7 +10,7 @@ pub data Forecast { wind: Wind, hour: Hour }
 // allows 6 to 18 knots, or 29° to either side. In a calm, direction hardly matters.
 pub fn Forecast.tolerance(self) -> F64 { 3.0 + F64(@wind.knots) / 4.0 }
 
-fn Forecast.is_like(self, conditions: Conditions) -> Bool {
+pub fn Forecast.is_like(self, conditions: Conditions) -> Bool {
   claim never panics
   claim result
     == (@is_near_wind(conditions)

@@ -1,4 +1,4 @@
-// Judges one cell from its counts.
+// Judges one cell or spot from its counts.
 import ./counts { Count }
 import ./geo { Point }
 
@@ -6,7 +6,7 @@ import ./geo { Point }
 // ground that's often crossed, and keeps one lucky climb from topping the list.
 const doubt = 4
 
-// What's known of a cell, in conditions like a forecast's.
+// What's known of a cell or a spot, in conditions like a forecast's.
 pub data Record {
   count: Count = Count {},
   days: Size = 0,  // on which it was crossed
@@ -76,7 +76,7 @@ pub fn Record.source(self) -> Point? {
   if @count.thermals == 0 { return none }
   Point {
     latitude: @count.total_latitude / @count.thermals,
-    longitude: @count.total_longitude / @count.thermals,
+    longitude: geo.wrapped(@count.total_longitude / @count.thermals),
   }
 }
 

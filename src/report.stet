@@ -32,7 +32,7 @@ pub fn flying_day(date: time.Date, day: Day) -> Text {
     parts.push(unicode.format_table(day.flights.map(flight => flight_row(flight)), []).trim_end())
   }
 
-  thermals = if day.air() is some(day_air) { thermal.thermals(day.flights, day_air) } else { [] }
+  thermals = day.thermals()
   if not thermals.is_empty() { parts.push(thermal_table(thermals)) }
   parts.join("\n\n")
 }

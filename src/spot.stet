@@ -1,0 +1,115 @@
+// Judges the ground around each source, for one forecast. The grounds depend on the forecast, so
+// this works from the days' flights, and never from their counts by cell.
+import parallel
+import ./counts { Conditions, Count }
+import ./crossing
+import ./day { Day }
+import ./geo { Point }
+import ./ground
+import ./nearby { Nearby }
+import ./outlook { Forecast }
+import ./rating { Record }
+import ./thermal { Thermal }
+
+// The source and the climb rate are the record's, which has had a thermal.
+pub data Spot { source: Point, climb_rate: F64, record: Record }
+
+// A thermal, and the position of its day.
+data Sighting { day: Size, thermal: Thermal }
+
+// Returns the spots that may be worth a try, with the best first.
+pub fn listed(days: [Day], forecast: Forecast) -> List<Spot> { ranked(all_spots(days, forecast)) }
+
+fn all_spots(days: [Day], forecast: Forecast) -> List<Spot> {
+  thermals = parallel.map(days, day => day.thermals())
+  sightings = sightings_of(thermals, forecast)
+  if sightings.is_empty() { return [] }
+
+  grounds = ground.gather(sightings.map(seen => seen.thermal))
+  centres = Nearby(grounds.map(one => one.centre), ground.radius)
+  blanks =
+    parallel.filled_by(days.size, day => blanks_on(days[day], thermals[day], centres, forecast))
+  var blank_days = List.filled(grounds.size, List<Size>())
+  for day, numbers in blanks {
+    for number in numbers { blank_days[number].push(day) }
+  }
+
+  List.filled_by(grounds.size, number => {
+    members = grounds[number].members.map(index => sightings[index])
+    Spot.of(grounds[number].centre, members, blank_days[number])
+  })
+}
+
+// Takes each day's thermals, and returns those that match the forecast.
+fn sightings_of(thermals: [List<Thermal>], forecast: Forecast) -> List<Sighting> {
+  var sightings = List<Sighting>()
+  for day, of_day in thermals {
+    for found in of_day {
+      if forecast.is_like(Conditions.of(found.wind, found.climb_starts)) {
+        sightings.push(Sighting { day, thermal: found })
+      }
+    }
+  }
+
+  sightings
+}
+
+// Returns the number of a ground for each empty crossing of it that matches the forecast. It takes
+// all the day's thermals, since one that doesn't match still excuses a crossing.
+fn blanks_on(day: Day, thermals: [Thermal], centres: Nearby, forecast: Forecast) -> List<Size> {
+  day_air = day.air() else return []
+  crossing
+    .blanks(day.flights, day_air, thermals, source => centres.around(source))
+    .filter(blank => forecast.is_like(Conditions.of(blank.wind, [blank.first.time])))
+    .map(blank => blank.ground)
+}
+
+// Takes the day of each empty crossing. Whether a glider has been directly overhead is left out:
+// that only tells poor from unknown, and neither is listed.
+fn Spot.of(centre: Point, members: [Sighting], blank_days: [Size]) -> Spot {
+  var count = Count { blanks: blank_days.size }
+  for seen in members { count.add(Count.of(seen.thermal, centre)) }
+  thermal_days = members.map(seen => seen.day)
+  record = Record {
+    count,
+    days: Set.of(thermal_days + blank_days).size,
+    thermal_days: Set.of(thermal_days).size,
+  }
+
+  (some(source), some(climb_rate)) =
+    (record.source(), record.climb_rate()) else panic("a ground takes the thermal at its centre")
+  Spot { source, climb_rate, record }
+}
+
+// The dependable ones come first, so that one good day can't outrank them, and then the best
+// chance.
+fn ranked(spots: [Spot]) -> List<Spot> {
+  claim is_permutation(result, spots.filter(spot => is_worth_a_try(spot.record)))
+  claim every later in 0..result.size {
+    every earlier in 0..later {
+      may_come_before(result[earlier].record, result[later].record)
+    }
+  }
+
+  spots
+    .filter(spot => spot.record.rating() is not (:poor | :unknown))
+    .sorted_by(
+      spot => (
+        spot.record.rating() != :dependable,
+        -spot.record.chance(),
+        -spot.record.days,
+        spot.source.latitude,
+        spot.source.longitude,
+      )
+    )
+}
+
+spec fn is_worth_a_try(record: Record) -> Bool { record.rating() is :dependable | :mixed | :unsure }
+
+spec fn may_come_before(first: Record, second: Record) -> Bool {
+  if (first.rating() == :dependable) == (second.rating() == :dependable) {
+    first.chance() >= second.chance()
+  } else {
+    first.rating() == :dependable
+  }
+}

@@ -1,0 +1,112 @@
+import ./air { Wind }
+import ./circling { Circling, Sample }
+import ./flight { Flight, Mark }
+import ./geo { Vector }
+import ./pilot { airfield, launched, noon }
+
+const calm = Wind { from_degrees: 0, knots: 0 }
+const calm_noon = Forecast { wind: calm, hour: 12 }
+
+// A place is some metres from a middle, and a time is some seconds after noon.
+fn sample_at(middle: Point, east: Int, north: Int, time: Int, height: Int) -> Sample {
+  at = middle.moved(Vector { east: F64(east), north: F64(north) })
+  Sample { time: noon + time, at, height }
+}
+
+// A climb of 100 s at 2 m/s, in still air.
+fn climb(east: Int, north: Int, time: Int, middle: Point = airfield) -> Circling {
+  Circling {
+    entry: sample_at(middle, east, north, time, height: 500),
+    exit: sample_at(middle, east, north, time + 100, height: 700),
+  }
+}
+
+// A glide to the north at 25 m/s, which sinks at 1 m/s.
+fn glide(east: Int, from: Int, to: Int, time: Int, middle: Point = airfield) -> List<Sample> {
+  List.filled_by((to - from) / 125 + 1, step => {
+    sample_at(middle, east, from + 125 * step, time + 5 * step, height: 900 - 5 * step)
+  })
+}
+
+fn day_of(climbs: [Circling], glides: [List<Sample>] = []) -> Day {
+  marks: List<Mark> = [Mark { minute: 0, at: airfield }]
+  var day = Day()
+  _ = day.load([Flight { ..launched().flight(), marks, circlings: climbs, glides }])
+  day.report_wind(calm)
+  day
+}
+
+// Returns each spot's thermals and empty crossings.
+fn tallies(days: [Day]) -> List<(Int, Int)> {
+  all_spots(days, calm_noon).map(spot => (spot.record.count.thermals, spot.record.count.blanks))
+}
+
+test "a source is one spot wherever it is, even on a cell's corner or the 180th meridian" {
+  middle = Point {
+    latitude: each(52_185_000, 52_180_000, 0),
+    longitude: each(0, 7500, -180_000_000),
+  }
+
+  climbs = [climb(-90, -50, 0, middle), climb(30, 100, 1000, middle), climb(60, -50, 2000, middle)]
+  day = day_of(climbs, [glide(0, -2000, 2000, 3000, middle)])
+  [spot] = listed([day, day], calm_noon) else panic("it's one source")
+  expect spot.source.distance_to(middle) < 1.0
+  expect (spot.record.count.thermals, spot.record.crossings(), spot.record.days) == (6, 8, 2)
+}
+
+test "a crossing has to spend 10 s within 600 m of the centre" {
+  thermal_day = day_of([climb(0, 0, 0)])
+  expect tallies([thermal_day, day_of([], [glide(each(0, 580), -1000, 1000, 0)])]) == [(1, 1)]
+  expect tallies([thermal_day, day_of([], [glide(each(590, 610), -1000, 1000, 0)])]) == [(1, 0)]
+}
+
+test "one crossing counts against both of two grounds that overlap" {
+  day = day_of([climb(0, 0, 0), climb(800, 0, 1000)], [glide(400, -1000, 1000, 2000)])
+  expect tallies([day]) == [(1, 1), (1, 1)]
+}
+
+test "a crossing is excused by any thermal from the ground, even another spot's" {
+  climbs = [climb(0, 0, 0), climb(0, 0, 1000), climb(500, 0, 2000), climb(1000, 0, 4000)]
+  expect tallies([day_of(climbs, [glide(1000, -500, 500, 2400)])]) == [(3, 0), (1, 0)]
+  expect tallies([day_of(climbs, [glide(1000, -500, 500, 2401)])]) == [(3, 0), (1, 1)]
+}
+
+test "a thermal or an empty crossing from before the forecast's hours still excuses one" {
+  (inside, within_hours) = (climb(0, 0, 0), glide(0, -500, 500, -3500))
+  expect tallies([day_of([inside], [within_hours])]) == [(1, 1)]
+  expect tallies([day_of([climb(0, 0, -3700), inside], [within_hours])]) == [(1, 0)]
+  expect tallies([day_of([inside], [glide(0, -500, 500, -3700), within_hours])]) == [(1, 0)]
+}
+
+test "a crossing counts on a day that has nothing to say of any cell" {
+  // It's 10 s long, and a cell's edge cuts it in two.
+  short = day_of([], [glide(0, 400, 650, 0)])
+  expect short.counts.by_slot.is_empty()
+  expect tallies([day_of([climb(0, 500, 0)]), short]) == [(1, 1)]
+}
+
+fn spot_with(thermals: Size, blanks: Size, days: Size, source: Point = airfield) -> Spot {
+  record = Record { count: Count { thermals, blanks }, days, thermal_days: min(thermals, days) }
+  Spot { source, climb_rate: 2.0, record }
+}
+
+test "spots are ranked by chance, without the poor ones" {
+  spots = [spot_with(30, 90, 3), spot_with(6, 3, 3), spot_with(3, 120, 3), spot_with(1, 0, 1)]
+  expect ranked(spots).map(spot => (spot.record.count.thermals, spot.record.crossings()))
+    == [(6, 9), (30, 120), (1, 1)]
+}
+
+test "one good day doesn't outrank a spot that has proved itself" {
+  expect ranked([spot_with(8, 0, 1), spot_with(10, 10, 5)]).map(spot => spot.record.rating())
+    == [:dependable, :unsure]
+}
+
+test "equal chances go by days, and then by Source, south and then west first" {
+  in_order: List<Spot> = [
+    spot_with(1, 2, 3, Point { latitude: 9, longitude: 9 }),
+    spot_with(1, 2, 2, Point { latitude: 1, longitude: 9 }),
+    spot_with(1, 2, 2, Point { latitude: 2, longitude: 1 }),
+    spot_with(1, 2, 2, Point { latitude: 2, longitude: 2 }),
+  ]
+  expect ranked(in_order.reversed()) == in_order
+}
