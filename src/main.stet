@@ -5,7 +5,6 @@ import io
 import system
 import time
 import ./air { Wind }
-import ./counts { Counts }
 import ./day { Day }
 import ./flight { Flight }
 import ./geo { Place }
@@ -14,6 +13,7 @@ import ./memory
 import ./outlook { Forecast, Outlook }
 import ./recording
 import ./report { Top }
+import ./spot { Spot }
 import ./track
 
 // Remembers which ground gives thermals in which winds, from a gliding club's flight logs.
@@ -93,14 +93,16 @@ fn run(folder: Path, command: Command) -> u8 {
   match command {
     :load(files, options) => return load(folder, files, options.ground)
     :spots(options) => {
-      Console.print(report.spots(outlook_for(folder, options.wind, options.time), options.top))
+      found = findings_for(folder, options.wind, options.time)
+      Console.print(report.spots(found.cells, found.spots, options.top))
     }
     :at(place, options) => {
-      Console.print(report.place(outlook_for(folder, options.wind, options.time), place.point))
+      found = findings_for(folder, options.wind, options.time)
+      Console.print(report.place(found.cells, place.point))
     }
     :map(options) => {
-      found = outlook_for(folder, options.wind, options.time)
-      Console.print(report.map(found, options.around?.point, options.radius))
+      found = findings_for(folder, options.wind, options.time)
+      Console.print(report.map(found.cells, options.around?.point, options.radius))
     }
     :day(date) => {
       require_loaded(folder, date)
@@ -113,9 +115,30 @@ fn run(folder: Path, command: Command) -> u8 {
   0
 }
 
-fn outlook_for(folder: Path, wind: Wind, time_of_day: time.TimeOfDay) -> Outlook {
-  claim if succeeds { result.forecast == Forecast { wind, hour: time_of_day.hour } }
+// What the saved days say for one forecast.
+data Findings { cells: Outlook, spots: List<Spot> }
 
+fn findings_for(folder: Path, wind: Wind, time_of_day: time.TimeOfDay) -> Findings {
+  claim if succeeds {
+    result.cells.forecast == Forecast { wind, hour: time_of_day.hour }
+  }
+
+  // The days are read once. The cells and the spots both come from all of them, and nothing else.
+  claim flying_days.calls.size <= 1
+  claim if succeeds {
+    last flying_days returned days
+      and identical(result.cells.added, days.map(day => day.counts))
+      and identical(result.spots, spot.listed(days, result.cells.forecast))
+  }
+
+  forecast = Forecast { wind, hour: time_of_day.hour }
+  days = flying_days(folder)
+  var cells = Outlook(forecast)
+  for day in days { cells.add_day(day.counts) }
+  Findings { cells, spots: spot.listed(days, forecast) }
+}
+
+fn flying_days(folder: Path) -> List<Day> {
   // Each saved day is read once.
   claim before memory.read_day(_, date) {
     last memory.dates returned dates and dates.get(memory.read_day.calls.size) == date
@@ -125,30 +148,24 @@ fn outlook_for(folder: Path, wind: Wind, time_of_day: time.TimeOfDay) -> Outlook
     last memory.dates returned dates and memory.read_day.calls.size == dates.size
   }
 
-  // The counts of those that have flights are added up, each once, and nothing else is.
+  // Those that have flights are returned, each once, and nothing else is.
   claim if succeeds {
-    identical(result.added, counts_of(memory.read_day.calls.filter_map(call => call.result)))
+    identical(result, with_flights(memory.read_day.calls.filter_map(call => call.result)))
   }
 
-  var found = Outlook(Forecast { wind, hour: time_of_day.hour })
+  var days = List<Day>()
   for index, date in memory.dates(folder) {
     invariant memory.read_day.calls.size == index
-    invariant found.forecast == Forecast { wind, hour: time_of_day.hour }
-    invariant identical(
-      found.added,
-      counts_of(memory.read_day.calls.filter_map(call => call.result)),
-    )
+    invariant identical(days, with_flights(memory.read_day.calls.filter_map(call => call.result)))
 
     day = memory.read_day(folder, date)
-    if not day.flights.is_empty() { found.add_day(day.counts) }
+    if not day.flights.is_empty() { days.push(day) }
   }
 
-  found
+  days
 }
 
-spec fn counts_of(days: [Day]) -> [Counts] {
-  days.filter(day => not day.flights.is_empty()).map(day => day.counts)
-}
+spec fn with_flights(days: [Day]) -> [Day] { days.filter(day => not day.flights.is_empty()) }
 
 fn require_loaded(folder: Path, date: time.Date) {
   if not memory.dates(folder).has(date) {

@@ -837,6 +837,49 @@ test "a gaggle that spans two hours counts once in the forecasts for either" wit
   })
 }
 
+// Two days' logs, from a ticket. One source is on the corner of four cells, and there are two more
+// to the west.
+const corner_logs = embed "../test/corner/"
+const corner_forecast = "--wind 270/3 --time 13:00"
+
+// Runs a test's commands once those logs are loaded.
+fn with_corner(scene: fn()) {
+  scenarios.run(main, autostart: false, files: corner_logs, () => {
+    expect output_of("load {corner_logs.map(((name, _)) => name).join(" ")}") == """
+      2026-05-01: 5 new flights. The day has 4 thermals, and 4 crossings that found nothing.
+        a1.igc  12:02  1 climb in 2 min of free flight
+        a2.igc  12:22  1 climb in 1 min of free flight
+        a3.igc  12:42  0 climbs in 1 min of free flight
+        a4.igc  13:02  1 climb in 1 min of free flight
+        a5.igc  13:22  1 climb in 1 min of free flight
+      2026-05-02: 5 new flights. The day has 4 thermals, and 4 crossings that found nothing.
+        b1.igc  12:02  1 climb in 1 min of free flight
+        b2.igc  12:22  1 climb in 2 min of free flight
+        b3.igc  12:42  0 climbs in 1 min of free flight
+        b4.igc  13:02  1 climb in 2 min of free flight
+        b5.igc  13:22  1 climb in 1 min of free flight
+
+      """
+    scene()
+  })
+}
+
+test "a source on a corner is one spot, and sources over 600 m apart are two" with scenarios {
+  with_corner(() => {
+    expect output_of("spots {corner_forecast}") == """
+      Wind 270/3 (within 3.75 kt), 12:00 to 15:00 UTC: flown on 2 of 2 days.
+
+      Source           Rating      Chance  Crossings    Days    Climb  Evidence
+      51.5203,-1.4996  dependable     40%     4 of 6  2 of 2  2.0 m/s  moderate
+      51.5078,-1.5670  unsure         42%     3 of 3  2 of 2  2.0 m/s  weak
+      51.5002,-1.5577  unsure         20%     1 of 1  1 of 1  2.0 m/s  weak
+
+      Crossings and Days give how many found a thermal. Unlisted ground may just be unknown.
+
+      """
+  })
+}
+
 table Concurrent | arguments: Str {
   load_a         | "load a.igc"
   load_b         | "load b.igc"

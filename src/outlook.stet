@@ -147,49 +147,6 @@ pub fn Outlook.record(self, cell: Cell) -> Record {
   Record { ..@records.get(cell) else Record {}, is_overflown: @overflown.has(cell) }
 }
 
-// Returns the cells that have had a thermal and may be worth a try. The dependable ones come
-// first, so that one good day can't outrank them, and then the best chance.
-pub fn Outlook.spots(self) -> List<Record> {
-  claim every spot in result {
-    is_worth_a_try(spot) and any cell, _ in @records { identical(spot, @record(cell)) }
-  }
-
-  claim every cell: Cell {
-    not is_worth_a_try(@record(cell)) or result.has(@record(cell))
-  }
-
-  claim every later in 0..result.size {
-    every earlier in 0..later { may_come_before(result[earlier], result[later]) }
-  }
-
-  var ranked = @records.map((cell, _) => (cell, @record(cell)))
-  ranked.retain(
-    ((_, record)) => record.count.thermals > 0 and record.rating() is not (:poor | :unknown)
-  )
-  ranked.sort_by(
-    ((cell, record)) => (
-      record.rating() != :dependable,
-      -record.chance(),
-      -record.days,
-      cell.row,
-      cell.column,
-    )
-  )
-  ranked.map(((_, record)) => record)
-}
-
-spec fn is_worth_a_try(record: Record) -> Bool {
-  record.count.thermals > 0 and record.rating() is :dependable | :mixed | :unsure
-}
-
-spec fn may_come_before(first: Record, second: Record) -> Bool {
-  if (first.rating() == :dependable) == (second.rating() == :dependable) {
-    first.chance() >= second.chance()
-  } else {
-    first.rating() == :dependable
-  }
-}
-
 // Returns the cell that has been crossed most, which will be near the airfield.
 pub fn Outlook.busiest_cell(self) -> Cell? {
   @records.keys().max_by(cell => (@records[cell].crossings(), cell.row, cell.column))

@@ -56,21 +56,3 @@ test "like days are added up, and others are left out" {
 
   expect outlook.record(cell(each(2, 3))).rating() == :unknown
 }
-
-test "spots are ranked by chance, without the poor ones" {
-  var outlook = Outlook(forecast("270/12"))
-  for _ in 0..3 {
-    outlook.add_day(day_of([(1, 10, 30), (2, 2, 1), (3, 1, 40), (4, 0, 1)]))
-  }
-
-  outlook.add_day(day_of([(5, 1, 0)]))
-  expect outlook.spots().map(spot => (spot.count.thermals, spot.crossings()))
-    == [(6, 9), (30, 120), (1, 1)]
-}
-
-test "one good day doesn't outrank a spot that has proved itself" {
-  var outlook = Outlook(forecast("270/12"))
-  for _ in 0..5 { outlook.add_day(day_of([(1, 2, 2)])) }
-  outlook.add_day(day_of([(2, 8, 0)]))
-  expect outlook.spots().map(spot => spot.rating()) == [:dependable, :unsure]
-}

@@ -7,6 +7,7 @@ import ./flight { Flight }
 import ./geo { Cell, Point }
 import ./outlook { Outlook }
 import ./rating { Rating, Record }
+import ./spot { Spot }
 import ./thermal { Thermal }
 
 const all_unknown = "Nobody has flown in such conditions, so all the ground is unknown."
@@ -78,14 +79,13 @@ fn clock(seconds: Int) -> Text {
 
 pub type Top = Int where it >= 1, "must be at least 1"
 
-pub fn spots(outlook: Outlook, top: Top) -> Text {
-  ranked = outlook.spots()
+pub fn spots(outlook: Outlook, listed: [Spot], top: Top) -> Text {
   body = if outlook.like_days == 0 {
     all_unknown
-  } else if ranked.is_empty() {
+  } else if listed.is_empty() {
     "No spot has shown itself in such conditions yet."
   } else {
-    "{record_table(ranked.first_items(top))}\n\nCrossings and Days give how many found a thermal. Unlisted ground may just be unknown."
+    "{record_table(listed.first_items(top).map(one => one.record))}\n\nCrossings and Days give how many found a thermal. Unlisted ground may just be unknown."
   }
 
   "{forecast_heading(outlook)}\n\n{body}"

@@ -6,6 +6,7 @@ import ./flight { Flight }
 import ./geo { Point, Vector }
 import ./outlook { Forecast, Outlook }
 import ./pilot { airfield, launched, noon }
+import ./spot
 import ./thermal
 import ./track
 
@@ -45,11 +46,11 @@ test "a thermal is credited to its own ground, wind and hour, and to no others" 
   _ = day.load([Flight.of("a.igc", track.flights(glider.fixes)[0])])
 
   for asked in 0..24 {
-    spots = outlook_of(day, from_degrees, knots, asked).spots()
+    spots = spot.listed([day], Forecast { wind: Wind { from_degrees, knots }, hour: asked })
     expect spots.size == Int((asked - hour + 1).floor_mod(24) <= 2)
-    for spot in spots {
-      expect spot.source() is some(source) and source.distance_to(club.moved(planted)) < 100.0
-      expect spot.climb_rate() is some(found) and found.is_near(F64(rate), 0.1)
+    for found in spots {
+      expect found.source.distance_to(club.moved(planted)) < 100.0
+      expect found.climb_rate.is_near(F64(rate), 0.1)
     }
   }
 

@@ -144,7 +144,7 @@ for hour in range(11, 17):
     near = {name: [spot for spot in spots if source_near(spot.place) == name] for name in SOURCES}
     in_hours = [(day, climb) for day, climb in used if abs(climb.start // 3600 - hour) <= 1]
 
-    # However many gliders use a source, the cells around it are credited with about as many
+    # However many gliders use a source, the spots around it are credited with about as many
     # thermals as it gave. A planted one lasts 15 minutes, so it may be counted as two, and a gaggle
     # may stay from one into the next.
     for name in ["house", "edge", "corner", "patchy"]:
@@ -159,9 +159,12 @@ for hour in range(11, 17):
         assert all(near[name][0].rank < spot.rank for spot in near["myth"]), (hour, name, listing)
     assert all(spot.rating != "dependable" for spot in near["myth"]), (hour, listing)
 
-    # A source on an edge is shared between cells, but isn't lost.
+    # A source on an edge or a corner is one spot. Only the few of its thermals that are traced to
+    # over 600 m from that spot's centre are in another.
     for name in ["edge", "corner"]:
-        assert len(near[name]) >= 2 and near[name][0].rank < 10, (hour, name, listing)
+        best, *strays = near[name]
+        assert best.rating == "dependable" and best.rank < 4, (hour, name, listing)
+        assert 5 * sum(spot.thermals for spot in strays) < best.thermals, (hour, name, listing)
 
     for trap in [season.TOW_FIELD, season.MOTOR_FIELD]:
         assert all(abs(spot.place - trap) > 2000 for spot in spots), (hour, trap)
