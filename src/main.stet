@@ -98,11 +98,11 @@ fn run(folder: Path, command: Command) -> u8 {
     }
     :at(place, options) => {
       found = findings_for(folder, options.wind, options.time)
-      Console.print(report.place(found.cells, place.point))
+      Console.print(report.place(found.cells, found.spots, place.point))
     }
     :map(options) => {
       found = findings_for(folder, options.wind, options.time)
-      Console.print(report.map(found.cells, options.around?.point, options.radius))
+      Console.print(report.map(found.cells, found.spots, options.around?.point, options.radius))
     }
     :day(date) => {
       require_loaded(folder, date)

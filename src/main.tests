@@ -880,6 +880,47 @@ test "a source on a corner is one spot, and sources over 600 m apart are two" wi
   })
 }
 
+test "at gives the line of a spot that's within 600 m, and otherwise the cell's" with scenarios {
+  with_corner(() => {
+    expect output_of("at 51.5170,-1.5040 {corner_forecast}") == """
+      Wind 270/3 (within 3.75 kt), 12:00 to 15:00 UTC: flown on 2 of 2 days.
+
+      The ground at 51.5170,-1.5040 is rated dependable.
+
+      Source           Rating      Chance  Crossings    Days    Climb  Evidence
+      51.5203,-1.4996  dependable     40%     4 of 6  2 of 2  2.0 m/s  moderate
+
+      """
+    expect output_of("at 51.5150,-1.4996 {corner_forecast}").contains("is rated dependable")
+    expect output_of("at 51.5148,-1.4996 {corner_forecast}").contains("is rated unsure")
+  })
+}
+
+test "on the map, a spot's rating is in the cell of its Source alone" with scenarios {
+  with_corner(() => {
+    expect output_of("map {corner_forecast} --around 51.525,-1.495 --radius 1") == """
+      Wind 270/3 (within 3.75 kt), 12:00 to 15:00 UTC: flown on 2 of 2 days.
+
+              |-1.508
+       51.535 . o .
+       51.525 o # .
+       51.515 o o .
+
+      # dependable   + mixed   x poor   o unsure   . unknown
+
+      """
+  })
+}
+
+test "ground beside a listed spot counts as crossed, and ground further off is unknown"
+    with scenarios {
+  with_tool(() => {
+    _ = output_of("load a.igc")
+    expect output_of("at 52.2748,-0.1030 --wind 000/0 --time 12:00").contains("is rated unsure")
+    expect output_of("at 52.2748,-0.1020 --wind 000/0 --time 12:00").contains("is unknown")
+  })
+}
+
 table Concurrent | arguments: Str {
   load_a         | "load a.igc"
   load_b         | "load b.igc"

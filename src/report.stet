@@ -91,15 +91,17 @@ pub fn spots(outlook: Outlook, listed: [Spot], top: Top) -> Text {
   "{forecast_heading(outlook)}\n\n{body}"
 }
 
-pub fn place(outlook: Outlook, point: Point) -> Text {
+// A listed spot speaks for the ground around it, and the cell does anywhere else.
+pub fn place(outlook: Outlook, listed: [Spot], point: Point) -> Text {
   spec opening = "{forecast_heading(outlook)}\n\nThe ground at {point} is "
-  claim match outlook.record(point.cell()).rating() {
+  spec judged = spot.nearest(listed, point)?.record else outlook.record(point.cell())
+  claim match judged.rating() {
     :unknown => result == "{opening}unknown: it has no crossings in such conditions."
       or result == "{opening}unknown: gliders have only flown downwind of it."
-    else => result.starts_with("{opening}rated {outlook.record(point.cell()).rating().name}.")
+    else => result.starts_with("{opening}rated {judged.rating().name}.")
   }
 
-  record = outlook.record(point.cell())
+  record = spot.nearest(listed, point)?.record else outlook.record(point.cell())
   body = if record.crossings() == 0 {
     "The ground at {point} is unknown: it has no crossings in such conditions."
   } else if record.rating() == :unknown {
@@ -112,54 +114,73 @@ pub fn place(outlook: Outlook, point: Point) -> Text {
 }
 
 // The map shows `radius` cells on each side of its centre, with north at the top.
-pub fn map(outlook: Outlook, around: Point?, radius: Size) -> Text {
+pub fn map(outlook: Outlook, listed: [Spot], around: Point?, radius: Size) -> Text {
   claim if (around?.cell() else outlook.busiest_cell()) is some(middle) {
     result
-      == "{forecast_heading(outlook)}\n\n{longitude_scale(middle, radius)}\n{grid(outlook, middle, radius)}\n{legend()}"
+      == "{forecast_heading(outlook)}\n\n{longitude_scale(middle, radius)}\n{grid(outlook, spot.ratings_by_cell(listed), middle, radius)}\n{legend()}"
   } else {
     result == "{forecast_heading(outlook)}\n\n{all_unknown}"
   }
 
   heading = forecast_heading(outlook)
   centre = around?.cell() else outlook.busiest_cell() else return "{heading}\n\n{all_unknown}"
-  "{heading}\n\n{longitude_scale(centre, radius)}\n{grid(outlook, centre, radius)}\n{legend()}"
+  "{heading}\n\n{longitude_scale(centre, radius)}\n{grid(outlook, spot.ratings_by_cell(listed), centre, radius)}\n{legend()}"
 }
 
-fn grid(outlook: Outlook, centre: Cell, radius: Size) -> Text {
-  claim result == map_rows(outlook, centre, radius).join("")  // No row is moved or left out.
+// The ratings that cells take from the listed spots in them.
+type Marked = Map<Cell, Rating>
 
-  map_rows(outlook, centre, radius).join("")
+fn rating_of(outlook: Outlook, marked: Marked, cell: Cell) -> Rating {
+  claim result == if marked.has(cell) { marked[cell] } else { outlook.record(cell).rating() }
+
+  marked.get(cell) else outlook.record(cell).rating()
 }
 
-fn map_rows(outlook: Outlook, centre: Cell, radius: Size) -> List<Text> {
+fn grid(outlook: Outlook, marked: Marked, centre: Cell, radius: Size) -> Text {
+  // No row is moved or left out.
+  claim result == map_rows(outlook, marked, centre, radius).join("")
+
+  map_rows(outlook, marked, centre, radius).join("")
+}
+
+fn map_rows(outlook: Outlook, marked: Marked, centre: Cell, radius: Size) -> List<Text> {
   claim result.size == 2 * radius + 1
-  claim every row, text in result { shows_row(text, outlook, centre, radius - row, radius) }
+  claim every row, text in result {
+    shows_row(text, outlook, marked, centre, radius - row, radius)
+  }
 
-  List.filled_by(2 * radius + 1, row => map_row(outlook, centre, radius - row, radius))
+  List.filled_by(2 * radius + 1, row => map_row(outlook, marked, centre, radius - row, radius))
 }
 
-fn map_row(outlook: Outlook, centre: Cell, north: Int, radius: Size) -> Text {
-  claim shows_row(result, outlook, centre, north, radius)
+fn map_row(outlook: Outlook, marked: Marked, centre: Cell, north: Int, radius: Size) -> Text {
+  claim shows_row(result, outlook, marked, centre, north, radius)
 
   var text = centre.shifted(north, east: 0).latitude().to_fixed(3).pad_start(margin - 1)
   for east in -radius..radius + 1 {
     invariant text.size >= 2 * (east + radius)
     invariant every done in -radius..east {
       text.bytes[text.size - 2 * (east - done) + 1]
-        == symbol_for(outlook.record(centre.shifted(north, done)).rating())
+        == symbol_for(rating_of(outlook, marked, centre.shifted(north, done)))
     }
 
-    text.add(" {outlook.record(centre.shifted(north, east)).rating().symbol}")
+    text.add(" {rating_of(outlook, marked, centre.shifted(north, east)).symbol}")
   }
 
   text + "\n"
 }
 
 // The line ends with each cell's symbol from west to east, in every second place.
-spec fn shows_row(line: [u8], outlook: Outlook, centre: Cell, north: Int, radius: Size) -> Bool {
+spec fn shows_row(
+  line: [u8],
+  outlook: Outlook,
+  marked: Marked,
+  centre: Cell,
+  north: Int,
+  radius: Size,
+) -> Bool {
   line.size > 2 * (2 * radius + 1) and every east in -radius..=radius {
     line[line.size - 2 - 2 * (radius - east)]
-      == symbol_for(outlook.record(centre.shifted(north, east)).rating())
+      == symbol_for(rating_of(outlook, marked, centre.shifted(north, east)))
   }
 }
 

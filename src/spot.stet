@@ -4,11 +4,11 @@ import parallel
 import ./counts { Conditions, Count }
 import ./crossing
 import ./day { Day }
-import ./geo { Point }
+import ./geo { Cell, Point }
 import ./ground
 import ./nearby { Nearby }
 import ./outlook { Forecast }
-import ./rating { Record }
+import ./rating { Rating, Record }
 import ./thermal { Thermal }
 
 // The source and the climb rate are the record's, which has had a thermal.
@@ -112,4 +112,27 @@ spec fn may_come_before(first: Record, second: Record) -> Bool {
   } else {
     first.rating() == :dependable
   }
+}
+
+// Returns the spot whose Source is nearest to the place, if any is within a ground's radius.
+pub fn nearest(spots: [Spot], place: Point) -> Spot? {
+  claim (result is none) == every spot in spots { not (spot.source.distance_to(place) <= 600.0) }
+  claim if result is some(found) {
+    (any spot in spots { identical(spot, found) }) and found.source.distance_to(place) <= 600.0
+  }
+
+  spots
+    .filter(spot => spot.source.distance_to(place) <= ground.radius)
+    .min_by(spot => spot.source.distance_to(place))
+}
+
+// Gives each cell that holds a Source the rating of the first of those spots.
+pub fn ratings_by_cell(spots: [Spot]) -> Map<Cell, Rating> {
+  claim every cell: Cell {
+    result.get(cell) == spots.first_where(spot => spot.source.cell() == cell)?.record.rating()
+  }
+
+  var ratings = Map<Cell, Rating>()
+  for spot in reverse spots { ratings[spot.source.cell()] = spot.record.rating() }
+  ratings
 }

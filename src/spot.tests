@@ -110,3 +110,14 @@ test "equal chances go by days, and then by Source, south and then west first" {
   ]
   expect ranked(in_order.reversed()) == in_order
 }
+
+test "a place takes the nearest spot, and a cell takes the first of those in it" {
+  north = [-400.0, 400.0].map(metres => airfield.moved(Vector { north: metres }))
+  spots = [spot_with(10, 10, 5, north[0]), spot_with(1, 0, 1, north[1])]
+  for (metres, index) in [(-999.0, 0), (-10.0, 0), (0.0, 0), (10.0, 1), (999.0, 1)] {
+    expect nearest(spots, airfield.moved(Vector { north: metres })) == spots[index]
+  }
+
+  expect nearest(spots, airfield.moved(Vector { north: each(-1001.0, 1001.0) })) is none
+  expect ratings_by_cell(spots) == Map.of_pairs([(airfield.cell(), Rating.dependable)])
+}
