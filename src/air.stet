@@ -92,3 +92,8 @@ pub fn source_of(place: Sample, wind: Vector, climb_rate: F64) -> Point {
   age = F64(max(place.height, 0)) / (climb_rate + glider_sink)
   place.at.moved(wind.times(-age))
 }
+
+// Returns where air that left the ground at this source is, once it has risen to this height.
+pub fn lift_from(source: Point, height: Size, wind: Vector, climb_rate: F64) -> Point {
+  source.moved(wind.times(F64(height) / (climb_rate + glider_sink)))
+}

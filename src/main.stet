@@ -5,6 +5,7 @@ import io
 import system
 import time
 import ./air { Wind }
+import ./briefing { Height, Request, Top }
 import ./day { Day }
 import ./flight { Flight }
 import ./geo { Place }
@@ -12,7 +13,7 @@ import ./igc
 import ./memory
 import ./outlook { Forecast, Outlook }
 import ./recording
-import ./report { Top }
+import ./report
 import ./spot { Spot }
 import ./track
 
@@ -44,6 +45,7 @@ data Spots {
   wind: Wind,            // the forecast wind at flying height, such as 270/12
   time: time.TimeOfDay,  // the time of day, in UTC
   top: Top = 10,         // how many spots to list
+  height: Height?,       // say where the lift is at this height above the airfield
 }
 
 data At {
@@ -65,6 +67,7 @@ Load is cli.Cli { ground as "--ground METRES" }
 
 Spots is cli.Cli {
   wind as "--wind DEGREES/KNOTS", time as "--time HH:MM", top as "--top N"
+  height as "--height METRES"
 }
 
 At is cli.Cli { wind as "--wind DEGREES/KNOTS", time as "--time HH:MM" }
@@ -94,7 +97,8 @@ fn run(folder: Path, command: Command) -> u8 {
     :load(files, options) => return load(folder, files, options.ground)
     :spots(options) => {
       found = findings_for(folder, options.wind, options.time)
-      Console.print(report.spots(found.cells, found.spots, options.top))
+      request = Request { top: options.top, height: options.height }
+      Console.print(report.spots(found.cells, found.spots, request))
     }
     :at(place, options) => {
       found = findings_for(folder, options.wind, options.time)

@@ -504,6 +504,7 @@ test "any number in an option is used, or else refused as a mistake" (drawn: Int
     _ = output_of("load a.igc")
     for (command, is_allowed) in [
       ("spots {forecast} --top={number}", number >= 1),
+      ("spots {forecast} --height={number}", 0 <= number <= 5000),
       ("map {forecast} --radius={number}", 0 <= number <= 1000),
       ("load b.igc --ground={number}", -9999 <= number <= 99_999),
       ("spots --time 12:00 --wind={number}/5", 0 <= number <= 360),
@@ -918,6 +919,29 @@ test "ground beside a listed spot counts as crossed, and ground further off is u
     _ = output_of("load a.igc")
     expect output_of("at 52.2748,-0.1030 --wind 000/0 --time 12:00").contains("is rated unsure")
     expect output_of("at 52.2748,-0.1020 --wind 000/0 --time 12:00").contains("is unknown")
+  })
+}
+
+test "a height adds where to look, which is downwind of the Source" with scenarios {
+  with_corner(() => {
+    expect output_of("spots {corner_forecast} --height 900 --top 1").contains("""
+      Source           Rating      Chance  Crossings    Days    Climb  Evidence  Look at
+      51.5203,-1.4996  dependable     40%     4 of 6  2 of 2  2.0 m/s  moderate  51.5203,-1.4928
+
+      """)
+    expect output_of("spots {corner_forecast} --height 0").contains("moderate  51.5203,-1.4996\n")
+  })
+}
+
+test "a bad value is refused with its option's name" with scenarios {
+  with_tool(() => {
+    _ = output_of("load a.igc")
+    for (option, values) in [("--height", "-1 5001 900.5 high")] {
+      for value in values.words() {
+        result = run_command("spots --wind 000/0 --time 12:00 {option} {value}")
+        expect (result.exit_code, result.stdout) == (2, "") and result.stderr.contains(option)
+      }
+    }
   })
 }
 

@@ -2,6 +2,7 @@
 import time
 import unicode
 import ./air { Wind }
+import ./briefing { Request, Waypoint }
 import ./day { Day, Outcome }
 import ./flight { Flight }
 import ./geo { Cell, Point }
@@ -77,15 +78,14 @@ fn clock(seconds: Int) -> Text {
   "{moment.hour.zero_pad(2)}:{moment.minute.zero_pad(2)}"
 }
 
-pub type Top = Int where it >= 1, "must be at least 1"
-
-pub fn spots(outlook: Outlook, listed: [Spot], top: Top) -> Text {
+pub fn spots(outlook: Outlook, listed: [Spot], request: Request) -> Text {
+  shown = briefing.waypoints(listed, outlook.forecast.wind, request)
   body = if outlook.like_days == 0 {
     all_unknown
   } else if listed.is_empty() {
     "No spot has shown itself in such conditions yet."
   } else {
-    "{record_table(listed.first_items(top).map(one => one.record))}\n\nCrossings and Days give how many found a thermal. Unlisted ground may just be unknown."
+    "{spot_table(shown, request)}\n\nCrossings and Days give how many found a thermal. Unlisted ground may just be unknown."
   }
 
   "{forecast_heading(outlook)}\n\n{body}"
@@ -107,7 +107,7 @@ pub fn place(outlook: Outlook, listed: [Spot], point: Point) -> Text {
   } else if record.rating() == :unknown {
     "The ground at {point} is unknown: gliders have only flown downwind of it."
   } else {
-    "The ground at {point} is rated {record.rating().name}.\n\n{record_table([record])}"
+    "The ground at {point} is rated {record.rating().name}.\n\n{table_of(record_columns, [record_row(record)])}"
   }
 
   "{forecast_heading(outlook)}\n\n{body}"
@@ -219,21 +219,41 @@ fn forecast_heading(outlook: Outlook) -> Text {
   "{wind}, {hours}: flown on {outlook.like_days} of {outlook.days.with_noun("day", "days")}."
 }
 
-fn record_table(records: [Record]) -> Text {
-  var rows: List<List<Text>> = [
-    ["Source", "Rating", "Chance", "Crossings", "Days", "Climb", "Evidence"],
-  ]
-  for record in records {
-    rows.push([
-      if record.source() is some(source) { "{source}" } else { "-" },
-      record.rating().name,
-      if record.rating() == :unknown { "-" } else { "{record.chance() / 10}%" },
-      "{record.count.thermals} of {record.crossings()}",
-      "{record.thermal_days} of {record.days}",
-      if record.climb_rate() is some(rate) { "{rate.to_fixed(1)} m/s" } else { "-" },
-      record.evidence().name,
-    ])
+fn spot_table(shown: [Waypoint], request: Request) -> Text {
+  var columns = copy record_columns, rows = shown.map(one => record_row(one.spot.record))
+  if request.height is not none {
+    columns.push(("Look at", :left))
+    for index, one in shown { rows[index].push("{one.place}") }
   }
 
-  unicode.format_table(rows, [:left, :left, :right, :right, :right, :right]).trim_end()
+  table_of(columns, rows)
+}
+
+type Column = (Text, unicode.Align)
+
+const record_columns: List<Column> = [
+  ("Source", :left),
+  ("Rating", :left),
+  ("Chance", :right),
+  ("Crossings", :right),
+  ("Days", :right),
+  ("Climb", :right),
+  ("Evidence", :left),
+]
+
+fn record_row(record: Record) -> List<Text> {
+  [
+    if record.source() is some(source) { "{source}" } else { "-" },
+    record.rating().name,
+    if record.rating() == :unknown { "-" } else { "{record.chance() / 10}%" },
+    "{record.count.thermals} of {record.crossings()}",
+    "{record.thermal_days} of {record.days}",
+    if record.climb_rate() is some(rate) { "{rate.to_fixed(1)} m/s" } else { "-" },
+    record.evidence().name,
+  ]
+}
+
+fn table_of(columns: [Column], rows: [List<Text>]) -> Text {
+  headings = columns.map(((heading, _)) => heading)
+  unicode.format_table([headings] + rows, columns.map(((_, align)) => align)).trim_end()
 }

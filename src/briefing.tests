@@ -1,0 +1,15 @@
+import ./counts { Count }
+import ./geo { Vector }
+import ./pilot { airfield }
+import ./rating { Record }
+
+fn spot_at(source: Point, climb_rate: F64 = 2.0) -> Spot {
+  Spot { source, climb_rate, record: Record { count: Count { thermals: 1 } } }
+}
+
+test "the lift is carried downwind for as long as it takes to rise, at 1 m/s more than the climb" {
+  // At 2.54 m/s, 1,270 m takes 500 s, in which 18 knots go 4,630 m.
+  (from_degrees, drift) = each((270, Vector { east: 4630.0 }), (0, Vector { north: -4630.0 }))
+  place = place_of(spot_at(airfield, climb_rate: 1.54), Wind { from_degrees, knots: 18 }, 1270)
+  expect place.distance_to(airfield.moved(drift)) < 1.0
+}
