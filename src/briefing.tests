@@ -13,3 +13,12 @@ test "the lift is carried downwind for as long as it takes to rise, at 1 m/s mor
   place = place_of(spot_at(airfield, climb_rate: 1.54), Wind { from_degrees, knots: 18 }, 1270)
   expect place.distance_to(airfield.moved(drift)) < 1.0
 }
+
+test "the range goes by the distance before it's rounded, and includes its limit" {
+  source = airfield.moved(Vector { north: 3040.0 })
+  exact = airfield.course_to(source).kilometres
+  for (within, count) in [(3.0, 0), (3.039, 0), (exact, 1), (3.041, 1)] {
+    request = Request { top: 10, start: Start { from: airfield, within } }
+    expect waypoints([spot_at(source)], Wind { from_degrees: 0, knots: 0 }, request).size == count
+  }
+}

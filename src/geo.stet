@@ -76,6 +76,24 @@ pub fn Point.moved(self, offset: Vector) -> Point {
   }
 }
 
+// The way to a place along the great circle. The bearing is the true one at the start.
+pub data Course { bearing: Bearing, kilometres: F64 }
+pub type Bearing = Int where 0 <= it < 360
+
+pub fn Point.course_to(self, other: Point) -> Course {
+  (from, to) = (radians(@latitude), radians(other.latitude))
+  apart = radians(wrapped(other.longitude - @longitude))
+
+  // This is where the other point is from the Earth's centre, by the directions at this one.
+  east = to.cos() * apart.sin()
+  north = from.cos() * to.sin() - from.sin() * to.cos() * apart.cos()
+  up = from.sin() * to.sin() + from.cos() * to.cos() * apart.cos()
+  Course {
+    bearing: rounded(east.atan2(north).to_degrees()).floor_mod(360),
+    kilometres: east.hypot(north).atan2(up) * earth_radius / 1000.0,
+  }
+}
+
 pub Point is Shown {
   fn text(self) -> Text {
     "{(F64(@latitude) / 1e6).to_fixed(4)},{(F64(@longitude) / 1e6).to_fixed(4)}"

@@ -36,3 +36,29 @@ test "cells go on across the 180th meridian" {
   last = Point { latitude: 0, longitude: 179_999_999 }.cell()
   expect last.shifted(north: 0, east: 1) == Point { latitude: 0, longitude: -half_turn }.cell()
 }
+
+test "a course follows the great circle" {
+  heathrow = Point { latitude: 51_470_000, longitude: -454_300 }
+  kennedy = Point { latitude: 40_641_300, longitude: -73_778_100 }
+  expect (heathrow.course_to(kennedy).bearing, kennedy.course_to(heathrow).bearing) == (288, 51)
+  expect heathrow.course_to(kennedy).kilometres.is_near(5540.0, 0.5)
+}
+
+test "a bearing just west of north is 000, and so is that of no distance" (place: Point) {
+  expect airfield.course_to(airfield.moved(Vector { east: -8.0, north: 1000.0 })).bearing == 0
+  expect airfield.course_to(airfield.moved(Vector { east: -9.0, north: 1000.0 })).bearing == 359
+  expect place.course_to(place) == Course { bearing: 0, kilometres: 0.0 }
+}
+
+type Kilometres = Int where 1 <= it <= 20_000
+
+test "a course leads to where the same move ends, from anywhere" (
+  start: Point,
+  bearing: Bearing,
+  kilometres: Kilometres,
+) {
+  angle = F64(bearing).to_radians()
+  move = Vector { east: angle.sin(), north: angle.cos() }.times(1000.0 * F64(kilometres))
+  course = start.course_to(start.moved(move))
+  expect course.bearing == bearing and course.kilometres.is_near(F64(kilometres), 0.001)
+}

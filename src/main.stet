@@ -5,7 +5,7 @@ import io
 import system
 import time
 import ./air { Wind }
-import ./briefing { Height, Request, Top }
+import ./briefing { Height, Kilometres, Request, Start, Top }
 import ./day { Day }
 import ./flight { Flight }
 import ./geo { Place }
@@ -46,6 +46,13 @@ data Spots {
   time: time.TimeOfDay,  // the time of day, in UTC
   top: Top = 10,         // how many spots to list
   height: Height?,       // say where the lift is at this height above the airfield
+  from: Place?,          // give each spot's bearing and distance from here
+  within: Kilometres?,   // leave out spots that are further than this from there
+} where within is none or from is not none, "--within needs --from"
+
+fn Spots.request(self) -> Request {
+  start = @from.map(place => Start { from: place.point, within: @within })
+  Request { top: @top, height: @height, start }
 }
 
 data At {
@@ -67,7 +74,7 @@ Load is cli.Cli { ground as "--ground METRES" }
 
 Spots is cli.Cli {
   wind as "--wind DEGREES/KNOTS", time as "--time HH:MM", top as "--top N"
-  height as "--height METRES"
+  height as "--height METRES", from as "--from LATITUDE,LONGITUDE", within as "--within KM"
 }
 
 At is cli.Cli { wind as "--wind DEGREES/KNOTS", time as "--time HH:MM" }
@@ -97,8 +104,7 @@ fn run(folder: Path, command: Command) -> u8 {
     :load(files, options) => return load(folder, files, options.ground)
     :spots(options) => {
       found = findings_for(folder, options.wind, options.time)
-      request = Request { top: options.top, height: options.height }
-      Console.print(report.spots(found.cells, found.spots, request))
+      Console.print(report.spots(found.cells, found.spots, options.request()))
     }
     :at(place, options) => {
       found = findings_for(folder, options.wind, options.time)

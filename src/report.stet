@@ -84,6 +84,8 @@ pub fn spots(outlook: Outlook, listed: [Spot], request: Request) -> Text {
     all_unknown
   } else if listed.is_empty() {
     "No spot has shown itself in such conditions yet."
+  } else if shown.is_empty() {
+    "No spot is in range."
   } else {
     "{spot_table(shown, request)}\n\nCrossings and Days give how many found a thermal. Unlisted ground may just be unknown."
   }
@@ -224,6 +226,14 @@ fn spot_table(shown: [Waypoint], request: Request) -> Text {
   if request.height is not none {
     columns.push(("Look at", :left))
     for index, one in shown { rows[index].push("{one.place}") }
+  }
+
+  if request.start is some(start) {
+    columns.append([("Bearing", :right), ("Distance", :right)])
+    for index, one in shown {
+      course = start.from.course_to(one.place)
+      rows[index].append([course.bearing.zero_pad(3), "{course.kilometres.to_fixed(1)} km"])
+    }
   }
 
   table_of(columns, rows)
