@@ -6,6 +6,7 @@ import system
 import time
 import ./air { Wind }
 import ./briefing { Height, Kilometres, Request, Start, Top }
+import ./cup
 import ./day { Day }
 import ./flight { Flight }
 import ./geo { Place }
@@ -48,6 +49,7 @@ data Spots {
   height: Height?,       // say where the lift is at this height above the airfield
   from: Place?,          // give each spot's bearing and distance from here
   within: Kilometres?,   // leave out spots that are further than this from there
+  cup: Bool,             // print only a SeeYou waypoint file, for a flight computer
 } where within is none or from is not none, "--within needs --from"
 
 fn Spots.request(self) -> Request {
@@ -104,7 +106,13 @@ fn run(folder: Path, command: Command) -> u8 {
     :load(files, options) => return load(folder, files, options.ground)
     :spots(options) => {
       found = findings_for(folder, options.wind, options.time)
-      Console.print(report.spots(found.cells, found.spots, options.request()))
+      Console.print(
+        if options.cup {
+          cup.file(briefing.waypoints(found.spots, options.wind, options.request()))
+        } else {
+          report.spots(found.cells, found.spots, options.request())
+        }
+      )
     }
     :at(place, options) => {
       found = findings_for(folder, options.wind, options.time)

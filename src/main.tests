@@ -988,6 +988,29 @@ test "a range needs a start" with scenarios {
   })
 }
 
+test "a waypoint file has a line for each spot that the table would have" with scenarios {
+  with_corner(() => {
+    expect output_of("spots {corner_forecast} --height 900 --cup") == """
+      name,code,country,lat,lon,elev,style,rwdir,rwlen,freq,desc
+      "T1 40%",T1,,5131.217N,00129.569W,,1,,,,"dependable, 2.0 m/s"
+      "T2 42%",T2,,5130.467N,00133.613W,,1,,,,"unsure, 2.0 m/s"
+      "T3 20%",T3,,5130.011N,00133.060W,,1,,,,"unsure, 2.0 m/s"
+
+      """
+    expect output_of("spots {corner_forecast} --from 51.505,-1.56 --within 1 --top 1 --cup")
+        .lines()[1..]
+      == [`"T1 42%",T1,,5130.467N,00134.019W,,1,,,,"unsure, 2.0 m/s"`]
+  })
+}
+
+test "with no spots, a waypoint file is its header alone" with scenarios {
+  options = each("--wind 270/30 --time 13:00", "{corner_forecast} --from 0,0 --within 1")
+  with_corner(() => {
+    expect output_of("spots {options} --cup")
+      == "name,code,country,lat,lon,elev,style,rwdir,rwlen,freq,desc\n"
+  })
+}
+
 test "a bad value is refused with its option's name" with scenarios {
   with_tool(() => {
     _ = output_of("load a.igc")

@@ -46,6 +46,8 @@ pub proof fn more_blanks_never_help(thermals: Size, fewer: Size, more: Size) {
 
 pub fn Record.chance(self) -> Int { chance(@count.thermals, @count.blanks) }
 
+pub fn Record.percent(self) -> Int { @chance() / 10 }
+
 // One day's crossings share its weather, so they're weak evidence however many there are.
 pub fn Record.evidence(self) -> Evidence {
   if @crossings() == 0 { return :nothing }

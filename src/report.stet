@@ -255,7 +255,7 @@ fn record_row(record: Record) -> List<Text> {
   [
     if record.source() is some(source) { "{source}" } else { "-" },
     record.rating().name,
-    if record.rating() == :unknown { "-" } else { "{record.chance() / 10}%" },
+    if record.rating() == :unknown { "-" } else { "{record.percent()}%" },
     "{record.count.thermals} of {record.crossings()}",
     "{record.thermal_days} of {record.days}",
     if record.climb_rate() is some(rate) { "{rate.to_fixed(1)} m/s" } else { "-" },
