@@ -22,3 +22,29 @@ test "the range goes by the distance before it's rounded, and includes its limit
     expect waypoints([spot_at(source)], Wind { from_degrees: 0, knots: 0 }, request).size == count
   }
 }
+
+type Metres = Int where -9000 <= it <= 9000
+type Range = Int where 1 <= it <= 12
+type Few = Int where 1 <= it <= 8
+
+test "whatever is asked, the spots shown are the first in range, unchanged and in order" (
+  offsets: List<(Metres, Metres)>,
+  wind: Wind,
+  height: Height?,
+  within: Range?,
+  top: Few,
+) {
+  listed = offsets.map(((east, north)) => spot_at(airfield.moved(Vector {
+    east: F64(east),
+    north: F64(north),
+  })))
+
+  start = Start { from: airfield, within: within.map(kilometres => F64(kilometres)) }
+  in_range = listed.filter(spot => {
+    kilometres = airfield.course_to(place_of(spot, wind, height)).kilometres
+    kilometres <= (start.within else F64.infinity())
+  })
+
+  expect waypoints(listed, wind, Request { top, height, start }).map(one => one.spot)
+    == in_range.first_items(top)
+}

@@ -1,4 +1,5 @@
 // These tests run the real main on a simulated machine.
+import random
 import server/scenarios {
   CommandResult, check_all_or_nothing, check_concurrent, read_file_bytes, run_command, write_file,
 }
@@ -880,6 +881,19 @@ test "a source on a corner is one spot, and sources over 600 m apart are two" wi
       Crossings and Days give how many found a thermal. Unlisted ground may just be unknown.
 
       """
+  })
+}
+
+test "the spots are the same whatever the order of loading" (seed: u64) with scenarios {
+  var names = corner_logs.map(((name, _)) => name), rng = random.new(seed)
+  rng.shuffle(edit names)
+  with_corner(() => {
+    for batch in names.chunks(1 + rng.below(5)) {
+      _ = output_of("load {batch.join(" ")} --memory other")
+    }
+
+    question = "spots {corner_forecast} --cup"
+    expect output_of("{question} --memory other") == output_of(question)
   })
 }
 

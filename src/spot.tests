@@ -121,3 +121,94 @@ test "a place takes the nearest spot, and a cell takes the first of those in it"
   expect nearest(spots, airfield.moved(Vector { north: each(-1001.0, 1001.0) })) is none
   expect ratings_by_cell(spots) == Map.of_pairs([(airfield.cell(), Rating.dependable)])
 }
+
+// Days are drawn with climbs and glides on a coarse grid, in still air, from 10:30 to 11:30. So a
+// forecast for 12:00 matches about half of them.
+type Step = Int where -5 <= it <= 5
+type Tick = Int where 0 <= it <= 40
+type Length = Int where 1 <= it <= 12
+data Drawn { east: Step, north: Step, tick: Tick, glide_length: Length? }
+type DrawnDays = List<List<Drawn>> where it.size <= 3
+
+fn drawn_days(drawn: DrawnDays, middle: Point) -> List<Day> {
+  drawn.map(events => {
+    var climbs = List<Circling>(), glides = List<List<Sample>>()
+    for event in events {
+      (east, north, time) = (170 * event.east, 170 * event.north, 90 * event.tick - 5400)
+      match event.glide_length {
+        some(length) => glides.push(glide(east, north - 125 * length, north, time, middle))
+        none => climbs.push(climb(east, north, time, middle))
+      }
+    }
+
+    day_of(climbs, glides)
+  })
+}
+
+// This is a slow model for those days, written from the rules' words. It returns how many empty
+// crossings of a ground a day has from 11:00 on.
+fn model_blanks(day: Day, centre: Point) -> Int {
+  var crossings = List<(Int, Int)>()
+  for flown in day.flights[0].glides {
+    for run in flown.split_where(sample => sample.at.distance_to(centre) > 600.0) {
+      if run.size >= 3 { crossings.push((run[0].time, run[run.size - 1].time)) }
+    }
+  }
+
+  here = day.thermals().filter(found => found.source.distance_to(centre) <= 600.0)
+  var counted = List<Int>()
+  for (first, last) in crossings.sorted() {
+    is_excused = here.any(found => max(first, found.start) - min(last, found.end) <= 300)
+    if not is_excused and counted.all(earlier => first - earlier >= 600) { counted.push(first) }
+  }
+
+  counted.count(time => time >= noon - 3600)
+}
+
+fn matching_thermals(day: Day) -> List<Thermal> {
+  day.thermals().filter(found => found.climb_starts.any(time => time >= noon - 3600))
+}
+
+test "each spot's crossings and days are the model's" (drawn: DrawnDays) {
+  days = drawn_days(drawn, airfield)
+  var free = days.map(day => matching_thermals(day))
+  grounds = ground.gather(free.join([]))
+  spots = all_spots(days, calm_noon)
+  expect spots.size == grounds.size
+  for number, centre in grounds.map(one => one.centre) {
+    var expected = Record {}
+    for index, day in days {
+      thermals = free[index].count(found => found.source.distance_to(centre) <= 600.0)
+      free[index].retain(found => found.source.distance_to(centre) > 600.0)
+      blanks = model_blanks(day, centre)
+      expected.count.add(Count { thermals, blanks })
+      if thermals + blanks > 0 { expected.days += 1 }
+      if thermals > 0 { expected.thermal_days += 1 }
+    }
+
+    expect figures(spots[number].record) == figures(expected)
+  }
+
+  expect free.all(left => left.is_empty())
+}
+
+fn figures(record: Record) -> List<Int> {
+  [record.count.thermals, record.count.blanks, record.days, record.thermal_days]
+}
+
+type Shift = Int where 0 <= it <= 15_000
+
+test "wherever the cells' edges fall, the spots are the same" (
+  drawn: DrawnDays,
+  north: Shift,
+  east: Shift,
+) {
+  moved = Point { latitude: airfield.latitude + north, longitude: airfield.longitude + east }
+  before = all_spots(drawn_days(drawn, airfield), calm_noon)
+  after = all_spots(drawn_days(drawn, moved), calm_noon)
+  expect after.map(spot => figures(spot.record)) == before.map(spot => figures(spot.record))
+  for index, spot in after {
+    expect moved.offset_to(spot.source).minus(airfield.offset_to(before[index].source)).length()
+      < 1.0
+  }
+}
