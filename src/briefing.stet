@@ -21,13 +21,30 @@ pub data Request {
 pub data Waypoint { spot: Spot, place: Point }
 
 pub fn waypoints(listed: [Spot], wind: Wind, request: Request) -> List<Waypoint> {
-  var shown = listed.map(spot => Waypoint { spot, place: place_of(spot, wind, request.height) })
+  // Whatever is asked, spots are only left out, and never changed or moved.
+  claim identical(
+    result,
+    located(listed, wind, request.height)
+      .filter(one => is_in_range(one.place, request.start))
+      .first_items(request.top),
+  )
+
+  var shown = located(listed, wind, request.height)
   shown.retain(one => is_in_range(one.place, request.start))
   shown.truncate(request.top)
   shown
 }
 
+fn located(listed: [Spot], wind: Wind, height: Height?) -> List<Waypoint> {
+  claim result.size == listed.size
+  claim every index, spot in listed { identical(result[index].spot, spot) }
+
+  listed.map(spot => Waypoint { spot, place: place_of(spot, wind, height) })
+}
+
 fn is_in_range(place: Point, start: Start?) -> Bool {
+  claim if start?.within is none { result }
+
   some(Start { from, within: some(limit) }) = start else return true
   from.course_to(place).kilometres <= limit
 }

@@ -29,14 +29,20 @@ pub fn blanks<G: Key + Plain>(
   grounds_at: pure fn(Point) -> List<G>,
 ) -> List<Pass<G>> {
   claim every pass in result {
-    any flight in flights {
-      any glide in flight.glides { meets_air_from(glide, day_air, pass.ground, grounds_at) }
-    }
+    any flight in flights { searched(flight, day_air, pass.ground, grounds_at) }
   }
 
   var passes = List<Pass<G>>(), by_ground = Map<G, List<Thermal>>()
   for flight in flights {
+    invariant every pass in passes {
+      any one in flights { searched(one, day_air, pass.ground, grounds_at) }
+    }
+
     for glide in flight.glides {
+      invariant every pass in passes {
+        any one in flights { searched(one, day_air, pass.ground, grounds_at) }
+      }
+
       passes.append(passes_along(glide, day_air, grounds_at).filter(pass => pass.found_nothing()))
     }
   }
@@ -48,8 +54,17 @@ pub fn blanks<G: Key + Plain>(
   blanks_among(passes, by_ground)
 }
 
+pub spec fn searched<G: Key + Plain>(
+  flight: Flight,
+  day_air: Air,
+  ground: G,
+  grounds_at: pure fn(Point) -> List<G>,
+) -> Bool {
+  any glide in flight.glides { meets_air_from(glide, day_air, ground, grounds_at) }
+}
+
 // At 150 m or more, the glide was in air that one of its winds traces to the ground.
-pub spec fn meets_air_from<G: Key + Plain>(
+spec fn meets_air_from<G: Key + Plain>(
   glide: [Sample],
   day_air: Air,
   ground: G,
@@ -81,10 +96,8 @@ fn passes_along<G: Key + Plain>(
 
   var ended = List<Pass<G>>(), going = List<Pass<G>>()
   for chunk in glide.chunks(samples_per_wind) {
-    invariant every pass in ended + going {
-      meets_air_from(glide, day_air, pass.ground, grounds_at)
-    }
-
+    invariant every pass in ended { meets_air_from(glide, day_air, pass.ground, grounds_at) }
+    invariant every pass in going { meets_air_from(glide, day_air, pass.ground, grounds_at) }
     invariant every part in _rest.remaining() {
       every sample in part { glide.has(sample) }
     }
@@ -92,6 +105,9 @@ fn passes_along<G: Key + Plain>(
     wind = day_air.wind_at(chunk[chunk.size / 2])
     prove glide.has(chunk[chunk.size / 2])
     for sample in chunk {
+      invariant every pass in ended { meets_air_from(glide, day_air, pass.ground, grounds_at) }
+      invariant every pass in going { meets_air_from(glide, day_air, pass.ground, grounds_at) }
+
       grounds: List<G> = if sample.height >= min_search_height {
         grounds_at(air.source_of(sample, wind, day_air.typical_climb_rate))
       } else {
@@ -99,6 +115,7 @@ fn passes_along<G: Key + Plain>(
       }
 
       prove glide.has(sample)
+      prove every ground in grounds { meets_air_from(glide, day_air, ground, grounds_at) }
       ended.append(going.filter(pass => not grounds.has(pass.ground)))
       going = grounds.map(ground => match going.first_where(pass => pass.ground == ground) {
         some(pass) => Pass { ..pass, last: sample }

@@ -19,7 +19,7 @@ fn thermal_at(east: Int, north: Int, minute: Int = 0, from: Point = airfield) ->
 // The thermals start a minute apart, this far to the north.
 fn members_along(norths: [Int]) -> List<List<Size>> {
   gather(List.filled_by(norths.size, index => thermal_at(0, norths[index], minute: index)))
-    .map(ground => ground.members)
+    .map(ground => ground.members.sorted())
 }
 
 test "a ground reaches 600 m from its centre" {
@@ -80,7 +80,8 @@ test "the grounds are the model's, anywhere on Earth" (
   drawn: List<(Step, Step, Minute)>,
 ) {
   thermals = drawn_thermals(middle, drawn)
-  expect gather(thermals).map(one => (one.centre, one.members.map(index => thermals[index])))
+  expect gather(thermals)
+      .map(one => (one.centre, one.members.sorted().map(index => thermals[index])))
     == model_grounds(thermals)
 }
 

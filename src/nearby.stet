@@ -10,6 +10,8 @@ pub type Nearby {
 }
 
 pub fn Nearby.new(take points: List<Point>, reach: F64) -> Nearby {
+  claim result.points == old points and identical(result.reach, reach)
+
   var by_cell = Map<Cell, List<Size>>()
   for index, point in points {
     for cell in point.cells_within(reach) { by_cell.get_or_insert(cell, []).push(index) }
@@ -20,6 +22,10 @@ pub fn Nearby.new(take points: List<Point>, reach: F64) -> Nearby {
 
 // Returns the positions of the points that are in reach of the place, in order.
 pub fn Nearby.around(self, place: Point) -> List<Size> {
+  claim every index in result {
+    index < @points.size and @points[index].distance_to(place) <= @reach
+  }
+
   candidates = @by_cell.get(place.cell()) else return []
   candidates.filter(index => @points[index].distance_to(place) <= @reach)
 }

@@ -21,6 +21,10 @@ data Sighting { day: Size, thermal: Thermal }
 pub fn listed(days: [Day], forecast: Forecast) -> List<Spot> { ranked(all_spots(days, forecast)) }
 
 fn all_spots(days: [Day], forecast: Forecast) -> List<Spot> {
+  // Between them, the spots have just as many thermals as match the forecast.
+  claim result.sum(spot => Int(spot.record.count.thermals))
+    == sightings_of(days.map(day => day.thermals()), forecast).size
+
   thermals = parallel.map(days, day => day.thermals())
   sightings = sightings_of(thermals, forecast)
   if sightings.is_empty() { return [] }
@@ -42,16 +46,21 @@ fn all_spots(days: [Day], forecast: Forecast) -> List<Spot> {
 
 // Takes each day's thermals, and returns those that match the forecast.
 fn sightings_of(thermals: [List<Thermal>], forecast: Forecast) -> List<Sighting> {
+  claim result.size == thermals.sum(of_day => Int(of_day.count(found => matches(found, forecast))))
+  claim every seen in result { matches(seen.thermal, forecast) }
+
   var sightings = List<Sighting>()
   for day, of_day in thermals {
     for found in of_day {
-      if forecast.is_like(Conditions.of(found.wind, found.climb_starts)) {
-        sightings.push(Sighting { day, thermal: found })
-      }
+      if matches(found, forecast) { sightings.push(Sighting { day, thermal: found }) }
     }
   }
 
   sightings
+}
+
+fn matches(found: Thermal, forecast: Forecast) -> Bool {
+  forecast.is_like(Conditions.of(found.wind, found.climb_starts))
 }
 
 // Returns the number of a ground for each empty crossing of it that matches the forecast. It takes
@@ -67,6 +76,9 @@ fn blanks_on(day: Day, thermals: [Thermal], centres: Nearby, forecast: Forecast)
 // Takes the day of each empty crossing. Whether a glider has been directly overhead is left out:
 // that only tells poor from unknown, and neither is listed.
 fn Spot.of(centre: Point, members: [Sighting], blank_days: [Size]) -> Spot {
+  claim result.record.count.thermals == members.size
+    and result.record.count.blanks == blank_days.size
+
   var count = Count { blanks: blank_days.size }
   for seen in members { count.add(Count.of(seen.thermal, centre)) }
   thermal_days = members.map(seen => seen.day)
@@ -102,6 +114,14 @@ fn ranked(spots: [Spot]) -> List<Spot> {
         spot.source.longitude,
       )
     )
+}
+
+pub proof fn overflight_changes_no_listing(record: Record) {
+  require record.count.thermals > 0
+
+  spec overflown = Record { ..record, is_overflown: true }
+  claim is_worth_a_try(overflown) == is_worth_a_try(record)
+  claim if is_worth_a_try(record) { overflown.rating() == record.rating() }
 }
 
 spec fn is_worth_a_try(record: Record) -> Bool { record.rating() is :dependable | :mixed | :unsure }
