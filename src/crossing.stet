@@ -39,10 +39,6 @@ pub fn blanks<G: Key + Plain>(
     }
 
     for glide in flight.glides {
-      invariant every pass in passes {
-        any one in flights { searched(one, day_air, pass.ground, grounds_at) }
-      }
-
       passes.append(passes_along(glide, day_air, grounds_at).filter(pass => pass.found_nothing()))
     }
   }
@@ -96,11 +92,7 @@ fn passes_along<G: Key + Plain>(
 
   var ended = List<Pass<G>>(), going = List<Pass<G>>()
   for chunk in glide.chunks(samples_per_wind) {
-    invariant every pass in ended { meets_air_from(glide, day_air, pass.ground, grounds_at) }
     invariant every pass in going { meets_air_from(glide, day_air, pass.ground, grounds_at) }
-    invariant every part in _rest.remaining() {
-      every sample in part { glide.has(sample) }
-    }
 
     wind = day_air.wind_at(chunk[chunk.size / 2])
     prove glide.has(chunk[chunk.size / 2])

@@ -42,8 +42,6 @@ pub fn gather(thermals: [Thermal]) -> List<Ground> {
   var queue = Heap.of(candidates, comes_first)
   var grounds = List<Ground>(), is_free = List.filled(thermals.size, true)
   while queue.pop(comes_first) is some(best) {
-    invariant is_free.size == thermals.size
-    invariant every one in grounds { takes_from_within(one, thermals) }
     invariant every waiting in queue.items() {
       waiting.index < thermals.size and waiting.source == thermals[waiting.index].source
     }

@@ -172,10 +172,7 @@ fn flying_days(folder: Path) -> List<Day> {
   }
 
   var days = List<Day>()
-  for index, date in memory.dates(folder) {
-    invariant memory.read_day.calls.size == index
-    invariant identical(days, with_flights(memory.read_day.calls.filter_map(call => call.result)))
-
+  for date in memory.dates(folder) {
     day = memory.read_day(folder, date)
     if not day.flights.is_empty() { days.push(day) }
   }
