@@ -78,6 +78,15 @@ test "a thermal or an empty crossing from before the forecast's hours still excu
   expect tallies([day_of([inside], [glide(0, -500, 500, -3700), within_hours])]) == [(1, 0)]
 }
 
+test "in wind, a crossing counts against the ground upwind, and only in forecasts of that wind" {
+  // At 860 m, air that rose at 2.5 m/s has drifted 530 m in 3 knots, and 710 m in 4.
+  for (knots, east, blanks) in [(3, 1000, 1), (3, -300, 0), (4, 700, 0)] {
+    var windy = day_of([], [glide(east, -1000, 1000, 0)])
+    windy.report_wind(Wind { from_degrees: 270, knots })
+    expect tallies([day_of([climb(0, 0, 0)]), windy]) == [(1, blanks)]
+  }
+}
+
 test "a crossing counts on a day that has nothing to say of any cell" {
   // It's 10 s long, and a cell's edge cuts it in two.
   short = day_of([], [glide(0, 400, 650, 0)])

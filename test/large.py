@@ -1,5 +1,5 @@
 #!/usr/bin/env python3
-"""Runs each command on a competition day, and the forecasts on ten years of club days."""
+"""Runs each command on a competition day, and the forecasts on a season and ten years of club days."""
 import datetime
 import glob
 import os
@@ -8,6 +8,7 @@ import random
 import shutil
 import subprocess
 import sys
+import time
 
 sys.dont_write_bytecode = True
 sys.path.insert(0, str(pathlib.Path(__file__).resolve().parent.parent / "demo"))
@@ -24,7 +25,18 @@ def ask(memory):
     forecast = ["--memory", memory, "--wind", "270/10", "--time", "13:00"]
     assert "is rated" in run("at", "%f,%f" % season.AIRFIELD, *forecast)
     assert len(run("map", "--radius", "1000", *forecast).splitlines()) == 2001 + 5
+    start = ["--from", "%f,%f" % season.AIRFIELD, "--within", "500", "--height", "5000"]
+    every = ["spots", "--top", "1000000", *forecast]
+    assert len(run(*every, *start, "--cup").splitlines()) == len(run(*every).splitlines()) - 4
     return run("spots", *forecast)
+
+
+def copy_days(memory, count):
+    """Repeats a memory's days on earlier dates, until it has this many."""
+    saved = sorted(glob.glob(f"{memory}/*.day"))
+    for day in range(1, count - len(saved) + 1):
+        date = datetime.date(2026, 5, 1) - datetime.timedelta(days=day)
+        shutil.copy(saved[day % len(saved)], f"{memory}/{date}.day")
 
 
 # 100 gliders fly for five hours each, with a fix every second.
@@ -58,7 +70,14 @@ assert " 7.half " in run("--memory", "twice", "day", "2026-05-01")
 
 season.make("logs", days=1, flights=12)
 run("--memory", "decade", "load", *glob.glob("logs/*.igc"))
-for day in range(1, 1500):
-    date = datetime.date(2026, 5, 1) - datetime.timedelta(days=day)
-    shutil.copy("decade/2026-05-01.day", f"decade/{date}.day")
+copy_days("decade", 1500)
 assert "of 1,500 days" in ask("decade")
+
+# A question on 150 days of 20 flights has 2 seconds.
+season.make("busy", days=5, flights=20)
+run("--memory", "season", "load", *glob.glob("busy/*.igc"))
+copy_days("season", 150)
+for question in [["spots"], ["at", "%f,%f" % season.AIRFIELD], ["map"]]:
+    started = time.monotonic()
+    answer = run(*question, "--memory", "season", "--wind", "270/10", "--time", "13:00")
+    assert time.monotonic() - started < 2 and "of 150 days" in answer, question
