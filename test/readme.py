@@ -24,8 +24,12 @@ os.symlink(project / "demo", "demo")
 build, alias, *commands = re.findall(r"^    (\S.*)$", readme, re.MULTILINE)
 assert (build, alias) == ("stet build", "alias thermals=$PWD/tmp/main")  # PROGRAM stands for these.
 outputs = [output_of(command) for command in commands]
-[shown] = re.findall(r"^```\n(.*?)^```$", readme, re.MULTILINE | re.DOTALL)
-assert outputs[-1] == shown, f"README.md should show:\n{outputs[-1]}"
+
+# The last commands are questions, and each is followed by its answer.
+shown = re.findall(r"^```\n(.*?)^```$", readme, re.MULTILINE | re.DOTALL)
+assert len(shown) == 3
+for output, answer in zip(outputs[-3:], shown):
+    assert output == answer, f"README.md should show:\n{output}"
 
 # The table has an example of each other command.
 examples = re.findall(r"^\| `(thermals .*?)` \|", readme, re.MULTILINE)
