@@ -116,6 +116,7 @@ fn ranked(spots: [Spot]) -> List<Spot> {
     )
 }
 
+// This is why `Spot.of` needn't look for gliders that were directly overhead.
 pub proof fn overflight_changes_no_listing(record: Record) {
   require record.count.thermals > 0
 
