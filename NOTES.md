@@ -1,13 +1,13 @@
 # Notes
 
 ## Open questions
-- **Do the "others within 300 m" that pick a spot's centre have to be free?** They're taken to be. Otherwise a stray thermal beside a busy spot would be picked for neighbours that it can't have.
-- **Should a cell be rated dependable when no spot is listed there?** Away from listed Sources, `at` and `map` judge cells as before. So a cell that holds part of a spot's thermals can be rated differently from that spot, and `at` can show a Source that `spots` doesn't.
+- **Should loading a log again, with another `--engine-noise`, judge it afresh?** It doesn't, because of rule 3. Otherwise a plain load of the season's folder would undo every level. To change a log's level, forget it first.
+- **If each of two logs shows an engine in a climb of the other, should MOP, RPM or an event outweigh noise?** They don't: length decides, and the winner's climb counts, as it did before `--engine-noise`. But a level can now bring that tie about, as when one log of a noisy cockpit was loaded at 400 and the other, which has MOP, is loaded at 700.
 
 ## Rules that must always hold
 1. A climb under tow or engine power never counts, within the limits that README.md gives.
 2. Gliders that circle together in one thermal are one event, and no forecast counts it twice. Rules 5 and 8 give way to this.
-3. Loading a log again changes nothing, even one that has since been replaced.
+3. Loading a log again changes nothing, even with another `--engine-noise`, and even one that has since been replaced.
 4. Ground that nobody has crossed is shown as unknown, and never as poor. Ground within 600 m of a listed spot's Source counts as crossed.
 5. A thermal is credited to the ground that it came from, under the wind and time of day that it had.
 6. A spot ranks by how often it works when it's crossed, and not by how often it's visited or by one lucky climb.
@@ -18,6 +18,8 @@
 11. Each thermal that matches a forecast is in exactly one spot, whatever the order of loading.
 12. A spot's figures don't depend on where the cells' edges fall.
 13. `--height`, `--from`, `--within` and `--cup` never change a spot's figures, or the order of those shown.
+14. No `--engine-noise` hides a tow, or an engine that MOP, RPM or an event shows.
+15. A memory that's only ever loaded without `--engine-noise` gives the answers that it did before there was such an option.
 
 ## Other rules
 - Logs are IGC files. A damaged fix is skipped with a warning, and one that's marked invalid is skipped silently. A file that holds more than one log is refused.
@@ -26,7 +28,8 @@
 - A log is cut into flights wherever the glider stands still, even if it's hovering in a strong wind, but not at a gap in the log above 100 m. A flight has to last 2 minutes and reach 100 m.
 - A flight that was saved with 9 or 10 s between its fixes still counts.
 - A flight belongs to the date at its takeoff by the sun, and not by UTC.
-- An engine is on if ENL or MOP is 400 or more, if RPM is 100 or more, or between the events EON and EOF.
+- An engine is on if ENL is at its load's level or more, if MOP is 400 or more, if RPM is 100 or more, or between the events EON and EOF.
+- The level is 400, or the `--engine-noise` of that load alone, from 100 to 999. Noise under it is no sign of an engine, even in choosing between two logs. A saved log keeps the level that it was loaded with, whatever it's later compared with.
 - Free flight starts once the glider has lost 40 m. It has to lose that again after an engine has run, after it gains 150 m without circling, and after a jump or a gap of over 15 s in the log.
 - A climb is two circles or more, each within 45 s and 1,000 m, that gain 30 m at 0.3 m/s or better.
 - The wind in a glider's circles is their drift, less what its speeds over the ground show that the pilot steered. Flights that were saved before this was measured keep their plain drift.
@@ -47,12 +50,13 @@
 - A new log is only compared with those that count. So an engine in a log that doesn't count says nothing against a third log.
 - A log that was "already loaded" gets no second try when its rival is replaced, until a log of that flight is forgotten.
 - Within one load, a log goes last if another in that load is better.
+- A log that was saved before there was `--engine-noise` is known again by its track and by what 400 makes of it. So a copy whose noise differs only in ways that 400 doesn't show is taken for it.
 - A log that was replaced or turned away is known again under any name. If no counted log overlaps it any more, it's "already loaded" as a replaced one.
 - `forget` takes both the counted and the replaced logs of that name. It brings back the replaced logs of their flights, starting with the latest to be replaced. A log that never counted doesn't come back, but can then be loaded afresh.
 - A log shows an engine in another's climb only if the two are together then. They are if they're within 150 m on the whole minutes before and after. If just one of those minutes says so, or they share neither, the engine has to be within 150 m of where the climb's circles could reach, and of their height.
 - A forecast uses the counts from its hour and the hour on each side, in winds that differ from its own, as velocities, by at most 3 knots plus a quarter of its speed.
 - `spots` lists dependable spots first, and then goes by chance, by days crossed, and by Source, south and then west first. It leaves out those that are poor or unknown.
-- If listed spots have their Source within 600 m of its place, `at` gives the nearest, or the first in the list if they're equally near. On `map`, a cell that holds listed Sources has the rating of the first. Otherwise both judge cells.
+- If listed spots have their Source within 600 m of its place, `at` gives the nearest, or the first in the list if they're equally near. On `map`, a cell that holds listed Sources has the rating of the first. Otherwise both judge cells, so a cell can be rated differently from the spot that took its thermals.
 - The heading's "flown on" counts the days that had a thermal or an empty crossing in some cell, so in rare cases a spot has been crossed on more days than that.
 - `--within` goes by the unrounded distance, keeps a spot that's just at the limit, and comes before `--top`. A spot that's just at `--from` has the bearing 000.
 - `--cup` rounds minutes to three decimals, with a half going up, and carries 60 into the degrees. With no spots, or none in range, it prints the header alone.
