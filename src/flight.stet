@@ -3,7 +3,7 @@ import time
 import ./circling { Circling, Sample }
 import ./geo { Point }
 import ./igc { Fix, seconds_per_day }
-import ./power
+import ./power { NoiseLevel, usual_noise_level }
 import ./track
 
 pub const sample_seconds = 5
@@ -31,27 +31,30 @@ pub data Flight {
 }
 
 // Takes one of the flights that `track.flights` returns.
-pub fn Flight.of(name: Str, fixes: [Fix]) -> Flight {
+pub fn Flight.of(name: Str, logged: [Fix], noise_level: NoiseLevel = usual_noise_level) -> Flight {
+  spec heard = power.with_noise(logged, noise_level)
+
   // Its circlings are just those that are found in the stretches of free flight.
   claim if succeeds {
     every turns in result.circlings {
-      any span in power.free_spans(fixes) { circles_in(fixes, span, turns) }
+      any span in power.free_spans(heard) { circles_in(heard, span, turns) }
     }
   }
 
   claim if succeeds {
-    every span in power.free_spans(fixes) {
-      every turns in circling.circlings(fixes[span.start..span.end]) { result.circlings.has(turns) }
+    every span in power.free_spans(heard) {
+      every turns in circling.circlings(heard[span.start..span.end]) { result.circlings.has(turns) }
     }
   }
 
   // Each point of a glide is a fix that was in free flight.
   claim if succeeds {
     every glide in result.glides {
-      every sample in glide { is_free_fix(fixes, power.circling_legs(fixes), sample) }
+      every sample in glide { is_free_fix(heard, power.circling_legs(heard), sample) }
     }
   }
 
+  fixes = power.with_noise(logged, noise_level)
   var circlings = List<Circling>(), glides = List<List<Sample>>(), free_seconds = 0
   for span in power.free_spans(fixes) {
     free = fixes[span.start..span.end]

@@ -133,6 +133,29 @@ test "a climb counts just if the pilot has glided since the last sign of power" 
   }
 }
 
+type Noise = Int where 0 <= it <= 999
+
+test "a climb counts just if it's quieter than the level, off tow and with no other sign" (
+  level: NoiseLevel,
+  drawn: Noise,
+  is_on_tow: Bool,
+  is_engine_on: Bool,
+) {
+  noise = each(Int(drawn), level - 1, Int(level))
+  var glider = Pilot()
+  glider.fly(120, climb: 6.0)
+  if not is_on_tow { glider.glide(60) }
+  start = glider.fixes.size
+  glider.is_engine_on = is_engine_on
+  glider.circle(5)
+  for edit fix in glider.fixes[start..] { fix.noise = noise }
+
+  flight = Flight.of("a.igc", track.flights(glider.fixes)[0], level)
+  shows_engine = is_engine_on or noise >= level
+  expect flight.climbs().size == if is_on_tow or shows_engine { 0 } else { 1 }
+  expect flight.powered?.is_empty() == not shows_engine
+}
+
 test "a flight's date is the local one" {
   var glider = Pilot(start: noon + 11 * 3600, from: Vector { east: 6_000_000.0 })
   glider.fly(150, climb: 2.0)

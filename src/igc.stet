@@ -10,8 +10,9 @@ const max_clock_step = 600
 pub data Fix {
   time: Int,  // in seconds since 1970, in UTC
   at: Point,
-  height: Int,  // in metres, from whatever the recorder takes as sea level
-  is_engine_on: Bool = false,
+  height: Int,                 // in metres, from whatever the recorder takes as sea level
+  is_engine_on: Bool = false,  // which noise doesn't show until `power.with_noise` has judged it
+  noise: Int = 0,              // in the cockpit, from 0 to 999
 }
 
 pub data Track {
@@ -27,17 +28,19 @@ pub table Problem | message: Str {
   several_logs    | "it holds more than one log, so load each from its own file"
 }
 
-// These are well below what a running engine gives, since it's better to lose a noisy glide than
+type Measure = noise | engine(running_level: Int)
+
+// These levels are well below what a running engine gives, since it's better to lose a glide than
 // to count a powered climb.
-table running_level(sensor_code: Str) -> Int? {
-  "ENL" => 400  // noise in the cockpit, from 0 to 999
-  "MOP" => 400  // a sensor at the engine, for quiet ones
-  "RPM" => 100
+table measure_of(sensor_code: Str) -> Measure? {
+  "ENL" => :noise
+  "MOP" => :engine(400)  // a sensor at the engine, for quiet ones
+  "RPM" => :engine(100)
   else  => none
 }
 
 // Where an engine sensor's reading is in each B record.
-data Sensor { start: Int, end: Int, running_level: Int }
+data Sensor { start: Int, end: Int, measure: Measure }
 
 // What a B record holds.
 data Reading {
@@ -47,6 +50,7 @@ data Reading {
   pressure_height: Int,
   satellite_height: Int,
   is_engine_on: Bool,
+  noise: Int,
 }
 
 // Skips any fix that's damaged, and counts it.
@@ -101,6 +105,7 @@ fn to_fixes(timed: [(Int, Reading)]) -> List<Fix> {
     at: reading.at,
     height: if has_barometer { reading.pressure_height } else { reading.satellite_height },
     is_engine_on: reading.is_engine_on,
+    noise: reading.noise,
   })
 
   fixes.sort_by_int(fix => fix.time)
@@ -158,8 +163,8 @@ fn read_sensors(line: [u8]) -> List<Sensor>? {
     start = (try digits(entry, 0, 2)) - 1
     end = try digits(entry, 2, 4)
     if start < 35 or end <= start { return none }
-    if running_level(try entry[4..].utf8()) is some(level) {
-      sensors.push(Sensor { start, end, running_level: level })
+    if measure_of(try entry[4..].utf8()) is some(measure) {
+      sensors.push(Sensor { start, end, measure })
     }
   }
 
@@ -178,9 +183,13 @@ fn read_fix(line: [u8], sensors: [Sensor]) -> Reading? {
   clock =
     try time.TimeOfDay.of(try digits(line, 1, 3), try digits(line, 3, 5), try digits(line, 5, 7))
 
-  var is_engine_on = false
+  var is_engine_on = false, noise = 0
   for sensor in sensors {
-    if (try digits(line, sensor.start, sensor.end)) >= sensor.running_level { is_engine_on = true }
+    value = try digits(line, sensor.start, sensor.end)
+    match sensor.measure {
+      :noise => noise = max(noise, value)
+      :engine(running_level) => if value >= running_level { is_engine_on = true }
+    }
   }
 
   Reading {
@@ -193,6 +202,7 @@ fn read_fix(line: [u8], sensors: [Sensor]) -> Reading? {
     pressure_height: try line[25..30].to_int(),
     satellite_height: try line[30..35].to_int(),
     is_engine_on,
+    noise,
   }
 }
 

@@ -1,3 +1,5 @@
+import ./power
+
 const midnight = 1_781_395_200  // at the start of 2026-06-14
 
 fn read_lines(lines: [Str]) -> Track { read("AXXX001\r\nHFDTE140626\r\n{lines.join("\r\n")}") }
@@ -77,6 +79,10 @@ test "a recorder may be off for 11 hours, or for the rest of its first day" (
   expect read_times(times).fixes.map(fix => fix.time) == times
 }
 
+fn engine_in(track: Track, noise_level: power.NoiseLevel = power.usual_noise_level) -> List<Bool> {
+  power.with_noise(track.fixes, noise_level).map(fix => fix.is_engine_on)
+}
+
 test "any engine sensor can show that the engine is on" {
   track = read_lines([
     "I023638FXA3941{each("ENL", "MOP", "RPM")}",
@@ -84,14 +90,21 @@ test "any engine sensor can show that the engine is on" {
     "B1101365206343N00006198WA0058700558000400",
   ])
   expect track.has_engine_sensor
-  expect track.fixes.map(fix => fix.is_engine_on) == [false, true]
+  expect engine_in(track) == [false, true]
 }
 
 test "each sensor has its own level" {
   (code, level) = each(("ENL", 400), ("MOP", 400), ("RPM", 100))
   fix = "B1101355206343N00006198WA0058700558"
   track = read_lines(["I013638{code}", "{fix}{(level - 1).zero_pad(3)}", "{fix}{level}"])
-  expect track.fixes.map(one => one.is_engine_on) == [false, true]
+  expect engine_in(track) == [false, true]
+}
+
+test "a noise level is for ENL alone" (noise_level: power.NoiseLevel) {
+  (code, level) = each(("ENL", Int(noise_level)), ("MOP", 400), ("RPM", 100))
+  fix = "B1101355206343N00006198WA0058700558"
+  track = read_lines(["I013638{code}", "{fix}{(level - 1).zero_pad(3)}", "{fix}{level}"])
+  expect engine_in(track, noise_level) == [false, true]
 }
 
 test "events can show the engine too" {

@@ -16,6 +16,18 @@ const max_counted_sink = 3
 // Gaining this much without circling is taken for an engine, whatever the sensors say.
 const powered_gain = 150
 
+// The least noise in the cockpit that's taken for an engine.
+pub type NoiseLevel = Int where 100 <= it <= 999, "must be from 100 to 999"
+
+// This is well below what most engines give, since it's better to lose a noisy glide than to count
+// a powered climb.
+pub const usual_noise_level = 400
+
+// Returns the fixes with the engine also on wherever their noise reaches the level.
+pub fn with_noise(fixes: [Fix], level: NoiseLevel) -> List<Fix> {
+  fixes.map(fix => Fix { ..fix, is_engine_on: fix.is_engine_on or fix.noise >= level })
+}
+
 type Phase =
   | powered(lost: Int)  // with the height lost in the latest descent
   | free(gained: Int)   // with the height gained in the latest straight climb

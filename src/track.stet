@@ -38,15 +38,17 @@ pub fn flights(log: [Fix], fallback_ground: Int? = none) -> List<List<Fix>> {
   found
 }
 
-// Whenever the log has the engine on, so does the latest of these fixes.
+// Whenever the log has the engine on or is noisy, so is the latest of these fixes.
 spec fn shows_engine(fixes: [Fix], log: [Fix]) -> Bool {
   every index in 0..fixes.size {
     every logged in log {
-      fixes[index].is_engine_on
-        or not logged.is_engine_on
-        or not stands_for(fixes, index, logged.time)
+      has_signs_of(fixes[index], logged) or not stands_for(fixes, index, logged.time)
     }
   }
+}
+
+spec fn has_signs_of(kept: Fix, logged: Fix) -> Bool {
+  (kept.is_engine_on or not logged.is_engine_on) and kept.noise >= logged.noise
 }
 
 spec fn stands_for(fixes: [Fix], index: Int, time: Int) -> Bool {
@@ -55,7 +57,8 @@ spec fn stands_for(fixes: [Fix], index: Int, time: Int) -> Bool {
       or (index + 1 < fixes.size and fixes[index].time < time < fixes[index + 1].time))
 }
 
-// If a fix that's left out had the engine on, the kept fix before it does.
+// If a fix that's left out had the engine on, the kept fix before it does. That also takes its
+// noise, if it was louder.
 fn thinned(log: [Fix]) -> List<Fix> {
   claim if igc.is_in_order(log) { shows_engine(result, log) }
 
@@ -65,20 +68,17 @@ fn thinned(log: [Fix]) -> List<Fix> {
     invariant if igc.is_in_order(log) and kept.last() is some(latest) {
       latest.time <= log[done - 1].time < latest.time + min_leg_seconds
         and (every index in 0..kept.size - 1 { kept[index].time < latest.time })
-        and (every at in 0..done {
-          latest.is_engine_on or not log[at].is_engine_on or log[at].time < latest.time
-        })
+        and (every at in 0..done { has_signs_of(latest, log[at]) or log[at].time < latest.time })
         and every index in 0..kept.size - 1 {
           every logged in log {
-            kept[index].is_engine_on
-              or not logged.is_engine_on
-              or not stands_for(kept, index, logged.time)
+            has_signs_of(kept[index], logged) or not stands_for(kept, index, logged.time)
           }
         }
     }
 
     if edit kept.last() is some(last) and fix.time - last.time < min_leg_seconds {
       if fix.is_engine_on { last.is_engine_on = true }
+      last.noise = max(last.noise, fix.noise)
     } else {
       kept.push(fix)
     }
