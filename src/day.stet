@@ -248,9 +248,9 @@ fn Day.offer(edit self, log: Flight) -> Outcome {
   if @has_loaded(log) { return :known_as(@name_of(log)) }
 
   var rivals = @flights.filter(known => known.is_same_as(log))
-  if not rivals.all(rival => recording.is_better(log, rival)) {
+  if @has_lookalike(log) or not rivals.all(rival => recording.is_better(log, rival)) {
     @refused.push(Flight { ..log, circlings: [], glides: [] })
-    return :known_as(rivals[0].name)
+    return :known_as(@name_of(log))
   }
 
   @flights.retain(known => not known.is_same_as(log))
@@ -268,6 +268,14 @@ fn Day.has_loaded(self, log: Flight) -> Bool {
 }
 
 fn has_copy(logs: [Flight], log: Flight) -> Bool { logs.any(known => known.is_copy_of(log)) }
+
+// A log that looks like one that was loaded has had its try too. But it's noted as a log of its
+// own, since another noise level could tell the two apart.
+fn Day.has_lookalike(self, log: Flight) -> Bool {
+  @flights.any(known => known.looks_like(log))
+    or @replaced.any(known => known.looks_like(log))
+    or @refused.any(known => known.looks_like(log))
+}
 
 // Returns the name that a loaded log's flight is kept under. The log that counts now may be too
 // short to share anything with it.

@@ -1,4 +1,5 @@
 // What's remembered of one flight, and how to know it again.
+import crc
 import time
 import ./circling { Circling, Sample }
 import ./geo { Point }
@@ -28,7 +29,15 @@ pub data Flight {
   // Days from earlier releases lack these.
   powered: List<Sample>? = none,  // its fixes with the engine on
   logged_seconds: Int? = none,    // less any gaps
+  sensor_checksum: u32? = none,   // of its noise and other signs of an engine, as they were logged
+
+  // If it was loaded with another noise level, this is what the usual one would have made of it.
+  // It's only for knowing the log again, even in a day that has no checksum of it.
+  usual_verdict: Verdict? = none,
 }
+
+// What was made of a log. Neither `--ground` nor the way of measuring circles can change it.
+pub data Verdict { free_seconds: Int, powered_times: List<Int>? }
 
 // Takes one of the flights that `track.flights` returns.
 pub fn Flight.of(name: Str, logged: [Fix], noise_level: NoiseLevel = usual_noise_level) -> Flight {
@@ -55,10 +64,10 @@ pub fn Flight.of(name: Str, logged: [Fix], noise_level: NoiseLevel = usual_noise
   }
 
   fixes = power.with_noise(logged, noise_level)
-  var circlings = List<Circling>(), glides = List<List<Sample>>(), free_seconds = 0
-  for span in power.free_spans(fixes) {
+  var circlings = List<Circling>(), glides = List<List<Sample>>()
+  spans = power.free_spans(fixes)
+  for span in spans {
     free = fixes[span.start..span.end]
-    free_seconds += free[free.size - 1].time - free[0].time
     found = circling.circlings(free)
     glides.append(glides_between(found.filter(turns => turns.is_climb()), free))
     circlings.append(found)
@@ -70,11 +79,36 @@ pub fn Flight.of(name: Str, logged: [Fix], noise_level: NoiseLevel = usual_noise
     date: solar_date(takeoff) else fail igc.Problem.no_date,
     takeoff: takeoff.time,
     marks: marks_along(fixes),
-    free_seconds,
+    free_seconds: seconds_in(spans, fixes),
     circlings,
     glides,
     powered: fixes.filter(fix => fix.is_engine_on).map(fix => sample_of(fix)),
     logged_seconds: seconds_along(fixes),
+    sensor_checksum: sensor_checksum(logged),
+    usual_verdict: if noise_level == usual_noise_level { none } else { usual_verdict(logged) },
+  }
+}
+
+fn seconds_in(spans: [power.Span], fixes: [Fix]) -> Int {
+  spans.sum(span => fixes[span.end - 1].time - fixes[span.start].time)
+}
+
+// This is saved, so it mustn't change between releases.
+fn sensor_checksum(logged: [Fix]) -> u32 {
+  var readings = List<u8>()
+  for fix in logged {
+    readings.put_le32(u32.wrap(fix.noise))
+    readings.push(if fix.is_engine_on { 1 } else { 0 })
+  }
+
+  crc.crc32(0, readings)
+}
+
+fn usual_verdict(logged: [Fix]) -> Verdict {
+  fixes = power.with_noise(logged, usual_noise_level)
+  Verdict {
+    free_seconds: seconds_in(power.free_spans(fixes), fixes),
+    powered_times: fixes.filter(fix => fix.is_engine_on).map(fix => fix.time),
   }
 }
 
@@ -186,19 +220,39 @@ fn marks_along(fixes: [Fix]) -> List<Mark> {
 // Flights are told apart by where they went, since one flight can come under several names, from
 // several recorders, or with part of it missing.
 pub fn Flight.is_same_as(self, other: Flight) -> Bool {
-  (@takeoff == other.takeoff and @marks == other.marks) or flew_together(@marks, other.marks)
+  @has_track_of(other) or flew_together(@marks, other.marks)
 }
 
-// Says whether the two came from one log, under whatever name. That's judged by parts that neither
-// `--ground` nor the way of measuring circles can change.
+fn Flight.has_track_of(self, other: Flight) -> Bool {
+  @takeoff == other.takeoff and @marks == other.marks
+}
+
+// Says whether the two came from one log, under whatever name and whatever noise level.
 pub fn Flight.is_copy_of(self, other: Flight) -> Bool {
-  @takeoff == other.takeoff
-    and @marks == other.marks
-    and @free_seconds == other.free_seconds
-    and match (@powered, other.powered) {
-      (some(ours), some(theirs)) => ours.map(one => one.time) == theirs.map(one => one.time)
-      else => true
-    }
+  @has_track_of(other)
+    and could_be_equal(@sensor_checksum, other.sensor_checksum)
+    and (@usual_verdict else @verdict()).agrees_with(other.usual_verdict else other.verdict())
+}
+
+// Says whether the two have one track and were judged the same, even if their sensors differ.
+pub fn Flight.looks_like(self, other: Flight) -> Bool {
+  @has_track_of(other) and @verdict().agrees_with(other.verdict())
+}
+
+fn Flight.verdict(self) -> Verdict {
+  Verdict {
+    free_seconds: @free_seconds,
+    powered_times: @powered.map(samples => samples.map(sample => sample.time)),
+  }
+}
+
+fn Verdict.agrees_with(self, other: Verdict) -> Bool {
+  @free_seconds == other.free_seconds and could_be_equal(@powered_times, other.powered_times)
+}
+
+// What an earlier release didn't save could have been anything.
+fn could_be_equal<T: Equal>(ours: T?, theirs: T?) -> Bool {
+  ours is none or theirs is none or ours == theirs
 }
 
 // They have to share half of the shorter flight, and be together for nine tenths of what they

@@ -171,6 +171,11 @@ test "a flight is known again from another recorder, or from a part of it" {
   expect first.is_same_as(again) and again.is_same_as(first)
 }
 
+test "the checksum that saved logs are known by stays as it is" {
+  fix = Fix { time: noon, at: pilot.airfield, height: 0, noise: 550 }
+  expect sensor_checksum([fix, Fix { ..fix, noise: 30, is_engine_on: true }]) == 0x27e82a12
+}
+
 test "the next glider along the same path is another flight, and so is the tug" {
   glider = soaring().flight()
   expect not glider.is_same_as(soaring(start: noon + each(20, 3600)).flight())

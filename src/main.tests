@@ -777,8 +777,9 @@ test "a day that was saved under the first rules is judged by today's" with scen
     again = Day.read(old_busy_day) else panic("it was read above")
     expect read_file_bytes(file) == again.saved()
     expect again.counts == fresh.counts
-    expect again.flights
-      == fresh.flights.map(flight => Flight { ..flight, powered: none, logged_seconds: none })
+    expect again.flights == fresh.flights.map(flight => {
+      Flight { ..flight, powered: none, logged_seconds: none, sensor_checksum: none }
+    })
   })
 }
 

@@ -1,6 +1,7 @@
 import ./day { Day }
 import ./geo { Vector }
 import ./pilot { Pilot, launched, noon }
+import ./power { NoiseLevel, usual_noise_level }
 import ./track
 
 // Returns what a recorder has of the flight, if it takes no fix after `end`.
@@ -137,7 +138,9 @@ test "if each log hears an engine in a climb of the other, the longer is better"
   expect is_better(long, as_saved_earlier(short))
 }
 
-fn as_saved_earlier(log: Flight) -> Flight { Flight { ..log, powered: none, logged_seconds: none } }
+fn as_saved_earlier(log: Flight) -> Flight {
+  Flight { ..log, powered: none, logged_seconds: none, sensor_checksum: none }
+}
 
 test "an older day's log is kept if it heard an engine, and replaced if it plainly didn't" (
   saved: Recorder,
@@ -206,6 +209,18 @@ test "a log that was replaced or turned away stays out, though it beats what cou
   expect names(day) == ["phone"]
 }
 
+test "nor does a log that was judged just as that one was, though its noise differs" {
+  [phone, recorder, spare] = ring_of_logs() else panic("there are three")
+  var day = Day()
+  for log in each([phone, recorder, spare], [recorder, phone, spare]) { load_all(edit day, [log]) }
+  var glider = three_climbs([false, false, true])
+  for edit fix in glider.fixes { fix.noise = 399 }
+  twin = Recorder { runs_for: 110, has_sensor: false }.log("twin", glider)
+  expect not twin.is_copy_of(phone) and is_better(twin, spare)
+  expect day.load([twin]) == [:known_as("spare")]
+  expect names(day) == ["spare"]
+}
+
 type Pick = Int where 0 <= it < 6
 type Step = load(List<Pick>) | forget(Pick)
 
@@ -243,4 +258,63 @@ test "whatever is loaded and forgotten, no flight counts twice, and no log gets 
   // Nothing is left that could keep a log out.
   for log in logs { _ = day.forget(log.name) }
   expect day == Day()
+}
+
+type Noise = Int where 0 <= it <= 999
+
+// What a recorder's sensors read during a flight's one climb. All such logs have the same track.
+data Sensors { noise: Noise, is_engine_on: Bool = false }
+
+fn Sensors.log(self, name: Str, level: NoiseLevel) -> Flight {
+  var glider = launched()
+  start = glider.fixes.size
+  glider.is_engine_on = @is_engine_on
+  glider.circle(5)
+  for edit fix in glider.fixes[start..] { fix.noise = @noise }
+  glider.is_engine_on = false
+  glider.glide(90)
+  Flight.of(name, track.flights(glider.fixes)[0], level)
+}
+
+test "a log that's loaded again at any level changes nothing, whatever became of it" (
+  logs: [(Sensors, NoiseLevel); 3],
+  later_level: NoiseLevel,
+) {
+  var day = Day()
+  for index, (sensors, level) in logs { load_all(edit day, [sensors.log("{index}", level)]) }
+  before = day.saved()
+  level = each(later_level, 100, 400, 999)
+  load_all(edit day, logs.map(((sensors, _)) => sensors.log("again", level)))
+  expect day.saved() == before
+}
+
+test "nor does one that an earlier release saved" (sensors: Sensors, drawn: NoiseLevel) {
+  log = sensors.log("saved", usual_noise_level)
+  var day = Day()
+  load_all(edit day, [each(Flight { ..log, sensor_checksum: none }, as_saved_earlier(log))])
+  before = day.saved()
+  expect day.load([sensors.log("again", each(drawn, 100, 999))]) == [:known_as("saved")]
+  expect day.saved() == before
+}
+
+test "another log of the very same track is no copy, and wins if its own level shows an engine" (
+  first: Sensors,
+  second: Sensors,
+  levels: [NoiseLevel; 2],
+) {
+  var day = Day()
+  load_all(edit day, [first.log("first", levels[0])])
+  load_all(edit day, [second.log("second", levels[1])])
+  first_hears = first.is_engine_on or first.noise >= levels[0]
+  second_hears = second.is_engine_on or second.noise >= levels[1]
+  is_replaced = first != second and second_hears and not first_hears
+  expect names(day) == [if is_replaced { "second" } else { "first" }]
+}
+
+test "at any level, an engine's own sensor replaces an earlier release's log that was deaf to it" {
+  deaf = Sensors { noise: 30 }.log("deaf", usual_noise_level)
+  var day = Day()
+  load_all(edit day, [each(Flight { ..deaf, sensor_checksum: none }, as_saved_earlier(deaf))])
+  recorder = Sensors { noise: 30, is_engine_on: true }.log("recorder", each(100, 400, 999))
+  expect day.load([recorder]) == [:in_place_of(["deaf"])]
 }
