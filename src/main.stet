@@ -13,6 +13,7 @@ import ./geo { Place }
 import ./igc
 import ./memory
 import ./outlook { Forecast, Outlook }
+import ./power { NoiseLevel, usual_noise_level }
 import ./recording
 import ./report
 import ./spot { Spot }
@@ -36,7 +37,11 @@ type Command =
 type Files = List<cli.File> where it.size > 0
 
 data Load {
-  ground: Ground?,  // the airfield's height, for logs that neither start nor end on the ground
+  // the airfield's height, for logs that neither start nor end on the ground
+  ground: Ground?,
+
+  // the least ENL that shows an engine in these files, from 100 to 999
+  engine_noise: NoiseLevel = usual_noise_level,
 }
 
 // This is what an IGC file has room for.
@@ -72,7 +77,10 @@ data Chart {
 type Radius = Int where 0 <= it <= 1000, "must be from 0 to 1000"
 
 Options is cli.Cli { memory as "--memory FOLDER", command as "COMMAND" }
-Load is cli.Cli { ground as "--ground METRES" }
+
+Load is cli.Cli {
+  ground as "--ground METRES", engine_noise as "--engine-noise LEVEL"
+}
 
 Spots is cli.Cli {
   wind as "--wind DEGREES/KNOTS", time as "--time HH:MM", top as "--top N"
@@ -103,7 +111,7 @@ fn run(folder: Path, command: Command) -> u8 {
   claim if command is :spots(_) | :at(_, _) | :map(_) | :day(_) { memory.change_day never called }
 
   match command {
-    :load(files, options) => return load(folder, files, options.ground)
+    :load(files, options) => return load(folder, files, options)
     :spots(options) => {
       found = findings_for(folder, options.wind, options.time)
       Console.print(
@@ -214,10 +222,10 @@ fn forget(folder: Path, date: time.Date, name: Str) {
 }
 
 // A file that can't be used doesn't hold up the others, but makes the exit code 1.
-fn load(folder: Path, files: [cli.File], ground: Int?) -> u8 {
+fn load(folder: Path, files: [cli.File], options: Load) -> u8 {
   var by_date = Map<time.Date, List<Flight>>(), exit_code: u8 = 0
   for file in files {
-    flights = read_flights(file, ground) catch e {
+    flights = read_flights(file, options) catch e {
       warn(
         file,
         "not loaded: " + match e {
@@ -258,10 +266,11 @@ fn print_all(summaries: [Text]) {
   for summary in summaries { Console.print(summary) }
 }
 
-fn read_flights(file: cli.File, ground: Int?) -> List<Flight> {
+fn read_flights(file: cli.File, options: Load) -> List<Flight> {
   log = igc.read(io.read(file.path()))
-  tracks = track.flights(log.fixes, ground)
-  flights = tracks.filter(track.can_show_circling).map(fixes => Flight.of(file.text(), fixes))
+  tracks = track.flights(log.fixes, options.ground)
+  flights = tracks.filter(track.can_show_circling)
+    .map(fixes => Flight.of(file.text(), fixes, options.engine_noise))
   if log.damaged_lines > 0 {
     warn(file, "skipped {log.damaged_lines.with_noun("damaged fix", "damaged fixes")}")
   }

@@ -197,9 +197,10 @@ test "whatever recorders a glider has, just its unpowered climbs count if one he
 
 const may_noon = noon - 44 * 86_400  // on 2026-05-01
 
+const club = Point { latitude: 51_505_000, longitude: -1_507_500 }
+
 // Returns the log as it would be from an airfield at 51.505,-1.5075.
 fn club_log(take pilot: Pilot, interval: Int = 4) -> Text {
-  club = Point { latitude: 51_505_000, longitude: -1_507_500 }
   for edit fix in pilot.fixes { fix.at = club.moved(airfield.offset_to(fix.at)) }
   pilot.igc(interval)
 }
@@ -510,6 +511,7 @@ test "any number in an option is used, or else refused as a mistake" (drawn: Int
       ("spots {forecast} --from=0,0 --within={number}", number > 0),
       ("map {forecast} --radius={number}", 0 <= number <= 1000),
       ("load b.igc --ground={number}", -9999 <= number <= 99_999),
+      ("load b.igc --engine-noise={number}", 100 <= number <= 999),
       ("spots --time 12:00 --wind={number}/5", 0 <= number <= 360),
       ("spots --time 12:00 --wind=90/{number}", 0 <= number <= 999),
       ("map {forecast} --around={number},0", -90 <= number <= 90),
@@ -1040,6 +1042,187 @@ test "a bad value is refused with its option's name" with scenarios {
         expect (result.exit_code, result.stdout) == (2, "") and result.stderr.contains(option)
       }
     }
+  })
+}
+
+// Takes off from the club in 270/8, at ten past the hour, and is towed to 600 m.
+fn towed(hour: Int, heading: F64 = 0.0) -> Pilot {
+  var glider = Pilot {
+    wind: Vector { east: 8.0 * 1852.0 / 3600.0 },
+    time: may_noon + 3600 * (hour - 12) + 600,
+    position: Vector {},
+    heading,
+    flat_origin: club,
+  }
+
+  glider.wait(30)
+  glider.fly(120, climb: 5.0, airspeed: 33.0)
+  glider
+}
+
+// Climbs once for each of these readings of ENL, and glides on.
+fn noisy_climbs(take glider: Pilot, noises: [Int]) -> Pilot {
+  glider.glide(80)
+  for noise in noises {
+    glider.noise = noise
+    glider.circle(5)
+    glider.noise = 30
+    glider.glide(100)
+  }
+
+  glider
+}
+
+fn landed_log(take glider: Pilot, interval: Int = 4) -> Text {
+  glider.fly(geo.rounded(glider.height).ceil_div(8), climb: -8.0)
+  glider.height = 0.0
+  glider.wait(30)
+  glider.igc(interval)
+}
+
+fn write_vent() {
+  write_file("vent.igc", landed_log(noisy_climbs(towed(12), [550, 620])))
+}
+
+test "a noisy cockpit's climbs count under a higher level, which is for that load alone"
+    with scenarios {
+  with_tool(() => {
+    write_vent()
+    write_file("other.igc", landed_log(noisy_climbs(towed(13, heading: 90.0), [550, 30])))
+    expect output_of("load --engine-noise 700 vent.igc") == """
+      2026-05-01: 1 new flight. The day has 2 thermals, and 5 crossings that found nothing.
+        vent.igc  12:10  2 climbs in 9 min of free flight
+
+      """
+    expect output_of("load other.igc") == """
+      2026-05-01: 1 new flight. The day has 3 thermals, and 12 crossings that found nothing.
+        other.igc  13:10  1 climb in 6 min of free flight
+
+      """
+    expect output_of("day 2026-05-01") == """
+      2026-05-01: The day has 3 thermals, and 12 crossings that found nothing.
+
+        vent.igc   12:10  2 climbs in 9 min of free flight
+        other.igc  13:10  1 climb in 6 min of free flight
+
+      From   To     Source           Wind     Climb  Gliders
+      12:14  12:15  51.5585,-1.5044  270/8  2.0 m/s        1
+      12:17  12:19  51.5810,-1.4941  270/8  2.0 m/s        1
+      13:17  13:19  51.5042,-1.3734  270/8  2.0 m/s        1
+
+      """
+  })
+}
+
+test "noise at the level shows an engine, and noise just under it doesn't" with scenarios {
+  with_tool(() => {
+    write_file("under.igc", landed_log(noisy_climbs(towed(12), [699])))
+    write_file("level.igc", landed_log(noisy_climbs(towed(13, heading: 90.0), [700])))
+    expect output_of("load --engine-noise 700 under.igc level.igc") == """
+      2026-05-01: 2 new flights. The day has 1 thermal, and 8 crossings that found nothing.
+        under.igc  12:10  1 climb in 5 min of free flight
+        level.igc  13:10  0 climbs in 3 min of free flight
+
+      """
+  })
+}
+
+// Gives the log a second sensor, which has this reading while ENL is 550, and otherwise 0.
+fn with_sensor(log: Str, code: Str, reading: Int) -> Text {
+  log.lines()
+    .map(line => {
+      if line.starts_with("I") { return "I023638ENL3941{code}" }
+      if not line.starts_with("B") { return "{line}" }
+      if line.ends_with("550") { "{line}{reading}" } else { "{line}000" }
+    })
+    .join("\n")
+}
+
+test "the highest level hides no tow, and no engine that MOP, RPM or an event shows"
+    with scenarios {
+  var on_tow = towed(14, heading: 270.0)
+  on_tow.noise = 550
+  on_tow.circle(4, climb: 3.0)
+  on_tow.noise = 30
+  with_tool(() => {
+    write_file("mop.igc", with_sensor(landed_log(noisy_climbs(towed(11), [550])), "MOP", 400))
+    eastward = landed_log(noisy_climbs(towed(12, heading: 90.0), [550]))
+    write_file("rpm.igc", with_sensor(eastward, "RPM", 100))
+    write_file(
+      "event.igc",
+      landed_log(noisy_climbs(towed(13, heading: 180.0), [550]))
+        .replace("B131352", "E131352EON\nB131352")
+        .replace("B131552", "E131552EOF\nB131552"),
+    )
+    write_file("tow.igc", landed_log(noisy_climbs(on_tow, [550])))
+    expect output_of("load --engine-noise 999 mop.igc rpm.igc event.igc tow.igc") == """
+      2026-05-01: 4 new flights. The day has 1 thermal, and 14 crossings that found nothing.
+        mop.igc    11:10  0 climbs in 3 min of free flight
+        rpm.igc    12:10  0 climbs in 3 min of free flight
+        event.igc  13:10  0 climbs in 3 min of free flight
+        tow.igc    14:10  1 climb in 6 min of free flight
+
+      """
+  })
+}
+
+test "a lower level shows a quiet engine" with scenarios {
+  with_tool(() => {
+    write_file("electric.igc", landed_log(noisy_climbs(towed(12), [250, 99])))
+    expect output_of("load --engine-noise 100 electric.igc") == """
+      2026-05-01: 1 new flight. The day has 1 thermal, and 5 crossings that found nothing.
+        electric.igc  12:10  1 climb in 6 min of free flight
+
+      """
+  })
+}
+
+test "noise under the level doesn't make a short log the better one" with scenarios {
+  var short = noisy_climbs(towed(12), [550])
+  short.fixes.truncate(390)
+  phone = landed_log(noisy_climbs(towed(12), [30, 30, 30]), interval: 5).replace("ENL", "FXA")
+  with_tool(() => {
+    write_file("part.igc", short.igc(4))
+    write_file("phone.igc", phone)
+    expect run_command("load --engine-noise 700 part.igc phone.igc").stdout == """
+      2026-05-01: 1 new flight. The day has 3 thermals, and 8 crossings that found nothing.
+        phone.igc  12:10  3 climbs in 13 min of free flight
+        part.igc   12:10  already loaded as phone.igc
+
+      """
+
+    // Nor does it when the other comes later, without the option.
+    _ = output_of("load --memory later --engine-noise 700 part.igc")
+    expect run_command("load --memory later phone.igc").stdout.ends_with("in place of part.igc\n")
+  })
+}
+
+test "a level that isn't a whole number from 100 to 999 is refused, and nothing is loaded"
+    with scenarios {
+  with_tool(() => {
+    write_vent()
+    for level in ["1000", "99", "0", "-700", "700.5", "7e2", "loud", ""] {
+      result = run_command("load vent.igc --engine-noise {level}")
+      expect (result.exit_code, result.stdout) == (2, "")
+      expect result.stderr.contains("--engine-noise")
+    }
+
+    expect run_command("day 2026-05-01").stderr.contains("there's no memory")
+  })
+}
+
+test "a log keeps its level until it's forgotten" with scenarios {
+  (first, second, climbs) = each(("--engine-noise 700", "", 0), ("", "--engine-noise 700", 2))
+  file = "thermal-memory/2026-05-01.day"
+  with_tool(() => {
+    write_vent()
+    _ = output_of("load vent.igc {first}")
+    before = read_file_bytes(file) else panic("it was saved")
+    expect output_of("load vent.igc {second}").ends_with("already loaded as vent.igc\n")
+    expect read_file_bytes(file) == before
+
+    _ = output_of("forget 2026-05-01 vent.igc")
+    expect output_of("load vent.igc {second}").contains("12:10  {climbs} climbs")
   })
 }
 

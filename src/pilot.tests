@@ -17,7 +17,9 @@ pub type Pilot {
   pub heading: F64 = 0.0,
   pub height: F64 = 0.0,  // above the airfield
   pub is_engine_on: Bool = false,
+  pub noise: Int = 40,  // that ENL reads while the engine is off
   pub fixes: List<Fix> = [],
+  pub flat_origin: Point? = none,  // to fly from there instead, over a flat chart
 }
 
 // Starts with half a minute on the ground, facing north.
@@ -36,11 +38,15 @@ pub fn launched(wind: Vector = Vector {}, start: Int = noon, from: Vector = Vect
   pilot
 }
 
-pub fn Pilot.at(self) -> Point { airfield.moved(@position) }
+pub fn Pilot.at(self) -> Point {
+  origin = @flat_origin else return airfield.moved(@position)
+  due_north = origin.moved(Vector { north: @position.north })
+  Point { ..due_north, longitude: due_north.moved(Vector { east: @position.east }).longitude }
+}
 
 fn Pilot.record(edit self) {
   height = airfield_height + rounded(@height)
-  @fixes.push(Fix { time: @time, at: @at(), height, is_engine_on: @is_engine_on })
+  @fixes.push(Fix { time: @time, at: @at(), height, is_engine_on: @is_engine_on, noise: @noise })
   @time += 1
 }
 
@@ -85,7 +91,7 @@ pub fn Pilot.igc(self, interval: Int = 2) -> Text {
     text.add(angle(fix.at.latitude, 2) + if fix.at.latitude < 0 { "S" } else { "N" })
     text.add(angle(fix.at.longitude, 3) + if fix.at.longitude < 0 { "W" } else { "E" })
     text.add("A{fix.height.zero_pad(5)}{fix.height.zero_pad(5)}")
-    text.add(if fix.is_engine_on { "850\n" } else { "040\n" })
+    text.add(if fix.is_engine_on { "850\n" } else { "{fix.noise.zero_pad(3)}\n" })
   }
 
   text

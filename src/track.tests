@@ -109,7 +109,7 @@ test "nor does it lose the loudest noise" {
   var glider = launched()
   for edit fix in glider.fixes[99..102] { fix.noise = 300 }
   glider.fixes[each(99..102)].noise = 700
-  expect flights(glider.fixes)[0].filter(fix => fix.noise > 0).map(fix => (fix.time, fix.noise))
+  expect flights(glider.fixes)[0].filter(fix => fix.noise > 40).map(fix => (fix.time, fix.noise))
     == [(noon + 99, 700)]
 }
 
