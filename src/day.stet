@@ -146,6 +146,15 @@ pub fn Day.load(edit self, flights: [Flight]) -> List<Outcome> {
     if (old self).has_loaded(log) { @has_loaded(log) }
   }
 
+  // Logs that only look like those that were loaded are noted, and change nothing else.
+  claim if every flight in flights { not (old self).is_new(flight) } {
+    identical(self, Day { ..old self, refused: @refused })
+  }
+
+  claim every log: Flight {
+    if (old self).has_lookalike(log) { @has_lookalike(log) }
+  }
+
   // No log is lost, and one only stops counting for a better one.
   claim every flight in old @replaced { @replaced.has(flight) }
   claim every flight in old @flights {
@@ -155,7 +164,7 @@ pub fn Day.load(edit self, flights: [Flight]) -> List<Outcome> {
 
   // Flights that are all different, and weren't loaded before, are all added.
   claim if are_different(old @flights + flights)
-      and every flight in flights { not (old self).has_loaded(flight) } {
+      and every flight in flights { (old self).is_new(flight) } {
     is_permutation(@flights, old @flights + flights)
   }
 
@@ -176,11 +185,19 @@ pub fn Day.load(edit self, flights: [Flight]) -> List<Outcome> {
       identical(self, old self) and outcomes.all(outcome => outcome is :known_as(_))
     }
 
+    invariant every log: Flight {
+      if (old self).has_lookalike(log) { @has_lookalike(log) }
+    }
+
+    invariant if every offered in flights { not (old self).is_new(offered) } {
+      outcomes.all(outcome => outcome is :known_as(_))
+    }
+
     invariant outcomes.any(outcome => outcome is not :known_as(_))
       or identical(self, Day { ..old self, refused: @refused })
     invariant if counts_each_once(old @flights) { counts_each_once(@flights) }
     invariant if are_different(old @flights + flights)
-        and every offered in flights { not (old self).has_loaded(offered) } {
+        and every offered in flights { (old self).is_new(offered) } {
       identical(self, Day { ..old self, flights: @flights })
         and identical(@flights, old @flights + flights[..done])
     }
@@ -194,7 +211,9 @@ pub fn Day.load(edit self, flights: [Flight]) -> List<Outcome> {
     prove if are_different(old @flights + flights)
         and identical(@flights, old @flights + flights[..done]) {
       every known in @flights {
-        not known.is_same_as(flight) and not known.is_copy_of(flight)
+        not known.is_same_as(flight)
+          and not known.is_copy_of(flight)
+          and not known.looks_like(flight)
       }
     }
 
@@ -209,7 +228,7 @@ pub fn Day.load(edit self, flights: [Flight]) -> List<Outcome> {
 fn Day.offer(edit self, log: Flight) -> Outcome {
   // A log counts just if it's new, and is better than every counted log of its flight.
   claim (result is not :known_as(_))
-    == (not (old self).has_loaded(log) and every known in old @flights {
+    == ((old self).is_new(log) and every known in old @flights {
       not known.is_same_as(log) or recording.is_better(log, known)
     })
 
@@ -231,7 +250,7 @@ fn Day.offer(edit self, log: Flight) -> Outcome {
     refused: @refused,
   })
 
-  claim if not (old self).has_loaded(log) and not has_flight(old @flights, log) {
+  claim if (old self).is_new(log) and not has_flight(old @flights, log) {
     identical(self, Day { ..old self, flights: @flights })
       and identical(@flights, old @flights + [log])
   }
@@ -239,6 +258,10 @@ fn Day.offer(edit self, log: Flight) -> Outcome {
   claim @has_loaded(log)
   claim every other: Flight {
     if (old self).has_loaded(other) { @has_loaded(other) }
+  }
+
+  claim every other: Flight {
+    if (old self).has_lookalike(other) { @has_lookalike(other) }
   }
 
   claim if (old self).has_loaded(log) { identical(self, old self) }
@@ -262,6 +285,8 @@ fn Day.offer(edit self, log: Flight) -> Outcome {
   @replaced.extend(rivals)
   :in_place_of(rivals.map(rival => rival.name))
 }
+
+spec fn Day.is_new(self, log: Flight) -> Bool { not @has_loaded(log) and not @has_lookalike(log) }
 
 fn Day.has_loaded(self, log: Flight) -> Bool {
   has_copy(@flights, log) or has_copy(@replaced, log) or has_copy(@refused, log)

@@ -63,6 +63,23 @@ pub fn Flight.of(name: Str, logged: [Fix], noise_level: NoiseLevel = usual_noise
     }
   }
 
+  // Other logs are told of an engine at just these times, so noise under the level plays no part.
+  claim if succeeds {
+    result.powered is some(samples) and every time: Int {
+      (any sample in samples { sample.time == time }) == any fix in logged {
+        fix.time == time and (fix.is_engine_on or fix.noise >= noise_level)
+      }
+    }
+  }
+
+  // What it's known again by doesn't depend on the level.
+  claim if succeeds {
+    result.takeoff == logged[0].time
+      and result.marks == marks_along(logged)
+      and result.sensor_checksum == sensor_checksum(logged)
+      and (result.usual_verdict else result.verdict()) == usual_verdict(logged)
+  }
+
   fixes = power.with_noise(logged, noise_level)
   var circlings = List<Circling>(), glides = List<List<Sample>>()
   spans = power.free_spans(fixes)
@@ -73,12 +90,12 @@ pub fn Flight.of(name: Str, logged: [Fix], noise_level: NoiseLevel = usual_noise
     circlings.append(found)
   }
 
-  takeoff = fixes[0]
+  takeoff = logged[0]
   Flight {
     name,
     date: solar_date(takeoff) else fail igc.Problem.no_date,
     takeoff: takeoff.time,
-    marks: marks_along(fixes),
+    marks: marks_along(logged),
     free_seconds: seconds_in(spans, fixes),
     circlings,
     glides,
@@ -229,9 +246,19 @@ fn Flight.has_track_of(self, other: Flight) -> Bool {
 
 // Says whether the two came from one log, under whatever name and whatever noise level.
 pub fn Flight.is_copy_of(self, other: Flight) -> Bool {
+  // So at the usual level, looks alone decide whether a log is new.
+  claim if result and @usual_verdict is none and other.usual_verdict is none { @looks_like(other) }
+
   @has_track_of(other)
     and could_be_equal(@sensor_checksum, other.sensor_checksum)
     and (@usual_verdict else @verdict()).agrees_with(other.usual_verdict else other.verdict())
+}
+
+pub proof fn is_known_at_any_level(names: [Text; 2], logged: [Fix], levels: [NoiseLevel; 2]) {
+  claim if Flight.of(names[0], logged, levels[0]) returns first
+      and Flight.of(names[1], logged, levels[1]) returns again {
+    first.is_copy_of(again)
+  }
 }
 
 // Says whether the two have one track and were judged the same, even if their sensors differ.

@@ -25,6 +25,12 @@ pub const usual_noise_level = 400
 
 // Returns the fixes with the engine also on wherever their noise reaches the level.
 pub fn with_noise(fixes: [Fix], level: NoiseLevel) -> List<Fix> {
+  claim result.size == fixes.size
+  claim every index, fix in fixes {
+    result[index].is_engine_on == (fix.is_engine_on or fix.noise >= level)
+      and identical(result[index], Fix { ..fix, is_engine_on: result[index].is_engine_on })
+  }
+
   fixes.map(fix => Fix { ..fix, is_engine_on: fix.is_engine_on or fix.noise >= level })
 }
 
@@ -249,4 +255,42 @@ pub fn free_spans(fixes: [Fix]) -> List<Span> {
 pub spec fn is_unpowered(fixes: [Fix], is_circling: [Bool], span: Span) -> Bool {
   0 <= span.start < span.end <= fixes.size
     and every now in span.start..span.end { has_glided(fixes, is_circling, now) }
+}
+
+// Whatever the level, a stretch of free flight has to pass every test that doesn't go by noise.
+pub proof fn no_level_hides_power(logged: [Fix], level: NoiseLevel) {
+  claim every span in free_spans(with_noise(logged, level)) {
+    is_unpowered(logged, circling_legs(with_noise(logged, level)), span)
+      and every fix in logged[span.start..span.end] { not fix.is_engine_on and fix.noise < level }
+  }
+
+  heard = with_noise(logged, level)
+  legs = circling_legs(heard)
+  prove every now in 0..logged.size {
+    if has_glided(heard, legs, now) { has_glided(logged, legs, now) }
+  } by {
+    glided_without_noise(logged, heard, legs, now)
+  }
+}
+
+proof fn glided_without_noise(logged: [Fix], heard: [Fix], is_circling: [Bool], now: Int) {
+  require heard.size == logged.size
+  require every index, fix in logged {
+    identical(heard[index], Fix { ..fix, is_engine_on: heard[index].is_engine_on })
+      and (heard[index].is_engine_on or not fix.is_engine_on)
+  }
+
+  claim if has_glided(heard, is_circling, now) { has_glided(logged, is_circling, now) }
+
+  prove every leg in 0..logged.size - 1 {
+    if track.could_be_flown(heard[leg], heard[leg + 1]) {
+      track.could_be_flown(logged[leg], logged[leg + 1])
+    }
+  }
+
+  prove every top in 0..=now {
+    if shows_no_power(heard, is_circling, top, now) {
+      shows_no_power(logged, is_circling, top, now)
+    }
+  }
 }
