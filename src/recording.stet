@@ -77,7 +77,9 @@ pub fn in_loading_order(logs: [Flight]) -> List<Flight> {
   claim is_permutation(result, logs)
 
   var best = List<Flight>(), beaten = List<Flight>()
-  for log in logs {
+  for done, log in logs {
+    invariant is_permutation(best + beaten, logs[..done])
+
     if logs.any(other => is_better(other, log)) { beaten.push(log) } else { best.push(log) }
   }
 
