@@ -2,7 +2,7 @@
 
 ## Open questions
 - **Should loading a log again, with another `--engine-noise`, judge it afresh?** It doesn't, because of rule 3. Otherwise a plain load of the season's folder would undo every level. To change a log's level, forget it first.
-- **If each of two logs shows an engine in a climb of the other, should MOP, RPM or an event outweigh noise?** They don't: length decides, and the winner's climb counts, as it did before `--engine-noise`. But a level can now bring that tie about, as when one log of a noisy cockpit was loaded at 400 and the other, which has MOP, is loaded at 700.
+- **If each of two logs shows an engine in a climb of the other, should MOP, RPM or an event always outweigh noise?** They do if either log was loaded with a level other than 400, since a level can bring that tie about (rule 14). Between two logs at 400, length decides as it always has (rule 15).
 
 ## Rules that must always hold
 1. A climb under tow or engine power never counts, within the limits that README.md gives.
@@ -18,7 +18,7 @@
 11. Each thermal that matches a forecast is in exactly one spot, whatever the order of loading.
 12. A spot's figures don't depend on where the cells' edges fall.
 13. `--height`, `--from`, `--within` and `--cup` never change a spot's figures, or the order of those shown.
-14. No `--engine-noise` hides a tow, or an engine that MOP, RPM or an event shows.
+14. No `--engine-noise` hides a tow, or an engine that MOP, RPM or an event shows, within the limits that README.md gives.
 15. A memory that's only ever loaded without `--engine-noise` gives the answers that it did before there was such an option.
 
 ## Other rules
@@ -47,6 +47,7 @@
 - A gap in a log holds none of the flight's minutes.
 - A day from an earlier release doesn't show when a log's engine ran, and gives its length only to the minute. A longer log doesn't replace one that was with it in a climb and wasn't in free flight, unless the longer one shows an engine in a climb of the saved one.
 - Such a day's log may have ended anywhere in its last minute. If a longer log climbs in that minute, the saved one is kept, unless it was itself soaring in that climb.
+- A log that was saved before there was `--engine-noise` doesn't say which sign its engine gave. Where signs are weighed, it comes above noise, and below MOP, RPM or an event.
 - A new log is only compared with those that count. So an engine in a log that doesn't count says nothing against a third log.
 - A log that was "already loaded" gets no second try when its rival is replaced, until a log of that flight is forgotten.
 - Within one load, a log goes last if another in that load is better.

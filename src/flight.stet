@@ -30,6 +30,7 @@ pub data Flight {
   powered: List<Sample>? = none,  // its fixes with the engine on
   logged_seconds: Int? = none,    // less any gaps
   sensor_checksum: u32? = none,   // of its noise and other signs of an engine, as they were logged
+  sensed: List<Sample>? = none,   // its fixes at which MOP, RPM or an event showed the engine
 
   // If it was loaded with another noise level, this is what the usual one would have made of it.
   // It's only for knowing the log again, even in a day that has no checksum of it.
@@ -72,6 +73,8 @@ pub fn Flight.of(name: Str, logged: [Fix], noise_level: NoiseLevel = usual_noise
     }
   }
 
+  claim if succeeds { result.has_own_noise_level() == (noise_level != 400) }
+
   // What it's known again by doesn't depend on the level.
   claim if succeeds {
     result.takeoff == logged[0].time
@@ -102,9 +105,12 @@ pub fn Flight.of(name: Str, logged: [Fix], noise_level: NoiseLevel = usual_noise
     powered: fixes.filter(fix => fix.is_engine_on).map(fix => sample_of(fix)),
     logged_seconds: seconds_along(fixes),
     sensor_checksum: sensor_checksum(logged),
+    sensed: logged.filter(fix => fix.is_engine_on).map(fix => sample_of(fix)),
     usual_verdict: if noise_level == usual_noise_level { none } else { usual_verdict(logged) },
   }
 }
+
+pub fn Flight.has_own_noise_level(self) -> Bool { @usual_verdict is not none }
 
 fn seconds_in(spans: [power.Span], fixes: [Fix]) -> Int {
   spans.sum(span => fixes[span.end - 1].time - fixes[span.start].time)
@@ -247,7 +253,9 @@ fn Flight.has_track_of(self, other: Flight) -> Bool {
 // Says whether the two came from one log, under whatever name and whatever noise level.
 pub fn Flight.is_copy_of(self, other: Flight) -> Bool {
   // So at the usual level, looks alone decide whether a log is new.
-  claim if result and @usual_verdict is none and other.usual_verdict is none { @looks_like(other) }
+  claim if result and not @has_own_noise_level() and not other.has_own_noise_level() {
+    @looks_like(other)
+  }
 
   @has_track_of(other)
     and could_be_equal(@sensor_checksum, other.sensor_checksum)

@@ -780,7 +780,7 @@ test "a day that was saved under the first rules is judged by today's" with scen
     expect read_file_bytes(file) == again.saved()
     expect again.counts == fresh.counts
     expect again.flights == fresh.flights.map(flight => {
-      Flight { ..flight, powered: none, logged_seconds: none, sensor_checksum: none }
+      Flight { ..flight, powered: none, logged_seconds: none, sensor_checksum: none, sensed: none }
     })
   })
 }

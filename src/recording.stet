@@ -11,9 +11,24 @@ pub fn is_better(ours: Flight, theirs: Flight) -> Bool {
   // has such a climb too.
   claim if result and shows_engine_in(theirs, ours) { shows_engine_in(ours, theirs) }
 
+  // Where a noise level was given, nothing less than MOP, RPM or an event makes up for one of them.
+  claim if result
+      and (ours.has_own_noise_level() or theirs.has_own_noise_level())
+      and shows_engine_in(theirs, ours)
+      and sign_in(theirs, ours) == :sensor {
+    sign_in(ours, theirs) == :sensor
+  }
+
   if not theirs.is_same_as(ours) { return false }
   we_show_engine = shows_engine_in(ours, theirs)
   if we_show_engine != shows_engine_in(theirs, ours) { return we_show_engine }
+
+  // If each shows one, a noise level may have brought that about, and it mustn't hide a surer sign.
+  if we_show_engine and (ours.has_own_noise_level() or theirs.has_own_noise_level()) {
+    (our_sign, their_sign) = (sign_in(ours, theirs), sign_in(theirs, ours))
+    if our_sign != their_sign { return Int(our_sign) > Int(their_sign) }
+  }
+
   holds_more(ours, theirs) and not may_have_heard_engine_in(theirs, ours)
 }
 
@@ -33,7 +48,20 @@ fn holds_more(ours: Flight, theirs: Flight) -> Bool {
 
 fn shows_engine_in(ours: Flight, theirs: Flight) -> Bool {
   powered = ours.powered else return false
-  theirs.climbs().any(climb => powered.any(sample => is_in_climb(sample, ours, climb, theirs)))
+  has_any_in_climbs(powered, ours, theirs)
+}
+
+// How a log shows an engine, from the least sure to the most. An older day doesn't say which.
+type Sign = noise | either | sensor
+
+// Takes a log that shows an engine in a climb of theirs.
+fn sign_in(ours: Flight, theirs: Flight) -> Sign {
+  sensed = ours.sensed else return :either
+  if has_any_in_climbs(sensed, ours, theirs) { :sensor } else { :noise }
+}
+
+fn has_any_in_climbs(samples: [Sample], ours: Flight, theirs: Flight) -> Bool {
+  theirs.climbs().any(climb => samples.any(sample => is_in_climb(sample, ours, climb, theirs)))
 }
 
 // Takes a sample from our log, and a climb from theirs. If the marks don't settle whether the two

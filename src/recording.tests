@@ -138,8 +138,10 @@ test "if each log hears an engine in a climb of the other, the longer is better"
   expect is_better(long, as_saved_earlier(short))
 }
 
+fn as_saved_last(log: Flight) -> Flight { Flight { ..log, sensor_checksum: none, sensed: none } }
+
 fn as_saved_earlier(log: Flight) -> Flight {
-  Flight { ..log, powered: none, logged_seconds: none, sensor_checksum: none }
+  Flight { ..as_saved_last(log), powered: none, logged_seconds: none }
 }
 
 test "an older day's log is kept if it heard an engine, and replaced if it plainly didn't" (
@@ -291,7 +293,7 @@ test "a log that's loaded again at any level changes nothing, whatever became of
 test "nor does one that an earlier release saved" (sensors: Sensors, drawn: NoiseLevel) {
   log = sensors.log("saved", usual_noise_level)
   var day = Day()
-  load_all(edit day, [each(Flight { ..log, sensor_checksum: none }, as_saved_earlier(log))])
+  load_all(edit day, [each(as_saved_last(log), as_saved_earlier(log))])
   before = day.saved()
   expect day.load([sensors.log("again", each(drawn, 100, 999))]) == [:known_as("saved")]
   expect day.saved() == before
@@ -314,7 +316,44 @@ test "another log of the very same track is no copy, and wins if its own level s
 test "at any level, an engine's own sensor replaces an earlier release's log that was deaf to it" {
   deaf = Sensors { noise: 30 }.log("deaf", usual_noise_level)
   var day = Day()
-  load_all(edit day, [each(Flight { ..deaf, sensor_checksum: none }, as_saved_earlier(deaf))])
+  load_all(edit day, [each(as_saved_last(deaf), as_saved_earlier(deaf))])
   recorder = Sensors { noise: 30, is_engine_on: true }.log("recorder", each(100, 400, 999))
   expect day.load([recorder]) == [:in_place_of(["deaf"])]
+}
+
+// A quiet engine runs in the first of two climbs, and the cockpit is noisy in the second.
+fn electric_log(name: Str, has_sensor: Bool, noise: Int, level: NoiseLevel, end: Int) -> Flight {
+  var glider = three_climbs([has_sensor, false])
+  for edit fix in glider.fixes[600..720] { fix.noise = noise }
+  Flight.of(name, track.flights(glider.fixes[..end])[0], level)
+}
+
+test "no level lets a longer log's noise outweigh an engine's own sensor" (
+  noises: [Noise; 2],
+  levels: [NoiseLevel; 2],
+) {
+  (short_level, long_level) = each((levels[0], levels[1]), (999, 400), (400, 100))
+  var short = electric_log("short", has_sensor: true, noises[0], short_level, end: 800)
+  var long = electric_log("long", has_sensor: false, noises[1], long_level, end: 1400)
+  if short_level == 400 and long_level == 400 { return }  // No level was given.
+
+  // The last release didn't save which sign an engine gave.
+  if each(false, true) {
+    if short_level == 400 { short = as_saved_last(short) }
+    if long_level == 400 { long = as_saved_last(long) }
+  }
+
+  var day = Day()
+  for log in each([short, long], [long, short]) { load_all(edit day, [log]) }
+  expect names(day) == ["short"]
+}
+
+test "with no level given, or noise in both, length still settles such a tie" {
+  long = electric_log("long", has_sensor: false, 550, usual_noise_level, end: 1400)
+  expect is_better(long, electric_log("short", has_sensor: true, 40, usual_noise_level, end: 800))
+
+  var glider = three_climbs([false, false])
+  for edit fix in glider.fixes[240..360] { fix.noise = 800 }
+  short = Flight.of("short", track.flights(glider.fixes[..800])[0], 700)
+  expect shows_engine_in(short, long) and is_better(long, short)
 }
