@@ -1229,6 +1229,7 @@ test "a log keeps its level until it's forgotten" with scenarios {
 table Concurrent | arguments: Str {
   load_a         | "load a.igc"
   load_b         | "load b.igc"
+  load_b_noisy   | "load b.igc --engine-noise 700"
   spots          | "spots --wind 000/0 --time 12:00"
   wind           | "wind 2026-06-14 270/10"
   forget         | "forget 2026-06-14 sled.igc"

@@ -61,6 +61,8 @@ assert "Gliders" in run("--memory", "contest", "day", "2026-05-01")
 assert "forgot 1 flight" in run("--memory", "contest", "forget", "2026-05-01", "7.igc")
 assert "on 1 of 1 day" in ask("contest")
 
+assert "100 new flights" in run("--memory", "loud", "load", "--engine-noise", "700", *glob.glob("*.igc"))
+
 # Each glider's second recorder stopped halfway, and is loaded first.
 assert "100 new flights" in run("--memory", "twice", "load", *glob.glob("*.half"))
 assert run("--memory", "twice", "load", *glob.glob("*.igc")).count("in place of") == 100
