@@ -36,3 +36,43 @@ Each of these was tried, follows a rule or a limit that's written down, and coul
 - **A gaggle keeps one wind.** Forty gliders kept one going for 2 h 40 min while the wind backed from west to south, and a forecast for the south has no spot.
 - **`--ground` is ignored if a log starts in the air and ends at rest.** After a landing 300 m above the airfield, the source moved 500 m in 10 knots.
 - **`forget` takes every file that was loaded under that name** on that day, such as two gliders' cards that each hold flight.igc.
+
+## 2027-01-09, at 6407fc1
+I looked where the review above didn't, and didn't try its bugs again. The code is the same, and the simulated gliders fly as they did there, except where I say otherwise.
+
+These gave no fault:
+- the edges of ENL, MOP and RPM, in a log with other extensions, other records and Latin-1 text
+- `spots`, `at`, `map` and `--cup` in the south and west, a log from a pipe, and a save that hit the limit on a file's size
+- memories that four earlier releases made, reloaded at three levels
+- 2,500 drawn climbs at 1 to 8 s a fix, in 0 to 30 knots. Of those that were found, all but 7 had their wind within 2 knots and their source within 300 m
+- 300 days of 50 five-hour flights, on which `spots` took 13 s
+
+### Bugs, worst first
+**1. A thermal is credited to the opposite wind, and to ground 2 km away, if a gaggle nearby has another wind.**
+- Input: 10 days with a sea-breeze front. Each day at 12:06, six gliders share a thermal in 270/10. About 5 km east of them, one glider climbs for 5 minutes at 2 m/s from 800 m, in 090/10. Ask `spots --time 13:00` for each wind.
+- Right: the lone glider's source, 52.2682,0.0164, is listed for 090/10 and not for 270/10 (rule 5). Its twelve circles show that wind plainly, and the program gives just that answer if its logs are loaded alone.
+- Got: `day` gives that thermal the wind **270/6**, and a source 2.2 km to the west. That ground gave no thermal, but it's listed for 270/10 as **dependable, 71%, 10 of 10**. For 090/10, "Nobody has flown in such conditions". There's no warning.
+- Also: if the wind turns instead, and the lone glider climbs in 090/10 half an hour after the six and in the same place, it gets 270/2 and a source 1.7 km off. NOTES.md's mean wind describes all this, but rule 5 makes no exception for it.
+
+**2. A climb of nearly three circles that gains 66 m isn't counted, and its ground can be rated poor.**
+- Input: a calm, and 10 days of 4 gliders, 40 minutes apart from 12:00. In free flight over one field, each circles for 66 s at 1 m/s, which is 2¾ circles of 24 s. It sinks at 2 m/s for a minute before and after, and later climbs somewhere else. Ask `at` for that field, with `--wind 000/0 --time 13:00`.
+- Right: dependable, 40 of 40. NOTES.md says that a climb is two circles or more that gain 30 m at 0.3 m/s or better, and any two of these circles gain 48 m. The program does say 40 of 40 if they circle for 96 s.
+- Got: no thermal there, and **poor, 0 of 40, on strong evidence**.
+- Also: with the usual sink around it, the field isn't marked down, but the climb is still lost. So is one of 60 s at 1 m/s, or of 72 s at 0.8 m/s.
+
+**3. A flight is skipped for having "over 8 s between fixes", although most of its fixes are 1 s apart.**
+- Input: a recorder that takes a fix every second while it circles, and every 10 s otherwise. The flight lasts 45 minutes, with three climbs of 2 minutes at 3 m/s. Of its 593 fixes, 232 are over 8 s from the one before.
+- Right: it loads, with 3 thermals. README.md skips a flight if *most* of its fixes are over 8 s apart, and here 39% are. Every circle is logged once a second.
+- Got: "skipped 1 flight with over 8 s between fixes, which can't show circling", exit code 0, and nothing saved.
+- Also: with climbs of 200 s it's still skipped, though only 30% are that far apart. With climbs of 4 minutes, the same recorder's log loads and gives its 3 thermals. So only its flights with the most circling count.
+
+### For the owner to decide
+Each of these was tried, follows a rule or a limit that's written down, and could hurt a user.
+- **Ground below a hilltop airfield is rated too well.** Empty crossings only count from 150 m above the airfield, but climbs count at any height. A source that worked for 10 of 40 gliders is mixed, 22%, if they cross it 200 m above the airfield. At 100 m, which may be far above a valley, it's dependable, 71%, 10 of 10. README.md's limit on level ground only speaks of misplaced sources.
+- **A second recorder whose clock is 7 s out makes a flight count twice.** At 30 m/s the logs are over 150 m apart. A powered climb then counts from the log with no sensor, though the other shows the engine. It's the same at 18 s, which is how far GPS time is from UTC. At 3 s it's right.
+- **Days on which nobody circled are left out, and `spots` doesn't say that any are waiting for `wind`.** Those are the worst days. With 8 of 10 days like that, a spot is dependable, 66%, 8 of 8. Once their wind is given it's mixed, 18%, 8 of 40. Only `load` and `day` mention it.
+- **One lucky climb outranks a well-tried source,** against the spirit of rule 6. A spot with 8 of 40 on strong evidence (18%) came 25th, below 22 spots with 1 of 1 (20%). So it wasn't in the default list of 10.
+- **A log that runs on to the next day, across a gap of over 12 hours, is all put on its first date,** with no warning. If the two days' flights are at the same time of day, one is lost.
+- **A barometer's faults are believed, though the GPS altitude is good.** One that drops to 0 in flight loses the later thermals, with no warning. One that reads 0 for most of the rest before takeoff, at a 700 m airfield, moved a source 1.8 km in 15 knots. In a log with no barometer, a single 00001 among the zeros gives "has no flight".
+- **A wide source is split up and marked down.** A square of 1.5 km, where 60% of visits found a thermal, became four spots of 17% to 31%. README.md only warns of a weak spot beside it.
+- **Hills move a source about as README.md says:** 500 m for 300 m of hill in 10 knots.
