@@ -1226,6 +1226,44 @@ test "a log keeps its level until it's forgotten" with scenarios {
   })
 }
 
+// Runs a test's commands on a machine that has these logs.
+fn with_logs(logs: [(Str, [u8])], scene: fn()) {
+  scenarios.run(main, autostart: false, files: logs, scene)
+}
+
+// Two days in 270/15, with sources of 2.5 and 0.7 m/s among thermals of 1.5 m/s.
+const strengths_logs = embed "../test/strengths/"
+
+test "in wind, a strong source and a weak one keep their empty crossings" with scenarios {
+  with_logs(strengths_logs, () => {
+    expect output_of("load {strengths_logs.map(((name, _)) => name).join(" ")}") == """
+      2026-05-01: 5 new flights. The day has 5 thermals, and 22 crossings that found nothing.
+        a1.igc  12:00  1 climb in 3 min of free flight
+        a2.igc  12:40  0 climbs in 4 min of free flight
+        a3.igc  13:20  0 climbs in 4 min of free flight
+        a4.igc  14:00  1 climb in 5 min of free flight
+        a5.igc  16:00  3 climbs in 10 min of free flight
+      2026-05-02: 5 new flights. The day has 5 thermals, and 22 crossings that found nothing.
+        b1.igc  12:00  0 climbs in 4 min of free flight
+        b2.igc  12:40  1 climb in 3 min of free flight
+        b3.igc  13:20  1 climb in 5 min of free flight
+        b4.igc  14:00  0 climbs in 4 min of free flight
+        b5.igc  16:00  3 climbs in 10 min of free flight
+
+      """
+    expect output_of("spots --wind 270/15 --time 13:00") == """
+      Wind 270/15 (within 6.75 kt), 12:00 to 15:00 UTC: flown on 2 of 2 days.
+
+      Source           Rating  Chance  Crossings    Days    Climb  Evidence
+      51.5912,-1.5126  mixed      20%     2 of 6  2 of 2  0.7 m/s  moderate
+      51.5618,-1.5078  mixed      16%     2 of 8  2 of 2  2.5 m/s  moderate
+
+      Crossings and Days give how many found a thermal. Unlisted ground may just be unknown.
+
+      """
+  })
+}
+
 table Concurrent | arguments: Str {
   load_a         | "load a.igc"
   load_b         | "load b.igc"
