@@ -1,4 +1,4 @@
-import ./air { Wind }
+import ./air { Degrees, Wind }
 import ./circling { Circling, Sample }
 import ./flight { Flight, Mark }
 import ./geo { Vector }
@@ -92,6 +92,54 @@ test "a crossing counts on a day that has nothing to say of any cell" {
   short = day_of([], [glide(0, 400, 650, 0)])
   expect short.counts.by_slot.is_empty()
   expect tallies([day_of([climb(0, 500, 0)]), short]) == [(1, 1)]
+}
+
+type Knots = Int where 0 <= it <= 40
+type Gain = Int where 35 <= it <= 600  // in a climb of 100 s
+type Height = Int where 200 <= it <= 3000
+
+test "sinking through a spot's lift marks it down, and passing it by doesn't, however strong it is" (
+  from_degrees: Degrees,
+  knots: Knots,
+  gains: [Gain; 3],
+  height: Height,
+  heading: Degrees,
+) {
+  forecast = Forecast { wind: Wind { from_degrees, knots }, hour: 12 }
+  wind = forecast.wind.velocity()
+
+  // The sources are 5 km apart across the wind. A glider that climbs is in air that rises 1 m/s
+  // faster.
+  sources = [0.0, 5000.0, -5000.0].map(metres => airfield.moved(toward(from_degrees + 90, metres)))
+  climbs = List.filled_by(3, index => {
+    at = sources[index].moved(wind.times(300.0 / (F64(gains[index]) / 100.0 + 1.0)))
+    Circling {
+      entry: Sample { time: noon, at, height: 300 },
+      exit: Sample {
+        time: noon + 100,
+        at: at.moved(wind.times(100.0)),
+        height: 300 + gains[index],
+      },
+    }
+  })
+
+  // Later, a glider passes the first source's lift at this distance.
+  (miss, blanks) = each((0.0, 1), (500.0, 1), (-700.0, 0))
+  passing = List.filled_by(13, step => {
+    now = height + 30 - 5 * step
+    lift = wind.times(F64(now) / (F64(gains[0]) / 100.0 + 1.0))
+    offset = toward(heading, 125.0 * F64(step - 6)).plus(toward(heading + 90, miss))
+    Sample { time: noon + 2000 + 5 * step, at: airfield.moved(lift.plus(offset)), height: now }
+  })
+
+  spots = all_spots([day_of(climbs, [passing])], forecast)
+  expect sources.map(source => nearest(spots, source)?.record.count.blanks else -1)
+    == [blanks, 0, 0]
+}
+
+fn toward(degrees: Int, metres: F64) -> Vector {
+  angle = F64(degrees).to_radians()
+  Vector { east: angle.sin(), north: angle.cos() }.times(metres)
 }
 
 fn spot_with(thermals: Size, blanks: Size, days: Size, source: Point = airfield) -> Spot {
