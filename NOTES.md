@@ -1,9 +1,5 @@
 # Notes
 
-## Open questions
-- **Should loading a log again, with another `--engine-noise`, judge it afresh?** It doesn't, because of rule 3. Otherwise a plain load of the season's folder would undo every level. To change a log's level, forget it first.
-- **If each of two logs shows an engine in a climb of the other, should MOP, RPM or an event always outweigh noise?** They do if either log was loaded with a level other than 400, since a level can bring that tie about (rule 14). Between two logs at 400, length decides as it always has (rule 15).
-
 ## Rules that must always hold
 1. A climb under tow or engine power never counts, within the limits that README.md gives.
 2. Gliders that circle together in one thermal are one event, and no forecast counts it twice. Rules 5 and 8 give way to this.
@@ -19,7 +15,8 @@
 12. A spot's figures don't depend on where the cells' edges fall.
 13. `--height`, `--from`, `--within` and `--cup` never change a spot's figures, or the order of those shown.
 14. No `--engine-noise` hides a tow, or an engine that MOP, RPM or an event shows, within the limits that README.md gives.
-15. A memory that's only ever loaded without `--engine-noise` gives the answers that it did before there was such an option.
+15. A memory that's only ever loaded without `--engine-noise` gives the answers that it would if there were no such option.
+16. Sinking through the place of a spot's lift marks it down alike, however strong that lift is.
 
 ## Other rules
 - Logs are IGC files. A damaged fix is skipped with a warning, and one that's marked invalid is skipped silently. A file that holds more than one log is refused.
@@ -39,7 +36,7 @@
 - Gaggles are taken in order of their start, and ties go by takeoff, then file name, then track. One joins the earliest thermal that has a climb close to any of its own, and that started at most 10 minutes before it. Otherwise it starts a new thermal.
 - A thermal counts once in each forecast whose wind it matches and whose hours hold the start of any of its climbs.
 - A thermal is free if it matches the forecast and isn't yet in a spot. The next spot's centre is the source of the free thermal that has the most other free ones within 300 m. Ties go to the earliest, by date and time, then the southernmost, then the westernmost. The spot's ground is everything within 600 m of that centre, and it takes the free thermals there.
-- A crossing is traced back to the ground just as a climb is, but ground that no glider has been directly over is never called poor.
+- A crossing is traced back to the ground just as a climb is, in the wind that it was flown in. For a spot that goes by the spot's own Climb, and for a cell by the day's median climb, or 1.5 m/s if there was none. But ground that no glider has been directly over is never called poor.
 - A crossing found nothing if it spent 10 s in the air from a cell or a spot's ground, above 150 m, and sank at 0.3 m/s or more. Flying straight through lift counts neither way.
 - The empty crossings of a cell or a spot's ground within 10 minutes of a first one count as one. Those within 5 minutes of any thermal from that ground don't count, even if it's another spot's or doesn't match the forecast.
 - Spots' grounds may overlap, and one crossing may count against each.

@@ -88,9 +88,13 @@ pub fn Air.wind_at(self, place: Sample) -> Vector {
 // Returns where air that's now at this place left the ground, if a glider would climb in it at this
 // rate.
 pub fn source_of(place: Sample, wind: Vector, climb_rate: F64) -> Point {
+  place.at.moved(wind.times(-age_at(place, climb_rate)))
+}
+
+// Returns how many seconds ago that air left the ground.
+pub fn age_at(place: Sample, climb_rate: F64) -> F64 {
   // Below the airfield, in a valley, the ground can't be far away.
-  age = F64(max(place.height, 0)) / (climb_rate + glider_sink)
-  place.at.moved(wind.times(-age))
+  F64(max(place.height, 0)) / (climb_rate + glider_sink)
 }
 
 // Returns where air that left the ground at this source is, once it has risen to this height.

@@ -128,7 +128,12 @@ pub fn Counts.of(flights: [Flight], day_air: Air) -> Counts {
     counts.add(slots[index], Count.of(found, found.source))
   }
 
-  for blank in crossing.blanks(flights, day_air, thermals, source => [source.cell()]) {
+  // A cell has no strength of its own, so its air is taken to rise as the day's thermals do.
+  blanks = crossing.blanks(flights, day_air, thermals, (place, wind) => {
+    [air.source_of(place, wind, day_air.typical_climb_rate).cell()]
+  })
+
+  for blank in blanks {
     invariant holds_thermals(counts, slots)
 
     conditions = Conditions.of(blank.wind, [blank.first.time])

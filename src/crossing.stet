@@ -1,9 +1,9 @@
 // Finds the crossings that found nothing. The rules are the same for any kind of ground, so the
-// caller says which grounds a point is on, and names them by a type G.
+// caller says which grounds the air at a place came from, in a wind, and names them by a type G.
 import ./air { Air }
 import ./circling { Sample }
 import ./flight { Flight }
-import ./geo { Point, Vector }
+import ./geo { Vector }
 import ./thermal { Thermal }
 
 // Below this height a pilot is landing, and has stopped looking for lift.
@@ -26,7 +26,7 @@ pub fn blanks<G: Key + Plain>(
   flights: [Flight],
   day_air: Air,
   thermals: [Thermal],
-  grounds_at: pure fn(Point) -> List<G>,
+  grounds_at: pure fn(Sample, Vector) -> List<G>,
 ) -> List<Pass<G>> {
   claim every pass in result {
     any flight in flights { searched(flight, day_air, pass.ground, grounds_at) }
@@ -44,7 +44,8 @@ pub fn blanks<G: Key + Plain>(
   }
 
   for found in thermals {
-    for ground in grounds_at(found.source) { by_ground.get_or_insert(ground, []).push(found) }
+    source = Sample { time: found.start, at: found.source, height: 0 }
+    for ground in grounds_at(source, found.wind) { by_ground.get_or_insert(ground, []).push(found) }
   }
 
   blanks_among(passes, by_ground)
@@ -54,7 +55,7 @@ pub spec fn searched<G: Key + Plain>(
   flight: Flight,
   day_air: Air,
   ground: G,
-  grounds_at: pure fn(Point) -> List<G>,
+  grounds_at: pure fn(Sample, Vector) -> List<G>,
 ) -> Bool {
   any glide in flight.glides { meets_air_from(glide, day_air, ground, grounds_at) }
 }
@@ -64,13 +65,11 @@ spec fn meets_air_from<G: Key + Plain>(
   glide: [Sample],
   day_air: Air,
   ground: G,
-  grounds_at: pure fn(Point) -> List<G>,
+  grounds_at: pure fn(Sample, Vector) -> List<G>,
 ) -> Bool {
   any sample in glide {
     any other in glide {
-      sample.height >= 150
-        and grounds_at(air.source_of(sample, day_air.wind_at(other), day_air.typical_climb_rate))
-          .has(ground)
+      sample.height >= 150 and grounds_at(sample, day_air.wind_at(other)).has(ground)
     }
   }
 }
@@ -86,7 +85,7 @@ fn Pass.found_nothing(self) -> Bool {
 fn passes_along<G: Key + Plain>(
   glide: [Sample],
   day_air: Air,
-  grounds_at: pure fn(Point) -> List<G>,
+  grounds_at: pure fn(Sample, Vector) -> List<G>,
 ) -> List<Pass<G>> {
   claim every pass in result { meets_air_from(glide, day_air, pass.ground, grounds_at) }
 
@@ -101,7 +100,7 @@ fn passes_along<G: Key + Plain>(
       invariant every pass in going { meets_air_from(glide, day_air, pass.ground, grounds_at) }
 
       grounds: List<G> = if sample.height >= min_search_height {
-        grounds_at(air.source_of(sample, wind, day_air.typical_climb_rate))
+        grounds_at(sample, wind)
       } else {
         []
       }

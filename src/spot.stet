@@ -6,8 +6,8 @@ import ./crossing
 import ./day { Day }
 import ./geo { Cell, Point }
 import ./ground
-import ./nearby { Nearby }
 import ./outlook { Forecast }
+import ./plume { Plume, Plumes }
 import ./rating { Rating, Record }
 import ./thermal { Thermal }
 
@@ -30,17 +30,23 @@ fn all_spots(days: [Day], forecast: Forecast) -> List<Spot> {
   if sightings.is_empty() { return [] }
 
   grounds = ground.gather(sightings.map(seen => seen.thermal))
-  centres = Nearby(grounds.map(one => one.centre), ground.radius)
+  members = grounds.map(one => one.members.map(index => sightings[index]))
+
+  // A spot's Climb comes from its thermals alone, and says where its lift is at a glide's height.
+  plumes = Plumes(List.filled_by(grounds.size, number => {
+    centre = grounds[number].centre
+    Plume { centre, climb_rate: Spot.of(centre, members[number], blank_days: []).climb_rate }
+  }))
+
   blanks =
-    parallel.filled_by(days.size, day => blanks_on(days[day], thermals[day], centres, forecast))
+    parallel.filled_by(days.size, day => blanks_on(days[day], thermals[day], plumes, forecast))
   var blank_days = List.filled(grounds.size, List<Size>())
   for day, numbers in blanks {
     for number in numbers { blank_days[number].push(day) }
   }
 
   List.filled_by(grounds.size, number => {
-    members = grounds[number].members.map(index => sightings[index])
-    Spot.of(grounds[number].centre, members, blank_days[number])
+    Spot.of(grounds[number].centre, members[number], blank_days[number])
   })
 }
 
@@ -65,10 +71,10 @@ fn matches(found: Thermal, forecast: Forecast) -> Bool {
 
 // Returns the number of a ground for each empty crossing of it that matches the forecast. It takes
 // all the day's thermals, since one that doesn't match still excuses a crossing.
-fn blanks_on(day: Day, thermals: [Thermal], centres: Nearby, forecast: Forecast) -> List<Size> {
+fn blanks_on(day: Day, thermals: [Thermal], plumes: Plumes, forecast: Forecast) -> List<Size> {
   day_air = day.air() else return []
   crossing
-    .blanks(day.flights, day_air, thermals, source => centres.around(source))
+    .blanks(day.flights, day_air, thermals, (place, wind) => plumes.at(place, wind))
     .filter(blank => forecast.is_like(Conditions.of(blank.wind, [blank.first.time])))
     .map(blank => blank.ground)
 }
