@@ -1264,6 +1264,31 @@ test "in wind, a strong source and a weak one keep their empty crossings" with s
   })
 }
 
+// Four gliders circle in 270/10, and one climbs 5 km east of them in 090/10.
+const front_logs = embed "../test/front/"
+
+test "a thermal beyond a sea-breeze front has its own wind and source" with scenarios {
+  with_logs(front_logs, () => {
+    expect output_of("load w1.igc w2.igc w3.igc w4.igc east.igc").starts_with(
+      "2026-05-01: 5 new flights. The day has 2 thermals, and 0 crossings that found nothing.\n"
+    )
+    expect output_of("day 2026-05-01") == """
+      2026-05-01: The day has 2 thermals, and 0 crossings that found nothing.
+
+        w1.igc    12:03  1 climb in 4 min of free flight
+        w2.igc    12:03  1 climb in 4 min of free flight
+        w3.igc    12:04  1 climb in 4 min of free flight
+        w4.igc    12:04  1 climb in 4 min of free flight
+        east.igc  12:05  1 climb in 4 min of free flight
+
+      From   To     Source           Wind      Climb  Gliders
+      12:05  12:11  51.5588,-1.5260  270/10  2.0 m/s        4
+      12:07  12:12  51.5588,-1.4143  090/10  2.0 m/s        1
+
+      """
+  })
+}
+
 table Concurrent | arguments: Str {
   load_a         | "load a.igc"
   load_b         | "load b.igc"
