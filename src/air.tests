@@ -39,6 +39,32 @@ test "a long climb corrects a short one's drift" {
   expect wind_from(circlings, noon) is some(wind) and wind.east.is_near(5.25, 0.01)
 }
 
+type Component = Int where -10 <= it <= 10  // in metres per second
+type Minute = Int where 0 <= it < 120
+type Seconds = Int where 20 <= it <= 200
+data Drawn { minute: Minute, seconds: Seconds, east: Component, north: Component }
+
+test "wherever a glider is, it's given a wind that was measured, if any two are over 5 knots apart" (
+  first: Drawn,
+  others: List<Drawn>,
+  minute: Minute,
+) {
+  circlings = ([first] + others.first_items(5)).map(one => {
+    drifting(noon + 60 * one.minute, one.seconds, Vector {
+      east: F64(one.east),
+      north: F64(one.north),
+    })
+  })
+
+  winds = circlings.map(turns => turns.wind())
+  wind = wind_from(circlings, noon + 60 * minute) else panic("they circled")
+  if winds.any(a => winds.any(b => in_knots(a.minus(b)).length() > 5.0)) {
+    expect winds.has(wind)
+  } else {
+    expect winds.all(measured => in_knots(measured.minus(wind)).length() <= 5.0)
+  }
+}
+
 test "a reported wind is used only if nobody circled" {
   reported = Wind { from_degrees: 180, knots: 20 }
   expect wind_from([], noon) is none

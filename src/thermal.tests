@@ -105,3 +105,41 @@ test "a thermal has the ground and the wind of its lowest climb" {
   expect found.wind == westerly
   expect found.source.distance_to(airfield.moved(Vector { east: -600.0, north: 300.0 })) < 1.0
 }
+
+type Knots = Int where 0 <= it <= 25
+type Circles = Int where 4 <= it <= 15
+type Gaggle = Int where 1 <= it <= 4
+type Delay = Int where 400 <= it <= 3600
+type Kilometres = Int where 5 <= it <= 30
+
+// Its circles start around one place, which is this far north of the airfield, in any wind.
+fn circler(wind: Vector, delay: Int, north: F64, turns: Int) -> Pilot {
+  var glider = launched(wind, noon + delay, Vector { north }.minus(wind.times(180.0)))
+  glider.circle(turns)
+  glider.glide(30)
+  glider
+}
+
+test "a climb of a minute has the wind and source that it has alone, beside a gaggle in another wind" (
+  directions: [air.Degrees; 2],
+  speeds: [Knots; 2],
+  turns: Circles,
+  gaggle: Gaggle,
+  delay: Delay,
+  apart: Kilometres,
+) {
+  ours = air.Wind { from_degrees: directions[0], knots: speeds[0] }.velocity()
+  var theirs = air.Wind { from_degrees: directions[1], knots: speeds[1] }.velocity()
+  if air.in_knots(theirs.minus(ours)).length() < 6.0 { theirs = ours.plus(Vector { east: 3.1 }) }
+
+  // It's beyond a front, or over the same place once the wind has turned.
+  lone = each(circler(ours, 0, 1000.0 * F64(apart), turns), circler(ours, delay, 0.0, turns))
+  others = List.filled_by(gaggle, index => circler(theirs, 24 * index, 0.0, turns: 8))
+  [alone] = thermals_of([lone]) else panic("it climbed once")
+
+  // Air that hardly moves is still where the gaggle left it, and then the thermal is theirs.
+  if air.in_knots(theirs).length() < 6.0 and alone.start > noon + 400 { return }
+  expect thermals_of(others + [lone]).any(found => {
+    found.wind.minus(alone.wind).length() < 0.01 and found.source.distance_to(alone.source) < 5.0
+  })
+}
