@@ -1,5 +1,8 @@
 # Notes
 
+## Open questions
+- **Is "a climb of a minute" measured as its 30 m is?** It is, between the middles of its first and last circles, since that's all that a saved day has. So it takes about 100 s of circling for a climb to keep its own wind.
+
 ## Rules that must always hold
 1. A climb under tow or engine power never counts, within the limits that README.md gives.
 2. Gliders that circle together in one thermal are one event, and no forecast counts it twice. Rules 5 and 8 give way to this.
@@ -30,8 +33,10 @@
 - Free flight starts once the glider has lost 40 m. It has to lose that again after an engine has run, after it gains 150 m without circling, and after a jump or a gap of over 15 s in the log.
 - A climb is two circles or more, each within 45 s and 1,000 m, that gain 30 m at 0.3 m/s or better.
 - The wind in a glider's circles is their drift, less what its speeds over the ground show that the pilot steered. Flights that were saved before this was measured keep their plain drift.
-- The wind at a place is the mean of that over the day's circles, in which the long and the nearby count most. A thermal is taken to rise 1 m/s faster than gliders climb in it, and is traced from its lowest climb.
-- Climbs are close if they're within 10 minutes of each other, and within 600 m in the drifting air or at the ground.
+- If a day's circles all agree within 5 knots, as velocities, the wind at a place is their mean, in which the long and the nearby count most.
+- Otherwise none of that day's winds are blended. A climb of a minute or more has its own. A shorter climb or a glide has that of the nearest such climb, or of the nearest circles if the day has no such climb. Half an hour is as far as 10 km, a climb is taken at its nearest moment, and a glide takes its wind afresh about every 2 minutes.
+- A thermal is taken to rise 1 m/s faster than gliders climb in it, and is traced from its lowest climb.
+- Climbs are close if they're within 10 minutes of each other, and within 600 m in the drifting air or at the ground. If their winds differ by over 5 knots, they're only close at the ground if they're going on at the same moment, as rule 2 needs.
 - Close climbs that are going on at the same moment are one gaggle, however long they overlap one after another, and even if one starts in the second that another ends. A lone climb is a gaggle too. A gaggle is never split.
 - Gaggles are taken in order of their start, and ties go by takeoff, then file name, then track. One joins the earliest thermal that has a climb close to any of its own, and that started at most 10 minutes before it. Otherwise it starts a new thermal.
 - A thermal counts once in each forecast whose wind it matches and whose hours hold the start of any of its climbs.

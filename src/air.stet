@@ -9,6 +9,11 @@ const glider_sink = 1.0
 // This stands in for the day's climbs, if there were none.
 const usual_climb_rate = 1.5
 
+const max_blend_knots = 5.0
+
+// A climb that lasts this long shows its wind well enough by itself.
+const long_climb_seconds = 60.0
+
 const knots_per_metre_per_second = 3600.0 / 1852.0
 
 // The wind as a forecast gives it, in knots, and by the direction that it comes from.
@@ -43,46 +48,90 @@ pub fn Wind.of(velocity: Vector) -> Wind {
 
 pub fn in_knots(velocity: Vector) -> Vector { velocity.times(knots_per_metre_per_second) }
 
-// A circling, with what it says about the wind.
-data Sounding { at: Point, time: Int, wind: Vector, seconds: F64 }
-
-pub type Air {
-  soundings: List<Sounding>,
-  reported: Vector,  // only used if there are no soundings
-  pub readonly typical_climb_rate: F64,
+// Says whether two winds may be blended. A mean of any others could be a wind that blew nowhere.
+pub fn winds_agree(a: Vector, b: Vector) -> Bool {
+  in_knots(a.minus(b)).length() <= max_blend_knots
 }
+
+// A circling, with what it says about the wind.
+data Sounding { turns: Circling, wind: Vector }
+
+type Winds =
+  | reported(Vector)           // Nobody circled.
+  | agreeing(List<Sounding>)   // These are all the day's circles.
+  | differing(List<Sounding>)  // These are its long climbs, or all its circles if it has none.
+
+pub type Air { winds: Winds, pub readonly typical_climb_rate: F64 }
 
 // Takes all of a day's circlings. If there are none, the wind has to have been reported.
 pub fn Air.of(circlings: [Circling], reported: Wind?) -> Air? {
-  if circlings.is_empty() and reported is none { return none }
   var rates = circlings.filter(turns => turns.is_climb()).map(climb => climb.climb_rate())
   rates.sort_by(rate => rate)
   Air {
-    soundings: circlings.map(turns => Sounding {
-      at: turns.entry.at,
-      time: turns.entry.time,
-      wind: turns.wind(),
-      seconds: turns.seconds(),
-    }),
-    reported: reported?.velocity() else Vector {},
+    winds: if circlings.is_empty() {
+      :reported((try reported).velocity())
+    } else {
+      winds_in(circlings)
+    },
     typical_climb_rate: rates.get(rates.size / 2) else usual_climb_rate,
   }
 }
 
-// Returns the mean wind in the day's circles, in which the long and the nearby count most. A long
-// climb mostly gets its own wind. A short one's is less exact, so it borrows from its neighbours.
+fn winds_in(circlings: [Circling]) -> Winds {
+  soundings = circlings.map(turns => Sounding { turns, wind: turns.wind() })
+  if soundings.all(a => soundings.all(b => winds_agree(a.wind, b.wind))) {
+    return :agreeing(soundings)
+  }
+
+  long = soundings.filter(sounding => is_long_climb(sounding.turns))
+  :differing(if long.is_empty() { soundings } else { long })
+}
+
+fn is_long_climb(turns: Circling) -> Bool {
+  turns.is_climb() and turns.seconds() >= long_climb_seconds
+}
+
+// Returns the wind that a climb is credited to.
+pub fn Air.wind_in(self, climb: Circling) -> Vector {
+  if @winds is :differing(_) and is_long_climb(climb) {
+    climb.wind()
+  } else {
+    @wind_at(climb.entry)
+  }
+}
+
 pub fn Air.wind_at(self, place: Sample) -> Vector {
-  if @soundings.is_empty() { return @reported }
+  match @winds {
+    :reported(wind) => wind
+    :agreeing(soundings) => mean_wind(soundings, place)
+    :differing(soundings) => nearest_wind(soundings, place)
+  }
+}
+
+// The long and the nearby count most. A long climb mostly gets its own wind. A short one's is less
+// exact, so it borrows from its neighbours.
+fn mean_wind(soundings: [Sounding], place: Sample) -> Vector {
   var total = Vector {}, total_weight = 0.0
-  for sounding in @soundings {
-    half_hours = F64(sounding.time - place.time) / 1800.0
-    tens_of_km = sounding.at.distance_to(place.at) / 10_000.0
-    weight = sounding.seconds / (1.0 + half_hours * half_hours + tens_of_km * tens_of_km).powi(2)
+  for sounding in soundings {
+    weight = sounding.turns.seconds() / remoteness(sounding.turns.entry, place).powi(2)
     total = total.plus(sounding.wind.times(weight))
     total_weight += weight
   }
 
   total.times(1.0 / total_weight)
+}
+
+// A climb may last a long time, so it's taken at its nearest moment.
+fn nearest_wind(soundings: [Sounding], place: Sample) -> Vector {
+  nearest = soundings.min_by(sounding => remoteness(sounding.turns.nearest_to(place.time), place))
+  nearest?.wind else panic("winds only differ if somebody circled")
+}
+
+// This is 1 for the same place and time. Half an hour adds as much as 10 km does.
+fn remoteness(from: Sample, to: Sample) -> F64 {
+  half_hours = F64(from.time - to.time) / 1800.0
+  tens_of_km = from.at.distance_to(to.at) / 10_000.0
+  1.0 + half_hours * half_hours + tens_of_km * tens_of_km
 }
 
 // Returns where air that's now at this place left the ground, if a glider would climb in it at this

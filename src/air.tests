@@ -35,8 +35,43 @@ test "the wind follows a change during the day" {
 }
 
 test "a long climb corrects a short one's drift" {
-  circlings = [drifting(noon, 25, Vector { east: 8.0 }), drifting(noon, 275, Vector { east: 5.0 })]
-  expect wind_from(circlings, noon) is some(wind) and wind.east.is_near(5.25, 0.01)
+  circlings = [drifting(noon, 25, Vector { east: 7.4 }), drifting(noon, 275, Vector { east: 5.0 })]
+  expect wind_from(circlings, noon) is some(wind) and wind.east.is_near(5.2, 0.01)
+}
+
+// Returns the eastward wind that each of a day's climbs is given, in tenths of a metre per second.
+fn winds_in_climbs(climbs: [Circling]) -> List<Int> {
+  day_air = Air.of(climbs, none) else panic("they circled")
+  climbs.map(climb => rounded(10.0 * day_air.wind_in(climb).east))
+}
+
+test "where winds differ, a climb of a minute has its own, and a shorter one has that climb's" {
+  long = drifting(noon, 275, Vector { east: 5.0 })
+  expect winds_in_climbs([long, drifting(noon, 60, Vector { east: 8.0 })]) == [50, 80]
+  expect winds_in_climbs([long, drifting(noon, 59, Vector { east: 8.0 })]) == [50, 50]
+}
+
+test "circles that don't climb give no wind to others then, unless there's no long climb" {
+  var sinking = drifting(noon, 200, Vector { east: -5.0 })
+  sinking.exit.height = 400
+  long = drifting(noon + 3600, 100, Vector { east: 5.0 })
+  short = drifting(noon + 3600, 40, Vector { east: 5.0 })
+  expect wind_from([sinking, long], noon) == long.wind()
+  expect wind_from([sinking, short], noon) == sinking.wind()
+  expect winds_in_climbs([short, drifting(noon, 40, Vector { east: -5.0 })]) == [50, -50]
+}
+
+test "a glide goes by the nearest long climb in time and place, however long ago that began" {
+  here = drifting(noon, 1800, Vector { east: 1.0 })
+  var beyond = drifting(noon + 1800, 100, Vector { east: -5.0 })
+  beyond.entry.at = beyond.entry.at.moved(Vector { north: 5000.0 })
+  beyond.exit.at = beyond.exit.at.moved(Vector { north: 5000.0 })
+  later = drifting(noon + 3600, 100, Vector { north: 5.0 })
+  expect wind_from([beyond, later, here], noon + each(-600, 1700, 1900)) == here.wind()
+  expect wind_from([beyond, here, later], noon + 2800) == later.wind()
+
+  there = Sample { ..beyond.entry, time: noon + 1500 }
+  expect Air.of([here, later, beyond], none)?.wind_at(there) == beyond.wind()
 }
 
 type Component = Int where -10 <= it <= 10  // in metres per second

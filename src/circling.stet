@@ -45,6 +45,18 @@ pub fn Circling.wind(self) -> Vector {
   @drift().minus(steered.times(steering_step))
 }
 
+// Returns where the circles were at this time, or else at the end of them that's nearer to it.
+pub fn Circling.nearest_to(self, time: Int) -> Sample {
+  if time <= @entry.time { return @entry }
+  if time >= @exit.time { return @exit }
+  seconds = F64(time - @entry.time)
+  Sample {
+    time,
+    at: @entry.at.moved(@drift().times(seconds)),
+    height: @entry.height + rounded(@climb_rate() * seconds),
+  }
+}
+
 pub fn Circling.is_climb(self) -> Bool {
   @exit.height - @entry.height >= min_gain and @climb_rate() >= min_climb_rate
 }

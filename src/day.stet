@@ -11,7 +11,7 @@ import ./recording
 import ./thermal { Thermal }
 
 // Raise this whenever the same flights would be counted differently. Saved days then follow.
-const current_rules = 2
+const current_rules = 3
 
 pub type Day {
   pub readonly flights: List<Flight> = [],  // the logs that count

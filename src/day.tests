@@ -38,13 +38,26 @@ test "a day reads back exactly as it was saved" {
   expect bytes.try_decode<Day>(bytes.encode(day)) == day
 }
 
-// The second rules saved this for `demo/season.py logs 1 16 20`. When `current_rules` is raised,
-// put a day that the new rules saved beside it, and test both.
-const saved_club_day: [u8] = embed "../test/second-rules.day"
+// The second rules saved these for `demo/season.py logs 1 16 20`. The first is from an early
+// release, and has three sets of circles whose winds are far from the rest.
+const second_rules_day: [u8] = embed "../test/second-rules.day"
+const agreeing_day: [u8] = embed "../test/second-rules-agreeing.day"
+
+test "a saved day keeps its counts if its circles all agree, and is counted afresh if they don't" {
+  (saved, is_kept) = each((agreeing_day, true), (second_rules_day, false))
+  day = Day.read(saved) else panic("a saved day has to stay readable")
+  expect day.flights.size == 16
+  expect day.counts == counts_for(day.flights, day.reported_wind)
+  expect (day.counts == decode(saved)?.counts) == is_kept
+}
+
+// The third rules saved this for those logs and test/front/. When `current_rules` is raised, put a
+// day that the new rules saved beside these, and test them all.
+const saved_club_day: [u8] = embed "../test/third-rules.day"
 
 test "the way that flights are counted can't change unless current_rules is raised" {
   day = Day.read(saved_club_day) else panic("a saved day has to stay readable")
-  expect day.flights.size == 16
+  expect day.flights.size == 21
   expect day.counts == counts_for(day.flights, day.reported_wind)
   expect decode(saved_club_day)?.rules == current_rules
 }

@@ -1289,6 +1289,19 @@ test "a thermal beyond a sea-breeze front has its own wind and source" with scen
   })
 }
 
+// The second rules saved this for those logs, and gave every thermal a west wind.
+const blended_front_day: [u8] = embed "../test/second-rules-front.day"
+
+test "so it has in a day that was saved with its winds blended" with scenarios {
+  question = each("day 2026-05-01", "map --wind 090/10 --time 12:00")
+  with_logs(front_logs, () => {
+    _ = output_of("load w1.igc w2.igc w3.igc w4.igc east.igc")
+    fresh = output_of(question)
+    write_file("thermal-memory/2026-05-01.day", blended_front_day)
+    expect output_of(question) == fresh
+  })
+}
+
 table Concurrent | arguments: Str {
   load_a         | "load a.igc"
   load_b         | "load b.igc"

@@ -80,7 +80,7 @@ fn climbs_of(flights: [Flight], day_air: Air) -> List<Climb> {
   var climbs = List<Climb>()
   for index, flight in flights {
     for turns in flight.climbs() {
-      climbs.push(Climb { flight: index, turns, wind: day_air.wind_at(turns.entry) })
+      climbs.push(Climb { flight: index, turns, wind: day_air.wind_in(turns) })
     }
   }
 
@@ -418,6 +418,11 @@ fn is_in_same_air(earlier: Climb, later: Climb) -> Bool {
 // Or it may stand over its source, leaning downwind. Both climbs are traced at one rate, since two
 // pilots get different rates from the same thermal.
 fn is_in_same_plume(earlier: Climb, later: Climb) -> Bool {
+  // Once the wind has turned, there's another plume. But gliders that climb at the same moment may
+  // be in one, with the wind changing on the way up between them.
+  is_afterward = later.turns.entry.time > earlier.turns.exit.time
+  if is_afterward and not air.winds_agree(earlier.wind, later.wind) { return false }
+
   wind = earlier.wind.plus(later.wind).times(0.5)
   rate = (earlier.turns.climb_rate() + later.turns.climb_rate()) / 2.0
   source = source_of(earlier.turns.entry, wind, rate)

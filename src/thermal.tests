@@ -98,6 +98,18 @@ test "climbs are close up to 600 m and 10 minutes apart" {
   expect not is_close(first, climb_at(north: 0, start: 721))
 }
 
+test "a climb in the same place isn't in the same plume once the wind has turned" {
+  first = climb_at(north: 0, start: 0, wind: westerly)
+  expect is_close(first, climb_at(north: 0, start: 400, wind: westerly))
+  expect not is_close(first, climb_at(north: 0, start: 400, wind: westerly.times(-1.0)))
+}
+
+test "but two gliders in one plume at once are one thermal, though the wind is stronger aloft" {
+  low = climb_at(north: 0, start: 0, height: 400, wind: Vector { north: 5.0 })
+  high = climb_at(north: 2200, start: 0, height: 1400, wind: Vector { north: 8.2 })
+  expect is_together(low, high)
+}
+
 test "a thermal has the ground and the wind of its lowest climb" {
   lowest = climb_at(north: 300, start: 60, height: 300, wind: westerly)
   found =
@@ -107,7 +119,7 @@ test "a thermal has the ground and the wind of its lowest climb" {
 }
 
 type Knots = Int where 0 <= it <= 25
-type Circles = Int where 4 <= it <= 15
+type Circles = Int where 5 <= it <= 15  // Four are measured as under a minute.
 type Gaggle = Int where 1 <= it <= 4
 type Delay = Int where 400 <= it <= 3600
 type Kilometres = Int where 5 <= it <= 30
