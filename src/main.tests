@@ -398,6 +398,19 @@ test "a log with a fix every 9 or 10 s is skipped, and one every 8 s is counted"
   })
 }
 
+// It has a fix every second in circles, and every 10 s otherwise.
+const mixed_log: [u8] = embed "../test/mixed.igc"
+
+test "a log that's only sparse between its climbs is loaded" with scenarios {
+  with_logs([("mixed.igc", mixed_log)], () => {
+    expect output_of("load mixed.igc") == """
+      2026-05-01: 1 new flight. The day has 3 thermals, and 26 crossings that found nothing.
+        mixed.igc  12:00  3 climbs in 24 min of free flight
+
+      """
+  })
+}
+
 type Interval = Int where 1 <= it <= 30
 type Breeze = Int where 0 <= it <= 8
 type CircleSeconds = Int where 20 <= it <= 35
