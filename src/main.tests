@@ -431,6 +431,41 @@ test "at any interval, an ordinary climb is found or its flight is skipped" (
   })
 }
 
+type Stretch = Int where 1 <= it <= 100
+data Pace { interval: Interval, fixes: Stretch }
+
+test "a flight is skipped just if most of its fixes in the file are over 8 s from the one before" (
+  paces: [Pace; 3],
+) with scenarios {
+  // The recorder rests for 50 fixes, which aren't the flight's, and takes one every 10 s on tow.
+  on_ground = each(3, 30)
+  var intervals = List.filled(12, 10)
+  for pace in paces {
+    intervals.append(List.filled(pace.fixes, Int(pace.interval)))
+  }
+
+  var glider = Pilot()
+  glider.wait(50 * on_ground - 30)
+  takeoff = glider.fixes.size
+  glider.fly(120, climb: 6.25, airspeed: 35.0)
+  glider.fly(intervals.sum(), climb: 0.0)
+
+  var logged = List.filled_by(51, index => glider.fixes[index * on_ground]), at = takeoff
+  for interval in intervals {
+    at += interval
+    logged.push(glider.fixes[at])
+  }
+
+  glider.fixes = logged
+  is_skipped = 2 * intervals.count(interval => interval > 8) > intervals.size + 1
+  with_tool(() => {
+    write_file("c.igc", glider.igc(1))
+    result = run_command("load c.igc")
+    expect result.stderr == if is_skipped { too_sparse } else { "" }
+    expect result.stdout.contains("1 new flight") == not is_skipped
+  })
+}
+
 test "a log that's all in the air needs --ground" with scenarios {
   with_tool(() => {
     var glider = flown(noon, turns: 6)
