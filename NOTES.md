@@ -26,6 +26,7 @@
 - A fix is damaged if its clock is over 10 minutes from those of the two fixes on each side. Any other is put within 12 hours of the fix before it, but never before the log's date.
 - Height is the pressure altitude, or the GPS altitude if the pressure never changes. The ground is where the glider rested before takeoff, or else after landing, or else `load --ground METRES`.
 - A log is cut into flights wherever the glider stands still, even if it's hovering in a strong wind, but not at a gap in the log above 100 m. A flight has to last 2 minutes and reach 100 m.
+- A flight is skipped if more than half of its fixes, as the file has them, are over 8 s from the one before. Fixes from before its takeoff or after its landing play no part.
 - A flight that was saved with 9 or 10 s between its fixes still counts.
 - A flight belongs to the date at its takeoff by the sun, and not by UTC.
 - An engine is on if ENL is at its load's level or more, if MOP is 400 or more, if RPM is 100 or more, or between the events EON and EOF.

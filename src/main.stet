@@ -269,7 +269,8 @@ fn print_all(summaries: [Text]) {
 fn read_flights(file: cli.File, options: Load) -> List<Flight> {
   log = igc.read(io.read(file.path()))
   tracks = track.flights(log.fixes, options.ground)
-  flights = tracks.filter(track.can_show_circling)
+  flights = tracks
+    .filter(fixes => track.can_show_circling(fixes, log.fixes))
     .map(fixes => Flight.of(file.text(), fixes, options.engine_noise))
   if log.damaged_lines > 0 {
     warn(file, "skipped {log.damaged_lines.with_noun("damaged fix", "damaged fixes")}")

@@ -129,14 +129,17 @@ fn is_flight(fixes: [Fix]) -> Bool {
     and fixes[fixes.size - 1].time - fixes[0].time >= min_flight_seconds
 }
 
-// A flight that can't would only ever count against the ground that it crossed.
-pub fn can_show_circling(flight: [Fix]) -> Bool {
+// A flight that can't would only ever count against the ground that it crossed. This goes by the
+// log that the flight was cut from, since thinning leaves out only the fixes that are close.
+pub fn can_show_circling(flight: [Fix], log: [Fix]) -> Bool {
+  start = log.partition_point(fix => fix.time < flight[0].time)
+  end = log.partition_point(fix => fix.time < flight[flight.size - 1].time + min_leg_seconds)
   var long_legs = 0
-  for index in 1..flight.size {
-    if flight[index].time - flight[index - 1].time > max_usual_leg_seconds { long_legs += 1 }
+  for index in start + 1..end {
+    if log[index].time - log[index - 1].time > max_usual_leg_seconds { long_legs += 1 }
   }
 
-  2 * long_legs < flight.size
+  2 * long_legs <= end - start
 }
 
 pub fn velocity(from: Fix, to: Fix) -> Vector {
