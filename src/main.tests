@@ -1350,6 +1350,27 @@ test "so it has in a day that was saved with its winds blended" with scenarios {
   })
 }
 
+// whole.igc has no sensor. From another recorder, p1.igc has the flight's two real thermals, and
+// p2.igc shows its engine.
+const parts_logs = embed "../test/parts/"
+
+test "a better log in two parts keeps its thermals, though the worse was loaded first"
+    with scenarios {
+  with_logs(parts_logs, () => {
+    expect run_command("load whole.igc").stdout == """
+      2026-05-01: 1 new flight. The day has 3 thermals, and 19 crossings that found nothing.
+        whole.igc  12:00  3 climbs in 21 min of free flight
+
+      """
+    expect output_of("load p1.igc p2.igc") == """
+      2026-05-01: 2 new flights. The day has 2 thermals, and 19 crossings that found nothing.
+        p1.igc  12:00  2 climbs in 10 min of free flight
+        p2.igc  12:14  0 climbs in 6 min of free flight, in place of whole.igc
+
+      """
+  })
+}
+
 table Concurrent | arguments: Str {
   load_a         | "load a.igc"
   load_b         | "load b.igc"
