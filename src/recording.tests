@@ -1,3 +1,4 @@
+import random
 import ./day { Day }
 import ./geo { Vector }
 import ./pilot { Pilot, launched, noon }
@@ -260,6 +261,54 @@ test "whatever is loaded and forgotten, no flight counts twice, and no log gets 
   // Nothing is left that could keep a log out.
   for log in logs { _ = day.forget(log.name) }
   expect day == Day()
+}
+
+// Returns a recorder's log in parts, which it wrote if it restarted at some seconds after noon.
+fn parts_of_log(name: Str, glider: Pilot, restarts: [Int], end: Int) -> List<Flight> {
+  edges = [0] + restarts.filter(restart => restart < end) + [end]
+  List.filled_by(edges.size - 1, part => {
+    fixes = glider.sampled(4).filter(fix => edges[part] <= fix.time - noon < edges[part + 1])
+    Flight.of("{name}{part}", track.flights(fixes, pilot.airfield_height)[0])
+  })
+}
+
+fn chosen(times: [Int; 3], picks: [Bool; 3]) -> List<Int> {
+  [0, 1, 2].filter_map(index => if picks[index] { times[index] } else { none })
+}
+
+// Loads the logs in any order, with any of them in one load.
+fn loaded_anyhow(take logs: List<Flight>, seed: u64) -> Day {
+  var rng = random.new(seed), day = Day(), batch = List<Flight>()
+  rng.shuffle(edit logs)
+  for log in logs {
+    batch.push(log)
+    if rng.below(2) == 0 { load_all(edit day, replace(edit batch, [])) }
+  }
+
+  load_all(edit day, batch)
+  day
+}
+
+type Climb = Int where 0 <= it < 3
+
+test "the one log that shows an engine counts, with its real thermals, however it's in parts" (
+  powered: Climb,
+  restarts: [Bool; 3],
+  seed: u64,
+) {
+  var glider = three_climbs([powered == 0, powered == 1, powered == 2])
+  glider.fly(1200, climb: 0.1)
+  hearing = parts_of_log("hearing", glider, chosen([380, 890, 1260], restarts), each(1680, 3000))
+  for edit fix in glider.fixes { fix.is_engine_on = false }
+  deaf = parts_of_log("deaf", glider, [], 3000)
+
+  day = loaded_anyhow(hearing + deaf, seed)
+  expect names(day) == hearing.map(part => part.name)
+  expect day.thermals().size == 2
+
+  var again = copy day
+  load_all(edit again, deaf + hearing)
+  expect again == day
 }
 
 type Noise = Int where 0 <= it <= 999
