@@ -52,10 +52,11 @@
 - Such a day's log may have ended anywhere in its last minute. If a longer log climbs in that minute, the saved one is kept, unless it was itself soaring in that climb.
 - A log that was saved before there was `--engine-noise` doesn't say which sign its engine gave. Where signs are weighed, it comes above noise, and below MOP, RPM or an event.
 - A new log is only compared with those that count. So an engine in a log that doesn't count says nothing against a third log.
-- A log that was "already loaded" gets no second try when its rival is replaced, until a log of that flight is forgotten.
+- When a load brings a new log, those of that day that were replaced or turned away count after all if no counted log is of their flight, starting with the better. One doesn't if a better log, counted or not, shows an engine in its climb. It only has a line if it's in that load, and otherwise just the day's totals show it.
+- A log that an earlier release turned away wasn't kept whole, so it can't count until a log of its flight is forgotten and it's loaded again.
 - Within one load, a log goes last if another in that load is better.
 - A log that was saved before there was `--engine-noise` is known again by its track and by what 400 makes of it. So a copy whose noise differs only in ways that 400 doesn't show is taken for it.
-- A log that was replaced or turned away is known again under any name. If no counted log overlaps it any more, it's "already loaded" as a replaced one.
+- A log that was replaced or turned away is known again under any name. It's "already loaded as" the log that counts when the load is over, or as a replaced one if no counted log overlaps it any more.
 - `forget` takes both the counted and the replaced logs of that name. It brings back the replaced logs of their flights, starting with the latest to be replaced. A log that never counted doesn't come back, but can then be loaded afresh.
 - A log shows an engine in another's climb only if the two are together then. They are if they're within 150 m on the whole minutes before and after. If just one of those minutes says so, or they share neither, the engine has to be within 150 m of where the climb's circles could reach, and of their height.
 - A forecast uses the counts from its hour and the hour on each side, in winds that differ from its own, as velocities, by at most 3 knots plus a quarter of its speed.

@@ -20,13 +20,16 @@ pub type Day {
   rules: Int = 1,               // that the counts were made by
   replaced: List<Flight> = [],  // the logs that once counted, in the order that they gave way
 
-  // The logs that were turned away, with just enough of each to know it again. Or else one that's
-  // loaded again could win, against whichever log had since replaced its rival.
+  // The logs that can never count, with just enough of each to know it again. Or else one that's
+  // loaded again could win, against whichever log had since replaced its rival. Each looks like
+  // another log, or was turned away by a release that had no spares.
   refused: List<Flight> = [],
+
+  spares: List<Flight> = [],  // the logs that lost to another, and haven't yet counted
 }
   // Whatever changes a day, now or in a later release, leaves its counts those of its flights.
   claim every pub method {
-    is_counted(self) or identical(self, Day { ..old self, refused: @refused })
+    is_counted(self) or identical(self, Day { ..old self, refused: @refused, spares: @spares })
   }
 
   // Nor does it ever make a flight count twice.
@@ -174,7 +177,8 @@ pub fn Day.load(edit self, flights: [Flight]) -> List<Outcome> {
     == old @flights.size + old @replaced.size + result.count(outcome => outcome is not :known_as(_))
   claim @reported_wind == old @reported_wind
 
-  var outcomes = List<Outcome>()
+  has_new = flights.any(flight => @is_new(flight))
+  var outcomes = List<Outcome?>()
   for done, flight in flights {
     invariant every offered in flights[..done] { @has_loaded(offered) }
     invariant every log: Flight {
@@ -220,12 +224,19 @@ pub fn Day.load(edit self, flights: [Flight]) -> List<Outcome> {
     outcomes.push(@offer(flight))
   }
 
-  if outcomes.any(outcome => outcome is not :known_as(_)) { @recount() }
-  outcomes
+  if has_new {
+    for (log, outcome) in @retry() {
+      if flights.find(log) is some(index) { outcomes[index] = outcome }
+    }
+
+    @recount()
+  }
+
+  List.filled_by(flights.size, index => outcomes[index] else :known_as(@name_of(flights[index])))
 }
 
-// Counts the log in place of its rivals, or turns it away. It leaves recounting to the caller.
-fn Day.offer(edit self, log: Flight) -> Outcome {
+// Counts the log in place of its rivals, or returns none. It leaves recounting to the caller.
+fn Day.offer(edit self, log: Flight) -> Outcome? {
   // A log counts just if it's new, and is better than every counted log of its flight.
   claim (result is not :known_as(_))
     == ((old self).is_new(log) and every known in old @flights {
@@ -268,14 +279,39 @@ fn Day.offer(edit self, log: Flight) -> Outcome {
   claim if result is not :known_as(_) { identical(@refused, old @refused) }
   claim if counts_each_once(old @flights) { counts_each_once(@flights) }
 
-  if @has_loaded(log) { return :known_as(@name_of(log)) }
-
-  var rivals = @flights.filter(known => known.is_same_as(log))
-  if @has_lookalike(log) or not rivals.all(rival => recording.is_better(log, rival)) {
+  if @has_loaded(log) { return none }
+  if @has_lookalike(log) {
     @refused.push(Flight { ..log, circlings: [], glides: [] })
-    return :known_as(@name_of(log))
+    return none
   }
 
+  if @flights.all(known => not known.is_same_as(log) or recording.is_better(log, known)) {
+    return @count(log)
+  }
+
+  @spares.push(log)
+  none
+}
+
+// Counts the logs that nothing keeps out any more, and says what became of each.
+fn Day.retry(edit self) -> List<(Flight, Outcome)> {
+  logs = @flights + @replaced + @spares
+  ready = (@replaced.reversed() + @spares).filter(log => recording.may_return(log, @flights, logs))
+  var returned = List<(Flight, Outcome)>()
+  for log in recording.in_loading_order(ready) {
+    // One that came back before it may be of the same flight.
+    if not recording.may_return(log, @flights, logs) { continue }
+    @replaced.retain(other => other != log)
+    @spares.retain(other => other != log)
+    returned.push((log, @count(log)))
+  }
+
+  returned
+}
+
+// Counts the log in place of its rivals.
+fn Day.count(edit self, log: Flight) -> Outcome {
+  var rivals = @flights.filter(known => known.is_same_as(log))
   @flights.retain(known => not known.is_same_as(log))
   proof adds_once(old @flights, @flights, log)
   @flights.push(log)
@@ -286,10 +322,13 @@ fn Day.offer(edit self, log: Flight) -> Outcome {
   :in_place_of(rivals.map(rival => rival.name))
 }
 
-spec fn Day.is_new(self, log: Flight) -> Bool { not @has_loaded(log) and not @has_lookalike(log) }
+fn Day.is_new(self, log: Flight) -> Bool { not @has_loaded(log) and not @has_lookalike(log) }
 
 fn Day.has_loaded(self, log: Flight) -> Bool {
-  has_copy(@flights, log) or has_copy(@replaced, log) or has_copy(@refused, log)
+  has_copy(@flights, log)
+    or has_copy(@replaced, log)
+    or has_copy(@refused, log)
+    or has_copy(@spares, log)
 }
 
 fn has_copy(logs: [Flight], log: Flight) -> Bool { logs.any(known => known.is_copy_of(log)) }
@@ -300,6 +339,7 @@ fn Day.has_lookalike(self, log: Flight) -> Bool {
   @flights.any(known => known.looks_like(log))
     or @replaced.any(known => known.looks_like(log))
     or @refused.any(known => known.looks_like(log))
+    or @spares.any(known => known.looks_like(log))
 }
 
 // Returns the name that a loaded log's flight is kept under. The log that counts now may be too
@@ -307,6 +347,7 @@ fn Day.has_lookalike(self, log: Flight) -> Bool {
 fn Day.name_of(self, log: Flight) -> Text {
   @flights.first_where(known => known.is_same_as(log))?.name
     else @replaced.first_where(known => known.is_same_as(log))?.name
+    else @spares.first_where(known => known.is_same_as(log))?.name
     else panic("a refused log is dropped along with its rival")
 }
 
@@ -333,7 +374,7 @@ proof fn adds_once(before: [Flight], others: [Flight], log: Flight) {
 
 // Removes the logs that were loaded from a file, and returns how many there were. Those that they
 // replaced count again, starting with the latest, unless a flight would then count twice. Those
-// that were refused for them can be loaded afresh.
+// that were turned away for them can be loaded afresh.
 pub fn Day.forget(edit self, name: Str) -> Size {
   claim is_counted(self) and @reported_wind == old @reported_wind
   claim is_permutation(
@@ -378,6 +419,7 @@ pub fn Day.forget(edit self, name: Str) -> Size {
 
   @replaced = still_replaced
   @refused.retain(log => not has_flight(forgotten, log))
+  @spares.retain(log => not has_flight(forgotten, log))
   @recount()
   forgotten.size
 }

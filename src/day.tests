@@ -25,7 +25,7 @@ test "a flight that's loaded again changes nothing, under any name or from anoth
   again = flown("copy", delay: 0, turns: 6, interval: each(2, 5))
   var day = Day()
   expect day.load([first, again]) == [:added, :known_as("a")]
-  expect bytes.encode(Day { ..day, refused: [] }) == bytes.encode(loaded([[first]]))
+  expect bytes.encode(Day { ..day, refused: [], spares: [] }) == bytes.encode(loaded([[first]]))
 
   before = bytes.encode(day)
   expect day.load([again, first]) == [:known_as("a"), :known_as("a")]

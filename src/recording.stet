@@ -100,6 +100,13 @@ fn latest_time_in(climb: Circling, saved: Flight) -> Int {
   if ends_free and shares_climb { min(free.last, climb.exit.time) } else { climb.exit.time }
 }
 
+// Says whether a log that lost to another should count after all. Takes all of the day's logs,
+// since an engine that was shown in its climb is still there when the log that showed it has gone.
+pub fn may_return(log: Flight, counted: [Flight], logs: [Flight]) -> Bool {
+  not counted.any(other => other.is_same_as(log))
+    and not logs.any(other => is_better(other, log) and shows_engine_in(other, log))
+}
+
 // Puts a log last if another is better, so that it's not counted just to be replaced.
 pub fn in_loading_order(logs: [Flight]) -> List<Flight> {
   claim is_permutation(result, logs)

@@ -311,6 +311,29 @@ test "the one log that shows an engine counts, with its real thermals, however i
   expect again == day
 }
 
+test "of two logs that lost only to one that's replaced, just the better comes back" (seed: u64) {
+  var glider = three_climbs([false, false, true])
+  ending = parts_of_log("hearing", glider, [890], 1800)[1]
+  for edit fix in glider.fixes { fix.is_engine_on = false }
+  (short, long) = (log_of(glider, "short", noon + 400), log_of(glider, "long", noon + 800))
+  var day = loaded_anyhow([short, long, log_of(glider, "whole", noon + 1800)], seed)
+  expect day.load([ending]) == [:in_place_of(["whole"])]
+  expect names(day) == ["long", "hearing1"]
+}
+
+test "a log doesn't come back with a climb in which the replaced one showed an engine" {
+  var glider = three_climbs([true, false, false])
+  var day = Day()
+  load_all(edit day, [log_of(glider, "hearing", noon + 1200)])
+  for edit fix in glider.fixes { fix.is_engine_on = false }
+  glider.fly(1200, climb: 0.1)
+  load_all(edit day, [
+    log_of(glider, "deaf", noon + 800),
+    parts_of_log("late", glider, [500], 3000)[1],
+  ])
+  expect names(day) == ["late1"]
+}
+
 type Noise = Int where 0 <= it <= 999
 
 // What a recorder's sensors read during a flight's one climb. All such logs have the same track.
