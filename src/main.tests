@@ -1350,8 +1350,9 @@ test "so it has in a day that was saved with its winds blended" with scenarios {
   })
 }
 
-// whole.igc has no sensor. From another recorder, p1.igc has the flight's two real thermals, and
-// p2.igc shows its engine.
+// These are logs of two flights. Of the first, whole.igc has no sensor, p1.igc has the two real
+// thermals, and p2.igc shows the engine. Of the second, mop.igc shows the engine and stops early,
+// and a recorder with no sensor wrote one.igc and the longer two.igc.
 const parts_logs = embed "../test/parts/"
 
 test "a better log in two parts keeps its thermals, though the worse was loaded first"
@@ -1366,6 +1367,19 @@ test "a better log in two parts keeps its thermals, though the worse was loaded 
       2026-05-01: 2 new flights. The day has 2 thermals, and 19 crossings that found nothing.
         p1.igc  12:00  2 climbs in 10 min of free flight
         p2.igc  12:14  0 climbs in 6 min of free flight, in place of whole.igc
+
+      """
+  })
+}
+
+test "a powered climb doesn't count though the other log is in parts, and one is longer"
+    with scenarios {
+  with_logs(parts_logs, () => {
+    expect run_command("load mop.igc one.igc two.igc").stdout == """
+      2026-05-01: 1 new flight. The day has 1 thermal, and 30 crossings that found nothing.
+        mop.igc  12:00  1 climb in 22 min of free flight
+        one.igc  12:00  already loaded as mop.igc
+        two.igc  12:13  already loaded as mop.igc
 
       """
   })
