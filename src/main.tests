@@ -1385,6 +1385,72 @@ test "a powered climb doesn't count though the other log is in parts, and one is
   })
 }
 
+// Loads the files in each order, split between loads in each way, and then all of them again.
+// Returns what `day` says.
+fn day_after_any_loads(files: [Str], date: Str) -> Text {
+  var left = files.list(), commands = List<Text>()
+  while not left.is_empty() {
+    if commands.is_empty() or each(false, true) { commands.push("load") }
+    commands[commands.size - 1].add(" {left.remove(each(0..left.size))}")
+  }
+
+  for command in commands {
+    // Whatever a load says is new does count.
+    lines = run_command(command).stdout.lines().map(line => copy line)
+    counted = output_of("day {date}")
+    for line in lines[1..] {
+      expect line.contains("already loaded") or counted.contains(line.trim().cut(' ').0)
+    }
+  }
+
+  before = read_file_bytes("thermal-memory/{date}.day") else panic("it was saved")
+  expect run_command("load {files.join(" ")}").stdout.contains(" 0 new flights.")
+  expect read_file_bytes("thermal-memory/{date}.day") == before
+  output_of("day {date}")
+}
+
+test "logs in parts come out the same in any order, however they're split between loads"
+    with scenarios {
+  (better, worse) = each(("mop.igc", "one.igc two.igc"), ("p1.igc p2.igc", "whole.igc"))
+  with_logs(parts_logs, () => {
+    _ = output_of("load {better} --memory alone")
+    files = "{better} {worse}"
+    expect day_after_any_loads(files.words().list(), "2026-05-01")
+      == output_of("day 2026-05-01 --memory alone")
+  })
+}
+
+test "so they do if a hover cuts either file in two" with scenarios {
+  var glider = launched()
+  glider.circle(5)
+  glider.glide(90)
+  is_powered_first = each(true, false)
+  glider.is_engine_on = is_powered_first
+  glider.circle(5)
+  glider.is_engine_on = false
+  glider.glide(96)
+
+  // A recorder with a fix every 8 s doesn't see this.
+  glider.fly(6, climb: 0.0, airspeed: 0.0)
+  glider.glide(90)
+  glider.is_engine_on = not is_powered_first
+  glider.circle(5)
+  glider.is_engine_on = false
+  glider.fly(600, climb: -0.3)
+  (hearing_interval, deaf_interval) = each((8, 1), (1, 8))
+  hearing = glider.igc(hearing_interval)
+  glider.fly(1500, climb: -0.3)
+  with_tool(() => {
+    write_file("hearing.igc", hearing)
+    write_file("deaf.igc", glider.igc(deaf_interval).replace("850\n", "040\n"))
+    cut = if hearing_interval == 1 { "hearing.igc" } else { "deaf.igc" }
+    expect output_of("load {cut} --memory cut").contains("2 new flights")
+    expect output_of("load hearing.igc --memory alone").contains("The day has 2 thermals")
+    expect day_after_any_loads(["hearing.igc", "deaf.igc"], "2026-06-14")
+      == output_of("day 2026-06-14 --memory alone")
+  })
+}
+
 table Concurrent | arguments: Str {
   load_a         | "load a.igc"
   load_b         | "load b.igc"

@@ -291,16 +291,17 @@ fn loaded_anyhow(take logs: List<Flight>, seed: u64) -> Day {
 
 type Climb = Int where 0 <= it < 3
 
-test "the one log that shows an engine counts, with its real thermals, however it's in parts" (
+test "the one log that shows an engine counts, with its real thermals, whichever is in parts" (
   powered: Climb,
   restarts: [Bool; 3],
+  deaf_restarts: [Bool; 3],
   seed: u64,
 ) {
   var glider = three_climbs([powered == 0, powered == 1, powered == 2])
   glider.fly(1200, climb: 0.1)
   hearing = parts_of_log("hearing", glider, chosen([380, 890, 1260], restarts), each(1680, 3000))
   for edit fix in glider.fixes { fix.is_engine_on = false }
-  deaf = parts_of_log("deaf", glider, [], 3000)
+  deaf = parts_of_log("deaf", glider, chosen([530, 740, 1500], deaf_restarts), 3000)
 
   day = loaded_anyhow(hearing + deaf, seed)
   expect names(day) == hearing.map(part => part.name)
