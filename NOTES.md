@@ -19,7 +19,8 @@
 13. `--height`, `--from`, `--within` and `--cup` never change a spot's figures, or the order of those shown.
 14. No `--engine-noise` hides a tow, or an engine that MOP, RPM or an event shows, within the limits that README.md gives.
 15. A memory that's only ever loaded without `--engine-noise` gives the answers that it would if there were no such option.
-16. Sinking through the place of a spot's lift marks it down alike, however strong that lift is.
+16. If just one of two logs shows a climb's engine, it counts, with its real thermals, whichever is in parts.
+17. Sinking through the place of a spot's lift marks it down alike, however strong that lift is.
 
 ## Other rules
 - Logs are IGC files. A damaged fix is skipped with a warning, and one that's marked invalid is skipped silently. A file that holds more than one log is refused.
@@ -51,10 +52,14 @@
 - A day from an earlier release doesn't show when a log's engine ran, and gives its length only to the minute. A longer log doesn't replace one that was with it in a climb and wasn't in free flight, unless the longer one shows an engine in a climb of the saved one.
 - Such a day's log may have ended anywhere in its last minute. If a longer log climbs in that minute, the saved one is kept, unless it was itself soaring in that climb.
 - A log that was saved before there was `--engine-noise` doesn't say which sign its engine gave. Where signs are weighed, it comes above noise, and below MOP, RPM or an event.
-- A new log is only compared with those that count. So an engine in a log that doesn't count says nothing against a third log.
-- When a load brings a new log, those of that day that were replaced or turned away count after all if no counted log is of their flight, starting with the better. One doesn't if a better log, counted or not, shows an engine in its climb. It only has a line if it's in that load, and otherwise just the day's totals show it.
+- Two logs are parts of one if the second starts after the first ends, and other logs of the day, counted or not, tie them to one flight by being with them for 2 whole minutes. If several logs could go before a part, it continues the one from its own file name, or else the last to end.
+- Two logs that were together for 2 minutes, but overlap for under half of the shorter, are parts too. They both count unless an engine decides between them.
+- If either of two logs is in parts, an engine is weighed over all their parts, counted or not. A part of the worse log doesn't count if it was with any part of the better. Length is compared part by part.
+- Otherwise a new log is only compared with those that count, so an engine in a log that doesn't count says nothing against a third log.
+- The line that says "in place of" is that of the part that showed the engine, or is better by itself.
+- When a load brings a new log, those of that day that were replaced or turned away count after all if no counted log is of their flight, or if they win in parts and are better than those that count. The better comes first. One doesn't if a better log, counted or not, shows an engine in its climb. It only has a line if it's in that load, and otherwise just the day's totals show it.
 - A log that an earlier release turned away wasn't kept whole, so it can't count until a log of its flight is forgotten and it's loaded again.
-- Within one load, a log goes last if another in that load is better.
+- Within one load, a log goes last if another in that load is better, by itself or with its parts in that load.
 - A log that was saved before there was `--engine-noise` is known again by its track and by what 400 makes of it. So a copy whose noise differs only in ways that 400 doesn't show is taken for it.
 - A log that was replaced or turned away is known again under any name. It's "already loaded as" the log that counts when the load is over, or as a replaced one if no counted log overlaps it any more.
 - `forget` takes both the counted and the replaced logs of that name. It brings back the replaced logs of their flights, starting with the latest to be replaced. A log that never counted doesn't come back, but can then be loaded afresh.

@@ -7,6 +7,7 @@ import crc
 import ./air { Air, Wind }
 import ./counts { Counts, air_of }
 import ./flight { Flight }
+import ./parts { Whole }
 import ./recording
 import ./thermal { Thermal }
 
@@ -29,7 +30,7 @@ pub type Day {
 }
   // Whatever changes a day, now or in a later release, leaves its counts those of its flights.
   claim every pub method {
-    is_counted(self) or identical(self, Day { ..old self, refused: @refused, spares: @spares })
+    is_counted(self) or identical(self, Day { ..old self, refused: @refused })
   }
 
   // Nor does it ever make a flight count twice.
@@ -158,171 +159,97 @@ pub fn Day.load(edit self, flights: [Flight]) -> List<Outcome> {
     if (old self).has_lookalike(log) { @has_lookalike(log) }
   }
 
-  // No log is lost, and one only stops counting for a better one.
-  claim every flight in old @replaced { @replaced.has(flight) }
-  claim every flight in old @flights {
-    @flights.has(flight)
-      or (@replaced.has(flight) and any log in flights { recording.is_better(log, flight) })
+  // No log is lost, and none is made up.
+  claim every log: Flight {
+    if (old self).keeps(log) { @keeps(log) }
   }
 
-  // Flights that are all different, and weren't loaded before, are all added.
-  claim if are_different(old @flights + flights)
-      and every flight in flights { (old self).is_new(flight) } {
-    is_permutation(@flights, old @flights + flights)
+  claim every log: Flight {
+    if @keeps(log) { (old self).keeps(log) or flights.has(log) }
   }
 
-  // None is made up.
-  claim every flight in @flights { (old @flights).has(flight) or flights.has(flight) }
-  claim @flights.size + @replaced.size
-    == old @flights.size + old @replaced.size + result.count(outcome => outcome is not :known_as(_))
+  // One only stops counting for a better one.
+  claim every flight in old @flights { @flights.has(flight) or @replaced.has(flight) }
   claim @reported_wind == old @reported_wind
 
-  has_new = flights.any(flight => @is_new(flight))
-  var outcomes = List<Outcome?>()
-  for done, flight in flights {
-    invariant every offered in flights[..done] { @has_loaded(offered) }
-    invariant every log: Flight {
-      if (old self).has_loaded(log) { @has_loaded(log) }
+  fresh = @take_in(flights)
+  entries: List<Entry> = if fresh.is_empty() { [] } else { @choose(fresh) }
+  List.filled_by(flights.size, index => {
+    log = flights[index]
+    if flights.find(log) == index and entries.last_where(one => one.log == log) is some(entry) {
+      entry.outcome
+    } else {
+      :known_as(@name_of(log))
     }
-
-    invariant if every offered in flights { (old self).has_loaded(offered) } {
-      identical(self, old self) and outcomes.all(outcome => outcome is :known_as(_))
-    }
-
-    invariant every log: Flight {
-      if (old self).has_lookalike(log) { @has_lookalike(log) }
-    }
-
-    invariant if every offered in flights { not (old self).is_new(offered) } {
-      outcomes.all(outcome => outcome is :known_as(_))
-    }
-
-    invariant outcomes.any(outcome => outcome is not :known_as(_))
-      or identical(self, Day { ..old self, refused: @refused })
-    invariant if counts_each_once(old @flights) { counts_each_once(@flights) }
-    invariant if are_different(old @flights + flights)
-        and every offered in flights { (old self).is_new(offered) } {
-      identical(self, Day { ..old self, flights: @flights })
-        and identical(@flights, old @flights + flights[..done])
-    }
-
-    invariant every known in @flights { (old @flights).has(known) or flights.has(known) }
-    invariant every known in old @flights {
-      @flights.has(known)
-        or (@replaced.has(known) and any log in flights { recording.is_better(log, known) })
-    }
-
-    prove if are_different(old @flights + flights)
-        and identical(@flights, old @flights + flights[..done]) {
-      every known in @flights {
-        not known.is_same_as(flight)
-          and not known.is_copy_of(flight)
-          and not known.looks_like(flight)
-      }
-    }
-
-    outcomes.push(@offer(flight))
-  }
-
-  if has_new {
-    for (log, outcome) in @retry() {
-      if flights.find(log) is some(index) { outcomes[index] = outcome }
-    }
-
-    @recount()
-  }
-
-  List.filled_by(flights.size, index => outcomes[index] else :known_as(@name_of(flights[index])))
-}
-
-// Counts the log in place of its rivals, or returns none. It leaves recounting to the caller.
-fn Day.offer(edit self, log: Flight) -> Outcome? {
-  // A log counts just if it's new, and is better than every counted log of its flight.
-  claim (result is not :known_as(_))
-    == ((old self).is_new(log) and every known in old @flights {
-      not known.is_same_as(log) or recording.is_better(log, known)
-    })
-
-  claim if result is :known_as(_) {
-    identical(@flights, old @flights) and identical(@replaced, old @replaced)
-  } else {
-    identical(@flights, (old @flights).filter(known => not known.is_same_as(log)) + [log])
-      and is_permutation(
-        @replaced,
-        old @replaced + (old @flights).filter(known => known.is_same_as(log)),
-      )
-  }
-
-  // The rest are what `load` needs of each step.
-  claim identical(self, Day {
-    ..old self,
-    flights: @flights,
-    replaced: @replaced,
-    refused: @refused,
   })
-
-  claim if (old self).is_new(log) and not has_flight(old @flights, log) {
-    identical(self, Day { ..old self, flights: @flights })
-      and identical(@flights, old @flights + [log])
-  }
-
-  claim @has_loaded(log)
-  claim every other: Flight {
-    if (old self).has_loaded(other) { @has_loaded(other) }
-  }
-
-  claim every other: Flight {
-    if (old self).has_lookalike(other) { @has_lookalike(other) }
-  }
-
-  claim if (old self).has_loaded(log) { identical(self, old self) }
-  claim if result is not :known_as(_) { identical(@refused, old @refused) }
-  claim if counts_each_once(old @flights) { counts_each_once(@flights) }
-
-  if @has_loaded(log) { return none }
-  if @has_lookalike(log) {
-    @refused.push(Flight { ..log, circlings: [], glides: [] })
-    return none
-  }
-
-  if @flights.all(known => not known.is_same_as(log) or recording.is_better(log, known)) {
-    return @count(log)
-  }
-
-  @spares.push(log)
-  none
 }
 
-// Counts the logs that nothing keeps out any more, and says what became of each.
-fn Day.retry(edit self) -> List<(Flight, Outcome)> {
-  logs = @flights + @replaced + @spares
+// Keeps the new logs as spares, and returns them.
+fn Day.take_in(edit self, flights: [Flight]) -> List<Flight> {
+  var fresh = List<Flight>()
+  for log in flights {
+    if @has_loaded(log) { continue }
+    if @has_lookalike(log) {
+      @refused.push(Flight { ..log, circlings: [], glides: [] })
+    } else {
+      @spares.push(log)
+      fresh.push(log)
+    }
+  }
+
+  fresh
+}
+
+// A log that has started to count.
+data Entry { log: Flight, outcome: Outcome }
+
+// Decides which logs count, now that there are new ones. Those are tried first, and then any that
+// nothing keeps out any more.
+fn Day.choose(edit self, fresh: [Flight]) -> List<Entry> {
+  logs = parts.joined(@flights + @replaced + @spares)
+  var entries = List<Entry>()
+  for log in fresh {
+    if recording.may_enter(log, @flights, logs) { entries.push(@count(log, logs)) }
+  }
+
   ready = (@replaced.reversed() + @spares).filter(log => recording.may_return(log, @flights, logs))
-  var returned = List<(Flight, Outcome)>()
   for log in recording.in_loading_order(ready) {
     // One that came back before it may be of the same flight.
-    if not recording.may_return(log, @flights, logs) { continue }
-    @replaced.retain(other => other != log)
-    @spares.retain(other => other != log)
-    returned.push((log, @count(log)))
+    if recording.may_return(log, @flights, logs) { entries.push(@count(log, logs)) }
   }
 
-  returned
+  @drop_beaten_parts(logs)
+  @recount()
+  entries
 }
 
-// Counts the log in place of its rivals.
-fn Day.count(edit self, log: Flight) -> Outcome {
-  var rivals = @flights.filter(known => known.is_same_as(log))
-  @flights.retain(known => not known.is_same_as(log))
-  proof adds_once(old @flights, @flights, log)
+// Counts a spare or a replaced log in place of its rivals. It leaves recounting to the caller.
+fn Day.count(edit self, log: Flight, logs: [Whole]) -> Entry {
+  claim if counts_each_once(old @flights) { counts_each_once(@flights) }
+
+  @spares.retain(other => other != log)
+  @replaced.retain(other => other != log)
+  var rivals = @flights.filter(known => recording.is_rival(known, log, logs))
+  @flights.retain(known => not recording.is_rival(known, log, logs))
   @flights.push(log)
-  if rivals.is_empty() { return :added }
+  if rivals.is_empty() { return Entry { log, outcome: :added } }
 
   rivals.sort_by(rival => (rival.takeoff, rival.name[..]))
   @replaced.extend(rivals)
-  :in_place_of(rivals.map(rival => rival.name))
+  Entry { log, outcome: :in_place_of(rivals.map(rival => rival.name)) }
 }
 
-fn Day.is_new(self, log: Flight) -> Bool { not @has_loaded(log) and not @has_lookalike(log) }
+// A part may have counted beside a better log, until the rest of either showed which that was.
+fn Day.drop_beaten_parts(edit self, logs: [Whole]) {
+  @replaced.append(@flights.filter(log => recording.loses_in_parts(log, logs)))
+  @flights.retain(log => not recording.loses_in_parts(log, logs))
+}
+
+spec fn Day.keeps(self, log: Flight) -> Bool {
+  @flights.has(log) or @replaced.has(log) or @spares.has(log)
+}
+
+spec fn Day.is_new(self, log: Flight) -> Bool { not @has_loaded(log) and not @has_lookalike(log) }
 
 fn Day.has_loaded(self, log: Flight) -> Bool {
   has_copy(@flights, log)
@@ -345,16 +272,15 @@ fn Day.has_lookalike(self, log: Flight) -> Bool {
 // Returns the name that a loaded log's flight is kept under. The log that counts now may be too
 // short to share anything with it.
 fn Day.name_of(self, log: Flight) -> Text {
-  @flights.first_where(known => known.is_same_as(log))?.name
-    else @replaced.first_where(known => known.is_same_as(log))?.name
-    else @spares.first_where(known => known.is_same_as(log))?.name
+  name_among(@flights, log)
+    else name_among(@replaced, log)
+    else name_among(@spares, log)
     else panic("a refused log is dropped along with its rival")
 }
 
-spec fn are_different(flights: [Flight]) -> Bool {
-  every later in 0..flights.size {
-    every earlier in 0..later { not flights[earlier].is_same_as(flights[later]) }
-  }
+fn name_among(logs: [Flight], log: Flight) -> Text? {
+  logs.first_where(known => known.is_same_as(log))?.name
+    else logs.first_where(known => known.was_with(log))?.name
 }
 
 // It's only tested that `is_same_as` gives one answer either way round, so this asks both ways.
@@ -362,14 +288,6 @@ spec fn counts_each_once(flights: [Flight]) -> Bool {
   every flight in flights {
     flights.count(other => other.is_same_as(flight) and flight.is_same_as(other)) <= 1
   }
-}
-
-proof fn adds_once(before: [Flight], others: [Flight], log: Flight) {
-  require identical(others, before.filter(known => not known.is_same_as(log)))
-
-  claim if counts_each_once(before) { counts_each_once(others + [log]) }
-
-  prove if counts_each_once(before) { counts_each_once(others) }
 }
 
 // Removes the logs that were loaded from a file, and returns how many there were. Those that they
@@ -410,7 +328,7 @@ pub fn Day.forget(edit self, name: Str) -> Size {
 
     if log.name == name {
       forgotten.push(log)
-    } else if has_flight(forgotten, log) and not has_flight(@flights, log) {
+    } else if was_with_any(forgotten, log) and not has_flight(@flights, log) {
       @flights.push(log)
     } else {
       still_replaced.insert(0, log)
@@ -418,13 +336,16 @@ pub fn Day.forget(edit self, name: Str) -> Size {
   }
 
   @replaced = still_replaced
-  @refused.retain(log => not has_flight(forgotten, log))
-  @spares.retain(log => not has_flight(forgotten, log))
+  @refused.retain(log => not was_with_any(forgotten, log))
+  @spares.retain(log => not was_with_any(forgotten, log))
   @recount()
   forgotten.size
 }
 
 fn has_flight(logs: [Flight], log: Flight) -> Bool { logs.any(known => known.is_same_as(log)) }
+
+// A part can lose to a log that shares too little of it to be taken for the same flight by itself.
+fn was_with_any(logs: [Flight], log: Flight) -> Bool { logs.any(known => known.was_with(log)) }
 
 pub fn Day.report_wind(edit self, wind: Wind) {
   claim is_counted(self) and @reported_wind == wind and is_permutation(@flights, old @flights)

@@ -241,9 +241,23 @@ fn marks_along(fixes: [Fix]) -> List<Mark> {
 }
 
 // Flights are told apart by where they went, since one flight can come under several names, from
-// several recorders, or with part of it missing.
+// several recorders, or with part of it missing. Two logs have to share half of the shorter.
 pub fn Flight.is_same_as(self, other: Flight) -> Bool {
-  @has_track_of(other) or flew_together(@marks, other.marks)
+  claim if result { @was_with(other) }
+
+  if @has_track_of(other) { return true }
+  together = marks_together(@marks, other.marks)
+  together >= 2 and 2 * together >= min(@marks.size, other.marks.size)
+}
+
+// Says whether the two went the same way where they overlap, which may be only at their ends.
+pub fn Flight.was_with(self, other: Flight) -> Bool {
+  @has_track_of(other) or marks_together(@marks, other.marks) >= 2
+}
+
+// Their marks may share one minute, which is too little to show that they were together.
+pub fn Flight.ends_before(self, other: Flight) -> Bool {
+  @marks.last() is some(end) and other.marks.first() is some(start) and end.minute <= start.minute
 }
 
 fn Flight.has_track_of(self, other: Flight) -> Bool {
@@ -290,20 +304,19 @@ fn could_be_equal<T: Equal>(ours: T?, theirs: T?) -> Bool {
   ours is none or theirs is none or ours == theirs
 }
 
-// They have to share half of the shorter flight, and be together for nine tenths of what they
-// share. A tug and its glider part too soon for that, as do gliders that meet in a thermal.
-fn flew_together(ours: [Mark], theirs: [Mark]) -> Bool {
-  var shared_marks = 0, together = 0
+// Returns how many marks the two share, or 0 unless they're together for nine tenths of those. A
+// tug and its glider part too soon for that, as do gliders that meet in a thermal.
+fn marks_together(ours: [Mark], theirs: [Mark]) -> Int {
+  var shared_marks = 0, apart = 0
   for mark in ours {
     if position_at(theirs, mark.minute) is some(their_position) {
       shared_marks += 1
-      if are_together(mark.at, their_position) { together += 1 }
+      if not are_together(mark.at, their_position) { apart += 1 }
+      if 10 * apart > ours.size { return 0 }
     }
   }
 
-  shared_marks >= 2
-    and 2 * shared_marks >= min(ours.size, theirs.size)
-    and 10 * together >= 9 * shared_marks
+  if 10 * apart <= shared_marks { shared_marks } else { 0 }
 }
 
 // Says whether the two were together on the whole minute before a time, and on the one after. It

@@ -202,6 +202,7 @@ test "two logs are one flight if they share half of the shorter, within 150 m fo
     (marks_at(0.0, 0, 18) + marks_at(500.0, 18, 20), true),
     (marks_at(0.0, 0, 17) + marks_at(500.0, 17, 20), false),
   )
-  ours = marks_at(0.0, 0, 20)
-  expect flew_together(ours, theirs) == is_same and flew_together(theirs, ours) == is_same
+  ours = Flight { ..soaring().flight(), marks: marks_at(0.0, 0, 20) }
+  other = Flight { ..ours, marks: theirs }
+  expect ours.is_same_as(other) == is_same and other.is_same_as(ours) == is_same
 }

@@ -1,6 +1,7 @@
-// Chooses between the logs of one flight, which may be cut short or deaf to an engine.
+// Chooses between the logs of one flight, which may be cut short, in parts or deaf to an engine.
 import ./circling { Circling, Sample }
 import ./flight { Flight, max_recorder_difference, sample_seconds }
+import ./parts { Whole }
 
 const min_extra_minutes = 5
 
@@ -100,22 +101,90 @@ fn latest_time_in(climb: Circling, saved: Flight) -> Int {
   if ends_free and shares_climb { min(free.last, climb.exit.time) } else { climb.exit.time }
 }
 
-// Says whether a log that lost to another should count after all. Takes all of the day's logs,
-// since an engine that was shown in its climb is still there when the log that showed it has gone.
-pub fn may_return(log: Flight, counted: [Flight], logs: [Flight]) -> Bool {
-  not counted.any(other => other.is_same_as(log))
-    and not logs.any(other => is_better(other, log) and shows_engine_in(other, log))
+// Says whether these are from two logs of one flight, of which one or both are in parts, and an
+// engine makes ours the better. Two that only overlap at their ends are taken for parts too. Length
+// is left to `is_better`. `logs` are all of the day's, here and below, whether or not they count.
+fn wins_in_parts(ours: Flight, theirs: Flight, logs: [Whole]) -> Bool {
+  if not theirs.was_with(ours) or ours == theirs { return false }
+  (our_parts, their_parts) = (parts_with(ours, logs), parts_with(theirs, logs))
+  if our_parts.size == 1 and their_parts.size == 1 and theirs.is_same_as(ours) { return false }
+
+  our_sign = surest_sign(our_parts, their_parts) else return false
+  their_sign = surest_sign(their_parts, our_parts) else return true
+  Int(our_sign) > Int(their_sign)
+    and (our_parts + their_parts).any(part => part.has_own_noise_level())
+}
+
+fn parts_with(part: Flight, logs: [Whole]) -> [Flight] {
+  whole = logs.first_where(one => one.parts.has(part)) else panic("it's one of the day's logs")
+  whole.parts
+}
+
+// Returns none if none of our parts shows an engine in a climb of theirs.
+fn surest_sign(our_parts: [Flight], their_parts: [Flight]) -> Sign? {
+  var signs = List<Sign>()
+  for ours in our_parts {
+    for theirs in their_parts {
+      if shows_engine_in(ours, theirs) { signs.push(sign_in(ours, theirs)) }
+    }
+  }
+
+  signs.max_by(sign => Int(sign))
+}
+
+// Says whether a counted log would have to give way to this one.
+pub fn is_rival(other: Flight, log: Flight, logs: [Whole]) -> Bool {
+  other.is_same_as(log) or wins_in_parts(log, other, logs)
+}
+
+// Says whether a new log should count at once. A part that only wins by another part's engine is
+// left to `may_return`, so that it's the part with the engine that takes a rival's place.
+pub fn may_enter(log: Flight, counted: [Flight], logs: [Whole]) -> Bool {
+  rivals = counted.filter(other => is_rival(other, log, logs))
+  may_count(log, counted, logs)
+    and (rivals.is_empty()
+      or rivals.any(rival => is_better(log, rival) or shows_engine_in(log, rival)))
+}
+
+// Says whether a log that lost to another should count after all. It only gets another try against
+// logs that count if it wins in parts. And an engine that was shown in its climb is still there
+// when the log that showed it has been replaced.
+pub fn may_return(log: Flight, counted: [Flight], logs: [Whole]) -> Bool {
+  may_count(log, counted, logs)
+    and (not counted.any(other => other.is_same_as(log))
+      or any_part(logs, other => wins_in_parts(log, other, logs)))
+    and not any_part(logs, other => beats(other, log, logs) and shows_engine_in(other, log))
+}
+
+fn may_count(log: Flight, counted: [Flight], logs: [Whole]) -> Bool {
+  counted.all(other => not other.is_same_as(log) or beats(log, other, logs))
+    and not loses_in_parts(log, logs)
+}
+
+pub fn loses_in_parts(log: Flight, logs: [Whole]) -> Bool {
+  any_part(logs, other => wins_in_parts(other, log, logs))
+}
+
+fn any_part(logs: [Whole], test: pure fn(Flight) -> Bool) -> Bool {
+  logs.any(whole => whole.parts.any(part => test(part)))
+}
+
+// Says whether ours should count and not theirs, whichever of them is in parts.
+fn beats(ours: Flight, theirs: Flight, logs: [Whole]) -> Bool {
+  wins_in_parts(ours, theirs, logs)
+    or (is_better(ours, theirs) and not wins_in_parts(theirs, ours, logs))
 }
 
 // Puts a log last if another is better, so that it's not counted just to be replaced.
 pub fn in_loading_order(logs: [Flight]) -> List<Flight> {
   claim is_permutation(result, logs)
 
+  wholes = parts.joined(logs)
   var best = List<Flight>(), beaten = List<Flight>()
   for done, log in logs {
     invariant is_permutation(best + beaten, logs[..done])
 
-    if logs.any(other => is_better(other, log)) { beaten.push(log) } else { best.push(log) }
+    if logs.any(other => beats(other, log, wholes)) { beaten.push(log) } else { best.push(log) }
   }
 
   best + beaten

@@ -335,6 +335,86 @@ test "a log doesn't come back with a climb in which the replaced one showed an e
   expect names(day) == ["late1"]
 }
 
+type Ending = Int where 24 <= it <= 50  // in minutes
+data Restarting { restarts: [Bool; 3], is_late: Bool, end: Ending }
+
+test "however three recorders restart, the real thermals count, and the powered climb doesn't" (
+  powered: Climb,
+  recorders: [Restarting; 3],
+  has_second_sensor: Bool,
+  are_alike: Bool,
+  seed: u64,
+) {
+  var glider = three_climbs([powered == 0, powered == 1, powered == 2]), logs = List<Flight>()
+  glider.fly(1200, climb: 0.1)
+  for index, recorder in recorders {
+    if index > Int(has_second_sensor) {
+      for edit fix in glider.fixes { fix.is_engine_on = false }
+    }
+
+    if not are_alike {
+      for edit fix in glider.fixes { fix.at = fix.at.moved(Vector { east: 10.0 }) }
+    }
+
+    times = if recorder.is_late { [530, 890, 1260] } else { [380, 740, 1260] }
+    logs.append(
+      parts_of_log("{index}-", glider, chosen(times, recorder.restarts), 60 * recorder.end)
+    )
+  }
+
+  day = loaded_anyhow(logs, seed)
+  expect day.thermals().all(found => (found.start - noon) / 360 != powered)
+
+  // Parts that no engine tells apart go by length, which can leave minutes out. That's so if two
+  // logs show it, or if a part has lost the one before it, for being just like another recorder's.
+  if not has_second_sensor and not are_alike { expect day.thermals().size == 2 }
+}
+
+test "a part that shares little with the better log gives way too, until that's forgotten" {
+  var glider = three_climbs([true, false, false])
+  glider.fly(1200, climb: 0.1)
+  hearing = log_of(glider, "hearing", noon + 1500)
+  for edit fix in glider.fixes { fix.is_engine_on = false }
+  deaf = parts_of_log("deaf", glider, [1260], 3000)
+  expect not deaf[1].is_same_as(hearing)
+
+  var day = Day()
+  load_all(edit day, deaf)
+  before = day.saved()
+  expect day.load([hearing]) == [:in_place_of(["deaf0", "deaf1"])]
+  expect day.load(deaf) == [:known_as("hearing"), :known_as("hearing")]
+  _ = day.forget("hearing")
+  expect day.saved() == before
+
+  // Until the first part is loaded, nothing shows that the second is worse.
+  day = Day()
+  load_all(edit day, [hearing, deaf[1]])
+  expect names(day) == ["hearing", "deaf1"]
+  expect day.load([deaf[0]]) == [:known_as("hearing")]
+  expect names(day) == ["hearing"]
+}
+
+test "so does a part with the powered climb, if it's the only one that's loaded" (seed: u64) {
+  var glider = three_climbs([false, false, true])
+  glider.fly(1200, climb: 0.1)
+  hearing = log_of(glider, "hearing", noon + 1260)
+  for edit fix in glider.fixes { fix.is_engine_on = false }
+  ending = parts_of_log("deaf", glider, [890], 3000)[1]
+  expect not ending.is_same_as(hearing)
+  expect names(loaded_anyhow([hearing, ending], seed)) == ["hearing"]
+}
+
+test "no level lets the noise of a log in parts outweigh an engine's own sensor" (seed: u64) {
+  var glider = three_climbs([false, false])
+  for edit fix in glider.fixes[600..720] { fix.noise = 200 }
+  noisy = [glider.fixes[..480], glider.fixes[480..]].map(fixes => {
+    Flight.of("noisy", track.flights(fixes, pilot.airfield_height)[0], 100)
+  })
+
+  sensed = electric_log("sensed", has_sensor: true, 40, usual_noise_level, end: 800)
+  expect names(loaded_anyhow(noisy + [sensed], seed)) == ["sensed"]
+}
+
 type Noise = Int where 0 <= it <= 999
 
 // What a recorder's sensors read during a flight's one climb. All such logs have the same track.
