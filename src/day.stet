@@ -168,12 +168,35 @@ pub fn Day.load(edit self, flights: [Flight]) -> List<Outcome> {
     if @keeps(log) { (old self).keeps(log) or flights.has(log) }
   }
 
-  // One only stops counting for a better one.
   claim every flight in old @flights { @flights.has(flight) or @replaced.has(flight) }
+
+  // A new flight is always added.
+  claim every flight in flights {
+    if (old self).is_new(flight)
+        and is_alone(flight, flights)
+        and (old self).has_no_log_of(flight) {
+      @flights.has(flight)
+    }
+  }
+
   claim @reported_wind == old @reported_wind
 
   fresh = @take_in(flights)
+  spec taken_in = self
+  prove every log: Flight {
+    if (old self).has_loaded(log) { @has_loaded(log) }
+  }
+
+  prove every log: Flight {
+    if (old self).has_lookalike(log) { @has_lookalike(log) }
+  }
+
+  prove every flight in flights {
+    if is_alone(flight, flights) and (old self).has_no_log_of(flight) { @has_no_log_of(flight) }
+  }
+
   entries: List<Entry> = if fresh.is_empty() { [] } else { @choose(fresh) }
+  proof knows_the_same_logs(taken_in, self)
   List.filled_by(flights.size, index => {
     log = flights[index]
     if flights.find(log) == index and entries.last_where(one => one.log == log) is some(entry) {
@@ -186,8 +209,33 @@ pub fn Day.load(edit self, flights: [Flight]) -> List<Outcome> {
 
 // Keeps the new logs as spares, and returns them.
 fn Day.take_in(edit self, flights: [Flight]) -> List<Flight> {
+  claim identical(self, Day { ..old self, refused: @refused, spares: @spares })
+  claim identical(@spares, old @spares + result)
+  claim every log in result { flights.has(log) }
+  claim every flight in flights { @has_loaded(flight) }
+  claim every log in old @refused { @refused.has(log) }
+  claim if every flight in flights { (old self).has_loaded(flight) } { identical(self, old self) }
+  claim if every flight in flights { not (old self).is_new(flight) } { result.is_empty() }
+  claim every flight in flights {
+    if (old self).is_new(flight) and is_alone(flight, flights) { result.has(flight) }
+  }
+
   var fresh = List<Flight>()
-  for log in flights {
+  for done, log in flights {
+    invariant identical(@spares, old @spares + fresh)
+    invariant every offered in flights[..done] { @has_loaded(offered) }
+    invariant every stub in @refused {
+      (old @refused).has(stub) or any offered in flights[..done] {
+        stub.takeoff == offered.takeoff
+          and stub.marks == offered.marks
+          and not ((old self).is_new(offered) and is_alone(offered, flights))
+      }
+    }
+
+    invariant every flight in flights[..done] {
+      if (old self).is_new(flight) and is_alone(flight, flights) { fresh.has(flight) }
+    }
+
     if @has_loaded(log) { continue }
     if @has_lookalike(log) {
       @refused.push(Flight { ..log, circlings: [], glides: [] })
@@ -206,14 +254,51 @@ data Entry { log: Flight, outcome: Outcome }
 // Decides which logs count, now that there are new ones. Those are tried first, and then any that
 // nothing keeps out any more.
 fn Day.choose(edit self, fresh: [Flight]) -> List<Entry> {
+  proved require every log in fresh { @spares.has(log) }
+
+  spec wholes = parts.joined(old @flights + old @replaced + old @spares)
+  claim is_counted(self) and rearranges(old self, self)
+
+  // No part counts if an engine shows that its log is the worse of two.
+  claim every log in @flights { not recording.loses_in_parts(log, wholes) }
+
+  // A log only stops counting for a better one.
+  claim every log in old @flights { @flights.has(log) or (old self).has_better(log, wholes) }
+  claim every log in fresh {
+    if (old self).has_no_log_of(log) { @flights.has(log) }
+  }
+
   logs = parts.joined(@flights + @replaced + @spares)
+  prove every whole in logs {
+    every part in whole.parts { @keeps(part) }
+  }
+
+  prove every log in fresh {
+    if @has_no_log_of(log) { not recording.loses_in_parts(log, logs) }
+  }
+
   var entries = List<Entry>()
-  for log in fresh {
+  for done, log in fresh {
+    invariant rearranges(old self, self)
+    invariant every one in old @flights { @flights.has(one) or (old self).has_better(one, logs) }
+    invariant every one in fresh[..done] {
+      if (old self).has_no_log_of(one) { @flights.has(one) }
+    }
+
+    prove if (old self).has_no_log_of(log) { is_alone(log, @flights) }
     if recording.may_enter(log, @flights, logs) { entries.push(@count(log, logs)) }
   }
 
   ready = (@replaced.reversed() + @spares).filter(log => recording.may_return(log, @flights, logs))
   for log in recording.in_loading_order(ready) {
+    invariant rearranges(old self, self)
+    invariant every one in old @flights { @flights.has(one) or (old self).has_better(one, logs) }
+    invariant every one in fresh {
+      if (old self).has_no_log_of(one) { @flights.has(one) }
+    }
+
+    prove (old self).keeps(log)
+
     // One that came back before it may be of the same flight.
     if recording.may_return(log, @flights, logs) { entries.push(@count(log, logs)) }
   }
@@ -225,12 +310,19 @@ fn Day.choose(edit self, fresh: [Flight]) -> List<Entry> {
 
 // Counts a spare or a replaced log in place of its rivals. It leaves recounting to the caller.
 fn Day.count(edit self, log: Flight, logs: [Whole]) -> Entry {
-  claim if counts_each_once(old @flights) { counts_each_once(@flights) }
+  proved require @keeps(log), recording.beats_its_rivals(log, @flights, logs)
+
+  claim rearranges(old self, self) and @flights.has(log)
+  claim every known in old @flights {
+    @flights.has(known)
+      or (known != log and known.was_with(log) and recording.beats(log, known, logs))
+  }
 
   @spares.retain(other => other != log)
   @replaced.retain(other => other != log)
   var rivals = @flights.filter(known => recording.is_rival(known, log, logs))
   @flights.retain(known => not recording.is_rival(known, log, logs))
+  proof adds_once(old @flights, @flights, rivals, log)
   @flights.push(log)
   if rivals.is_empty() { return Entry { log, outcome: :added } }
 
@@ -241,12 +333,43 @@ fn Day.count(edit self, log: Flight, logs: [Whole]) -> Entry {
 
 // A part may have counted beside a better log, until the rest of either showed which that was.
 fn Day.drop_beaten_parts(edit self, logs: [Whole]) {
+  claim rearranges(old self, self)
+  claim identical(@flights, (old @flights).filter(log => not recording.loses_in_parts(log, logs)))
+
   @replaced.append(@flights.filter(log => recording.loses_in_parts(log, logs)))
   @flights.retain(log => not recording.loses_in_parts(log, logs))
 }
 
 spec fn Day.keeps(self, log: Flight) -> Bool {
   @flights.has(log) or @replaced.has(log) or @spares.has(log)
+}
+
+// The day keeps the same logs, though others may count. A flight that counted once still does.
+spec fn rearranges(before: Day, after: Day) -> Bool {
+  (every log: Flight { after.keeps(log) == before.keeps(log) })
+    and (every log: Flight {
+      if before.has_counted(log) { after.has_counted(log) }
+    })
+    and (if counts_each_once(before.flights) { counts_each_once(after.flights) })
+    and identical(after.refused, before.refused)
+    and after.reported_wind == before.reported_wind
+}
+
+spec fn Day.has_counted(self, log: Flight) -> Bool { @flights.has(log) or @replaced.has(log) }
+
+spec fn Day.has_better(self, log: Flight, wholes: [Whole]) -> Bool {
+  recording.loses_in_parts(log, wholes)
+    or any other: Flight { @keeps(other) and recording.beats(other, log, wholes) }
+}
+
+spec fn Day.has_no_log_of(self, log: Flight) -> Bool {
+  is_alone(log, @flights) and is_alone(log, @replaced) and is_alone(log, @spares)
+}
+
+spec fn is_alone(log: Flight, logs: [Flight]) -> Bool {
+  every other in logs {
+    other == log or not (other.was_with(log) or log.was_with(other))
+  }
 }
 
 spec fn Day.is_new(self, log: Flight) -> Bool { not @has_loaded(log) and not @has_lookalike(log) }
@@ -288,6 +411,31 @@ spec fn counts_each_once(flights: [Flight]) -> Bool {
   every flight in flights {
     flights.count(other => other.is_same_as(flight) and flight.is_same_as(other)) <= 1
   }
+}
+
+proof fn adds_once(before: [Flight], others: [Flight], rivals: [Flight], log: Flight) {
+  require is_permutation(before, others + rivals)
+  require every known in others { not known.is_same_as(log) }
+
+  claim if counts_each_once(before) { counts_each_once(others + [log]) }
+
+  prove if counts_each_once(before) { counts_each_once(others) }
+}
+
+proof fn knows_the_same_logs(before: Day, after: Day) {
+  require rearranges(before, after)
+
+  claim every log: Flight {
+    if before.has_loaded(log) { after.has_loaded(log) }
+  }
+
+  claim every log: Flight {
+    if before.has_lookalike(log) { after.has_lookalike(log) }
+  }
+
+  prove every log in before.flights { after.keeps(log) }
+  prove every log in before.replaced { after.keeps(log) }
+  prove every log in before.spares { after.keeps(log) }
 }
 
 // Removes the logs that were loaded from a file, and returns how many there were. Those that they

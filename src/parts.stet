@@ -8,6 +8,10 @@ pub data Whole { parts: List<Flight> }
 // Nothing says which recorder wrote a file. So two logs are taken for parts of one if other logs
 // tie them to the same flight, and one starts after the other has ended.
 pub fn joined(logs: [Flight]) -> List<Whole> {
+  claim every whole in result {
+    every part in whole.parts { logs.has(part) }
+  }
+
   in_order = logs.sorted_by(log => (log.takeoff, log.name[..], log.marks[..]))
   var flights = graph.UnionFind.new()
   for later, log in in_order {

@@ -105,10 +105,19 @@ fn latest_time_in(climb: Circling, saved: Flight) -> Int {
 // engine makes ours the better. Two that only overlap at their ends are taken for parts too. Length
 // is left to `is_better`. `logs` are all of the day's, here and below, whether or not they count.
 fn wins_in_parts(ours: Flight, theirs: Flight, logs: [Whole]) -> Bool {
+  claim if result { theirs.was_with(ours) and ours != theirs }
+  claim if result {
+    has_surer_sign(parts_with(ours, logs), parts_with(theirs, logs))
+  }
+
   if not theirs.was_with(ours) or ours == theirs { return false }
   (our_parts, their_parts) = (parts_with(ours, logs), parts_with(theirs, logs))
   if our_parts.size == 1 and their_parts.size == 1 and theirs.is_same_as(ours) { return false }
+  has_surer_sign(our_parts, their_parts)
+}
 
+// This weighs engines as `is_better` does, over all the parts of two logs.
+fn has_surer_sign(our_parts: [Flight], their_parts: [Flight]) -> Bool {
   our_sign = surest_sign(our_parts, their_parts) else return false
   their_sign = surest_sign(their_parts, our_parts) else return true
   Int(our_sign) > Int(their_sign)
@@ -134,12 +143,27 @@ fn surest_sign(our_parts: [Flight], their_parts: [Flight]) -> Sign? {
 
 // Says whether a counted log would have to give way to this one.
 pub fn is_rival(other: Flight, log: Flight, logs: [Whole]) -> Bool {
+  claim if other.is_same_as(log) { result }
+  claim if result { other.was_with(log) }
+
   other.is_same_as(log) or wins_in_parts(log, other, logs)
 }
 
 // Says whether a new log should count at once. A part that only wins by another part's engine is
 // left to `may_return`, so that it's the part with the engine that takes a rival's place.
 pub fn may_enter(log: Flight, counted: [Flight], logs: [Whole]) -> Bool {
+  claim if result { beats_its_rivals(log, counted, logs) }
+  claim if not loses_in_parts(log, logs) and every other in counted { not other.was_with(log) } {
+    result
+  }
+
+  // Where parts settle nothing, it counts just if it's better than every counted log of its flight.
+  claim if not loses_in_parts(log, logs) and every other in counted {
+    not wins_in_parts(log, other, logs) and not wins_in_parts(other, log, logs)
+  } {
+    result == every other in counted { not other.is_same_as(log) or is_better(log, other) }
+  }
+
   rivals = counted.filter(other => is_rival(other, log, logs))
   may_count(log, counted, logs)
     and (rivals.is_empty()
@@ -150,10 +174,16 @@ pub fn may_enter(log: Flight, counted: [Flight], logs: [Whole]) -> Bool {
 // logs that count if it wins in parts. And an engine that was shown in its climb is still there
 // when the log that showed it has been replaced.
 pub fn may_return(log: Flight, counted: [Flight], logs: [Whole]) -> Bool {
+  claim if result { beats_its_rivals(log, counted, logs) }
+
   may_count(log, counted, logs)
     and (not counted.any(other => other.is_same_as(log))
       or any_part(logs, other => wins_in_parts(log, other, logs)))
     and not any_part(logs, other => beats(other, log, logs) and shows_engine_in(other, log))
+}
+
+pub spec fn beats_its_rivals(log: Flight, counted: [Flight], logs: [Whole]) -> Bool {
+  every other in counted { not is_rival(other, log, logs) or beats(log, other, logs) }
 }
 
 fn may_count(log: Flight, counted: [Flight], logs: [Whole]) -> Bool {
@@ -162,6 +192,12 @@ fn may_count(log: Flight, counted: [Flight], logs: [Whole]) -> Bool {
 }
 
 pub fn loses_in_parts(log: Flight, logs: [Whole]) -> Bool {
+  claim if result {
+    any whole in logs {
+      any other in whole.parts { other != log and log.was_with(other) }
+    }
+  }
+
   any_part(logs, other => wins_in_parts(other, log, logs))
 }
 
@@ -170,9 +206,15 @@ fn any_part(logs: [Whole], test: pure fn(Flight) -> Bool) -> Bool {
 }
 
 // Says whether ours should count and not theirs, whichever of them is in parts.
-fn beats(ours: Flight, theirs: Flight, logs: [Whole]) -> Bool {
+pub fn beats(ours: Flight, theirs: Flight, logs: [Whole]) -> Bool {
   wins_in_parts(ours, theirs, logs)
     or (is_better(ours, theirs) and not wins_in_parts(theirs, ours, logs))
+}
+
+pub proof fn never_beat_each_other(a: Flight, b: Flight, logs: [Whole]) {
+  claim not (beats(a, b, logs) and beats(b, a, logs))
+
+  never_both_better(a, b)
 }
 
 // Puts a log last if another is better, so that it's not counted just to be replaced.
