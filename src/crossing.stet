@@ -105,8 +105,6 @@ fn passes_along<G: Key + Plain>(
         []
       }
 
-      prove glide.has(sample)
-      prove every ground in grounds { meets_air_from(glide, day_air, ground, grounds_at) }
       ended.append(going.filter(pass => not grounds.has(pass.ground)))
       going = grounds.map(ground => match going.first_where(pass => pass.ground == ground) {
         some(pass) => Pass { ..pass, last: sample }

@@ -187,10 +187,6 @@ pub fn Day.load(edit self, flights: [Flight]) -> List<Outcome> {
     if (old self).has_loaded(log) { @has_loaded(log) }
   }
 
-  prove every log: Flight {
-    if (old self).has_lookalike(log) { @has_lookalike(log) }
-  }
-
   prove every flight in flights {
     if is_alone(flight, flights) and (old self).has_no_log_of(flight) { @has_no_log_of(flight) }
   }
@@ -344,7 +340,7 @@ spec fn Day.keeps(self, log: Flight) -> Bool {
   @flights.has(log) or @replaced.has(log) or @spares.has(log)
 }
 
-// The day keeps the same logs, though others may count. A flight that counted once still does.
+// The day keeps the same logs, though others may count, and no flight comes to count twice.
 spec fn rearranges(before: Day, after: Day) -> Bool {
   (every log: Flight { after.keeps(log) == before.keeps(log) })
     and (every log: Flight {
@@ -433,6 +429,7 @@ proof fn knows_the_same_logs(before: Day, after: Day) {
     if before.has_lookalike(log) { after.has_lookalike(log) }
   }
 
+  // Whichever list a log was in, it's still in one of them.
   prove every log in before.flights { after.keeps(log) }
   prove every log in before.replaced { after.keeps(log) }
   prove every log in before.spares { after.keeps(log) }

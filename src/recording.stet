@@ -213,8 +213,6 @@ pub fn beats(ours: Flight, theirs: Flight, logs: [Whole]) -> Bool {
 
 pub proof fn never_beat_each_other(a: Flight, b: Flight, logs: [Whole]) {
   claim not (beats(a, b, logs) and beats(b, a, logs))
-
-  never_both_better(a, b)
 }
 
 // Puts a log last if another is better, so that it's not counted just to be replaced.
