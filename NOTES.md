@@ -33,7 +33,7 @@
 - An engine is on if ENL is at its load's level or more, if MOP is 400 or more, if RPM is 100 or more, or between the events EON and EOF.
 - The level is 400, or the `--engine-noise` of that load alone, from 100 to 999. Noise under it is no sign of an engine, even in choosing between two logs. A saved log keeps the level that it was loaded with, whatever it's later compared with.
 - Free flight starts once the glider has lost 40 m. It has to lose that again after an engine has run, after it gains 150 m without circling, and after a jump or a gap of over 15 s in the log.
-- A climb is two circles or more, each within 45 s and 1,000 m, that gain 30 m at 0.3 m/s or better.
+- A climb is two circles or more, each within 45 s and 1,000 m, that gain 30 m at 0.3 m/s or better between the middles of the first and the last.
 - The wind in a glider's circles is their drift, less what its speeds over the ground show that the pilot steered. Flights that were saved before this was measured keep their plain drift.
 - If a day's circles all agree within 5 knots, as velocities, the wind at a place is their mean, in which the long and the nearby count most.
 - Otherwise none of that day's winds are blended. A climb of a minute or more has its own. A shorter climb or a glide has that of the nearest such climb, or of the nearest circles if the day has no such climb. Half an hour is as far as 10 km, a climb is taken at its nearest moment, and a glide takes its wind afresh about every 2 minutes.
@@ -58,7 +58,6 @@
 - Otherwise a new log is only compared with those that count, so an engine in a log that doesn't count says nothing against a third log.
 - The line that says "in place of" is that of the part that showed the engine, or is better by itself.
 - When a load brings a new log, those of that day that were replaced or turned away count after all if no counted log is of their flight, or if they win in parts and are better than those that count. The better comes first. One doesn't if a better log, counted or not, shows an engine in its climb. It only has a line if it's in that load, and otherwise just the day's totals show it.
-- A log that an earlier release turned away wasn't kept whole, so it can't count until a log of its flight is forgotten and it's loaded again.
 - Within one load, a log goes last if another in that load is better, by itself or with its parts in that load.
 - A log that was saved before there was `--engine-noise` is known again by its track and by what 400 makes of it. So a copy whose noise differs only in ways that 400 doesn't show is taken for it.
 - A log that was replaced or turned away is known again under any name. It's "already loaded as" the log that counts when the load is over, or as a replaced one if no counted log overlaps it any more.

@@ -1,4 +1,5 @@
 # Reviews
+Each review is of the commit that it names. Five of the six bugs below have since been fixed. The climb of 2¾ circles and the other cases stay, and are among README.md's limits.
 
 ## 2027-01-09, at 5284f9d
 I read the code, and ran the built program on simulated logs. These gave no fault: odd option values and file names, the antimeridian and midnight, a saved day cut at every length, links, closed pipes, killed and parallel loads, 300 flights in a day, and some 500 drawn flights with cut or damaged logs, loaded and forgotten at random.
