@@ -481,8 +481,8 @@ pub fn Day.forget(edit self, name: Str) -> Size {
   }
 
   @replaced = still_replaced
-  @refused.retain(log => not was_with_any(forgotten, log))
-  @spares.retain(log => not was_with_any(forgotten, log))
+  @refused.retain(log => not is_freed(log, forgotten, @flights))
+  @spares.retain(log => not is_freed(log, forgotten, @flights))
   @recount()
   forgotten.size
 }
@@ -491,6 +491,11 @@ fn has_flight(logs: [Flight], log: Flight) -> Bool { logs.any(known => known.is_
 
 // A part can lose to a log that shares too little of it to be taken for the same flight by itself.
 fn was_with_any(logs: [Flight], log: Flight) -> Bool { logs.any(known => known.was_with(log)) }
+
+// Says whether a log that was turned away may be loaded afresh.
+fn is_freed(log: Flight, forgotten: [Flight], counted: [Flight]) -> Bool {
+  has_flight(forgotten, log) or (was_with_any(forgotten, log) and not was_with_any(counted, log))
+}
 
 pub fn Day.report_wind(edit self, wind: Wind) {
   claim is_counted(self) and @reported_wind == wind and is_permutation(@flights, old @flights)

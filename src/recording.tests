@@ -404,6 +404,18 @@ test "so does a part with the powered climb, if it's the only one that's loaded"
   expect names(loaded_anyhow([hearing, ending], seed)) == ["hearing"]
 }
 
+test "forgetting a log gives no second try to one that only touched it, and lost to another" {
+  glider = three_climbs([false, false, false])
+  ending = parts_of_log("ending", glider, [1200], 1800)[1]
+  short = log_of(glider, "short", noon + 1350)
+  var day = Day()
+  for log in [ending, log_of(glider, "whole", noon + 1800), short] { load_all(edit day, [log]) }
+  _ = day.forget(ending.name)
+  before = day.saved()
+  expect day.load([short]) == [:known_as("whole")]
+  expect day.saved() == before
+}
+
 test "no level lets the noise of a log in parts outweigh an engine's own sensor" (seed: u64) {
   var glider = three_climbs([false, false])
   for edit fix in glider.fixes[600..720] { fix.noise = 200 }
