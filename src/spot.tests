@@ -105,12 +105,14 @@ test "sinking through a spot's lift marks it down, and passing it by doesn't, ho
   height: Height,
   heading: Degrees,
 ) {
+  // Lift can drift for 40 km here, and only at the equator do straight offsets hold for that far.
+  middle = Point { latitude: 0, longitude: 0 }
   forecast = Forecast { wind: Wind { from_degrees, knots }, hour: 12 }
   wind = forecast.wind.velocity()
 
   // The sources are 5 km apart across the wind. A glider that climbs is in air that rises 1 m/s
   // faster.
-  sources = [0.0, 5000.0, -5000.0].map(metres => airfield.moved(toward(from_degrees + 90, metres)))
+  sources = [0.0, 5000.0, -5000.0].map(metres => middle.moved(toward(from_degrees + 90, metres)))
   climbs = List.filled_by(3, index => {
     at = sources[index].moved(wind.times(300.0 / (F64(gains[index]) / 100.0 + 1.0)))
     Circling {
@@ -129,7 +131,7 @@ test "sinking through a spot's lift marks it down, and passing it by doesn't, ho
     now = height + 30 - 5 * step
     lift = wind.times(F64(now) / (F64(gains[0]) / 100.0 + 1.0))
     offset = toward(heading, 125.0 * F64(step - 6)).plus(toward(heading + 90, miss))
-    Sample { time: noon + 2000 + 5 * step, at: airfield.moved(lift.plus(offset)), height: now }
+    Sample { time: noon + 2000 + 5 * step, at: middle.moved(lift.plus(offset)), height: now }
   })
 
   spots = all_spots([day_of(climbs, [passing])], forecast)
