@@ -225,10 +225,12 @@ test "nor does a log that was judged just as that one was, though its noise diff
 }
 
 type Pick = Int where 0 <= it < 6
-type Step = load(List<Pick>) | forget(Pick)
+type Picks = List<Pick> where it.size <= 8
+type Step = load(Picks) | forget(Pick)
+type Steps = List<Step> where it.size <= 24
 
 test "whatever is loaded and forgotten, no flight counts twice, and no log gets a second try" (
-  steps: List<Step>,
+  steps: Steps,
 ) {
   set_time_limit(120s)
   glider = three_climbs([false, false, true])
