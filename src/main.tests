@@ -3,8 +3,8 @@ import random
 import server/scenarios {
   CommandResult, check_all_or_nothing, check_concurrent, read_file_bytes, run_command, write_file,
 }
-import ./geo { Point, Vector }
-import ./pilot { Pilot, airfield, launched, noon }
+import ./geo { Vector }
+import ./pilot { Pilot, at_club, launched, noon }
 
 const saved_day = "thermal-memory/2026-06-14.day"
 
@@ -195,19 +195,9 @@ test "whatever recorders a glider has, just its unpowered climbs count if one he
   })
 }
 
-const may_noon = noon - 44 * 86_400  // on 2026-05-01
-
-const club = Point { latitude: 51_505_000, longitude: -1_507_500 }
-
-// Returns the log as it would be from an airfield at 51.505,-1.5075.
-fn club_log(take pilot: Pilot, interval: Int = 4) -> Text {
-  for edit fix in pilot.fixes { fix.at = club.moved(airfield.offset_to(fix.at)) }
-  pilot.igc(interval)
-}
-
 // Tows a glider north to 900 m, and writes glider.igc. Returns the tug as it is at the release.
 fn write_aerotow(seconds: Int) -> Pilot {
-  var tug = Pilot(start: may_noon), glider = Pilot(start: may_noon, from: Vector { north: -50.0 })
+  var tug = at_club(12 * 3600), glider = at_club(12 * 3600, from: Vector { north: -50.0 })
   tug.is_engine_on = true
   tug.fly(seconds, climb: 900.0 / F64(seconds), airspeed: 33.0)
   glider.fly(seconds, climb: 900.0 / F64(seconds), airspeed: 33.0)
@@ -215,13 +205,13 @@ fn write_aerotow(seconds: Int) -> Pilot {
   glider.circle(10)
   glider.fly(330, climb: -3.5)
   glider.land()
-  write_file("glider.igc", club_log(glider))
+  write_file("glider.igc", glider.igc(4))
   tug
 }
 
 test "a glider's log replaces its tug's, which stops at the release" with scenarios {
   with_tool(() => {
-    write_file("tug.igc", club_log(write_aerotow(300)))
+    write_file("tug.igc", write_aerotow(300).igc(4))
     expect output_of("load tug.igc") == """
       2026-05-01: 1 new flight. Nobody circled, so nothing is counted until the wind command gives the day's wind.
         tug.igc  12:00  0 climbs in 0 min of free flight
@@ -263,7 +253,7 @@ test "a tug that has turned for home says nothing of its glider's climb" with sc
     tug.heading = 180.0
     tug.fly(110, climb: -8.0)
     tug.land()
-    write_file("tug.igc", club_log(tug))
+    write_file("tug.igc", tug.igc(4))
     expect output_of("load {each("glider.igc tug.igc", "tug.igc glider.igc")}") == """
       2026-05-01: 1 new flight. The day has 1 thermal, and 7 crossings that found nothing.
         glider.igc  12:00  1 climb in 10 min of free flight
@@ -276,7 +266,7 @@ test "a tug that has turned for home says nothing of its glider's climb" with sc
 // Writes three logs of a motor glider that climbs twice, the second time under power. phone.igc
 // has all 21 minutes and no engine sensor, spare.igc has 15, and recorder.igc has 12.
 fn write_two_climbs() {
-  var glider = Pilot(start: may_noon)
+  var glider = at_club(12 * 3600)
   glider.fly(120, climb: 5.0, airspeed: 33.0)
   glider.glide(100)
   glider.circle(6)
@@ -285,12 +275,12 @@ fn write_two_climbs() {
   glider.circle(6)
   glider.is_engine_on = false
   glider.glide(80)
-  write_file("recorder.igc", club_log(glider))
+  write_file("recorder.igc", glider.igc(4))
   glider.fly(180, climb: -1.5)
-  write_file("spare.igc", club_log(glider))
+  write_file("spare.igc", glider.igc(4))
   glider.fly(300, climb: -1.5)
   glider.land()
-  write_file("phone.igc", club_log(glider).replace("ENL", "FXA"))
+  write_file("phone.igc", glider.igc(4).replace("ENL", "FXA"))
 }
 
 test "a later log that shows an engine in a climb replaces a longer one" with scenarios {
@@ -684,57 +674,17 @@ test "forgetting a flight undoes loading it" with scenarios {
   })
 }
 
-// A launch and a glide to the north, by thousandths of a minute of latitude and by height.
-const way_to_field = [
-  (30300, 120),
-  (30300, 120),
-  (30300, 120),
-  (30332, 144),
-  (30397, 192),
-  (30462, 240),
-  (30527, 288),
-  (30591, 336),
-  (30656, 384),
-  (30721, 432),
-  (30786, 480),
-  (30845, 500),
-  (30899, 492),
-  (30953, 484),
-  (31007, 476),
-  (31061, 468),
-  (31115, 460),
-  (31169, 456),
-  (31223, 456),
-  (31277, 456),
-]
-
-// One circle, by latitude and longitude.
-const circle_over_field = [
-  (31328, 30434),
-  (31348, 30357),
-  (31317, 30291),
-  (31265, 30302),
-  (31246, 30379),
-  (31277, 30444),
-]
-
 // Returns a log that climbs over the field at 51.5216,-1.5062 in still air, on 2026-05-01.
-fn field_log(hour: Int, minute: Int, second: Int, turns: Int, rate: Int) -> Text {
-  var fixes = way_to_field.map(((north, height)) => (north, 30450, height))
-  for index in 0..6 * turns {
-    (north, west) = circle_over_field[index % 6]
-    fixes.push((north, west, 456 + rate * (4 * index + 2)))
-  }
-
-  for north in [31331, 31385] { fixes.push((north, 30450, 456 + rate * 24 * turns)) }
-  var text = "AXXX001\nHFDTE010526\nI013638ENL\n"
-  for index, (north, west, height) in fixes {
-    time = 3600 * hour + 60 * minute + second + 4 * index
-    clock = "{time / 3600}{(time / 60 % 60).zero_pad(2)}{(time % 60).zero_pad(2)}"
-    text.add("B{clock}51{north}N001{west}WA{height.zero_pad(5)}{height.zero_pad(5)}030\n")
-  }
-
-  text
+fn field_log(hour: Int, minute: Int, second: Int, turns: Int, rate: F64) -> Text {
+  // One fix of each circle is on the edge of rounding, and this puts it as first-rules.day has it.
+  nudge = Vector { east: -0.05 }
+  var glider = at_club(3600 * hour + 60 * minute + second, wait: 10, from: nudge)
+  glider.fly(32, climb: 12.0, airspeed: 30.0)
+  glider.fly(24, climb: -2.0)
+  glider.fly(12, climb: 0.0)
+  glider.circle(turns, climb: rate)
+  glider.fly(7, climb: 0.0)
+  glider.igc(4)
 }
 
 // Sixteen gliders climb over the field, nine minutes apart. Returns the command that loads them.
@@ -742,7 +692,7 @@ fn write_busy_day() -> Text {
   var command = "load"
   for index in 0..16 {
     name = "g{(index + 1).zero_pad(2)}.igc"
-    write_file(name, field_log(11, 5 + 9 * index, 52, turns: 4, rate: 2))
+    write_file(name, field_log(11, 5 + 9 * index, 52, turns: 4, rate: 2.0))
     command.add(" {name}")
   }
 
@@ -837,7 +787,7 @@ test "a log in a first release's day can be replaced, and brought back" with sce
   with_tool(() => {
     _ = output_of(write_busy_day())
     write_file("thermal-memory/2026-05-01.day", old_busy_day)
-    write_file("whole.igc", field_log(11, 5, 52, turns: 20, rate: 2))
+    write_file("whole.igc", field_log(11, 5, 52, turns: 20, rate: 2.0))
     expect output_of("load whole.igc").ends_with(", in place of g01.igc\n")
     _ = output_of("forget 2026-05-01 whole.igc")
     expect_busy_day()
@@ -857,7 +807,7 @@ test "a first release's day whose circles drift impossibly is damaged" with scen
 test "a gaggle that spans two hours counts once in the forecasts for either" with scenarios {
   with_tool(() => {
     for (name, minute) in [("a.igc", 49), ("b.igc", 55), ("c.igc", 61)] {
-      write_file(name, field_log(12, minute, 20, turns: 18, rate: 1))
+      write_file(name, field_log(12, minute, 20, turns: 18, rate: 1.0))
     }
 
     expect output_of("load a.igc c.igc") == """
@@ -1095,15 +1045,8 @@ test "a bad value is refused with its option's name" with scenarios {
 
 // Takes off from the club in 270/8, at ten past the hour, and is towed to 600 m.
 fn towed(hour: Int, heading: F64 = 0.0) -> Pilot {
-  var glider = Pilot {
-    wind: Vector { east: 8.0 * 1852.0 / 3600.0 },
-    time: may_noon + 3600 * (hour - 12) + 600,
-    position: Vector {},
-    heading,
-    flat_origin: club,
-  }
-
-  glider.wait(30)
+  var glider = at_club(3600 * hour + 600, wind: Vector { east: 8.0 * 1852.0 / 3600.0 })
+  glider.heading = heading
   glider.fly(120, climb: 5.0, airspeed: 33.0)
   glider
 }

@@ -10,6 +10,11 @@ pub const airfield = Point { latitude: 52_185_000, longitude: -112_500 }
 pub const airfield_height = 80
 pub const noon = 1_781_438_400  // on 2026-06-14
 
+// The tickets' logs are from this second airfield, which is at 120 m, on 2026-05-01.
+const club = Point { latitude: 51_505_000, longitude: -1_507_500 }
+const club_height = 120
+const club_midnight = 1_777_593_600
+
 pub type Pilot {
   pub wind: Vector,
   pub time: Int,
@@ -19,13 +24,33 @@ pub type Pilot {
   pub is_engine_on: Bool = false,
   pub noise: Int = 40,  // that ENL reads while the engine is off
   pub fixes: List<Fix> = [],
-  pub flat_origin: Point? = none,  // to fly from there instead, over a flat chart
+  pub home: Point = airfield,
+  pub home_height: Int = airfield_height,
 }
 
 // Starts with half a minute on the ground, facing north.
 pub fn Pilot.new(wind: Vector = Vector {}, start: Int = noon, from: Vector = Vector {}) -> Pilot {
   var pilot = Pilot { wind, time: start, position: from }
   pilot.wait(30)
+  pilot
+}
+
+// Starts on the ground at the club, facing north, at this many seconds after midnight.
+pub fn at_club(
+  start: Int,
+  wait: Int = 30,
+  wind: Vector = Vector {},
+  from: Vector = Vector {},
+) -> Pilot {
+  var pilot = Pilot {
+    wind,
+    time: club_midnight + start,
+    position: from,
+    home: club,
+    home_height: club_height,
+  }
+
+  pilot.wait(wait)
   pilot
 }
 
@@ -38,14 +63,14 @@ pub fn launched(wind: Vector = Vector {}, start: Int = noon, from: Vector = Vect
   pilot
 }
 
+// The chart is flat, so that north stays north however far east the glider goes.
 pub fn Pilot.at(self) -> Point {
-  origin = @flat_origin else return airfield.moved(@position)
-  due_north = origin.moved(Vector { north: @position.north })
+  due_north = @home.moved(Vector { north: @position.north })
   Point { ..due_north, longitude: due_north.moved(Vector { east: @position.east }).longitude }
 }
 
 fn Pilot.record(edit self) {
-  height = airfield_height + rounded(@height)
+  height = @home_height + rounded(@height)
   @fixes.push(Fix { time: @time, at: @at(), height, is_engine_on: @is_engine_on, noise: @noise })
   @time += 1
 }
