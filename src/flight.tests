@@ -1,5 +1,5 @@
 import ./geo { Vector }
-import ./pilot { Pilot, launched, noon }
+import ./pilot { Pilot, Sensor, launched, noon }
 
 fn soaring(start: Int = noon) -> Pilot {
   var glider = launched(Vector { east: 4.0 }, start)
@@ -57,33 +57,14 @@ test "whatever a pilot does, no climb includes the launch or a moment of engine 
   }
 }
 
-type Sensor = noise | engine_probe | revolutions | events
+type EngineSensor = Sensor where it != :missing
 type Interval = Int where 1 <= it <= 5
 type Leg = glide | short_glide | long_straight_climb | circle | blip_engine | lose_log | jump
-
-// The log is written for one kind of engine sensor.
-fn logged_with(sensor: Sensor, glider: Pilot, interval: Int) -> Text {
-  text = glider.igc(interval)
-  match sensor {
-    :noise => text
-    :engine_probe => text.replace("ENL", "MOP")
-    :revolutions => text.replace("ENL", "RPM")
-    :events => text.lines()
-      .map(line => {
-        if not line.starts_with("B") {
-          return if line.starts_with("I") { "" } else { "{line}" }
-        }
-
-        "E{line[1..7]}{if line.ends_with("850") { "EON" } else { "EOF" }}\n{line[..35]}"
-      })
-      .join("\n")
-  }
-}
 
 // This goes by what the pilot did, and so covers reading the log and timing the circles too.
 test "a climb counts just if the pilot has glided since the last sign of power" (
   legs: List<Leg>,
-  sensor: Sensor,
+  sensor: EngineSensor,
   interval: Interval,
 ) {
   var glider = Pilot(), has_glided = false, soared = List<(Int, Int)>()
@@ -122,7 +103,7 @@ test "a climb counts just if the pilot has glided since the last sign of power" 
   }
 
   glider.fly(30, climb: 0.0)
-  [fixes] = track.flights(igc.read(logged_with(sensor, glider, interval)).fixes) else {
+  [fixes] = track.flights(igc.read(glider.igc(interval, sensor)).fixes) else {
     panic("it never landed")
   }
 

@@ -4,7 +4,7 @@ import server/scenarios {
   CommandResult, check_all_or_nothing, check_concurrent, read_file_bytes, run_command, write_file,
 }
 import ./geo { Vector }
-import ./pilot { Pilot, at_club, launched, noon }
+import ./pilot { Pilot, Sensor, at_club, launched, noon }
 
 const saved_day = "thermal-memory/2026-06-14.day"
 
@@ -144,7 +144,7 @@ fn write_motor_glider() {
   glider.is_engine_on = false
   glider.glide(120)
   write_file("engine.igc", glider.igc())
-  write_file("deaf.igc", glider.igc().replace("850\n", "040\n"))
+  write_file("deaf.igc", glider.deaf().igc())
 }
 
 test "a climb doesn't count if another log in the load shows its engine" with scenarios {
@@ -178,11 +178,8 @@ test "whatever recorders a glider has, just its unpowered climbs count if one he
   with_tool(() => {
     var commands = List<Text>()
     for index, recorder in recorders {
-      log = glider.igc(recorder.interval)
-      write_file(
-        "{index}.igc",
-        if recorder.hears_engine { log } else { log.replace("850\n", "040\n") },
-      )
+      heard = if recorder.hears_engine { glider } else { glider.deaf() }
+      write_file("{index}.igc", heard.igc(recorder.interval))
       if index == 0 or recorder.is_loaded_later { commands.push("load") }
       commands[commands.size - 1].add(" {index}.igc")
     }
@@ -280,7 +277,7 @@ fn write_two_climbs() {
   write_file("spare.igc", glider.igc(4))
   glider.fly(300, climb: -1.5)
   glider.land()
-  write_file("phone.igc", glider.igc(4).replace("ENL", "FXA"))
+  write_file("phone.igc", glider.igc(4, sensor: :missing))
 }
 
 test "a later log that shows an engine in a climb replaces a longer one" with scenarios {
@@ -346,7 +343,7 @@ test "a file that can't be used is named, and the others are loaded" with scenar
 
 test "a log with damage or with no engine sensor is loaded with a warning" with scenarios {
   with_tool(() => {
-    write_file("old.igc", flown(noon, turns: 6).igc().replace("ENL", "FXA") + "B1210")
+    write_file("old.igc", flown(noon, turns: 6).igc(sensor: :missing) + "B1210")
     result = run_command("load old.igc")
     expect result.exit_code == 0
     expect result.stderr == """
@@ -1064,11 +1061,11 @@ fn noisy_climbs(take glider: Pilot, noises: [Int]) -> Pilot {
   glider
 }
 
-fn landed_log(take glider: Pilot, interval: Int = 4) -> Text {
+fn landed_log(take glider: Pilot, interval: Int = 4, sensor: Sensor = :noise) -> Text {
   glider.fly(geo.rounded(glider.height).ceil_div(8), climb: -8.0)
   glider.height = 0.0
   glider.wait(30)
-  glider.igc(interval)
+  glider.igc(interval, sensor)
 }
 
 fn write_vent() {
@@ -1171,7 +1168,7 @@ test "a lower level shows a quiet engine" with scenarios {
 test "noise under the level doesn't make a short log the better one" with scenarios {
   var short = noisy_climbs(towed(12), [550])
   short.fixes.truncate(390)
-  phone = landed_log(noisy_climbs(towed(12), [30, 30, 30]), interval: 5).replace("ENL", "FXA")
+  phone = landed_log(noisy_climbs(towed(12), [30, 30, 30]), interval: 5, sensor: :missing)
   with_tool(() => {
     write_file("part.igc", short.igc(4))
     write_file("phone.igc", phone)
@@ -1385,7 +1382,7 @@ test "so they do if a hover cuts either file in two" with scenarios {
   glider.fly(1500, climb: -0.3)
   with_tool(() => {
     write_file("hearing.igc", hearing)
-    write_file("deaf.igc", glider.igc(deaf_interval).replace("850\n", "040\n"))
+    write_file("deaf.igc", glider.deaf().igc(deaf_interval))
     cut = if hearing_interval == 1 { "hearing.igc" } else { "deaf.igc" }
     expect output_of("load {cut} --memory cut").contains("2 new flights")
     expect output_of("load hearing.igc --memory alone").contains("The day has 2 thermals")

@@ -106,17 +106,41 @@ pub fn Pilot.sampled(self, interval: Int) -> List<Fix> {
   @fixes.filter(fix => fix.time % interval == 0)
 }
 
-pub fn Pilot.igc(self, interval: Int = 2) -> Text {
+// Returns the flight as a recorder has it that can't tell when the engine is on.
+pub fn Pilot.deaf(take self) -> Pilot {
+  for edit fix in @fixes { fix.is_engine_on = false }
+  self
+}
+
+// How a file shows the engine. The first three read 850 while it's on, and FXA is no engine sensor.
+pub table Sensor | code: Str {
+  noise          | "ENL"
+  engine_probe   | "MOP"
+  revolutions    | "RPM"
+  events         | ""
+  missing        | "FXA"
+}
+
+pub fn Pilot.igc(self, interval: Int = 2, sensor: Sensor = :noise) -> Text {
   date = time.date(Moment.from_seconds(@fixes[0].time))
   var text = "AXXX001\nHFDTE{date.day.zero_pad(2)}{date.month.zero_pad(2)}{date.year % 100}\n"
-  text.add("I013638ENL\n")
+  if sensor != :events { text.add("I013638{sensor.code}\n") }
   for fix in @sampled(interval) {
-    clock = time.time_of_day(Moment.from_seconds(fix.time))
-    text.add("B{clock.hour.zero_pad(2)}{clock.minute.zero_pad(2)}{clock.second.zero_pad(2)}")
+    moment = time.time_of_day(Moment.from_seconds(fix.time))
+    clock = "{moment.hour.zero_pad(2)}{moment.minute.zero_pad(2)}{moment.second.zero_pad(2)}"
+    if sensor == :events {
+      text.add("E{clock}{if fix.is_engine_on { "EON" } else { "EOF" }}\n")
+    }
+
+    text.add("B{clock}")
     text.add(angle(fix.at.latitude, 2) + if fix.at.latitude < 0 { "S" } else { "N" })
     text.add(angle(fix.at.longitude, 3) + if fix.at.longitude < 0 { "W" } else { "E" })
     text.add("A{fix.height.zero_pad(5)}{fix.height.zero_pad(5)}")
-    text.add(if fix.is_engine_on { "850\n" } else { "{fix.noise.zero_pad(3)}\n" })
+    if sensor != :events {
+      text.add(if fix.is_engine_on { "850" } else { fix.noise.zero_pad(3) })
+    }
+
+    text.add("\n")
   }
 
   text

@@ -81,7 +81,7 @@ type Quarters = Int where 12 <= it < 120  // of a minute
 data Recorder { runs_for: Quarters, has_sensor: Bool }
 
 fn Recorder.log(self, name: Str, take glider: Pilot) -> Flight {
-  for edit fix in glider.fixes { fix.is_engine_on = fix.is_engine_on and @has_sensor }
+  if not @has_sensor { glider = glider.deaf() }
   log_of(glider, name, noon + 15 * @runs_for, interval: 3)
 }
 
@@ -302,7 +302,7 @@ test "the one log that shows an engine counts, with its real thermals, whichever
   var glider = three_climbs([powered == 0, powered == 1, powered == 2])
   glider.fly(1200, climb: 0.1)
   hearing = parts_of_log("hearing", glider, chosen([380, 890, 1260], restarts), each(1680, 3000))
-  for edit fix in glider.fixes { fix.is_engine_on = false }
+  glider = glider.deaf()
   deaf = parts_of_log("deaf", glider, chosen([530, 740, 1500], deaf_restarts), 3000)
 
   day = loaded_anyhow(hearing + deaf, seed)
@@ -317,7 +317,7 @@ test "the one log that shows an engine counts, with its real thermals, whichever
 test "of two logs that lost only to one that's replaced, just the better comes back" (seed: u64) {
   var glider = three_climbs([false, false, true])
   ending = parts_of_log("hearing", glider, [890], 1800)[1]
-  for edit fix in glider.fixes { fix.is_engine_on = false }
+  glider = glider.deaf()
   (short, long) = (log_of(glider, "short", noon + 400), log_of(glider, "long", noon + 800))
   var day = loaded_anyhow([short, long, log_of(glider, "whole", noon + 1800)], seed)
   expect day.load([ending]) == [:in_place_of(["whole"])]
@@ -328,7 +328,7 @@ test "a log doesn't come back with a climb in which the replaced one showed an e
   var glider = three_climbs([true, false, false])
   var day = Day()
   load_all(edit day, [log_of(glider, "hearing", noon + 1200)])
-  for edit fix in glider.fixes { fix.is_engine_on = false }
+  glider = glider.deaf()
   glider.fly(1200, climb: 0.1)
   load_all(edit day, [
     log_of(glider, "deaf", noon + 800),
@@ -350,9 +350,7 @@ test "however three recorders restart, the real thermals count, and the powered 
   var glider = three_climbs([powered == 0, powered == 1, powered == 2]), logs = List<Flight>()
   glider.fly(1200, climb: 0.1)
   for index, recorder in recorders {
-    if index > Int(has_second_sensor) {
-      for edit fix in glider.fixes { fix.is_engine_on = false }
-    }
+    if index > Int(has_second_sensor) { glider = glider.deaf() }
 
     if not are_alike {
       for edit fix in glider.fixes { fix.at = fix.at.moved(Vector { east: 10.0 }) }
@@ -376,7 +374,7 @@ test "a part that shares little with the better log gives way too, until that's 
   var glider = three_climbs([true, false, false])
   glider.fly(1200, climb: 0.1)
   hearing = log_of(glider, "hearing", noon + 1500)
-  for edit fix in glider.fixes { fix.is_engine_on = false }
+  glider = glider.deaf()
   deaf = parts_of_log("deaf", glider, [1260], 3000)
   expect not deaf[1].is_same_as(hearing)
 
@@ -400,7 +398,7 @@ test "so does a part with the powered climb, if it's the only one that's loaded"
   var glider = three_climbs([false, false, true])
   glider.fly(1200, climb: 0.1)
   hearing = log_of(glider, "hearing", noon + 1260)
-  for edit fix in glider.fixes { fix.is_engine_on = false }
+  glider = glider.deaf()
   ending = parts_of_log("deaf", glider, [890], 3000)[1]
   expect not ending.is_same_as(hearing)
   expect names(loaded_anyhow([hearing, ending], seed)) == ["hearing"]
