@@ -17,13 +17,20 @@ fn flown(start: Int, turns: Int) -> Pilot {
   glider
 }
 
-// Runs a test's commands on a machine that has three flights of one day. a and b share a thermal.
-fn with_tool(scene: fn()) {
-  a = flown(noon, turns: 6).igc(4)
-  b = flown(noon + 60, turns: 4).igc(4)
-  sled = flown(noon + 1800, turns: 0).igc(4)
-  files: List<(Str, [u8])> = [("a.igc", a.bytes), ("b.igc", b.bytes), ("sled.igc", sled.bytes)]
-  scenarios.run(main, autostart: false, files: files, scene)
+const a_log = flown(noon, turns: 6).igc(4)
+const b_log = flown(noon + 60, turns: 4).igc(4)
+const sled_log = flown(noon + 1800, turns: 0).igc(4)
+
+// These are of one day, and a and b share a thermal.
+const three_flights: [(Str, [u8])] = [
+  ("a.igc", a_log.bytes),
+  ("b.igc", b_log.bytes),
+  ("sled.igc", sled_log.bytes),
+]
+
+// Runs a test's commands on a machine that has these logs, and no memory yet.
+fn with_logs(logs: [(Str, [u8])], scene: fn()) {
+  scenarios.run(main, autostart: false, files: logs, scene)
 }
 
 // Returns what a command prints, which has to succeed with no warning.
@@ -33,9 +40,13 @@ fn output_of(command: Str) -> Text {
   result.stdout
 }
 
+fn load_all(logs: [(Str, [u8])]) -> Text {
+  output_of("load {logs.map(((name, _)) => name).join(" ")}")
+}
+
 test "loading says what each flight and the whole day had" with scenarios {
   // The way crosses seven cells. a and b find nothing in six of them, and sled in all seven.
-  with_tool(() => {
+  with_logs(three_flights, () => {
     expect output_of("load a.igc b.igc sled.igc") == """
       2026-06-14: 3 new flights. The day has 1 thermal, and 13 crossings that found nothing.
         a.igc     12:00  1 climb in 7 min of free flight
@@ -47,7 +58,7 @@ test "loading says what each flight and the whole day had" with scenarios {
 }
 
 test "every flight in a log is loaded, and each log goes to its own day" with scenarios {
-  with_tool(() => {
+  with_logs(three_flights, () => {
     var glider = flown(noon, turns: 6)
     glider.land()
     glider.fly(120, climb: 6.25)
@@ -62,7 +73,7 @@ test "every flight in a log is loaded, and each log goes to its own day" with sc
 }
 
 test "loading a flight again leaves the memory as it was" with scenarios {
-  with_tool(() => {
+  with_logs(three_flights, () => {
     _ = output_of("load a.igc")
     before = read_file_bytes(saved_day) else panic("it was saved")
     write_file("copy.igc", flown(noon, turns: 6).igc(4))
@@ -75,8 +86,9 @@ test "loading a flight again leaves the memory as it was" with scenarios {
   })
 }
 
-test "another recorder's log that's no better changes no answer, and isn't kept" with scenarios {
-  with_tool(() => {
+test "another recorder's log that's no better changes no answer, and needs no forgetting"
+    with scenarios {
+  with_logs(three_flights, () => {
     _ = output_of("load a.igc")
     before = output_of("day 2026-06-14")
     write_file("spare.igc", flown(noon, turns: 6).igc(1))
@@ -89,7 +101,7 @@ test "another recorder's log that's no better changes no answer, and isn't kept"
 }
 
 test "a wrong clock in one fix doesn't move a flight to another day" with scenarios {
-  with_tool(() => {
+  with_logs([], () => {
     log = flown(noon + 3600, turns: 6).igc()
     write_file("good.igc", log)
     write_file("bad.igc", log.replace(each("B130000", "B130100"), each("B000000", "B010100")))
@@ -101,7 +113,7 @@ test "a wrong clock in one fix doesn't move a flight to another day" with scenar
 }
 
 test "a recorder that was last on in the early morning dates an evening flight" with scenarios {
-  with_tool(() => {
+  with_logs([], () => {
     var glider = flown(noon + 7 * 3600, turns: 6)
     glider.fixes = Pilot(start: noon - 6 * 3600).fixes + glider.fixes
     write_file("evening.igc", glider.igc())
@@ -110,7 +122,7 @@ test "a recorder that was last on in the early morning dates an evening flight" 
 }
 
 test "two logs that were joined into one file are refused" with scenarios {
-  with_tool(() => {
+  with_logs([], () => {
     write_file("both.igc", flown(noon, turns: 6).igc() + flown(noon + 90_000, turns: 6).igc())
     expect run_command("load both.igc") == CommandResult {
       exit_code: 1,
@@ -128,7 +140,7 @@ test "a log with dropouts isn't taken for a glider that shared its thermal" with
   patchy.glide(600)
   patchy.fixes.remove_range(500, 572)
   patchy.fixes.remove_range(260, 332)
-  with_tool(() => {
+  with_logs([], () => {
     write_file("patchy.igc", patchy.igc())
     write_file("other.igc", other.igc())
     expect output_of("load patchy.igc other.igc").starts_with("2026-06-14: 2 new flights.")
@@ -148,7 +160,7 @@ fn write_motor_glider() {
 }
 
 test "a climb doesn't count if another log in the load shows its engine" with scenarios {
-  with_tool(() => {
+  with_logs([], () => {
     write_motor_glider()
     output = output_of("load {each("engine.igc deaf.igc", "deaf.igc engine.igc")}")
     expect output.contains("0 climbs") and output.contains("already loaded as engine.igc")
@@ -175,7 +187,7 @@ test "whatever recorders a glider has, just its unpowered climbs count if one he
   recorders = before.first_items(2)
     + [Recorder { hears_engine: true, interval: 4, is_loaded_later }]
     + after.first_items(1)
-  with_tool(() => {
+  with_logs([], () => {
     var commands = List<Text>()
     for index, recorder in recorders {
       heard = if recorder.hears_engine { glider } else { glider.deaf() }
@@ -207,7 +219,7 @@ fn write_aerotow(seconds: Int) -> Pilot {
 }
 
 test "a glider's log replaces its tug's, which stops at the release" with scenarios {
-  with_tool(() => {
+  with_logs([], () => {
     write_file("tug.igc", write_aerotow(300).igc(4))
     expect output_of("load tug.igc") == """
       2026-05-01: 1 new flight. Nobody circled, so nothing is counted until the wind command gives the day's wind.
@@ -231,7 +243,7 @@ test "a whole log replaces its fragments, and names them in order of takeoff" wi
   var ending = copy glider
   ending.fixes.remove_range(0, 560)
   glider.fixes.truncate(300)
-  with_tool(() => {
+  with_logs([], () => {
     write_file("whole.igc", whole)
     write_file("start.igc", glider.igc())
     write_file("end.igc", ending.igc())
@@ -245,7 +257,7 @@ test "a whole log replaces its fragments, and names them in order of takeoff" wi
 }
 
 test "a tug that has turned for home says nothing of its glider's climb" with scenarios {
-  with_tool(() => {
+  with_logs([], () => {
     var tug = write_aerotow(1200)
     tug.heading = 180.0
     tug.fly(110, climb: -8.0)
@@ -281,7 +293,7 @@ fn write_two_climbs() {
 }
 
 test "a later log that shows an engine in a climb replaces a longer one" with scenarios {
-  with_tool(() => {
+  with_logs([], () => {
     write_two_climbs()
     expect run_command("load phone.igc").stdout == """
       2026-05-01: 1 new flight. The day has 2 thermals, and 15 crossings that found nothing.
@@ -304,7 +316,7 @@ test "a later log that shows an engine in a climb replaces a longer one" with sc
 
 test "a replaced log adds nothing, until the log that replaced it is forgotten" with scenarios {
   question = each("day 2026-06-14", "map --wind 000/0 --time 12:00")
-  with_tool(() => {
+  with_logs(three_flights, () => {
     write_motor_glider()
     _ = output_of("load deaf.igc sled.igc b.igc")
     before = read_file_bytes(saved_day) else panic("it was saved")
@@ -318,7 +330,7 @@ test "a replaced log adds nothing, until the log that replaced it is forgotten" 
 }
 
 test "a replaced log can be forgotten, and then doesn't come back" with scenarios {
-  with_tool(() => {
+  with_logs([], () => {
     write_motor_glider()
     _ = output_of("load deaf.igc")
     _ = output_of("load engine.igc")
@@ -328,7 +340,7 @@ test "a replaced log can be forgotten, and then doesn't come back" with scenario
 }
 
 test "a file that can't be used is named, and the others are loaded" with scenarios {
-  with_tool(() => {
+  with_logs(three_flights, () => {
     write_file("letter", "Dear club")
     result = run_command("load missing letter a.igc")
     expect result.exit_code == 1
@@ -342,7 +354,7 @@ test "a file that can't be used is named, and the others are loaded" with scenar
 }
 
 test "a log with damage or with no engine sensor is loaded with a warning" with scenarios {
-  with_tool(() => {
+  with_logs([], () => {
     write_file("old.igc", flown(noon, turns: 6).igc(sensor: :missing) + "B1210")
     result = run_command("load old.igc")
     expect result.exit_code == 0
@@ -369,14 +381,14 @@ const too_sparse =
   "thermals: c.igc: skipped 1 flight with over 8 s between fixes, which can't show circling\n"
 
 test "a log that's too sparse to show its climbs isn't counted as finding nothing" with scenarios {
-  with_tool(() => {
+  with_logs([], () => {
     write_file("c.igc", climbing_log(interval: each(12, 15), wind: 10, circle_seconds: 24))
     expect run_command("load c.igc") == CommandResult { exit_code: 0, stderr: too_sparse }
   })
 }
 
 test "a log with a fix every 9 or 10 s is skipped, and one every 8 s is counted" with scenarios {
-  with_tool(() => {
+  with_logs([], () => {
     write_file("c.igc", climbing_log(interval: each(10, 9), wind: 5, circle_seconds: 21))
     expect run_command("load c.igc") == CommandResult { exit_code: 0, stderr: too_sparse }
 
@@ -407,7 +419,7 @@ test "at any interval, an ordinary climb is found or its flight is skipped" (
   wind: Breeze,
   circle_seconds: CircleSeconds,
 ) with scenarios {
-  with_tool(() => {
+  with_logs([], () => {
     write_file("c.igc", climbing_log(interval, wind, circle_seconds))
     result = run_command("load c.igc")
     if interval <= 8 {
@@ -445,7 +457,7 @@ test "a flight is skipped just if most of its fixes in the file are over 8 s fro
 
   glider.fixes = logged
   is_skipped = 2 * intervals.count(interval => interval > 8) > intervals.size + 1
-  with_tool(() => {
+  with_logs([], () => {
     write_file("c.igc", glider.igc(1))
     result = run_command("load c.igc")
     expect result.stderr == if is_skipped { too_sparse } else { "" }
@@ -454,7 +466,7 @@ test "a flight is skipped just if most of its fixes in the file are over 8 s fro
 }
 
 test "a log that's all in the air needs --ground" with scenarios {
-  with_tool(() => {
+  with_logs([], () => {
     var glider = flown(noon, turns: 6)
     glider.fixes.remove_range(0, 100)
     write_file("part.igc", glider.igc())
@@ -465,7 +477,7 @@ test "a log that's all in the air needs --ground" with scenarios {
 }
 
 test "a damaged day is reported, and never overwritten" with scenarios {
-  with_tool(() => {
+  with_logs(three_flights, () => {
     _ = output_of("load a.igc")
     write_file(saved_day, "junk")
     expect run_command("load b.igc") == CommandResult {
@@ -479,7 +491,7 @@ test "a damaged day is reported, and never overwritten" with scenarios {
 }
 
 test "a load that a damaged day stops still says what it saved before that" with scenarios {
-  with_tool(() => {
+  with_logs(three_flights, () => {
     _ = output_of("load a.igc")
     write_file(saved_day, "junk")
     write_file("eve.igc", flown(noon - 86_400, turns: 6).igc())
@@ -491,7 +503,7 @@ test "a load that a damaged day stops still says what it saved before that" with
 type Flip = u8 where it > 0
 
 test "a change to any byte of a saved day is noticed" (place: u16, flip: Flip) with scenarios {
-  with_tool(() => {
+  with_logs(three_flights, () => {
     _ = output_of("load a.igc")
     var saved = read_file_bytes(saved_day) else panic("it was saved")
     at = Int(place) % saved.size
@@ -512,7 +524,7 @@ fn load_week() {
 }
 
 test "spots lists where thermals started, with the evidence" with scenarios {
-  with_tool(() => {
+  with_logs([], () => {
     load_week()
     expect output_of("spots --wind 000/0 --time 12:30") == """
       Wind 000/0 (within 3 kt), 11:00 to 14:00 UTC: flown on 4 of 5 days.
@@ -527,7 +539,7 @@ test "spots lists where thermals started, with the evidence" with scenarios {
 }
 
 test "asking for more spots than there are lists them all" with scenarios {
-  with_tool(() => {
+  with_logs(three_flights, () => {
     _ = output_of("load a.igc")
     question = "spots --wind 000/0 --time 12:00"
     expect output_of("{question} --top 9223372036854775807") == output_of(question)
@@ -537,7 +549,7 @@ test "asking for more spots than there are lists them all" with scenarios {
 test "any number in an option is used, or else refused as a mistake" (drawn: Int) with scenarios {
   number = each(drawn, Int.min_value(), Int.max_value())
   forecast = "--wind 000/0 --time 12:00"
-  with_tool(() => {
+  with_logs(three_flights, () => {
     _ = output_of("load a.igc")
     for (command, is_allowed) in [
       ("spots {forecast} --top={number}", number >= 1),
@@ -558,7 +570,7 @@ test "any number in an option is used, or else refused as a mistake" (drawn: Int
 }
 
 test "other winds and other hours are unknown" with scenarios {
-  with_tool(() => {
+  with_logs(three_flights, () => {
     _ = output_of("load a.igc")
     conditions = each("--wind 270/15 --time 12:00", "--wind 000/0 --time 16:00")
     expect output_of("{each("spots", "map")} {conditions}")
@@ -567,7 +579,7 @@ test "other winds and other hours are unknown" with scenarios {
 }
 
 test "ground that was tried is poor, and ground that nobody crossed is unknown" with scenarios {
-  with_tool(() => {
+  with_logs([], () => {
     load_week()
     write_file("late.igc", flown(noon + 3600, turns: 0).igc(4))
     write_file("later.igc", flown(noon + 5400, turns: 0).igc(4))
@@ -602,13 +614,13 @@ test "ground that was tried is poor, and ground that nobody crossed is unknown" 
 
 test "each command that takes a forecast says how to write it" with scenarios {
   command = each("spots", "at", "map")
-  with_tool(() => {
+  with_logs([], () => {
     expect output_of("{command} --help").contains("--wind DEGREES/KNOTS")
   })
 }
 
 test "a wrong forecast or a missing memory is an error" with scenarios {
-  with_tool(() => {
+  with_logs(three_flights, () => {
     expect run_command("spots --wind west --time 12:00").stderr.contains("such as 270/12")
     expect run_command("spots --wind 270/12 --time 25:00").exit_code == 2
     _ = output_of("--memory elsewhere load a.igc")
@@ -621,7 +633,7 @@ test "a wrong forecast or a missing memory is an error" with scenarios {
 }
 
 test "day lists the flights, and each thermal once" with scenarios {
-  with_tool(() => {
+  with_logs(three_flights, () => {
     _ = output_of("load b.igc a.igc")
     lines = output_of("day 2026-06-14").lines().map(line => copy line)
     expect lines[..6] == [
@@ -641,7 +653,7 @@ test "day lists the flights, and each thermal once" with scenarios {
 }
 
 test "a day on which nobody circled is counted once it's given a wind" with scenarios {
-  with_tool(() => {
+  with_logs(three_flights, () => {
     query = "at 52.255,-0.11 --wind 000/0 --time 12:00"
     expect output_of("load sled.igc").contains("nothing is counted until")
     expect output_of(query).contains("is unknown")
@@ -656,7 +668,7 @@ test "a day on which nobody circled is counted once it's given a wind" with scen
 }
 
 test "forgetting a flight undoes loading it" with scenarios {
-  with_tool(() => {
+  with_logs(three_flights, () => {
     _ = output_of("load sled.igc")
     before = read_file_bytes(saved_day) else panic("it was saved")
     _ = output_of("load a.igc")
@@ -749,7 +761,7 @@ fn expect_busy_day() {
 }
 
 test "a field that's in use for hours gives one thermal after another" with scenarios {
-  with_tool(() => {
+  with_logs([], () => {
     expect output_of(write_busy_day()).starts_with(
       "2026-05-01: 16 new flights. The day has 8 thermals, and 0 crossings that found nothing.\n"
     )
@@ -762,7 +774,7 @@ const old_busy_day: [u8] = embed "../test/first-rules.day"
 
 test "a day that was saved under the first rules is judged by today's" with scenarios {
   file = "thermal-memory/2026-05-01.day"
-  with_tool(() => {
+  with_logs([], () => {
     load = write_busy_day()
     _ = output_of(load)
     fresh = Day.read(read_file_bytes(file) else []) else panic("it was saved")
@@ -781,7 +793,7 @@ test "a day that was saved under the first rules is judged by today's" with scen
 }
 
 test "a log in a first release's day can be replaced, and brought back" with scenarios {
-  with_tool(() => {
+  with_logs([], () => {
     _ = output_of(write_busy_day())
     write_file("thermal-memory/2026-05-01.day", old_busy_day)
     write_file("whole.igc", field_log(11, 5, 52, turns: 20, rate: 2.0))
@@ -792,7 +804,7 @@ test "a log in a first release's day can be replaced, and brought back" with sce
 }
 
 test "a first release's day whose circles drift impossibly is damaged" with scenarios {
-  with_tool(() => {
+  with_logs(three_flights, () => {
     var saved = copy old_busy_day
     saved[134] ^= 0x80
     _ = output_of("load a.igc")
@@ -802,7 +814,7 @@ test "a first release's day whose circles drift impossibly is damaged" with scen
 }
 
 test "a gaggle that spans two hours counts once in the forecasts for either" with scenarios {
-  with_tool(() => {
+  with_logs([], () => {
     for (name, minute) in [("a.igc", 49), ("b.igc", 55), ("c.igc", 61)] {
       write_file(name, field_log(12, minute, 20, turns: 18, rate: 1.0))
     }
@@ -844,10 +856,9 @@ test "a gaggle that spans two hours counts once in the forecasts for either" wit
 const corner_logs = embed "../test/corner/"
 const corner_forecast = "--wind 270/3 --time 13:00"
 
-// Runs a test's commands once those logs are loaded.
-fn with_corner(scene: fn()) {
-  scenarios.run(main, autostart: false, files: corner_logs, () => {
-    expect output_of("load {corner_logs.map(((name, _)) => name).join(" ")}") == """
+test "a source on a corner is one spot, and sources over 600 m apart are two" with scenarios {
+  with_logs(corner_logs, () => {
+    expect load_all(corner_logs) == """
       2026-05-01: 5 new flights. The day has 4 thermals, and 4 crossings that found nothing.
         a1.igc  12:02  1 climb in 2 min of free flight
         a2.igc  12:22  1 climb in 1 min of free flight
@@ -862,12 +873,6 @@ fn with_corner(scene: fn()) {
         b5.igc  13:22  1 climb in 1 min of free flight
 
       """
-    scene()
-  })
-}
-
-test "a source on a corner is one spot, and sources over 600 m apart are two" with scenarios {
-  with_corner(() => {
     expect output_of("spots {corner_forecast}") == """
       Wind 270/3 (within 3.75 kt), 12:00 to 15:00 UTC: flown on 2 of 2 days.
 
@@ -885,7 +890,8 @@ test "a source on a corner is one spot, and sources over 600 m apart are two" wi
 test "the spots are the same whatever the order of loading" (seed: u64) with scenarios {
   var names = corner_logs.map(((name, _)) => name), rng = random.new(seed)
   rng.shuffle(edit names)
-  with_corner(() => {
+  with_logs(corner_logs, () => {
+    _ = load_all(corner_logs)
     for batch in names.chunks(1 + rng.below(5)) {
       _ = output_of("load {batch.join(" ")} --memory other")
     }
@@ -896,7 +902,8 @@ test "the spots are the same whatever the order of loading" (seed: u64) with sce
 }
 
 test "at gives the line of a spot that's within 600 m, and otherwise the cell's" with scenarios {
-  with_corner(() => {
+  with_logs(corner_logs, () => {
+    _ = load_all(corner_logs)
     expect output_of("at 51.5170,-1.5040 {corner_forecast}") == """
       Wind 270/3 (within 3.75 kt), 12:00 to 15:00 UTC: flown on 2 of 2 days.
 
@@ -912,7 +919,8 @@ test "at gives the line of a spot that's within 600 m, and otherwise the cell's"
 }
 
 test "on the map, a spot's rating is in the cell of its Source alone" with scenarios {
-  with_corner(() => {
+  with_logs(corner_logs, () => {
+    _ = load_all(corner_logs)
     expect output_of("map {corner_forecast} --around 51.525,-1.495 --radius 1") == """
       Wind 270/3 (within 3.75 kt), 12:00 to 15:00 UTC: flown on 2 of 2 days.
 
@@ -929,7 +937,7 @@ test "on the map, a spot's rating is in the cell of its Source alone" with scena
 
 test "ground beside a listed spot counts as crossed, and ground further off is unknown"
     with scenarios {
-  with_tool(() => {
+  with_logs(three_flights, () => {
     _ = output_of("load a.igc")
     expect output_of("at 52.2748,-0.1030 --wind 000/0 --time 12:00").contains("is rated unsure")
     expect output_of("at 52.2748,-0.1020 --wind 000/0 --time 12:00").contains("is unknown")
@@ -937,7 +945,8 @@ test "ground beside a listed spot counts as crossed, and ground further off is u
 }
 
 test "a height adds where to look, which is downwind of the Source" with scenarios {
-  with_corner(() => {
+  with_logs(corner_logs, () => {
+    _ = load_all(corner_logs)
     expect output_of("spots {corner_forecast} --height 900 --top 1").contains("""
       Source           Rating      Chance  Crossings    Days    Climb  Evidence  Look at
       51.5203,-1.4996  dependable     40%     4 of 6  2 of 2  2.0 m/s  moderate  51.5203,-1.4928
@@ -948,7 +957,8 @@ test "a height adds where to look, which is downwind of the Source" with scenari
 }
 
 test "a start adds bearings and distances, and the range comes before the top" with scenarios {
-  with_corner(() => {
+  with_logs(corner_logs, () => {
+    _ = load_all(corner_logs)
     expect output_of("spots {corner_forecast} --from 51.505,-1.5075 --within 3.8 --top 2") == """
       Wind 270/3 (within 3.75 kt), 12:00 to 15:00 UTC: flown on 2 of 2 days.
 
@@ -963,7 +973,8 @@ test "a start adds bearings and distances, and the range comes before the top" w
 }
 
 test "with a height, the bearing, the distance and the range go by where to look" with scenarios {
-  with_corner(() => {
+  with_logs(corner_logs, () => {
+    _ = load_all(corner_logs)
     options = "--height 900 --from 51.505,-1.5075 --within 3.8"
     expect output_of("spots {corner_forecast} {options}") == """
       Wind 270/3 (within 3.75 kt), 12:00 to 15:00 UTC: flown on 2 of 2 days.
@@ -980,7 +991,8 @@ test "with a height, the bearing, the distance and the range go by where to look
 }
 
 test "no spot in range isn't the same as no spot" with scenarios {
-  with_corner(() => {
+  with_logs(corner_logs, () => {
+    _ = load_all(corner_logs)
     expect output_of("spots {corner_forecast} --from -33.5,151 --within 0.5") == """
       Wind 270/3 (within 3.75 kt), 12:00 to 15:00 UTC: flown on 2 of 2 days.
 
@@ -993,7 +1005,8 @@ test "no spot in range isn't the same as no spot" with scenarios {
 }
 
 test "a range needs a start" with scenarios {
-  with_corner(() => {
+  with_logs(corner_logs, () => {
+    _ = load_all(corner_logs)
     result = run_command("spots {corner_forecast} --within 5")
     expect (result.exit_code, result.stdout) == (2, "")
     expect result.stderr.contains("--within needs --from")
@@ -1001,7 +1014,8 @@ test "a range needs a start" with scenarios {
 }
 
 test "a waypoint file has a line for each spot that the table would have" with scenarios {
-  with_corner(() => {
+  with_logs(corner_logs, () => {
+    _ = load_all(corner_logs)
     expect output_of("spots {corner_forecast} --height 900 --cup") == """
       name,code,country,lat,lon,elev,style,rwdir,rwlen,freq,desc
       "T1 40%",T1,,5131.217N,00129.569W,,1,,,,"dependable, 2.0 m/s"
@@ -1017,14 +1031,15 @@ test "a waypoint file has a line for each spot that the table would have" with s
 
 test "with no spots, a waypoint file is its header alone" with scenarios {
   options = each("--wind 270/30 --time 13:00", "{corner_forecast} --from 0,0 --within 1")
-  with_corner(() => {
+  with_logs(corner_logs, () => {
+    _ = load_all(corner_logs)
     expect output_of("spots {options} --cup")
       == "name,code,country,lat,lon,elev,style,rwdir,rwlen,freq,desc\n"
   })
 }
 
 test "a bad value is refused with its option's name" with scenarios {
-  with_tool(() => {
+  with_logs(three_flights, () => {
     _ = output_of("load a.igc")
     for (option, values) in [
       ("--height", "-1 5001 900.5 high"),
@@ -1074,7 +1089,7 @@ fn write_vent() {
 
 test "a noisy cockpit's climbs count under a higher level, which is for that load alone"
     with scenarios {
-  with_tool(() => {
+  with_logs([], () => {
     write_vent()
     write_file("other.igc", landed_log(noisy_climbs(towed(13, heading: 90.0), [550, 30])))
     expect output_of("load --engine-noise 700 vent.igc") == """
@@ -1103,7 +1118,7 @@ test "a noisy cockpit's climbs count under a higher level, which is for that loa
 }
 
 test "noise at the level shows an engine, and noise just under it doesn't" with scenarios {
-  with_tool(() => {
+  with_logs([], () => {
     write_file("under.igc", landed_log(noisy_climbs(towed(12), [699])))
     write_file("level.igc", landed_log(noisy_climbs(towed(13, heading: 90.0), [700])))
     expect output_of("load --engine-noise 700 under.igc level.igc") == """
@@ -1132,7 +1147,7 @@ test "the highest level hides no tow, and no engine that MOP, RPM or an event sh
   on_tow.noise = 550
   on_tow.circle(4, climb: 3.0)
   on_tow.noise = 30
-  with_tool(() => {
+  with_logs([], () => {
     write_file("mop.igc", with_sensor(landed_log(noisy_climbs(towed(11), [550])), "MOP", 400))
     eastward = landed_log(noisy_climbs(towed(12, heading: 90.0), [550]))
     write_file("rpm.igc", with_sensor(eastward, "RPM", 100))
@@ -1155,7 +1170,7 @@ test "the highest level hides no tow, and no engine that MOP, RPM or an event sh
 }
 
 test "a lower level shows a quiet engine" with scenarios {
-  with_tool(() => {
+  with_logs([], () => {
     write_file("electric.igc", landed_log(noisy_climbs(towed(12), [250, 99])))
     expect output_of("load --engine-noise 100 electric.igc") == """
       2026-05-01: 1 new flight. The day has 1 thermal, and 5 crossings that found nothing.
@@ -1169,7 +1184,7 @@ test "noise under the level doesn't make a short log the better one" with scenar
   var short = noisy_climbs(towed(12), [550])
   short.fixes.truncate(390)
   phone = landed_log(noisy_climbs(towed(12), [30, 30, 30]), interval: 5, sensor: :missing)
-  with_tool(() => {
+  with_logs([], () => {
     write_file("part.igc", short.igc(4))
     write_file("phone.igc", phone)
     expect run_command("load --engine-noise 700 part.igc phone.igc").stdout == """
@@ -1187,7 +1202,7 @@ test "noise under the level doesn't make a short log the better one" with scenar
 
 test "a level that isn't a whole number from 100 to 999 is refused, and nothing is loaded"
     with scenarios {
-  with_tool(() => {
+  with_logs([], () => {
     write_vent()
     for level in ["1000", "99", "0", "-700", "700.5", "7e2", "loud", ""] {
       result = run_command("load vent.igc --engine-noise {level}")
@@ -1202,7 +1217,7 @@ test "a level that isn't a whole number from 100 to 999 is refused, and nothing 
 test "a log keeps its level until it's forgotten" with scenarios {
   (first, second, climbs) = each(("--engine-noise 700", "", 0), ("", "--engine-noise 700", 2))
   file = "thermal-memory/2026-05-01.day"
-  with_tool(() => {
+  with_logs([], () => {
     write_vent()
     _ = output_of("load vent.igc {first}")
     before = read_file_bytes(file) else panic("it was saved")
@@ -1214,17 +1229,12 @@ test "a log keeps its level until it's forgotten" with scenarios {
   })
 }
 
-// Runs a test's commands on a machine that has these logs.
-fn with_logs(logs: [(Str, [u8])], scene: fn()) {
-  scenarios.run(main, autostart: false, files: logs, scene)
-}
-
 // Two days in 270/15, with sources of 2.5 and 0.7 m/s among thermals of 1.5 m/s.
 const strengths_logs = embed "../test/strengths/"
 
 test "in wind, a strong source and a weak one keep their empty crossings" with scenarios {
   with_logs(strengths_logs, () => {
-    expect output_of("load {strengths_logs.map(((name, _)) => name).join(" ")}") == """
+    expect load_all(strengths_logs) == """
       2026-05-01: 5 new flights. The day has 5 thermals, and 22 crossings that found nothing.
         a1.igc  12:00  1 climb in 3 min of free flight
         a2.igc  12:40  0 climbs in 4 min of free flight
@@ -1380,7 +1390,7 @@ test "so they do if a hover cuts either file in two" with scenarios {
   (hearing_interval, deaf_interval) = each((8, 1), (1, 8))
   hearing = glider.igc(hearing_interval)
   glider.fly(1500, climb: -0.3)
-  with_tool(() => {
+  with_logs([], () => {
     write_file("hearing.igc", hearing)
     write_file("deaf.igc", glider.deaf().igc(deaf_interval))
     cut = if hearing_interval == 1 { "hearing.igc" } else { "deaf.igc" }
@@ -1403,7 +1413,7 @@ table Concurrent | arguments: Str {
 test "two commands at once act as if one ran after the other" with scenarios {
   set_time_limit(120s)
   (first, second) = (each(Concurrent.all), each(Concurrent.all))
-  with_tool(() => {
+  with_logs(three_flights, () => {
     _ = output_of("load sled.igc")
     check_concurrent(first.arguments, second.arguments)
   })
@@ -1412,7 +1422,7 @@ test "two commands at once act as if one ran after the other" with scenarios {
 // This loads one file, since a load of several goes on without one that it can't read.
 test "whatever fails, a day is the old one or the new one" with scenarios {
   command = each("load b.igc", "wind 2026-06-14 270/10", "forget 2026-06-14 sled.igc")
-  with_tool(() => {
+  with_logs(three_flights, () => {
     _ = output_of("load sled.igc")
     check_all_or_nothing(command)
   })
