@@ -97,7 +97,7 @@ Chart is cli.Cli {
 // The memory is only ever written a whole day at a time, with other runs locked out.
 claim never uses files except [files.read, io.make_folders, memory.change_day]
 
-fn main() -> u8 {
+pub fn main() -> u8 {
   options = cli.read<Options>("thermals") catch e { return cli.report(e) }
   folder: Path = options.memory?.path() else "thermal-memory"
   run(folder, options.command) catch e { io.report(2, "thermals: {e}") }
