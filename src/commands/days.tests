@@ -39,6 +39,68 @@ test "a day on which nobody circled is counted once it's given a wind" with scen
   })
 }
 
+// Is towed north from the club to 600 m, and glides straight on until it lands.
+fn sled_ride(start: Int) -> Text {
+  var glider = at_club(start)
+  glider.fly(120, climb: 5.0, airspeed: 33.0)
+  glider.glide(200)
+  glider.fly(100, climb: -4.0)
+  glider.wait(30)
+  glider.igc(4)
+}
+
+test "two days of sled rides, once given a wind, make poor ground with unknown ground beside it"
+    with scenarios {
+  with_logs([("rota.txt", "Saturday: winch and two-seater\n".bytes)], () => {
+    var command = "load --memory club rota.txt"
+    for day, letter in ["a", "b"] {
+      for ride in 0..5 {
+        name = "{letter}{ride + 1}.igc"
+        write_file(name, sled_ride(86_400 * day + 11 * 3600 + 600 + 1800 * ride))
+        command.add(" {name}")
+      }
+    }
+
+    loaded = run_command(command)
+    expect loaded.exit_code == 1 and loaded.stderr.contains("rota.txt")
+    expect loaded.stdout == """
+      2026-05-01: 5 new flights. Nobody circled, so nothing is counted until the wind command gives the day's wind.
+        a1.igc  11:10  0 climbs in 4 min of free flight
+        a2.igc  11:40  0 climbs in 4 min of free flight
+        a3.igc  12:10  0 climbs in 4 min of free flight
+        a4.igc  12:40  0 climbs in 4 min of free flight
+        a5.igc  13:10  0 climbs in 4 min of free flight
+      2026-05-02: 5 new flights. Nobody circled, so nothing is counted until the wind command gives the day's wind.
+        b1.igc  11:10  0 climbs in 4 min of free flight
+        b2.igc  11:40  0 climbs in 4 min of free flight
+        b3.igc  12:10  0 climbs in 4 min of free flight
+        b4.igc  12:40  0 climbs in 4 min of free flight
+        b5.igc  13:10  0 climbs in 4 min of free flight
+
+      """
+    for date in ["2026-05-01", "2026-05-02"] {
+      expect output_of("wind {date} 000/0 --memory club")
+        == "{date}: the wind was 000/0. The day has 0 thermals, and 25 crossings that found nothing.\n"
+    }
+
+    expect output_of("at 51.575,-1.5075 --wind 000/0 --time 12:00 --memory club") == """
+      Wind 000/0 (within 3 kt), 11:00 to 14:00 UTC: flown on 2 of 2 days.
+
+      The ground at 51.5750,-1.5075 is rated poor.
+
+      Source  Rating  Chance  Crossings    Days  Climb  Evidence
+      -       poor        0%    0 of 10  0 of 2      -  moderate
+
+      """
+    expect output_of("at 51.575,-1.4925 --wind 000/0 --time 12:00 --memory club") == """
+      Wind 000/0 (within 3 kt), 11:00 to 14:00 UTC: flown on 2 of 2 days.
+
+      The ground at 51.5750,-1.4925 is unknown: it has no crossings in such conditions.
+
+      """
+  })
+}
+
 test "forgetting a flight undoes loading it" with scenarios {
   with_logs(three_flights, () => {
     _ = output_of("load sled.igc")

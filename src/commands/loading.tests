@@ -1,7 +1,7 @@
 // What `load` makes of a file, and which files and flights it turns away.
 import server/scenarios { CommandResult, read_file_bytes, run_command, write_file }
 import /src/geo { Vector }
-import /src/pilot { Pilot, launched, noon }
+import /src/pilot { Pilot, at_club, launched, noon }
 import ./machine { flown, output_of, saved_day, three_flights, with_logs }
 
 test "loading says what each flight and the whole day had" with scenarios {
@@ -211,5 +211,26 @@ test "a log that's all in the air needs --ground" with scenarios {
     refusal = run_command("load part.igc")
     expect refusal.exit_code == 1 and refusal.stderr.contains("--ground")
     expect output_of("load part.igc --ground 80").contains("The day has 1 thermal")
+  })
+}
+
+test "one that starts on tow is loaded with it, and its circles measure the wind" with scenarios {
+  var glider = at_club(12 * 3600)
+  glider.fly(120, climb: 5.0, airspeed: 33.0)
+  glider.glide(100)
+  glider.circle(6)
+  glider.glide(120)
+  glider.fixes.remove_range(0, 92)
+  with_logs([], () => {
+    write_file("air.igc", glider.igc(4))
+    refusal = run_command("load air.igc")
+    expect (refusal.exit_code, refusal.stdout) == (1, "") and refusal.stderr.contains("--ground")
+    expect output_of("load --ground 120 air.igc") == """
+      2026-05-01: 1 new flight. The day has 1 thermal, and 3 crossings that found nothing.
+        air.igc  12:01  1 climb in 5 min of free flight
+
+      """
+    wind = run_command("wind 2026-05-01 270/12")
+    expect (wind.exit_code, wind.stdout) == (2, "") and wind.stderr.contains("measured")
   })
 }
