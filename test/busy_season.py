@@ -9,15 +9,12 @@ import collections
 import datetime
 import math
 import os
-import pathlib
 import random
-import subprocess
 import sys
 import tempfile
 
 sys.dont_write_bytecode = True
-sys.path.insert(0, str(pathlib.Path(__file__).resolve().parent.parent / "demo"))
-import season
+from harness import run, season
 
 DAYS, FLIGHTS = 10, 50
 METRES_NORTH = 111195  # in a degree
@@ -69,11 +66,6 @@ class Local(season.Glider):
         self.used.append(Climb(ground, int(start - age) // season.CYCLE, height, start, self.time))
 
 
-def run(*arguments):
-    command = [program, *arguments]
-    return subprocess.run(command, check=True, stdout=subprocess.PIPE, text=True).stdout
-
-
 def place_of(text):
     latitude, longitude = map(float, text.split(","))
     east, north = longitude - season.AIRFIELD[1], latitude - season.AIRFIELD[0]
@@ -99,7 +91,6 @@ class Spot:
         self.rank, self.place, self.thermals = rank, place_of(source), int(thermals)
 
 
-program = os.path.abspath(os.environ["PROGRAM"])
 folder = tempfile.TemporaryDirectory(dir=".")
 os.chdir(folder.name)
 

@@ -2,19 +2,17 @@
 """Loads several days while nobody reads the output, as happens after `| head`."""
 import glob
 import os
-import pathlib
 import signal
 import subprocess
 import sys
 
 sys.dont_write_bytecode = True
-sys.path.insert(0, str(pathlib.Path(__file__).resolve().parent.parent / "demo"))
-import season
+from harness import PROGRAM, season
 
 season.make("logs", days=3, flights=1, minutes=20)
 reader, writer = os.pipe()
 os.close(reader)
-result = subprocess.run([os.environ["PROGRAM"], "load", *glob.glob("logs/*.igc")], stdout=writer)
+result = subprocess.run([PROGRAM, "load", *glob.glob("logs/*.igc")], stdout=writer)
 assert result.returncode == -signal.SIGPIPE, result.returncode
 days = sorted(os.listdir("thermal-memory"))
 assert days == ["2026-05-01.day", "2026-05-02.day", "2026-05-03.day"], days

@@ -2,23 +2,14 @@
 """Runs each command on a competition day, and the forecasts on a season and ten years of club days."""
 import datetime
 import glob
-import os
 import pathlib
 import random
 import shutil
-import subprocess
 import sys
 import time
 
 sys.dont_write_bytecode = True
-sys.path.insert(0, str(pathlib.Path(__file__).resolve().parent.parent / "demo"))
-import season
-
-
-def run(*arguments):
-    return subprocess.run(
-        [os.environ["PROGRAM"], *arguments], check=True, stdout=subprocess.PIPE, text=True
-    ).stdout
+from harness import run, season
 
 
 def ask(memory):

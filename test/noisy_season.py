@@ -2,14 +2,10 @@
 """Checks that --engine-noise gives a season of noisy cockpits the answers of a quiet one."""
 import glob
 import itertools
-import os
-import pathlib
-import subprocess
 import sys
 
 sys.dont_write_bytecode = True
-sys.path.insert(0, str(pathlib.Path(__file__).resolve().parent.parent / "demo"))
-import season
+from harness import run, saved, season
 
 
 class VentedGlider(season.Glider):
@@ -27,23 +23,18 @@ class VentedGlider(season.Glider):
         self.noise = 30
 
 
-def run(memory, *arguments):
-    command = [os.environ["PROGRAM"], "--memory", memory, *arguments]
-    return subprocess.run(command, check=True, stdout=subprocess.PIPE, text=True).stdout
-
-
 def load(memory, *options):
-    return run(memory, "load", *options, *sorted(glob.glob("logs/*.igc")))
+    return run("--memory", memory, "load", *options, *sorted(glob.glob("logs/*.igc")))
 
 
 def answers(memory):
     forecasts = [["--wind", wind, "--time", "13:00"] for wind in ["270/10", "090/10"]]
     questions = [["spots", "--top", "1000"], ["map"]]
-    return [run(memory, *question, *forecast) for question in questions for forecast in forecasts]
-
-
-def saved(memory):
-    return {file.name: file.read_bytes() for file in pathlib.Path(memory).iterdir()}
+    return [
+        run("--memory", memory, *question, *forecast)
+        for question in questions
+        for forecast in forecasts
+    ]
 
 
 season.make("logs", days=10)

@@ -2,24 +2,11 @@
 """Runs the built program on a made-up season, and checks that it finds what was planted there."""
 import glob
 import math
-import os
-import pathlib
 import subprocess
 import sys
 
 sys.dont_write_bytecode = True
-sys.path.insert(0, str(pathlib.Path(__file__).resolve().parent.parent / "demo"))
-import season
-
-
-def run(*arguments, exit_code=0):
-    result = subprocess.run([os.environ["PROGRAM"], *arguments], capture_output=True, text=True)
-    assert result.returncode == exit_code, (arguments[:3], result.returncode, result.stderr)
-    return result.stdout
-
-
-def saved(folder):
-    return {file.name: file.read_bytes() for file in pathlib.Path(folder).iterdir()}
+from harness import PROGRAM, run, saved, season
 
 
 def metres(source, place):
@@ -65,7 +52,7 @@ assert run("load", *files).count("already loaded") == len(files)
 assert saved("thermal-memory") == before
 
 # Four runs at once, each with some of every day's flights, save the same as one run did.
-command = [os.environ["PROGRAM"], "--memory", "shared", "load"]
+command = [PROGRAM, "--memory", "shared", "load"]
 runs = [subprocess.Popen(command + files[n::4], stdout=subprocess.DEVNULL) for n in range(4)]
 assert [process.wait() for process in runs] == [0] * 4
 assert saved("shared") == before
