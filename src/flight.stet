@@ -41,34 +41,34 @@ pub data Flight {
 pub data Verdict { free_seconds: Int, powered_times: List<Int>? }
 
 // Takes one of the flights that `track.flights` returns.
-pub fn Flight.of(name: Str, logged: [Fix], noise_level: NoiseLevel = usual_noise_level) -> Flight {
-  spec heard = power.with_noise(logged, noise_level)
-
+pub fn Flight.of(name: Str, fixes: [Fix], noise_level: NoiseLevel = usual_noise_level) -> Flight {
   // Its circlings are just those that are found in the stretches of free flight.
   claim if succeeds {
     every turns in result.circlings {
-      any span in power.free_spans(heard) { circles_in(heard, span, turns) }
+      any span in power.free_spans(fixes, noise_level) { circles_in(fixes, span, turns) }
     }
   }
 
   claim if succeeds {
-    every span in power.free_spans(heard) {
-      every turns in circling.circlings(heard[span.start..span.end]) { result.circlings.has(turns) }
+    every span in power.free_spans(fixes, noise_level) {
+      every turns in circling.circlings(fixes[span.start..span.end]) { result.circlings.has(turns) }
     }
   }
 
   // Each point of a glide is a fix that was in free flight.
   claim if succeeds {
     every glide in result.glides {
-      every sample in glide { is_free_fix(heard, power.circling_legs(heard), sample) }
+      every sample in glide {
+        is_free_fix(fixes, noise_level, power.circling_legs(fixes), sample)
+      }
     }
   }
 
   // Other logs are told of an engine at just these times, so noise under the level plays no part.
   claim if succeeds {
     result.powered is some(samples) and every time: Int {
-      (any sample in samples { sample.time == time }) == any fix in logged {
-        fix.time == time and (fix.is_engine_on or fix.noise >= noise_level)
+      (any sample in samples { sample.time == time }) == any fix in fixes {
+        fix.time == time and (fix.is_engine_sensed or fix.noise >= noise_level)
       }
     }
   }
@@ -77,15 +77,14 @@ pub fn Flight.of(name: Str, logged: [Fix], noise_level: NoiseLevel = usual_noise
 
   // What it's known again by doesn't depend on the level.
   claim if succeeds {
-    result.takeoff == logged[0].time
-      and result.marks == marks_along(logged)
-      and result.sensor_checksum == sensor_checksum(logged)
-      and (result.usual_verdict else result.verdict()) == usual_verdict(logged)
+    result.takeoff == fixes[0].time
+      and result.marks == marks_along(fixes)
+      and result.sensor_checksum == sensor_checksum(fixes)
+      and (result.usual_verdict else result.verdict()) == usual_verdict(fixes)
   }
 
-  fixes = power.with_noise(logged, noise_level)
   var circlings = List<Circling>(), glides = List<List<Sample>>()
-  spans = power.free_spans(fixes)
+  spans = power.free_spans(fixes, noise_level)
   for span in spans {
     free = fixes[span.start..span.end]
     found = circling.circlings(free)
@@ -93,20 +92,20 @@ pub fn Flight.of(name: Str, logged: [Fix], noise_level: NoiseLevel = usual_noise
     circlings.append(found)
   }
 
-  takeoff = logged[0]
+  takeoff = fixes[0]
   Flight {
     name,
     date: solar_date(takeoff) else fail igc.Problem.no_date,
     takeoff: takeoff.time,
-    marks: marks_along(logged),
+    marks: marks_along(fixes),
     free_seconds: seconds_in(spans, fixes),
     circlings,
     glides,
-    powered: fixes.filter(fix => fix.is_engine_on).map(fix => sample_of(fix)),
+    powered: fixes.filter(fix => power.is_engine_on(fix, noise_level)).map(fix => sample_of(fix)),
     logged_seconds: seconds_along(fixes),
-    sensor_checksum: sensor_checksum(logged),
-    sensed: logged.filter(fix => fix.is_engine_on).map(fix => sample_of(fix)),
-    usual_verdict: if noise_level == usual_noise_level { none } else { usual_verdict(logged) },
+    sensor_checksum: sensor_checksum(fixes),
+    sensed: fixes.filter(fix => fix.is_engine_sensed).map(fix => sample_of(fix)),
+    usual_verdict: if noise_level == usual_noise_level { none } else { usual_verdict(fixes) },
   }
 }
 
@@ -117,21 +116,22 @@ fn seconds_in(spans: [power.Span], fixes: [Fix]) -> Int {
 }
 
 // This is saved, so it mustn't change between releases.
-fn sensor_checksum(logged: [Fix]) -> u32 {
+fn sensor_checksum(fixes: [Fix]) -> u32 {
   var readings = List<u8>()
-  for fix in logged {
+  for fix in fixes {
     readings.put_le32(u32.wrap(fix.noise))
-    readings.push(if fix.is_engine_on { 1 } else { 0 })
+    readings.push(if fix.is_engine_sensed { 1 } else { 0 })
   }
 
   crc.crc32(0, readings)
 }
 
-fn usual_verdict(logged: [Fix]) -> Verdict {
-  fixes = power.with_noise(logged, usual_noise_level)
+fn usual_verdict(fixes: [Fix]) -> Verdict {
   Verdict {
-    free_seconds: seconds_in(power.free_spans(fixes), fixes),
-    powered_times: fixes.filter(fix => fix.is_engine_on).map(fix => fix.time),
+    free_seconds: seconds_in(power.free_spans(fixes, usual_noise_level), fixes),
+    powered_times: fixes
+      .filter(fix => power.is_engine_on(fix, usual_noise_level))
+      .map(fix => fix.time),
   }
 }
 
@@ -142,9 +142,9 @@ spec fn circles_in(fixes: [Fix], span: power.Span, turns: Circling) -> Bool {
     and circling.circlings(fixes[span.start..span.end]).has(turns)
 }
 
-spec fn is_free_fix(fixes: [Fix], is_circling: [Bool], sample: Sample) -> Bool {
+spec fn is_free_fix(fixes: [Fix], level: NoiseLevel, is_circling: [Bool], sample: Sample) -> Bool {
   any now in 0..fixes.size {
-    is_sample_of(sample, fixes[now]) and power.has_glided(fixes, is_circling, now)
+    is_sample_of(sample, fixes[now]) and power.has_glided(fixes, level, is_circling, now)
   }
 }
 
@@ -276,9 +276,9 @@ pub fn Flight.is_copy_of(self, other: Flight) -> Bool {
     and (@usual_verdict else @verdict()).agrees_with(other.usual_verdict else other.verdict())
 }
 
-pub proof fn is_known_at_any_level(names: [Text; 2], logged: [Fix], levels: [NoiseLevel; 2]) {
-  claim if Flight.of(names[0], logged, levels[0]) returns first
-      and Flight.of(names[1], logged, levels[1]) returns again {
+pub proof fn is_known_at_any_level(names: [Text; 2], fixes: [Fix], levels: [NoiseLevel; 2]) {
+  claim if Flight.of(names[0], fixes, levels[0]) returns first
+      and Flight.of(names[1], fixes, levels[1]) returns again {
     first.is_copy_of(again)
   }
 }

@@ -49,7 +49,7 @@ test "whatever a pilot does, no climb includes the launch or a moment of engine 
   glider.glide(10)
   for climb in glider.flight().climbs() {
     before = glider.fixes.filter(fix => fix.time <= climb.exit.time)
-    since_engine = before[(before.find_last_where(fix => fix.is_engine_on) else 0)..]
+    since_engine = before[(before.find_last_where(fix => fix.is_engine_sensed) else 0)..]
     expect any index in 1..since_engine.size {
       since_engine[index].height < since_engine[index - 1].height
         and since_engine[index].time < climb.entry.time
@@ -154,7 +154,7 @@ test "a flight is known again from another recorder, or from a part of it" {
 
 test "the checksum that saved logs are known by stays as it is" {
   fix = Fix { time: noon, at: pilot.airfield, height: 0, noise: 550 }
-  expect sensor_checksum([fix, Fix { ..fix, noise: 30, is_engine_on: true }]) == 0x27e82a12
+  expect sensor_checksum([fix, Fix { ..fix, noise: 30, is_engine_sensed: true }]) == 0x27e82a12
 }
 
 test "the next glider along the same path is another flight, and so is the tug" {

@@ -10,9 +10,9 @@ const max_clock_step = 600
 pub data Fix {
   time: Int,  // in seconds since 1970, in UTC
   at: Point,
-  height: Int,                 // in metres, from whatever the recorder takes as sea level
-  is_engine_on: Bool = false,  // which noise doesn't show until `power.with_noise` has judged it
-  noise: Int = 0,              // in the cockpit, from 0 to 999
+  height: Int,                     // in metres, from whatever the recorder takes as sea level
+  is_engine_sensed: Bool = false,  // by MOP, RPM or an event, and never by noise
+  noise: Int = 0,                  // in the cockpit, from 0 to 999
 }
 
 pub data Track {
@@ -49,7 +49,7 @@ data Reading {
   is_valid: Bool,
   pressure_height: Int,
   satellite_height: Int,
-  is_engine_on: Bool,
+  is_engine_sensed: Bool,
   noise: Int,
 }
 
@@ -76,7 +76,7 @@ pub fn read(contents: [u8]) -> Track {
       }
 
       if not reading.is_valid { continue }
-      if is_switched_on { reading.is_engine_on = true }
+      if is_switched_on { reading.is_engine_sensed = true }
       readings.push(reading)
     }
   }
@@ -104,7 +104,7 @@ fn to_fixes(timed: [(Int, Reading)]) -> List<Fix> {
     time: moment,
     at: reading.at,
     height: if has_barometer { reading.pressure_height } else { reading.satellite_height },
-    is_engine_on: reading.is_engine_on,
+    is_engine_sensed: reading.is_engine_sensed,
     noise: reading.noise,
   })
 
@@ -183,12 +183,12 @@ fn read_fix(line: [u8], sensors: [Sensor]) -> Reading? {
   clock =
     try time.TimeOfDay.of(try digits(line, 1, 3), try digits(line, 3, 5), try digits(line, 5, 7))
 
-  var is_engine_on = false, noise = 0
+  var is_engine_sensed = false, noise = 0
   for sensor in sensors {
     value = try digits(line, sensor.start, sensor.end)
     match sensor.measure {
       :noise => noise = max(noise, value)
-      :engine(running_level) => if value >= running_level { is_engine_on = true }
+      :engine(running_level) => if value >= running_level { is_engine_sensed = true }
     }
   }
 
@@ -201,7 +201,7 @@ fn read_fix(line: [u8], sensors: [Sensor]) -> Reading? {
     is_valid: line[24] == 'A',
     pressure_height: try line[25..30].to_int(),
     satellite_height: try line[30..35].to_int(),
-    is_engine_on,
+    is_engine_sensed,
     noise,
   }
 }

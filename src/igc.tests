@@ -80,7 +80,7 @@ test "a recorder may be off for 11 hours, or for the rest of its first day" (
 }
 
 fn engine_in(track: Track, noise_level: power.NoiseLevel = power.usual_noise_level) -> List<Bool> {
-  power.with_noise(track.fixes, noise_level).map(fix => fix.is_engine_on)
+  track.fixes.map(fix => power.is_engine_on(fix, noise_level))
 }
 
 test "any engine sensor can show that the engine is on" {
@@ -115,7 +115,7 @@ test "events can show the engine too" {
     "E110136EOF",
     "B1101365206343N00006198WA0058700558",
   ])
-  expect track.fixes.map(fix => fix.is_engine_on) == [true, false]
+  expect track.fixes.map(fix => fix.is_engine_sensed) == [true, false]
 }
 
 test "a damaged fix is skipped and counted" {

@@ -71,7 +71,14 @@ pub fn Pilot.at(self) -> Point {
 
 fn Pilot.record(edit self) {
   height = @home_height + rounded(@height)
-  @fixes.push(Fix { time: @time, at: @at(), height, is_engine_on: @is_engine_on, noise: @noise })
+  @fixes.push(Fix {
+    time: @time,
+    at: @at(),
+    height,
+    is_engine_sensed: @is_engine_on,
+    noise: @noise,
+  })
+
   @time += 1
 }
 
@@ -108,7 +115,7 @@ pub fn Pilot.sampled(self, interval: Int) -> List<Fix> {
 
 // Returns the flight as a recorder has it that can't tell when the engine is on.
 pub fn Pilot.deaf(take self) -> Pilot {
-  for edit fix in @fixes { fix.is_engine_on = false }
+  for edit fix in @fixes { fix.is_engine_sensed = false }
   self
 }
 
@@ -129,7 +136,7 @@ pub fn Pilot.igc(self, interval: Int = 2, sensor: Sensor = :noise) -> Text {
     moment = time.time_of_day(Moment.from_seconds(fix.time))
     clock = "{moment.hour.zero_pad(2)}{moment.minute.zero_pad(2)}{moment.second.zero_pad(2)}"
     if sensor == :events {
-      text.add("E{clock}{if fix.is_engine_on { "EON" } else { "EOF" }}\n")
+      text.add("E{clock}{if fix.is_engine_sensed { "EON" } else { "EOF" }}\n")
     }
 
     text.add("B{clock}")
@@ -137,7 +144,7 @@ pub fn Pilot.igc(self, interval: Int = 2, sensor: Sensor = :noise) -> Text {
     text.add(angle(fix.at.longitude, 3) + if fix.at.longitude < 0 { "W" } else { "E" })
     text.add("A{fix.height.zero_pad(5)}{fix.height.zero_pad(5)}")
     if sensor != :events {
-      text.add(if fix.is_engine_on { "850" } else { fix.noise.zero_pad(3) })
+      text.add(if fix.is_engine_sensed { "850" } else { fix.noise.zero_pad(3) })
     }
 
     text.add("\n")

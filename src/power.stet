@@ -23,23 +23,22 @@ pub type NoiseLevel = Int where 100 <= it <= 999, "must be from 100 to 999"
 // a powered climb.
 pub const usual_noise_level = 400
 
-// Returns the fixes with the engine also on wherever their noise reaches the level.
-pub fn with_noise(fixes: [Fix], level: NoiseLevel) -> List<Fix> {
-  claim result.size == fixes.size
-  claim every index, fix in fixes {
-    result[index].is_engine_on == (fix.is_engine_on or fix.noise >= level)
-      and identical(result[index], Fix { ..fix, is_engine_on: result[index].is_engine_on })
-  }
+pub fn is_engine_on(fix: Fix, level: NoiseLevel) -> Bool {
+  claim result == not is_silent(fix, level)
 
-  fixes.map(fix => Fix { ..fix, is_engine_on: fix.is_engine_on or fix.noise >= level })
+  fix.is_engine_sensed or fix.noise >= level
+}
+
+spec fn is_silent(fix: Fix, level: NoiseLevel) -> Bool {
+  not fix.is_engine_sensed and fix.noise < level
 }
 
 type Phase =
   | powered(lost: Int)  // with the height lost in the latest descent
   | free(gained: Int)   // with the height gained in the latest straight climb
 
-fn Phase.after(self, from: Fix, to: Fix, is_circling: Bool) -> Phase {
-  if from.is_engine_on or to.is_engine_on or not track.is_continuous(from, to) {
+fn Phase.after(self, from: Fix, to: Fix, level: NoiseLevel, is_circling: Bool) -> Phase {
+  if is_engine_on(from, level) or is_engine_on(to, level) or not track.is_continuous(from, to) {
     return :powered(0)
   }
 
@@ -57,25 +56,25 @@ fn Phase.after(self, from: Fix, to: Fix, is_circling: Bool) -> Phase {
 }
 
 // Returns whether the glider was in free flight at each fix.
-fn free_flight(fixes: [Fix], is_circling: [Bool]) -> List<Bool> {
+fn free_flight(fixes: [Fix], level: NoiseLevel, is_circling: [Bool]) -> List<Bool> {
   proved require is_circling.size == fixes.size
 
   claim result.size == fixes.size
   claim every now in 0..fixes.size {
-    if result[now] { has_glided(fixes, is_circling, now) }
+    if result[now] { has_glided(fixes, level, is_circling, now) }
   }
 
   // Nor is free flight missed: an ordinary glide shows it, and circling or sinking doesn't end it.
   claim every now in 0..fixes.size {
     every top in 0..now {
-      if is_steady_glide(fixes, top, now) and fixes[top].height - fixes[now].height >= 40 {
+      if is_steady_glide(fixes, level, top, now) and fixes[top].height - fixes[now].height >= 40 {
         result[now]
       }
     }
   }
 
   claim every now in 1..fixes.size {
-    if result[now - 1] and is_soaring(fixes, is_circling, now - 1) { result[now] }
+    if result[now - 1] and is_soaring(fixes, level, is_circling, now - 1) { result[now] }
   }
 
   var is_free = List<Bool>(), phase = Phase.powered(0)
@@ -86,7 +85,7 @@ fn free_flight(fixes: [Fix], is_circling: [Bool]) -> List<Bool> {
   for index, fix in fixes {
     invariant is_free.size == index
     invariant every now in 0..index {
-      if is_free[now] { has_glided(fixes, is_circling, now) }
+      if is_free[now] { has_glided(fixes, level, is_circling, now) }
     }
 
     invariant index == 0 or is_free[index - 1] == (phase is :free(_))
@@ -94,7 +93,7 @@ fn free_flight(fixes: [Fix], is_circling: [Bool]) -> List<Bool> {
     invariant if phase is :free(gained) { gained < 150 }
     invariant if phase is :powered(lost) {
       0 <= lost < 40 and every from in 0..index {
-        if is_steady_glide(fixes, from, index - 1) {
+        if is_steady_glide(fixes, level, from, index - 1) {
           fixes[from].height - fixes[index - 1].height <= lost
         }
       }
@@ -102,14 +101,15 @@ fn free_flight(fixes: [Fix], is_circling: [Bool]) -> List<Bool> {
 
     invariant every now in 0..index {
       every from in 0..now {
-        if is_steady_glide(fixes, from, now) and fixes[from].height - fixes[now].height >= 40 {
+        if is_steady_glide(fixes, level, from, now)
+            and fixes[from].height - fixes[now].height >= 40 {
           is_free[now]
         }
       }
     }
 
     invariant every now in 1..index {
-      if is_free[now - 1] and is_soaring(fixes, is_circling, now - 1) { is_free[now] }
+      if is_free[now - 1] and is_soaring(fixes, level, is_circling, now - 1) { is_free[now] }
     }
 
     invariant match phase {
@@ -126,7 +126,7 @@ fn free_flight(fixes: [Fix], is_circling: [Bool]) -> List<Bool> {
         }
     }
 
-    invariant phase == :powered(0) or shows_no_power(fixes, is_circling, top, index - 1)
+    invariant phase == :powered(0) or shows_no_power(fixes, level, is_circling, top, index - 1)
 
     if phase == :powered(0) {
       spec top = index - 1
@@ -137,7 +137,7 @@ fn free_flight(fixes: [Fix], is_circling: [Bool]) -> List<Bool> {
     }
 
     if index > 0 {
-      phase = phase.after(fixes[index - 1], fix, is_circling[index - 1])
+      phase = phase.after(fixes[index - 1], fix, level, is_circling[index - 1])
     }
 
     is_free.push(phase is :free(_))
@@ -147,10 +147,10 @@ fn free_flight(fixes: [Fix], is_circling: [Bool]) -> List<Bool> {
 }
 
 // The glider has come down 40 m at some time, and nothing since it began to has hinted at power.
-pub spec fn has_glided(fixes: [Fix], is_circling: [Bool], now: Int) -> Bool {
+pub spec fn has_glided(fixes: [Fix], level: NoiseLevel, is_circling: [Bool], now: Int) -> Bool {
   any top in 0..=now {
     any low in top..=now {
-      came_down(fixes, top, low, now, 40) and shows_no_power(fixes, is_circling, top, now)
+      came_down(fixes, top, low, now, 40) and shows_no_power(fixes, level, is_circling, top, now)
     }
   }
 }
@@ -160,9 +160,15 @@ spec fn came_down(fixes: [Fix], top: Int, low: Int, now: Int, metres: Int) -> Bo
 }
 
 // No engine ran, the log has no gap or jump, and the glider never gained 150 m without circling.
-spec fn shows_no_power(fixes: [Fix], is_circling: [Bool], first: Int, last: Int) -> Bool {
+spec fn shows_no_power(
+  fixes: [Fix],
+  level: NoiseLevel,
+  is_circling: [Bool],
+  first: Int,
+  last: Int,
+) -> Bool {
   0 <= first <= last < fixes.size == is_circling.size
-    and (every index in first..=last { not fixes[index].is_engine_on })
+    and (every index in first..=last { is_silent(fixes[index], level) })
     and (every index in first..last { track.could_be_flown(fixes[index], fixes[index + 1]) })
     and every to in first..=last {
       every from in first..to {
@@ -176,24 +182,24 @@ spec fn is_straight(is_circling: [Bool], from: Int, to: Int) -> Bool {
 }
 
 // The glider sank all the way, at no more than 3 m/s.
-spec fn is_steady_glide(fixes: [Fix], first: Int, last: Int) -> Bool {
+spec fn is_steady_glide(fixes: [Fix], level: NoiseLevel, first: Int, last: Int) -> Bool {
   0 <= first <= last < fixes.size and every leg in first..last {
-    is_quiet(fixes[leg], fixes[leg + 1])
+    is_quiet(fixes[leg], fixes[leg + 1], level)
       and 0
         <= fixes[leg].height - fixes[leg + 1].height
         <= 3 * (fixes[leg + 1].time - fixes[leg].time)
   }
 }
 
-spec fn is_soaring(fixes: [Fix], is_circling: [Bool], leg: Int) -> Bool {
+spec fn is_soaring(fixes: [Fix], level: NoiseLevel, is_circling: [Bool], leg: Int) -> Bool {
   0 <= leg < fixes.size - 1
     and leg < is_circling.size
-    and is_quiet(fixes[leg], fixes[leg + 1])
+    and is_quiet(fixes[leg], fixes[leg + 1], level)
     and (is_circling[leg] or fixes[leg + 1].height <= fixes[leg].height)
 }
 
-spec fn is_quiet(from: Fix, to: Fix) -> Bool {
-  not from.is_engine_on and not to.is_engine_on and track.could_be_flown(from, to)
+spec fn is_quiet(from: Fix, to: Fix, level: NoiseLevel) -> Bool {
+  is_silent(from, level) and is_silent(to, level) and track.could_be_flown(from, to)
 }
 
 // Returns whether the leg that starts at each fix is part of a circle.
@@ -215,11 +221,11 @@ pub fn circling_legs(fixes: [Fix]) -> List<Bool> {
 pub data Span { start: Int, end: Int }
 
 // Returns the stretches of free flight, which are all of a track that's ever searched for climbs.
-pub fn free_spans(fixes: [Fix]) -> List<Span> {
-  claim every span in result { is_unpowered(fixes, circling_legs(fixes), span) }
+pub fn free_spans(fixes: [Fix], level: NoiseLevel) -> List<Span> {
+  claim every span in result { is_unpowered(fixes, level, circling_legs(fixes), span) }
 
   // All of the free flight is in them, and none of it twice.
-  claim every now, is_free in free_flight(fixes, circling_legs(fixes)) {
+  claim every now, is_free in free_flight(fixes, level, circling_legs(fixes)) {
     if is_free {
       any span in result { span.start <= now < span.end }
     }
@@ -227,7 +233,7 @@ pub fn free_spans(fixes: [Fix]) -> List<Span> {
 
   claim every index in 1..result.size { result[index - 1].end < result[index].start }
 
-  is_free = free_flight(fixes, circling_legs(fixes))
+  is_free = free_flight(fixes, level, circling_legs(fixes))
   var spans = List<Span>(), start = 0
   for index in 0..fixes.size {
     invariant 0 <= start <= index and every now in start..index { is_free[now] }
@@ -252,45 +258,17 @@ pub fn free_spans(fixes: [Fix]) -> List<Span> {
   spans
 }
 
-pub spec fn is_unpowered(fixes: [Fix], is_circling: [Bool], span: Span) -> Bool {
+pub spec fn is_unpowered(fixes: [Fix], level: NoiseLevel, is_circling: [Bool], span: Span) -> Bool {
   0 <= span.start < span.end <= fixes.size
-    and every now in span.start..span.end { has_glided(fixes, is_circling, now) }
+    and every now in span.start..span.end { has_glided(fixes, level, is_circling, now) }
 }
 
 // Whatever the level, a stretch of free flight has to pass every test that doesn't go by noise.
-pub proof fn no_level_hides_power(logged: [Fix], level: NoiseLevel) {
-  claim every span in free_spans(with_noise(logged, level)) {
-    is_unpowered(logged, circling_legs(with_noise(logged, level)), span)
-      and every fix in logged[span.start..span.end] { not fix.is_engine_on and fix.noise < level }
-  }
-
-  heard = with_noise(logged, level)
-  legs = circling_legs(heard)
-  prove every now in 0..logged.size {
-    if has_glided(heard, legs, now) { has_glided(logged, legs, now) }
-  } by {
-    glided_without_noise(logged, heard, legs, now)
-  }
-}
-
-proof fn glided_without_noise(logged: [Fix], heard: [Fix], is_circling: [Bool], now: Int) {
-  require heard.size == logged.size
-  require every index, fix in logged {
-    identical(heard[index], Fix { ..fix, is_engine_on: heard[index].is_engine_on })
-      and (heard[index].is_engine_on or not fix.is_engine_on)
-  }
-
-  claim if has_glided(heard, is_circling, now) { has_glided(logged, is_circling, now) }
-
-  prove every leg in 0..logged.size - 1 {
-    if track.could_be_flown(heard[leg], heard[leg + 1]) {
-      track.could_be_flown(logged[leg], logged[leg + 1])
-    }
-  }
-
-  prove every top in 0..=now {
-    if shows_no_power(heard, is_circling, top, now) {
-      shows_no_power(logged, is_circling, top, now)
-    }
+pub proof fn no_level_hides_power(fixes: [Fix], level: NoiseLevel) {
+  claim every span in free_spans(fixes, level) {
+    is_unpowered(fixes, level, circling_legs(fixes), span)
+      and every fix in fixes[span.start..span.end] {
+        not fix.is_engine_sensed and fix.noise < level
+      }
   }
 }

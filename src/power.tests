@@ -1,6 +1,8 @@
 import ./pilot { Pilot, launched }
 
-fn freedom(flight: [Fix]) -> List<Bool> { free_flight(flight, circling_legs(flight)) }
+fn freedom(flight: [Fix]) -> List<Bool> {
+  free_flight(flight, usual_noise_level, circling_legs(flight))
+}
 
 // Says whether the glider is in free flight at the end of its track so far.
 fn ends_free(glider: Pilot) -> Bool {

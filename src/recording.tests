@@ -25,7 +25,7 @@ test "however soon a glider climbs after release, its tug's engine isn't in that
   var glider = Pilot(Vector { east: F64(wind) / 16.0 })
   glider.fly(1800 + release, climb: 0.7, airspeed: 33.0)
   var tug = copy glider
-  for edit fix in tug.fixes { fix.is_engine_on = true }
+  for edit fix in tug.fixes { fix.is_engine_sensed = true }
   tug.is_engine_on = true
   tug.fly(15, climb: -5.0, airspeed: 33.0, turn: -12.0)
   tug.fly(180, climb: -5.0, airspeed: 33.0)
@@ -56,7 +56,7 @@ test "however briefly an engine runs in a climb, the log that heard it shows tha
   first =
     climb.entry.time + 3 + Int(start) * (climb.exit.time - climb.entry.time - 3 - interval) / 255
   last = first + interval + seconds
-  for edit fix in glider.fixes { fix.is_engine_on = first <= fix.time < last }
+  for edit fix in glider.fixes { fix.is_engine_sensed = first <= fix.time < last }
   expect is_better(log_of(glider, "recorder", last + Int(logged_afterward), interval), phone)
 }
 

@@ -38,7 +38,7 @@ pub fn flights(log: [Fix], fallback_ground: Int? = none) -> List<List<Fix>> {
   found
 }
 
-// Whenever the log has the engine on or is noisy, so is the latest of these fixes.
+// Whenever the log senses an engine or is noisy, the latest of these fixes shows as much.
 spec fn shows_engine(fixes: [Fix], log: [Fix]) -> Bool {
   every index in 0..fixes.size {
     every logged in log {
@@ -48,7 +48,7 @@ spec fn shows_engine(fixes: [Fix], log: [Fix]) -> Bool {
 }
 
 spec fn has_signs_of(kept: Fix, logged: Fix) -> Bool {
-  (kept.is_engine_on or not logged.is_engine_on) and kept.noise >= logged.noise
+  (kept.is_engine_sensed or not logged.is_engine_sensed) and kept.noise >= logged.noise
 }
 
 spec fn stands_for(fixes: [Fix], index: Int, time: Int) -> Bool {
@@ -57,7 +57,7 @@ spec fn stands_for(fixes: [Fix], index: Int, time: Int) -> Bool {
       or (index + 1 < fixes.size and fixes[index].time < time < fixes[index + 1].time))
 }
 
-// If a fix that's left out had the engine on, the kept fix before it does. That also takes its
+// If a fix that's left out sensed an engine, the kept fix before it does. That also takes its
 // noise, if it was louder.
 fn thinned(log: [Fix]) -> List<Fix> {
   claim if igc.is_in_order(log) { shows_engine(result, log) }
@@ -77,7 +77,7 @@ fn thinned(log: [Fix]) -> List<Fix> {
     }
 
     if edit kept.last() is some(last) and fix.time - last.time < min_leg_seconds {
-      if fix.is_engine_on { last.is_engine_on = true }
+      if fix.is_engine_sensed { last.is_engine_sensed = true }
       last.noise = max(last.noise, fix.noise)
     } else {
       kept.push(fix)

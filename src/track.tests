@@ -100,8 +100,8 @@ test "a recorder that rests on the ground still has its flights told apart" {
 
 test "thinning loses no sign of an engine" {
   var glider = launched()
-  glider.fixes[each(99..102)].is_engine_on = true
-  expect flights(glider.fixes)[0].filter(fix => fix.is_engine_on).map(fix => fix.time)
+  glider.fixes[each(99..102)].is_engine_sensed = true
+  expect flights(glider.fixes)[0].filter(fix => fix.is_engine_sensed).map(fix => fix.time)
     == [noon + 99]
 }
 
