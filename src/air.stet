@@ -137,16 +137,16 @@ fn remoteness(from: Sample, to: Sample) -> F64 {
 // Returns where air that's now at this place left the ground, if a glider would climb in it at this
 // rate.
 pub fn source_of(place: Sample, wind: Vector, climb_rate: F64) -> Point {
-  place.at.moved(wind.times(-age_at(place, climb_rate)))
-}
-
-// Returns how many seconds ago that air left the ground.
-pub fn age_at(place: Sample, climb_rate: F64) -> F64 {
-  // Below the airfield, in a valley, the ground can't be far away.
-  F64(max(place.height, 0)) / (climb_rate + glider_sink)
+  place.at.moved(wind.times(-age_at(place.height, climb_rate)))
 }
 
 // Returns where air that left the ground at this source is, once it has risen to this height.
 pub fn lift_from(source: Point, height: Size, wind: Vector, climb_rate: F64) -> Point {
-  source.moved(wind.times(F64(height) / (climb_rate + glider_sink)))
+  source.moved(wind.times(age_at(height, climb_rate)))
+}
+
+// Returns how many seconds ago the air at this height left the ground.
+pub fn age_at(height: Int, climb_rate: F64) -> F64 {
+  // Below the airfield, in a valley, the ground can't be far away.
+  F64(max(height, 0)) / (climb_rate + glider_sink)
 }

@@ -82,6 +82,12 @@ pub fn Count.of(found: Thermal, near: Point) -> Count {
   }
 }
 
+// In metres per second. Returns none if there was no thermal.
+pub fn Count.climb_rate(self) -> F64? {
+  if @thermals == 0 { return none }
+  F64(@total_climb_rate) / F64(@thermals) / 100.0
+}
+
 pub fn Count.add(edit self, other: Count) {
   @thermals += other.thermals
   @blanks += other.blanks
@@ -129,9 +135,13 @@ pub fn Counts.of(flights: [Flight], day_air: Air) -> Counts {
   }
 
   // A cell has no strength of its own, so its air is taken to rise as the day's thermals do.
-  blanks = crossing.blanks(flights, day_air, thermals, (place, wind) => {
-    [air.source_of(place, wind, day_air.typical_climb_rate).cell()]
-  })
+  blanks = crossing.blanks(
+    flights,
+    day_air,
+    thermals,
+    grounds_at: (place, wind) => [air.source_of(place, wind, day_air.typical_climb_rate).cell()],
+    grounds_of: source => [source.cell()],
+  )
 
   for blank in blanks {
     invariant holds_thermals(counts, slots)

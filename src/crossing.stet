@@ -1,9 +1,9 @@
 // Finds the crossings that found nothing. The rules are the same for any kind of ground, so the
-// caller says which grounds the air at a place came from, in a wind, and names them by a type G.
+// caller names grounds by a type G, and says which of them a glide or a thermal belongs to.
 import ./air { Air }
 import ./circling { Sample }
 import ./flight { Flight }
-import ./geo { Vector }
+import ./geo { Point, Vector }
 import ./thermal { Thermal }
 
 // Below this height a pilot is landing, and has stopped looking for lift.
@@ -21,12 +21,14 @@ const samples_per_wind = 20
 // A part of a glide, through air that came from one ground.
 pub data Pass<G> { ground: G, wind: Vector, first: Sample, last: Sample }
 
-// Returns a day's passes that count against their ground, in order of time.
+// Returns a day's passes that count against their ground, in order of time. `grounds_at` gives the
+// grounds that the air at a place came from, in a wind, and `grounds_of` those that hold a source.
 pub fn blanks<G: Key + Plain>(
   flights: [Flight],
   day_air: Air,
   thermals: [Thermal],
   grounds_at: pure fn(Sample, Vector) -> List<G>,
+  grounds_of: pure fn(Point) -> List<G>,
 ) -> List<Pass<G>> {
   claim every pass in result {
     any flight in flights { searched(flight, day_air, pass.ground, grounds_at) }
@@ -44,8 +46,7 @@ pub fn blanks<G: Key + Plain>(
   }
 
   for found in thermals {
-    source = Sample { time: found.start, at: found.source, height: 0 }
-    for ground in grounds_at(source, found.wind) { by_ground.get_or_insert(ground, []).push(found) }
+    for ground in grounds_of(found.source) { by_ground.get_or_insert(ground, []).push(found) }
   }
 
   blanks_among(passes, by_ground)

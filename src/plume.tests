@@ -24,7 +24,10 @@ test "it finds the same plumes as tracing the air to each of them does" (
   })
 
   found = Plumes(plumes).at(place, wind)
+  over_first = Plumes(plumes).over(sources[0])
   for number, plume in plumes {
+    expect over_first.count(one => one == number)
+      == Int(plume.centre.distance_to(sources[0]) <= 600.0)
     expect found.count(one => one == number)
       == Int(plume.centre.distance_to(sources[number]) <= 600.0)
   }

@@ -81,9 +81,3 @@ pub fn Record.source(self) -> Point? {
     longitude: geo.wrapped(@count.total_longitude / @count.thermals),
   }
 }
-
-// In metres per second.
-pub fn Record.climb_rate(self) -> F64? {
-  if @count.thermals == 0 { return none }
-  F64(@count.total_climb_rate) / F64(@count.thermals) / 100.0
-}

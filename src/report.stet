@@ -258,7 +258,7 @@ fn record_row(record: Record) -> List<Text> {
     if record.rating() == :unknown { "-" } else { "{record.percent()}%" },
     "{record.count.thermals} of {record.crossings()}",
     "{record.thermal_days} of {record.days}",
-    if record.climb_rate() is some(rate) { "{rate.to_fixed(1)} m/s" } else { "-" },
+    if record.count.climb_rate() is some(rate) { "{rate.to_fixed(1)} m/s" } else { "-" },
     record.evidence().name,
   ]
 }

@@ -17,6 +17,21 @@ pub data Spot { source: Point, climb_rate: F64, record: Record }
 // A thermal, and the position of its day.
 data Sighting { day: Size, thermal: Thermal }
 
+// The thermals that one ground took, and the position of each one's day.
+data Finds { centre: Point, count: Count, days: List<Size> }
+
+fn Finds.of(centre: Point, members: [Sighting]) -> Finds {
+  claim result.count.thermals == members.size
+
+  var count = Count {}
+  for seen in members { count.add(Count.of(seen.thermal, centre)) }
+  Finds { centre, count, days: members.map(seen => seen.day) }
+}
+
+fn Finds.climb_rate(self) -> F64 {
+  @count.climb_rate() else panic("a ground takes the thermal at its centre")
+}
+
 // Returns the spots that may be worth a try, with the best first.
 pub fn listed(days: [Day], forecast: Forecast) -> List<Spot> { ranked(all_spots(days, forecast)) }
 
@@ -30,14 +45,10 @@ fn all_spots(days: [Day], forecast: Forecast) -> List<Spot> {
   if sightings.is_empty() { return [] }
 
   grounds = ground.gather(sightings.map(seen => seen.thermal))
-  members = grounds.map(one => one.members.map(index => sightings[index]))
+  finds = grounds.map(one => Finds.of(one.centre, one.members.map(index => sightings[index])))
 
-  // A spot's Climb comes from its thermals alone, and says where its lift is at a glide's height.
-  plumes = Plumes(List.filled_by(grounds.size, number => {
-    centre = grounds[number].centre
-    Plume { centre, climb_rate: Spot.of(centre, members[number], blank_days: []).climb_rate }
-  }))
-
+  // A spot's Climb says where its lift is at a glide's height, and so which glides crossed it.
+  plumes = Plumes(finds.map(one => Plume { centre: one.centre, climb_rate: one.climb_rate() }))
   blanks =
     parallel.filled_by(days.size, day => blanks_on(days[day], thermals[day], plumes, forecast))
   var blank_days = List.filled(grounds.size, List<Size>())
@@ -45,9 +56,7 @@ fn all_spots(days: [Day], forecast: Forecast) -> List<Spot> {
     for number in numbers { blank_days[number].push(day) }
   }
 
-  List.filled_by(grounds.size, number => {
-    Spot.of(grounds[number].centre, members[number], blank_days[number])
-  })
+  List.filled_by(grounds.size, number => Spot.of(finds[number], blank_days[number]))
 }
 
 // Takes each day's thermals, and returns those that match the forecast.
@@ -73,30 +82,33 @@ fn matches(found: Thermal, forecast: Forecast) -> Bool {
 // all the day's thermals, since one that doesn't match still excuses a crossing.
 fn blanks_on(day: Day, thermals: [Thermal], plumes: Plumes, forecast: Forecast) -> List<Size> {
   day_air = day.air() else return []
-  crossing
-    .blanks(day.flights, day_air, thermals, (place, wind) => plumes.at(place, wind))
+  blanks = crossing.blanks(
+    day.flights,
+    day_air,
+    thermals,
+    grounds_at: (place, wind) => plumes.at(place, wind),
+    grounds_of: source => plumes.over(source),
+  )
+
+  blanks
     .filter(blank => forecast.is_like(Conditions.of(blank.wind, [blank.first.time])))
     .map(blank => blank.ground)
 }
 
 // Takes the day of each empty crossing. Whether a glider has been directly overhead is left out:
 // that only tells poor from unknown, and neither is listed.
-fn Spot.of(centre: Point, members: [Sighting], blank_days: [Size]) -> Spot {
-  claim result.record.count.thermals == members.size
+fn Spot.of(finds: Finds, blank_days: [Size]) -> Spot {
+  claim result.record.count.thermals == finds.count.thermals
     and result.record.count.blanks == blank_days.size
 
-  var count = Count { blanks: blank_days.size }
-  for seen in members { count.add(Count.of(seen.thermal, centre)) }
-  thermal_days = members.map(seen => seen.day)
   record = Record {
-    count,
-    days: Set.of(thermal_days + blank_days).size,
-    thermal_days: Set.of(thermal_days).size,
+    count: Count { ..finds.count, blanks: blank_days.size },
+    days: Set.of(finds.days + blank_days).size,
+    thermal_days: Set.of(finds.days).size,
   }
 
-  (some(source), some(climb_rate)) =
-    (record.source(), record.climb_rate()) else panic("a ground takes the thermal at its centre")
-  Spot { source, climb_rate, record }
+  source = record.source() else panic("a ground takes the thermal at its centre")
+  Spot { source, climb_rate: finds.climb_rate(), record }
 }
 
 // The dependable ones come first, so that one good day can't outrank them, and then the best
