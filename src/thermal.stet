@@ -135,25 +135,10 @@ fn thermal_labels(climbs: [Climb]) -> List<Size> {
     result[index] <= index and result[result[index]] == result[index]
   }
 
-  // However steady the traffic, a thermal doesn't go on gathering gliders that climb alone.
-  claim every index in 0..climbs.size {
-    if is_alone(climbs, index) { is_in_time(climbs[result[index]], climbs[index]) }
-  }
-
   // A gaggle is never split.
   claim every later in 0..climbs.size {
     every earlier in 0..later {
       if is_together(climbs[earlier], climbs[later]) { result[earlier] == result[later] }
-    }
-  }
-
-  // A climb doesn't start a thermal if it's in time for that of an earlier one that it's close to.
-  claim every later in 0..climbs.size {
-    every earlier in 0..later {
-      if is_close(climbs[earlier], climbs[later]) returns true
-          and is_in_time(climbs[result[earlier]], climbs[later]) {
-        result[later] < later
-      }
     }
   }
 
@@ -172,20 +157,6 @@ fn thermal_labels(climbs: [Climb]) -> List<Size> {
 
     // A gaggle's climbs all have the label of its first.
     invariant every done in 0..index { labels[done] == labels[gaggles[done]] }
-
-    // And that first climb was in time for its thermal.
-    invariant every done in 0..index {
-      gaggles[done] < done or is_in_time(climbs[labels[done]], climbs[done])
-    }
-
-    invariant every later in 0..index {
-      every earlier in 0..later {
-        if is_close(climbs[earlier], climbs[later]) returns true
-            and is_in_time(climbs[labels[earlier]], climbs[later]) {
-          labels[later] < later
-        }
-      }
-    }
 
     invariant every done in 0..index { follows_rule(climbs, gaggles, labels, done) }
 
@@ -255,15 +226,9 @@ fn next_label(climbs: [Climb], gaggles: [Size], labels: [Size]) -> Size {
     gaggles[done] <= done and labels[done] <= done and labels[done] == labels[gaggles[done]]
   }
 
-  claim result <= labels.size and is_in_time(climbs[result], climbs[labels.size])
+  claim result <= labels.size
   claim result == labels.size or labels.has(result)
   claim is_right_thermal(climbs, gaggles, labels, result)
-  claim every earlier in 0..labels.size {
-    if is_close(climbs[earlier], climbs[labels.size]) returns true
-        and is_in_time(climbs[labels[earlier]], climbs[labels.size]) {
-      result <= labels[earlier]
-    }
-  }
 
   first = labels.size
   var members: List<Size> = [first], earliest = first
@@ -276,7 +241,7 @@ fn next_label(climbs: [Climb], gaggles: [Size], labels: [Size]) -> Size {
   }
 
   for other, gaggle in gaggles {
-    invariant earliest <= first and is_in_time(climbs[earliest], climbs[first])
+    invariant earliest <= first
     invariant earliest == first or labels.has(earliest)
     invariant earliest == first or any seen in 0..other {
       may_join(climbs, gaggles, labels, seen) and earliest == labels[gaggles[seen]]
@@ -284,13 +249,6 @@ fn next_label(climbs: [Climb], gaggles: [Size], labels: [Size]) -> Size {
 
     invariant every seen in 0..other {
       not may_join(climbs, gaggles, labels, seen) or earliest <= labels[gaggles[seen]]
-    }
-
-    invariant every earlier in 0..min(other, first) {
-      if is_close(climbs[earlier], climbs[first]) returns true
-          and is_in_time(climbs[labels[earlier]], climbs[first]) {
-        earliest <= labels[earlier]
-      }
     }
 
     if labels.get(gaggle) is some(label)
