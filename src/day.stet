@@ -515,9 +515,8 @@ fn Day.recount(edit self) {
   claim is_counted(self) and @reported_wind == old @reported_wind
   claim is_permutation(@flights, old @flights)
 
-  // This way, the order of loading can't decide a tie or how a sum is rounded. Flights can't tie
-  // here, since two with the same takeoff and marks are the same flight.
-  @flights.sort_by(flight => (flight.takeoff, flight.name[..], flight.marks[..]))
+  // Flights can't tie here, since two with the same takeoff and marks are the same flight.
+  @flights.sort_by(flight => flight.sort_key())
   @counts = counts_for(@flights, @reported_wind)
   @rules = current_rules
 }

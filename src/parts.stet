@@ -12,7 +12,7 @@ pub fn joined(logs: [Flight]) -> List<Whole> {
     every part in whole.parts { logs.has(part) }
   }
 
-  in_order = logs.sorted_by(log => (log.takeoff, log.name[..], log.marks[..]))
+  in_order = logs.sorted_by(log => log.sort_key())
   var flights = graph.UnionFind.new()
   for later, log in in_order {
     for earlier in 0..later {

@@ -1,0 +1,110 @@
+// Compares two logs. There are five ways for them to be alike, each for its own question:
+//
+//   was_with      They flew together for 2 minutes. Can either say anything about the other?
+//   is_same_as    They did so for half of the shorter. Would counting both count a flight twice?
+//   has_track_of  They have the very same takeoff and marks. The two below start from this.
+//   looks_like    As each was loaded, its engine and free flight came out the same. Could loading
+//                 the second add anything?
+//   is_copy_of    They came from one file, at whatever noise levels. Is it being loaded again?
+//
+// Each implies those above it, but for the last two: one file can look different at two levels, and
+// two files can look the same at one.
+part of flight
+
+// Two recorders in one glider differ by less than this, even if their clocks and intervals do.
+pub const max_recorder_difference = 150.0
+
+// Flights are told apart by where they went, since one flight can come under several names, from
+// several recorders, or with part of it missing. Two logs have to share half of the shorter.
+pub fn Flight.is_same_as(self, other: Flight) -> Bool {
+  claim if result { @was_with(other) }
+
+  if @has_track_of(other) { return true }
+  together = marks_together(@marks, other.marks)
+  together >= 2 and 2 * together >= min(@marks.size, other.marks.size)
+}
+
+// Says whether the two went the same way where they overlap, which may be only at their ends.
+pub fn Flight.was_with(self, other: Flight) -> Bool {
+  @has_track_of(other) or marks_together(@marks, other.marks) >= 2
+}
+
+// Their marks may share one minute, which is too little to show that they were together.
+pub fn Flight.ends_before(self, other: Flight) -> Bool {
+  @marks.last() is some(end) and other.marks.first() is some(start) and end.minute <= start.minute
+}
+
+fn Flight.has_track_of(self, other: Flight) -> Bool {
+  @takeoff == other.takeoff and @marks == other.marks
+}
+
+// Says whether the two came from one log, under whatever name and whatever noise level.
+pub fn Flight.is_copy_of(self, other: Flight) -> Bool {
+  // So at the usual level, looks alone decide whether a log is new.
+  claim if result and not @has_own_noise_level() and not other.has_own_noise_level() {
+    @looks_like(other)
+  }
+
+  @has_track_of(other)
+    and could_be_equal(@sensor_checksum, other.sensor_checksum)
+    and (@usual_verdict else @verdict()).agrees_with(other.usual_verdict else other.verdict())
+}
+
+pub proof fn is_known_at_any_level(names: [Text; 2], fixes: [Fix], levels: [NoiseLevel; 2]) {
+  claim if Flight.of(names[0], fixes, levels[0]) returns first
+      and Flight.of(names[1], fixes, levels[1]) returns again {
+    first.is_copy_of(again)
+  }
+}
+
+// Says whether the two have one track and were judged the same, even if their sensors differ.
+pub fn Flight.looks_like(self, other: Flight) -> Bool {
+  @has_track_of(other) and @verdict().agrees_with(other.verdict())
+}
+
+fn Flight.verdict(self) -> Verdict {
+  Verdict {
+    free_seconds: @free_seconds,
+    powered_times: @powered.map(samples => samples.map(sample => sample.time)),
+  }
+}
+
+fn Verdict.agrees_with(self, other: Verdict) -> Bool {
+  @free_seconds == other.free_seconds and could_be_equal(@powered_times, other.powered_times)
+}
+
+// What an earlier release didn't save could have been anything.
+fn could_be_equal<T: Equal>(ours: T?, theirs: T?) -> Bool {
+  ours is none or theirs is none or ours == theirs
+}
+
+// Returns how many marks the two share, or 0 unless they're together for nine tenths of those. A
+// tug and its glider part too soon for that, as do gliders that meet in a thermal.
+fn marks_together(ours: [Mark], theirs: [Mark]) -> Int {
+  var shared_marks = 0, apart = 0
+  for mark in ours {
+    if position_at(theirs, mark.minute) is some(their_position) {
+      shared_marks += 1
+      if not are_together(mark.at, their_position) { apart += 1 }
+      if 10 * apart > ours.size { return 0 }
+    }
+  }
+
+  if 10 * apart <= shared_marks { shared_marks } else { 0 }
+}
+
+// Says whether the two were together on the whole minute before a time, and on the one after. It
+// leaves out a minute that either log lacks.
+pub fn Flight.together_around(self, other: Flight, time: Int) -> List<Bool> {
+  before = time.floor_div(60)
+  [before, before + 1].filter_map(minute => {
+    are_together(try position_at(@marks, minute), try position_at(other.marks, minute))
+  })
+}
+
+fn position_at(marks: [Mark], minute: Int) -> Point? {
+  mark = try marks.get(marks.partition_point(one => one.minute < minute))
+  if mark.minute == minute { mark.at } else { none }
+}
+
+fn are_together(a: Point, b: Point) -> Bool { a.distance_to(b) <= max_recorder_difference }
