@@ -1,9 +1,10 @@
 // Days that earlier releases saved.
-import server/scenarios { read_file_bytes, run_command, write_file }
+import server/scenarios { read_file, read_file_bytes, run_command, write_file }
 import /src/day { Day }
 import /src/flight { Flight }
 import ./days { expect_busy_day, field_log, front_logs, write_busy_day }
 import ./machine { output_of, three_flights, with_logs }
+import ./two_logs { parts_logs }
 
 // The first release saved this for the busy day, which it counted as one thermal.
 const old_busy_day: [u8] = embed "../../test/first-rules.day"
@@ -60,5 +61,25 @@ test "a thermal beyond a front has its own wind in a day that was saved with its
     fresh = output_of(question)
     write_file("thermal-memory/2026-05-01.day", blended_front_day)
     expect output_of(question) == fresh
+  })
+}
+
+// The last release that kept a day's logs in four lists saved this, after the loads in the test.
+const four_lists_day: [u8] = embed "../../test/four-lists.day"
+
+test "a saved day's logs keep their standing and their noise level" with scenarios {
+  file = "thermal-memory/2026-05-01.day"
+  with_logs(parts_logs, () => {
+    // This differs from p1.igc in one reading of noise, so it only looks like it.
+    p1 = read_file("p1.igc") else panic("it's one of the logs")
+    write_file("twin.igc", p1.replace("0093500935030", "0093500935031"))
+    for files in ["whole.igc", "p1.igc p2.igc", "mop.igc --engine-noise 700", "one.igc two.igc"] {
+      expect run_command("load {files}").exit_code == 0
+    }
+
+    expect output_of("load twin.igc").ends_with("already loaded as p1.igc\n")
+    saved = Day.read(four_lists_day) else panic("a saved day has to stay readable")
+    expect read_file_bytes(file) == saved.saved()
+    expect saved.flights.map(flight => flight.has_own_noise_level()) == [true, false, false]
   })
 }

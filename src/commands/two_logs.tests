@@ -229,7 +229,7 @@ test "a replaced log can be forgotten, and then doesn't come back" with scenario
 // These are logs of two flights. Of the first, whole.igc has no sensor, p1.igc has the two real
 // thermals, and p2.igc shows the engine. Of the second, mop.igc shows the engine and stops early,
 // and a recorder with no sensor wrote one.igc and the longer two.igc.
-const parts_logs = embed "../../test/parts/"
+pub const parts_logs = embed "../../test/parts/"
 
 test "a better log in two parts keeps its thermals, though the worse was loaded first"
     with scenarios {
