@@ -1,5 +1,6 @@
 // What's remembered of one flight, as one recorder logged it. Where several may be of the same
 // flight, a `Flight` is called a log. The part likeness.stet compares them.
+import bytes { Bytes }
 import crc
 import time
 import ./circling { Circling, Sample }
@@ -32,13 +33,25 @@ pub data Flight {
   sensor_checksum: u32? = none,   // of its noise and other signs of an engine, as they were logged
   sensed: List<Sample>? = none,   // its fixes at which MOP, RPM or an event showed the engine
 
-  // If it was loaded with another noise level, this is what the usual one would have made of it.
-  // It's only for knowing the log again, even in a day that has no checksum of it.
-  usual_verdict: Verdict? = none,
+  own_level: OwnLevel? = none,  // if it was loaded with a noise level other than the usual one
+}
+
+pub Flight is Bytes { own_level as "usual_verdict" }
+
+// The level itself isn't kept. What the usual one would have made of the log is, so that the log
+// can be known again at any level, even in a day that has no checksum of it.
+pub data OwnLevel { usual_verdict: Verdict }
+
+pub OwnLevel is Bytes {
+  version = 2
+
+  fn upgrade(take old: Verdict) -> OwnLevel { OwnLevel { usual_verdict: old } }
 }
 
 // What was made of a log. Neither `--ground` nor the way of measuring circles can change it.
 pub data Verdict { free_seconds: Int, powered_times: List<Int>? }
+
+pub Verdict is Bytes
 
 // Takes one of the flights that `track.flights` returns.
 pub fn Flight.of(name: Str, fixes: [Fix], noise_level: NoiseLevel = usual_noise_level) -> Flight {
@@ -80,7 +93,7 @@ pub fn Flight.of(name: Str, fixes: [Fix], noise_level: NoiseLevel = usual_noise_
     result.takeoff == fixes[0].time
       and result.marks == marks_along(fixes)
       and result.sensor_checksum == sensor_checksum(fixes)
-      and (result.usual_verdict else result.verdict()) == usual_verdict(fixes)
+      and result.usual_verdict() == usual_verdict(fixes)
   }
 
   var circlings = List<Circling>(), glides = List<List<Sample>>()
@@ -105,11 +118,15 @@ pub fn Flight.of(name: Str, fixes: [Fix], noise_level: NoiseLevel = usual_noise_
     logged_seconds: seconds_along(fixes),
     sensor_checksum: sensor_checksum(fixes),
     sensed: fixes.filter(fix => fix.is_engine_sensed).map(fix => sample_of(fix)),
-    usual_verdict: if noise_level == usual_noise_level { none } else { usual_verdict(fixes) },
+    own_level: if noise_level == usual_noise_level {
+      none
+    } else {
+      OwnLevel { usual_verdict: usual_verdict(fixes) }
+    },
   }
 }
 
-pub fn Flight.has_own_noise_level(self) -> Bool { @usual_verdict is not none }
+pub fn Flight.has_own_noise_level(self) -> Bool { @own_level is not none }
 
 // Wherever the order of logs could decide a tie or how a sum is rounded, they're sorted by this,
 // so that the order of loading can't.

@@ -47,7 +47,7 @@ pub fn Flight.is_copy_of(self, other: Flight) -> Bool {
 
   @has_track_of(other)
     and could_be_equal(@sensor_checksum, other.sensor_checksum)
-    and (@usual_verdict else @verdict()).agrees_with(other.usual_verdict else other.verdict())
+    and @usual_verdict().agrees_with(other.usual_verdict())
 }
 
 pub proof fn is_known_at_any_level(names: [Text; 2], fixes: [Fix], levels: [NoiseLevel; 2]) {
@@ -68,6 +68,8 @@ fn Flight.verdict(self) -> Verdict {
     powered_times: @powered.map(samples => samples.map(sample => sample.time)),
   }
 }
+
+fn Flight.usual_verdict(self) -> Verdict { @own_level?.usual_verdict else @verdict() }
 
 fn Verdict.agrees_with(self, other: Verdict) -> Bool {
   @free_seconds == other.free_seconds and could_be_equal(@powered_times, other.powered_times)
