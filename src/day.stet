@@ -7,6 +7,7 @@ import crc
 import ./air { Air, Wind }
 import ./counts { Counts, air_of }
 import ./flight { Flight }
+import ./older_days
 import ./parts { Whole }
 import ./recording
 import ./thermal { Thermal }
@@ -89,7 +90,11 @@ fn decode(saved: [u8]) -> Day? {
 
   // The first rules' days were saved with no checksum. Their counts are made afresh.
   day = try bytes.try_decode<Day>(saved)
-  if day.rules == 1 and day.flights.all(flight => flight.is_possible()) { day } else { none }
+  if day.rules == 1 and day.flights.all(flight => older_days.is_possible(flight)) {
+    day
+  } else {
+    none
+  }
 }
 
 pub proof fn reads_back(day: Day) { claim decode(day.saved()) == day }

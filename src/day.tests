@@ -150,6 +150,6 @@ test "no track, however wild, stops a load or counts twice" (
   var log = glider.fixes.sorted_by(fix => fix.time)
   for edit fix in log { fix.at = start.moved(pilot.airfield.offset_to(fix.at)) }
   flights = track.flights(log, fallback_ground: 0).map(fixes => Flight.of("wild", fixes))
-  expect flights.all(flight => flight.is_possible())
+  expect flights.all(flight => older_days.is_possible(flight))
   expect loaded([flights, flights]) == loaded([flights])
 }

@@ -181,37 +181,6 @@ pub fn Flight.climbs(self) -> List<Circling> {
   @circlings.filter(turns => turns.is_climb())
 }
 
-pub data Period { first: Int, last: Int }
-
-// Returns when it was in free flight. Each period is a glide, or glides with climbs between them.
-pub fn Flight.free_periods(self) -> List<Period> {
-  climbs = @climbs()
-  var periods = List<Period>()
-  for glide in @glides {
-    (some(first), some(last)) = (glide.first(), glide.last()) else continue
-    if edit periods.last() is some(period)
-        and climbs.any(climb => period.last < climb.entry.time < first.time) {
-      period.last = last.time
-    } else {
-      periods.push(Period { first: first.time, last: last.time })
-    }
-  }
-
-  periods
-}
-
-// Says whether a log could have given this flight. The limits are loose, so that none is refused.
-pub fn Flight.is_possible(self) -> Bool {
-  midnight = @date.day_number() * seconds_per_day
-  samples = @circlings.flat_map(turns => [turns.entry, turns.exit]) + @glides.join([])
-  midnight - seconds_per_day <= @takeoff <= midnight + 2 * seconds_per_day
-    and samples.all(sample => {
-      @takeoff <= sample.time <= @takeoff + 366 * seconds_per_day
-        and -200_000 <= sample.height <= 200_000
-    })
-    and @circlings.all(turns => turns.drift().length() <= 400.0 and turns.wind().length() <= 400.0)
-}
-
 fn solar_date(fix: Fix) -> time.Date? {
   solar_time = fix.time + fix.at.longitude * seconds_per_day / 360_000_000
   time.Date.from_day_number(try time.DayNumber.of(solar_time.floor_div(seconds_per_day)))

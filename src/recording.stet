@@ -1,6 +1,7 @@
 // Chooses between the logs of one flight, which may be cut short, in parts or deaf to an engine.
 import ./circling { Circling, Sample }
-import ./flight { Flight, max_recorder_difference, sample_seconds }
+import ./flight { Flight, max_recorder_difference }
+import ./older_days
 import ./parts { Whole }
 
 const min_extra_minutes = 5
@@ -30,7 +31,7 @@ pub fn is_better(ours: Flight, theirs: Flight) -> Bool {
     if our_sign != their_sign { return Int(our_sign) > Int(their_sign) }
   }
 
-  holds_more(ours, theirs) and not may_have_heard_engine_in(theirs, ours)
+  holds_more(ours, theirs) and not older_days.may_have_heard_engine_in(theirs, ours)
 }
 
 // So of two logs, the order of loading can only matter if neither is better.
@@ -38,13 +39,13 @@ pub proof fn never_both_better(a: Flight, b: Flight) {
   claim not (is_better(a, b) and is_better(b, a))
 }
 
-// An older day only shows how long a log is by its marks, which are a minute apart.
 fn holds_more(ours: Flight, theirs: Flight) -> Bool {
-  match (ours.logged_seconds, theirs.logged_seconds) {
-    (some(our_seconds), some(their_seconds)) =>
-      our_seconds - their_seconds >= 60 * min_extra_minutes
-    else => ours.marks.size - theirs.marks.size >= min_extra_minutes
+  extra_seconds = match (ours.logged_seconds, theirs.logged_seconds) {
+    (some(our_seconds), some(their_seconds)) => our_seconds - their_seconds
+    else => older_days.extra_seconds(ours, theirs)
   }
+
+  extra_seconds >= 60 * min_extra_minutes
 }
 
 fn shows_engine_in(ours: Flight, theirs: Flight) -> Bool {
@@ -74,31 +75,6 @@ fn is_in_climb(sample: Sample, ours: Flight, climb: Circling, theirs: Flight) ->
     [false, false] | [false] => false
     else => climb.is_near(sample, max_recorder_difference)
   }
-}
-
-// An older day doesn't say when a log's engine ran. So it may have, at any time that the log was
-// with the other and wasn't in free flight.
-fn may_have_heard_engine_in(saved: Flight, other: Flight) -> Bool {
-  if saved.powered is not none { return false }
-  free = saved.free_periods()
-  for climb in other.climbs() {
-    for time in max(climb.entry.time, saved.takeoff)..=latest_time_in(climb, saved) {
-      is_free = free.any(period => period.first <= time <= period.last)
-      if not is_free and saved.together_around(other, time).has(true) { return true }
-    }
-  }
-
-  false
-}
-
-// A log may have gone on for up to a minute after its last mark. But if it was soaring in this very
-// climb as its marks ran out, the thermal is real, and it's taken to end with its free flight.
-fn latest_time_in(climb: Circling, saved: Flight) -> Int {
-  (some(free), some(mark)) =
-    (saved.free_periods().last(), saved.marks.last()) else return climb.exit.time
-  ends_free = free.last + sample_seconds > 60 * mark.minute
-  shares_climb = saved.climbs().any(own => own.exit.time > climb.entry.time)
-  if ends_free and shares_climb { min(free.last, climb.exit.time) } else { climb.exit.time }
 }
 
 // Says whether these are from two logs of one flight, of which one or both are in parts, and an
