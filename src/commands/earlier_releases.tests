@@ -1,7 +1,7 @@
 // Days that earlier releases saved.
 import server/scenarios { read_file, read_file_bytes, run_command, write_file }
 import /src/day { Day }
-import /src/flight { Flight }
+import /src/recorders { saved_before_replacing }
 import ./days { expect_busy_day, field_log, front_logs, write_busy_day }
 import ./machine { output_of, three_flights, with_logs }
 import ./two_logs { parts_logs }
@@ -23,9 +23,7 @@ test "a day that was saved under the first rules is judged by today's" with scen
     again = Day.read(old_busy_day) else panic("it was read above")
     expect read_file_bytes(file) == again.saved()
     expect again.counts == fresh.counts
-    expect again.flights == fresh.flights.map(flight => {
-      Flight { ..flight, powered: none, logged_seconds: none, sensor_checksum: none, sensed: none }
-    })
+    expect again.flights == fresh.flights.map(flight => saved_before_replacing(flight))
   })
 }
 
