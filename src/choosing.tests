@@ -1,5 +1,6 @@
 // Which of a flight's logs a Day counts, as they're loaded and forgotten.
 import random
+import ./admission
 import ./day { Day }
 import ./flight { Flight }
 import ./geo { Vector }
@@ -9,10 +10,10 @@ import ./recorders {
   Noise, Recorder, electric_log, log_of, parts_of_log, saved_before_levels, saved_before_replacing,
   should_replace, three_climbs,
 }
-import ./recording { in_loading_order, is_better }
+import ./recording { is_better_alone }
 import ./track
 
-fn load_all(edit day: Day, logs: [Flight]) { _ = day.load(in_loading_order(logs)) }
+fn load_all(edit day: Day, logs: [Flight]) { _ = day.load(admission.best_first(logs)) }
 
 fn names(day: Day) -> List<Text> { day.flights.map(flight => flight.name) }
 
@@ -44,7 +45,9 @@ fn ring_of_logs() -> List<Flight> {
 
 test "a log that was replaced or turned away stays out, though it beats what counts now" {
   [phone, recorder, spare] = ring_of_logs() else panic("there are three")
-  expect is_better(recorder, phone) and is_better(spare, recorder) and is_better(phone, spare)
+  expect is_better_alone(recorder, phone)
+    and is_better_alone(spare, recorder)
+    and is_better_alone(phone, spare)
   var day = Day()
   for log in each([phone, recorder, spare], [recorder, phone, spare]) { load_all(edit day, [log]) }
   before = day.saved()
@@ -65,7 +68,7 @@ test "nor does a log that was judged just as that one was, though its noise diff
   var glider = three_climbs([false, false, true])
   for edit fix in glider.fixes { fix.noise = 399 }
   twin = Recorder { runs_for: 110, has_sensor: false }.log("twin", glider)
-  expect not twin.is_copy_of(phone) and is_better(twin, spare)
+  expect not twin.is_copy_of(phone) and is_better_alone(twin, spare)
   expect day.load([twin]) == [:known_as("spare")]
   expect names(day) == ["spare"]
 }

@@ -4,6 +4,7 @@
 // late flight may share a thermal with an earlier one, or show the wind that another flew in.
 import bytes { Bytes }
 import crc
+import ./admission { has_flight }
 import ./air { Air, Wind }
 import ./counts { Counts, air_of }
 import ./flight { Flight }
@@ -257,43 +258,45 @@ data Entry { log: Flight, outcome: Outcome }
 fn Day.choose(edit self, fresh: [Flight]) -> List<Entry> {
   proved require every log in fresh { @spares.has(log) }
 
-  spec wholes = parts.joined(old @flights + old @replaced + old @spares)
+  spec joined = parts.joined(old @flights + old @replaced + old @spares)
   claim is_counted(self) and rearranges(old self, self)
 
   // No part counts if an engine shows that its log is the worse of two.
-  claim every log in @flights { not recording.loses_in_parts(log, wholes) }
+  claim every log in @flights { not admission.loses_in_parts(log, joined) }
 
   // A log only stops counting for a better one.
-  claim every log in old @flights { @flights.has(log) or (old self).has_better(log, wholes) }
+  claim every log in old @flights { @flights.has(log) or (old self).has_better(log, joined) }
   claim every log in fresh {
     if (old self).has_no_log_of(log) { @flights.has(log) }
   }
 
-  logs = parts.joined(@flights + @replaced + @spares)
-  prove every whole in logs {
+  wholes = parts.joined(@flights + @replaced + @spares)
+  prove every whole in wholes {
     every part in whole.parts { @keeps(part) }
   }
 
   prove every log in fresh {
-    if @has_no_log_of(log) { not recording.loses_in_parts(log, logs) }
+    if @has_no_log_of(log) { not admission.loses_in_parts(log, wholes) }
   }
 
   var entries = List<Entry>()
   for done, log in fresh {
     invariant rearranges(old self, self)
-    invariant every one in old @flights { @flights.has(one) or (old self).has_better(one, logs) }
+    invariant every one in old @flights { @flights.has(one) or (old self).has_better(one, wholes) }
     invariant every one in fresh[..done] {
       if (old self).has_no_log_of(one) { @flights.has(one) }
     }
 
     prove if (old self).has_no_log_of(log) { is_alone(log, @flights) }
-    if recording.may_enter(log, @flights, logs) { entries.push(@count(log, logs)) }
+    if admission.counts_on_arrival(log, @flights, wholes) { entries.push(@count(log, wholes)) }
   }
 
-  ready = (@replaced.reversed() + @spares).filter(log => recording.may_return(log, @flights, logs))
-  for log in recording.in_loading_order(ready) {
+  ready = (@replaced.reversed() + @spares).filter(
+    log => admission.counts_after_all(log, @flights, wholes)
+  )
+  for log in admission.best_first(ready) {
     invariant rearranges(old self, self)
-    invariant every one in old @flights { @flights.has(one) or (old self).has_better(one, logs) }
+    invariant every one in old @flights { @flights.has(one) or (old self).has_better(one, wholes) }
     invariant every one in fresh {
       if (old self).has_no_log_of(one) { @flights.has(one) }
     }
@@ -301,28 +304,28 @@ fn Day.choose(edit self, fresh: [Flight]) -> List<Entry> {
     prove (old self).keeps(log)
 
     // One that came back before it may be of the same flight.
-    if recording.may_return(log, @flights, logs) { entries.push(@count(log, logs)) }
+    if admission.counts_after_all(log, @flights, wholes) { entries.push(@count(log, wholes)) }
   }
 
-  @drop_beaten_parts(logs)
+  @drop_beaten_parts(wholes)
   @recount()
   entries
 }
 
 // Counts a spare or a replaced log in place of its rivals. It leaves recounting to the caller.
-fn Day.count(edit self, log: Flight, logs: [Whole]) -> Entry {
-  proved require @keeps(log), recording.beats_its_rivals(log, @flights, logs)
+fn Day.count(edit self, log: Flight, wholes: [Whole]) -> Entry {
+  proved require @keeps(log), admission.outdoes_its_rivals(log, @flights, wholes)
 
   claim rearranges(old self, self) and @flights.has(log)
   claim every known in old @flights {
     @flights.has(known)
-      or (known != log and known.was_with(log) and recording.beats(log, known, logs))
+      or (known != log and known.was_with(log) and recording.is_better(log, known, wholes))
   }
 
   @spares.retain(other => other != log)
   @replaced.retain(other => other != log)
-  var rivals = @flights.filter(known => recording.is_rival(known, log, logs))
-  @flights.retain(known => not recording.is_rival(known, log, logs))
+  var rivals = @flights.filter(known => admission.displaces(log, known, wholes))
+  @flights.retain(known => not admission.displaces(log, known, wholes))
   proof adds_once(old @flights, @flights, rivals, log)
   @flights.push(log)
   if rivals.is_empty() { return Entry { log, outcome: :added } }
@@ -333,12 +336,12 @@ fn Day.count(edit self, log: Flight, logs: [Whole]) -> Entry {
 }
 
 // A part may have counted beside a better log, until the rest of either showed which that was.
-fn Day.drop_beaten_parts(edit self, logs: [Whole]) {
+fn Day.drop_beaten_parts(edit self, wholes: [Whole]) {
   claim rearranges(old self, self)
-  claim identical(@flights, (old @flights).filter(log => not recording.loses_in_parts(log, logs)))
+  claim identical(@flights, (old @flights).filter(log => not admission.loses_in_parts(log, wholes)))
 
-  @replaced.append(@flights.filter(log => recording.loses_in_parts(log, logs)))
-  @flights.retain(log => not recording.loses_in_parts(log, logs))
+  @replaced.append(@flights.filter(log => admission.loses_in_parts(log, wholes)))
+  @flights.retain(log => not admission.loses_in_parts(log, wholes))
 }
 
 spec fn Day.keeps(self, log: Flight) -> Bool {
@@ -359,8 +362,8 @@ spec fn rearranges(before: Day, after: Day) -> Bool {
 spec fn Day.has_counted(self, log: Flight) -> Bool { @flights.has(log) or @replaced.has(log) }
 
 spec fn Day.has_better(self, log: Flight, wholes: [Whole]) -> Bool {
-  recording.loses_in_parts(log, wholes)
-    or any other: Flight { @keeps(other) and recording.beats(other, log, wholes) }
+  admission.loses_in_parts(log, wholes)
+    or any other: Flight { @keeps(other) and recording.is_better(other, log, wholes) }
 }
 
 spec fn Day.has_no_log_of(self, log: Flight) -> Bool {
@@ -478,7 +481,7 @@ pub fn Day.forget(edit self, name: Str) -> Size {
 
     if log.name == name {
       forgotten.push(log)
-    } else if was_with_any(forgotten, log) and not has_flight(@flights, log) {
+    } else if admission.is_restored(log, forgotten, @flights) {
       @flights.push(log)
     } else {
       still_replaced.insert(0, log)
@@ -486,20 +489,10 @@ pub fn Day.forget(edit self, name: Str) -> Size {
   }
 
   @replaced = still_replaced
-  @refused.retain(log => not is_freed(log, forgotten, @flights))
-  @spares.retain(log => not is_freed(log, forgotten, @flights))
+  @refused.retain(log => not admission.is_freed(log, forgotten, @flights))
+  @spares.retain(log => not admission.is_freed(log, forgotten, @flights))
   @recount()
   forgotten.size
-}
-
-fn has_flight(logs: [Flight], log: Flight) -> Bool { logs.any(known => known.is_same_as(log)) }
-
-// A part can lose to a log that shares too little of it to be taken for the same flight by itself.
-fn was_with_any(logs: [Flight], log: Flight) -> Bool { logs.any(known => known.was_with(log)) }
-
-// Says whether a log that was turned away may be loaded afresh.
-fn is_freed(log: Flight, forgotten: [Flight], counted: [Flight]) -> Bool {
-  has_flight(forgotten, log) or (was_with_any(forgotten, log) and not was_with_any(counted, log))
 }
 
 pub fn Day.report_wind(edit self, wind: Wind) {

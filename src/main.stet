@@ -4,6 +4,7 @@ import error
 import io
 import system
 import time
+import ./admission
 import ./air { Wind }
 import ./briefing { Height, Kilometres, Request, Start, Top }
 import ./cup
@@ -14,7 +15,6 @@ import ./igc
 import ./memory
 import ./outlook { Forecast, Outlook }
 import ./power { NoiseLevel, usual_noise_level }
-import ./recording
 import ./report
 import ./spot { Spot }
 import ./track
@@ -246,7 +246,7 @@ fn load(folder: Path, files: [cli.File], options: Load) -> u8 {
   if not by_date.is_empty() { io.make_folders(folder) }
   var summaries = List<Text>()
   for date in by_date.keys().sorted() {
-    flights = recording.in_loading_order(by_date[date])
+    flights = admission.best_first(by_date[date])
     summary = memory.change_day(folder, date, (edit day) => {
       outcomes = day.load(flights)
       report.loaded(date, day, flights, outcomes)

@@ -1,6 +1,6 @@
 import ./pilot { Pilot }
 import ./recorders { Recorder, heard_in, saved_before_replacing, should_replace, three_climbs }
-import ./recording { is_better }
+import ./recording { is_better_alone }
 import ./track
 
 test "an older day's log is kept if it heard an engine, and replaced if it plainly didn't" (
@@ -10,7 +10,7 @@ test "an older day's log is kept if it heard an engine, and replaced if it plain
 ) {
   glider = three_climbs(powered)
   is_replaced =
-    is_better(later.log("later", glider), saved_before_replacing(saved.log("saved", glider)))
+    is_better_alone(later.log("later", glider), saved_before_replacing(saved.log("saved", glider)))
 
   // Its marks give its length to within a minute, and can't show if it ended as a climb began.
   extra = later.runs_for - saved.runs_for
@@ -34,9 +34,9 @@ test "an older day's tug is replaced by its glider, and a log that starts in the
   glider.circle(10)
   glider.glide(600)
   whole = glider.flight()
-  expect is_better(whole, saved_before_replacing(tug.flight()))
+  expect is_better_alone(whole, saved_before_replacing(tug.flight()))
 
   [fragment] = track.flights(glider.fixes[1400..1800], pilot.airfield_height) else panic("it flew")
-  expect is_better(whole, Flight.of("part", fragment))
-  expect not is_better(whole, saved_before_replacing(Flight.of("part", fragment)))
+  expect is_better_alone(whole, Flight.of("part", fragment))
+  expect not is_better_alone(whole, saved_before_replacing(Flight.of("part", fragment)))
 }

@@ -5,6 +5,18 @@ import ./flight { Flight }
 // What one recorder has of one flight. Its parts are in order of time, and there's usually one.
 pub data Whole { parts: List<Flight> }
 
+// Returns all the parts of the log that this one is a part of.
+pub fn parts_of(part: Flight, wholes: [Whole]) -> [Flight] {
+  claim result.has(part) and any whole in wholes { whole.parts.has(part) }
+
+  whole = wholes.first_where(one => one.parts.has(part)) else panic("it's one of the day's logs")
+  whole.parts
+}
+
+pub fn any_part(wholes: [Whole], test: pure fn(Flight) -> Bool) -> Bool {
+  wholes.any(whole => whole.parts.any(part => test(part)))
+}
+
 // Nothing says which recorder wrote a file. So two logs are taken for parts of one if other logs
 // tie them to the same flight, and one starts after the other has ended.
 pub fn joined(logs: [Flight]) -> List<Whole> {

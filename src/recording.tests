@@ -51,36 +51,39 @@ test "however briefly an engine runs in a climb, the log that heard it shows tha
     climb.entry.time + 3 + Int(start) * (climb.exit.time - climb.entry.time - 3 - interval) / 255
   last = first + interval + seconds
   for edit fix in glider.fixes { fix.is_engine_sensed = first <= fix.time < last }
-  expect is_better(log_of(glider, "recorder", last + Int(logged_afterward), interval), phone)
+  expect is_better_alone(log_of(glider, "recorder", last + Int(logged_afterward), interval), phone)
 }
 
 test "a log has to hold five more minutes, and a gap in it holds none" {
   glider = three_climbs([false])
   short = log_of(glider, "short", noon + 420, interval: 3)
-  expect is_better(log_of(glider, "long", noon + 720, interval: 3), short)
-  expect not is_better(log_of(glider, "long", noon + 717, interval: 3), short)
+  expect is_better_alone(log_of(glider, "long", noon + 720, interval: 3), short)
+  expect not is_better_alone(log_of(glider, "long", noon + 717, interval: 3), short)
 
   var patchy = copy glider
   patchy.fixes.remove_range(500, 860)
   patchy_log = log_of(patchy, "patchy", noon + 1000)
-  expect not is_better(patchy_log, short)
-  expect is_better(log_of(glider, "whole", noon + 1000), patchy_log)
+  expect not is_better_alone(patchy_log, short)
+  expect is_better_alone(log_of(glider, "whole", noon + 1000), patchy_log)
 }
 
 test "if each log hears an engine in a climb of the other, the longer is better" {
   short = log_of(three_climbs([true, false]), "short", noon + 800)
   long = log_of(three_climbs([false, true]), "long", noon + 1400)
   expect shows_engine_in(short, long) and shows_engine_in(long, short)
-  expect is_better(long, short) and not is_better(short, long)
-  expect is_better(long, saved_before_replacing(short))
+  expect is_better_alone(long, short) and not is_better_alone(short, long)
+  expect is_better_alone(long, saved_before_replacing(short))
 }
 
 test "with no level given, or noise in both, length still settles such a tie" {
   long = electric_log("long", has_sensor: false, 550, usual_noise_level, end: 1400)
-  expect is_better(long, electric_log("short", has_sensor: true, 40, usual_noise_level, end: 800))
+  expect is_better_alone(
+    long,
+    electric_log("short", has_sensor: true, 40, usual_noise_level, end: 800),
+  )
 
   var glider = three_climbs([false, false])
   for edit fix in glider.fixes[240..360] { fix.noise = 800 }
   short = Flight.of("short", track.flights(glider.fixes[..800])[0], 700)
-  expect shows_engine_in(short, long) and is_better(long, short)
+  expect shows_engine_in(short, long) and is_better_alone(long, short)
 }
