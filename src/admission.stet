@@ -3,7 +3,7 @@
 //
 // `counted` are the logs that count at that moment. `wholes` has all of the day's logs, whether or
 // not they count.
-import ./flight { Flight }
+import ./flight { Flight, Route }
 import ./parts { Whole, any_part }
 import ./recording { are_whole, is_better, is_better_alone, shows_engine_in, wins_by_engine }
 
@@ -35,7 +35,7 @@ pub fn counts_after_all(log: Flight, counted: [Flight], wholes: [Whole]) -> Bool
   claim if result { outdoes_its_rivals(log, counted, wholes) }
 
   not is_kept_out(log, counted, wholes)
-    and (not has_flight(counted, log)
+    and (not has_flight(counted, log.route())
       or any_part(wholes, other => wins_in_parts(log, other, wholes)))
     and not any_part(wholes, other => is_better(other, log, wholes) and shows_engine_in(other, log))
 }
@@ -46,18 +46,22 @@ pub fn counts_after_all(log: Flight, counted: [Flight], wholes: [Whole]) -> Bool
 // forgotten log could have taken it and it's empty. That goes by `was_with`, since a part can lose
 // to a log that shares too little of it to be taken for the same flight.
 pub fn is_restored(log: Flight, forgotten: [Flight], counted: [Flight]) -> Bool {
-  was_with_any(forgotten, log) and not has_flight(counted, log)
+  was_with_any(forgotten, log.route()) and not has_flight(counted, log.route())
 }
 
 // A log that never counted has no place to get back. This says whether it's forgotten along with
 // those that kept it out, so that it can be loaded afresh.
-pub fn is_freed(log: Flight, forgotten: [Flight], counted: [Flight]) -> Bool {
+pub fn is_freed(log: Route, forgotten: [Flight], counted: [Flight]) -> Bool {
   has_flight(forgotten, log) or (was_with_any(forgotten, log) and not was_with_any(counted, log))
 }
 
-pub fn has_flight(logs: [Flight], log: Flight) -> Bool { logs.any(known => known.is_same_as(log)) }
+pub fn has_flight(logs: [Flight], log: Route) -> Bool {
+  logs.any(known => known.route().is_same_as(log))
+}
 
-fn was_with_any(logs: [Flight], log: Flight) -> Bool { logs.any(known => known.was_with(log)) }
+fn was_with_any(logs: [Flight], log: Route) -> Bool {
+  logs.any(known => known.route().was_with(log))
+}
 
 // Neither of a load's rules lets a log in if this is so.
 fn is_kept_out(log: Flight, counted: [Flight], wholes: [Whole]) -> Bool {

@@ -1,21 +1,18 @@
 // Which of a flight's logs a Day counts, as they're loaded and forgotten.
 import random
-import ./admission
 import ./day { Day }
 import ./flight { Flight }
 import ./geo { Vector }
 import ./pilot { launched, noon }
 import ./power { NoiseLevel, usual_noise_level }
 import ./recorders {
-  Noise, Recorder, electric_log, log_of, parts_of_log, saved_before_levels, saved_before_replacing,
-  should_replace, three_climbs,
+  Noise, Recorder, electric_log, log_of, outcomes_of, parts_of_log, saved_before_levels,
+  saved_before_replacing, should_replace, three_climbs,
 }
 import ./recording { is_better_alone }
 import ./track
 
-fn load_all(edit day: Day, logs: [Flight]) { _ = day.load(admission.best_first(logs)) }
-
-fn names(day: Day) -> List<Text> { day.flights.map(flight => flight.name) }
+fn names(day: Day) -> List<Text> { day.flights().map(flight => flight.name) }
 
 test "of two logs the better counts, or else the first, in one load or two" (
   first: Recorder,
@@ -25,7 +22,7 @@ test "of two logs the better counts, or else the first, in one load or two" (
   glider = three_climbs(powered)
   logs = [first.log("first", glider), second.log("second", glider)]
   var day = Day()
-  for batch in logs.chunks(each(1, 2)) { load_all(edit day, batch) }
+  for batch in logs.chunks(each(1, 2)) { _ = day.load(batch) }
   expect names(day) == [if should_replace(second, first, powered) { "second" } else { "first" }]
 }
 
@@ -49,27 +46,27 @@ test "a log that was replaced or turned away stays out, though it beats what cou
     and is_better_alone(spare, recorder)
     and is_better_alone(phone, spare)
   var day = Day()
-  for log in each([phone, recorder, spare], [recorder, phone, spare]) { load_all(edit day, [log]) }
+  for log in each([phone, recorder, spare], [recorder, phone, spare]) { _ = day.load([log]) }
   before = day.saved()
-  expect day.load([Flight { ..phone, name: "renamed" }]) == [:known_as("spare")]
+  expect outcomes_of(day.load([Flight { ..phone, name: "renamed" }])) == [:known_as("spare")]
   expect day.saved() == before
 
   _ = day.forget("spare")
   expect names(day) == ["recorder"]
   _ = day.forget("recorder")
-  load_all(edit day, [phone])
+  _ = day.load([phone])
   expect names(day) == ["phone"]
 }
 
 test "nor does a log that was judged just as that one was, though its noise differs" {
   [phone, recorder, spare] = ring_of_logs() else panic("there are three")
   var day = Day()
-  for log in each([phone, recorder, spare], [recorder, phone, spare]) { load_all(edit day, [log]) }
+  for log in each([phone, recorder, spare], [recorder, phone, spare]) { _ = day.load([log]) }
   var glider = three_climbs([false, false, true])
   for edit fix in glider.fixes { fix.noise = 399 }
   twin = Recorder { runs_for: 110, has_sensor: false }.log("twin", glider)
-  expect not twin.is_copy_of(phone) and is_better_alone(twin, spare)
-  expect day.load([twin]) == [:known_as("spare")]
+  expect not twin.fingerprint().is_copy_of(phone.fingerprint()) and is_better_alone(twin, spare)
+  expect outcomes_of(day.load([twin])) == [:known_as("spare")]
   expect names(day) == ["spare"]
 }
 
@@ -94,7 +91,7 @@ test "whatever is loaded and forgotten, no flight counts twice, and no log gets 
   for step in steps {
     match step {
       :load(picks) => {
-        load_all(edit day, picks.map(pick => logs[pick]))
+        _ = day.load(picks.map(pick => logs[pick]))
         offered.append(picks.map(pick => logs[pick]))
       }
       :forget(pick) => {
@@ -103,9 +100,12 @@ test "whatever is loaded and forgotten, no flight counts twice, and no log gets 
       }
     }
 
-    for flight in day.flights { expect day.flights.count(one => one.is_same_as(flight)) == 1 }
+    for flight in day.flights() {
+      expect day.flights().count(one => one.is_same_as(flight)) == 1
+    }
+
     var again = copy day
-    load_all(edit again, offered)
+    _ = again.load(offered)
     expect again == day
   }
 
@@ -124,10 +124,10 @@ fn loaded_anyhow(take logs: List<Flight>, seed: u64) -> Day {
   rng.shuffle(edit logs)
   for log in logs {
     batch.push(log)
-    if rng.below(2) == 0 { load_all(edit day, replace(edit batch, [])) }
+    if rng.below(2) == 0 { _ = day.load(replace(edit batch, [])) }
   }
 
-  load_all(edit day, batch)
+  _ = day.load(batch)
   day
 }
 
@@ -150,7 +150,7 @@ test "the one log that shows an engine counts, with its real thermals, whichever
   expect day.thermals().size == 2
 
   var again = copy day
-  load_all(edit again, deaf + hearing)
+  _ = again.load(deaf + hearing)
   expect again == day
 }
 
@@ -160,20 +160,17 @@ test "of two logs that lost only to one that's replaced, just the better comes b
   glider = glider.deaf()
   (short, long) = (log_of(glider, "short", noon + 400), log_of(glider, "long", noon + 800))
   var day = loaded_anyhow([short, long, log_of(glider, "whole", noon + 1800)], seed)
-  expect day.load([ending]) == [:in_place_of(["whole"])]
+  expect outcomes_of(day.load([ending])) == [:in_place_of(["whole"])]
   expect names(day) == ["long", "hearing1"]
 }
 
 test "a log doesn't come back with a climb in which the replaced one showed an engine" {
   var glider = three_climbs([true, false, false])
   var day = Day()
-  load_all(edit day, [log_of(glider, "hearing", noon + 1200)])
+  _ = day.load([log_of(glider, "hearing", noon + 1200)])
   glider = glider.deaf()
   glider.fly(1200, climb: 0.1)
-  load_all(edit day, [
-    log_of(glider, "deaf", noon + 800),
-    parts_of_log("late", glider, [500], 3000)[1],
-  ])
+  _ = day.load([log_of(glider, "deaf", noon + 800), parts_of_log("late", glider, [500], 3000)[1]])
   expect names(day) == ["late1"]
 }
 
@@ -219,18 +216,18 @@ test "a part that shares little with the better log gives way too, until that's 
   expect not deaf[1].is_same_as(hearing)
 
   var day = Day()
-  load_all(edit day, deaf)
+  _ = day.load(deaf)
   before = day.saved()
-  expect day.load([hearing]) == [:in_place_of(["deaf0", "deaf1"])]
-  expect day.load(deaf) == [:known_as("hearing"), :known_as("hearing")]
+  expect outcomes_of(day.load([hearing])) == [:in_place_of(["deaf0", "deaf1"])]
+  expect outcomes_of(day.load(deaf)) == [:known_as("hearing"), :known_as("hearing")]
   _ = day.forget("hearing")
   expect day.saved() == before
 
   // Until the first part is loaded, nothing shows that the second is worse.
   day = Day()
-  load_all(edit day, [hearing, deaf[1]])
+  _ = day.load([hearing, deaf[1]])
   expect names(day) == ["hearing", "deaf1"]
-  expect day.load([deaf[0]]) == [:known_as("hearing")]
+  expect outcomes_of(day.load([deaf[0]])) == [:known_as("hearing")]
   expect names(day) == ["hearing"]
 }
 
@@ -249,10 +246,10 @@ test "forgetting a log gives no second try to one that only touched it, and lost
   ending = parts_of_log("ending", glider, [1200], 1800)[1]
   short = log_of(glider, "short", noon + 1350)
   var day = Day()
-  for log in [ending, log_of(glider, "whole", noon + 1800), short] { load_all(edit day, [log]) }
+  for log in [ending, log_of(glider, "whole", noon + 1800), short] { _ = day.load([log]) }
   _ = day.forget(ending.name)
   before = day.saved()
-  expect day.load([short]) == [:known_as("whole")]
+  expect outcomes_of(day.load([short])) == [:known_as("whole")]
   expect day.saved() == before
 }
 
@@ -286,19 +283,20 @@ test "a log that's loaded again at any level changes nothing, whatever became of
   later_level: NoiseLevel,
 ) {
   var day = Day()
-  for index, (sensors, level) in logs { load_all(edit day, [sensors.log("{index}", level)]) }
+  for index, (sensors, level) in logs { _ = day.load([sensors.log("{index}", level)]) }
   before = day.saved()
   level = each(later_level, 100, 400, 999)
-  load_all(edit day, logs.map(((sensors, _)) => sensors.log("again", level)))
+  _ = day.load(logs.map(((sensors, _)) => sensors.log("again", level)))
   expect day.saved() == before
 }
 
 test "nor does one that an earlier release saved" (sensors: Sensors, drawn: NoiseLevel) {
   log = sensors.log("saved", usual_noise_level)
   var day = Day()
-  load_all(edit day, [each(saved_before_levels(log), saved_before_replacing(log))])
+  _ = day.load([each(saved_before_levels(log), saved_before_replacing(log))])
   before = day.saved()
-  expect day.load([sensors.log("again", each(drawn, 100, 999))]) == [:known_as("saved")]
+  expect outcomes_of(day.load([sensors.log("again", each(drawn, 100, 999))]))
+    == [:known_as("saved")]
   expect day.saved() == before
 }
 
@@ -308,8 +306,8 @@ test "another log of the very same track is no copy, and wins if its own level s
   levels: [NoiseLevel; 2],
 ) {
   var day = Day()
-  load_all(edit day, [first.log("first", levels[0])])
-  load_all(edit day, [second.log("second", levels[1])])
+  _ = day.load([first.log("first", levels[0])])
+  _ = day.load([second.log("second", levels[1])])
   first_hears = first.is_engine_on or first.noise >= levels[0]
   second_hears = second.is_engine_on or second.noise >= levels[1]
   is_replaced = first != second and second_hears and not first_hears
@@ -319,9 +317,9 @@ test "another log of the very same track is no copy, and wins if its own level s
 test "at any level, an engine's own sensor replaces an earlier release's log that was deaf to it" {
   deaf = Sensors { noise: 30 }.log("deaf", usual_noise_level)
   var day = Day()
-  load_all(edit day, [each(saved_before_levels(deaf), saved_before_replacing(deaf))])
+  _ = day.load([each(saved_before_levels(deaf), saved_before_replacing(deaf))])
   recorder = Sensors { noise: 30, is_engine_on: true }.log("recorder", each(100, 400, 999))
-  expect day.load([recorder]) == [:in_place_of(["deaf"])]
+  expect outcomes_of(day.load([recorder])) == [:in_place_of(["deaf"])]
 }
 
 test "no level lets a longer log's noise outweigh an engine's own sensor" (
@@ -340,6 +338,6 @@ test "no level lets a longer log's noise outweigh an engine's own sensor" (
   }
 
   var day = Day()
-  for log in each([short, long], [long, short]) { load_all(edit day, [log]) }
+  for log in each([short, long], [long, short]) { _ = day.load([log]) }
   expect names(day) == ["short"]
 }

@@ -1,6 +1,7 @@
 import ./circling
 import ./geo { Point, Vector }
 import ./pilot { launched, noon }
+import ./recorders { outcomes_of }
 import ./report
 import ./track
 
@@ -24,11 +25,12 @@ test "a flight that's loaded again changes nothing, under any name or from anoth
   first = flown("a", delay: 0, turns: 6)
   again = flown("copy", delay: 0, turns: 6, interval: each(2, 5))
   var day = Day()
-  expect day.load([first, again]) == [:added, :known_as("a")]
-  expect bytes.encode(Day { ..day, refused: [], spares: [] }) == bytes.encode(loaded([[first]]))
+  expect outcomes_of(day.load([first, again])) == [:added, :known_as("a")]
+  expect bytes.encode(Day { ..day, logbook: Logbook.of(day.flights(), []) })
+    == bytes.encode(loaded([[first]]))
 
   before = bytes.encode(day)
-  expect day.load([again, first]) == [:known_as("a"), :known_as("a")]
+  expect outcomes_of(day.load([again, first])) == [:known_as("a"), :known_as("a")]
   expect bytes.encode(day) == before
 }
 
@@ -46,8 +48,8 @@ const agreeing_day: [u8] = embed "../test/second-rules-agreeing.day"
 test "a saved day keeps its counts if its circles all agree, and is counted afresh if they don't" {
   (saved, is_kept) = each((agreeing_day, true), (second_rules_day, false))
   day = Day.read(saved) else panic("a saved day has to stay readable")
-  expect day.flights.size == 16
-  expect day.counts == counts_for(day.flights, day.reported_wind)
+  expect day.flights().size == 16
+  expect day.counts == counts_for(day.flights(), day.reported_wind)
   expect (day.counts == decode(saved)?.counts) == is_kept
 }
 
@@ -57,8 +59,8 @@ const saved_club_day: [u8] = embed "../test/third-rules.day"
 
 test "the way that flights are counted can't change unless current_rules is raised" {
   day = Day.read(saved_club_day) else panic("a saved day has to stay readable")
-  expect day.flights.size == 21
-  expect day.counts == counts_for(day.flights, day.reported_wind)
+  expect day.flights().size == 21
+  expect day.counts == counts_for(day.flights(), day.reported_wind)
   expect decode(saved_club_day)?.rules == current_rules
 }
 
@@ -84,7 +86,7 @@ test "whatever a day with no checksum holds, it's refused or can be shown" (
   flight.takeoff = takeoff else flight.takeoff
   flight.circlings.extend(circlings)
   flight.glides.push(glide)
-  read = Day.read(bytes.encode(Day { flights: [flight] }))
+  read = Day.read(bytes.encode(DayV1 { flights: [flight] }))
   expect read is not none or takeoff is not none or circlings.size + glide.size > 0
   if read is some(day) {
     expect report.flying_day(flight.date, day).contains("Gliders")
@@ -93,7 +95,7 @@ test "whatever a day with no checksum holds, it's refused or can be shown" (
 
 test "a late flight joins the thermal that it shared" {
   day = loaded([[flown("a", delay: 0, turns: 6)], [flown("b", delay: 60, turns: 4)]])
-  expect (day.flights.size, thermal_count(day)) == (2, 1)
+  expect (day.flights().size, thermal_count(day)) == (2, 1)
 }
 
 test "a flight that never circled is counted once another shows the wind" {

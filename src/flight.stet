@@ -93,7 +93,7 @@ pub fn Flight.of(name: Str, fixes: [Fix], noise_level: NoiseLevel = usual_noise_
     result.takeoff == fixes[0].time
       and result.marks == marks_along(fixes)
       and result.sensor_checksum == sensor_checksum(fixes)
-      and result.usual_verdict() == usual_verdict(fixes)
+      and result.fingerprint().usual_verdict() == usual_verdict(fixes)
   }
 
   var circlings = List<Circling>(), glides = List<List<Sample>>()

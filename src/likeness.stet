@@ -14,38 +14,68 @@ part of flight
 // Two recorders in one glider differ by less than this, even if their clocks and intervals do.
 pub const max_recorder_difference = 150.0
 
-// Flights are told apart by where they went, since one flight can come under several names, from
-// several recorders, or with part of it missing. Two logs have to share half of the shorter.
+// Where and when a log went, which is all that the first three go by.
+pub data Route { takeoff: Int, marks: [Mark] }
+
+pub fn Flight.route(self) -> Route { Route { takeoff: @takeoff, marks: @marks } }
+
+pub fn Flight.was_with(self, other: Flight) -> Bool { @route().was_with(other.route()) }
+
 pub fn Flight.is_same_as(self, other: Flight) -> Bool {
   claim if result { @was_with(other) }
 
+  @route().is_same_as(other.route())
+}
+
+// Says whether the two went the same way where they overlap, which may be only at their ends.
+pub fn Route.was_with(self, other: Route) -> Bool {
+  @has_track_of(other) or marks_together(@marks, other.marks) >= 2
+}
+
+// Flights are told apart by where they went, since one flight can come under several names, from
+// several recorders, or with part of it missing. Two logs have to share half of the shorter.
+pub fn Route.is_same_as(self, other: Route) -> Bool {
   if @has_track_of(other) { return true }
   together = marks_together(@marks, other.marks)
   together >= 2 and 2 * together >= min(@marks.size, other.marks.size)
 }
 
-// Says whether the two went the same way where they overlap, which may be only at their ends.
-pub fn Flight.was_with(self, other: Flight) -> Bool {
-  @has_track_of(other) or marks_together(@marks, other.marks) >= 2
-}
-
-// Their marks may share one minute, which is too little to show that they were together.
-pub fn Flight.ends_before(self, other: Flight) -> Bool {
-  @marks.last() is some(end) and other.marks.first() is some(start) and end.minute <= start.minute
-}
-
-fn Flight.has_track_of(self, other: Flight) -> Bool {
+fn Route.has_track_of(self, other: Route) -> Bool {
   @takeoff == other.takeoff and @marks == other.marks
 }
 
-// Says whether the two came from one log, under whatever name and whatever noise level.
-pub fn Flight.is_copy_of(self, other: Flight) -> Bool {
-  // So at the usual level, looks alone decide whether a log is new.
-  claim if result and not @has_own_noise_level() and not other.has_own_noise_level() {
-    @looks_like(other)
-  }
+// Just enough of a log to know it again, which is all that the last two go by.
+pub data Fingerprint {
+  takeoff: Int,
+  marks: List<Mark>,
+  sensor_checksum: u32?,
+  verdict: Verdict,  // at the level that it was loaded with
+  own_level: OwnLevel?,
+}
 
-  @has_track_of(other)
+pub fn Flight.fingerprint(self) -> Fingerprint {
+  Fingerprint {
+    takeoff: @takeoff,
+    marks: @marks,
+    sensor_checksum: @sensor_checksum,
+    verdict: @verdict(),
+    own_level: @own_level,
+  }
+}
+
+pub fn Fingerprint.route(self) -> Route { Route { takeoff: @takeoff, marks: @marks } }
+
+// Says whether the two have one track and were judged the same, even if their sensors differ.
+pub fn Fingerprint.looks_like(self, other: Fingerprint) -> Bool {
+  @route().has_track_of(other.route()) and @verdict.agrees_with(other.verdict)
+}
+
+// Says whether the two came from one log, under whatever name and whatever noise level.
+pub fn Fingerprint.is_copy_of(self, other: Fingerprint) -> Bool {
+  // So at the usual level, looks alone decide whether a log is new.
+  claim if result and @own_level is none and other.own_level is none { @looks_like(other) }
+
+  @route().has_track_of(other.route())
     and could_be_equal(@sensor_checksum, other.sensor_checksum)
     and @usual_verdict().agrees_with(other.usual_verdict())
 }
@@ -53,13 +83,8 @@ pub fn Flight.is_copy_of(self, other: Flight) -> Bool {
 pub proof fn is_known_at_any_level(names: [Text; 2], fixes: [Fix], levels: [NoiseLevel; 2]) {
   claim if Flight.of(names[0], fixes, levels[0]) returns first
       and Flight.of(names[1], fixes, levels[1]) returns again {
-    first.is_copy_of(again)
+    first.fingerprint().is_copy_of(again.fingerprint())
   }
-}
-
-// Says whether the two have one track and were judged the same, even if their sensors differ.
-pub fn Flight.looks_like(self, other: Flight) -> Bool {
-  @has_track_of(other) and @verdict().agrees_with(other.verdict())
 }
 
 fn Flight.verdict(self) -> Verdict {
@@ -69,7 +94,7 @@ fn Flight.verdict(self) -> Verdict {
   }
 }
 
-fn Flight.usual_verdict(self) -> Verdict { @own_level?.usual_verdict else @verdict() }
+fn Fingerprint.usual_verdict(self) -> Verdict { @own_level?.usual_verdict else @verdict }
 
 fn Verdict.agrees_with(self, other: Verdict) -> Bool {
   @free_seconds == other.free_seconds and could_be_equal(@powered_times, other.powered_times)
@@ -93,6 +118,11 @@ fn marks_together(ours: [Mark], theirs: [Mark]) -> Int {
   }
 
   if 10 * apart <= shared_marks { shared_marks } else { 0 }
+}
+
+// Their marks may share one minute, which is too little to show that they were together.
+pub fn Flight.ends_before(self, other: Flight) -> Bool {
+  @marks.last() is some(end) and other.marks.first() is some(start) and end.minute <= start.minute
 }
 
 // Says whether the two were together on the whole minute before a time, and on the one after. It

@@ -4,7 +4,6 @@ import error
 import io
 import system
 import time
-import ./admission
 import ./air { Wind }
 import ./briefing { Height, Kilometres, Request, Start, Top }
 import ./cup
@@ -182,13 +181,13 @@ fn flying_days(folder: Path) -> List<Day> {
   var days = List<Day>()
   for date in memory.dates(folder) {
     day = memory.read_day(folder, date)
-    if not day.flights.is_empty() { days.push(day) }
+    if not day.flights().is_empty() { days.push(day) }
   }
 
   days
 }
 
-spec fn with_flights(days: [Day]) -> [Day] { days.filter(day => not day.flights.is_empty()) }
+spec fn with_flights(days: [Day]) -> [Day] { days.filter(day => not day.flights().is_empty()) }
 
 fn require_loaded(folder: Path, date: time.Date) {
   if not memory.dates(folder).has(date) {
@@ -199,7 +198,7 @@ fn require_loaded(folder: Path, date: time.Date) {
 fn report_wind(folder: Path, date: time.Date, wind: Wind) {
   require_loaded(folder, date)
   summary = memory.change_day(folder, date, (edit day) => {
-    if day.flights.any(flight => not flight.circlings.is_empty()) {
+    if day.flights().any(flight => not flight.circlings.is_empty()) {
       fail error.other("gliders circled on that day, so its wind has been measured")
     }
 
@@ -246,10 +245,9 @@ fn load(folder: Path, files: [cli.File], options: Load) -> u8 {
   if not by_date.is_empty() { io.make_folders(folder) }
   var summaries = List<Text>()
   for date in by_date.keys().sorted() {
-    flights = admission.best_first(by_date[date])
     summary = memory.change_day(folder, date, (edit day) => {
-      outcomes = day.load(flights)
-      report.loaded(date, day, flights, outcomes)
+      entries = day.load(by_date[date])
+      report.loaded(date, day, entries)
     }) catch e {
       print_all(summaries)
       fail e

@@ -1,6 +1,7 @@
 // Makes up the logs that different recorders would have of one flight.
 import ./flight { Flight }
 import ./geo { Vector }
+import ./logbook { Entry, Outcome }
 import ./pilot { Pilot, launched, noon }
 import ./power { NoiseLevel }
 import ./track
@@ -85,3 +86,5 @@ pub fn saved_before_levels(log: Flight) -> Flight {
 pub fn saved_before_replacing(log: Flight) -> Flight {
   Flight { ..saved_before_levels(log), powered: none, logged_seconds: none }
 }
+
+pub fn outcomes_of(entries: [Entry]) -> List<Outcome> { entries.map(entry => entry.outcome) }

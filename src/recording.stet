@@ -12,15 +12,10 @@ const min_extra_minutes = 5
 // three logs can be better than the next.
 pub fn is_better(ours: Flight, theirs: Flight, wholes: [Whole]) -> Bool {
   claim if result { theirs.was_with(ours) and ours != theirs }
-  claim if wins_by_engine(ours, theirs, wholes) { result }
-  claim if are_whole(ours, theirs, wholes) { result == is_better_alone(ours, theirs) }
 
-  if not theirs.was_with(ours) or ours == theirs { return false }
-  match weigh_engines(parts_of(ours, wholes), parts_of(theirs, wholes)) {
-    :ours => true
-    :theirs => false
-    :neither => is_better_alone(ours, theirs)
-  }
+  if not theirs.was_with(ours) { return false }
+  wins_by_engine(ours, theirs, wholes)
+    or (not wins_by_engine(theirs, ours, wholes) and is_better_alone(ours, theirs))
 }
 
 // So of two logs, the order of loading can only matter if neither is better.
@@ -33,7 +28,7 @@ pub proof fn never_both_better(a: Flight, b: Flight, wholes: [Whole]) {
 pub fn wins_by_engine(ours: Flight, theirs: Flight, wholes: [Whole]) -> Bool {
   theirs.was_with(ours)
     and ours != theirs
-    and weigh_engines(parts_of(ours, wholes), parts_of(theirs, wholes)) == :ours
+    and engine_favors(parts_of(ours, wholes), parts_of(theirs, wholes))
 }
 
 // Says whether these are two logs of one flight, and neither is in parts. Two that only overlap at
@@ -42,6 +37,17 @@ pub fn are_whole(ours: Flight, theirs: Flight, wholes: [Whole]) -> Bool {
   theirs.is_same_as(ours)
     and parts_of(ours, wholes).size == 1
     and parts_of(theirs, wholes).size == 1
+}
+
+// So for two whole logs, it's just as if there were no such thing as parts.
+pub proof fn parts_leave_whole_logs_alone(ours: Flight, theirs: Flight, wholes: [Whole]) {
+  require are_whole(ours, theirs, wholes) returns _, are_whole(ours, theirs, wholes)
+  require is_better(ours, theirs, wholes) returns _, is_better_alone(ours, theirs) returns _
+
+  claim is_better(ours, theirs, wholes) == is_better_alone(ours, theirs)
+
+  prove identical(parts_of(ours, wholes), [ours][..])
+  prove identical(parts_of(theirs, wholes), [theirs][..])
 }
 
 // Says whether ours is the better if any other parts are left out.
@@ -58,11 +64,10 @@ pub fn is_better_alone(ours: Flight, theirs: Flight) -> Bool {
   }
 
   if not theirs.is_same_as(ours) { return false }
-  match weigh_engines([ours], [theirs]) {
-    :ours => true
-    :theirs => false
-    :neither => holds_more(ours, theirs) and not older_days.may_have_heard_engine_in(theirs, ours)
-  }
+  if engine_favors([ours], [theirs]) { return true }
+  not engine_favors([theirs], [ours])
+    and holds_more(ours, theirs)
+    and not older_days.may_have_heard_engine_in(theirs, ours)
 }
 
 fn holds_more(ours: Flight, theirs: Flight) -> Bool {
@@ -74,22 +79,14 @@ fn holds_more(ours: Flight, theirs: Flight) -> Bool {
   extra_seconds >= 60 * min_extra_minutes
 }
 
-type Winner = ours | theirs | neither
-
-// A log wins if it shows an engine in a climb of the other, and the other shows none in its own.
-fn weigh_engines(our_parts: [Flight], their_parts: [Flight]) -> Winner {
-  (our_sign, their_sign) =
-    (surest_sign(our_parts, their_parts), surest_sign(their_parts, our_parts))
-  if our_sign == their_sign { return :neither }
-
-  // If each shows one, a noise level may have brought that about, and it mustn't hide a surer sign.
-  // With no level, the two cancel out.
-  each_shows_one = our_sign != :nothing and their_sign != :nothing
-  if each_shows_one and not has_own_level(our_parts) and not has_own_level(their_parts) {
-    return :neither
-  }
-
-  if Int(our_sign) > Int(their_sign) { :ours } else { :theirs }
+// Ours wins if it shows an engine in a climb of theirs, and theirs shows none in ours. If each
+// shows one, the two cancel out, unless a noise level was given. That may have brought the tie
+// about, and it mustn't hide a surer sign.
+fn engine_favors(our_parts: [Flight], their_parts: [Flight]) -> Bool {
+  our_sign = surest_sign(our_parts, their_parts)
+  their_sign = surest_sign(their_parts, our_parts)
+  Int(our_sign) > Int(their_sign)
+    and (their_sign == :nothing or has_own_level(our_parts) or has_own_level(their_parts))
 }
 
 fn has_own_level(parts: [Flight]) -> Bool { parts.any(part => part.has_own_noise_level()) }

@@ -3,9 +3,10 @@ import time
 import unicode
 import ./air { Wind }
 import ./briefing { Request, Waypoint }
-import ./day { Day, Outcome }
+import ./day { Day }
 import ./flight { Flight }
 import ./geo { Cell, Point }
+import ./logbook { Entry }
 import ./outlook { Outlook }
 import ./rating { Rating, Record }
 import ./spot { Spot }
@@ -13,25 +14,26 @@ import ./thermal { Thermal }
 
 const all_unknown = "Nobody has flown in such conditions, so all the ground is unknown."
 
-pub fn loaded(date: time.Date, day: Day, flights: [Flight], outcomes: [Outcome]) -> Text {
+pub fn loaded(date: time.Date, day: Day, entries: [Entry]) -> Text {
   var rows = List<List<Text>>()
-  for index, flight in flights {
-    rows.push(match outcomes[index] {
+  for entry in entries {
+    flight = entry.log
+    rows.push(match entry.outcome {
       :added => flight_row(flight)
       :in_place_of(names) => flight_row(flight, ", in place of {names.join(" and ")}")
       :known_as(name) => ["  {flight.name}", clock(flight.takeoff), "already loaded as {name}"]
     })
   }
 
-  added = outcomes.count(outcome => outcome is not :known_as(_))
+  added = entries.count(entry => entry.outcome is not :known_as(_))
   heading = "{date}: {added.with_noun("new flight", "new flights")}. {day_totals(day)}"
   "{heading}\n{unicode.format_table(rows, []).trim_end()}"
 }
 
 pub fn flying_day(date: time.Date, day: Day) -> Text {
   var parts: List<Text> = ["{date}: {day_totals(day)}"]
-  if not day.flights.is_empty() {
-    parts.push(unicode.format_table(day.flights.map(flight => flight_row(flight)), []).trim_end())
+  if not day.flights().is_empty() {
+    parts.push(unicode.format_table(day.flights().map(flight => flight_row(flight)), []).trim_end())
   }
 
   thermals = day.thermals()
@@ -62,7 +64,7 @@ fn flight_row(flight: Flight, ending: Str = "") -> List<Text> {
 }
 
 pub fn day_totals(day: Day) -> Text {
-  if day.flights.is_empty() { return "The day has no flights." }
+  if day.flights().is_empty() { return "The day has no flights." }
   if day.air() is none {
     return "Nobody circled, so nothing is counted until the wind command gives the day's wind."
   }

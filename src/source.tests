@@ -94,7 +94,7 @@ fn expect_own_ground_and_wind(from_degrees: Degrees, knots: Knots, interval: Int
   glider.glide(30)
   var day = Day()
   _ = day.load([glider.flight(interval: interval)])
-  first = thermal.thermals(day.flights, day.air() else panic("it circled"))[0]
+  first = thermal.thermals(day.flights(), day.air() else panic("it circled"))[0]
   expect air.in_knots(first.wind.minus(wind)).length() < 1.5
   expect first.source.distance_to(airfield.moved(planted)) < 200.0
 }

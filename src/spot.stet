@@ -83,7 +83,7 @@ fn matches(found: Thermal, forecast: Forecast) -> Bool {
 fn blanks_on(day: Day, thermals: [Thermal], plumes: Plumes, forecast: Forecast) -> List<Size> {
   day_air = day.air() else return []
   blanks = crossing.blanks(
-    day.flights,
+    day.flights(),
     day_air,
     thermals,
     grounds_at: (place, wind) => plumes.at(place, wind),

@@ -208,7 +208,7 @@ fn drawn_days(drawn: DrawnDays, middle: Point) -> List<Day> {
 // crossings of a ground a day has from 11:00 on.
 fn model_blanks(day: Day, centre: Point) -> Int {
   var crossings = List<(Int, Int)>()
-  for flown in day.flights[0].glides {
+  for flown in day.flights()[0].glides {
     for run in flown.split_where(sample => sample.at.distance_to(centre) > 600.0) {
       if run.size >= 3 { crossings.push((run[0].time, run[run.size - 1].time)) }
     }

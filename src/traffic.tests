@@ -51,7 +51,7 @@ fn flights_of(visits: [Visit]) -> List<Flight> {
 
 fn day_of(visits: [Visit]) -> Day {
   var day = Day()
-  expect day.load(flights_of(visits)).all(outcome => outcome is :added)
+  expect day.load(flights_of(visits)).all(entry => entry.outcome is :added)
   day
 }
 
@@ -103,7 +103,7 @@ fn model_thermals(visits: [Visit]) -> List<List<Visit>> {
 test "the thermals are the model's" (arrivals: Arrivals) {
   visits = visits_of(0, arrivals)
   day = day_of(visits)
-  found = if day.air() is some(day_air) { thermal.thermals(day.flights, day_air) } else { [] }
+  found = if day.air() is some(day_air) { thermal.thermals(day.flights(), day_air) } else { [] }
   expect found.map(one => (one.start, one.end, one.gliders)) == model_thermals(visits).map(one => {
     end = one.map(visit => visit.end).max() else panic("a thermal has a climb")
     (noon + 60 * one[0].start, noon + 60 * end, Int(one.size))

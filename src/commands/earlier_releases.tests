@@ -23,7 +23,7 @@ test "a day that was saved under the first rules is judged by today's" with scen
     again = Day.read(old_busy_day) else panic("it was read above")
     expect read_file_bytes(file) == again.saved()
     expect again.counts == fresh.counts
-    expect again.flights == fresh.flights.map(flight => saved_before_replacing(flight))
+    expect again.flights() == fresh.flights().map(flight => saved_before_replacing(flight))
   })
 }
 
@@ -78,6 +78,6 @@ test "a saved day's logs keep their standing and their noise level" with scenari
     expect output_of("load twin.igc").ends_with("already loaded as p1.igc\n")
     saved = Day.read(four_lists_day) else panic("a saved day has to stay readable")
     expect read_file_bytes(file) == saved.saved()
-    expect saved.flights.map(flight => flight.has_own_noise_level()) == [true, false, false]
+    expect saved.flights().map(flight => flight.has_own_noise_level()) == [true, false, false]
   })
 }
