@@ -22,7 +22,18 @@ pub fn counts_on_arrival(log: Flight, counted: [Flight], wholes: [Whole]) -> Boo
     result == every other in counted { not other.is_same_as(log) or is_better_alone(log, other) }
   }
 
+  // A log that nothing keeps out is only made to wait if it wins in parts.
+  claim if tops_its_flight(log, counted, wholes) and not loses_in_parts(log, wholes) {
+    result or has_won_in_parts(log, wholes)
+  }
+
   rivals = counted.filter(other => displaces(log, other, wholes))
+  prove every rival in rivals {
+    if is_better(log, rival, wholes) and not is_better_alone(log, rival) {
+      wins_in_parts(log, rival, wholes)
+    }
+  }
+
   not is_kept_out(log, counted, wholes)
     and (rivals.is_empty()
       or rivals.any(rival => is_better_alone(log, rival) or shows_engine_in(log, rival)))
@@ -33,6 +44,11 @@ pub fn counts_on_arrival(log: Flight, counted: [Flight], wholes: [Whole]) -> Boo
 // still there when the log that showed it has been replaced.
 pub fn counts_after_all(log: Flight, counted: [Flight], wholes: [Whole]) -> Bool {
   claim if result { outdoes_its_rivals(log, counted, wholes) }
+  claim if tops_its_flight(log, counted, wholes)
+      and is_unbeaten(log, wholes)
+      and has_won_in_parts(log, wholes) {
+    result
+  }
 
   not is_kept_out(log, counted, wholes)
     and (not has_flight(counted, log.route())
@@ -77,6 +93,17 @@ pub fn displaces(log: Flight, other: Flight, wholes: [Whole]) -> Bool {
   other.is_same_as(log) or wins_in_parts(log, other, wholes)
 }
 
+// It's better than every counted log of its flight.
+pub spec fn tops_its_flight(log: Flight, counted: [Flight], wholes: [Whole]) -> Bool {
+  every other in counted { not other.is_same_as(log) or is_better(log, other, wholes) }
+}
+
+pub spec fn is_unbeaten(log: Flight, wholes: [Whole]) -> Bool {
+  not loses_in_parts(log, wholes) and every whole in wholes {
+    every other in whole.parts { not is_better(other, log, wholes) }
+  }
+}
+
 pub spec fn outdoes_its_rivals(log: Flight, counted: [Flight], wholes: [Whole]) -> Bool {
   every other in counted {
     not displaces(log, other, wholes) or is_better(log, other, wholes)
@@ -91,7 +118,17 @@ pub fn wins_in_parts(ours: Flight, theirs: Flight, wholes: [Whole]) -> Bool {
     theirs.was_with(ours) and ours != theirs and is_better(ours, theirs, wholes)
   }
 
+  claim if result {
+    any whole in wholes { whole.parts.has(theirs) }
+  }
+
   wins_by_engine(ours, theirs, wholes) and not are_whole(ours, theirs, wholes)
+}
+
+pub spec fn has_won_in_parts(log: Flight, wholes: [Whole]) -> Bool {
+  any whole in wholes {
+    any other in whole.parts { wins_in_parts(log, other, wholes) }
+  }
 }
 
 pub fn loses_in_parts(log: Flight, wholes: [Whole]) -> Bool {

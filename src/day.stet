@@ -166,6 +166,10 @@ spec fn is_repeat(a: Flight, b: Flight) -> Bool { a.takeoff == b.takeoff and a.m
 pub fn Day.load(edit self, logs: [Flight]) -> List<Entry> {
   // So all that `Logbook.load` claims is true of the day.
   claim identical(@logbook, (old @logbook).after_loading(logs))
+  claim if (old @logbook).wholes_with(logs) returns wholes {
+    logbook.counts_the_best(old @logbook, logs, @logbook, wholes)
+  }
+
   claim @reported_wind == old @reported_wind
   claim if every log in logs { not (old @logbook).is_new(log) } {
     identical(self, Day { ..old self, logbook: @logbook })

@@ -117,19 +117,19 @@ pub fn Logbook.load(edit self, logs: [Flight]) -> Receipt {
     }
   }
 
+  // A better log does replace a worse.
+  claim if (old self).wholes_with(logs) returns wholes {
+    counts_the_best(old self, logs, self, wholes)
+  }
+
   in_order = admission.best_first(logs)
   fresh = @take_in(in_order)
   spec taken_in = self
-  prove every log: Flight {
-    if (old self).has_loaded(log) { @has_loaded(log) }
-  }
-
-  prove every log in logs {
-    if is_alone(log, logs) and (old self).has_no_log_of(log) { @has_no_log_of(log) }
-  }
-
+  proof takes_in_the_new(old self, logs, self, fresh)
   entered: List<Entry> = if fresh.is_empty() { [] } else { @choose(fresh) }
   proof knows_the_same_logs(taken_in, self)
+  prove if not fresh.is_empty() { identical(taken_in.wholes(), (old self).wholes_with(logs)) }
+  proof counts_what_was_chosen(old self, logs, taken_in, fresh, self, (old self).wholes_with(logs))
   entries = List.filled_by(in_order.size, index => {
     log = in_order[index]
     if in_order.find(log) == index and entered.last_where(one => one.log == log) is some(entry) {
@@ -152,7 +152,7 @@ fn Logbook.take_in(edit self, logs: [Flight]) -> List<Flight> {
   claim if every log in logs { (old self).has_loaded(log) } { identical(self, old self) }
   claim if every log in logs { not (old self).is_new(log) } { result.is_empty() }
   claim every log in logs {
-    if (old self).is_new(log) and is_alone(log, logs) { result.has(log) }
+    if (old self).is_new(log) and has_own_looks(log, logs) { result.has(log) }
   }
 
   var fresh = List<Flight>(), known = @fingerprints()
@@ -171,12 +171,13 @@ fn Logbook.take_in(edit self, logs: [Flight]) -> List<Flight> {
     invariant every print in known {
       (old self).knows(print) or any offered in logs[..done] {
         print == offered.fingerprint()
-          and (fresh.has(offered) or not ((old self).is_new(offered) and is_alone(offered, logs)))
+          and (fresh.has(offered)
+            or not ((old self).is_new(offered) and has_own_looks(offered, logs)))
       }
     }
 
     invariant every offered in logs[..done] {
-      if (old self).is_new(offered) and is_alone(offered, logs) { fresh.has(offered) }
+      if (old self).is_new(offered) and has_own_looks(offered, logs) { fresh.has(offered) }
     }
 
     print = log.fingerprint()
@@ -203,53 +204,84 @@ fn Logbook.choose(edit self, fresh: [Flight]) -> List<Entry> {
   proved require every log in fresh { @keeps(log) }
 
   spec joined = (old self).wholes()
-  claim @is_sorted() and rearranges(old self, self)
+  claim @is_sorted() and rearranges(old self, self) and improves(old self, self, joined)
 
   // No part counts if an engine shows that its log is the worse of two.
   claim every log in @counted { not admission.loses_in_parts(log, joined) }
-
-  // A log only stops counting for a better one.
-  claim every log in old @counted { @counted.has(log) or (old self).has_better(log, joined) }
   claim every log in fresh {
     if (old self).has_no_log_of(log) { @counted.has(log) }
   }
 
+  claim every log in fresh {
+    if (old self).is_best(log, joined) { @counted.has(log) }
+  }
+
   wholes = @wholes()
   prove every log in fresh {
-    if @has_no_log_of(log) { not admission.loses_in_parts(log, wholes) }
+    if @has_no_log_of(log) {
+      not admission.loses_in_parts(log, wholes) and @is_best(log, wholes)
+    }
   }
 
   var entered = List<Entry>()
   for done, log in fresh {
-    invariant rearranges(old self, self)
-    invariant every one in old @counted { @counted.has(one) or (old self).has_better(one, wholes) }
+    invariant rearranges(old self, self) and improves(old self, self, wholes)
     invariant every one in fresh[..done] {
-      if (old self).has_no_log_of(one) { @counted.has(one) }
+      if (old self).is_best(one, wholes) {
+        @counted.has(one) or admission.has_won_in_parts(one, wholes)
+      }
     }
 
-    prove if (old self).has_no_log_of(log) { is_alone(log, @counted) }
+    proof nothing_keeps_out_the_best(old self, self, wholes)
     if admission.counts_on_arrival(log, @counted, wholes) { entered.push(@count(log, wholes)) }
   }
 
-  ready: List<Flight> = (@replaced().reversed() + @spares())
-    .filter(log => admission.counts_after_all(log, @counted, wholes))
-    .map(log => copy log)
-  for log in admission.best_first(ready) {
-    invariant rearranges(old self, self)
-    invariant every one in old @counted { @counted.has(one) or (old self).has_better(one, wholes) }
+  proof nothing_keeps_out_the_best(old self, self, wholes)
+  returning = @ready_to_return(wholes)
+  prove every one in returning { (old self).keeps(one) }
+  for done, log in returning {
+    invariant rearranges(old self, self) and improves(old self, self, wholes)
     invariant every one in fresh {
-      if (old self).has_no_log_of(one) { @counted.has(one) }
+      if (old self).is_best(one, wholes) {
+        @counted.has(one)
+          or (returning[done..].has(one) and admission.has_won_in_parts(one, wholes))
+      }
     }
 
-    prove (old self).keeps(log)
+    proof nothing_keeps_out_the_best(old self, self, wholes)
 
     // One that came back before it may be of the same flight.
     if admission.counts_after_all(log, @counted, wholes) { entered.push(@count(log, wholes)) }
   }
 
+  spec chosen = self
   @drop_beaten_parts(wholes)
+  spec dropped = self
   @sort()
+  proof drops_only_the_beaten(old self, chosen, dropped, self, wholes)
   entered
+}
+
+// Returns the logs that could each count after all, in the order that they're to be tried.
+fn Logbook.ready_to_return(self, wholes: [Whole]) -> List<Flight> {
+  claim every log in result { @keeps(log) }
+  claim every log: Flight {
+    if @keeps(log)
+        and not @counted.has(log)
+        and admission.tops_its_flight(log, @counted, wholes)
+        and admission.is_unbeaten(log, wholes)
+        and admission.has_won_in_parts(log, wholes) {
+      result.has(log)
+    }
+  }
+
+  waiting = @replaced().reversed() + @spares()
+  prove every log: Flight {
+    waiting.has(log) == (@uncounted.has(:replaced(log)) or @uncounted.has(:spare(log)))
+  }
+
+  ready = waiting.filter(log => admission.counts_after_all(log, @counted, wholes))
+  admission.best_first(ready.map(log => copy log))
 }
 
 // A part may have counted beside a better log, until the rest of either showed which that was.
@@ -274,6 +306,10 @@ fn Logbook.count(edit self, log: Flight, wholes: [Whole]) -> Entry {
   proved require @keeps(log), admission.outdoes_its_rivals(log, @counted, wholes)
 
   claim rearranges(old self, self) and @counted.has(log)
+  claim every other in @counted {
+    other == log or ((old @counted).has(other) and not other.is_same_as(log))
+  }
+
   claim every other in old @counted {
     @counted.has(other)
       or (other != log and other.was_with(log) and recording.is_better(log, other, wholes))

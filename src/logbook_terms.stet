@@ -12,6 +12,59 @@ pub fn Logbook.after_forgetting(take self, name: Str) -> (Logbook, Size) {
   (self, forgotten)
 }
 
+// Returns how a load of these logs finds the day's logs to be in parts.
+pub fn Logbook.wholes_with(take self, logs: [Flight]) -> List<Whole> {
+  _ = @take_in(admission.best_first(logs))
+  @wholes()
+}
+
+// A new log that's the best of its flight counts, and no other log of that flight does, whether or
+// not any is in parts. Logs that look like each other are left out, since just the first is tried.
+pub spec fn counts_the_best(
+  before: Logbook,
+  logs: [Flight],
+  after: Logbook,
+  wholes: [Whole],
+) -> Bool {
+  every log in logs {
+    if before.is_new(log) and has_own_looks(log, logs) and after.is_best(log, wholes) {
+      after.counted.has(log)
+        and every other in after.counted { other == log or not is_one_flight(other, log) }
+    }
+  }
+}
+
+// It's better than every other log of its flight, counted or not, and no log is better than it.
+spec fn Logbook.is_best(self, log: Flight, wholes: [Whole]) -> Bool {
+  not @has_better(log, wholes) and every other: Flight {
+    if @keeps(other) and other != log and other.is_same_as(log) {
+      recording.is_better(log, other, wholes)
+    }
+  }
+}
+
+spec fn has_own_looks(log: Flight, logs: [Flight]) -> Bool {
+  every other in logs {
+    other == log
+      or not (other.fingerprint().looks_like(log.fingerprint())
+        or other.fingerprint().is_copy_of(log.fingerprint()))
+  }
+}
+
+// It's only tested that `is_same_as` gives one answer either way round, so this asks both ways.
+spec fn is_one_flight(a: Flight, b: Flight) -> Bool { a.is_same_as(b) and b.is_same_as(a) }
+
+// A log only stops counting for a better one. And if two of one flight both count, they already
+// did.
+spec fn improves(before: Logbook, after: Logbook, wholes: [Whole]) -> Bool {
+  (every log in before.counted { after.counted.has(log) or before.has_better(log, wholes) })
+    and every a in after.counted {
+      every b in after.counted {
+        a == b or not is_one_flight(a, b) or (before.counted.has(a) and before.counted.has(b))
+      }
+    }
+}
+
 pub spec fn Logbook.is_sorted(self) -> Bool { @counted.sorted((a, b) => comes_before(a, b)) }
 
 pub spec fn comes_before(a: Flight, b: Flight) -> Bool {
@@ -91,11 +144,8 @@ spec fn rearranges(before: Logbook, after: Logbook) -> Bool {
     and (if counts_each_once(before.counted) { counts_each_once(after.counted) })
 }
 
-// It's only tested that `is_same_as` gives one answer either way round, so this asks both ways.
 pub spec fn counts_each_once(flights: [Flight]) -> Bool {
-  every flight in flights {
-    flights.count(other => other.is_same_as(flight) and flight.is_same_as(other)) <= 1
-  }
+  every flight in flights { flights.count(other => is_one_flight(other, flight)) <= 1 }
 }
 
 proof fn adds_once(before: [Flight], others: [Flight], rivals: [Flight], log: Flight) {
@@ -127,4 +177,107 @@ proof fn keeps_the_replaced(logs: [Uncounted], is_dropped: pure fn(Uncounted) ->
   claim identical(replaced_among(logs.filter(one => not is_dropped(one))), replaced_among(logs))
 
   if not logs.is_empty() { keeps_the_replaced(logs[..logs.size - 1], is_dropped) }
+}
+
+proof fn takes_in_the_new(before: Logbook, logs: [Flight], after: Logbook, fresh: [Flight]) {
+  require only_puts_aside(before, after)
+  require every log: Flight { after.keeps(log) == (before.keeps(log) or fresh.has(log)) }
+  require every log in fresh { logs.has(log) }
+
+  claim every log: Flight {
+    if before.has_loaded(log) { after.has_loaded(log) }
+  }
+
+  claim every log: Flight {
+    if before.has_lookalike(log) { after.has_lookalike(log) }
+  }
+
+  claim every log in logs {
+    if before.is_new(log) { not before.keeps(log) }
+  }
+
+  claim every log in logs {
+    if is_alone(log, logs) { has_own_looks(log, logs) }
+  }
+
+  claim every log in logs {
+    if is_alone(log, logs) and before.has_no_log_of(log) { after.has_no_log_of(log) }
+  }
+
+  prove every print: Fingerprint {
+    if before.knows(print) { after.knows(print) }
+  }
+
+  prove every log in logs { log.fingerprint().is_copy_of(log.fingerprint()) }
+  prove every log in logs {
+    if before.keeps(log) { before.knows(log.fingerprint()) }
+  }
+}
+
+proof fn nothing_keeps_out_the_best(before: Logbook, now: Logbook, wholes: [Whole]) {
+  require rearranges(before, now)
+  require every whole in wholes {
+    every part in whole.parts { before.keeps(part) }
+  }
+
+  claim every log: Flight {
+    if before.is_best(log, wholes) and not now.counted.has(log) {
+      admission.tops_its_flight(log, now.counted, wholes) and admission.is_unbeaten(log, wholes)
+    }
+  }
+
+  prove every other in now.counted { before.keeps(other) }
+}
+
+proof fn drops_only_the_beaten(
+  before: Logbook,
+  chosen: Logbook,
+  dropped: Logbook,
+  after: Logbook,
+  wholes: [Whole],
+) {
+  require rearranges(before, chosen), improves(before, chosen, wholes), rearranges(chosen, dropped)
+  require identical(
+    dropped.counted,
+    chosen.counted.filter(log => not admission.loses_in_parts(log, wholes)),
+  )
+  require is_permutation(after.counted, dropped.counted),
+    identical(after.uncounted, dropped.uncounted)
+
+  claim rearranges(before, after) and improves(before, after, wholes)
+  claim every log in after.counted { not admission.loses_in_parts(log, wholes) }
+  claim every log in chosen.counted {
+    after.counted.has(log) or admission.loses_in_parts(log, wholes)
+  }
+
+  prove every log: Flight { after.counted.has(log) == dropped.counted.has(log) }
+  prove rearranges(dropped, after)
+}
+
+proof fn counts_what_was_chosen(
+  before: Logbook,
+  logs: [Flight],
+  taken_in: Logbook,
+  fresh: [Flight],
+  after: Logbook,
+  wholes: [Whole],
+) {
+  require identical(taken_in.counted, before.counted),
+    rearranges(taken_in, after),
+    improves(taken_in, after, wholes)
+  require every log in logs {
+    if before.is_new(log) {
+      not before.keeps(log) and (fresh.has(log) or not has_own_looks(log, logs))
+    }
+  }
+
+  require every log in fresh {
+    if taken_in.is_best(log, wholes) { after.counted.has(log) }
+  }
+
+  claim counts_the_best(before, logs, after, wholes)
+
+  prove every log in fresh {
+    if after.is_best(log, wholes) { taken_in.is_best(log, wholes) }
+  }
 }
