@@ -166,8 +166,12 @@ spec fn is_repeat(a: Flight, b: Flight) -> Bool { a.takeoff == b.takeoff and a.m
 pub fn Day.load(edit self, logs: [Flight]) -> List<Entry> {
   // So all that `Logbook.load` claims is true of the day.
   claim identical(@logbook, (old @logbook).after_loading(logs))
+
+  // A better log does replace a worse, and the entries say what happened.
+  claim is_permutation(result.map(entry => entry.log), logs)
   claim if (old @logbook).wholes_with(logs) returns wholes {
     logbook.counts_the_best(old @logbook, logs, @logbook, wholes)
+      and logbook.is_true_account(old @logbook, @logbook, result, wholes)
   }
 
   claim @reported_wind == old @reported_wind

@@ -82,8 +82,6 @@ pub data Receipt {
 
 // Counts the logs that are of new flights, or are better than those that count.
 pub fn Logbook.load(edit self, logs: [Flight]) -> Receipt {
-  claim result.entries.size == logs.size
-
   // Together, these two say that loading the same logs again changes nothing. The third keeps that
   // so after any other loads.
   claim every log in logs { @has_loaded(log) }
@@ -122,6 +120,14 @@ pub fn Logbook.load(edit self, logs: [Flight]) -> Receipt {
     counts_the_best(old self, logs, self, wholes)
   }
 
+  // There's an entry for each log, and the entries say what happened.
+  claim is_permutation(result.entries.map(entry => entry.log), logs)
+  claim if (old self).wholes_with(logs) returns wholes {
+    is_true_account(old self, self, result.entries, wholes)
+  }
+
+  claim result.has_new_logs or every entry in result.entries { entry.outcome is :known_as(_) }
+
   in_order = admission.best_first(logs)
   fresh = @take_in(in_order)
   spec taken_in = self
@@ -130,16 +136,36 @@ pub fn Logbook.load(edit self, logs: [Flight]) -> Receipt {
   proof knows_the_same_logs(taken_in, self)
   prove if not fresh.is_empty() { identical(taken_in.wholes(), (old self).wholes_with(logs)) }
   proof counts_what_was_chosen(old self, logs, taken_in, fresh, self, (old self).wholes_with(logs))
-  entries = List.filled_by(in_order.size, index => {
-    log = in_order[index]
-    if in_order.find(log) == index and entered.last_where(one => one.log == log) is some(entry) {
+  entries = @account_for(in_order, entered)
+  proof accounts_truly(old self, taken_in, self, entered, entries, (old self).wholes_with(logs))
+  Receipt { entries, has_new_logs: not fresh.is_empty() }
+}
+
+// Gives each log the entry for the last time that it started to count. Any other is already loaded,
+// and so is one that's in the list for a second time.
+fn Logbook.account_for(self, logs: [Flight], entered: [Entry]) -> List<Entry> {
+  proved require every entry in entered { entry.outcome is not :known_as(_) }
+
+  claim identical(result.map(entry => entry.log), logs)
+  claim is_drawn_from(entered, result, self)
+
+  entries = List.filled_by(logs.size, index => {
+    log = logs[index]
+    if logs.find(log) == index and entered.last_where(one => one.log == log) is some(entry) {
       entry
     } else {
       Entry { log, outcome: :known_as(@name_of(log)) }
     }
   })
 
-  Receipt { entries, has_new_logs: not fresh.is_empty() }
+  prove every index, log in logs { entries[index].log == log }
+  prove every log in logs {
+    logs.find(log) is some(index)
+      and entries[index].log == log
+      and (entered.has(entries[index]) or every one in entered { one.log != log })
+  }
+
+  entries
 }
 
 // Keeps the new logs as spares, and returns them.
@@ -205,6 +231,7 @@ fn Logbook.choose(edit self, fresh: [Flight]) -> List<Entry> {
 
   spec joined = (old self).wholes()
   claim @is_sorted() and rearranges(old self, self) and improves(old self, self, joined)
+  claim explains(old self, self, result, joined)
 
   // No part counts if an engine shows that its log is the worse of two.
   claim every log in @counted { not admission.loses_in_parts(log, joined) }
@@ -226,6 +253,7 @@ fn Logbook.choose(edit self, fresh: [Flight]) -> List<Entry> {
   var entered = List<Entry>()
   for done, log in fresh {
     invariant rearranges(old self, self) and improves(old self, self, wholes)
+    invariant explains(old self, self, entered, wholes)
     invariant every one in fresh[..done] {
       if (old self).is_best(one, wholes) {
         @counted.has(one) or admission.has_won_in_parts(one, wholes)
@@ -233,7 +261,12 @@ fn Logbook.choose(edit self, fresh: [Flight]) -> List<Entry> {
     }
 
     proof nothing_keeps_out_the_best(old self, self, wholes)
-    if admission.counts_on_arrival(log, @counted, wholes) { entered.push(@count(log, wholes)) }
+    if admission.counts_on_arrival(log, @counted, wholes) {
+      spec before = self
+      entry = @count(log, wholes)
+      proof explains_one_more(old self, before, self, entered, entry, wholes)
+      entered.push(entry)
+    }
   }
 
   proof nothing_keeps_out_the_best(old self, self, wholes)
@@ -241,6 +274,7 @@ fn Logbook.choose(edit self, fresh: [Flight]) -> List<Entry> {
   prove every one in returning { (old self).keeps(one) }
   for done, log in returning {
     invariant rearranges(old self, self) and improves(old self, self, wholes)
+    invariant explains(old self, self, entered, wholes)
     invariant every one in fresh {
       if (old self).is_best(one, wholes) {
         @counted.has(one)
@@ -251,7 +285,12 @@ fn Logbook.choose(edit self, fresh: [Flight]) -> List<Entry> {
     proof nothing_keeps_out_the_best(old self, self, wholes)
 
     // One that came back before it may be of the same flight.
-    if admission.counts_after_all(log, @counted, wholes) { entered.push(@count(log, wholes)) }
+    if admission.counts_after_all(log, @counted, wholes) {
+      spec before = self
+      entry = @count(log, wholes)
+      proof explains_one_more(old self, before, self, entered, entry, wholes)
+      entered.push(entry)
+    }
   }
 
   spec chosen = self
@@ -259,6 +298,7 @@ fn Logbook.choose(edit self, fresh: [Flight]) -> List<Entry> {
   spec dropped = self
   @sort()
   proof drops_only_the_beaten(old self, chosen, dropped, self, wholes)
+  proof still_explains(old self, chosen, self, entered, wholes)
   entered
 }
 
@@ -287,6 +327,7 @@ fn Logbook.ready_to_return(self, wholes: [Whole]) -> List<Flight> {
 // A part may have counted beside a better log, until the rest of either showed which that was.
 fn Logbook.drop_beaten_parts(edit self, wholes: [Whole]) {
   claim rearranges(old self, self)
+  claim every log: Flight { @has_counted(log) == (old self).has_counted(log) }
   claim identical(@counted, (old @counted).filter(log => not admission.loses_in_parts(log, wholes)))
 
   @set_aside(@counted.filter(log => admission.loses_in_parts(log, wholes)))
@@ -305,26 +346,33 @@ fn Logbook.wholes(self) -> List<Whole> {
 fn Logbook.count(edit self, log: Flight, wholes: [Whole]) -> Entry {
   proved require @keeps(log), admission.outdoes_its_rivals(log, @counted, wholes)
 
-  claim rearranges(old self, self) and @counted.has(log)
-  claim every other in @counted {
-    other == log or ((old @counted).has(other) and not other.is_same_as(log))
-  }
-
-  claim every other in old @counted {
-    @counted.has(other)
-      or (other != log and other.was_with(log) and recording.is_better(log, other, wholes))
-  }
+  claim rearranges(old self, self)
+    and result.log == log
+    and puts_in_place(old self, self, result, wholes)
 
   @uncounted.retain(one => one.log() != log)
   var rivals = @counted.filter(other => admission.displaces(log, other, wholes))
   @counted.retain(other => not admission.displaces(log, other, wholes))
+  prove not (old @counted).has(log) by { prove log.is_same_as(log) }
+  prove every other in rivals {
+    other != log and other.was_with(log) and recording.is_better(log, other, wholes)
+  }
+
   proof adds_once(old @counted, @counted, rivals, log)
   @counted.push(log)
   if rivals.is_empty() { return Entry { log, outcome: :added } }
 
   rivals.sort_by(rival => (rival.takeoff, rival.name[..]))
   names = rivals.map(rival => rival.name)
+  prove every other in rivals { names.has(other.name) }
+  spec displaced = rivals
   @set_aside(rivals)
+  prove every name in names {
+    any other in displaced {
+      other.name == name and @has_counted(other) and recording.is_better(log, other, wholes)
+    }
+  }
+
   Entry { log, outcome: :in_place_of(names) }
 }
 
@@ -357,7 +405,17 @@ pub fn Logbook.sort(edit self) {
 // Returns the name that a loaded log's flight is kept under. The log that counts now may be too
 // short to share anything with it.
 fn Logbook.name_of(self, log: Flight) -> Text {
-  for logs in @by_standing() {
+  claim @has_log_named(log, result)
+
+  spec standings = @by_standing()
+  prove every known: Flight { standings[0].has(known) == @counted.has(known) }
+  prove every logs in standings {
+    every known in logs { @keeps(known) }
+  }
+
+  for done, logs in @by_standing() {
+    invariant done == 0 or every known in @counted { not known.is_same_as(log) }
+
     closest = logs.first_where(known => known.is_same_as(log))
       else logs.first_where(known => known.was_with(log))
       else continue

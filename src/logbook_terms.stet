@@ -34,6 +34,144 @@ pub spec fn counts_the_best(
   }
 }
 
+// The entries of a load say what it did.
+pub spec fn is_true_account(
+  before: Logbook,
+  after: Logbook,
+  entries: [Entry],
+  wholes: [Whole],
+) -> Bool {
+  // Each of them is true.
+  (every entry in entries {
+    if entry.outcome is :known_as(name) {
+      after.has_log_named(entry.log, name)
+    } else {
+      has_entered(before, after, entry, wholes)
+    }
+  })
+    // Each log that has started to count has one that says so, and only one.
+    and (every entry in entries {
+      if starts_counting(before, after, entry.log) {
+        any one in entries { one.log == entry.log and one.outcome is not :known_as(_) }
+      }
+    })
+    and credits_once(entries)
+    // Each log that has stopped is named, unless it lost in parts, or lost to one that only came
+    // back in this load or has a better one itself.
+    and every log in before.counted {
+      after.counted.has(log)
+        or (any entry in entries { is_in_place_of(entry, log, wholes) })
+        or admission.loses_in_parts(log, wholes)
+        or any other: Flight {
+          after.has_counted(other)
+            and recording.is_better(other, log, wholes)
+            and (after.has_better(other, wholes) or every entry in entries { entry.log != other })
+        }
+    }
+}
+
+// The name is that of a kept log that was with this one, and of a counted log of its flight if
+// there is one.
+spec fn Logbook.has_log_named(self, log: Flight, name: Str) -> Bool {
+  if any known in @counted { known.is_same_as(log) } {
+    any known in @counted { known.name == name and known.is_same_as(log) }
+  } else {
+    any known: Flight { @keeps(known) and known.name == name and known.was_with(log) }
+  }
+}
+
+// The log has counted. Unless the day has a better one, it counts now and didn't before. Any names
+// are those of worse logs that have counted.
+spec fn has_entered(before: Logbook, after: Logbook, entry: Entry, wholes: [Whole]) -> Bool {
+  entry.outcome is not :known_as(_)
+    and after.has_counted(entry.log)
+    and ((after.counted.has(entry.log) and not before.counted.has(entry.log))
+      or after.has_better(entry.log, wholes))
+    and names_worse_logs(entry, after, wholes)
+}
+
+spec fn names_worse_logs(entry: Entry, after: Logbook, wholes: [Whole]) -> Bool {
+  if entry.outcome is :in_place_of(names) {
+    not names.is_empty() and every name in names {
+      any other: Flight {
+        other.name == name
+          and after.has_counted(other)
+          and recording.is_better(entry.log, other, wholes)
+      }
+    }
+  }
+}
+
+spec fn starts_counting(before: Logbook, after: Logbook, log: Flight) -> Bool {
+  (after.counted.has(log) and not before.counted.has(log))
+    or (after.has_counted(log) and not before.has_counted(log))
+}
+
+spec fn credits_once(entries: [Entry]) -> Bool {
+  every later in 0..entries.size {
+    every earlier in 0..later {
+      entries[earlier].log != entries[later].log or entries[later].outcome is :known_as(_)
+    }
+  }
+}
+
+spec fn is_in_place_of(entry: Entry, log: Flight, wholes: [Whole]) -> Bool {
+  entry.outcome is :in_place_of(names)
+    and names.has(log.name)
+    and recording.is_better(entry.log, log, wholes)
+}
+
+// This is what one log's starting to count does.
+spec fn puts_in_place(before: Logbook, after: Logbook, entry: Entry, wholes: [Whole]) -> Bool {
+  log = entry.log
+  after.counted.has(log)
+    and not before.counted.has(log)
+    and entry.outcome is not :known_as(_)
+    and names_worse_logs(entry, after, wholes)
+    and (every other in after.counted {
+      other == log or (before.counted.has(other) and not other.is_same_as(log))
+    })
+    and (every other in before.counted {
+      after.counted.has(other) or is_in_place_of(entry, other, wholes)
+    })
+    and every other: Flight {
+      if after.has_counted(other) { other == log or before.has_counted(other) }
+    }
+}
+
+// There's a true entry for each time that a log started to count. One only does so twice if there's
+// a better one.
+spec fn explains(before: Logbook, after: Logbook, entered: [Entry], wholes: [Whole]) -> Bool {
+  opaque
+
+  (every entry in entered { has_entered(before, after, entry, wholes) })
+    and (every log: Flight {
+      if starts_counting(before, after, log) {
+        any entry in entered { entry.log == log }
+      }
+    })
+    and (every a in entered {
+      every b in entered { a.log != b.log or a == b or after.has_better(a.log, wholes) }
+    })
+    and every log in before.counted {
+      after.counted.has(log)
+        or admission.loses_in_parts(log, wholes)
+        or any entry in entered { is_in_place_of(entry, log, wholes) }
+    }
+}
+
+spec fn is_drawn_from(entered: [Entry], entries: [Entry], book: Logbook) -> Bool {
+  credits_once(entries) and every entry in entries {
+    (if entry.outcome is :known_as(name) {
+      book.has_log_named(entry.log, name)
+    } else {
+      entered.has(entry)
+    })
+      and ((every one in entered { one.log != entry.log })
+        or any one in entries { one.log == entry.log and entered.has(one) })
+  }
+}
+
 // It's better than every other log of its flight, counted or not, and no log is better than it.
 spec fn Logbook.is_best(self, log: Flight, wholes: [Whole]) -> Bool {
   not @has_better(log, wholes) and every other: Flight {
@@ -245,7 +383,11 @@ proof fn drops_only_the_beaten(
     identical(after.uncounted, dropped.uncounted)
 
   claim rearranges(before, after) and improves(before, after, wholes)
-  claim every log in after.counted { not admission.loses_in_parts(log, wholes) }
+  claim every log in after.counted {
+    chosen.counted.has(log) and not admission.loses_in_parts(log, wholes)
+  }
+
+  claim every log: Flight { after.has_counted(log) == dropped.has_counted(log) }
   claim every log in chosen.counted {
     after.counted.has(log) or admission.loses_in_parts(log, wholes)
   }
@@ -279,5 +421,115 @@ proof fn counts_what_was_chosen(
 
   prove every log in fresh {
     if after.is_best(log, wholes) { taken_in.is_best(log, wholes) }
+  }
+}
+
+proof fn explains_one_more(
+  start: Logbook,
+  before: Logbook,
+  after: Logbook,
+  entered: [Entry],
+  entry: Entry,
+  wholes: [Whole],
+) {
+  require rearranges(start, before),
+    improves(start, before, wholes),
+    explains(start, before, entered, wholes)
+  require rearranges(before, after), puts_in_place(before, after, entry, wholes)
+
+  claim explains(start, after, entered + [entry], wholes)
+  claim rearranges(start, after) and improves(start, after, wholes)
+  claim every log in before.counted { after.counted.has(log) or start.has_better(log, wholes) }
+
+  prove every log: Flight {
+    if before.has_better(log, wholes) { after.has_better(log, wholes) }
+  }
+
+  prove every log: Flight {
+    if start.has_better(log, wholes) { after.has_better(log, wholes) }
+  }
+
+  prove start.keeps(entry.log) and after.keeps(entry.log)
+  prove every log in before.counted {
+    after.counted.has(log) or (start.has_better(log, wholes) and after.has_better(log, wholes))
+  }
+
+  prove every one in entered { has_entered(start, before, one, wholes) }
+  prove every one in entered { names_worse_logs(one, after, wholes) }
+  prove every one in entered { has_entered(start, after, one, wholes) }
+  prove has_entered(start, after, entry, wholes)
+  prove every one in entered { one.log != entry.log or after.has_better(one.log, wholes) }
+  prove every log: Flight {
+    if starts_counting(start, after, log) {
+      log == entry.log or starts_counting(start, before, log)
+    }
+  }
+
+  prove every log: Flight {
+    if starts_counting(start, after, log) {
+      any one in entered + [entry] { one.log == log }
+    }
+  }
+}
+
+proof fn still_explains(
+  start: Logbook,
+  before: Logbook,
+  after: Logbook,
+  entered: [Entry],
+  wholes: [Whole],
+) {
+  require explains(start, before, entered, wholes),
+    rearranges(start, before),
+    rearranges(start, after)
+  require every log: Flight { after.has_counted(log) == before.has_counted(log) }
+  require every log in after.counted { before.counted.has(log) }
+  require every log in before.counted {
+    after.counted.has(log) or admission.loses_in_parts(log, wholes)
+  }
+
+  claim explains(start, after, entered, wholes)
+
+  prove every log: Flight {
+    if before.has_better(log, wholes) { after.has_better(log, wholes) }
+  }
+
+  prove every one in entered { has_entered(start, before, one, wholes) }
+  prove every one in entered { names_worse_logs(one, after, wholes) }
+  prove every one in entered { has_entered(start, after, one, wholes) }
+  prove every log: Flight {
+    if starts_counting(start, after, log) { starts_counting(start, before, log) }
+  }
+}
+
+proof fn accounts_truly(
+  before: Logbook,
+  taken_in: Logbook,
+  after: Logbook,
+  entered: [Entry],
+  entries: [Entry],
+  wholes: [Whole],
+) {
+  require only_puts_aside(before, taken_in),
+    explains(taken_in, after, entered, wholes),
+    is_drawn_from(entered, entries, after)
+
+  claim is_true_account(before, after, entries, wholes)
+
+  prove every log: Flight { taken_in.has_counted(log) == before.has_counted(log) }
+  prove every one in entered {
+    has_entered(taken_in, after, one, wholes) and has_entered(before, after, one, wholes)
+  }
+
+  prove every entry in entries {
+    if starts_counting(before, after, entry.log) {
+      starts_counting(taken_in, after, entry.log) and any one in entered { one.log == entry.log }
+    }
+  }
+
+  prove every one in entered {
+    entries.has(one)
+      or after.has_better(one.log, wholes)
+      or every entry in entries { entry.log != one.log }
   }
 }
