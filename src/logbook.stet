@@ -6,7 +6,7 @@ import ./flight { Fingerprint, Flight, Route }
 import ./parts { Whole }
 import ./recording
 
-part logbook_terms
+part logbook_terms, logbook_lemmas
 
 pub type Logbook {
   // Every question reads these, so they have a list to themselves.
