@@ -92,8 +92,6 @@ fn passes_along<G: Key + Plain>(
 
   var ended = List<Pass<G>>(), going = List<Pass<G>>()
   for chunk in glide.chunks(samples_per_wind) {
-    invariant every pass in going { meets_air_from(glide, day_air, pass.ground, grounds_at) }
-
     wind = day_air.wind_at(chunk[chunk.size / 2])
     prove glide.has(chunk[chunk.size / 2])
     for sample in chunk {

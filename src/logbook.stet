@@ -158,13 +158,6 @@ fn Logbook.account_for(self, logs: [Flight], entered: [Entry]) -> List<Entry> {
     }
   })
 
-  prove every index, log in logs { entries[index].log == log }
-  prove every log in logs {
-    logs.find(log) is some(index)
-      and entries[index].log == log
-      and (entered.has(entries[index]) or every one in entered { one.log != log })
-  }
-
   entries
 }
 
@@ -183,10 +176,7 @@ fn Logbook.take_in(edit self, logs: [Flight]) -> List<Flight> {
 
   var fresh = List<Flight>(), known = @fingerprints()
   for done, log in logs {
-    invariant only_puts_aside(old self, self)
-    invariant if fresh.is_empty() { only_refuses(old self, self) }
     invariant every one: Flight { @keeps(one) == ((old self).keeps(one) or fresh.has(one)) }
-    invariant every one in fresh { logs[..done].has(one) }
     invariant every print: Fingerprint { known.has(print) == @knows(print) }
     invariant every offered in logs[..done] { @has_loaded(offered) }
     invariant if every offered in logs { (old self).has_loaded(offered) } {
@@ -252,8 +242,6 @@ fn Logbook.choose(edit self, fresh: [Flight]) -> List<Entry> {
 
   var entered = List<Entry>()
   for done, log in fresh {
-    invariant rearranges(old self, self) and improves(old self, self, wholes)
-    invariant explains(old self, self, entered, wholes)
     invariant every one in fresh[..done] {
       if (old self).is_best(one, wholes) {
         @counted.has(one) or admission.has_won_in_parts(one, wholes)
@@ -271,10 +259,7 @@ fn Logbook.choose(edit self, fresh: [Flight]) -> List<Entry> {
 
   proof nothing_keeps_out_the_best(old self, self, wholes)
   returning = @ready_to_return(wholes)
-  prove every one in returning { (old self).keeps(one) }
   for done, log in returning {
-    invariant rearranges(old self, self) and improves(old self, self, wholes)
-    invariant explains(old self, self, entered, wholes)
     invariant every one in fresh {
       if (old self).is_best(one, wholes) {
         @counted.has(one)
@@ -383,14 +368,7 @@ fn Logbook.set_aside(edit self, take logs: List<Flight>) {
       == ((old @uncounted).has(one) or (one is :replaced(log) and (old logs).has(log)))
   }
 
-  for done, log in take logs {
-    invariant every one: Uncounted {
-      @uncounted.has(one)
-        == ((old @uncounted).has(one) or (one is :replaced(gone) and (old logs)[..done].has(gone)))
-    }
-
-    @uncounted.push(:replaced(log))
-  }
+  for log in take logs { @uncounted.push(:replaced(log)) }
 }
 
 // Counted logs can't tie here, since two with the same takeoff and marks are the same flight.

@@ -94,8 +94,6 @@ proof fn knows_the_same_logs(before: Logbook, after: Logbook) {
   claim every log: Flight {
     if before.has_lookalike(log) { after.has_lookalike(log) }
   }
-
-  prove every print: Fingerprint { after.knows(print) == before.knows(print) }
 }
 
 proof fn keeps_the_replaced(logs: [Uncounted], is_dropped: pure fn(Uncounted) -> Bool) {
@@ -131,14 +129,7 @@ proof fn takes_in_the_new(before: Logbook, logs: [Flight], after: Logbook, fresh
     if is_alone(log, logs) and before.has_no_log_of(log) { after.has_no_log_of(log) }
   }
 
-  prove every print: Fingerprint {
-    if before.knows(print) { after.knows(print) }
-  }
-
   prove every log in logs { log.fingerprint().is_copy_of(log.fingerprint()) }
-  prove every log in logs {
-    if before.keeps(log) { before.knows(log.fingerprint()) }
-  }
 }
 
 proof fn nothing_keeps_out_the_best(before: Logbook, now: Logbook, wholes: [Whole]) {
@@ -152,8 +143,6 @@ proof fn nothing_keeps_out_the_best(before: Logbook, now: Logbook, wholes: [Whol
       admission.tops_its_flight(log, now.counted, wholes) and admission.is_unbeaten(log, wholes)
     }
   }
-
-  prove every other in now.counted { before.keeps(other) }
 }
 
 proof fn drops_only_the_beaten(
@@ -304,17 +293,6 @@ proof fn accounts_truly(
     is_drawn_from(entered, entries, after)
 
   claim is_true_account(before, after, entries, wholes)
-
-  prove every log: Flight { taken_in.has_counted(log) == before.has_counted(log) }
-  prove every one in entered {
-    has_entered(taken_in, after, one, wholes) and has_entered(before, after, one, wholes)
-  }
-
-  prove every entry in entries {
-    if starts_counting(before, after, entry.log) {
-      starts_counting(taken_in, after, entry.log) and any one in entered { one.log == entry.log }
-    }
-  }
 
   prove every one in entered {
     entries.has(one)

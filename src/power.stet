@@ -84,11 +84,7 @@ fn free_flight(fixes: [Fix], level: NoiseLevel, is_circling: [Bool]) -> List<Boo
   spec var low = 0
   for index, fix in fixes {
     invariant is_free.size == index
-    invariant every now in 0..index {
-      if is_free[now] { has_glided(fixes, level, is_circling, now) }
-    }
 
-    invariant index == 0 or is_free[index - 1] == (phase is :free(_))
     invariant index > 0 or phase == :powered(0)
     invariant if phase is :free(gained) { gained < 150 }
     invariant if phase is :powered(lost) {
@@ -97,19 +93,6 @@ fn free_flight(fixes: [Fix], level: NoiseLevel, is_circling: [Bool]) -> List<Boo
           fixes[from].height - fixes[index - 1].height <= lost
         }
       }
-    }
-
-    invariant every now in 0..index {
-      every from in 0..now {
-        if is_steady_glide(fixes, level, from, now)
-            and fixes[from].height - fixes[now].height >= 40 {
-          is_free[now]
-        }
-      }
-    }
-
-    invariant every now in 1..index {
-      if is_free[now - 1] and is_soaring(fixes, level, is_circling, now - 1) { is_free[now] }
     }
 
     invariant match phase {

@@ -315,7 +315,6 @@ fn gaggle_labels(climbs: [Climb]) -> List<Size> {
       if is_together(climbs[earlier], climbs[later]) {
         prove not is_alone(climbs, earlier) and not is_alone(climbs, later)
         prove not is_alone(climbs, sets.smallest_in_set(earlier))
-        prove not is_alone(climbs, sets.smallest_in_set(later))
         _ = sets.union(earlier, later)
       }
     }
