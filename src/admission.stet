@@ -93,23 +93,6 @@ pub fn displaces(log: Flight, other: Flight, wholes: [Whole]) -> Bool {
   other.is_same_as(log) or wins_in_parts(log, other, wholes)
 }
 
-// It's better than every counted log of its flight.
-pub spec fn tops_its_flight(log: Flight, counted: [Flight], wholes: [Whole]) -> Bool {
-  every other in counted { not other.is_same_as(log) or is_better(log, other, wholes) }
-}
-
-pub spec fn is_unbeaten(log: Flight, wholes: [Whole]) -> Bool {
-  not loses_in_parts(log, wholes) and every whole in wholes {
-    every other in whole.parts { not is_better(other, log, wholes) }
-  }
-}
-
-pub spec fn outdoes_its_rivals(log: Flight, counted: [Flight], wholes: [Whole]) -> Bool {
-  every other in counted {
-    not displaces(log, other, wholes) or is_better(log, other, wholes)
-  }
-}
-
 // Whole logs are settled as they arrive, against those that count. Parts can't be, since the part
 // that shows an engine may come last, or never count itself. So a win in parts holds whenever it
 // comes to light, and whether or not the winner counts.
@@ -123,12 +106,6 @@ pub fn wins_in_parts(ours: Flight, theirs: Flight, wholes: [Whole]) -> Bool {
   }
 
   wins_by_engine(ours, theirs, wholes) and not are_whole(ours, theirs, wholes)
-}
-
-pub spec fn has_won_in_parts(log: Flight, wholes: [Whole]) -> Bool {
-  any whole in wholes {
-    any other in whole.parts { wins_in_parts(log, other, wholes) }
-  }
 }
 
 pub fn loses_in_parts(log: Flight, wholes: [Whole]) -> Bool {
@@ -154,4 +131,29 @@ pub fn best_first(logs: [Flight]) -> List<Flight> {
   }
 
   best + beaten
+}
+
+// The rest are terms for the claims above.
+
+// It's better than every counted log of its flight.
+pub spec fn tops_its_flight(log: Flight, counted: [Flight], wholes: [Whole]) -> Bool {
+  every other in counted { not other.is_same_as(log) or is_better(log, other, wholes) }
+}
+
+pub spec fn is_unbeaten(log: Flight, wholes: [Whole]) -> Bool {
+  not loses_in_parts(log, wholes) and every whole in wholes {
+    every other in whole.parts { not is_better(other, log, wholes) }
+  }
+}
+
+pub spec fn outdoes_its_rivals(log: Flight, counted: [Flight], wholes: [Whole]) -> Bool {
+  every other in counted {
+    not displaces(log, other, wholes) or is_better(log, other, wholes)
+  }
+}
+
+pub spec fn has_won_in_parts(log: Flight, wholes: [Whole]) -> Bool {
+  any whole in wholes {
+    any other in whole.parts { wins_in_parts(log, other, wholes) }
+  }
 }

@@ -217,7 +217,7 @@ fn Day.recount(edit self) {
   claim is_permutation(@flights(), old @flights())
   claim if (old @logbook).is_sorted() { identical(@logbook, old @logbook) }
 
-  @logbook.sort()
+  @logbook.sort()  // The first rules' days may be in another order.
   @counts = counts_for(@flights(), @reported_wind)
   @rules = current_rules
 }

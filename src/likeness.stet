@@ -40,7 +40,7 @@ pub fn Route.is_same_as(self, other: Route) -> Bool {
   together >= 2 and 2 * together >= min(@marks.size, other.marks.size)
 }
 
-fn Route.has_track_of(self, other: Route) -> Bool {
+pub fn Route.has_track_of(self, other: Route) -> Bool {
   @takeoff == other.takeoff and @marks == other.marks
 }
 

@@ -40,6 +40,13 @@ fn Uncounted.log(self) -> read Flight? {
   }
 }
 
+fn Uncounted.route(self) -> Route {
+  match self {
+    :replaced(log) | :spare(log) => log.route()
+    :refused(print) => print.route()
+  }
+}
+
 fn Uncounted.fingerprint(self) -> Fingerprint {
   match self {
     :replaced(log) | :spare(log) => log.fingerprint()
@@ -64,10 +71,16 @@ fn Logbook.by_standing(self) -> [List<read Flight>; 3] {
   [@counted.map(log => log), @replaced(), @spares()]
 }
 
-fn Logbook.fingerprints(self) -> List<Fingerprint> {
-  claim every print: Fingerprint { result.has(print) == @knows(print) }
+// Returns the fingerprints of the loaded logs that have this one's very track, whatever became of
+// them. No other can be a copy of it, or look like it.
+fn Logbook.twins_of(self, log: Flight) -> List<Fingerprint> {
+  claim every print: Fingerprint {
+    result.has(print) == (@knows(print) and print.route().has_track_of(log.route()))
+  }
 
-  @counted.map(log => log.fingerprint()) + @uncounted.map(one => one.fingerprint())
+  track = log.route()
+  @counted.filter(one => one.route().has_track_of(track)).map(one => one.fingerprint())
+    + @uncounted.filter(one => one.route().has_track_of(track)).map(one => one.fingerprint())
 }
 
 pub type Outcome = added | in_place_of(List<Text>) | known_as(Text)
@@ -149,7 +162,7 @@ fn Logbook.account_for(self, logs: [Flight], entered: [Entry]) -> List<Entry> {
   claim identical(result.map(entry => entry.log), logs)
   claim is_drawn_from(entered, result, self)
 
-  entries = List.filled_by(logs.size, index => {
+  List.filled_by(logs.size, index => {
     log = logs[index]
     if logs.find(log) == index and entered.last_where(one => one.log == log) is some(entry) {
       entry
@@ -157,8 +170,6 @@ fn Logbook.account_for(self, logs: [Flight], entered: [Entry]) -> List<Entry> {
       Entry { log, outcome: :known_as(@name_of(log)) }
     }
   })
-
-  entries
 }
 
 // Keeps the new logs as spares, and returns them.
@@ -174,18 +185,17 @@ fn Logbook.take_in(edit self, logs: [Flight]) -> List<Flight> {
     if (old self).is_new(log) and has_own_looks(log, logs) { result.has(log) }
   }
 
-  var fresh = List<Flight>(), known = @fingerprints()
+  var fresh = List<Flight>()
   for done, log in logs {
     invariant every one: Flight { @keeps(one) == ((old self).keeps(one) or fresh.has(one)) }
-    invariant every print: Fingerprint { known.has(print) == @knows(print) }
     invariant every offered in logs[..done] { @has_loaded(offered) }
     invariant if every offered in logs { (old self).has_loaded(offered) } {
       identical(self, old self)
     }
 
     invariant if every offered in logs { not (old self).is_new(offered) } { fresh.is_empty() }
-    invariant every print in known {
-      (old self).knows(print) or any offered in logs[..done] {
+    invariant every print: Fingerprint {
+      not @knows(print) or (old self).knows(print) or any offered in logs[..done] {
         print == offered.fingerprint()
           and (fresh.has(offered)
             or not ((old self).is_new(offered) and has_own_looks(offered, logs)))
@@ -196,19 +206,17 @@ fn Logbook.take_in(edit self, logs: [Flight]) -> List<Flight> {
       if (old self).is_new(offered) and has_own_looks(offered, logs) { fresh.has(offered) }
     }
 
-    print = log.fingerprint()
-    if known.any(one => one.is_copy_of(print)) { continue }
+    (print, twins) = (log.fingerprint(), @twins_of(log))
+    if twins.any(one => one.is_copy_of(print)) { continue }
 
     // A log that looks like one that was loaded has had its try too. But it's noted as a log of its
     // own, since another noise level could tell the two apart.
-    if known.any(one => one.looks_like(print)) {
+    if twins.any(one => one.looks_like(print)) {
       @uncounted.push(:refused(print))
     } else {
       @uncounted.push(:spare(log))
       fresh.push(log)
     }
-
-    known.push(print)
   }
 
   fresh
@@ -457,9 +465,5 @@ pub fn Logbook.forget(edit self, name: Str) -> Size {
 }
 
 fn Uncounted.is_freed(self, forgotten: [Flight], counted: [Flight]) -> Bool {
-  match self {
-    :replaced(_) => false
-    :spare(log) => admission.is_freed(log.route(), forgotten, counted)
-    :refused(print) => admission.is_freed(print.route(), forgotten, counted)
-  }
+  self is not :replaced(_) and admission.is_freed(@route(), forgotten, counted)
 }

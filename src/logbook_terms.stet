@@ -56,8 +56,8 @@ pub spec fn is_true_account(
       }
     })
     and credits_once(entries)
-    // Each log that has stopped is named, unless it lost in parts, or lost to one that only came
-    // back in this load or has a better one itself.
+    // Each log that has stopped is named, unless it lost in parts, or lost to one that came back
+    // without being in the load, or that has a better one itself.
     and every log in before.counted {
       after.counted.has(log)
         or (any entry in entries { is_in_place_of(entry, log, wholes) })
