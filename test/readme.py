@@ -23,13 +23,13 @@ def output_of(command):
 os.symlink(project / "demo", "demo")
 build, alias, *commands = re.findall(r"^    (\S.*)$", readme, re.MULTILINE)
 assert (build, alias) == ("stet build", "alias thermals=$PWD/tmp/main")  # PROGRAM stands for these.
-outputs = [output_of(command) for command in commands]
+outputs = {command: output_of(command) for command in commands}
 
-# The last commands are questions, and each is followed by its answer.
-shown = re.findall(r"^```\n(.*?)^```$", readme, re.MULTILINE | re.DOTALL)
-assert len(shown) == 3
-for output, answer in zip(outputs[-3:], shown):
-    assert output == answer, f"README.md should show:\n{output}"
+# A block that comes straight after a command is what that command prints.
+shown = re.findall(r"^    (\S[^\n]*)\n\n```\n(.*?)^```$", readme, re.MULTILINE | re.DOTALL)
+assert len(shown) == readme.count("```") // 2 == 4
+for command, answer in shown:
+    assert outputs[command] == answer, f"README.md should show:\n{outputs[command]}"
 
 # The table has an example of each other command.
 examples = re.findall(r"^\| `(thermals .*?)` \|", readme, re.MULTILINE)
