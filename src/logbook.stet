@@ -187,7 +187,6 @@ fn Logbook.take_in(edit self, logs: [Flight]) -> List<Flight> {
 
   var fresh = List<Flight>()
   for done, log in logs {
-    invariant every one: Flight { @keeps(one) == ((old self).keeps(one) or fresh.has(one)) }
     invariant every offered in logs[..done] { @has_loaded(offered) }
     invariant if every offered in logs { (old self).has_loaded(offered) } {
       identical(self, old self)
@@ -200,10 +199,6 @@ fn Logbook.take_in(edit self, logs: [Flight]) -> List<Flight> {
           and (fresh.has(offered)
             or not ((old self).is_new(offered) and has_own_looks(offered, logs)))
       }
-    }
-
-    invariant every offered in logs[..done] {
-      if (old self).is_new(offered) and has_own_looks(offered, logs) { fresh.has(offered) }
     }
 
     (print, twins) = (log.fingerprint(), @twins_of(log))

@@ -83,8 +83,6 @@ fn free_flight(fixes: [Fix], level: NoiseLevel, is_circling: [Bool]) -> List<Boo
   spec var top = 0
   spec var low = 0
   for index, fix in fixes {
-    invariant is_free.size == index
-
     invariant index > 0 or phase == :powered(0)
     invariant if phase is :free(gained) { gained < 150 }
     invariant if phase is :powered(lost) {
